@@ -1,0 +1,47 @@
+# Notes
+
+## Open questions
+The brief is silent on these. Each says what the program does until the owner decides otherwise.
+
+- **May a secretary approve a claim that she entered herself?** She may. A region may have only one secretary, and she has to enter the old paper book and claims that come by post. Each decision is signed with her name.
+- **Does "everyone" include people who haven't signed in?** It does, so record holders' names and clubs are public.
+- **Are there age groups, or minimum standards for a vacant record?** There are none. Any approved lift takes a vacant record.
+
+## Rules that must always hold
+Who may see and do what:
+
+| | A visitor | A lifter or coach | A secretary |
+|-|-|-|-|
+| See the records and their histories | yes | yes | yes |
+| Send a claim | no | yes | yes |
+| See a claim, with its bodyweight, attempts and certificates | no | their own | all |
+| Correct or take back a claim that has never been approved | no | their own | her own |
+| Approve, decline, or withdraw an approval | no | no | yes |
+| See and tick off the certificates to recall | no | no | yes |
+| Appoint another secretary, or load the sample | no | no | yes |
+
+1. Every step in a record's history is heavier than the one before, and on a later day.
+2. A history comes out the same whatever order the claims are approved in.
+3. Withdrawing an approval restores any records that it displaced, unless another approved lift also beats them.
+4. Only approved claims count, every approved claim counts, and it counts just as the lifter's card says.
+5. Before approving or withdrawing, the secretary sees which records it would cancel and whose certificates she'd recall. If that has changed by the time she presses, nothing is saved.
+6. A record that's cancelled has its certificate recalled, and a record that stands never does.
+7. Nobody but the claimant and a secretary learns a bodyweight, or anything about a claim that holds no record.
+8. Nobody sends, corrects or takes back a claim in someone else's name, and only a secretary decides one.
+9. Once a claim has been approved, its card never changes and it's never deleted.
+10. Nobody claims a lift that hasn't happened yet.
+
+## Other rules that a user would notice
+- The classes are women's 49, 53, 57, 61, 69, 77, 86 and +86 kg, and men's 60, 65, 70, 75, 85, 95, 110 and +110 kg, for lifts of any date. A class includes its limit, so 69.00 kg is in the 69 kg class and 69.01 kg isn't.
+- A claim counts once for each record: its best good snatch, its best good clean and jerk, and their total. A total needs a good lift of each kind.
+- Equalling a record doesn't break it.
+- Of lifts on the same day, only the heaviest is a step. If they weigh the same, the claim that was sent first holds it. Correcting a claim counts as sending it anew. Bodyweight never breaks a tie, since that would give it away.
+- Approving says that the lifts happened. A claim that sets no record can be approved too, and becomes a record if the approval of the lift that beat it is withdrawn. Rule 2 depends on this.
+- Attempts are whole kilograms from 20 to 300. The bar never goes down, and goes up after a good lift. An attempt that wasn't taken is entered as missed. A card needs at least one good lift.
+- A bodyweight is from 25 to 250 kg, to two decimal places.
+- A lift's date is from 1973, when the press was dropped from the total, up to the latest date that it is anywhere on Earth.
+- Declining a claim or withdrawing an approval needs a reason, which the claimant sees. Either claim can still be approved later.
+- Correcting a declined claim sends it back to the secretary.
+- A certificate counts as issued the moment that its lift becomes a record. If a cancelled record is restored, its recall is called off and its certificate is valid again.
+- The public history doesn't show cancelled records, since those depend on the order of approval.
+- The sample's lifters are invented. It can only be loaded while no claim is approved, and removing it removes nothing else. Its claims are the one exception to rules 8 and 9.
