@@ -1,0 +1,77 @@
+// A lifter's card: what they did at one meet. A form shows the message that follows each `where`.
+import time
+import ./classes { Bodyweight, Category, WeightClass, class_for }
+
+pub type Name = Text
+  where not it.is_blank() and it.char_count() <= 80, "Enter a name of up to 80 characters."
+
+pub type Club = Text where it.char_count() <= 80, "Keep the club's name to 80 characters."
+
+// Until 1973 a total included the press.
+pub type LiftDate = time.Date where it.year >= 1973, "The record book begins in 1973."
+
+pub type Kilos = Int where 20 <= it <= 300, "Enter 20 to 300 kg."
+pub type Outcome = good | missed
+
+pub data Attempt { kilos: Kilos, outcome: Outcome }
+
+// A lifter's three attempts at one lift.
+pub data Attempts { first: Attempt, second: Attempt, third: Attempt }
+  where may_follow(first, second) and may_follow(second, third),
+    "The bar can't go down, and has to go up after a good lift."
+
+pub fn may_follow(earlier: Attempt, later: Attempt) -> Bool {
+  later.kilos > earlier.kilos or (later.kilos == earlier.kilos and earlier.outcome is :missed)
+}
+
+pub data Card {
+  lifter: Name,
+  club: Club,
+  category: Category,
+  meet: Name,
+  date: LiftDate,
+  bodyweight: Bodyweight,
+  snatch: Attempts,
+  clean_and_jerk: Attempts,
+}
+
+// The three kinds of record.
+pub table Lift   | label: Str       | noun: Str {
+  snatch         | "Snatch"         | "snatch"
+  clean_and_jerk | "Clean and jerk" | "clean and jerk"
+  total          | "Total"          | "total"
+}
+
+// The heaviest good lift of each kind, or none if all three attempts were missed.
+pub data Bests { snatch: Kilos?, clean_and_jerk: Kilos? }
+
+pub fn Attempts.list(self) -> [Attempt; 3] { [@first, @second, @third] }
+
+pub fn Attempts.best(self) -> Kilos? {
+  claim (result is none) == @list().all(it => it.outcome is :missed)
+  claim if result is some(best) {
+    @list().has(Attempt { kilos: best, outcome: :good })
+      and @list().all(it => it.outcome is :missed or it.kilos <= best)
+  }
+
+  // The bar never goes down, so the last good lift is the heaviest.
+  @list().last_where(it => it.outcome is :good)?.kilos
+}
+
+pub fn Bests.kilos(self, lift: Lift) -> Int? {
+  match lift {
+    :snatch => try @snatch
+    :clean_and_jerk => try @clean_and_jerk
+    :total => (try @snatch) + (try @clean_and_jerk)
+  }
+}
+
+pub fn Card.bests(self) -> Bests {
+  Bests { snatch: @snatch.best(), clean_and_jerk: @clean_and_jerk.best() }
+}
+
+pub fn Card.weight_class(self) -> WeightClass { class_for(@category, @bodyweight) }
+
+// The server doesn't know where a meet was, so it allows the date in the world's earliest time
+// zone.
+pub fn Card.has_happened(self, now: Moment) -> Bool { @date <= time.date(now + 14h) }
