@@ -1,0 +1,98 @@
+// A record's history. It's never saved, but worked out from the approved lifts each time, so it
+// can't depend on how they came to be approved.
+import time
+
+// One approved lift, or total, that competes for a record.
+pub data Mark { date: time.Date, kilos: Size, sent_at: Moment, claim_id: Text }
+
+// Whether `other` keeps `mark` from being a record.
+spec fn beats(other: Mark, mark: Mark) -> Bool {
+  if other.date != mark.date {
+    other.date < mark.date and other.kilos >= mark.kilos
+  } else if other.kilos != mark.kilos {
+    other.kilos > mark.kilos
+  } else {
+    (other.sent_at, other.claim_id) < (mark.sent_at, mark.claim_id)
+  }
+}
+
+spec fn is_unbeaten(mark: Mark, marks: [Mark]) -> Bool {
+  every other in marks { not beats(other, mark) }
+}
+
+spec fn rises(earlier: Mark, later: Mark) -> Bool {
+  earlier.date < later.date and earlier.kilos < later.kilos
+}
+
+// Returns the marks that set the record, oldest first.
+pub fn steps(marks: [Mark]) -> List<Mark> {
+  // Every step is heavier than those before it, and on a later day.
+  claim result.strictly_sorted(rises)
+
+  // The steps are just the marks that nothing beats.
+  claim every step in result { marks.has(step) and is_unbeaten(step, marks) }
+  claim every mark in marks {
+    if is_unbeaten(mark, marks) { result.has(mark) }
+  }
+
+  // No lifter is passed over: by the day of each lift, the record is at least that heavy.
+  claim every mark in marks {
+    any step in result { step.date <= mark.date and step.kilos >= mark.kilos }
+  }
+
+  heavier_each_time(in_order(marks))
+}
+
+// Sorts by day, with each day's best first.
+fn in_order(marks: [Mark]) -> List<Mark> {
+  claim every mark in marks { result.has(mark) }
+  claim every mark in result { marks.has(mark) }
+  claim is_in_order(result)
+
+  marks.sorted_by(it => (it.date, -it.kilos, it.sent_at, it.claim_id))
+}
+
+spec fn is_in_order(marks: [Mark]) -> Bool {
+  every j in 0..marks.size {
+    every i in 0..j { marks[i].date <= marks[j].date and not beats(marks[j], marks[i]) }
+  }
+}
+
+fn heavier_each_time(marks: [Mark]) -> List<Mark> {
+  proved require is_in_order(marks)
+  claim result.strictly_sorted(rises)
+  claim every step in result { marks.has(step) and is_unbeaten(step, marks) }
+  claim every mark in marks { any step in result { step == mark or beats(step, mark) } }
+
+  var found = List<Mark>()
+  for at, mark in marks {
+    invariant found.strictly_sorted(rises)
+    invariant every step in found { marks[..at].has(step) and is_unbeaten(step, marks) }
+    invariant every done in marks[..at] { any step in found { step == done or beats(step, done) } }
+
+    if found.last() is some(standing) and standing.kilos >= mark.kilos { continue }
+    found.push(mark)
+  }
+
+  found
+}
+
+// The same approved lifts give the same history, whatever order they come in.
+pub proof fn order_makes_no_difference(marks: [Mark], reordered: [Mark]) {
+  require every mark in marks { reordered.has(mark) }
+  require every mark in reordered { marks.has(mark) }
+  claim steps(marks) == steps(reordered)
+
+  same_members_sorted(steps(marks), steps(reordered), rises)
+}
+
+// Withdrawing a mark costs no other its place, and brings back each one that it alone had beaten.
+pub proof fn withdrawing_restores(marks: [Mark], withdrawn: Mark) {
+  spec rest = marks.filter(it => it != withdrawn)
+  claim every step in steps(marks) { step == withdrawn or steps(rest).has(step) }
+  claim every mark in rest {
+    if (every other in marks { other == withdrawn or not beats(other, mark) }) {
+      steps(rest).has(mark)
+    }
+  }
+}
