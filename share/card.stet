@@ -58,7 +58,7 @@ pub fn Attempts.best(self) -> Kilos? {
   @list().last_where(it => it.outcome is :good)?.kilos
 }
 
-pub fn Bests.kilos(self, lift: Lift) -> Int? {
+pub fn Bests.kilos(self, lift: Lift) -> Size? {
   match lift {
     :snatch => try @snatch
     :clean_and_jerk => try @clean_and_jerk

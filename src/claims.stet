@@ -17,6 +17,7 @@ data NewClaim { id: Text, card: Card }
 NewClaim is backend.Change {
   fn save(self, user: User, edit db: State, edit tx: Tx) -> Text {
     check_card(@card, tx.now)
+    if db.approved.has(@id) { panic("a new id isn't in the book") }
     db.claims.insert(@id, Private(user.id, Claim { card: @card, sent_at: tx.now }))
     @id
   }

@@ -54,7 +54,9 @@ fn in_order(marks: [Mark]) -> List<Mark> {
 
 spec fn is_in_order(marks: [Mark]) -> Bool {
   every j in 0..marks.size {
-    every i in 0..j { marks[i].date <= marks[j].date and not beats(marks[j], marks[i]) }
+    every i in 0..j {
+      marks[i].date <= marks[j].date and not beats(marks[j], marks[i])
+    }
   }
 }
 
@@ -62,13 +64,17 @@ fn heavier_each_time(marks: [Mark]) -> List<Mark> {
   proved require is_in_order(marks)
   claim result.strictly_sorted(rises)
   claim every step in result { marks.has(step) and is_unbeaten(step, marks) }
-  claim every mark in marks { any step in result { step == mark or beats(step, mark) } }
+  claim every mark in marks {
+    any step in result { step == mark or beats(step, mark) }
+  }
 
   var found = List<Mark>()
   for at, mark in marks {
     invariant found.strictly_sorted(rises)
     invariant every step in found { marks[..at].has(step) and is_unbeaten(step, marks) }
-    invariant every done in marks[..at] { any step in found { step == done or beats(step, done) } }
+    invariant every done in marks[..at] {
+      any step in found { step == done or beats(step, done) }
+    }
 
     if found.last() is some(standing) and standing.kilos >= mark.kilos { continue }
     found.push(mark)

@@ -1,18 +1,57 @@
 // What the server saves, and the rules that it follows. Rows are held in memory, and each change is
 // synced to a log on disk before the reply is sent.
+import time
 import server/members
 import server/private_rows { Private }
 import server/saved_state
 import server/store
-import ../share/card { Card }
+import ../share/card { Bests, Card }
+import ../share/classes { WeightClass }
+import ../share/status { Status }
 import ./roles { Role }
 
 // A form shows the message that follows each `where`.
 pub type UserName = Text
   where not it.is_blank() and it.char_count() <= 100, "Enter a name of up to 100 characters."
 
-// `sent_at` is when the card was last sent or corrected.
-pub data Claim { card: Card, sent_at: Moment }
+// `by` is the secretary's user id.
+pub data Decision { status: Status, by: Text, at: Moment }
+
+pub data Claim {
+  card: Card,
+  sent_at: Moment,  // When the card was last sent or corrected.
+  status: Status = :waiting,
+  decisions: List<Decision> = [],  // Oldest first.
+}
+
+// The part of a claim that the record book is made from. It has no bodyweight.
+pub data Lifted {
+  class: WeightClass,
+  lifter: Text,
+  club: Text,
+  meet: Text,
+  date: time.Date,
+  bests: Bests,
+  sent_at: Moment,
+}
+
+pub fn Claim.lifted(self) -> Lifted {
+  Lifted {
+    class: @card.weight_class(),
+    lifter: @card.lifter,
+    club: @card.club,
+    meet: @card.meet,
+    date: @card.date,
+    bests: @card.bests(),
+    sent_at: @sent_at,
+  }
+}
+
+pub data LiftedIndexes { class: store.Index<Text> }
+
+pub LiftedIndexes is store.Indexes<Text, Lifted> {
+  fn add_keys(edit self, _id: Text, lifted: Lifted) { @class.add(lifted.class.name) }
+}
 
 pub type State {
   // By user id. Show these to others, and not email addresses.
@@ -20,6 +59,9 @@ pub type State {
 
   // By id. Each is owned by its claimant, and only access.stet and the rules can look inside.
   pub claims: store.Table<Text, Private<Claim>> = store.Table(),
+
+  // A row for each approved claim, under the same id.
+  pub approved: store.Table<Text, Lifted, store.InMemory, LiftedIndexes> = store.Table(),
 }
 
 pub State is store.Tables
@@ -44,7 +86,7 @@ pub State is saved_state.Stored {
   // This runs after every change, whichever mutation, job or sign-up made it. If a rule is broken,
   // nothing is saved. state.tests breaks each on purpose.
   fn rules(before: State, after: State, edit tx: saved_state.Tx) {
-    State { names, claims } = after
+    State { names, claims, approved } = after
 
     by_secretary = roles.is_secretary(tx.role)
 
@@ -54,5 +96,38 @@ pub State is saved_state.Stored {
     in_own_name = claims.all_new_values(before.claims, row => row.owner, id => id == tx.user_id)
     kept_in_own_name = tx.keeps_rule("nobody sends a claim in someone else's name", in_own_name)
     proved require kept_in_own_name
+
+    book_is_unchanged = approved.all_changes(before.approved, (_, _, _) => false)
+    kept_book =
+      tx.keeps_rule("only a secretary changes the records", by_secretary or book_is_unchanged)
+    proved require kept_book
+  }
+
+  fn invariants(before: State, after: State, edit checks: saved_state.Checks) {
+    State { claims, approved, .. } = after
+
+    each_claim_counts = claims.all_changes(before.claims, (id, _, row) => {
+      stored = row else return not approved.has(id)
+      agree(stored.read(private_rows.read_as(stored.owner)), approved.get(id))
+    })
+
+    only_claims_count = approved.all_changes(before.approved, (id, _, lifted) => {
+      stored = claims.get(id) else return lifted is none
+      agree(stored.read(private_rows.read_as(stored.owner)), lifted)
+    })
+
+    kept_agreement = checks.keeps_rule(
+      "the book has just the approved claims, as their cards say",
+      each_claim_counts and only_claims_count,
+    )
+    proved require kept_agreement
+  }
+}
+
+fn agree(saved: read Claim?, lifted: Lifted?) -> Bool {
+  if saved is some(found) and found.status is :approved {
+    lifted == found.lifted()
+  } else {
+    lifted is none
   }
 }

@@ -27,3 +27,33 @@ test "nobody sends a claim in someone else's name" {
   expect is_allowed("ann", current => current.claims.put("2", claim_by("ann")))
   expect not is_allowed("bo", current => current.claims.put("2", claim_by("ann")))
 }
+
+const secretary = Role.secretary.rank()
+
+fn approved_claim() -> Claim {
+  Claim { card: card_for("Ann", "2025-05-10", 80), sent_at: Moment.epoch(), status: :approved }
+}
+
+fn approve(edit current: State) {
+  current.claims.put("1", Private("ann", approved_claim()))
+  current.approved.put("1", approved_claim().lifted())
+}
+
+test "only a secretary changes the records" {
+  expect is_allowed("moira", secretary, current => approve(edit current))
+  expect not is_allowed(each("ann", "bo"), current => approve(edit current))
+}
+
+test "the book has just the approved claims, as their cards say" {
+  lifted = approved_claim().lifted()
+  expect not is_allowed("moira", secretary, current => current.approved.put(each("1", "2"), lifted))
+  expect not is_allowed("moira", secretary, current => {
+    approve(edit current)
+    current.approved.remove("1")
+  })
+
+  expect not is_allowed("moira", secretary, current => {
+    approve(edit current)
+    current.approved.put("1", Lifted { ..lifted, class: :women_61 })
+  })
+}

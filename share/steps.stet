@@ -1,0 +1,27 @@
+// Records as everyone may see them, and what a claim would do to one.
+import time
+import ./card { Lift }
+
+// One step in a record's history. No two steps of a record weigh the same.
+pub data Step { key kilos: Int, date: time.Date, lifter: Text, club: Text, meet: Text }
+
+// The steps are oldest first, so the last is today's record.
+pub data History { key lift: Lift, steps: List<Step> }
+
+// What one lift of a claim means for its record. `others` is the history without that claim, and
+// `displaced` are the steps of it that can't stand beside the claim.
+pub data Stake {
+  key lift: Lift,
+  date: time.Date,
+  kilos: Int?,
+  others: List<Step>,
+  sets_record: Bool,
+  displaced: List<Step>,
+}
+
+// The record as it stood at the end of a day, or none if it was vacant.
+pub fn standing_on(steps: [Step], date: time.Date) -> Step? {
+  steps.last_where(step => step.date <= date)
+}
+
+pub fn Stake.standing(self) -> Step? { standing_on(@others, @date) }

@@ -1,0 +1,63 @@
+// The record book: the histories that the approved claims make.
+import ../share/card { Lift }
+import ../share/classes { WeightClass }
+import ../share/steps { History, Stake, Step }
+import ./history { Mark }
+import ./state { Claim, Lifted, State }
+
+fn mark_of(claim_id: Str, lifted: Lifted, lift: Lift) -> Mark? {
+  Mark { date: lifted.date, kilos: try lifted.bests.kilos(lift), sent_at: lifted.sent_at, claim_id }
+}
+
+fn marks(db: State, class: WeightClass, lift: Lift) -> List<Mark> {
+  in_class = db.approved.all_with_key(it => it.class, class.name).to_list()
+  in_class.filter_map(((id, lifted)) => mark_of(id, lifted, lift))
+}
+
+// The marks that are steps in a record's history, oldest first.
+pub fn holders(db: State, class: WeightClass, lift: Lift) -> List<Mark> {
+  history.steps(marks(db, class, lift))
+}
+
+fn step_for(db: State, mark: Mark) -> Step {
+  lifted = db.approved.get(mark.claim_id) else panic("a mark comes from an approved claim")
+  Step {
+    kilos: mark.kilos,
+    date: mark.date,
+    lifter: lifted.lifter,
+    club: lifted.club,
+    meet: lifted.meet,
+  }
+}
+
+pub fn histories(db: State, class: WeightClass) -> List<History> {
+  Lift.all.map(lift => History {
+    lift,
+    steps: holders(db, class, lift).map(mark => step_for(db, mark)),
+  })
+}
+
+// Compares each history with the claim and without it. So if the claim is approved this says what
+// withdrawing would undo, and otherwise what approving would do.
+pub fn stakes(db: State, id: Str, saved: Claim) -> List<Stake> {
+  lifted = saved.lifted()
+  Lift.all.map(lift => stake(db, id, lifted, lift))
+}
+
+fn stake(db: State, id: Str, lifted: Lifted, lift: Lift) -> Stake {
+  var rivals = marks(db, lifted.class, lift).filter(mark => mark.claim_id != id)
+  without_claim = history.steps(rivals)
+  if mark_of(id, lifted, lift) is some(own) { rivals.push(own) }
+  with_claim = history.steps(rivals)
+
+  Stake {
+    lift,
+    date: lifted.date,
+    kilos: lifted.bests.kilos(lift),
+    others: without_claim.map(mark => step_for(db, mark)),
+    sets_record: with_claim.any(mark => mark.claim_id == id),
+    displaced: without_claim
+      .filter(mark => not with_claim.has(mark))
+      .map(mark => step_for(db, mark)),
+  }
+}

@@ -1,0 +1,87 @@
+import server/scenarios { TestClient, anonymous }
+import ../share/card { Lift, card_for }
+import ./account { joined, signed_in }
+import ./claims
+import ./main { play }
+import ./records
+
+with scenarios
+
+pub fn seen_by(secretary: TestClient, id: Str) -> Seen<Case> {
+  Seen.of(secretary.send(Server.desk.review(id)).case)
+}
+
+pub fn approve_claim(secretary: TestClient, id: Str) {
+  secretary.send(Server.desk.approve(seen_by(secretary, id)))
+}
+
+// Has a card sent and approved, and returns the claim's id.
+pub fn approved(secretary: TestClient, claimant: TestClient, card: Card) -> Text {
+  id = claimant.send(Server.claims.send(card))
+  approve_claim(secretary, id)
+  id
+}
+
+// The steps that a visitor is sent for a record of the women's 69 kg class.
+pub fn public_steps(lift: Lift) -> List<Text> {
+  histories = anonymous().send(Server.records.histories(:women_69))
+  histories[Int(lift)].steps.map(step => "{step.lifter} {step.kilos}")
+}
+
+test "a claim counts once it's approved, for its best good lifts and their total" {
+  play(() => {
+    (secretary, coach) = (signed_in("admin"), joined("coach"))
+    id = coach.send(Server.claims.send(card_for("Ann", "2025-05-10", 80, 101)))
+    expect public_steps(:snatch).is_empty()
+    approve_claim(secretary, id)
+    expect Lift.all.map(lift => public_steps(lift)[0]) == ["Ann 80", "Ann 101", "Ann 181"]
+    expect approve_claim(secretary, id) fails e and e.message == "That claim is already approved."
+  })
+}
+
+test "a lift counts only in its own class, and a card with no good jerk has no total" {
+  play(() => {
+    (secretary, coach) = (signed_in("admin"), joined("coach"))
+    _ = approved(secretary, coach, Card { ..card_for("Bea", "2024-01-06", 99), bodyweight: 69.01 })
+    _ = approved(secretary, coach, Card { ..card_for("Cal", "2024-01-06", 99), category: :men })
+    _ = approved(secretary, coach, card_for("Ann", "2025-05-10", 80, 0))
+    expect public_steps(:snatch) == ["Ann 80"] and public_steps(:total).is_empty()
+  })
+}
+
+test "a late claim is checked against the record on its day, and shows what it would cancel" {
+  play(() => {
+    (secretary, coach) = (signed_in("admin"), joined("coach"))
+    _ = approved(secretary, coach, card_for("Ann", "2023-03-04", 80))
+    _ = approved(secretary, coach, card_for("Bea", "2025-05-10", 84))
+    _ = approved(secretary, coach, card_for("Cat", "2026-02-07", 88))
+    late = coach.send(Server.claims.send(card_for("Dee", "2024-06-01", 84)))
+
+    snatch = copy seen_by(secretary, late).value.stakes[0]
+    expect snatch.standing()?.lifter == "Ann" and snatch.sets_record
+    expect snatch.displaced.map(step => step.lifter) == ["Bea"]
+    approve_claim(secretary, late)
+    expect public_steps(:snatch) == ["Ann 80", "Dee 84", "Cat 88"]
+  })
+}
+
+test "an approval is refused if it would now cancel a record that she hasn't seen" {
+  play(() => {
+    (secretary, coach) = (signed_in("admin"), joined("coach"))
+    late = coach.send(Server.claims.send(card_for("Dee", "2024-06-01", 90)))
+    seen = seen_by(secretary, late)
+    _ = approved(secretary, coach, card_for("Bea", "2025-05-10", 84))
+    expect secretary.send(Server.desk.approve(seen)) fails e
+      and e.message.contains("Check it again")
+    expect public_steps(:snatch) == ["Bea 84"]
+  })
+}
+
+test "a claimant can't review or approve their own claim" {
+  play(() => {
+    (secretary, ann) = (signed_in("admin"), joined("ann"))
+    id = ann.send(Server.claims.send(card_for("Ann", "2025-05-10", 80)))
+    expect ann.send(Server.desk.review(id)) fails e and e.kind is :forbidden
+    expect ann.send(Server.desk.approve(seen_by(secretary, id))) fails e and e.kind is :forbidden
+  })
+}
