@@ -1,6 +1,23 @@
 // Where a claim has got to.
 
+// `withdrawn` is for a claim whose approval the secretary has withdrawn.
 pub table Status | label: Str {
   waiting        | "Waiting"
   approved       | "Approved"
+  declined       | "Declined"
+  withdrawn      | "Withdrawn"
 }
+
+// Whether a secretary may give a claim the status `next`.
+pub table Status.may_become(self, next: Status) -> Bool {
+  :waiting  | :declined  => true
+  :approved | :withdrawn => true
+  :approved | _          => false
+  _         | :approved  => true
+  _         | _          => false
+}
+
+pub fn Status.was_ever_approved(self) -> Bool { self is :approved | :withdrawn }
+
+pub type Reason = Text
+  where not it.is_blank() and it.char_count() <= 500, "Give a reason, in up to 500 characters."

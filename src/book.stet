@@ -3,7 +3,7 @@ import ../share/card { Lift }
 import ../share/classes { WeightClass }
 import ../share/steps { History, Stake, Step }
 import ./history { Mark }
-import ./state { Claim, Lifted, State }
+import ./state { Claim, Lifted, Recall, State }
 
 fn mark_of(claim_id: Str, lifted: Lifted, lift: Lift) -> Mark? {
   Mark { date: lifted.date, kilos: try lifted.bests.kilos(lift), sent_at: lifted.sent_at, claim_id }
@@ -19,22 +19,22 @@ pub fn holders(db: State, class: WeightClass, lift: Lift) -> List<Mark> {
   history.steps(marks(db, class, lift))
 }
 
+pub fn holds_record(db: State, claim_id: Str, lift: Lift) -> Bool {
+  lifted = db.approved.get(claim_id) else return false
+  holders(db, lifted.class, lift).any(mark => mark.claim_id == claim_id)
+}
+
 fn step_for(db: State, mark: Mark) -> Step {
   lifted = db.approved.get(mark.claim_id) else panic("a mark comes from an approved claim")
-  Step {
-    kilos: mark.kilos,
-    date: mark.date,
-    lifter: lifted.lifter,
-    club: lifted.club,
-    meet: lifted.meet,
-  }
+  lifted.step(mark.kilos)
+}
+
+pub fn steps_of(db: State, class: WeightClass, lift: Lift) -> List<Step> {
+  holders(db, class, lift).map(mark => step_for(db, mark))
 }
 
 pub fn histories(db: State, class: WeightClass) -> List<History> {
-  Lift.all.map(lift => History {
-    lift,
-    steps: holders(db, class, lift).map(mark => step_for(db, mark)),
-  })
+  Lift.all.map(lift => History { lift, steps: steps_of(db, class, lift) })
 }
 
 // Compares each history with the claim and without it. So if the claim is approved this says what
@@ -59,5 +59,19 @@ fn stake(db: State, id: Str, lifted: Lifted, lift: Lift) -> Stake {
     displaced: without_claim
       .filter(mark => not with_claim.has(mark))
       .map(mark => step_for(db, mark)),
+  }
+}
+
+// Recalls the certificate of each record in a class that has been cancelled since `before`, and
+// calls off the recall of each that stands again.
+pub fn update_recalls(edit db: State, before: State, class: WeightClass, now: Moment) {
+  for lift in Lift.all {
+    standing = holders(db, class, lift)
+    for mark in standing { db.recalls.remove((mark.claim_id, lift.name)) }
+    for mark in holders(before, class, lift) {
+      if standing.has(mark) { continue }
+      recall = Recall { claim_id: mark.claim_id, lift, since: now }
+      db.recalls.put((mark.claim_id, lift.name), recall)
+    }
   }
 }

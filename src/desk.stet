@@ -3,7 +3,7 @@ import calls { Seen }
 import server/backend { Staff, Tx }
 import server/private_rows { Private }
 import ../share/card { Card }
-import ../share/status { Status }
+import ../share/status { Reason, Status }
 import ../share/steps { Stake }
 import ./access { Filed }
 import ./book
@@ -32,9 +32,27 @@ export query review(secretary: Staff, db: State, id: Text) -> Review {
 // A claim that sets no record can be approved too. Otherwise the history that's left after a
 // withdrawal would depend on which claim she had come to first.
 export mutation approve(secretary: Staff, edit db: State, edit tx: Tx, seen: Seen<Case>) {
-  filed = unchanged(db, secretary, seen)
-  if filed.saved.status is :approved { fail calls.invalid("That claim is already approved.") }
-  decide(edit db, filed, Decision { status: :approved, by: tx.user_id, at: tx.now })
+  decide(edit db, tx, unchanged(db, secretary, seen), :approved, "")
+}
+
+export mutation decline(
+  secretary: Staff,
+  edit db: State,
+  edit tx: Tx,
+  seen: Seen<Case>,
+  reason: Reason,
+) {
+  decide(edit db, tx, unchanged(db, secretary, seen), :declined, reason)
+}
+
+export mutation withdraw(
+  secretary: Staff,
+  edit db: State,
+  edit tx: Tx,
+  seen: Seen<Case>,
+  reason: Reason,
+) {
+  decide(edit db, tx, unchanged(db, secretary, seen), :withdrawn, reason)
 }
 
 fn unchanged(db: State, secretary: Staff, seen: Seen<Case>) -> Filed {
@@ -47,13 +65,16 @@ fn unchanged(db: State, secretary: Staff, seen: Seen<Case>) -> Filed {
   filed
 }
 
-fn decide(edit db: State, filed: Filed, decision: Decision) {
-  decided = Claim {
-    ..filed.saved,
-    status: decision.status,
-    decisions: filed.saved.decisions + [decision],
+fn decide(edit db: State, tx: Tx, filed: Filed, status: Status, reason: Str) {
+  Filed { id, owner, saved } = filed
+  if not saved.status.may_become(status) {
+    fail calls.invalid("That can't be done to a claim that's {saved.status.name}.")
   }
 
-  db.claims.put(filed.id, Private(filed.owner, decided))
-  db.approved.put(filed.id, decided.lifted())
+  before = copy db
+  decision = Decision { status, by: tx.user_id, at: tx.now, reason }
+  decided = Claim { ..saved, status, decisions: saved.decisions + [decision] }
+  db.claims.put(id, Private(owner, decided))
+  if status is :approved { db.approved.put(id, decided.lifted()) } else { db.approved.remove(id) }
+  book.update_recalls(edit db, before, saved.card.weight_class(), tx.now)
 }

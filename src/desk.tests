@@ -1,4 +1,4 @@
-import server/scenarios { TestClient, anonymous }
+import server/scenarios { TestClient, anonymous, wait }
 import ../share/card { Lift, card_for }
 import ./account { joined, signed_in }
 import ./claims
@@ -13,6 +13,10 @@ pub fn seen_by(secretary: TestClient, id: Str) -> Seen<Case> {
 
 pub fn approve_claim(secretary: TestClient, id: Str) {
   secretary.send(Server.desk.approve(seen_by(secretary, id)))
+}
+
+pub fn withdraw_approval(secretary: TestClient, id: Str) {
+  secretary.send(Server.desk.withdraw(seen_by(secretary, id), "The scales were wrong."))
 }
 
 // Has a card sent and approved, and returns the claim's id.
@@ -35,7 +39,8 @@ test "a claim counts once it's approved, for its best good lifts and their total
     expect public_steps(:snatch).is_empty()
     approve_claim(secretary, id)
     expect Lift.all.map(lift => public_steps(lift)[0]) == ["Ann 80", "Ann 101", "Ann 181"]
-    expect approve_claim(secretary, id) fails e and e.message == "That claim is already approved."
+    expect approve_claim(secretary, id) fails e
+      and e.message == "That can't be done to a claim that's approved."
   })
 }
 
@@ -83,5 +88,58 @@ test "a claimant can't review or approve their own claim" {
     id = ann.send(Server.claims.send(card_for("Ann", "2025-05-10", 80)))
     expect ann.send(Server.desk.review(id)) fails e and e.kind is :forbidden
     expect ann.send(Server.desk.approve(seen_by(secretary, id))) fails e and e.kind is :forbidden
+  })
+}
+
+test "a withdrawal restores what the claim displaced, unless another lift also beats it" {
+  play(() => {
+    (secretary, coach) = (signed_in("admin"), joined("coach"))
+    _ = approved(secretary, coach, card_for("Ann", "2025-05-10", 80))
+    _ = approved(secretary, coach, card_for("Bea", "2026-02-07", 85))
+    heaviest = approved(secretary, coach, card_for("Cat", "2023-03-04", 90))
+    _ = approved(secretary, coach, card_for("Dee", "2024-06-01", 82))
+    expect public_steps(:snatch) == ["Cat 90"]
+    withdraw_approval(secretary, heaviest)
+    expect public_steps(:snatch) == ["Dee 82", "Bea 85"]
+    approve_claim(secretary, heaviest)
+    expect public_steps(:snatch) == ["Cat 90"]
+  })
+}
+
+test "only a waiting claim is declined, and only an approval is withdrawn" {
+  play(() => {
+    (secretary, ann) = (signed_in("admin"), joined("ann"))
+    id = ann.send(Server.claims.send(card_for("Ann", "2025-05-10", 80)))
+    expect withdraw_approval(secretary, id) fails e and e.kind is :invalid
+    secretary.send(Server.desk.decline(seen_by(secretary, id), "No scoresheet."))
+    expect public_steps(:snatch).is_empty()
+    approve_claim(secretary, id)
+    expect secretary.send(Server.desk.decline(seen_by(secretary, id), "No.")) fails e
+      and e.kind is :invalid
+    expect public_steps(:snatch) == ["Ann 80"]
+  })
+}
+
+test "the history is the same in all 24 orders of approving four claims" {
+  play(() => {
+    (secretary, coach) = (signed_in("admin"), joined("coach"))
+    var ids = [
+      card_for("Ann", "2024-06-01", 84), card_for("Bea", "2024-06-01", 84),
+      card_for("Cat", "2025-05-10", 84), card_for("Dee", "2023-03-04", 80),
+    ].map(card => {
+      wait(1m)
+      coach.send(Server.claims.send(card))
+    })
+
+    for order in 0..24 {
+      var left = copy ids
+      while not left.is_empty() {
+        position = order / [1, 12, 4, 1][left.size - 1] % left.size
+        approve_claim(secretary, left.remove(position))
+      }
+
+      expect public_steps(:snatch) == ["Dee 80", "Ann 84"]
+      for id in ids { withdraw_approval(secretary, id) }
+    }
   })
 }

@@ -6,6 +6,7 @@ import ./account_mail
 import ./claims
 import ./desk
 import ./people
+import ./recalls
 import ./records
 import ./reset
 import ./state { database }
@@ -23,6 +24,7 @@ pub fn add(edit router: backend.Router) {
   claims.add_routes(edit router)
   desk.add_routes(edit router)
   people.add_routes(edit router)
+  recalls.add_routes(edit router)
   records.add_routes(edit router)
   reset.add_routes(edit router)
   backend.add_sign_out(edit router, database)

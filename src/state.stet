@@ -5,17 +5,22 @@ import server/members
 import server/private_rows { Private }
 import server/saved_state
 import server/store
-import ../share/card { Bests, Card }
+import ../share/card { Bests, Card, Lift }
 import ../share/classes { WeightClass }
 import ../share/status { Status }
+import ../share/steps { Step }
+import ./book
 import ./roles { Role }
 
 // A form shows the message that follows each `where`.
 pub type UserName = Text
   where not it.is_blank() and it.char_count() <= 100, "Enter a name of up to 100 characters."
 
-// `by` is the secretary's user id.
-pub data Decision { status: Status, by: Text, at: Moment }
+// `by` is the secretary's user id. An approval has no reason.
+pub data Decision { status: Status, by: Text, at: Moment, reason: Text }
+
+// A certificate that the secretary has to get back, since its lift is no longer a record.
+pub data Recall { claim_id: Text, lift: Lift, since: Moment, is_returned: Bool = false }
 
 pub data Claim {
   card: Card,
@@ -47,6 +52,10 @@ pub fn Claim.lifted(self) -> Lifted {
   }
 }
 
+pub fn Lifted.step(self, kilos: Int) -> Step {
+  Step { kilos, date: @date, lifter: @lifter, club: @club, meet: @meet }
+}
+
 pub data LiftedIndexes { class: store.Index<Text> }
 
 pub LiftedIndexes is store.Indexes<Text, Lifted> {
@@ -62,6 +71,9 @@ pub type State {
 
   // A row for each approved claim, under the same id.
   pub approved: store.Table<Text, Lifted, store.InMemory, LiftedIndexes> = store.Table(),
+
+  // By the claim's id and the lift's name.
+  pub recalls: store.Table<(Text, Text), Recall> = store.Table(),
 }
 
 pub State is store.Tables
@@ -86,7 +98,7 @@ pub State is saved_state.Stored {
   // This runs after every change, whichever mutation, job or sign-up made it. If a rule is broken,
   // nothing is saved. state.tests breaks each on purpose.
   fn rules(before: State, after: State, edit tx: saved_state.Tx) {
-    State { names, claims, approved } = after
+    State { names, claims, approved, recalls } = after
 
     by_secretary = roles.is_secretary(tx.role)
 
@@ -98,9 +110,26 @@ pub State is saved_state.Stored {
     proved require kept_in_own_name
 
     book_is_unchanged = approved.all_changes(before.approved, (_, _, _) => false)
+      and recalls.all_changes(before.recalls, (_, _, _) => false)
     kept_book =
       tx.keeps_rule("only a secretary changes the records", by_secretary or book_is_unchanged)
     proved require kept_book
+
+    recalls_follow_the_book = approved.all_changes(before.approved, (_, old_row, new_row) => {
+      [old_row?.class, new_row?.class].all(changed => {
+        class = changed else return true
+        Lift.all.all(lift => recalls_are_right(before, after, class, lift))
+      })
+    })
+
+    tx.guard_rule("just the cancelled records are recalled", recalls_follow_the_book)
+
+    only_cancelled = recalls.all_changes(before.recalls, (_, old_recall, new_recall) => {
+      recall = new_recall else old_recall else return true
+      book.holds_record(after, recall.claim_id, recall.lift) == (new_recall is none)
+    })
+
+    tx.guard_rule("a recall lasts just while its record is cancelled", only_cancelled)
   }
 
   fn invariants(before: State, after: State, edit checks: saved_state.Checks) {
@@ -130,4 +159,11 @@ fn agree(saved: read Claim?, lifted: Lifted?) -> Bool {
   } else {
     lifted is none
   }
+}
+
+fn recalls_are_right(before: State, after: State, class: WeightClass, lift: Lift) -> Bool {
+  standing = book.holders(after, class, lift)
+  (book.holders(before, class, lift) + standing).all(mark => {
+    after.recalls.has((mark.claim_id, lift.name)) != standing.has(mark)
+  })
 }

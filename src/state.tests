@@ -11,6 +11,10 @@ fn claim_by(owner: Str) -> Private<Claim> {
 fn is_allowed(user_id: Str, role: Int = 0, make_edit: fn(edit State)) -> Bool {
   var before = State {}
   before.claims.insert("1", claim_by("ann"))
+  may_change(before, user_id, role, make_edit)
+}
+
+fn may_change(before: State, user_id: Str, role: Int, make_edit: fn(edit State)) -> Bool {
   var after = copy before, tx = saved_state.fake_tx(user_id, Moment.epoch(), role)
   make_edit(edit after)
   saved_state.run_rules(before, after, edit tx)
@@ -56,4 +60,39 @@ test "the book has just the approved claims, as their cards say" {
     approve(edit current)
     current.approved.put("1", Lifted { ..lifted, class: :women_61 })
   })
+}
+
+// Bo's lift is older and heavier than Ann's, so it cancels her record.
+fn approve_older(edit current: State) {
+  older = Claim { ..approved_claim(), card: card_for("Bo", "2024-06-01", 90) }
+  current.claims.put("2", Private("moira", older))
+  current.approved.put("2", older.lifted())
+}
+
+fn recall(edit current: State, claim_id: Str) {
+  current.recalls.put((claim_id, "snatch"), Recall {
+    claim_id,
+    lift: :snatch,
+    since: Moment.epoch(),
+  })
+}
+
+test "just the cancelled records are recalled" {
+  var before = State {}
+  approve(edit before)
+  expect not may_change(before, "moira", secretary, current => approve_older(edit current))
+  expect not may_change(before, "moira", secretary, current => recall(edit current, "1"))
+  expect may_change(before, "moira", secretary, current => {
+    approve_older(edit current)
+    recall(edit current, "1")
+  })
+
+  approve_older(edit before)
+  recall(edit before, "1")
+  expect not may_change(
+    before,
+    "moira",
+    secretary,
+    current => current.recalls.remove(("1", "snatch")),
+  )
 }

@@ -1,0 +1,72 @@
+// The certificates that the secretary has to get back.
+import calls
+import server/backend { Staff }
+import ../share/card { Lift }
+import ../share/classes { WeightClass }
+import ../share/steps { Step, standing_on }
+import ./access
+import ./account
+import ./book
+import ./state { Recall, State }
+
+pub type Cause = beaten(Step) | approval_withdrawn
+
+pub data RecalledCertificate {
+  claim_id: Text,
+  class: WeightClass,
+  lift: Lift,
+  step: Step,
+  claimant: Text,
+  cause: Cause,
+  since: Moment,
+  is_returned: Bool,
+}
+
+// The newest come first.
+export query list(secretary: Staff, db: State) -> List<RecalledCertificate> {
+  oldest_first = db.recalls.all().values().sorted_by(recall => recall.since)
+  oldest_first.reversed().map(recall => describe(db, secretary, recall))
+}
+
+// The cause is worked out now and not saved, since the lift that first cancelled a record may have
+// been withdrawn while another still beats it.
+fn describe(db: State, secretary: Staff, recall: Recall) -> RecalledCertificate {
+  Recall { claim_id, lift, since, is_returned } = recall
+  filed = access.for_secretary(db, secretary, claim_id)
+  lifted = filed.saved.lifted()
+  kilos = lifted.bests.kilos(lift) else panic("only a good lift gets a certificate")
+  standing = standing_on(book.steps_of(db, lifted.class, lift), lifted.date)
+
+  RecalledCertificate {
+    claim_id,
+    class: lifted.class,
+    lift,
+    step: lifted.step(kilos),
+    claimant: account.name_of(db, filed.owner),
+    cause: if filed.saved.status is :approved and standing is some(step) {
+      :beaten(step)
+    } else {
+      :approval_withdrawn
+    },
+    since,
+    is_returned,
+  }
+}
+
+// `since` tells this recall from a later one of a certificate that was issued again meanwhile.
+export mutation set_returned(
+  _: Staff,
+  edit db: State,
+  claim_id: Text,
+  lift: Lift,
+  since: Moment,
+  is_returned: Bool,
+) {
+  recall = db.recalls.get((claim_id, lift.name))
+    else fail calls.not_found("That record has been restored, so its certificate is valid again.")
+  if recall.since != since {
+    fail calls.invalid("That certificate has been issued and recalled again since you looked.")
+  }
+
+  db.recalls.put((claim_id, lift.name), Recall { ..recall, is_returned })
+}
