@@ -21,3 +21,12 @@ pub fn Status.was_ever_approved(self) -> Bool { self is :approved | :withdrawn }
 
 pub type Reason = Text
   where not it.is_blank() and it.char_count() <= 500, "Give a reason, in up to 500 characters."
+
+// What has come of one lift of a claim. A former record was broken later, and keeps its
+// certificate.
+pub table Standing | label: Str             | has_certificate: Bool {
+  no_record        | "No record"            | false
+  current          | "Current record"       | true
+  former           | "Former record"        | true
+  recalled         | "Certificate recalled" | false
+}

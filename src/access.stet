@@ -1,6 +1,6 @@
 // Who may see which claim. A saved claim is private, and `read` is the only way to look inside.
 import calls
-import server/backend { Staff }
+import server/backend { Staff, User }
 import server/private_rows { Private }
 import ./roles
 import ./state { Claim, State }
@@ -17,9 +17,38 @@ pub fn read(user_id: Str, rank: Int, stored: Private<Claim>) -> read Claim? {
 // A claim, with the id that it's saved under and its claimant's.
 pub data Filed { id: Text, owner: Text, saved: Claim }
 
+fn find(db: State, user_id: Str, rank: Int, id: Str) -> Filed? {
+  stored = try db.claims.get(id)
+  Filed { id, owner: stored.owner, saved: try read(user_id, rank, stored) }
+}
+
+// A stranger is told the same whether or not the claim exists.
+pub fn to_see(db: State, user: User, id: Str) -> Filed {
+  find(db, user.id, user.role, id) else fail calls.not_found("There's no such claim.")
+}
+
+pub fn own_claims(db: State, user: User) -> List<Filed> {
+  ids = db.claims.all_with_key(it => it.owner, user.id).keys()
+  ids.filter_map(id => find(db, user.id, user.role, id))
+}
+
+// Returns why `user` may not correct this claim or take it back, or none if they may.
+pub fn change_refusal(user: User, filed: Filed) -> Str? {
+  if filed.owner != user.id { return "Only its claimant can change a claim." }
+  if filed.saved.status.was_ever_approved() {
+    return "The secretary has approved this claim, so it can no longer be changed."
+  }
+
+  none
+}
+
+pub fn to_change(db: State, user: User, id: Str) -> Filed {
+  filed = to_see(db, user, id)
+  if change_refusal(user, filed) is some(reason) { fail calls.forbidden(reason) }
+  filed
+}
+
 pub fn for_secretary(db: State, secretary: Staff, id: Str) -> Filed {
-  stored = db.claims.get(id)
+  find(db, secretary.id, secretary.role, id)
     else fail calls.not_found("There's no such claim. Its claimant may have taken it back.")
-  saved = read(secretary.id, secretary.role, stored) else fail calls.not_found()
-  Filed { id, owner: stored.owner, saved }
 }

@@ -1,6 +1,7 @@
 // The record book: the histories that the approved claims make.
 import ../share/card { Lift }
 import ../share/classes { WeightClass }
+import ../share/status { Standing }
 import ../share/steps { History, Stake, Step }
 import ./history { Mark }
 import ./state { Claim, Lifted, Recall, State }
@@ -22,6 +23,13 @@ pub fn holders(db: State, class: WeightClass, lift: Lift) -> List<Mark> {
 pub fn holds_record(db: State, claim_id: Str, lift: Lift) -> Bool {
   lifted = db.approved.get(claim_id) else return false
   holders(db, lifted.class, lift).any(mark => mark.claim_id == claim_id)
+}
+
+pub fn standing(db: State, claim_id: Str, class: WeightClass, lift: Lift) -> Standing {
+  if db.recalls.has((claim_id, lift.name)) { return :recalled }
+  marks_held = holders(db, class, lift)
+  position = marks_held.find_where(mark => mark.claim_id == claim_id) else return :no_record
+  if position == marks_held.size - 1 { :current } else { :former }
 }
 
 fn step_for(db: State, mark: Mark) -> Step {
@@ -66,10 +74,10 @@ fn stake(db: State, id: Str, lifted: Lifted, lift: Lift) -> Stake {
 // calls off the recall of each that stands again.
 pub fn update_recalls(edit db: State, before: State, class: WeightClass, now: Moment) {
   for lift in Lift.all {
-    standing = holders(db, class, lift)
-    for mark in standing { db.recalls.remove((mark.claim_id, lift.name)) }
+    still_held = holders(db, class, lift)
+    for mark in still_held { db.recalls.remove((mark.claim_id, lift.name)) }
     for mark in holders(before, class, lift) {
-      if standing.has(mark) { continue }
+      if still_held.has(mark) { continue }
       recall = Recall { claim_id: mark.claim_id, lift, since: now }
       db.recalls.put((mark.claim_id, lift.name), recall)
     }

@@ -1,10 +1,83 @@
 // What a lifter or a coach does with their claims.
-import calls
+import calls { Edit, Seen }
 import codec
+import fields
+import time
 import server/backend { After, Tx, User }
 import server/private_rows { Private }
-import ../share/card { Card }
+import ../share/card { Card, Lift }
+import ../share/status { Standing, Status }
+import ./access { Filed }
+import ./account
+import ./book
 import ./state { Claim, State }
+
+pub data OwnClaim { id: Text, card: Card, status: Status }
+pub data LiftStanding { key lift: Lift, standing: Standing }
+
+// A decision, with the secretary's name.
+pub data SignedDecision { status: Status, by: Text, at: Moment, reason: Text }
+
+pub data ClaimDetails {
+  own: OwnClaim,
+  claimant: Text,
+  sent_at: Moment,
+  decisions: List<SignedDecision>,
+  standings: List<LiftStanding>,
+  may_change: Bool,
+}
+
+fn shown(filed: Filed) -> OwnClaim {
+  OwnClaim { id: filed.id, card: filed.saved.card, status: filed.saved.status }
+}
+
+fn standings(db: State, filed: Filed) -> List<LiftStanding> {
+  class = filed.saved.card.weight_class()
+  Lift.all.map(lift => LiftStanding { lift, standing: book.standing(db, filed.id, class, lift) })
+}
+
+export query details(user: User, db: State, id: Text) -> ClaimDetails {
+  filed = access.to_see(db, user, id)
+  ClaimDetails {
+    own: shown(filed),
+    claimant: account.name_of(db, filed.owner),
+    sent_at: filed.saved.sent_at,
+    decisions: filed.saved.decisions.map(it => SignedDecision {
+      status: it.status,
+      by: account.name_of(db, it.by),
+      at: it.at,
+      reason: it.reason,
+    }),
+    standings: standings(db, filed),
+    may_change: access.change_refusal(user, filed) is none,
+  }
+}
+
+pub data ListedClaim {
+  id: Text,
+  lifter: Text,
+  class: Text,
+  meet: Text,
+  date: time.Date,
+  status: Status,
+  standings: List<LiftStanding>,
+}
+
+pub ListedClaim is fields.Fields
+
+// The latest to be sent comes first.
+export query mine(user: User, db: State) -> List<ListedClaim> {
+  oldest_first = access.own_claims(db, user).sorted_by(filed => filed.saved.sent_at)
+  oldest_first.reversed().map(filed => ListedClaim {
+    id: filed.id,
+    lifter: filed.saved.card.lifter,
+    class: filed.saved.card.weight_class().label(),
+    meet: filed.saved.card.meet,
+    date: filed.saved.card.date,
+    status: filed.saved.status,
+    standings: standings(db, filed),
+  })
+}
 
 // Returns the new claim's id. That's random, since one from `tx.new_id` would let a claimant count
 // other people's undecided claims.
@@ -16,11 +89,39 @@ data NewClaim { id: Text, card: Card }
 
 NewClaim is backend.Change {
   fn save(self, user: User, edit db: State, edit tx: Tx) -> Text {
-    check_card(@card, tx.now)
-    if db.approved.has(@id) { panic("a new id isn't in the book") }
-    db.claims.insert(@id, Private(user.id, Claim { card: @card, sent_at: tx.now }))
+    if db.claims.has(@id) { panic("a random id isn't taken") }
+    save_waiting(edit db, user, @id, Claim { card: @card, sent_at: tx.now }, tx.now)
     @id
   }
+}
+
+// A declined claim goes back to the secretary, even if its card is the same.
+export mutation correct(
+  user: User,
+  edit db: State,
+  edit tx: Tx,
+  id: Text,
+  change: Edit<Card>,
+) -> Card {
+  saved = access.to_change(db, user, id).saved
+  card = change.over(saved.card)
+  sent_at = if card == saved.card { saved.sent_at } else { tx.now }
+  save_waiting(edit db, user, id, Claim { card, sent_at, decisions: saved.decisions }, tx.now)
+  card
+}
+
+export mutation take_back(user: User, edit db: State, seen: Seen<OwnClaim>) {
+  filed = access.to_change(db, user, seen.value.id)
+  seen.check_unchanged(shown(filed))
+  if db.approved.has(filed.id) { panic("only an approved claim is in the book") }
+  db.claims.remove(filed.id)
+}
+
+fn save_waiting(edit db: State, user: User, id: Str, waiting: Claim, now: Moment) {
+  require not db.approved.has(id)
+
+  check_card(waiting.card, now)
+  db.claims.put(id, Private(user.id, waiting))
 }
 
 fn check_card(card: Card, now: Moment) {

@@ -1,6 +1,7 @@
 import server/scenarios { anonymous }
 import ../share/card { card_for }
-import ./account { joined }
+import ./account { joined, signed_in }
+import ./desk { approve_claim, approved, seen_by, withdraw_approval }
 import ./main { play }
 
 with scenarios
@@ -14,5 +15,63 @@ test "a claim needs an account, a day that has come and a good lift" {
       and e.message == "That day hasn't come yet."
     expect ann.send(Server.claims.send(card_for("Ann", "2027-03-01", 0, 0))) fails e
       and e.message.contains("nothing to claim")
+  })
+}
+
+test "a corrected claim goes back to the secretary, who can't approve the card that she saw before" {
+  play(() => {
+    (secretary, ann) = (signed_in("admin"), joined("ann"))
+    (first, second) = (card_for("Ann", "2025-05-10", 80), card_for("Ann", "2025-05-10", 90))
+    id = ann.send(Server.claims.send(first))
+    secretary.send(Server.desk.decline(seen_by(secretary, id), "The scoresheet differs."))
+    seen = seen_by(secretary, id)
+    _ = ann.send(Server.claims.correct(id, Edit.of(first, second)))
+
+    sent = ann.send(Server.claims.details(id))
+    expect sent.own == OwnClaim { id, card: second, status: :waiting }
+    expect sent.decisions.map(it => it.reason) == ["The scoresheet differs."]
+    expect secretary.send(Server.desk.approve(seen)) fails e and e.code == "changed_elsewhere"
+  })
+}
+
+test "a claim can't be changed once it has been approved, even after a withdrawal" {
+  play(() => {
+    (secretary, ann, card) = (signed_in("admin"), joined("ann"), card_for("Ann", "2025-05-10", 80))
+    id = approved(secretary, ann, card)
+    if each(true, false) { withdraw_approval(secretary, id) }
+    sent = ann.send(Server.claims.details(id))
+    expect not sent.may_change
+    expect ann.send(Server.claims.correct(id, Edit.of(card, card))) fails e and e.kind is :forbidden
+    expect ann.send(Server.claims.take_back(Seen.of(sent.own))) fails e and e.kind is :forbidden
+  })
+}
+
+test "only its claimant takes a claim back, and a stranger can't tell that it's there" {
+  play(() => {
+    (secretary, ann, bo) = (signed_in("admin"), joined("ann"), joined("bo"))
+    id = ann.send(Server.claims.send(card_for("Ann", "2025-05-10", 80)))
+    taking_back = Server.claims.take_back(Seen.of(ann.send(Server.claims.details(id)).own))
+    expect bo.send(Server.claims.mine()).is_empty()
+    expect bo.send(Server.claims.details(id)) fails e and e.kind is :not_found
+    expect bo.send(taking_back) fails e and e.kind is :not_found
+    expect secretary.send(taking_back) fails e and e.kind is :forbidden
+
+    seen = seen_by(secretary, id)
+    ann.send(taking_back)
+    expect ann.send(Server.claims.mine()).is_empty()
+    expect secretary.send(Server.desk.approve(seen)) fails e and e.message.contains("taken it back")
+  })
+}
+
+test "a claimant is told whether each lift is a record, was one, or was recalled" {
+  play(() => {
+    (secretary, ann, bo) = (signed_in("admin"), joined("ann"), joined("bo"))
+    id = ann.send(Server.claims.send(card_for("Ann", "2025-05-10", 80, 100)))
+    expect ann.send(Server.claims.mine())[0].standings.all(it => it.standing is :no_record)
+    approve_claim(secretary, id)
+    _ = approved(secretary, bo, card_for("Bo", "2024-06-01", 81, 0))
+    _ = approved(secretary, bo, card_for("Bo", "2026-02-07", 60, 101))
+    expect ann.send(Server.claims.mine())[0].standings.map(it => it.standing)
+      == [:recalled, :former, :current]
   })
 }

@@ -29,6 +29,12 @@ pub data Claim {
   decisions: List<Decision> = [],  // Oldest first.
 }
 
+pub data ClaimIndexes { owner: store.Index<Text> }
+
+pub ClaimIndexes is store.Indexes<Text, Private<Claim>> {
+  fn add_keys(edit self, _id: Text, stored: Private<Claim>) { @owner.add(stored.owner) }
+}
+
 // The part of a claim that the record book is made from. It has no bodyweight.
 pub data Lifted {
   class: WeightClass,
@@ -67,7 +73,7 @@ pub type State {
   pub names: store.Table<Text, UserName> = store.Table(),
 
   // By id. Each is owned by its claimant, and only access.stet and the rules can look inside.
-  pub claims: store.Table<Text, Private<Claim>> = store.Table(),
+  pub claims: store.Table<Text, Private<Claim>, store.InMemory, ClaimIndexes> = store.Table(),
 
   // A row for each approved claim, under the same id.
   pub approved: store.Table<Text, Lifted, store.InMemory, LiftedIndexes> = store.Table(),
@@ -105,9 +111,20 @@ pub State is saved_state.Stored {
     only_own_name = names.all_changes(before.names, (member_id, _, _) => member_id == tx.user_id)
     tx.guard_rule("only a secretary sets someone else's name", only_own_name or by_secretary)
 
-    in_own_name = claims.all_new_values(before.claims, row => row.owner, id => id == tx.user_id)
-    kept_in_own_name = tx.keeps_rule("nobody sends a claim in someone else's name", in_own_name)
-    proved require kept_in_own_name
+    in_good_hands = claims.all_changes(before.claims, (_, old_row, new_row) => {
+      owner = old_row?.owner else new_row?.owner else return true
+      reader = private_rows.read_as(owner)
+      (was, now) = (old_row?.read(reader), new_row?.read(reader))
+      (new_row?.owner else owner) == owner
+        and ((owner == tx.user_id and is_claimants_change(was, now, tx.now))
+          or (by_secretary and is_decision(was, now)))
+    })
+
+    kept_in_good_hands = tx.keeps_rule(
+      "only its claimant changes a card, until it's approved, and only a secretary decides",
+      in_good_hands,
+    )
+    proved require kept_in_good_hands
 
     book_is_unchanged = approved.all_changes(before.approved, (_, _, _) => false)
       and recalls.all_changes(before.recalls, (_, _, _) => false)
@@ -151,6 +168,25 @@ pub State is saved_state.Stored {
     )
     proved require kept_agreement
   }
+}
+
+// A claimant sends, corrects or takes back a claim that has never been approved. The lift has to
+// have happened, and the secretary's decisions stay as they were.
+fn is_claimants_change(was: read Claim?, now: read Claim?, time_now: Moment) -> Bool {
+  if was is some(earlier) and earlier.status.was_ever_approved() { return false }
+  sent = now else return true
+  sent.status is :waiting
+    and sent.card.has_happened(time_now)
+    and sent.decisions == (was?.decisions else [])
+}
+
+// A decision changes the status, and nothing that the claimant sent.
+fn is_decision(was: read Claim?, now: read Claim?) -> Bool {
+  earlier = was else return false
+  decided = now else return false
+  earlier.status.may_become(decided.status)
+    and decided.card == earlier.card
+    and decided.sent_at == earlier.sent_at
 }
 
 fn agree(saved: read Claim?, lifted: Lifted?) -> Bool {

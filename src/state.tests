@@ -1,6 +1,6 @@
 // These tests break each rule in `State.rules` on purpose. The mutations never do, so nothing else
 // would notice if a rule were weakened or removed. The same works for a rule that you add.
-import ../share/card { card_for }
+import ../share/card { card_for, day }
 
 fn claim_by(owner: Str) -> Private<Claim> {
   Private(owner, Claim { card: card_for("Ann", "2025-05-10", 80), sent_at: Moment.epoch() })
@@ -15,7 +15,7 @@ fn is_allowed(user_id: Str, role: Int = 0, make_edit: fn(edit State)) -> Bool {
 }
 
 fn may_change(before: State, user_id: Str, role: Int, make_edit: fn(edit State)) -> Bool {
-  var after = copy before, tx = saved_state.fake_tx(user_id, Moment.epoch(), role)
+  var after = copy before, tx = saved_state.fake_tx(user_id, day("2027-03-01").start_of_day(), role)
   make_edit(edit after)
   saved_state.run_rules(before, after, edit tx)
   tx.broken_rule is none  // It's an Error, whose text() is the rule's message, or else its name.
@@ -63,10 +63,13 @@ test "the book has just the approved claims, as their cards say" {
 }
 
 // Bo's lift is older and heavier than Ann's, so it cancels her record.
+fn older_claim(status: Status) -> Claim {
+  Claim { card: card_for("Bo", "2024-06-01", 90), sent_at: Moment.epoch(), status }
+}
+
 fn approve_older(edit current: State) {
-  older = Claim { ..approved_claim(), card: card_for("Bo", "2024-06-01", 90) }
-  current.claims.put("2", Private("moira", older))
-  current.approved.put("2", older.lifted())
+  current.claims.put("2", Private("bo", older_claim(:approved)))
+  current.approved.put("2", older_claim(:approved).lifted())
 }
 
 fn recall(edit current: State, claim_id: Str) {
@@ -80,6 +83,7 @@ fn recall(edit current: State, claim_id: Str) {
 test "just the cancelled records are recalled" {
   var before = State {}
   approve(edit before)
+  before.claims.put("2", Private("bo", older_claim(:waiting)))
   expect not may_change(before, "moira", secretary, current => approve_older(edit current))
   expect not may_change(before, "moira", secretary, current => recall(edit current, "1"))
   expect may_change(before, "moira", secretary, current => {
@@ -95,4 +99,41 @@ test "just the cancelled records are recalled" {
     secretary,
     current => current.recalls.remove(("1", "snatch")),
   )
+}
+
+fn put_first(edit current: State, saved: Claim) { current.claims.put("1", Private("ann", saved)) }
+
+test "only its claimant corrects a card or takes it back, and not even a secretary" {
+  corrected = Claim { card: card_for("Ann", "2025-05-10", 81), sent_at: Moment.epoch() }
+  expect is_allowed("ann", current => put_first(edit current, corrected))
+  expect is_allowed("ann", current => current.claims.remove("1"))
+
+  role = each(0, secretary)
+  expect not is_allowed("bo", role, current => put_first(edit current, corrected))
+  expect not is_allowed("bo", role, current => put_first(edit current, Claim {
+    ..corrected,
+    status: :declined,
+  }))
+
+  expect not is_allowed("bo", role, current => current.claims.remove("1"))
+  expect not is_allowed("bo", role, current => current.claims.put("1", claim_by("bo")))
+}
+
+test "only a secretary decides a claim" {
+  declined = Claim { ..approved_claim(), status: :declined }
+  expect is_allowed("moira", secretary, current => put_first(edit current, declined))
+  expect not is_allowed("ann", current => put_first(edit current, declined))
+}
+
+test "a claim that has been approved is never corrected or removed" {
+  var before = State {}
+  put_first(edit before, Claim { ..approved_claim(), status: :withdrawn })
+  role = each(0, secretary)
+  expect not may_change(before, "ann", role, current => current.claims.remove("1"))
+  expect not may_change(before, "ann", role, current => current.claims.put("1", claim_by("ann")))
+}
+
+test "nobody claims a lift that hasn't happened yet" {
+  early = Claim { card: card_for("Ann", "2027-03-02", 80), sent_at: Moment.epoch() }
+  expect not is_allowed("ann", current => put_first(edit current, early))
 }
