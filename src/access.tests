@@ -1,15 +1,17 @@
+import calls { Edit, Seen }
 import server/access_test { Customer }
-import server/scenarios { anonymous }
+import server/scenarios { TestClient, anonymous, wait }
 import server/two_worlds
-import ../share/card { card_for }
+import ../share/card { Card, card_for }
 import ./account { joined, signed_in }
+import ./desk { Case, approve_claim, approved, seen_by }
 import ./main { play }
 import ./people { invited }
-import ./claims
+import ./claims { OwnClaim }
+import ./reset
 
-// This fails if a user can see or change what's another's, or use what's only for staff. It finds
-// each export by itself, so keep it when you replace the example. If the app is meant to share
-// something, list that here.
+// This fails if a user can see or change what's another's, or use what's only for a secretary. It
+// finds each export by itself.
 test "each route keeps users apart" with scenarios {
   set_time_limit(5m)
   access_test.run(play, set_up_users, [
@@ -19,9 +21,8 @@ test "each route keeps users apart" with scenarios {
   ])
 }
 
-// The test above lets a `:shared` route send anything. This one plays a scene twice, changing only
-// a secret, and fails if any route then sends an outsider something different. Copy it for each
-// thing that your app hides, such as a private title or a bid.
+// The test above lets a `:shared` route send anything. Each of these plays a scene twice, changing
+// only a secret, and fails if any route then sends an outsider something different.
 test "only a secretary can tell what a member's email address is" with scenarios {
   set_time_limit(5m)
   two_worlds.run(play, worlds => {
@@ -32,7 +33,76 @@ test "only a secretary can tell what a member's email address is" with scenarios
       () => admin.post_call(Server.people.invite("Ann", "ann@example.com", :member)),
       () => admin.post_call(Server.people.invite("Ann", "amy@example.com", :member)),
     )
+
+    try_every_write([bo, anonymous()])
   })
+}
+
+test "nobody else can tell that a claim is waiting" with scenarios {
+  set_time_limit(5m)
+  two_worlds.run(play, worlds => {
+    (secretary, ann, bo) = (signed_in("admin"), joined("ann"), joined("bo"))
+    _ = approved(secretary, bo, card_for("Bo", "2025-05-10", 80))
+    sending = Server.claims.send(card_for("Ann", "2024-06-01", 90))
+    _ = worlds.secretly(owner: ann, outsiders: [bo, anonymous()], () => ann.post_call(sending))
+    try_every_write([bo, anonymous()])
+  })
+}
+
+test "nobody else can tell a record holder's bodyweight, even from a tie" with scenarios {
+  set_time_limit(5m)
+  two_worlds.run(play, worlds => {
+    (secretary, ann, bo) = (signed_in("admin"), joined("ann"), joined("bo"))
+    card = card_for("Ann", "2025-05-10", 80)
+    _ = worlds.secretly_either(
+      owner: ann,
+      outsiders: [bo, anonymous()],
+      () => ann.post_call(Server.claims.send(Card { ..card, bodyweight: 62.10 })),
+      () => ann.post_call(Server.claims.send(Card { ..card, bodyweight: 68.90 })),
+    )
+
+    approve_claim(secretary, ann.send(Server.claims.mine())[0].id)
+    wait(1m)
+    _ = approved(secretary, bo, card_for("Bo", "2025-05-10", 80))
+    try_every_write([bo, anonymous()])
+  })
+}
+
+test "nobody else can tell that a claim which set no record was approved" with scenarios {
+  set_time_limit(5m)
+  two_worlds.run(play, worlds => {
+    (secretary, ann, bo) = (signed_in("admin"), joined("ann"), joined("bo"))
+    _ = approved(secretary, bo, card_for("Bo", "2024-06-01", 90))
+    id = ann.send(Server.claims.send(card_for("Ann", "2025-05-10", 80)))
+    approving = Server.desk.approve(seen_by(secretary, id))
+    _ = worlds.secretly(
+      owner: secretary,
+      outsiders: [bo, anonymous()],
+      () => secretary.post_call(approving),
+    )
+    try_every_write([bo, anonymous()])
+  })
+}
+
+// The test can't make up a card or a code by itself, so each outsider sends the calls that take
+// one.
+fn try_every_write(outsiders: [TestClient]) {
+  card = card_for("Ann", "2024-06-01", 90)
+  for outsider in outsiders {
+    id = outsider.send(Server.claims.send(card)) catch _ { "none" }
+    _ = outsider.post_call(Server.claims.correct(id, Edit.of(card, card)))
+    _ = outsider.post_call(Server.claims.take_back(Seen.of(OwnClaim {
+      id,
+      card,
+      status: :waiting,
+    })))
+
+    seen = Seen.of(Case { id, card, status: :waiting, decision_count: 0, stakes: [] })
+    _ = outsider.post_call(Server.desk.approve(seen))
+    _ = outsider.post_call(Server.desk.decline(seen, "No."))
+    _ = outsider.post_call(Server.desk.withdraw(seen, "No."))
+    _ = outsider.post_call(Server.reset.set_password("a-guess", "a-password"))
+  }
 }
 
 // This is called for each of two users, on one server. If the test can't make an export work, it

@@ -1,8 +1,12 @@
-import server/scenarios { TestClient, anonymous, wait }
+import calls { Edit }
+import tasks
+import server/scenarios { TestClient, anonymous, kill, start, wait }
 import ../share/card { Lift, card_for }
 import ./account { joined, signed_in }
 import ./claims
 import ./main { play }
+import ./people { invited }
+import ./recalls { outstanding }
 import ./records
 
 with scenarios
@@ -141,5 +145,61 @@ test "the history is the same in all 24 orders of approving four claims" {
       expect public_steps(:snatch) == ["Dee 80", "Ann 84"]
       for id in ids { withdraw_approval(secretary, id) }
     }
+  })
+}
+
+// ## Between people
+
+test "of two secretaries who approve rival claims at once, the second has to look again" {
+  play(() => {
+    secretaries = [signed_in("admin"), invited("moira", :secretary).0]
+    coach = joined("coach")
+    cards = [card_for("Bea", "2025-05-10", 84), card_for("Dee", "2024-06-01", 90)]
+    ids = cards.map(card => coach.send(Server.claims.send(card)))
+    approvals = ids.map(id => Server.desk.approve(seen_by(secretaries[0], id)))
+    simulate(only: [], () => {
+      replies = tasks.map_index(2, i => secretaries[i].post_call(approvals[i]))
+      expect replies.count(reply => reply.status() == 200) == 1
+      approve_claim(secretaries[0], if replies[0].status() == 200 { ids[1] } else { ids[0] })
+      expect public_steps(:snatch) == ["Dee 90"]
+    })
+  })
+}
+
+test "a correction and an approval race, and the book never has a card that she didn't see" {
+  play(() => {
+    (secretary, ann, card) = (signed_in("admin"), joined("ann"), card_for("Ann", "2025-05-10", 80))
+    id = ann.send(Server.claims.send(card))
+    approving = Server.desk.approve(seen_by(secretary, id))
+    correcting = Server.claims.correct(id, Edit.of(card, card_for("Ann", "2025-05-10", 120)))
+    simulate(only: [], () => {
+      replies = tasks.map_index(2, i => if i == 0 {
+        secretary.post_call(approving)
+      } else {
+        ann.post_call(correcting)
+      })
+
+      expect replies.count(reply => reply.status() == 200) == 1
+      expect public_steps(:snatch).join(",")
+        == if replies[0].status() == 200 { "Ann 80" } else { "" }
+    })
+  })
+}
+
+test "an approval and its recall are saved once, whatever happens to the server" {
+  set_time_limit(2m)
+  play(() => {
+    (secretary, coach) = (signed_in("admin"), joined("coach"))
+    _ = approved(secretary, coach, card_for("Bea", "2025-05-10", 84))
+    late = coach.send(Server.claims.send(card_for("Dee", "2024-06-01", 90)))
+    approving = Server.desk.approve(seen_by(secretary, late))
+    same_call = secretary.with_header("idempotency-key", "approval")
+    _ = simulate(() => same_call.post_call(approving))
+    same_call.send(approving)
+    kill()
+    start([])
+    expect public_steps(:snatch) == ["Dee 90"]
+    expect outstanding(secretary) == ["Bea snatch 84: Dee"]
+    expect coach.send(Server.claims.details(late)).decisions.size == 1
   })
 }
