@@ -8,7 +8,7 @@ import ./desk { Case, approve_claim, approved, seen_by }
 import ./main { play }
 import ./people { invited }
 import ./claims { OwnClaim }
-import ./reset
+import ./sample
 
 // This fails if a user can see or change what's another's, or use what's only for a secretary. It
 // finds each export by itself.
@@ -84,8 +84,7 @@ test "nobody else can tell that a claim which set no record was approved" with s
   })
 }
 
-// The test can't make up a card or a code by itself, so each outsider sends the calls that take
-// one.
+// The test can't make up a card or an empty book, so each outsider sends the calls that need one.
 fn try_every_write(outsiders: [TestClient]) {
   card = card_for("Ann", "2024-06-01", 90)
   for outsider in outsiders {
@@ -101,7 +100,7 @@ fn try_every_write(outsiders: [TestClient]) {
     _ = outsider.post_call(Server.desk.approve(seen))
     _ = outsider.post_call(Server.desk.decline(seen, "No."))
     _ = outsider.post_call(Server.desk.withdraw(seen, "No."))
-    _ = outsider.post_call(Server.reset.set_password("a-guess", "a-password"))
+    _ = outsider.post_call(Server.sample.load())
   }
 }
 
@@ -118,7 +117,7 @@ fn set_up_users(name: Str) -> Customer {
   Customer {
     people: [user],
     staff: [copy admin],  // They may see every user's data.
-    staff_only: ["/_calls/people/*", "/_calls/desk/*", "/_calls/recalls/*"],
+    staff_only: ["/_calls/people/*", "/_calls/desk/*", "/_calls/sample/*", "/_calls/recalls/*"],
     refused: [(signed_out, "/_calls/account/my_name")],
     leavers: [(leaver, admin.new_call(Server.people.set_disabled(leaver_id, true)))],
   }

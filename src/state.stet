@@ -29,6 +29,9 @@ pub data Claim {
   decisions: List<Decision> = [],  // Oldest first.
 }
 
+// The owner of the sample's claims. No account has this id.
+pub const sample_owner = "the sample"
+
 pub data ClaimIndexes { owner: store.Index<Text> }
 
 pub ClaimIndexes is store.Indexes<Text, Private<Claim>> {
@@ -111,13 +114,20 @@ pub State is saved_state.Stored {
     only_own_name = names.all_changes(before.names, (member_id, _, _) => member_id == tx.user_id)
     tx.guard_rule("only a secretary sets someone else's name", only_own_name or by_secretary)
 
+    same_owners = claims.all_changes(before.claims, (_, old_row, new_row) => {
+      old_row is none or new_row is none or old_row?.owner == new_row?.owner
+    })
+
+    kept_owners = tx.keeps_rule("a claim never changes hands", same_owners)
+    proved require kept_owners
+
     in_good_hands = claims.all_changes(before.claims, (_, old_row, new_row) => {
       owner = old_row?.owner else new_row?.owner else return true
+      if owner == sample_owner and by_secretary { return true }
       reader = private_rows.read_as(owner)
       (was, now) = (old_row?.read(reader), new_row?.read(reader))
-      (new_row?.owner else owner) == owner
-        and ((owner == tx.user_id and is_claimants_change(was, now, tx.now))
-          or (by_secretary and is_decision(was, now)))
+      (owner == tx.user_id and is_claimants_change(was, now, tx.now))
+        or (by_secretary and is_decision(was, now))
     })
 
     kept_in_good_hands = tx.keeps_rule(
@@ -143,6 +153,7 @@ pub State is saved_state.Stored {
 
     only_cancelled = recalls.all_changes(before.recalls, (_, old_recall, new_recall) => {
       recall = new_recall else old_recall else return true
+      if not claims.has(recall.claim_id) { return new_recall is none }
       book.holds_record(after, recall.claim_id, recall.lift) == (new_recall is none)
     })
 
@@ -189,6 +200,12 @@ fn is_decision(was: read Claim?, now: read Claim?) -> Bool {
     and decided.sent_at == earlier.sent_at
 }
 
+// What the invariant tests for one id, for the proofs of changes that edit many claims.
+pub spec fn State.agrees_at(self, id: Str) -> Bool {
+  stored = @claims.row(id) else return @approved.row(id) is none
+  agree(stored.read(private_rows.read_as(stored.owner)), @approved.row(id))
+}
+
 fn agree(saved: read Claim?, lifted: Lifted?) -> Bool {
   if saved is some(found) and found.status is :approved {
     lifted == found.lifted()
@@ -200,6 +217,7 @@ fn agree(saved: read Claim?, lifted: Lifted?) -> Bool {
 fn recalls_are_right(before: State, after: State, class: WeightClass, lift: Lift) -> Bool {
   standing = book.holders(after, class, lift)
   (book.holders(before, class, lift) + standing).all(mark => {
-    after.recalls.has((mark.claim_id, lift.name)) != standing.has(mark)
+    is_cancelled = after.claims.has(mark.claim_id) and not standing.has(mark)
+    after.recalls.has((mark.claim_id, lift.name)) == is_cancelled
   })
 }

@@ -1,0 +1,45 @@
+import server/scenarios { anonymous }
+import ../share/card { card_for }
+import ./account { joined, signed_in }
+import ./desk { approved, public_steps }
+import ./main { play }
+import ./recalls { outstanding }
+import ./records
+import ./claims
+
+with scenarios
+
+test "the sample fills every record, and only a secretary loads it, once" {
+  play(() => {
+    secretary = signed_in("admin")
+    expect joined("ann").send(Server.sample.load()) fails e and e.kind is :forbidden
+    secretary.send(Server.sample.load())
+    for class in WeightClass.all {
+      expect anonymous().send(Server.records.histories(class)).all(it => not it.steps.is_empty())
+    }
+
+    expect not outstanding(secretary).is_empty()
+    expect secretary.send(Server.sample.load()) fails e and e.kind is :invalid
+  })
+}
+
+test "the sample isn't loaded into a book that's in use" {
+  play(() => {
+    secretary = signed_in("admin")
+    _ = approved(secretary, joined("ann"), card_for("Ann", "2025-05-10", 50))
+    expect secretary.send(Server.sample.load()) fails e and e.message.contains("empty record book")
+  })
+}
+
+test "removing the sample leaves just the real claims and their records" {
+  play(() => {
+    (secretary, coach) = (signed_in("admin"), joined("coach"))
+    secretary.send(Server.sample.load())
+    _ = approved(secretary, coach, card_for("Ann", "2024-06-01", 50))
+    _ = approved(secretary, coach, card_for("Bea", "2025-05-10", 120))
+    expect not public_steps(:snatch).has("Ann 50")
+    secretary.send(Server.sample.remove())
+    expect public_steps(:snatch) == ["Ann 50", "Bea 120"]
+    expect outstanding(secretary).is_empty() and coach.send(Server.claims.mine()).size == 2
+  })
+}
