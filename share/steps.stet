@@ -1,9 +1,12 @@
 // Records as everyone may see them, and what a claim would do to one.
+import fields
 import time
 import ./card { Lift }
 
 // One step in a record's history. No two steps of a record weigh the same.
 pub data Step { key kilos: Int, date: time.Date, lifter: Text, club: Text, meet: Text }
+
+pub Step is fields.Fields
 
 // The steps are oldest first, so the last is today's record.
 pub data History { key lift: Lift, steps: List<Step> }

@@ -58,7 +58,7 @@ pub fn sign_in_by_form(tab: BrowserTab, name: Str, password: Str) {
 
 test "signing in takes the right password, which its owner can change" with scenarios, test_tabs {
   play(() => {
-    (_, tab) = (joined("ann"), open_tab("/"))
+    (_, tab) = (joined("ann"), open_tab("/sign-in"))
     sign_in_by_form(tab, "ann", "a-wrong-one")
     expect tab.is_visible("Those details don't match an account.")
     sign_in_by_form(tab, "ann", "a-password")
@@ -89,5 +89,16 @@ test "the first secretary gives herself a name" with scenarios, test_tabs {
     tab.click("Change name")
     expect secretary.send(Server.account.me()) == Me { name: "Moira Keane", is_secretary: true }
     expect anonymous().send(Server.account.me()) is none
+  })
+}
+
+test "a lifter joins by the form, and signs out again" with scenarios, test_tabs {
+  play(() => {
+    tab = open_tab("/")
+    tab.click("Sign in or join")
+    join_by_form(tab, "ann")
+    tab.click("Account")
+    tab.click("Sign out")
+    expect tab.is_visible("Sign in or join")
   })
 }

@@ -1,16 +1,33 @@
 // The page. Each screen is a view with an address. To add one, write it in a file of its own and
 // import that file here.
 import calls { CallError }
+import router
 import site
+import ../../src/account
 import ./layout { Layout }
 import ./account_screen
-import ./home_screen
+import ./class_screen
 import ./people_screen
+import ./records_screen
 import ./reset_screens
 import ./sign_in { SignInForm }
 
 // The page's settings, which an ordinary app leaves as they are.
 const config = site.Config {}
+
+// Signing in loads the page afresh at this address, and the person is then sent on.
+view SignInScreen() at "/sign-in" in Layout {
+  live me = await Server.account.me()
+
+  task send_on {
+    run while @me is not none
+
+    router.replace("/")
+  }
+
+  <title>"Sign in"</title>
+  <SignInForm/>
+}
 
 // This takes a screen's place if there's no such address, or if a query that the screen awaits is
 // refused.
@@ -20,6 +37,6 @@ view ErrorPage(error: CallError) at else in Layout {
     <SignInForm/>
   } else {
     <h1>{error.message}</h1>
-    <a href="/">"Go to the first page"</a>
+    <a href="/">"Go to the records"</a>
   }
 }

@@ -1,20 +1,62 @@
-// What the screens share.
+// The frame around every screen.
+import icons { Icon }
+import router
+import widgets/dialog
+import widgets/menus
 import widgets/toasts
+import ../../src/account { Me }
 import ./sign_in { SignInAgain }
 
-// Goes around every screen.
 pub view Layout(children: view()) {
+  live me = await Server.account.me()
+
+  task live { await Server.follow_changes() }
+
   <title>"Record book"</title>
   if Server.session_ended { <SignInAgain/> }
 
-  // Put any header in here too. An invisible screen keeps its typing and its scroll position.
-  <div class.signed-out={Server.session_ended}>
-    <main class="flow narrow">children()</main>
+  // An invisible screen keeps its typing and its scroll position.
+  <div class="shell" class.signed-out={Server.session_ended}>
+    <header>
+      <a class="brand" href="/"><Icon name={icons.dumbbell}/>"Record book"</a>
+      <Chapters/>
+      if @me is some(member) {
+        <AccountMenu me={member}/>
+      } else {
+        <a class="button small" href="/sign-in">"Sign in or join"</a>
+      }
+    </header>
+    <main class="flow">children()</main>
   </div>
+  <dialog.ConfirmDialog/>
   <toasts.ToastList/>
 
   // The last title wins, and the screen's may be private.
   if Server.session_ended { <title>"Sign in again"</title> }
+}
+
+view Chapters() {
+  live section = router.segments().first() else "records"
+
+  <nav aria-label="Chapters">
+    <ChapterLink number={1} href="/" is_open={@section == "records"}>"Records"</ChapterLink>
+  </nav>
+}
+
+view ChapterLink(number: Int, is_open: Bool, children: view(), ...a) {
+  <a aria-current={if is_open { "page" }} ...>
+    <span class="chapter-number" aria-hidden="true">"{number}"</span>
+    <span>children()</span>
+  </a>
+}
+
+view AccountMenu(me: Me) {
+  <menus.Menu aria-label="Account" class="small ghost account">
+    view label() { <span>{me.name}</span><Icon name={icons.chevron_down}/> }
+    <menus.MenuLink href="/account">"Your account"</menus.MenuLink>
+    if me.is_secretary { <menus.MenuLink href="/people">"People"</menus.MenuLink> }
+    <menus.MenuItem on.click={Server.sign_out("/")}>"Sign out"</menus.MenuItem>
+  </menus.Menu>
 }
 
 // An input and its label. If what's typed is refused, Stet puts the reason after the label, inside

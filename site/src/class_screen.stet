@@ -1,0 +1,58 @@
+// The histories of one class's three records.
+import extra/data_table
+import ../../share/classes { WeightClass }
+import ../../share/steps { History, Step }
+import ../../src/records
+import ./layout { Layout }
+import ./manual { Chapter, Heading, date_text }
+
+view ClassScreen(class: WeightClass) at "/records/{class}" in Layout {
+  live histories = await Server.records.histories(class)
+
+  <Chapter
+    number={1}
+    title={class.label()}
+    lead="Every lift that has held a record in this class."
+  />
+  <nav class="class-tabs" aria-label="Other classes">
+    for other in WeightClass.all if other.category == class.category {
+      <a href="/records/{other.name}" aria-current={if other == class { "page" }}>
+        {other.limit_label()}
+      </a>
+    }
+  </nav>
+  for position, history in @histories { <RecordSection number={position + 1} history={history}/> }
+}
+
+view RecordSection(number: Int, history: History) {
+  <section class="stack" data-lift={history.lift.name}>
+    <Heading number={number} title={history.lift.label}/>
+    if history.steps.is_empty() {
+      <p class="empty">"This record is vacant. The first lift to be approved will take it."</p>
+    } else {
+      <StepsTable label="{history.lift.label} history" steps={history.steps.reversed()}/>
+    }
+  </section>
+}
+
+view StepsTable(label: Str, steps: List<Step>) {
+  live columns = [
+    data_table.column("kilos", "Record", sortable: false, cell_class: "kilos-cell"),
+    data_table.column("lifter", "Lifter", sortable: false, cell_class: "wrap"),
+    data_table.column("club", "Club", sortable: false, cell_class: "wrap"),
+    data_table.column("meet", "Meet", sortable: false, cell_class: "wrap"),
+    data_table.column("date", "Date", sortable: false),
+  ]
+  live table = data_table.table(steps, step => "{step.kilos}", @columns)
+
+  <data_table.Table table={@table} label={label}>
+    view cell(step, field) {
+      match field {
+        "kilos" => "{step.kilos} kg"
+        "date" => "{date_text(step.date)}"
+        else => "{@table.cell_text(step, field)}"
+      }
+    }
+  </data_table.Table>
+  if @table.page_count > 1 { <data_table.Footer table={@table}/> }
+}

@@ -1,11 +1,0 @@
-import ../../src/account
-import ./layout { Layout }
-
-view HomeScreen() at "/" in Layout {
-  live name = await Server.account.my_name()
-
-  <header>
-    <h1><a href="/account">{@name}</a></h1>
-    <button on.click={Server.sign_out("/")}>"Sign out"</button>
-  </header>
-}

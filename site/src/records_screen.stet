@@ -1,0 +1,67 @@
+// The first screen, with today's record for every class.
+import extra/data_table
+import ../../share/classes { Category }
+import ../../share/steps { Step }
+import ../../src/records { ClassRecords }
+import ./layout { Layout }
+import ./manual { Chapter, Heading, Notice, date_text }
+
+view RecordsScreen() at "/" in Layout {
+  live overview = await Server.records.overview()
+
+  <Chapter
+    number={1}
+    title="Regional weightlifting records"
+    lead="Snatch, clean and jerk, and total, in every class. Open a class to see its history."
+  />
+  if @overview.has_sample {
+    <Notice severity={:note}>"This book has sample data in it. Those lifters are invented."</Notice>
+  }
+  for position, category in Category.all key category {
+    <section class="stack">
+      <Heading number={position + 1} title="{category.label}'s records"/>
+      <RecordsTable
+        label="{category.label}'s records"
+        rows={@overview.classes.filter(row => row.class.category == category)}
+      />
+    </section>
+  }
+}
+
+view RecordsTable(label: Str, rows: List<ClassRecords>) {
+  live columns = [
+    data_table.column("class", "Class", sortable: false, cell_class: "class-cell"),
+    data_table.column("snatch", "Snatch", has_data: false),
+    data_table.column("clean_and_jerk", "Clean and jerk", has_data: false),
+    data_table.column("total", "Total", has_data: false),
+  ]
+  live table = data_table.table(rows, row => row.class.name, @columns)
+
+  <data_table.Table table={@table} label={label} class="records">
+    view cell(row, field) {
+      match field {
+        "class" => <a
+          class="row-link"
+          href="/records/{row.class.name}"
+          aria-label={row.class.label()}
+        >
+          {row.class.limit_label()}
+        </a>
+        "snatch" => <Holder record={row.snatch}/>
+        "clean_and_jerk" => <Holder record={row.clean_and_jerk}/>
+        else => <Holder record={row.total}/>
+      }
+    }
+  </data_table.Table>
+}
+
+view Holder(record: Step?) {
+  <div class="holder">
+    if record is some(step) {
+      <b>"{step.kilos}"</b>
+      <span>" {step.lifter} "<small>{date_text(step.date)}</small></span>
+    } else {
+      <span class="muted">"Vacant"</span>
+    }
+  </div>
+}

@@ -1,0 +1,30 @@
+import test_tabs { css, open_tab }
+import server/scenarios { becomes_true }
+import /share/card { card_for }
+import /src/account { joined, signed_in }
+import /src/desk { approved }
+import /src/main { play }
+
+with scenarios, test_tabs
+
+test "a visitor sees each record's holder, and follows an approval" {
+  play(() => {
+    (secretary, coach, tab) = (signed_in("admin"), joined("coach"), open_tab("/"))
+    expect tab.texts(css(".holder")) == List.filled(48, Text("Vacant"))
+
+    _ = approved(secretary, coach, card_for("Bea", "2025-05-10", 84, 100))
+    _ = approved(secretary, coach, card_for("Ann", "2023-03-04", 80, 103))
+    expected: List<Text> = ["84 Bea 10 May 2025", "103 Ann 4 Mar 2023", "184 Bea 10 May 2025"]
+    expect becomes_true(15s, () => tab.texts(css(".holder"))[12..15] == expected)
+    expect tab.count(css(".holder b")) == 3
+
+    tab.click("Women's 69 kg")
+    expect tab.texts(css("[data-lift=snatch] tbody td")) == [
+      "84 kg", "Bea", "Forge", "County Open", "10 May 2025",
+      "80 kg", "Ann", "Forge", "County Open", "4 Mar 2023",
+    ]
+    expect tab.texts(css("[data-lift=total] td.kilos-cell")) == ["184 kg", "183 kg"]
+    tab.click("77 kg")
+    expect tab.count(css(".empty")) == 3
+  })
+}
