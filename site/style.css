@@ -54,6 +54,12 @@ h1 { font-size: clamp(1.6rem, 4vw, 2.5rem); line-height: 1.05; overflow-wrap: an
 .notice.is-warning { border-color: var(--spot) }
 .notice.is-warning > b { background: var(--spot) }
 
+.beside { display: grid; gap: 1.25rem }
+.latest { align-content: center; justify-content: center; font-size: 1.1rem; overflow-wrap: anywhere }
+@media (min-width: 56rem) {
+  .beside { grid-template-columns: minmax(0, 3fr) minmax(0, 2fr) }
+}
+
 /* Tables of records */
 main th, main th button { font-family: var(--font-heading); font-size: .95rem; font-weight: 700; text-transform: uppercase; letter-spacing: .05em }
 .class-cell, .kilos-cell { font: 700 1.15rem var(--font-heading) }

@@ -1,10 +1,12 @@
 // The first screen, with today's record for every class.
 import extra/data_table
-import ../../share/classes { Category }
+import ../../share/card { Lift }
+import ../../share/classes { Category, WeightClass }
 import ../../share/steps { Step }
 import ../../src/records { ClassRecords }
+import ./barbell { Barbell }
 import ./layout { Layout }
-import ./manual { Chapter, Heading, Notice, date_text }
+import ./manual { Chapter, Figure, Heading, Notice, date_text }
 
 view RecordsScreen() at "/" in Layout {
   live overview = await Server.records.overview()
@@ -17,6 +19,7 @@ view RecordsScreen() at "/" in Layout {
   if @overview.has_sample {
     <Notice severity={:note}>"This book has sample data in it. Those lifters are invented."</Notice>
   }
+  if latest_lift(@overview.classes) is some(latest) { <LatestRecord latest={latest}/> }
   for position, category in Category.all key category {
     <section class="stack">
       <Heading number={position + 1} title="{category.label}'s records"/>
@@ -26,6 +29,44 @@ view RecordsScreen() at "/" in Layout {
       />
     </section>
   }
+}
+
+data RecordLift { class: WeightClass, lift: Lift, step: Step }
+
+// Of those on the latest day, it's the heaviest. A total is left out, since it's never on one bar.
+fn latest_lift(classes: [ClassRecords]) -> RecordLift? {
+  var lifts = List<RecordLift>()
+  for row in classes {
+    if row.snatch is some(step) {
+      lifts.push(RecordLift { class: row.class, lift: :snatch, step })
+    }
+
+    if row.clean_and_jerk is some(step) {
+      lifts.push(RecordLift { class: row.class, lift: :clean_and_jerk, step })
+    }
+  }
+
+  lifts.max_by(it => (it.step.date, it.step.kilos))
+}
+
+view LatestRecord(latest: RecordLift) {
+  live step = latest.step
+
+  <div class="beside">
+    <Figure number="1.1" caption="The bar as loaded for the latest record.">
+      <Barbell category={latest.class.category} kilos={@step.kilos}/>
+    </Figure>
+    <div class="stack latest">
+      <h2>"The latest record"</h2>
+      <p>
+        <b>{@step.lifter}</b>
+        " made a {latest.lift.noun} of {@step.kilos} kg at {@step.meet}, on {date_text(@step.date)}."
+      </p>
+      <a href="/records/{latest.class.name}">
+        "See the {latest.class.label().lower_ascii()} history"
+      </a>
+    </div>
+  </div>
 }
 
 view RecordsTable(label: Str, rows: List<ClassRecords>) {

@@ -17,6 +17,11 @@ test "a visitor sees each record's holder, and follows an approval" {
     expected: List<Text> = ["84 Bea 10 May 2025", "103 Ann 4 Mar 2023", "184 Bea 10 May 2025"]
     expect becomes_true(15s, () => tab.texts(css(".holder"))[12..15] == expected)
     expect tab.count(css(".holder b")) == 3
+    expect tab.texts(css(".latest p"))
+      == ["Bea made a snatch of 84 kg at County Open, on 10 May 2025."]
+    expect tab.texts(css(".barbell li"))
+      == ["Bar, 15 kg", "2 × 25 kg", "2 × 5 kg", "2 × 2 kg", "Collars, 2 × 2.5 kg"]
+    expect tab.count(css("[data-plate]")) == 6 and tab.count(css("[data-plate=kg_25]")) == 2
 
     tab.click("Women's 69 kg")
     expect tab.texts(css("[data-lift=snatch] tbody td")) == [
