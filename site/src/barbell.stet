@@ -33,11 +33,9 @@ pub view Barbell(category: Category, kilos: Kilos, has_key: Bool = true) {
         <path class="knurl" d="M{58 + x * 4} -4l-4 8M{-52 - x * 4} -4l-4 8"/>
       }
       for position, callout in @callouts {
-        <Balloon
-          number={position + 1}
-          x={300 - 28 * (@callouts.size - 1 - position)}
-          callout={callout}
-        />
+        // The bar's balloon is straight above it, and the rest fan out over the sleeve.
+        x = if position == 0 { callout.x } else { 290 - 30 * (@callouts.size - 1 - position) }
+        <Balloon number={position + 1} x={x} callout={callout}/>
       }
       <text class="load" x="-20" y="-22">"{kilos} kg"</text>
     </svg>
@@ -99,7 +97,7 @@ fn parts(loaded: Loading) -> List<Part> {
 }
 
 fn callouts_for(loaded: Loading) -> List<Callout> {
-  var callouts: List<Callout> = [Callout { text: "Bar, {loaded.bar} kg", x: 100, y: -4 }]
+  var callouts: List<Callout> = [Callout { text: "Bar, {loaded.bar} kg", x: 80, y: -4 }]
   for part in stack(loaded) {
     text = if part.plate is some(plate) {
       "{2 * loaded.plates.count(it => it == plate)} × {plate.label} kg"

@@ -1,10 +1,13 @@
 // The histories of one class's three records.
 import extra/data_table
+import ../../share/card { Kilos }
 import ../../share/classes { WeightClass }
 import ../../share/steps { History, Step }
 import ../../src/records
+import ./barbell { Barbell }
 import ./layout { Layout }
-import ./manual { Chapter, Heading, date_text }
+import ./manual { Chapter, Figure, Heading, date_text }
+import ./staircase { Staircase }
 
 view ClassScreen(class: WeightClass) at "/records/{class}" in Layout {
   live histories = await Server.records.histories(class)
@@ -21,16 +24,35 @@ view ClassScreen(class: WeightClass) at "/records/{class}" in Layout {
       </a>
     }
   </nav>
-  for position, history in @histories { <RecordSection number={position + 1} history={history}/> }
+  for position, history in @histories {
+    <RecordSection number={position + 1} weight_class={class} history={history}/>
+  }
 }
 
-view RecordSection(number: Int, history: History) {
-  <section class="stack" data-lift={history.lift.name}>
-    <Heading number={number} title={history.lift.label}/>
-    if history.steps.is_empty() {
-      <p class="empty">"This record is vacant. The first lift to be approved will take it."</p>
+view RecordSection(number: Int, weight_class: WeightClass, history: History) {
+  live lift = history.lift
+
+  <section class="stack" data-lift={@lift.name}>
+    <Heading number={number} title={@lift.label}/>
+    if history.steps.last() is some(record) {
+      <div class="beside">
+        <Figure number="1.{number * 2}" caption="How the {@lift.noun} record rose.">
+          <Staircase steps={history.steps}/>
+        </Figure>
+        if @lift is not :total and Kilos.of(record.kilos) is some(kilos) {
+          <Figure number="1.{number * 2 + 1}" caption="The bar as loaded for {record.lifter}.">
+            <Barbell category={weight_class.category} kilos={kilos}/>
+          </Figure>
+        } else {
+          <div class="stack latest">
+            <h3>"The record total is {record.kilos} kg"</h3>
+            <p>"That's {record.lifter}'s best snatch and best clean and jerk at one meet, added together."</p>
+          </div>
+        }
+      </div>
+      <StepsTable label="{@lift.label} history" steps={history.steps.reversed()}/>
     } else {
-      <StepsTable label="{history.lift.label} history" steps={history.steps.reversed()}/>
+      <p class="empty">"This record is vacant. The first lift to be approved will take it."</p>
     }
   </section>
 }

@@ -1,5 +1,9 @@
 // The parts of a workshop manual's page.
+import locale
 import time
+
+// The date where the reader is, as it was when the page loaded.
+pub var today = locale.local_date(Clock.now()) else time.date(Clock.now())
 
 // A screen's heading. `children` are its buttons.
 pub view Chapter(number: Int, title: Str, lead: Str, children: view()) {

@@ -29,6 +29,11 @@ test "a visitor sees each record's holder, and follows an approval" {
       "80 kg", "Ann", "Forge", "County Open", "4 Mar 2023",
     ]
     expect tab.texts(css("[data-lift=total] td.kilos-cell")) == ["184 kg", "183 kg"]
+
+    // The axes run from 2023 to 2027, and from 78 to 86 kg.
+    expect tab.attribute(css("[data-lift=snatch] .stairs"), "d") == "M68 240H68V190H304V90H590"
+    expect tab.texts(css("[data-lift=clean_and_jerk] .step text")) == ["103"]
+    expect tab.texts(css(".barbell .load")) == ["84 kg", "103 kg"]
     tab.click("77 kg")
     expect tab.count(css(".empty")) == 3
   })
