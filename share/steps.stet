@@ -28,3 +28,19 @@ pub fn standing_on(steps: [Step], date: time.Date) -> Step? {
 }
 
 pub fn Stake.standing(self) -> Step? { standing_on(@others, @date) }
+
+// The first later step that's heavier than the claim.
+pub fn Stake.broken_by(self) -> Step? {
+  @others.first_where(step => step.date > @date and not @displaced.has(step))
+}
+
+// What's at stake for a claim that's sent now, and so would lose any tie.
+pub fn History.stake_for(self, date: time.Date, kilos: Int?) -> Stake {
+  var stake = Stake { lift: @lift, date, kilos, others: @steps, sets_record: false, displaced: [] }
+  if kilos is some(lifted) and lifted > (stake.standing()?.kilos else 0) {
+    stake.sets_record = true
+    stake.displaced = @steps.filter(step => step.date >= date and step.kilos <= lifted)
+  }
+
+  stake
+}

@@ -82,6 +82,34 @@ main th, main th button { font-family: var(--font-heading); font-size: .95rem; f
   .notice > b { padding-block: .25rem }
 }
 
+/* The card's fields */
+.field-pair { display: grid; grid-template-columns: repeat(auto-fit, minmax(max(13rem, 40%), 1fr)); gap: 1rem; align-items: start }
+.attempts { display: grid; grid-template-columns: repeat(auto-fit, minmax(11rem, 1fr)); gap: .75rem }
+.attempt { display: grid; gap: .4rem; align-content: start }
+.attempt input:not([type=radio]) { font: 700 1.3rem var(--font-heading) }
+fieldset:has(> .attempts) > legend { font: 700 1.05rem var(--font-heading); text-transform: uppercase }
+.choice > legend { margin-bottom: .375rem; padding: 0 }
+.choice > div { display: grid; grid-template-columns: 1fr 1fr; gap: .4rem }
+.choice label { display: flex; align-items: center; gap: .4rem; min-height: 2rem; padding: 0 .6rem; border: 1px solid var(--border); background: var(--card); cursor: pointer }
+.choice label:has(:checked) { border-color: var(--ink); box-shadow: inset 0 0 0 1px var(--ink); font-weight: 700 }
+.choice .is-missed:has(:checked) { border-color: var(--spot); box-shadow: inset 0 0 0 1px var(--spot); color: var(--spot) }
+form.beside { max-width: none; align-items: start; column-gap: 2.5rem }
+.choice input { accent-color: currentColor; --primary: currentColor }
+.class-name { font-size: 1.4rem }
+.workings { position: sticky; top: 5rem }
+.stakes { margin: 0; padding: 0; list-style: none; border-top: 1px solid var(--ink) }
+.stakes li { display: flex; flex-wrap: wrap; align-items: center; justify-content: space-between; gap: .2rem 1rem; margin: 0; padding: .6rem 0; border-bottom: 1px solid var(--border) }
+.stakes p { flex-basis: 100%; overflow-wrap: anywhere }
+.stamp {
+  display: inline-block; padding: .1rem .5rem; border: 1.5px solid; color: var(--muted-foreground); white-space: nowrap;
+  font: 700 .85rem var(--font-heading); text-transform: uppercase; letter-spacing: .07em;
+}
+.stamp.is-record, .stamp.is-approved { color: light-dark(#1c6b38, #7fd89c) }
+@media (max-width: 40rem) {
+  .attempts { grid-template-columns: 1fr }
+  .attempt { grid-template-columns: 5.5rem 1fr; align-items: end }
+}
+
 /* Signing in */
 .sign-in { width: 100%; max-width: 24rem; margin-inline: auto }
 .signed-out { visibility: hidden }

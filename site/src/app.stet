@@ -6,6 +6,7 @@ import site
 import ../../src/account
 import ./layout { Layout }
 import ./account_screen
+import ./claim_form
 import ./class_screen
 import ./people_screen
 import ./records_screen

@@ -17,15 +17,22 @@ data Part { start: Int, end: Int, radius: Int, plate: Plate? = none }
 // A callout points at the top of a part.
 data Callout { key text: Text, x: Int, y: Int }
 
-pub view Barbell(category: Category, kilos: Kilos, has_key: Bool = true) {
-  live loaded = load(category, kilos)
+// With no `kilos`, the bar is bare.
+pub view Barbell(category: Category, kilos: Kilos?, has_key: Bool = true) {
+  live loaded = if kilos is some(weight) { load(category, weight) } else { loading.bare(category) }
+  live label = if kilos is some(weight) {
+    "A barbell loaded to {weight} kg"
+  } else {
+    "A bare barbell"
+  }
+
   live callouts = if has_key { callouts_for(@loaded) } else { [] }
 
   <div class="barbell">
     <svg
       viewBox={if has_key { "-325 -112 650 190" } else { "-325 -72 650 144" }}
       role="img"
-      aria-label="A barbell loaded to {kilos} kg"
+      aria-label={@label}
     >
       <path class="center-line" d="M-324 0H324"/>
       for position, part in parts(@loaded) key position { <Cylinder part={part}/> }
@@ -37,7 +44,7 @@ pub view Barbell(category: Category, kilos: Kilos, has_key: Bool = true) {
         x = if position == 0 { callout.x } else { 290 - 30 * (@callouts.size - 1 - position) }
         <Balloon number={position + 1} x={x} callout={callout}/>
       }
-      <text class="load" x="-20" y="-22">"{kilos} kg"</text>
+      if kilos is some(weight) { <text class="load" x="-10" y="-22">"{weight} kg"</text> }
     </svg>
     if has_key {
       <ol>

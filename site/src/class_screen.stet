@@ -46,7 +46,9 @@ view RecordSection(number: Int, weight_class: WeightClass, history: History) {
         } else {
           <div class="stack latest">
             <h3>"The record total is {record.kilos} kg"</h3>
-            <p>"That's {record.lifter}'s best snatch and best clean and jerk at one meet, added together."</p>
+            <p>
+              "That's {record.lifter}'s best snatch and best clean and jerk at one meet, added together."
+            </p>
           </div>
         }
       </div>

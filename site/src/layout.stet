@@ -40,6 +40,7 @@ view Chapters() {
 
   <nav aria-label="Chapters">
     <ChapterLink number={1} href="/" is_open={@section == "records"}>"Records"</ChapterLink>
+    <ChapterLink number={3} href="/claim" is_open={@section == "claim"}>"Claim"</ChapterLink>
   </nav>
 }
 

@@ -21,12 +21,16 @@ const pair_of_collars = 5
 // `plates` are those on one side, from the inside out.
 pub data Loading { bar: Int, has_collars: Bool, plates: List<Plate> }
 
+pub fn bare(category: Category) -> Loading {
+  Loading { bar: if category is :women { 15 } else { 20 }, has_collars: false, plates: [] }
+}
+
 pub fn load(category: Category, kilos: Kilos) -> Loading {
   // The bar that's drawn weighs just what was lifted.
   claim result.bar + (if result.has_collars { 5 } else { 0 }) + result.plates.sum(it => it.pair)
     == kilos
 
-  bar = if category is :women { 15 } else { 20 }
+  bar = bare(category).bar
   has_collars = kilos - bar >= pair_of_collars
   Loading {
     bar,

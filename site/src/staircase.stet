@@ -3,7 +3,9 @@ import ../../share/steps { Stake, Step }
 import ./axes { Axes, Point, bottom, left, right, top }
 import ./manual { date_text }
 
-fn points_of(steps: [Step]) -> List<Point> { steps.map(it => Point { date: it.date, kilos: it.kilos }) }
+fn points_of(steps: [Step]) -> List<Point> {
+  steps.map(it => Point { date: it.date, kilos: it.kilos })
+}
 
 fn describe(step: Step) -> Text { "{step.kilos} kg by {step.lifter} on {date_text(step.date)}" }
 
@@ -11,7 +13,12 @@ fn describe(step: Step) -> Text { "{step.kilos} kg by {step.lifter} on {date_tex
 pub view Staircase(steps: List<Step>) {
   live scale = Axes.around(points_of(steps), manual.today)
 
-  <svg class="staircase" viewBox="0 0 600 270" role="img" aria-label="The record rose through {steps.map(describe).join(", ")}">
+  <svg
+    class="staircase"
+    viewBox="0 0 600 270"
+    role="img"
+    aria-label="The record rose through {steps.map(describe).join(", ")}"
+  >
     <Grid scale={@scale}/>
     <Stairs scale={@scale} steps={steps} displaced={[]}/>
   </svg>
@@ -24,14 +31,24 @@ pub view StaircaseWithClaim(stake: Stake, kilos: Int) {
   live kept = points_of(stake.others.filter(step => not stake.displaced.has(step)))
   live with_claim = (@kept + [@own]).sorted_by(point => point.date)
 
-  <svg class="staircase" viewBox="0 0 600 270" role="img" aria-label="This claim, {kilos} kg on {date_text(stake.date)}, in the record's history">
+  <svg
+    class="staircase"
+    viewBox="0 0 600 270"
+    role="img"
+    aria-label="This claim, {kilos} kg on {date_text(stake.date)}, in the record's history"
+  >
     <Grid scale={@scale}/>
     if stake.sets_record {
       <path class="raised" d="{@scale.stairs(@with_claim)}V{bottom}Z"/>
       <path class="new-stairs" d={@scale.stairs(@with_claim)}/>
     }
     <Stairs scale={@scale} steps={stake.others} displaced={stake.displaced}/>
-    <PlumbLine x={@scale.x(stake.date)} y={@scale.y(kilos)} kilos={kilos} sets_record={stake.sets_record}/>
+    <PlumbLine
+      x={@scale.x(stake.date)}
+      y={@scale.y(kilos)}
+      kilos={kilos}
+      sets_record={stake.sets_record}
+    />
   </svg>
 }
 
@@ -60,7 +77,11 @@ view Stairs(scale: Axes, steps: List<Step>, displaced: List<Step>) {
     (x, y) = (scale.x(step.date), scale.y(step.kilos))
     <g class="step" class.displaced={displaced.has(step)}>
       <title>{describe(step)}</title>
-      if displaced.has(step) { <path d="M{x - 6} {y - 6}l12 12m0 -12l-12 12"/> } else { <circle cx={x} cy={y} r="3.5"/> }
+      if displaced.has(step) {
+        <path d="M{x - 6} {y - 6}l12 12m0 -12l-12 12"/>
+      } else {
+        <circle cx={x} cy={y} r="3.5"/>
+      }
       if @labeled.any(point => point.kilos == step.kilos) {
         <text x={min(x + 6, right - 22)} y={y + 17}>"{step.kilos}"</text>
       }

@@ -1,0 +1,74 @@
+// The screen where a lifter or a coach makes a claim.
+import editing { Draft }
+import router
+import widgets/toasts
+import ../../share/card { Bests, Card }
+import ../../share/classes { class_for }
+import ../../src/account
+import ../../src/claims
+import ./barbell { Barbell }
+import ./card_fields { CardFields }
+import ./layout { Layout }
+import ./manual { Chapter, Figure }
+import ./stakes { StakeList }
+
+view NewClaimScreen() at "/claim" in Layout {
+  live name = await Server.account.my_name()
+  var draft = Draft<Card>.blank()
+
+  <Chapter
+    number={3}
+    title="Make a claim"
+    lead="Copy the scoresheet. It doesn't matter how long ago the meet was."
+  />
+  <form
+    class="beside"
+    edits={edit @draft}
+    key={1}
+    on.submit={
+      id = await Server.claims.send(form)
+      form.reset()
+      toasts.show("Your claim has been sent to the secretary.", kind: :success)
+      router.push("/claims/{id}")
+    }
+  >
+    <div class="stack"><CardFields card={edit @draft}/></div>
+    <Workings card={@draft}>
+      <button class="primary">"Send to the secretary"</button>
+      <small class="muted">
+        "You're sending this as {@name}. Only you and the secretary see it. If it sets a record, the lifter's name, club, meet and best lift are published, but never the bodyweight."
+      </small>
+    </Workings>
+  </form>
+}
+
+// What follows from the card so far. `children` are the form's buttons.
+view Workings(card: Draft<Card>, children: view()) {
+  live snatches = card.snatch.value()
+  live jerks = card.clean_and_jerk.value()
+  live bests = Bests { snatch: @snatches?.best(), clean_and_jerk: @jerks?.best() }
+
+  <aside class="stack workings" aria-label="What the card comes to">
+    <Figure number="3.1" caption="The bar at the heaviest good lift.">
+      category = card.category.value() else :men
+      heaviest = [@bests.snatch, @bests.clean_and_jerk].filter_map(it => it).max()
+      <Barbell category={category} kilos={heaviest} has_key={false}/>
+    </Figure>
+    <div class="stack" aria-live="polite">
+      if card.category.value() is some(category) and card.bodyweight.value() is some(bodyweight) {
+        weight_class = class_for(category, bodyweight)
+        <h3 class="class-name">"Class: {weight_class.label()}"</h3>
+        if card.date.value() is some(date) and @snatches is not none and @jerks is not none {
+          <StakeList weight_class={weight_class} date={date} bests={@bests}/>
+        } else {
+          <p class="muted">
+            "Add the date and all six attempts, in the order that the bar rose, to see which records are at stake."
+          </p>
+        }
+      } else {
+        <p class="muted">"Choose a category and enter the bodyweight, to find the class."</p>
+      }
+    </div>
+    children()
+  </aside>
+}

@@ -1,0 +1,70 @@
+// What a card's lifts would do to the records, as far as the public histories show.
+import time
+import ../../share/card { Bests }
+import ../../share/classes { WeightClass }
+import ../../share/steps { Stake }
+import ../../src/records
+import ./manual { date_text }
+
+pub view StakeList(weight_class: WeightClass, date: time.Date, bests: Bests) {
+  live histories = Server.records.histories(weight_class)
+
+  <ul class="stakes">
+    for history in @histories else [] {
+      stake = history.stake_for(date, bests.kilos(history.lift))
+      <li class.at-stake={stake.sets_record}>
+        <h4>
+          {stake.lift.label}
+          if stake.kilos is some(kilos) { ", {kilos} kg" }
+        </h4>
+        if stake.sets_record { <span class="stamp is-record">"At stake"</span> }
+        <p>{comparison(stake)}{later_steps(stake)}</p>
+      </li>
+    }
+  </ul>
+}
+
+// Says how the lift compares with the record as it stood on its day.
+pub fn comparison(stake: Stake) -> Text {
+  kilos = stake.kilos
+    else return if stake.lift is :total {
+      "A total needs a good lift of each kind."
+    } else {
+      "There's no good {stake.lift.noun} on the card."
+    }
+
+  standing = stake.standing() else return "The record was vacant that day."
+  record = "{standing.lifter}'s {standing.kilos} kg of {date_text(standing.date)}"
+  if kilos > standing.kilos {
+    return "That's {kilos - standing.kilos} kg more than {record}."
+  }
+
+  if kilos < standing.kilos {
+    return "That's {standing.kilos - kilos} kg short of {record}."
+  }
+
+  if standing.date != stake.date {
+    return "That equals {record}, and a record has to be heavier."
+  }
+
+  if stake.sets_record {
+    return "That ties with {record}, and this claim was sent first."
+  }
+
+  "That ties with {record}. The claim that was sent first holds it."
+}
+
+fn later_steps(stake: Stake) -> Text {
+  if not stake.sets_record { return "" }
+  cancels = if stake.displaced.is_empty() {
+    ""
+  } else {
+    " It would cancel {stake.displaced.size.with_noun("record", "records")}."
+  }
+
+  if stake.broken_by() is some(step) {
+    "{cancels} It would have stood until {date_text(step.date)}."
+  } else {
+    "{cancels} It would be today's record."
+  }
+}

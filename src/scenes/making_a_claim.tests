@@ -1,0 +1,92 @@
+import test_tabs { BrowserTab, css, open_tab }
+import server/scenarios { wait }
+import /share/card { card_for }
+import /src/account { joined, signed_in }
+import /src/claims
+import /src/desk { approved }
+import /src/main { play }
+
+with scenarios, test_tabs
+
+// Fills in Dee's card, on which the best lifts are 84 and 100 kg.
+pub fn fill_card(tab: BrowserTab) {
+  tab.type("Lifter's name", "Dee")
+  tab.click("Women")
+  tab.type("Bodyweight in kg", "69")
+  tab.type("Meet", "Harbour Cup")
+  tab.type("Date of the lifts", "2024-06-01")
+  for position, ordinal in ["1st", "2nd", "3rd"] {
+    fill_attempt(tab, "{ordinal} snatch", [80, 84, -86][position])
+    fill_attempt(tab, "{ordinal} clean and jerk", [-100, 100, -105][position])
+  }
+}
+
+fn fill_attempt(tab: BrowserTab, name: Str, signed: Int) {
+  tab.type(name, "{signed.abs()}")
+  tab.click(if signed > 0 { "{name} good" } else { "{name} missed" })
+}
+
+test "the form works out the class, and the records at stake on the day" {
+  play(() => {
+    (secretary, coach) = (signed_in("admin"), joined("coach"))
+    _ = approved(secretary, coach, card_for("Ann", "2023-03-04", 80, 100))
+    _ = approved(secretary, coach, card_for("Bea", "2025-05-10", 84, 110))
+    tab = joined("dee").open_tab("/claim")
+    fill_card(tab)
+    expect tab.texts(css(".class-name")) == ["Class: Women's 69 kg"]
+    expect tab.texts(css(".at-stake h4")) == ["Snatch, 84 kg", "Total, 184 kg"]
+    expect tab.texts(css(".barbell .load")) == ["100 kg"]
+    expect tab.texts(css(".stakes p")) == [
+      "That's 4 kg more than Ann's 80 kg of 4 Mar 2023. It would cancel 1 record. It would be today's record.",
+      "That equals Ann's 100 kg of 4 Mar 2023, and a record has to be heavier.",
+      "That's 4 kg more than Ann's 180 kg of 4 Mar 2023. It would have stood until 10 May 2025.",
+    ]
+
+    tab.type("Date of the lifts", "2025-05-10")
+    expect tab.count(css(".at-stake")) == 0
+    expect tab.texts(css(".stakes p"))[..2].join(" ")
+      == "That ties with Bea's 84 kg of 10 May 2025. The claim that was sent first holds it. That's 10 kg short of Bea's 110 kg of 10 May 2025."
+
+    tab.type("Bodyweight in kg", "69.01")
+    expect tab.texts(css(".class-name")) == ["Class: Women's 77 kg"]
+    expect tab.count(css(".at-stake")) == 3
+  })
+}
+
+test "each mistake on a card is explained, and nothing is sent" {
+  play(() => {
+    dee = joined("dee")
+    tab = dee.open_tab("/claim")
+    fill_card(tab)
+    (field, typed, message) = each(
+      ("2nd snatch", "80", "The bar has to go up after a good 80 kg."),
+      ("2nd clean and jerk", "99", "The bar can't go down from 100 kg."),
+      ("3rd snatch", "860", "Enter 20 to 300 kg."),
+      ("Bodyweight in kg", "6.9", "Enter a bodyweight from 25 to 250 kg, such as 68.45."),
+      ("Date of the lifts", "2027-03-05", "That day hasn't come yet."),
+      ("Date of the lifts", "1924-06-01", "The record book begins in 1973."),
+    )
+
+    tab.type(field, typed)
+    tab.click("Send to the secretary")
+    expect tab.texts(css(".field-error")) == [message]
+    expect tab.value("Meet") == "Harbour Cup" and dee.send(Server.claims.mine()).is_empty()
+  })
+}
+
+test "a claim is sent once, whatever the network does" {
+  play(() => {
+    dee = joined("dee")
+    tab = dee.open_tab("/claim")
+    fill_card(tab)
+    tab.set_network(each(:ok, :lost_request(1), :lost_reply(1), :repeat(5s)))
+    tab.click("Send to the secretary")
+    wait(45s)
+    sent = dee.send(Server.claims.mine())
+    expect sent.size == 1 and tab.address() == "/claims/{sent[0].id}"
+  })
+}
+
+test "a visitor is asked to sign in first" {
+  play(() => { expect open_tab("/claim").is_visible("Sign in to claim") })
+}
