@@ -55,6 +55,7 @@ h1 { font-size: clamp(1.6rem, 4vw, 2.5rem); line-height: 1.05; overflow-wrap: an
 .notice.is-warning > b { background: var(--spot) }
 
 .beside { display: grid; gap: 1.25rem }
+.beside > section { align-content: start; min-width: 0 }
 .latest { align-content: center; justify-content: center; font-size: 1.1rem; overflow-wrap: anywhere }
 @media (min-width: 56rem) {
   .beside { grid-template-columns: minmax(0, 3fr) minmax(0, 2fr) }
@@ -104,7 +105,9 @@ form.beside { max-width: none; align-items: start; column-gap: 2.5rem }
   display: inline-block; padding: .1rem .5rem; border: 1.5px solid; color: var(--muted-foreground); white-space: nowrap;
   font: 700 .85rem var(--font-heading); text-transform: uppercase; letter-spacing: .07em;
 }
-.stamp.is-record, .stamp.is-approved { color: light-dark(#1c6b38, #7fd89c) }
+.stamp:is(.is-record, .is-approved, .is-current) { color: light-dark(#1c6b38, #7fd89c) }
+.stamp:is(.is-declined, .is-withdrawn, .is-recalled) { color: var(--spot) }
+.stamp:is(.is-waiting, .is-former) { color: var(--ink) }
 @media (max-width: 40rem) {
   .attempts { grid-template-columns: 1fr }
   .attempt { grid-template-columns: 5.5rem 1fr; align-items: end }

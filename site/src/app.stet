@@ -6,8 +6,11 @@ import site
 import ../../src/account
 import ./layout { Layout }
 import ./account_screen
+import ./certificate_screen
 import ./claim_form
+import ./claim_screen
 import ./class_screen
+import ./my_claims_screen
 import ./people_screen
 import ./records_screen
 import ./reset_screens

@@ -54,8 +54,18 @@ view AttemptsFields(lift: Lift, edit attempts: Draft<Attempts>) {
     <legend>{lift.label}</legend>
     <div class="attempts">
       <AttemptFields lift={lift} ordinal="1st" attempt={edit @attempts.first} previous={none}/>
-      <AttemptFields lift={lift} ordinal="2nd" attempt={edit @attempts.second} previous={@attempts.first.value()}/>
-      <AttemptFields lift={lift} ordinal="3rd" attempt={edit @attempts.third} previous={@attempts.second.value()}/>
+      <AttemptFields
+        lift={lift}
+        ordinal="2nd"
+        attempt={edit @attempts.second}
+        previous={@attempts.first.value()}
+      />
+      <AttemptFields
+        lift={lift}
+        ordinal="3rd"
+        attempt={edit @attempts.third}
+        previous={@attempts.second.value()}
+      />
     </div>
   </fieldset>
 }
@@ -78,7 +88,13 @@ view AttemptFields(lift: Lift, ordinal: Str, edit attempt: Draft<Attempt>, previ
       <div>
         for outcome in Outcome.all key outcome {
           <label class="is-{outcome.name}">
-            <input type="radio" name="outcome-{lift.name}-{ordinal}" value={outcome} aria-label="{@label} {outcome.name}" checked={edit @attempt.outcome}/>
+            <input
+              type="radio"
+              name="outcome-{lift.name}-{ordinal}"
+              value={outcome}
+              aria-label="{@label} {outcome.name}"
+              checked={edit @attempt.outcome}
+            />
             {if outcome is :good { "Good" } else { "Missed" }}
           </label>
         }

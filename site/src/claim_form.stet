@@ -1,4 +1,4 @@
-// The screen where a lifter or a coach makes a claim.
+// The screens where a lifter or a coach makes a claim, or corrects one.
 import editing { Draft }
 import router
 import widgets/toasts
@@ -9,7 +9,7 @@ import ../../src/claims
 import ./barbell { Barbell }
 import ./card_fields { CardFields }
 import ./layout { Layout }
-import ./manual { Chapter, Figure }
+import ./manual { Chapter, Figure, Notice }
 import ./stakes { StakeList }
 
 view NewClaimScreen() at "/claim" in Layout {
@@ -38,6 +38,39 @@ view NewClaimScreen() at "/claim" in Layout {
       <small class="muted">
         "You're sending this as {@name}. Only you and the secretary see it. If it sets a record, the lifter's name, club, meet and best lift are published, but never the bodyweight."
       </small>
+    </Workings>
+  </form>
+}
+
+view CorrectClaimScreen(id: Text) at "/claims/{id}/correct" in Layout {
+  live details = await Server.claims.details(id)
+  var draft = Draft.of(@details.own.card)
+
+  <Chapter
+    number={3}
+    title="Correct a claim"
+    lead="The secretary will check the new card in place of the old."
+  />
+  if not @details.may_change {
+    <Notice severity={:warning}>
+      "Only its claimant can correct a claim, and only until it's approved."
+    </Notice>
+  }
+  <form
+    class="beside"
+    edits={edit @draft}
+    key={id}
+    on.submit={
+      await Server.claims.correct(id, form)
+      router.push("/claims/{id}")
+    }
+  >
+    <div class="stack"><CardFields card={edit @draft}/></div>
+    <Workings card={@draft}>
+      <div class="row">
+        <button class="primary" disabled={not @details.may_change}>"Send it again"</button>
+        <button type="button" on.click={router.push("/claims/{id}")}>"Cancel"</button>
+      </div>
     </Workings>
   </form>
 }

@@ -19,7 +19,7 @@ pub view Layout(children: view()) {
   <div class="shell" class.signed-out={Server.session_ended}>
     <header>
       <a class="brand" href="/"><Icon name={icons.dumbbell}/>"Record book"</a>
-      <Chapters/>
+      <Chapters me={@me}/>
       if @me is some(member) {
         <AccountMenu me={member}/>
       } else {
@@ -35,12 +35,17 @@ pub view Layout(children: view()) {
   if Server.session_ended { <title>"Sign in again"</title> }
 }
 
-view Chapters() {
+view Chapters(me: Me?) {
   live section = router.segments().first() else "records"
 
   <nav aria-label="Chapters">
     <ChapterLink number={1} href="/" is_open={@section == "records"}>"Records"</ChapterLink>
     <ChapterLink number={3} href="/claim" is_open={@section == "claim"}>"Claim"</ChapterLink>
+    if me is not none {
+      <ChapterLink number={4} href="/claims" is_open={@section == "claims"}>
+        "My claims"
+      </ChapterLink>
+    }
   </nav>
 }
 

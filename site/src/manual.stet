@@ -40,3 +40,5 @@ pub view Notice(severity: Severity, children: view()) {
 pub fn date_text(date: time.Date) -> Text {
   "{date.day} {time.month_names[date.month - 1].first_bytes(3)} {date.year}"
 }
+
+pub fn moment_text(at: Moment) -> Text { date_text(locale.local_date(at) else time.date(at)) }

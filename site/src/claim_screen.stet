@@ -1,0 +1,103 @@
+// One claim, for its claimant.
+import calls
+import router
+import widgets/dialog
+import ../../share/status { Status }
+import ../../src/claims { ClaimDetails, OwnClaim }
+import ./layout { Layout }
+import ./manual { Chapter, Heading, Notice, date_text }
+import ./scoresheet { Logbook, Scoresheet, StatusStamp }
+import ./stakes { StakeList }
+
+view ClaimScreen(id: Text) at "/claims/{id}" in Layout {
+  live details = await Server.claims.details(id)
+  live card = @details.own.card
+  live status = @details.own.status
+
+  <Chapter number={4} title={@card.lifter} lead="{@card.meet}, {date_text(@card.date)}">
+    <StatusStamp status={@status}/>
+    if @details.may_change { <ChangeButtons own={@details.own}/> }
+  </Chapter>
+  <StatusNotice status={@status} reason={@details.decisions.last()?.reason else ""}/>
+  <div class="beside">
+    <section class="stack">
+      <Heading number={1} title="The card"/>
+      <Scoresheet card={@card}/>
+      <Logbook details={@details}/>
+    </section>
+    <section class="stack">
+      if @status.was_ever_approved() {
+        <Heading number={2} title="Records"/>
+        <Standings details={@details}/>
+      } else {
+        <Heading number={2} title="If it's approved"/>
+        <StakeList weight_class={@card.weight_class()} date={@card.date} bests={@card.bests()}/>
+      }
+      <a href="/records/{@card.weight_class().name}">"See this class's history"</a>
+    </section>
+  </div>
+}
+
+view StatusNotice(status: Status, reason: Str) {
+  match status {
+    :waiting => <Notice severity={:note}>
+      "The secretary hasn't decided yet. Only you and she can see this claim."
+    </Notice>
+    :declined => <Notice severity={:caution}>
+      <p>"The secretary declined this claim: {reason}"</p>
+      <p>"You can correct it and send it again."</p>
+    </Notice>
+    :withdrawn => <Notice severity={:warning}>
+      "The secretary withdrew her approval: {reason}"
+    </Notice>
+    :approved => {}
+  }
+}
+
+view ChangeButtons(own: OwnClaim) {
+  live decision = calls.deciding_on(own)
+
+  <a class="button" href="/claims/{own.id}/correct">"Correct"</a>
+  <button
+    on.click={
+      if await dialog.confirm(
+        "Take this claim back?",
+        detail: "Its card will be deleted.",
+        accept: "Delete the claim",
+        is_destructive: true,
+      ) {
+        await Server.claims.take_back(@decision.seen)
+        router.replace("/claims")
+      }
+    }
+  >
+    "Take back"
+  </button>
+}
+
+view Standings(details: ClaimDetails) {
+  <ul class="stakes">
+    for it in details.standings {
+      kilos = details.own.card.bests().kilos(it.lift) else continue
+      <li>
+        <h4>"{it.lift.label}, {kilos} kg"</h4>
+        <span class="stamp is-{it.standing.name}">{it.standing.label}</span>
+        <p>
+          match it.standing {
+            :current | :former => <a href="/claims/{details.own.id}/certificates/{it.lift.name}">
+              "Certificate for the {it.lift.noun}"
+            </a>
+            :recalled
+              if details.own.status
+                is :approved => "A lift that came first has since been approved, and was at least as heavy. This certificate is void, so please return any copy."
+            :recalled => "This certificate is void, so please return any copy."
+            :no_record
+              if details.own.status
+                is :approved => "The record was already at least this heavy that day."
+            :no_record => "This lift doesn't count."
+          }
+        </p>
+      </li>
+    }
+  </ul>
+}

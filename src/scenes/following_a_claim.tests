@@ -1,0 +1,72 @@
+import test_tabs { css }
+import server/scenarios { becomes_true }
+import /share/card { card_for }
+import /src/account { joined, signed_in }
+import /src/claims
+import /src/desk { approved, seen_by, withdraw_approval }
+import /src/main { play }
+
+with scenarios, test_tabs
+
+test "a claimant reads why a claim was declined, corrects it, and takes it back" {
+  play(() => {
+    (secretary, ann) = (signed_in("admin"), joined("ann"))
+    tab = ann.open_tab("/claims")
+    expect tab.is_visible("You haven't sent a claim yet.")
+    id = ann.send(Server.claims.send(card_for("Ann", "2025-05-10", 80, 100)))
+    secretary.send(Server.desk.decline(seen_by(secretary, id), "The sheet says 81."))
+    expect becomes_true(15s, () => tab.is_visible("Declined"))
+    tab.click("Ann")
+    expect tab.is_visible("The secretary declined this claim: The sheet says 81.")
+    expect tab.texts(css(".box"))
+      == ["77 good", "80 good", "82 missed", "97 good", "100 good", "102 missed"]
+    expect tab.is_visible("68.45 kg") and tab.texts(css(".total")) == ["180 kg"]
+
+    tab.click("Correct")
+    expect tab.is_checked("3rd snatch missed")
+    tab.type("2nd snatch", "81")
+    tab.click("Send it again")
+    expect tab.is_visible("Waiting") and tab.texts(css(".best b")) == ["81", "100"]
+    expect tab.texts(css(".logbook span"))
+      == ["Declined by Records secretary: The sheet says 81.", "This card was sent by ann."]
+
+    tab.click("Take back")
+    tab.click("Delete the claim")
+    expect tab.address() == "/claims" and tab.is_visible("You haven't sent a claim yet.")
+  })
+}
+
+test "a certificate is void while its record is cancelled, and valid again once that's restored" {
+  play(() => {
+    (secretary, ann) = (signed_in("admin"), joined("ann"))
+    id = approved(secretary, ann, card_for("Ann", "2025-05-10", 80, 100))
+    tab = ann.open_tab("/claims/{id}")
+    expect not tab.is_visible("Correct") and not tab.is_visible("Take back")
+    tab.click("Certificate for the snatch")
+    expect tab.is_visible(
+      "set the women's 69 kg record in the snatch with 80 kg, at County Open on 10 May 2025."
+    )
+    expect tab.texts(css(".load")) == ["80 kg"] and not tab.screen().contains("68.45")
+
+    older = approved(secretary, joined("bo"), card_for("Bo", "2024-06-01", 85))
+    expect becomes_true(
+      15s,
+      () => tab.is_visible("This snatch isn't a record, so it has no certificate."),
+    )
+    tab.click("My claims")
+    expect tab.texts(css("td div"))
+      == ["Snatch: certificate recalled", "Clean and jerk: current record", "Total: current record"]
+
+    withdraw_approval(secretary, older)
+    tab.visit("/claims/{id}/certificates/snatch")
+    expect tab.is_visible("Certificate of regional record")
+  })
+}
+
+test "someone else's claim and its certificate aren't there" {
+  play(() => {
+    id = approved(signed_in("admin"), joined("ann"), card_for("Ann", "2025-05-10", 80))
+    tab = joined("bo").open_tab("/claims/{id}{each("", "/correct", "/certificates/snatch")}")
+    expect tab.is_visible("There's no such claim.")
+  })
+}
