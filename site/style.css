@@ -8,6 +8,8 @@
   --card: light-dark(#fffdf6, #172535);
   --popover: var(--card);
   --muted: light-dark(#ece5d1, #203246);
+  --secondary: light-dark(#e6dec6, #2a3e55);
+  --accent: var(--muted);
   --border: light-dark(#d5ccb4, #33485f);
   --muted-foreground: light-dark(#5c5547, #a9b8c8);
   --ink: light-dark(#1d1a16, #e9eef4);
@@ -54,7 +56,8 @@ h1 { font-size: clamp(1.6rem, 4vw, 2.5rem); line-height: 1.05; overflow-wrap: an
 .notice.is-warning { border-color: var(--spot) }
 .notice.is-warning > b { background: var(--spot) }
 
-.beside { display: grid; gap: 1.25rem }
+.beside { display: grid; gap: 1.5rem 2rem; margin-top: 1.75rem }
+.stack > .beside { margin-top: 0; column-gap: 1rem }
 .beside > section { align-content: start; min-width: 0 }
 .latest { align-content: center; justify-content: center; font-size: 1.1rem; overflow-wrap: anywhere }
 @media (min-width: 56rem) {
@@ -98,7 +101,9 @@ form.beside { max-width: none; align-items: start; column-gap: 2.5rem }
 .choice input { accent-color: currentColor; --primary: currentColor }
 .class-name { font-size: 1.4rem }
 .workings { position: sticky; top: 5rem }
-.stakes { margin: 0; padding: 0; list-style: none; border-top: 1px solid var(--ink) }
+.stakes { margin: 0; padding: 0; list-style: none }
+.stakes h4 { margin: 0 }
+.stakes li:first-child { padding-top: 0 }
 .stakes li { display: flex; flex-wrap: wrap; align-items: center; justify-content: space-between; gap: .2rem 1rem; margin: 0; padding: .6rem 0; border-bottom: 1px solid var(--border) }
 .stakes p { flex-basis: 100%; overflow-wrap: anywhere }
 .stamp {
@@ -112,6 +117,13 @@ form.beside { max-width: none; align-items: start; column-gap: 2.5rem }
   .attempts { grid-template-columns: 1fr }
   .attempt { grid-template-columns: 5.5rem 1fr; align-items: end }
 }
+
+/* The secretary's desk */
+.review { align-items: start; column-gap: 2.5rem }
+.workings .notice { grid-template-columns: 1fr }
+.workings .notice > b { padding-block: .25rem }
+.record-list ul { margin: .25rem 0 0; padding-left: 1.1rem; list-style: square; overflow-wrap: anywhere }
+.record-list li { margin: .15rem 0 }
 
 /* Signing in */
 .sign-in { width: 100%; max-width: 24rem; margin-inline: auto }

@@ -52,3 +52,9 @@ pub fn for_secretary(db: State, secretary: Staff, id: Str) -> Filed {
   find(db, secretary.id, secretary.role, id)
     else fail calls.not_found("There's no such claim. Its claimant may have taken it back.")
 }
+
+// The oldest lift comes first.
+pub fn all_claims(db: State, secretary: Staff) -> List<Filed> {
+  claims = db.claims.all().keys().filter_map(id => find(db, secretary.id, secretary.role, id))
+  claims.sorted_by(it => (it.saved.card.date, it.saved.sent_at))
+}

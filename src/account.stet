@@ -9,7 +9,7 @@ import ./state { database, State }
 pub type UserName = state.UserName
 
 pub fn name_of(db: State, user_id: Str) -> Text {
-  if user_id == state.sample_owner { "The sample" } else { db.names.get(user_id) else "" }
+  if user_id == state.sample_owner { "a sample coach" } else { db.names.get(user_id) else "" }
 }
 
 pub data Me { name: UserName, is_secretary: Bool }

@@ -1,5 +1,7 @@
 // The secretary's desk, where she checks claims and decides them.
 import calls { Seen }
+import time
+import unicode
 import server/backend { Staff, Tx }
 import server/private_rows { Private }
 import ../share/card { Card }
@@ -23,10 +25,54 @@ fn case_for(db: State, filed: Filed) -> Case {
   }
 }
 
-pub data Review { case: Case }
+pub data Related { key id: Text, lifter: Text, date: time.Date, status: Status }
+
+// `duplicates` are the lifter's other claims for that day. `rivals` are waiting claims that would
+// cancel a record that this one sets.
+pub data Review {
+  case: Case,
+  duplicates: List<Related>,
+  rivals: List<Related>,
+  next_waiting: Text?,
+}
 
 export query review(secretary: Staff, db: State, id: Text) -> Review {
-  Review { case: case_for(db, access.for_secretary(db, secretary, id)) }
+  case = case_for(db, access.for_secretary(db, secretary, id))
+  everything = access.all_claims(db, secretary)
+  position = everything.find_where(it => it.id == id) else panic("the claim has just been found")
+
+  // These start after this claim and wrap around, so that Next visits each waiting claim in turn.
+  others = everything[position + 1..] + everything[..position]
+  waiting = others.filter(it => it.saved.status is :waiting)
+
+  Review {
+    duplicates: others.filter(it => is_duplicate(it.saved.card, case.card)).map(related),
+    rivals: waiting.filter(it => is_rival(it.saved.card, case)).map(related),
+    next_waiting: waiting.first()?.id,
+    case,
+  }
+}
+
+fn related(filed: Filed) -> Related {
+  Related {
+    id: filed.id,
+    lifter: filed.saved.card.lifter,
+    date: filed.saved.card.date,
+    status: filed.saved.status,
+  }
+}
+
+fn is_duplicate(other: Card, card: Card) -> Bool {
+  other.date == card.date and unicode.name_key(other.lifter) == unicode.name_key(card.lifter)
+}
+
+fn is_rival(other: Card, case: Case) -> Bool {
+  case.status is not :approved
+    and other.weight_class() == case.card.weight_class()
+    and other.date < case.card.date
+    and case.stakes.any(stake => {
+      stake.sets_record and (other.bests().kilos(stake.lift) else 0) >= (stake.kilos else 0)
+    })
 }
 
 // A claim that sets no record can be approved too. Otherwise the history that's left after a

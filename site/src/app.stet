@@ -14,6 +14,7 @@ import ./my_claims_screen
 import ./people_screen
 import ./records_screen
 import ./reset_screens
+import ./review_screen
 import ./sign_in { SignInForm }
 
 // The page's settings, which an ordinary app leaves as they are.

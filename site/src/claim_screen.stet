@@ -6,7 +6,7 @@ import ../../share/status { Status }
 import ../../src/claims { ClaimDetails, OwnClaim }
 import ./layout { Layout }
 import ./manual { Chapter, Heading, Notice, date_text }
-import ./scoresheet { Logbook, Scoresheet, StatusStamp }
+import ./scoresheet { BestBars, Logbook, Scoresheet, StatusStamp }
 import ./stakes { StakeList }
 
 view ClaimScreen(id: Text) at "/claims/{id}" in Layout {
@@ -23,6 +23,7 @@ view ClaimScreen(id: Text) at "/claims/{id}" in Layout {
     <section class="stack">
       <Heading number={1} title="The card"/>
       <Scoresheet card={@card}/>
+      <BestBars number="4.1" card={@card}/>
       <Logbook details={@details}/>
     </section>
     <section class="stack">

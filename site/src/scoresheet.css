@@ -13,6 +13,8 @@ dd { margin: 0; overflow-wrap: anywhere }
 .is-missed { color: var(--spot) }
 .is-missed b { text-decoration: line-through }
 
+.bars { display: grid; grid-template-columns: repeat(auto-fit, minmax(15rem, 1fr)) }
+
 .logbook { margin: 0; padding: 0; list-style: none }
 .logbook li { display: grid; grid-template-columns: 6rem 1fr; align-items: baseline; margin: 0; padding: .4rem 0; border-bottom: 1px solid var(--border); overflow-wrap: anywhere }
 .logbook small { color: var(--muted-foreground) }

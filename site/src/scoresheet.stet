@@ -2,7 +2,8 @@
 import ../../share/card { Attempts, Card, Lift }
 import ../../share/status { Status }
 import ../../src/claims { ClaimDetails }
-import ./manual { date_text, moment_text }
+import ./barbell { Barbell }
+import ./manual { Figure, date_text, moment_text }
 
 pub view StatusStamp(status: Status) { <span class="stamp is-{status.name}">{status.label}</span> }
 
@@ -48,6 +49,17 @@ view AttemptBoxes(lift: Lift, attempts: Attempts) {
       }
     </dd>
   </div>
+}
+
+pub view BestBars(number: Str, card: Card) {
+  live bests = card.bests()
+
+  <Figure number={number} caption="The bar at the best snatch, and at the best clean and jerk.">
+    <div class="bars">
+      <Barbell category={card.category} kilos={@bests.snatch} has_key={false}/>
+      <Barbell category={card.category} kilos={@bests.clean_and_jerk} has_key={false}/>
+    </div>
+  </Figure>
 }
 
 data Entry { at: Moment, text: Text }

@@ -11,7 +11,7 @@ text { fill: var(--muted-foreground); font: 13px var(--font-heading) }
 .step circle { fill: var(--card); stroke: var(--ink); stroke-width: 1.5 }
 .step text { fill: var(--ink); font-size: 15px; font-weight: 700 }
 .displaced path { stroke: var(--spot); stroke-width: 3 }
-.displaced text { fill: var(--spot); text-decoration: line-through }
+.displaced text { fill: var(--spot) }
 
 .raised { fill: var(--spot); fill-opacity: .14; stroke: none }
 .new-stairs { stroke: var(--spot); stroke-width: 2.25; stroke-dasharray: 7 3 }
@@ -21,6 +21,10 @@ text { fill: var(--muted-foreground); font: 13px var(--font-heading) }
 .bob, .plumb rect { fill: currentColor; stroke: currentColor }
 .short .bob { fill: var(--card); stroke-width: 1.5 }
 .plumb text { fill: var(--card); font-size: 14px; font-weight: 700; text-anchor: middle }
+
+.key { display: flex; flex-wrap: wrap; gap: .25rem 1.25rem; margin: 0; padding: 0; list-style: none; font-size: .85rem }
+.key li { display: flex; align-items: center; gap: .4rem; margin: 0 }
+.key svg { width: 24px; height: 16px }
 
 /* The drawing shrinks on a phone, so its lettering grows. */
 @media (max-width: 34rem) {

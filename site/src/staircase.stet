@@ -52,6 +52,31 @@ pub view StaircaseWithClaim(stake: Stake, kilos: Int) {
   </svg>
 }
 
+pub view StaircaseKey() {
+  <ul class="key" aria-label="Key to the figures">
+    <li>
+      <svg viewBox="0 0 24 16" aria-hidden="true"><path class="stairs" d="M0 13H10V3H24"/></svg>
+      "Without this claim"
+    </li>
+    <li>
+      <svg viewBox="0 0 24 16" aria-hidden="true"><path class="new-stairs" d="M0 8H24"/></svg>
+      "With it"
+    </li>
+    <li>
+      <svg viewBox="0 0 24 16" aria-hidden="true" class="plumb">
+        <path class="bob" d="M12 1l6 7l-6 7l-6 -7Z"/>
+      </svg>
+      "This claim"
+    </li>
+    <li>
+      <svg viewBox="0 0 24 16" aria-hidden="true" class="displaced">
+        <path d="M7 3l10 10m0 -10l-10 10"/>
+      </svg>
+      "Displaced by it"
+    </li>
+  </ul>
+}
+
 view Grid(scale: Axes) {
   for kilos in scale.weights() {
     <path class="rule" d="M{left} {scale.y(kilos)}H{right}"/>

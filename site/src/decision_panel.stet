@@ -1,0 +1,155 @@
+// What approving a claim or withdrawing its approval would do, and the buttons that do it.
+import calls
+import widgets/dialog
+import widgets/toasts
+import ../../share/status { Reason }
+import ../../share/steps { Stake }
+import ../../src/desk { Case }
+import ./manual { Notice, date_text }
+
+pub view DecisionPanel(case: Case) {
+  live decision = calls.deciding_on(case)
+  live own = own_records(case)
+  live displaced = displaced_records(case.stakes)
+  var is_declining = false
+  var is_withdrawing = false
+
+  if case.status is :approved {
+    <IfWithdrawn own={@own} displaced={@displaced}/>
+  } else {
+    <IfApproved own={@own} displaced={@displaced}/>
+  }
+  <div class="row">
+    if case.status.may_become(:approved) {
+      <button
+        class="primary"
+        on.click={
+          if @displaced.is_empty() or await confirm_recalls(@displaced) {
+            await Server.desk.approve(@decision.seen)
+            toasts.show("The claim is approved.", kind: :success)
+          }
+        }
+      >
+        "Approve"
+      </button>
+    }
+    if case.status.may_become(:declined) {
+      <button on.click={@is_declining = true}>"Decline"</button>
+    }
+    if case.status.may_become(:withdrawn) {
+      <button on.click={@is_withdrawing = true}>"Withdraw approval"</button>
+    }
+  </div>
+  if @is_declining {
+    <ReasonDialog
+      title="Decline this claim"
+      verb="Decline"
+      on.close={@is_declining = false}
+      on.send={await Server.desk.decline(@decision.seen, value)}
+    />
+  }
+  if @is_withdrawing {
+    <ReasonDialog
+      title="Withdraw this approval"
+      verb="Withdraw"
+      on.close={@is_withdrawing = false}
+      on.send={await Server.desk.withdraw(@decision.seen, value)}
+    >
+      // This is repeated here so that she can read any change that comes while the dialog is open.
+      <IfWithdrawn own={@own} displaced={@displaced}/>
+    </ReasonDialog>
+  }
+}
+
+fn own_records(case: Case) -> List<Text> {
+  case.stakes.filter(it => it.sets_record).filter_map(stake => {
+    "{case.card.lifter}: {stake.lift.noun}, {try stake.kilos} kg, {date_text(stake.date)}"
+  })
+}
+
+// Each lifter's are together, since she'll be writing to them.
+fn displaced_records(stakes: [Stake]) -> List<Text> {
+  displaced = stakes.flat_map(stake => stake.displaced.map(step => (stake.lift, copy step)))
+  displaced.sorted_by(((_, step)) => step.lifter[..]).map(((lift, step)) => {
+    "{step.lifter}: {lift.noun}, {step.kilos} kg, {date_text(step.date)}"
+  })
+}
+
+fn confirm_recalls(displaced: [Text]) -> Bool {
+  await dialog.confirm(
+    "Cancel {displaced.size.with_noun("record", "records")}?",
+    detail: "Each certificate will go on your list to recall. Withdrawing the approval would restore them.",
+    accept: "Approve and recall",
+    decline: "Not yet",
+  )
+}
+
+view IfApproved(own: List<Text>, displaced: List<Text>) {
+  if own.is_empty() {
+    <p>
+      "Approving sets no record and cancels none. The lifts stay on file, and will count if whatever beats them is withdrawn."
+    </p>
+  } else {
+    <RecordList class="gained" records={own}>
+      "Approving sets {own.size.with_noun("record", "records")}:"
+    </RecordList>
+    if displaced.is_empty() {
+      <p>"It cancels no record, so there's no certificate to recall."</p>
+    }
+  }
+  if not displaced.is_empty() {
+    <Notice severity={:warning}>
+      <RecordList class="lost" records={displaced}>
+        "It cancels {displaced.size.with_noun("record", "records")}. You'd have to recall:"
+      </RecordList>
+    </Notice>
+  }
+}
+
+view IfWithdrawn(own: List<Text>, displaced: List<Text>) {
+  if own.is_empty() {
+    <p>"This claim holds no record, so withdrawing its approval would change none."</p>
+  } else {
+    <RecordList class="lost" records={own}>
+      "If you withdraw the approval, you'd have to recall:"
+    </RecordList>
+  }
+  if not displaced.is_empty() {
+    <RecordList class="gained" records={displaced}>"That would restore:"</RecordList>
+  }
+}
+
+view RecordList(records: List<Text>, children: view(), ...ul) {
+  <div class="record-list">
+    <b>children()</b>
+    <ul ...>
+      for record in records { <li>{record}</li> }
+    </ul>
+  </div>
+}
+
+view ReasonDialog(title: Str, verb: Str, on.close, on.send: Reason, children: view()) {
+  action send(reason: Reason) {
+    skip if running
+
+    await on.send(reason)
+    await on.close()
+  }
+
+  <dialog.Dialog aria-label={title} on.close={on.close()}>
+    <form on.submit={send(form)}>
+      <h2>{title}</h2>
+      children()
+      <div>
+        <label>
+          "Reason, which the claimant will see"
+          <textarea name="reason" required autofocus></textarea>
+        </label>
+      </div>
+      <footer>
+        <button type="button" on.click={on.close()}>"Cancel"</button>
+        <button class="danger">"{verb} it"</button>
+      </footer>
+    </form>
+  </dialog.Dialog>
+}

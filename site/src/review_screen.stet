@@ -1,0 +1,81 @@
+// The secretary's private check of one claim against the records of its day.
+import ../../share/steps { Stake }
+import ../../src/claims
+import ../../src/desk { Related }
+import ./decision_panel { DecisionPanel }
+import ./layout { Layout }
+import ./manual { Chapter, Figure, Heading, Notice, date_text }
+import ./scoresheet { BestBars, Logbook, Scoresheet, StatusStamp }
+import ./staircase { StaircaseKey, StaircaseWithClaim }
+import ./stakes { comparison }
+
+view ReviewScreen(id: Text) at "/desk/{id}" in Layout {
+  live review = await Server.desk.review(id)
+  live details = await Server.claims.details(id)
+  live card = @review.case.card
+
+  <Chapter
+    number={5}
+    title={@card.lifter}
+    lead="{@card.weight_class().label()}, claimed by {@details.claimant}"
+  >
+    <StatusStamp status={@review.case.status}/>
+    if @review.next_waiting is some(next) {
+      <a class="button" href="/desk/{next}">"Next waiting claim"</a>
+    }
+  </Chapter>
+  <div class="beside review">
+    <div class="stack">
+      <Heading number={1} title="Check the card"/>
+      <Scoresheet card={@card}/>
+      <BestBars number="5.1" card={@card}/>
+      <RelatedClaims claims={@review.duplicates}>
+        "This lifter has another claim for the same day, so it may be a duplicate."
+      </RelatedClaims>
+
+      <Heading number={2} title="Check the records of that day"/>
+      <StaircaseKey/>
+      for position, stake in @review.case.stakes {
+        <StakeFigure number="5.{position + 2}" stake={stake}/>
+      }
+    </div>
+    <div class="stack workings">
+      <Heading number={3} title="Decide"/>
+      <RelatedClaims claims={@review.rivals}>
+        "An earlier lift that's also waiting would beat this one. Deciding that first may save you a recall."
+      </RelatedClaims>
+      <DecisionPanel case={@review.case}/>
+      <Logbook details={@details}/>
+      if @details.standings.any(it => it.standing.has_certificate) {
+        <a href="/claims/{id}">"Open this claim's certificates"</a>
+      }
+    </div>
+  </div>
+}
+
+view StakeFigure(number: Str, stake: Stake) {
+  <div data-lift={stake.lift.name}>
+    if stake.kilos is some(kilos) {
+      <Figure number={number} caption="{stake.lift.label}, {kilos} kg. {comparison(stake)}">
+        <StaircaseWithClaim stake={stake} kilos={kilos}/>
+      </Figure>
+    } else {
+      <p class="muted">{comparison(stake)}</p>
+    }
+  </div>
+}
+
+view RelatedClaims(claims: List<Related>, children: view()) {
+  if not claims.is_empty() {
+    <Notice severity={:caution}>
+      <p>children()</p>
+      for other in claims {
+        <p>
+          <a href="/desk/{other.id}">
+            "{other.lifter}, {date_text(other.date)} ({other.status.name})"
+          </a>
+        </p>
+      }
+    </Notice>
+  }
+}
