@@ -123,6 +123,7 @@ form.beside { max-width: none; align-items: start; column-gap: 2.5rem }
 .workings .notice { grid-template-columns: 1fr }
 .workings .notice > b { padding-block: .25rem }
 .record-list ul { margin: .25rem 0 0; padding-left: 1.1rem; list-style: square; overflow-wrap: anywhere }
+.recalls small { display: block; color: var(--muted-foreground) }
 .record-list li { margin: .15rem 0 }
 
 /* Signing in */

@@ -117,7 +117,10 @@ fn set_up_users(name: Str) -> Customer {
   Customer {
     people: [user],
     staff: [copy admin],  // They may see every user's data.
-    staff_only: ["/_calls/people/*", "/_calls/desk/*", "/_calls/sample/*", "/_calls/recalls/*"],
+    staff_only: [
+      "/_calls/people/*", "/_calls/desk/*", "/_calls/trays/*", "/_calls/sample/*",
+      "/_calls/recalls/*",
+    ],
     refused: [(signed_out, "/_calls/account/my_name")],
     leavers: [(leaver, admin.new_call(Server.people.set_disabled(leaver_id, true)))],
   }

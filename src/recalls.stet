@@ -1,5 +1,6 @@
 // The certificates that the secretary has to get back.
 import calls
+import fields
 import server/backend { Staff }
 import ../share/card { Lift }
 import ../share/classes { WeightClass }
@@ -21,6 +22,8 @@ pub data RecalledCertificate {
   since: Moment,
   is_returned: Bool,
 }
+
+pub RecalledCertificate is fields.Fields
 
 // The newest come first.
 export query list(secretary: Staff, db: State) -> List<RecalledCertificate> {

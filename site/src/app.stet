@@ -10,8 +10,10 @@ import ./certificate_screen
 import ./claim_form
 import ./claim_screen
 import ./class_screen
+import ./desk_screen
 import ./my_claims_screen
 import ./people_screen
+import ./recalls_screen
 import ./records_screen
 import ./reset_screens
 import ./review_screen
@@ -27,7 +29,7 @@ view SignInScreen() at "/sign-in" in Layout {
   task send_on {
     run while @me is not none
 
-    router.replace("/")
+    router.replace(if @me?.is_secretary == true { "/desk" } else { "/claims" })
   }
 
   <title>"Sign in"</title>

@@ -5,6 +5,7 @@ import widgets/dialog
 import widgets/menus
 import widgets/toasts
 import ../../src/account { Me }
+import ../../src/trays
 import ./sign_in { SignInAgain }
 
 pub view Layout(children: view()) {
@@ -46,13 +47,31 @@ view Chapters(me: Me?) {
         "My claims"
       </ChapterLink>
     }
+    if me?.is_secretary == true { <SecretaryChapters section={@section}/> }
   </nav>
 }
 
-view ChapterLink(number: Int, is_open: Bool, children: view(), ...a) {
+view SecretaryChapters(section: Str) {
+  live workload = Server.trays.workload()
+
+  <ChapterLink number={5} href="/desk" is_open={section == "desk"} to_do={@workload?.claims else 0}>
+    "Desk"
+  </ChapterLink>
+  <ChapterLink
+    number={6}
+    href="/recalls"
+    is_open={section == "recalls"}
+    to_do={@workload?.recalls else 0}
+  >
+    "Recalls"
+  </ChapterLink>
+}
+
+view ChapterLink(number: Int, is_open: Bool, to_do: Int = 0, children: view(), ...a) {
   <a aria-current={if is_open { "page" }} ...>
     <span class="chapter-number" aria-hidden="true">"{number}"</span>
     <span>children()</span>
+    if to_do > 0 { <span class="badge danger">"{to_do}"</span> }
   </a>
 }
 

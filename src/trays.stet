@@ -1,0 +1,66 @@
+// The secretary's lists of claims.
+import fields
+import time
+import server/backend { Staff }
+import ../share/status { Status }
+import ./access { Filed }
+import ./book
+import ./sample
+import ./state { State }
+
+// How much is waiting for her.
+pub data Workload { claims: Int, recalls: Int }
+
+export query workload(secretary: Staff, db: State) -> Workload {
+  Workload {
+    claims: access.all_claims(db, secretary).count(it => it.saved.status is :waiting),
+    recalls: db.recalls.all().values().count(it => not it.is_returned),
+  }
+}
+
+// `sets` and `displaces` count records.
+pub data TrayRow {
+  id: Text,
+  lifter: Text,
+  class: Text,
+  meet: Text,
+  date: time.Date,
+  sets: Int,
+  displaces: Int,
+}
+
+pub TrayRow is fields.Fields
+
+pub type SampleState = loadable | loaded | unavailable
+
+// The claims that have one status. `counts` has a number for each of `Status.all`.
+pub data Tray { rows: List<TrayRow>, counts: List<Int>, sample: SampleState }
+
+export query tray(secretary: Staff, db: State, status: Status) -> Tray {
+  everything = access.all_claims(db, secretary)
+  Tray {
+    rows: everything.filter(it => it.saved.status == status).map(it => tray_row(db, it)),
+    counts: Status.all.map(each_status => everything.count(it => it.saved.status == each_status)),
+    sample: if sample.is_loaded(db) {
+      :loaded
+    } else if sample.may_load(db) {
+      :loadable
+    } else {
+      :unavailable
+    },
+  }
+}
+
+fn tray_row(db: State, filed: Filed) -> TrayRow {
+  card = filed.saved.card
+  stakes = book.stakes(db, filed.id, filed.saved)
+  TrayRow {
+    id: filed.id,
+    lifter: card.lifter,
+    class: card.weight_class().label(),
+    meet: card.meet,
+    date: card.date,
+    sets: stakes.count(it => it.sets_record),
+    displaces: stakes.sum(it => it.displaced.size),
+  }
+}
