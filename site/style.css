@@ -59,6 +59,9 @@ h1 { font-size: clamp(1.6rem, 4vw, 2.5rem); line-height: 1.05; overflow-wrap: an
 .beside { display: grid; gap: 1.5rem 2rem; margin-top: 1.75rem }
 .stack > .beside { margin-top: 0; column-gap: 1rem }
 .beside > section { align-content: start; min-width: 0 }
+.procedure { margin: 0; padding-left: 1.5rem; font-size: 1rem }
+.procedure li { margin: 0 0 .75rem; padding-left: .25rem }
+.procedure li::marker { font-family: var(--font-heading); font-weight: 700 }
 .latest { align-content: center; justify-content: center; font-size: 1.1rem; overflow-wrap: anywhere }
 @media (min-width: 56rem) {
   .beside { grid-template-columns: minmax(0, 3fr) minmax(0, 2fr) }

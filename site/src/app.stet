@@ -17,6 +17,7 @@ import ./recalls_screen
 import ./records_screen
 import ./reset_screens
 import ./review_screen
+import ./rules_screen
 import ./sign_in { SignInForm }
 
 // The page's settings, which an ordinary app leaves as they are.

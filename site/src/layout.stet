@@ -41,6 +41,7 @@ view Chapters(me: Me?) {
 
   <nav aria-label="Chapters">
     <ChapterLink number={1} href="/" is_open={@section == "records"}>"Records"</ChapterLink>
+    <ChapterLink number={2} href="/rules" is_open={@section == "rules"}>"Rules"</ChapterLink>
     <ChapterLink number={3} href="/claim" is_open={@section == "claim"}>"Claim"</ChapterLink>
     if me is not none {
       <ChapterLink number={4} href="/claims" is_open={@section == "claims"}>

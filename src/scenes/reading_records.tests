@@ -38,3 +38,12 @@ test "a visitor sees each record's holder, and follows an approval" {
     expect tab.count(css(".empty")) == 3
   })
 }
+
+test "the rules' figure shows what its caption says" {
+  play(() => {
+    tab = open_tab("/")
+    tab.click("Rules")
+    expect tab.texts(css(".step text")) == ["80", "83", "85", "89"]
+    expect tab.texts(css(".displaced text")) == ["83", "85"]
+  })
+}
