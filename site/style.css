@@ -22,21 +22,29 @@
 
 /* The frame */
 .shell > header { border-top: 6px solid var(--spot); border-bottom: 2px solid var(--ink); background: var(--card) }
-.brand { font: 700 1.25rem var(--font-heading); text-transform: uppercase; letter-spacing: .04em }
-.account { max-width: 12rem }
+.brand { white-space: nowrap; font: 700 1.25rem var(--font-heading); text-transform: uppercase; letter-spacing: .04em }
+.account { max-width: min(12rem, 33vw) }
 .account > span { overflow: hidden; text-overflow: ellipsis; white-space: nowrap }
 .chapter-number {
   display: grid; place-items: center; width: 1.35rem; height: 1.35rem; flex: none;
   border: 1.5px solid currentColor; font: 700 .85rem/1 var(--font-heading);
 }
 [aria-current] > .chapter-number { border-color: var(--ink); background: var(--ink); color: var(--card) }
+.to-do { min-width: 1.2rem; padding: 0 .3rem; border-radius: 1rem; background: var(--spot); color: var(--card); font-size: .75rem; font-weight: 700; line-height: 1.2rem; text-align: center }
+
+/* A secretary's six chapters only fit a tablet's bar without their numbers. */
+@media (40rem < width < 66rem) {
+  .chapter-number { display: none }
+  .brand { font-size: 1rem }
+  .account { max-width: 6.5rem }
+}
 main.flow > section { border-top: 0; padding-top: 0 }
 
 /* Headings, figures and notices */
 h1, h2, h3 { font-family: var(--font-heading); font-weight: 700; text-transform: uppercase; letter-spacing: .02em }
 h1 { font-size: clamp(1.6rem, 4vw, 2.5rem); line-height: 1.05; overflow-wrap: anywhere }
 .chapter { display: flex; flex-wrap: wrap; align-items: center; gap: 1rem; padding-bottom: 1rem; border-bottom: 4px double var(--ink) }
-.chapter > hgroup { flex: 1 1 14rem; min-width: 0 }
+.chapter > hgroup { flex: 1 1 14rem; min-width: 0; overflow-wrap: anywhere }
 .chapter > .row:empty { display: none }
 .chapter-tab {
   display: grid; place-items: center; align-content: center; width: 4.25rem; height: 4.25rem;
@@ -46,17 +54,19 @@ h1 { font-size: clamp(1.6rem, 4vw, 2.5rem); line-height: 1.05; overflow-wrap: an
 .numbered { display: flex; gap: .75rem; padding-bottom: .3rem; border-bottom: 2px solid var(--ink); font-size: 1.3rem }
 .numbered > span { color: var(--spot) }
 .plate { display: grid; grid-template-rows: 1fr auto; min-width: 0; margin: 0; border: 1.5px solid var(--ink); background: var(--card) }
-.plate > figcaption { margin: 0; padding: .5rem .75rem; border-top: 1px solid var(--ink); color: var(--ink); font-size: .875rem }
+.plate > figcaption { margin: 0; padding: .5rem .75rem; border-top: 1px solid var(--ink); color: var(--ink); font-size: .875rem; overflow-wrap: anywhere }
 .plate > figcaption > b { margin-right: .25rem; font: 700 1rem var(--font-heading) }
 .notice { display: grid; grid-template-columns: auto 1fr; border: 1.5px solid var(--ink); background: var(--card) }
 .notice > b { padding: .6rem .75rem; background: var(--ink); color: var(--card); font-family: var(--font-heading); text-transform: uppercase; letter-spacing: .08em }
 .notice > div { min-width: 0; padding: .6rem .9rem; overflow-wrap: anywhere }
 .notice > div > * + * { margin-top: .4rem }
+.notice > div:has(> button) { display: flex; flex-wrap: wrap; align-items: center; justify-content: space-between; gap: .5rem 1rem }
+.notice > div > button { margin: 0 }
 .notice.is-caution > b { background: var(--signal); color: #1d1a16 }
 .notice.is-warning { border-color: var(--spot) }
 .notice.is-warning > b { background: var(--spot) }
 
-.beside { display: grid; gap: 1.5rem 2rem; margin-top: 1.75rem }
+.beside { display: grid; grid-template-columns: minmax(0, 1fr); gap: 1.5rem 2rem; margin-top: 1.75rem }
 .stack > .beside { margin-top: 0; column-gap: 1rem }
 .beside > section { align-content: start; min-width: 0 }
 .procedure { margin: 0; padding-left: 1.5rem; font-size: 1rem }
@@ -83,6 +93,9 @@ main th, main th button { font-family: var(--font-heading); font-size: .95rem; f
 @media (max-width: 40rem) {
   .chapter-tab { width: 3.25rem; height: 3.25rem; font-size: 1.7rem }
   .chapter-tab small { font-size: .6rem; letter-spacing: .05em }
+  nav a:has(> .to-do) { position: relative }
+  .to-do { position: absolute; top: .1rem; left: calc(50% + .5rem) }
+  [role=tablist] { flex-wrap: wrap; row-gap: 0 }
   .holder { display: block }
   .holder > b { display: block }
   .notice { grid-template-columns: 1fr }
@@ -101,7 +114,6 @@ fieldset:has(> .attempts) > legend { font: 700 1.05rem var(--font-heading); text
 .choice label:has(:checked) { border-color: var(--ink); box-shadow: inset 0 0 0 1px var(--ink); font-weight: 700 }
 .choice .is-missed:has(:checked) { border-color: var(--spot); box-shadow: inset 0 0 0 1px var(--spot); color: var(--spot) }
 form.beside { max-width: none; align-items: start; column-gap: 2.5rem }
-.choice input { accent-color: currentColor; --primary: currentColor }
 .class-name { font-size: 1.4rem }
 .workings { position: sticky; top: 5rem }
 .stakes { margin: 0; padding: 0; list-style: none }
@@ -130,6 +142,8 @@ form.beside { max-width: none; align-items: start; column-gap: 2.5rem }
 .record-list li { margin: .15rem 0 }
 
 /* Signing in */
+.columns > form.card { align-content: start }
+.sign-in h1 { font-size: 1.8rem }
 .sign-in { width: 100%; max-width: 24rem; margin-inline: auto }
 .signed-out { visibility: hidden }
 .sign-in-again { width: 26rem; border: 0; background: none; box-shadow: none }

@@ -3,12 +3,16 @@ import editing { Draft }
 import widgets/toasts
 import ../../src/account { UserName }
 import ./layout { Field, Layout }
+import ./manual { Appendix }
 
 view AccountScreen() at "/account" in Layout {
   live name = await Server.account.my_name()
 
-  <title>"Your account"</title>
-  <h1>"Your account"</h1>
+  <Appendix
+    letter="A"
+    title="Your account"
+    lead="Your name goes with each claim that you send or decide."
+  />
   <div class="columns">
     <NameForm name={@name}/>
     <PasswordForm/>

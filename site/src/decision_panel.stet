@@ -1,5 +1,6 @@
 // What approving a claim or withdrawing its approval would do, and the buttons that do it.
 import calls
+import locale
 import widgets/dialog
 import widgets/toasts
 import ../../share/status { Reason }
@@ -24,7 +25,7 @@ pub view DecisionPanel(case: Case) {
       <button
         class="primary"
         on.click={
-          if @displaced.is_empty() or await confirm_recalls(@displaced) {
+          if @displaced.is_empty() or await confirm_recalls(case.stakes) {
             await Server.desk.approve(@decision.seen)
             toasts.show("The claim is approved.", kind: :success)
           }
@@ -75,10 +76,13 @@ fn displaced_records(stakes: [Stake]) -> List<Text> {
   })
 }
 
-fn confirm_recalls(displaced: [Text]) -> Bool {
+fn confirm_recalls(stakes: [Stake]) -> Bool {
+  holders = stakes.flat_map(stake => stake.displaced.map(step => step.lifter))
+  var names = List<Text>()
+  for name in Set.of(holders) { names.push(name) }
   await dialog.confirm(
-    "Cancel {displaced.size.with_noun("record", "records")}?",
-    detail: "Each certificate will go on your list to recall. Withdrawing the approval would restore them.",
+    "Cancel {holders.size.with_noun("record", "records")}?",
+    detail: "You'll have to get certificates back from {locale.list(names)}.",
     accept: "Approve and recall",
     decline: "Not yet",
   )

@@ -16,6 +16,7 @@ view DeskScreen(edit status: Status = :waiting) at "/desk" in Layout {
     title="Secretary's desk"
     lead="Take the claims in any order. The history comes out the same."
   />
+  <SampleNotice sample={@tray.sample}/>
   <tabs.Tabs
     id="trays"
     aria-label="Claims"
@@ -26,7 +27,6 @@ view DeskScreen(edit status: Status = :waiting) at "/desk" in Layout {
     view label(tab) { "{tab.label} ({@tray.counts[Int(tab)]})" }
   </tabs.Tabs>
   <tabs.Panel id="trays"><TrayTable key={@status} status={@status} rows={@tray.rows}/></tabs.Panel>
-  <SampleNotice sample={@tray.sample}/>
 }
 
 view TrayTable(status: Status, rows: List<TrayRow>) {

@@ -72,7 +72,7 @@ view ChapterLink(number: Int, is_open: Bool, to_do: Int = 0, children: view(), .
   <a aria-current={if is_open { "page" }} ...>
     <span class="chapter-number" aria-hidden="true">"{number}"</span>
     <span>children()</span>
-    if to_do > 0 { <span class="badge danger">"{to_do}"</span> }
+    if to_do > 0 { <span class="to-do">"{to_do}"</span> }
   </a>
 }
 

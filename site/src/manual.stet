@@ -7,9 +7,17 @@ pub var today = locale.local_date(Clock.now()) else time.date(Clock.now())
 
 // A screen's heading. `children` are its buttons.
 pub view Chapter(number: Int, title: Str, lead: Str, children: view()) {
+  <PageHead kind="Chapter" mark="{number}" title={title} lead={lead}>children()</PageHead>
+}
+
+pub view Appendix(letter: Str, title: Str, lead: Str) {
+  <PageHead kind="Appendix" mark={letter} title={title} lead={lead}/>
+}
+
+view PageHead(kind: Str, mark: Str, title: Str, lead: Str, children: view()) {
   <title>"{title} · Record book"</title>
   <header class="chapter">
-    <div class="chapter-tab" aria-hidden="true"><small>"Chapter"</small>"{number}"</div>
+    <div class="chapter-tab" aria-hidden="true"><small>{kind}</small>{mark}</div>
     <hgroup><h1>{title}</h1><p>{lead}</p></hgroup>
     <div class="row">children()</div>
   </header>

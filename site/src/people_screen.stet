@@ -3,18 +3,32 @@
 import ../../src/people { Person }
 import ../../src/roles { Role }
 import ./layout { Field, Layout }
+import ./manual { Appendix, Heading }
 
 view PeopleScreen() at "/people" in Layout {
   live everyone = await Server.people.list()
 
-  <title>"People"</title>
-  <h1>"People"</h1>
-  <ul class="list">
-    for person in @everyone { <PersonRow person={person}/> }
-  </ul>
-  <h2>"Invite someone"</h2>
+  <Appendix
+    letter="B"
+    title="People"
+    lead="A member is a lifter or a coach. To hand over the book, make someone a secretary."
+  />
+  <div class="beside">
+    <section class="stack">
+      <Heading number={1} title="Accounts"/>
+      <ul class="list">
+        for person in @everyone { <PersonRow person={person}/> }
+      </ul>
+    </section>
+    <section class="stack">
+      <Heading number={2} title="Invite someone"/>
+      <InviteForm/>
+    </section>
+  </div>
+}
+
+view InviteForm() {
   <form
-    class="card"
     on.submit={
       await Server.people.invite(form)
       form.reset()

@@ -28,7 +28,6 @@ view ReviewScreen(id: Text) at "/desk/{id}" in Layout {
     <div class="stack">
       <Heading number={1} title="Check the card"/>
       <Scoresheet card={@card}/>
-      <BestBars number="5.1" card={@card}/>
       <RelatedClaims claims={@review.duplicates}>
         "This lifter has another claim for the same day, so it may be a duplicate."
       </RelatedClaims>
@@ -36,7 +35,7 @@ view ReviewScreen(id: Text) at "/desk/{id}" in Layout {
       <Heading number={2} title="Check the records of that day"/>
       <StaircaseKey/>
       for position, stake in @review.case.stakes {
-        <StakeFigure number="5.{position + 2}" stake={stake}/>
+        <StakeFigure number="5.{position + 1}" stake={stake}/>
       }
     </div>
     <div class="stack workings">
@@ -49,6 +48,7 @@ view ReviewScreen(id: Text) at "/desk/{id}" in Layout {
       if @details.standings.any(it => it.standing.has_certificate) {
         <a href="/claims/{id}">"Open this claim's certificates"</a>
       }
+      <BestBars number="5.4" card={@card}/>
     </div>
   </div>
 }

@@ -2,12 +2,14 @@
 import calls
 import ../../share/joining { anyone_may_join }
 import ../../src/account
+import ./barbell { Barbell }
 import ./layout { Field }
 
 pub view SignInForm() {
   var is_joining = false
 
   <div class="card stack sign-in">
+    <Barbell category={:men} kilos={140} has_key={false}/>
     <h1>
       {if @is_joining { "Join the book" } else { "Sign in to claim" }}
     </h1>

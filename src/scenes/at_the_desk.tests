@@ -15,7 +15,7 @@ test "the desk lists each claim under its status, with what it would set and can
     _ = late_claim(secretary, coach)
     _ = coach.send(Server.claims.send(card_for("Eve", "2023-06-03", 70)))
     tab = secretary.open_tab("/sign-in")
-    expect tab.address() == "/desk" and tab.texts(css("nav .badge")) == ["2"]
+    expect tab.address() == "/desk" and tab.texts(css(".to-do")) == ["2"]
     expect tab.texts(css("[role=tab]"))
       == ["Waiting (2)", "Approved (3)", "Declined (0)", "Withdrawn (0)"]
     expect tab.texts(css("tbody td")) == [
@@ -47,7 +47,7 @@ test "she ticks off a recalled certificate, and a withdrawal changes the list" {
     late = late_claim(secretary, joined("coach"))
     approve_claim(secretary, late)
     tab = secretary.open_tab("/recalls")
-    expect tab.texts(css("nav .badge")) == ["1"]
+    expect tab.texts(css(".to-do")) == ["1"]
     expect tab.texts(css("tbody td")) == [
       "Bea Claimed by coach",
       "Snatch, 82 kg Women's 69 kg, 1 Jan 2025",
@@ -57,8 +57,7 @@ test "she ticks off a recalled certificate, and a withdrawal changes the list" {
     ]
 
     tab.click("Got it back: Bea's 82 kg snatch")
-    expect tab.is_visible("There's no certificate to get back.")
-      and tab.count(css("nav .badge")) == 0
+    expect tab.is_visible("There's no certificate to get back.") and tab.count(css(".to-do")) == 0
     tab.click("Undo: Bea's 82 kg snatch")
     expect tab.is_visible("Got it back")
 

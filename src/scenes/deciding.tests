@@ -23,10 +23,10 @@ test "she sees the claim in each staircase, and whose certificate she'd recall" 
     secretary = signed_in("admin")
     tab = secretary.open_tab("/desk/{late_claim(secretary, joined("coach"))}")
     expect tab.texts(css("figcaption")) == [
-      "Fig. 5.1 The bar at the best snatch, and at the best clean and jerk.",
-      "Fig. 5.2 Snatch, 84 kg. That's 4 kg more than Ann's 80 kg of 1 Jan 2023.",
-      "Fig. 5.3 Clean and jerk, 98 kg. That's 2 kg short of Ann's 100 kg of 1 Jan 2023.",
-      "Fig. 5.4 Total, 182 kg. That's 2 kg more than Ann's 180 kg of 1 Jan 2023.",
+      "Fig. 5.1 Snatch, 84 kg. That's 4 kg more than Ann's 80 kg of 1 Jan 2023.",
+      "Fig. 5.2 Clean and jerk, 98 kg. That's 2 kg short of Ann's 100 kg of 1 Jan 2023.",
+      "Fig. 5.3 Total, 182 kg. That's 2 kg more than Ann's 180 kg of 1 Jan 2023.",
+      "Fig. 5.4 The bar at the best snatch, and at the best clean and jerk.",
     ]
 
     expect tab.texts(css(".load")) == ["84 kg", "98 kg"]
@@ -51,6 +51,7 @@ test "she approves after a warning, and then withdraws, which restores the recor
     secretary = signed_in("admin")
     tab = secretary.open_tab("/desk/{late_claim(secretary, joined("coach"))}")
     tab.click("Approve")
+    expect tab.is_visible("You'll have to get certificates back from Bea.")
     tab.click("Not yet")
     expect outstanding(secretary).is_empty()
     tab.click("Approve")
