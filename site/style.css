@@ -7,8 +7,8 @@
   --background: light-dark(#f6f1e3, #111c28);
   --card: light-dark(#fffdf6, #172535);
   --popover: var(--card);
-  --muted: light-dark(#ece5d1, #203246);
-  --secondary: light-dark(#e6dec6, #2a3e55);
+  --muted: light-dark(#efe9d7, #203246);
+  --secondary: light-dark(#eae2cb, #2a3e55);
   --accent: var(--muted);
   --border: light-dark(#d5ccb4, #33485f);
   --muted-foreground: light-dark(#5c5547, #a9b8c8);

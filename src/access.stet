@@ -3,7 +3,8 @@ import calls
 import server/backend { Staff, User }
 import server/private_rows { Private }
 import ./roles
-import ./state { Claim, State }
+import ./rows { Claim }
+import ./state { State }
 
 // Returns none unless the claim is this person's own, or they're a secretary.
 pub fn read(user_id: Str, rank: Int, stored: Private<Claim>) -> read Claim? {

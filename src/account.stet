@@ -4,12 +4,13 @@ import server/backend { Password, Session, User }
 import ../share/joining { anyone_may_join }
 import ./account_mail
 import ./roles
+import ./rows { sample_owner }
 import ./state { database, State }
 
 pub type UserName = state.UserName
 
 pub fn name_of(db: State, user_id: Str) -> Text {
-  if user_id == state.sample_owner { "a sample coach" } else { db.names.get(user_id) else "" }
+  if user_id == sample_owner { "a sample coach" } else { db.names.get(user_id) else "" }
 }
 
 pub data Me { name: UserName, is_secretary: Bool }

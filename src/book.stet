@@ -4,7 +4,8 @@ import ../share/classes { WeightClass }
 import ../share/status { Standing }
 import ../share/steps { History, Stake, Step }
 import ./history { Mark }
-import ./state { Claim, Lifted, Recall, State }
+import ./rows { Claim, Lifted, Recall }
+import ./state { State }
 
 fn mark_of(claim_id: Str, lifted: Lifted, lift: Lift) -> Mark? {
   Mark { date: lifted.date, kilos: try lifted.bests.kilos(lift), sent_at: lifted.sent_at, claim_id }

@@ -10,7 +10,8 @@ import ../share/status { Standing, Status }
 import ./access { Filed }
 import ./account
 import ./book
-import ./state { Claim, State }
+import ./rows { Claim }
+import ./state { State }
 
 pub data OwnClaim { id: Text, card: Card, status: Status }
 pub data LiftStanding { key lift: Lift, standing: Standing }

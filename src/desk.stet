@@ -9,7 +9,8 @@ import ../share/status { Reason, Status }
 import ../share/steps { Stake }
 import ./access { Filed }
 import ./book
-import ./state { Claim, Decision, State }
+import ./rows { Claim, Decision }
+import ./state { State }
 
 // All that a decision rests on. The page passes this back, and the decision is refused if the card,
 // the status or any of the three histories has changed since she saw them.

@@ -8,7 +8,8 @@ import ../share/steps { Step, standing_on }
 import ./access
 import ./account
 import ./book
-import ./state { Recall, State }
+import ./rows { Recall }
+import ./state { State }
 
 pub type Cause = beaten(Step) | approval_withdrawn
 

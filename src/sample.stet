@@ -6,7 +6,8 @@ import ../share/card { Card }
 import ../share/classes { WeightClass }
 import ./book
 import ./sample_cards
-import ./state { Claim, Decision, State, sample_owner }
+import ./rows { Claim, Decision, sample_owner }
+import ./state { State }
 
 pub fn is_loaded(db: State) -> Bool { db.claims.count_by(it => it.owner, sample_owner) > 0 }
 

@@ -1,75 +1,16 @@
 // What the server saves, and the rules that it follows. Rows are held in memory, and each change is
 // synced to a log on disk before the reply is sent.
-import time
 import server/members
 import server/private_rows { Private }
 import server/saved_state
 import server/store
-import ../share/card { Bests, Card, Lift }
-import ../share/classes { WeightClass }
-import ../share/status { Status }
-import ../share/steps { Step }
-import ./book
 import ./roles { Role }
+import ./rows { Claim, ClaimIndexes, Lifted, LiftedIndexes, Recall, sample_owner }
+import ./rules { agree, is_claimants_change, is_decision, is_recall_change, recalls_follow }
 
 // A form shows the message that follows each `where`.
 pub type UserName = Text
   where not it.is_blank() and it.char_count() <= 100, "Enter a name of up to 100 characters."
-
-// `by` is the secretary's user id. An approval has no reason.
-pub data Decision { status: Status, by: Text, at: Moment, reason: Text }
-
-// A certificate that the secretary has to get back, since its lift is no longer a record.
-pub data Recall { claim_id: Text, lift: Lift, since: Moment, is_returned: Bool = false }
-
-pub data Claim {
-  card: Card,
-  sent_at: Moment,  // When the card was last sent or corrected.
-  status: Status = :waiting,
-  decisions: List<Decision> = [],  // Oldest first.
-}
-
-// The owner of the sample's claims. No account has this id.
-pub const sample_owner = "the sample"
-
-pub data ClaimIndexes { owner: store.Index<Text> }
-
-pub ClaimIndexes is store.Indexes<Text, Private<Claim>> {
-  fn add_keys(edit self, _id: Text, stored: Private<Claim>) { @owner.add(stored.owner) }
-}
-
-// The part of a claim that the record book is made from. It has no bodyweight.
-pub data Lifted {
-  class: WeightClass,
-  lifter: Text,
-  club: Text,
-  meet: Text,
-  date: time.Date,
-  bests: Bests,
-  sent_at: Moment,
-}
-
-pub fn Claim.lifted(self) -> Lifted {
-  Lifted {
-    class: @card.weight_class(),
-    lifter: @card.lifter,
-    club: @card.club,
-    meet: @card.meet,
-    date: @card.date,
-    bests: @card.bests(),
-    sent_at: @sent_at,
-  }
-}
-
-pub fn Lifted.step(self, kilos: Int) -> Step {
-  Step { kilos, date: @date, lifter: @lifter, club: @club, meet: @meet }
-}
-
-pub data LiftedIndexes { class: store.Index<Text> }
-
-pub LiftedIndexes is store.Indexes<Text, Lifted> {
-  fn add_keys(edit self, _id: Text, lifted: Lifted) { @class.add(lifted.class.name) }
-}
 
 pub type State {
   // By user id. Show these to others, and not email addresses.
@@ -143,18 +84,14 @@ pub State is saved_state.Stored {
     proved require kept_book
 
     recalls_follow_the_book = approved.all_changes(before.approved, (_, old_row, new_row) => {
-      [old_row?.class, new_row?.class].all(changed => {
-        class = changed else return true
-        Lift.all.all(lift => recalls_are_right(before, after, class, lift))
-      })
+      recalls_follow(before, after, old_row?.class)
+        and recalls_follow(before, after, new_row?.class)
     })
 
     tx.guard_rule("just the cancelled records are recalled", recalls_follow_the_book)
 
     only_cancelled = recalls.all_changes(before.recalls, (_, old_recall, new_recall) => {
-      recall = new_recall else old_recall else return true
-      if not claims.has(recall.claim_id) { return new_recall is none }
-      book.holds_record(after, recall.claim_id, recall.lift) == (new_recall is none)
+      is_recall_change(after, old_recall, new_recall)
     })
 
     tx.guard_rule("a recall lasts just while its record is cancelled", only_cancelled)
@@ -181,43 +118,8 @@ pub State is saved_state.Stored {
   }
 }
 
-// A claimant sends, corrects or takes back a claim that has never been approved. The lift has to
-// have happened, and the secretary's decisions stay as they were.
-fn is_claimants_change(was: read Claim?, now: read Claim?, time_now: Moment) -> Bool {
-  if was is some(earlier) and earlier.status.was_ever_approved() { return false }
-  sent = now else return true
-  sent.status is :waiting
-    and sent.card.has_happened(time_now)
-    and sent.decisions == (was?.decisions else [])
-}
-
-// A decision changes the status, and nothing that the claimant sent.
-fn is_decision(was: read Claim?, now: read Claim?) -> Bool {
-  earlier = was else return false
-  decided = now else return false
-  earlier.status.may_become(decided.status)
-    and decided.card == earlier.card
-    and decided.sent_at == earlier.sent_at
-}
-
 // What the invariant tests for one id, for the proofs of changes that edit many claims.
 pub spec fn State.agrees_at(self, id: Str) -> Bool {
   stored = @claims.row(id) else return @approved.row(id) is none
   agree(stored.read(private_rows.read_as(stored.owner)), @approved.row(id))
-}
-
-fn agree(saved: read Claim?, lifted: Lifted?) -> Bool {
-  if saved is some(found) and found.status is :approved {
-    lifted == found.lifted()
-  } else {
-    lifted is none
-  }
-}
-
-fn recalls_are_right(before: State, after: State, class: WeightClass, lift: Lift) -> Bool {
-  standing = book.holders(after, class, lift)
-  (book.holders(before, class, lift) + standing).all(mark => {
-    is_cancelled = after.claims.has(mark.claim_id) and not standing.has(mark)
-    after.recalls.has((mark.claim_id, lift.name)) == is_cancelled
-  })
 }

@@ -1,6 +1,8 @@
 // These tests break each rule in `State.rules` on purpose. The mutations never do, so nothing else
 // would notice if a rule were weakened or removed. The same works for a rule that you add.
 import ../share/card { card_for, day }
+import ../share/status { Status }
+import ./rows { Decision }
 
 fn claim_by(owner: Str) -> Private<Claim> {
   Private(owner, Claim { card: card_for("Ann", "2025-05-10", 80), sent_at: Moment.epoch() })
@@ -123,6 +125,13 @@ test "only a secretary decides a claim" {
   declined = Claim { ..approved_claim(), status: :declined }
   expect is_allowed("moira", secretary, current => put_first(edit current, declined))
   expect not is_allowed("ann", current => put_first(edit current, declined))
+
+  forged = Decision { status: :approved, by: "moira", at: Moment.epoch(), reason: "" }
+  expect not is_allowed("ann", current => put_first(edit current, Claim {
+    ..declined,
+    status: :waiting,
+    decisions: [forged],
+  }))
 }
 
 test "a claim that has been approved is never corrected or removed" {
@@ -136,4 +145,14 @@ test "a claim that has been approved is never corrected or removed" {
 test "nobody claims a lift that hasn't happened yet" {
   early = Claim { card: card_for("Ann", "2027-03-02", 80), sent_at: Moment.epoch() }
   expect not is_allowed("ann", current => put_first(edit current, early))
+}
+
+test "only a secretary adds to the sample, and nobody's claim can be moved into it" {
+  expect is_allowed("moira", secretary, current => current.claims.put("2", claim_by(sample_owner)))
+  expect not is_allowed("ann", current => current.claims.put("2", claim_by(sample_owner)))
+  expect not is_allowed(
+    "ann",
+    each(0, secretary),
+    current => current.claims.put("1", claim_by(sample_owner)),
+  )
 }

@@ -1,0 +1,63 @@
+// The rows that the server saves.
+import time
+import server/private_rows { Private }
+import server/store
+import ../share/card { Bests, Card, Lift }
+import ../share/classes { WeightClass }
+import ../share/status { Status }
+import ../share/steps { Step }
+
+// `by` is the secretary's user id. An approval has no reason.
+pub data Decision { status: Status, by: Text, at: Moment, reason: Text }
+
+// A certificate that the secretary has to get back, since its lift is no longer a record.
+pub data Recall { claim_id: Text, lift: Lift, since: Moment, is_returned: Bool = false }
+
+pub data Claim {
+  card: Card,
+  sent_at: Moment,  // When the card was last sent or corrected.
+  status: Status = :waiting,
+  decisions: List<Decision> = [],  // Oldest first.
+}
+
+// The owner of the sample's claims. No account has this id.
+pub const sample_owner = "the sample"
+
+pub data ClaimIndexes { owner: store.Index<Text> }
+
+pub ClaimIndexes is store.Indexes<Text, Private<Claim>> {
+  fn add_keys(edit self, _id: Text, stored: Private<Claim>) { @owner.add(stored.owner) }
+}
+
+// The part of a claim that the record book is made from. It has no bodyweight.
+pub data Lifted {
+  class: WeightClass,
+  lifter: Text,
+  club: Text,
+  meet: Text,
+  date: time.Date,
+  bests: Bests,
+  sent_at: Moment,
+}
+
+pub fn Claim.lifted(self) -> Lifted {
+  Lifted {
+    class: @card.weight_class(),
+    lifter: @card.lifter,
+    club: @card.club,
+    meet: @card.meet,
+    date: @card.date,
+    bests: @card.bests(),
+    sent_at: @sent_at,
+  }
+}
+
+pub fn Lifted.step(self, kilos: Int) -> Step {
+  Step { kilos, date: @date, lifter: @lifter, club: @club, meet: @meet }
+}
+
+pub data LiftedIndexes { class: store.Index<Text> }
+
+pub LiftedIndexes is store.Indexes<Text, Lifted> {
+  fn add_keys(edit self, _id: Text, lifted: Lifted) { @class.add(lifted.class.name) }
+}

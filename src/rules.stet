@@ -1,0 +1,54 @@
+// The tests that `State.rules` and `State.invariants` make of each change.
+import ../share/card { Lift }
+import ../share/classes { WeightClass }
+import ./book
+import ./rows { Claim, Lifted, Recall }
+import ./state { State }
+
+// A claimant sends, corrects or takes back a claim that has never been approved. The lift has to
+// have happened, and the secretary's decisions stay as they were.
+pub fn is_claimants_change(was: read Claim?, now: read Claim?, time_now: Moment) -> Bool {
+  if was is some(earlier) and earlier.status.was_ever_approved() { return false }
+  sent = now else return true
+  sent.status is :waiting
+    and sent.card.has_happened(time_now)
+    and sent.decisions == (was?.decisions else [])
+}
+
+// A decision changes the status, and nothing that the claimant sent.
+pub fn is_decision(was: read Claim?, now: read Claim?) -> Bool {
+  earlier = was else return false
+  decided = now else return false
+  earlier.status.may_become(decided.status)
+    and decided.card == earlier.card
+    and decided.sent_at == earlier.sent_at
+}
+
+// The book has a row for a claim just while it's approved, and that row is what its card says.
+pub fn agree(saved: read Claim?, lifted: Lifted?) -> Bool {
+  if saved is some(found) and found.status is :approved {
+    lifted == found.lifted()
+  } else {
+    lifted is none
+  }
+}
+
+// In a class that has changed, each record that's gone has a recall, and none that stands has one.
+// The sample's claims take their recalls with them when they're removed.
+pub fn recalls_follow(before: State, after: State, changed: WeightClass?) -> Bool {
+  class = changed else return true
+  Lift.all.all(lift => {
+    standing = book.holders(after, class, lift)
+    (book.holders(before, class, lift) + standing).all(mark => {
+      is_cancelled = after.claims.has(mark.claim_id) and not standing.has(mark)
+      after.recalls.has((mark.claim_id, lift.name)) == is_cancelled
+    })
+  })
+}
+
+// A recall is only saved for a lift that isn't a record, and only dropped for one that is.
+pub fn is_recall_change(after: State, was: Recall?, now: Recall?) -> Bool {
+  recall = now else was else return true
+  if not after.claims.has(recall.claim_id) { return now is none }
+  book.holds_record(after, recall.claim_id, recall.lift) == (now is none)
+}
