@@ -1,7 +1,7 @@
-import server/scenarios { anonymous }
+import server/scenarios { anonymous, wait }
 import ../share/card { card_for }
 import ./account { joined, signed_in }
-import ./desk { approve_claim, approved, seen_by, withdraw_approval }
+import ./desk { approve_claim, approved, public_steps, seen_by, withdraw_approval }
 import ./main { play }
 
 with scenarios
@@ -73,5 +73,19 @@ test "a claimant is told whether each lift is a record, was one, or was recalled
     _ = approved(secretary, bo, card_for("Bo", "2026-02-07", 60, 101))
     expect ann.send(Server.claims.mine())[0].standings.map(it => it.standing)
       == [:recalled, :former, :current]
+  })
+}
+
+test "a same-day tie goes to the claim that was sent first, unless its card has changed since" {
+  play(() => {
+    (secretary, ann, card) = (signed_in("admin"), joined("ann"), card_for("Ann", "2025-05-10", 80))
+    id = ann.send(Server.claims.send(card))
+    wait(1m)
+    _ = approved(secretary, joined("bo"), card_for("Bo", "2025-05-10", 80))
+    wait(1m)
+    (club, holder) = each(("Forge", "Ann 80"), ("Anvil", "Bo 80"))
+    _ = ann.send(Server.claims.correct(id, Edit.of(card, Card { ..card, club })))
+    approve_claim(secretary, id)
+    expect public_steps(:snatch) == [holder]
   })
 }

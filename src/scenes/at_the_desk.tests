@@ -13,13 +13,13 @@ test "the desk lists each claim under its status, with what it would set and can
   play(() => {
     (secretary, coach) = (signed_in("admin"), joined("coach"))
     _ = late_claim(secretary, coach)
-    _ = coach.send(Server.claims.send(card_for("Eve", "2023-06-03", 70)))
+    _ = coach.send(Server.claims.send(card_for("Eve", "2023-06-03", 87)))
     tab = secretary.open_tab("/sign-in")
     expect tab.address() == "/desk" and tab.texts(css(".to-do")) == ["2"]
     expect tab.texts(css("[role=tab]"))
       == ["Waiting (2)", "Approved (3)", "Declined (0)", "Withdrawn (0)"]
     expect tab.texts(css("tbody td")) == [
-      "Eve", "Women's 69 kg", "County Open", "3 Jun 2023", "0", "0",
+      "Eve", "Women's 69 kg", "County Open", "3 Jun 2023", "1", "2",
       "Dee", "Women's 69 kg", "County Open", "1 Jan 2024", "2", "1",
     ]
 

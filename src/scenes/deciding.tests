@@ -1,6 +1,6 @@
 import test_tabs { css }
 import server/scenarios { TestClient, becomes_true, wait }
-import /share/card { card_for }
+import /share/card { Card, card_for }
 import /src/account { joined, signed_in }
 import /src/claims
 import /src/desk { approved, public_steps }
@@ -96,6 +96,7 @@ test "she's told of a duplicate and of an earlier rival, and declines the duplic
     (secretary, coach) = (signed_in("admin"), joined("coach"))
     _ = coach.send(Server.claims.send(card_for("Ann", "2023-01-01", 90)))
     _ = coach.send(Server.claims.send(card_for("Bea", "2023-01-01", 83)))
+    _ = coach.send(Server.claims.send(Card { ..card_for("Hal", "2023-06-03", 99), category: :men }))
     _ = coach.send(Server.claims.send(card_for("Cat", "2025-01-01", 95)))
     _ = coach.send(Server.claims.send(card_for("dee ", "2024-01-01", 82)))
     tab = secretary.open_tab(

@@ -60,6 +60,9 @@ test "a certificate is void while its record is cancelled, and valid again once 
     withdraw_approval(secretary, older)
     tab.visit("/claims/{id}/certificates/snatch")
     expect tab.is_visible("Certificate of regional record")
+    tab.visit("/claims/{id}/certificates/total")
+    expect tab.texts(css(".load")) == ["80 kg", "100 kg"]
+      and tab.screen().contains("total with 180 kg")
   })
 }
 
@@ -68,5 +71,26 @@ test "someone else's claim and its certificate aren't there" {
     id = approved(signed_in("admin"), joined("ann"), card_for("Ann", "2025-05-10", 80))
     tab = joined("bo").open_tab("/claims/{id}{each("", "/correct", "/certificates/snatch")}")
     expect tab.is_visible("There's no such claim.")
+  })
+}
+
+test "a claimant is told why each lift does or doesn't have a certificate" {
+  play(() => {
+    (secretary, ann, bo) = (signed_in("admin"), joined("ann"), joined("bo"))
+    _ = approved(secretary, bo, card_for("Bo", "2023-03-04", 60, 105))
+    id = approved(secretary, ann, card_for("Ann", "2025-05-10", 80, 100))
+    _ = approved(secretary, bo, card_for("Bo", "2024-06-01", 85))
+    tab = ann.open_tab("/claims/{id}")
+    expect tab.texts(css(".stakes p")) == [
+      "A lift that came first has since been approved, and was at least as heavy. This certificate is void, so please return any copy.",
+      "The record was already at least this heavy that day.",
+      "Certificate for the total",
+    ]
+
+    withdraw_approval(secretary, id)
+    tab.reload()
+    expect tab.is_visible("The secretary withdrew her approval: The scales were wrong.")
+    expect tab.texts(css(".stakes .stamp"))
+      == ["Certificate recalled", "No record", "Certificate recalled"]
   })
 }

@@ -34,6 +34,8 @@ test "a visitor sees each record's holder, and follows an approval" {
     expect tab.attribute(css("[data-lift=snatch] .stairs"), "d") == "M68 240H68V190H304V90H590"
     expect tab.texts(css("[data-lift=clean_and_jerk] .step text")) == ["103"]
     expect tab.texts(css(".barbell .load")) == ["84 kg", "103 kg"]
+    expect tab.texts(css("[data-lift=clean_and_jerk] .barbell li"))
+      == ["Bar, 15 kg", "2 × 25 kg", "2 × 15 kg", "2 × 1.5 kg", "Collars, 2 × 2.5 kg"]
     tab.click("77 kg")
     expect tab.count(css(".empty")) == 3
   })
