@@ -2,7 +2,7 @@
 import calls
 import router
 import widgets/dialog
-import ../../share/status { Status }
+import ../../share/status { Standing, Status }
 import ../../src/claims { ClaimDetails, OwnClaim }
 import ./layout { Layout }
 import ./manual { Chapter, Heading, Notice, date_text }
@@ -84,21 +84,22 @@ view Standings(details: ClaimDetails) {
         <h4>"{it.lift.label}, {kilos} kg"</h4>
         <span class="stamp is-{it.standing.name}">{it.standing.label}</span>
         <p>
-          match it.standing {
-            :current | :former => <a href="/claims/{details.own.id}/certificates/{it.lift.name}">
+          if it.standing.has_certificate {
+            <a href="/claims/{details.own.id}/certificates/{it.lift.name}">
               "Certificate for the {it.lift.noun}"
             </a>
-            :recalled
-              if details.own.status
-                is :approved => "A lift that came first has since been approved, and was at least as heavy. This certificate is void, so please return any copy."
-            :recalled => "This certificate is void, so please return any copy."
-            :no_record
-              if details.own.status
-                is :approved => "The record was already at least this heavy that day."
-            :no_record => "This lift doesn't count."
+          } else {
+            "{why_no_certificate(it.standing, details.own.status)}"
           }
         </p>
       </li>
     }
   </ul>
+}
+
+table why_no_certificate(standing: Standing, status: Status) -> Str {
+  :recalled | :approved => "A lift that came first was at least as heavy, so please return the certificate."
+  :recalled | _         => "The certificate is void, so please return it."
+  _         | :approved => "The record was already at least this heavy that day."
+  _         | _         => "This lift doesn't count."
 }

@@ -82,7 +82,7 @@ test "a claimant is told why each lift does or doesn't have a certificate" {
     _ = approved(secretary, bo, card_for("Bo", "2024-06-01", 85))
     tab = ann.open_tab("/claims/{id}")
     expect tab.texts(css(".stakes p")) == [
-      "A lift that came first has since been approved, and was at least as heavy. This certificate is void, so please return any copy.",
+      "A lift that came first was at least as heavy, so please return the certificate.",
       "The record was already at least this heavy that day.",
       "Certificate for the total",
     ]
