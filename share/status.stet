@@ -19,6 +19,13 @@ pub table Status.may_become(self, next: Status) -> Bool {
 
 pub fn Status.was_ever_approved(self) -> Bool { self is :approved | :withdrawn }
 
+// The rule that freezes an approved card rests on this: no decision makes a claim look as if it had
+// never been approved.
+pub proof fn approval_is_remembered(status: Status, next: Status) {
+  claim Status.approved.was_ever_approved()
+  claim if status.was_ever_approved() and status.may_become(next) { next.was_ever_approved() }
+}
+
 pub type Reason = Text
   where not it.is_blank() and it.char_count() <= 500, "Give a reason, in up to 500 characters."
 

@@ -10,6 +10,7 @@
   --muted: light-dark(#efe9d7, #203246);
   --secondary: light-dark(#eae2cb, #2a3e55);
   --accent: var(--muted);
+  --input: light-dark(#756d5c, #8698ad);
   --border: light-dark(#d5ccb4, #33485f);
   --muted-foreground: light-dark(#5c5547, #a9b8c8);
   --ink: light-dark(#1d1a16, #e9eef4);

@@ -5,8 +5,8 @@ import server/private_rows { Private }
 import ../share/card { Card }
 import ../share/classes { WeightClass }
 import ./book
-import ./sample_cards
 import ./rows { Claim, Decision, sample_owner }
+import ./sample_cards
 import ./state { State }
 
 pub fn is_loaded(db: State) -> Bool { db.claims.count_by(it => it.owner, sample_owner) > 0 }
@@ -45,6 +45,7 @@ fn waiting_claims(now: Moment) -> List<Claim> {
   waiting
 }
 
+// The claims below tell the proofs of `State.rules` that these loops touch only the sample's rows.
 spec fn is_same(before: State, after: State, id: Str) -> Bool {
   identical(after.claims.row(id), before.claims.row(id))
     and identical(after.approved.row(id), before.approved.row(id))
@@ -91,8 +92,6 @@ fn remove_claims(edit db: State) {
   claim every id: Text { is_same_or_removed(old db, db, id) }
 
   for sample_id in db.claims.all_with_key(it => it.owner, sample_owner).keys() {
-    invariant every id: Text { is_same_or_removed(old db, db, id) }
-
     db.claims.remove(sample_id)
     db.approved.remove(sample_id)
   }
