@@ -8,9 +8,9 @@
   --card: light-dark(#fffdf6, #172535);
   --popover: var(--card);
   --muted: light-dark(#efe9d7, #203246);
-  --secondary: light-dark(#eae2cb, #2a3e55);
+  --secondary: var(--muted);
   --accent: var(--muted);
-  --input: light-dark(#756d5c, #8698ad);
+  --input: light-dark(#756d5c, #76889d);
   --border: light-dark(#d5ccb4, #33485f);
   --muted-foreground: light-dark(#5c5547, #a9b8c8);
   --ink: light-dark(#1d1a16, #e9eef4);
@@ -40,6 +40,9 @@
   .account { max-width: 6.5rem }
 }
 main.flow > section { border-top: 0; padding-top: 0 }
+
+/* A tint alone is too faint on this paper, so ordinary buttons get an outline. */
+:is(.row, .notice > div, form, .sign-in, .recalls td, .list li) > :is(button, .button):not(.primary, .danger, .ghost) { box-shadow: inset 0 0 0 1px var(--input) }
 
 /* Headings, figures and notices */
 h1, h2, h3 { font-family: var(--font-heading); font-weight: 700; text-transform: uppercase; letter-spacing: .02em }
@@ -131,7 +134,8 @@ form.beside { max-width: none; align-items: start; column-gap: 2.5rem }
 .stamp:is(.is-waiting, .is-former) { color: var(--ink) }
 @media (max-width: 40rem) {
   .attempts { grid-template-columns: 1fr }
-  .attempt { grid-template-columns: 5.5rem 1fr; align-items: end }
+  .attempt { grid-template-columns: 7.5rem 1fr; align-items: start }
+  .attempt > .choice { margin-top: 1.6rem }
 }
 
 /* The secretary's desk */
