@@ -30,12 +30,13 @@ Who may see and do what:
 8. Nobody sends, corrects or takes back a claim in someone else's name, and only a secretary decides one.
 9. Once a claim has been approved, its card never changes and it's never deleted.
 10. Nobody claims a lift that hasn't happened yet.
+11. A claim's time of sending is when its present card was sent. Nobody can move it, and so take a same-day tie.
 
 ## Other rules that a user would notice
 - The classes are women's 49, 53, 57, 61, 69, 77, 86 and +86 kg, and men's 60, 65, 70, 75, 85, 95, 110 and +110 kg, for lifts of any date. A class includes its limit, so 69.00 kg is in the 69 kg class and 69.01 kg isn't.
 - A claim counts once for each record: its best good snatch, its best good clean and jerk, and their total. A total needs a good lift of each kind.
 - Equalling a record doesn't break it.
-- Of lifts on the same day, only the heaviest is a step. If they weigh the same, the claim that was sent first holds it. Correcting a claim counts as sending it anew. Bodyweight never breaks a tie, since that would give it away.
+- Of lifts on the same day, only the heaviest is a step. If they weigh the same, the claim that was sent first holds it. Changing a claim's card counts as sending it anew, and sending the same card again doesn't. Bodyweight never breaks a tie, since that would give it away.
 - Approving says that the lifts happened. A claim that sets no record can be approved too, and becomes a record if the approval of the lift that beat it is withdrawn. Rule 2 depends on this.
 - Attempts are whole kilograms from 20 to 300. The bar never goes down, and goes up after a good lift. An attempt that wasn't taken is entered as missed. A card needs at least one good lift.
 - A bodyweight is from 25 to 250 kg, to two decimal places.
@@ -44,4 +45,4 @@ Who may see and do what:
 - Correcting a declined claim sends it back to the secretary.
 - A certificate counts as issued the moment that its lift becomes a record. If a cancelled record is restored, its recall is called off and its certificate is valid again.
 - The public history doesn't show cancelled records, since those depend on the order of approval.
-- The sample's lifters are invented. It can only be loaded while no claim is approved, and removing it removes nothing else. Its claims are the one exception to rules 8 and 9.
+- The sample's lifters are invented. It can only be loaded while no claim is approved, and removing it removes nothing else. Its claims are the one exception to rules 8 to 11.

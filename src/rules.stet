@@ -6,11 +6,14 @@ import ./rows { Claim, Lifted, Recall }
 import ./state { State }
 
 // A claimant sends, corrects or takes back a claim that has never been approved. The lift has to
-// have happened, and the secretary's decisions stay as they were.
+// have happened, and the secretary's decisions stay as they were. The time of sending settles a
+// same-day tie, so a new card is stamped with the present, and an unchanged one keeps its stamp.
 pub fn is_claimants_change(was: read Claim?, now: read Claim?, time_now: Moment) -> Bool {
   if was is some(earlier) and earlier.status.was_ever_approved() { return false }
   sent = now else return true
+  stamp = if was is some(earlier) and earlier.card == sent.card { earlier.sent_at } else { time_now }
   sent.status is :waiting
+    and sent.sent_at == stamp
     and sent.card.has_happened(time_now)
     and sent.decisions == (was?.decisions else [])
 }

@@ -4,20 +4,23 @@ import ../share/card { card_for, day }
 import ../share/status { Status }
 import ./rows { Decision }
 
-fn claim_by(owner: Str) -> Private<Claim> {
-  Private(owner, Claim { card: card_for("Ann", "2025-05-10", 80), sent_at: Moment.epoch() })
+// When each change below is made.
+const present = day("2027-03-01").start_of_day()
+
+fn claim_by(owner: Str, sent_at: Moment = present) -> Private<Claim> {
+  Private(owner, Claim { card: card_for("Ann", "2025-05-10", 80), sent_at })
 }
 
 // Returns whether the rules let `user_id` make this edit, starting from a State in which Ann has
-// one claim.
+// one claim, which she sent long ago.
 fn is_allowed(user_id: Str, role: Int = 0, make_edit: fn(edit State)) -> Bool {
   var before = State {}
-  before.claims.insert("1", claim_by("ann"))
+  before.claims.insert("1", claim_by("ann", sent_at: Moment.epoch()))
   may_change(before, user_id, role, make_edit)
 }
 
 fn may_change(before: State, user_id: Str, role: Int, make_edit: fn(edit State)) -> Bool {
-  var after = copy before, tx = saved_state.fake_tx(user_id, day("2027-03-01").start_of_day(), role)
+  var after = copy before, tx = saved_state.fake_tx(user_id, present, role)
   make_edit(edit after)
   saved_state.run_rules(before, after, edit tx)
   tx.broken_rule is none  // It's an Error, whose text() is the rule's message, or else its name.
@@ -106,7 +109,7 @@ test "just the cancelled records are recalled" {
 fn put_first(edit current: State, saved: Claim) { current.claims.put("1", Private("ann", saved)) }
 
 test "only its claimant corrects a card or takes it back, and not even a secretary" {
-  corrected = Claim { card: card_for("Ann", "2025-05-10", 81), sent_at: Moment.epoch() }
+  corrected = Claim { card: card_for("Ann", "2025-05-10", 81), sent_at: present }
   expect is_allowed("ann", current => put_first(edit current, corrected))
   expect is_allowed("ann", current => current.claims.remove("1"))
 
@@ -119,6 +122,26 @@ test "only its claimant corrects a card or takes it back, and not even a secreta
 
   expect not is_allowed("bo", role, current => current.claims.remove("1"))
   expect not is_allowed("bo", role, current => current.claims.put("1", claim_by("bo")))
+}
+
+test "a new card is stamped with the present, so nobody takes a tie by backdating" {
+  sent_at = each(Moment.epoch(), present - 1ms, present + 1ms)
+  expect not is_allowed(
+    "ann",
+    current => current.claims.put("2", claim_by("ann", sent_at: sent_at)),
+  )
+
+  corrected = Claim { card: card_for("Ann", "2025-05-10", 81), sent_at }
+  expect not is_allowed("ann", current => put_first(edit current, corrected))
+}
+
+test "a card that's sent again unchanged keeps its stamp" {
+  var before = State {}
+  declined = Claim { ..approved_claim(), status: :declined, sent_at: present - 24h }
+  put_first(edit before, declined)
+  (sent_at, is_kept) = each((present - 24h, true), (present - 48h, false), (present, false))
+  resent = Claim { ..declined, status: :waiting, sent_at }
+  expect may_change(before, "ann", 0, current => put_first(edit current, resent)) == is_kept
 }
 
 test "only a secretary decides a claim" {
@@ -139,11 +162,12 @@ test "a claim that has been approved is never corrected or removed" {
   put_first(edit before, Claim { ..approved_claim(), status: :withdrawn })
   role = each(0, secretary)
   expect not may_change(before, "ann", role, current => current.claims.remove("1"))
-  expect not may_change(before, "ann", role, current => current.claims.put("1", claim_by("ann")))
+  resent = claim_by("ann", sent_at: each(Moment.epoch(), present))
+  expect not may_change(before, "ann", role, current => current.claims.put("1", resent))
 }
 
 test "nobody claims a lift that hasn't happened yet" {
-  early = Claim { card: card_for("Ann", "2027-03-02", 80), sent_at: Moment.epoch() }
+  early = Claim { card: card_for("Ann", "2027-03-02", 80), sent_at: present }
   expect not is_allowed("ann", current => put_first(edit current, early))
 }
 
