@@ -31,6 +31,7 @@ Who may see and do what:
 9. Once a claim has been approved, its card never changes and it's never deleted.
 10. Nobody claims a lift that hasn't happened yet.
 11. A claim's time of sending is when its present card was sent. Nobody can move it, and so take a same-day tie.
+12. Each decision is added to its claim's list, with the secretary who made it, its time and any reason. No earlier one is changed or dropped while the claim exists.
 
 ## Other rules that a user would notice
 - The classes are women's 49, 53, 57, 61, 69, 77, 86 and +86 kg, and men's 60, 65, 70, 75, 85, 95, 110 and +110 kg, for lifts of any date. A class includes its limit, so 69.00 kg is in the 69 kg class and 69.01 kg isn't.
@@ -45,4 +46,4 @@ Who may see and do what:
 - Correcting a declined claim sends it back to the secretary.
 - A certificate counts as issued the moment that its lift becomes a record. If a cancelled record is restored, its recall is called off and its certificate is valid again.
 - The public history doesn't show cancelled records, since those depend on the order of approval.
-- The sample's lifters are invented. It can only be loaded while no claim is approved, and removing it removes nothing else. Its claims are the one exception to rules 8 to 11.
+- The sample's lifters are invented. It can only be loaded while no claim is approved, and removing it removes nothing else. Loading and removing it are the one exception to rules 8 to 12.

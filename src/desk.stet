@@ -113,6 +113,8 @@ fn unchanged(db: State, secretary: Staff, seen: Seen<Case>) -> Filed {
 }
 
 fn decide(edit db: State, tx: Tx, filed: Filed, status: Status, reason: Str) {
+  require status is :approved or not reason.is_blank()
+
   Filed { id, owner, saved } = filed
   if not saved.status.may_become(status) {
     fail calls.invalid("That can't be done to a claim that's {saved.status.name}.")

@@ -18,13 +18,20 @@ pub fn is_claimants_change(was: read Claim?, now: read Claim?, time_now: Moment)
     and sent.decisions == (was?.decisions else [])
 }
 
-// A decision changes the status, and nothing that the claimant sent.
-pub fn is_decision(was: read Claim?, now: read Claim?) -> Bool {
+// A decision changes the status, and nothing that the claimant sent. It adds one entry to the end of
+// the claim's decisions, which says truly what was decided, by whom and when.
+pub fn is_decision(was: read Claim?, now: read Claim?, secretary_id: Str, time_now: Moment) -> Bool {
   earlier = was else return false
   decided = now else return false
+  entry = decided.decisions.last() else return false
   earlier.status.may_become(decided.status)
     and decided.card == earlier.card
     and decided.sent_at == earlier.sent_at
+    and decided.decisions[..decided.decisions.size - 1] == earlier.decisions
+    and entry.status == decided.status
+    and entry.by == secretary_id
+    and entry.at == time_now
+    and (entry.status is :approved or not entry.reason.is_blank())
 }
 
 // The book has a row for a claim just while it's approved, and that row is what its card says.

@@ -64,11 +64,12 @@ pub State is saved_state.Stored {
 
     in_good_hands = claims.all_changes(before.claims, (_, old_row, new_row) => {
       owner = old_row?.owner else new_row?.owner else return true
-      if owner == sample_owner and by_secretary { return true }
+      is_added_or_removed = old_row is none or new_row is none
+      if owner == sample_owner and by_secretary and is_added_or_removed { return true }
       reader = private_rows.read_as(owner)
       (was, now) = (old_row?.read(reader), new_row?.read(reader))
       (owner == tx.user_id and is_claimants_change(was, now, tx.now))
-        or (by_secretary and is_decision(was, now))
+        or (by_secretary and is_decision(was, now, tx.user_id, tx.now))
     })
 
     kept_in_good_hands = tx.keeps_rule(

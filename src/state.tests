@@ -1,6 +1,6 @@
 // These tests break each rule in `State.rules` on purpose. The mutations never do, so nothing else
 // would notice if a rule were weakened or removed. The same works for a rule that you add.
-import ../share/card { card_for, day }
+import ../share/card { Card, card_for, day }
 import ../share/status { Status }
 import ./rows { Decision }
 
@@ -39,13 +39,26 @@ test "nobody sends a claim in someone else's name" {
 
 const secretary = Role.secretary.rank()
 
-fn approved_claim() -> Claim {
-  Claim { card: card_for("Ann", "2025-05-10", 80), sent_at: Moment.epoch(), status: :approved }
+// What Moira would enter if she decided a claim now.
+fn entry(status: Status) -> Decision {
+  Decision {
+    status,
+    by: "moira",
+    at: present,
+    reason: if status is :approved { "" } else { "No." },
+  }
 }
 
+fn decided(card: Card, status: Status) -> Claim {
+  decisions: List<Decision> = if status is :waiting { [] } else { [entry(status)] }
+  Claim { card, sent_at: Moment.epoch(), status, decisions }
+}
+
+fn anns_claim(status: Status) -> Claim { decided(card_for("Ann", "2025-05-10", 80), status) }
+
 fn approve(edit current: State) {
-  current.claims.put("1", Private("ann", approved_claim()))
-  current.approved.put("1", approved_claim().lifted())
+  current.claims.put("1", Private("ann", anns_claim(:approved)))
+  current.approved.put("1", anns_claim(:approved).lifted())
 }
 
 test "only a secretary changes the records" {
@@ -54,7 +67,7 @@ test "only a secretary changes the records" {
 }
 
 test "the book has just the approved claims, as their cards say" {
-  lifted = approved_claim().lifted()
+  lifted = anns_claim(:approved).lifted()
   expect not is_allowed("moira", secretary, current => current.approved.put(each("1", "2"), lifted))
   expect not is_allowed("moira", secretary, current => {
     approve(edit current)
@@ -68,9 +81,7 @@ test "the book has just the approved claims, as their cards say" {
 }
 
 // Bo's lift is older and heavier than Ann's, so it cancels her record.
-fn older_claim(status: Status) -> Claim {
-  Claim { card: card_for("Bo", "2024-06-01", 90), sent_at: Moment.epoch(), status }
-}
+fn older_claim(status: Status) -> Claim { decided(card_for("Bo", "2024-06-01", 90), status) }
 
 fn approve_older(edit current: State) {
   current.claims.put("2", Private("bo", older_claim(:approved)))
@@ -115,10 +126,8 @@ test "only its claimant corrects a card or takes it back, and not even a secreta
 
   role = each(0, secretary)
   expect not is_allowed("bo", role, current => put_first(edit current, corrected))
-  expect not is_allowed("bo", role, current => put_first(edit current, Claim {
-    ..corrected,
-    status: :declined,
-  }))
+  declined_and_corrected = decided(corrected.card, :declined)
+  expect not is_allowed("moira", role, current => put_first(edit current, declined_and_corrected))
 
   expect not is_allowed("bo", role, current => current.claims.remove("1"))
   expect not is_allowed("bo", role, current => current.claims.put("1", claim_by("bo")))
@@ -137,7 +146,7 @@ test "a new card is stamped with the present, so nobody takes a tie by backdatin
 
 test "a card that's sent again unchanged keeps its stamp" {
   var before = State {}
-  declined = Claim { ..approved_claim(), status: :declined, sent_at: present - 24h }
+  declined = Claim { ..anns_claim(:declined), sent_at: present - 24h }
   put_first(edit before, declined)
   (sent_at, is_kept) = each((present - 24h, true), (present - 48h, false), (present, false))
   resent = Claim { ..declined, status: :waiting, sent_at }
@@ -145,9 +154,9 @@ test "a card that's sent again unchanged keeps its stamp" {
 }
 
 test "only a secretary decides a claim" {
-  declined = Claim { ..approved_claim(), status: :declined }
+  declined = anns_claim(:declined)
   expect is_allowed("moira", secretary, current => put_first(edit current, declined))
-  expect not is_allowed("ann", current => put_first(edit current, declined))
+  expect not is_allowed(each("ann", "moira"), current => put_first(edit current, declined))
 
   forged = Decision { status: :approved, by: "moira", at: Moment.epoch(), reason: "" }
   expect not is_allowed("ann", current => put_first(edit current, Claim {
@@ -157,9 +166,68 @@ test "only a secretary decides a claim" {
   }))
 }
 
+test "a decision doesn't move the time of sending" {
+  moved = Claim { ..anns_claim(:declined), sent_at: present }
+  expect not is_allowed("moira", secretary, current => put_first(edit current, moved))
+}
+
+// Returns whether Moira may decline a claim that Nora had declined before, leaving these decisions.
+fn may_decline_with(owner: Str, decisions: List<Decision>) -> Bool {
+  var before = State {}
+  before.claims.put("1", Private(owner, Claim { ..anns_claim(:waiting), decisions: [noras()] }))
+  declined = Private(owner, Claim { ..anns_claim(:declined), decisions })
+  may_change(before, "moira", secretary, current => current.claims.put("1", declined))
+}
+
+fn noras() -> Decision {
+  Decision { status: :declined, by: "nora", at: Moment.epoch(), reason: "No scoresheet." }
+}
+
+test "a decision adds one entry, and leaves the earlier ones as they were" {
+  (owner, own) = (each("ann", sample_owner), entry(:declined))
+  expect may_decline_with(owner, [noras(), own])
+  expect not may_decline_with(owner, [])
+  expect not may_decline_with(owner, [noras()])
+  expect not may_decline_with(owner, [own])
+  expect not may_decline_with(owner, [own, noras()])
+  expect not may_decline_with(owner, [noras(), own, own])
+  expect not may_decline_with(owner, [Decision { ..noras(), reason: "Lost." }, own])
+}
+
+test "a decision's entry has its own status, secretary and time, and a reason" {
+  own = entry(:declined)
+  untrue = each(
+    Decision { ..own, status: :approved },
+    Decision { ..own, by: "nora" },
+    Decision { ..own, at: present - 1ms },
+    Decision { ..own, reason: "" },
+    Decision { ..own, reason: " " },
+  )
+
+  expect not may_decline_with("ann", [noras(), untrue])
+}
+
+test "a withdrawal needs a reason too" {
+  var before = State {}
+  approve(edit before)
+  (reason, is_enough) = each(("No.", true), ("", false))
+  decisions = [entry(:approved), Decision { ..entry(:withdrawn), reason }]
+  expect is_enough == may_change(before, "moira", secretary, current => {
+    put_first(edit current, Claim { ..anns_claim(:withdrawn), decisions })
+    current.approved.remove("1")
+    recall(edit current, "1")
+  })
+}
+
+test "a claimant can't drop the secretary's decisions by correcting a card" {
+  var before = State {}
+  put_first(edit before, anns_claim(:declined))
+  expect not may_change(before, "ann", 0, current => put_first(edit current, anns_claim(:waiting)))
+}
+
 test "a claim that has been approved is never corrected or removed" {
   var before = State {}
-  put_first(edit before, Claim { ..approved_claim(), status: :withdrawn })
+  put_first(edit before, anns_claim(:withdrawn))
   role = each(0, secretary)
   expect not may_change(before, "ann", role, current => current.claims.remove("1"))
   resent = claim_by("ann", sent_at: each(Moment.epoch(), present))
@@ -179,4 +247,13 @@ test "only a secretary adds to the sample, and nobody's claim can be moved into 
     each(0, secretary),
     current => current.claims.put("1", claim_by(sample_owner)),
   )
+}
+
+test "not even a secretary changes the card of one of the sample's claims" {
+  var before = State {}
+  before.claims.put("1", claim_by(sample_owner))
+  changed =
+    Private(sample_owner, Claim { card: card_for("Ann", "2025-05-10", 81), sent_at: present })
+  expect not may_change(before, "moira", secretary, current => current.claims.put("1", changed))
+  expect may_change(before, "moira", secretary, current => current.claims.remove("1"))
 }
