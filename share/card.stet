@@ -70,8 +70,34 @@ pub fn Card.bests(self) -> Bests {
   Bests { snatch: @snatch.best(), clean_and_jerk: @clean_and_jerk.best() }
 }
 
+// What a card counts for in one record, worked out from its six attempts without the code above.
+pub spec fn Card.counts_for(self, lift: Lift) -> Int? {
+  match lift {
+    :snatch => heaviest_good(@snatch)
+    :clean_and_jerk => heaviest_good(@clean_and_jerk)
+    :total => (try heaviest_good(@snatch)) + (try heaviest_good(@clean_and_jerk))
+  }
+}
+
+spec fn heaviest_good(attempts: Attempts) -> Int? {
+  heaviest = max(lifted(attempts.first), max(lifted(attempts.second), lifted(attempts.third)))
+  if heaviest > 0 { heaviest } else { none }
+}
+
+spec fn lifted(attempt: Attempt) -> Int {
+  if attempt.outcome is :good { attempt.kilos } else { 0 }
+}
+
+pub proof fn bests_are_the_cards(card: Card, lift: Lift) {
+  claim card.bests().kilos(lift) == card.counts_for(lift)
+}
+
 pub fn Card.weight_class(self) -> WeightClass { class_for(@category, @bodyweight) }
 
 // The server doesn't know where a meet was, so it allows the date in the world's earliest time
 // zone.
-pub fn Card.has_happened(self, now: Moment) -> Bool { @date <= time.date(now + 14h) }
+pub fn Card.has_happened(self, now: Moment) -> Bool {
+  claim if now >= Moment.epoch() { result == (@date.start_of_day() - 14h <= now) }
+
+  @date <= time.date(now + 14h)
+}

@@ -74,6 +74,8 @@ fn stake(db: State, id: Str, lifted: Lifted, lift: Lift) -> Stake {
 // Recalls the certificate of each record in a class that has been cancelled since `before`, and
 // calls off the recall of each that stands again.
 pub fn update_recalls(edit db: State, before: State, class: WeightClass, now: Moment) {
+  claim identical(db, State { ..old db, recalls: db.recalls })
+
   for lift in Lift.all {
     still_held = holders(db, class, lift)
     for mark in still_held { db.recalls.remove((mark.claim_id, lift.name)) }

@@ -10,6 +10,7 @@ import ../share/steps { Stake }
 import ./access { Filed }
 import ./book
 import ./rows { Claim, Decision }
+import ./rules
 import ./state { State }
 
 // All that a decision rests on. The page passes this back, and the decision is refused if the card,
@@ -113,7 +114,17 @@ fn unchanged(db: State, secretary: Staff, seen: Seen<Case>) -> Filed {
 }
 
 fn decide(edit db: State, tx: Tx, filed: Filed, status: Status, reason: Str) {
-  require status is :approved or not reason.is_blank()
+  proved require status is :approved or not reason.is_blank()
+  claim if succeeds {
+    db.claims.differs_only_at((old db).claims, filed.id)
+      and db.approved.differs_only_at((old db).approved, filed.id)
+      and db.agrees_at(filed.id)
+  }
+
+  claim if succeeds {
+    db.claims.row(filed.id)?.owner == filed.owner
+      and rules.is_decision(filed.saved, db.claim_at(filed.id), tx.user_id, tx.now)
+  }
 
   Filed { id, owner, saved } = filed
   if not saved.status.may_become(status) {
@@ -121,8 +132,7 @@ fn decide(edit db: State, tx: Tx, filed: Filed, status: Status, reason: Str) {
   }
 
   before = copy db
-  decision = Decision { status, by: tx.user_id, at: tx.now, reason }
-  decided = Claim { ..saved, status, decisions: saved.decisions + [decision] }
+  decided = saved.with_decision(Decision { status, by: tx.user_id, at: tx.now, reason })
   db.claims.put(id, Private(owner, decided))
   if status is :approved { db.approved.put(id, decided.lifted()) } else { db.approved.remove(id) }
   book.update_recalls(edit db, before, saved.card.weight_class(), tx.now)

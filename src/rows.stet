@@ -20,6 +20,14 @@ pub data Claim {
   decisions: List<Decision> = [],  // Oldest first.
 }
 
+pub fn Claim.with_decision(self, decision: Decision) -> Claim {
+  claim result.status == decision.status and result.card == @card and result.sent_at == @sent_at
+  claim result.decisions.last() == decision
+  claim result.decisions[..result.decisions.size - 1] == @decisions
+
+  Claim { ..self, status: decision.status, decisions: @decisions + [decision] }
+}
+
 // The owner of the sample's claims. No account has this id.
 pub const sample_owner = "the sample"
 

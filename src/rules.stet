@@ -11,16 +11,26 @@ import ./state { State }
 pub fn is_claimants_change(was: read Claim?, now: read Claim?, time_now: Moment) -> Bool {
   if was is some(earlier) and earlier.status.was_ever_approved() { return false }
   sent = now else return true
-  stamp = if was is some(earlier) and earlier.card == sent.card { earlier.sent_at } else { time_now }
+  stamp = if was is some(earlier) and earlier.card == sent.card {
+    earlier.sent_at
+  } else {
+    time_now
+  }
+
   sent.status is :waiting
     and sent.sent_at == stamp
     and sent.card.has_happened(time_now)
     and sent.decisions == (was?.decisions else [])
 }
 
-// A decision changes the status, and nothing that the claimant sent. It adds one entry to the end of
-// the claim's decisions, which says truly what was decided, by whom and when.
-pub fn is_decision(was: read Claim?, now: read Claim?, secretary_id: Str, time_now: Moment) -> Bool {
+// A decision changes the status, and nothing that the claimant sent. It adds one entry to the end
+// of the claim's decisions, which says truly what was decided, by whom and when.
+pub fn is_decision(
+  was: read Claim?,
+  now: read Claim?,
+  secretary_id: Str,
+  time_now: Moment,
+) -> Bool {
   earlier = was else return false
   decided = now else return false
   entry = decided.decisions.last() else return false

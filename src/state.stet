@@ -119,7 +119,13 @@ pub State is saved_state.Stored {
   }
 }
 
-// What the invariant tests for one id, for the proofs of changes that edit many claims.
+// The claim that's saved under an id, whoever it belongs to.
+pub spec fn State.claim_at(self, id: Str) -> Claim? {
+  stored = try @claims.row(id)
+  copy try stored.read(private_rows.read_as(stored.owner))
+}
+
+// What the invariant tests for one id.
 pub spec fn State.agrees_at(self, id: Str) -> Bool {
   stored = @claims.row(id) else return @approved.row(id) is none
   agree(stored.read(private_rows.read_as(stored.owner)), @approved.row(id))
