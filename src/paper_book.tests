@@ -1,0 +1,127 @@
+// The record book as a secretary would keep it on paper, for season.tests to compare the server
+// with. It's written from NOTES.md, and must call none of the code that it checks.
+import ../share/card { Attempts, Card, Lift }
+import ../share/classes { WeightClass }
+import ../share/status { Standing, Status }
+import ../share/steps { Step }
+
+// Each decision has its status, the secretary's name and the reason.
+pub data Entry {
+  id: Text,
+  coach: Int,
+  card: Card,
+  status: Status = :waiting,
+  decisions: List<(Status, Text, Text)> = [],
+}
+
+pub data Certificate { id: Text, lift: Lift, is_returned: Bool = false }
+
+pub data PaperBook {
+  entries: List<Entry> = [],  // In the order that they were sent.
+  issued: List<Certificate> = [],  // One for each lift that has ever been a record.
+}
+
+// The seasons have only these two classes.
+pub fn class_of(card: Card) -> WeightClass {
+  if card.bodyweight <= 69.00 { :women_69 } else { :women_77 }
+}
+
+fn best(attempts: Attempts) -> Int? {
+  all = [attempts.first, attempts.second, attempts.third]
+  all.filter(it => it.outcome is :good).map(it => Int(it.kilos)).max()
+}
+
+pub fn kilos_of(card: Card, lift: Lift) -> Int? {
+  match lift {
+    :snatch => best(card.snatch)
+    :clean_and_jerk => best(card.clean_and_jerk)
+    :total => (try best(card.snatch)) + (try best(card.clean_and_jerk))
+  }
+}
+
+pub fn Entry.is_frozen(self) -> Bool { @decisions.any(it => it.0 is :approved) }
+
+pub fn Entry.step(self, lift: Lift) -> Step {
+  kilos = kilos_of(@card, lift) else panic("only a good lift is a step")
+  Step { kilos, date: @card.date, lifter: @card.lifter, club: @card.club, meet: @card.meet }
+}
+
+fn PaperBook.position(self, id: Str) -> Int {
+  @entries.find_where(it => it.id == id) else panic("there's no such entry")
+}
+
+pub fn PaperBook.entry(self, id: Str) -> Entry { @entries[@position(id)] }
+
+// Goes through the calendar, and takes the first of each day's heaviest if it breaks the record.
+fn PaperBook.holders(self, class: WeightClass, lift: Lift) -> List<Entry> {
+  approved = @entries.filter(it => it.status is :approved and class_of(it.card) == class)
+  var holders = List<Entry>(), record = 0
+  for day in approved.map(it => it.card.date).sorted() {
+    that_day = approved.filter(it => it.card.date == day)
+    heaviest = that_day.filter_map(it => kilos_of(it.card, lift)).max() else continue
+    if heaviest > record {
+      holders.push(that_day.filter(it => kilos_of(it.card, lift) == heaviest)[0])
+      record = heaviest
+    }
+  }
+
+  holders
+}
+
+pub fn PaperBook.steps(self, class: WeightClass, lift: Lift) -> List<Step> {
+  @holders(class, lift).map(it => it.step(lift))
+}
+
+pub fn PaperBook.record_on_day_of(self, entry: Entry, lift: Lift) -> Step {
+  @steps(class_of(entry.card), lift).last_where(it => it.date <= entry.card.date)
+    else panic("the record was vacant")
+}
+
+fn PaperBook.holds_record(self, id: Str, lift: Lift) -> Bool {
+  @holders(class_of(@entry(id).card), lift).any(it => it.id == id)
+}
+
+pub fn PaperBook.recalled(self) -> List<Certificate> {
+  @issued.filter(it => not @holds_record(it.id, it.lift))
+}
+
+pub fn PaperBook.standing(self, entry: Entry, lift: Lift) -> Standing {
+  if @holders(class_of(entry.card), lift).last()?.id == entry.id { return :current }
+  if @holds_record(entry.id, lift) { return :former }
+  if @issued.any(it => it.id == entry.id and it.lift == lift) { :recalled } else { :no_record }
+}
+
+pub fn PaperBook.send(edit self, id: Str, coach: Int, card: Card) {
+  @entries.push(Entry { id, coach, card })
+}
+
+pub fn PaperBook.correct(edit self, id: Str, card: Card) {
+  position = @position(id)
+  @entries[position].status = :waiting
+  if card == @entries[position].card { return }
+  corrected = Entry { ..@entries.remove(position), card }
+  @entries.push(corrected)
+}
+
+pub fn PaperBook.take_back(edit self, id: Str) { @entries.retain(it => it.id != id) }
+
+pub fn PaperBook.decide(edit self, id: Str, status: Status, by: Str, reason: Str) {
+  position = @position(id)
+  @entries[position].status = status
+  @entries[position].decisions.push((status, by, reason))
+
+  // Each record that stands now has a good certificate, which is with its holder.
+  class = class_of(@entries[position].card)
+  for lift in Lift.all {
+    for holder in @holders(class, lift) {
+      @issued.retain(it => it.id != holder.id or it.lift != lift)
+      @issued.push(Certificate { id: holder.id, lift })
+    }
+  }
+}
+
+pub fn PaperBook.set_returned(edit self, id: Str, lift: Lift, is_returned: Bool) {
+  for edit it in @issued {
+    if it.id == id and it.lift == lift { it.is_returned = is_returned }
+  }
+}
