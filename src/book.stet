@@ -4,6 +4,7 @@ import ../share/classes { WeightClass }
 import ../share/status { Standing }
 import ../share/steps { History, Stake, Step }
 import ./history { Mark }
+import ./meaning { is_history, is_latest, is_record, mark_at }
 import ./rows { Claim, Lifted, Recall }
 import ./state { State }
 
@@ -11,13 +12,54 @@ fn mark_of(claim_id: Str, lifted: Lifted, lift: Lift) -> Mark? {
   Mark { date: lifted.date, kilos: try lifted.bests.kilos(lift), sent_at: lifted.sent_at, claim_id }
 }
 
+fn in_class(db: State, class: WeightClass) -> List<(Text, Lifted)> {
+  claim every (id, lifted) in result { db.approved.row(id) == lifted and lifted.class == class }
+  claim every id: Text {
+    if db.approved.row(id) is some(lifted) and lifted.class == class { result.has((id, lifted)) }
+  }
+
+  db.approved.all_with_key(it => it.class, class.name).to_list()
+}
+
 fn marks(db: State, class: WeightClass, lift: Lift) -> List<Mark> {
-  in_class = db.approved.all_with_key(it => it.class, class.name).to_list()
-  in_class.filter_map(((id, lifted)) => mark_of(id, lifted, lift))
+  claim if db.is_valid() {
+    every mark in result { mark_at(db, class, lift, mark.claim_id) == mark }
+  }
+
+  claim if db.is_valid() {
+    every id: Text {
+      if mark_at(db, class, lift, id) is some(mark) { result.has(mark) }
+    }
+  }
+
+  in_class(db, class).filter_map(((id, lifted)) => mark_of(id, lifted, lift))
 }
 
 // The marks that are steps in a record's history, oldest first.
 pub fn holders(db: State, class: WeightClass, lift: Lift) -> List<Mark> {
+  claim result.strictly_sorted(history.rises)
+  claim if db.is_valid() {
+    every id: Text {
+      if mark_at(db, class, lift, id) is some(mark) {
+        any step in result { step.date <= mark.date and step.kilos >= mark.kilos }
+      }
+    }
+  }
+
+  claim if db.is_valid() {
+    every mark in result {
+      mark_at(db, class, lift, mark.claim_id) == mark and is_record(db, class, lift, mark.claim_id)
+    }
+  }
+
+  claim if db.is_valid() {
+    every id: Text {
+      if is_record(db, class, lift, id) {
+        mark_at(db, class, lift, id) is some(mark) and result.has(mark)
+      }
+    }
+  }
+
   history.steps(marks(db, class, lift))
 }
 
@@ -39,7 +81,16 @@ fn step_for(db: State, mark: Mark) -> Step {
 }
 
 pub fn steps_of(db: State, class: WeightClass, lift: Lift) -> List<Step> {
+  claim if db.is_valid() { is_history(db, class, lift, result) }
+
   holders(db, class, lift).map(mark => step_for(db, mark))
+}
+
+// Today's record, or none if it's vacant.
+pub fn latest(db: State, class: WeightClass, lift: Lift) -> Step? {
+  claim if db.is_valid() { is_latest(db, class, lift, result) }
+
+  steps_of(db, class, lift).last()
 }
 
 pub fn histories(db: State, class: WeightClass) -> List<History> {

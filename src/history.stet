@@ -6,7 +6,7 @@ import time
 pub data Mark { date: time.Date, kilos: Size, sent_at: Moment, claim_id: Text }
 
 // Whether `other` keeps `mark` from being a record.
-spec fn beats(other: Mark, mark: Mark) -> Bool {
+pub spec fn beats(other: Mark, mark: Mark) -> Bool {
   if other.date != mark.date {
     other.date < mark.date and other.kilos >= mark.kilos
   } else if other.kilos != mark.kilos {
@@ -20,7 +20,7 @@ spec fn is_unbeaten(mark: Mark, marks: [Mark]) -> Bool {
   every other in marks { not beats(other, mark) }
 }
 
-spec fn rises(earlier: Mark, later: Mark) -> Bool {
+pub spec fn rises(earlier: Mark, later: Mark) -> Bool {
   earlier.date < later.date and earlier.kilos < later.kilos
 }
 

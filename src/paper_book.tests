@@ -17,7 +17,7 @@ pub data Entry {
 pub data Certificate { id: Text, lift: Lift, is_returned: Bool = false }
 
 pub data PaperBook {
-  entries: List<Entry> = [],  // In the order that they were sent.
+  entries: List<Entry> = [],       // In the order that they were sent.
   issued: List<Certificate> = [],  // One for each lift that has ever been a record.
 }
 

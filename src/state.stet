@@ -116,6 +116,22 @@ pub State is saved_state.Stored {
       each_claim_counts and only_claims_count,
     )
     proved require kept_agreement
+
+    // Each test covers the ids whose rows have changed in one table, and the rest agreed already.
+    prove every id: Text {
+      if checks.have_passed() and not identical(claims.row(id), before.claims.row(id)) {
+        after.agrees_at(id)
+      }
+    }
+
+    // The same for the other table.
+    prove every id: Text {
+      if checks.have_passed() and not identical(approved.row(id), before.approved.row(id)) {
+        after.agrees_at(id)
+      }
+    }
+
+    proved require if before.is_valid() and checks.have_passed() { after.is_valid() }
   }
 }
 
@@ -130,3 +146,10 @@ pub spec fn State.agrees_at(self, id: Str) -> Bool {
   stored = @claims.row(id) else return @approved.row(id) is none
   agree(stored.read(private_rows.read_as(stored.owner)), @approved.row(id))
 }
+
+// True of every State that the server saves or starts on, so the claims about replies assume it.
+pub spec fn State.is_valid(self) -> Bool {
+  every id: Text { @agrees_at(id) }
+}
+
+pub proof fn new_state_is_valid() { claim State {}.is_valid() }

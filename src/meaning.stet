@@ -1,0 +1,75 @@
+// What the records mean, in terms of nothing but the saved cards. The server never runs this. It's
+// the measure for the claims about what the server sends, so it mustn't share any of that code.
+import ../share/card { Lift }
+import ../share/classes { WeightClass }
+import ../share/steps { History, Step }
+import ./history { Mark, beats }
+import ./state { State }
+
+// What a claim enters for one record: nothing unless it's approved, is in that class and has a good
+// lift.
+pub spec fn mark_at(db: State, class: WeightClass, lift: Lift, id: Text) -> Mark? {
+  saved = try db.claim_at(id)
+  if saved.status is not :approved or saved.card.weight_class() != class { return none }
+  kilos = try saved.card.counts_for(lift)
+  Mark { date: saved.card.date, kilos, sent_at: saved.sent_at, claim_id: id }
+}
+
+// A claim holds a record if no other approved claim beats it.
+pub spec fn is_record(db: State, class: WeightClass, lift: Lift, id: Text) -> Bool {
+  own = mark_at(db, class, lift, id) else return false
+  every other_id: Text {
+    if mark_at(db, class, lift, other_id) is some(other) { not beats(other, own) }
+  }
+}
+
+// How a claim's lift is shown as a step.
+pub spec fn step_at(db: State, lift: Lift, id: Text) -> Step? {
+  card = (try db.claim_at(id)).card
+  kilos = try card.counts_for(lift)
+  Step { kilos, date: card.date, lifter: card.lifter, club: card.club, meet: card.meet }
+}
+
+pub spec fn climbs(earlier: Step, later: Step) -> Bool {
+  earlier.date < later.date and earlier.kilos < later.kilos
+}
+
+// Each step is later and heavier than the one before, each is a record as its card has it, and no
+// record is missing. Nor is any lifter passed over: by the day of each approved lift, the record is
+// at least that heavy.
+pub spec fn is_history(db: State, class: WeightClass, lift: Lift, steps: [Step]) -> Bool {
+  are_records = every step in steps {
+    any id: Text {
+      is_record(db, class, lift, id) and step_at(db, lift, id) == step
+    }
+  }
+
+  none_is_missing = every id: Text {
+    if is_record(db, class, lift, id) { step_at(db, lift, id) is some(step) and steps.has(step) }
+  }
+
+  none_is_passed_over = every id: Text {
+    if mark_at(db, class, lift, id) is some(mark) {
+      any step in steps { step.date <= mark.date and step.kilos >= mark.kilos }
+    }
+  }
+
+  steps.strictly_sorted(climbs) and are_records and none_is_missing and none_is_passed_over
+}
+
+// A class's three histories.
+pub spec fn is_record_book(db: State, class: WeightClass, histories: [History]) -> Bool {
+  histories.map(it => it.lift) == Lift.all
+    and every it in histories { is_history(db, class, it.lift, it.steps) }
+}
+
+// Today's record is as heavy as any approved lift, and is only vacant if there's none.
+pub spec fn is_latest(db: State, class: WeightClass, lift: Lift, latest: Step?) -> Bool {
+  step = latest else return every id: Text { mark_at(db, class, lift, id) is none }
+  (any id: Text {
+    is_record(db, class, lift, id) and step_at(db, lift, id) == step
+  })
+    and every id: Text {
+      if mark_at(db, class, lift, id) is some(mark) { mark.kilos <= step.kilos }
+    }
+}
