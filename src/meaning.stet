@@ -1,6 +1,6 @@
 // What the records mean, in terms of nothing but the saved cards. The server never runs this. It's
 // the measure for the claims about what the server sends, so it mustn't share any of that code.
-import ../share/card { Lift }
+import ../share/card { Card, Lift }
 import ../share/classes { WeightClass }
 import ../share/steps { History, Step }
 import ./history { Mark, beats }
@@ -72,4 +72,43 @@ pub spec fn is_latest(db: State, class: WeightClass, lift: Lift, latest: Step?) 
     and every id: Text {
       if mark_at(db, class, lift, id) is some(mark) { mark.kilos <= step.kilos }
     }
+}
+
+// A claim's card and its time of sending, if it's approved.
+pub spec fn approved_card(db: State, id: Text) -> (Card, Moment)? {
+  saved = try db.claim_at(id)
+  if saved.status is :approved { (saved.card, saved.sent_at) } else { none }
+}
+
+// Whether the same claims hold one record in both, and are shown alike.
+pub spec fn has_same_records(one: State, other: State, class: WeightClass, lift: Lift) -> Bool {
+  every id: Text {
+    is_record(one, class, lift, id) == is_record(other, class, lift, id)
+      and (not is_record(one, class, lift, id)
+        or step_at(one, lift, id) == step_at(other, lift, id))
+  }
+}
+
+pub proof fn same_cards_same_records(one: State, other: State, class: WeightClass, lift: Lift) {
+  require every id: Text { approved_card(one, id) == approved_card(other, id) }
+  claim has_same_records(one, other, class, lift)
+
+  prove every id: Text {
+    mark_at(one, class, lift, id) == mark_at(other, class, lift, id)
+  }
+}
+
+pub proof fn same_records_same_history(
+  one: State,
+  other: State,
+  class: WeightClass,
+  lift: Lift,
+  steps: [Step],
+  other_steps: [Step],
+) {
+  require has_same_records(one, other, class, lift)
+  require is_history(one, class, lift, steps), is_history(other, class, lift, other_steps)
+  claim steps == other_steps
+
+  same_members_sorted(steps, other_steps, climbs)
 }

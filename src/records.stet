@@ -1,6 +1,7 @@
 // The records, which anyone may read.
 import fields
 import server/backend { User }
+import ../share/card { Lift }
 import ../share/classes { WeightClass }
 import ../share/steps { History, Step }
 import ./book
@@ -40,4 +41,29 @@ export query histories(_user: User?, db: State, class: WeightClass) -> List<Hist
   claim if succeeds and db.is_valid() { is_record_book(db, class, result) }
 
   book.histories(db, class)
+}
+
+// Two books in which the same cards are approved have the same histories, however each came to be.
+// So the order of approval can't matter, and approving and then withdrawing leaves no trace.
+pub proof fn order_makes_no_difference(user: User?, one: State, other: State, class: WeightClass) {
+  require one.is_valid(), other.is_valid()
+  require every id: Text {
+    meaning.approved_card(one, id) == meaning.approved_card(other, id)
+  }
+
+  claim histories(user, one, class) == histories(user, other, class)
+
+  prove every lift: Lift {
+    book.steps_of(one, class, lift) == book.steps_of(other, class, lift)
+  } by {
+    meaning.same_cards_same_records(one, other, class, lift)
+    meaning.same_records_same_history(
+      one,
+      other,
+      class,
+      lift,
+      book.steps_of(one, class, lift),
+      book.steps_of(other, class, lift),
+    )
+  }
 }
