@@ -1,10 +1,16 @@
 // The record book: the histories that the approved claims make.
+part book_proofs
+part preview_proofs
+
 import ../share/card { Lift }
 import ../share/classes { WeightClass }
 import ../share/status { Standing }
 import ../share/steps { History, Stake, Step }
 import ./history { Mark }
-import ./meaning { is_history, is_latest, is_record, mark_at }
+import ./meaning { approved_card, climbs, is_history, is_latest, is_record, mark_at, step_at }
+import ./outcomes {
+  foretells, is_alike_but_for, is_cancelled, is_foretold, is_true_preview, is_with, is_without,
+}
 import ./rows { Claim, Lifted, Recall }
 import ./state { State }
 
@@ -22,45 +28,21 @@ fn in_class(db: State, class: WeightClass) -> List<(Text, Lifted)> {
 }
 
 fn marks(db: State, class: WeightClass, lift: Lift) -> List<Mark> {
-  claim if db.is_valid() {
-    every mark in result { mark_at(db, class, lift, mark.claim_id) == mark }
-  }
-
-  claim if db.is_valid() {
-    every id: Text {
-      if mark_at(db, class, lift, id) is some(mark) { result.has(mark) }
-    }
-  }
+  claim if db.is_valid() { are_marks(db, class, lift, result) }
 
   in_class(db, class).filter_map(((id, lifted)) => mark_of(id, lifted, lift))
 }
 
 // The marks that are steps in a record's history, oldest first.
 pub fn holders(db: State, class: WeightClass, lift: Lift) -> List<Mark> {
-  claim result.strictly_sorted(history.rises)
-  claim if db.is_valid() {
-    every id: Text {
-      if mark_at(db, class, lift, id) is some(mark) {
-        any step in result { step.date <= mark.date and step.kilos >= mark.kilos }
-      }
-    }
+  claim if db.is_valid() { are_holders(db, class, lift, result) }
+
+  found = marks(db, class, lift)
+  proof {
+    if db.is_valid() { steps_are_holders(db, class, lift, found) }
   }
 
-  claim if db.is_valid() {
-    every mark in result {
-      mark_at(db, class, lift, mark.claim_id) == mark and is_record(db, class, lift, mark.claim_id)
-    }
-  }
-
-  claim if db.is_valid() {
-    every id: Text {
-      if is_record(db, class, lift, id) {
-        mark_at(db, class, lift, id) is some(mark) and result.has(mark)
-      }
-    }
-  }
-
-  history.steps(marks(db, class, lift))
+  history.steps(found)
 }
 
 pub fn holds_record(db: State, claim_id: Str, lift: Lift) -> Bool {
@@ -80,10 +62,25 @@ fn step_for(db: State, mark: Mark) -> Step {
   lifted.step(mark.kilos)
 }
 
+fn steps_for(db: State, marks: [Mark]) -> List<Step> {
+  claim are_named(db, marks, result)
+
+  marks.map(mark => step_for(db, mark))
+}
+
 pub fn steps_of(db: State, class: WeightClass, lift: Lift) -> List<Step> {
   claim if db.is_valid() { is_history(db, class, lift, result) }
 
-  holders(db, class, lift).map(mark => step_for(db, mark))
+  held = holders(db, class, lift)
+  steps = steps_for(db, held)
+  proof {
+    if db.is_valid() {
+      names_are_the_cards(db, db, class, lift, held, steps)
+      holders_make_history(db, class, lift, held, steps)
+    }
+  }
+
+  steps
 }
 
 // Today's record, or none if it's vacant.
@@ -100,26 +97,40 @@ pub fn histories(db: State, class: WeightClass) -> List<History> {
 // Compares each history with the claim and without it. So if the claim is approved this says what
 // withdrawing would undo, and otherwise what approving would do.
 pub fn stakes(db: State, id: Str, saved: Claim) -> List<Stake> {
-  lifted = saved.lifted()
-  Lift.all.map(lift => stake(db, id, lifted, lift))
+  claim if db.is_valid() { is_true_preview(result, db, id, saved) } by {
+    stakes_make_preview(result, db, id, saved)
+  }
+
+  Lift.all.map(lift => stake(db, id, saved, lift))
 }
 
-fn stake(db: State, id: Str, lifted: Lifted, lift: Lift) -> Stake {
+fn stake(db: State, id: Str, saved: Claim, lift: Lift) -> Stake {
+  claim result.lift == lift
+  claim if db.is_valid() { is_true_stake(result, db, id, saved) }
+
+  lifted = saved.lifted()
   var rivals = marks(db, lifted.class, lift).filter(mark => mark.claim_id != id)
   without_claim = history.steps(rivals)
+  proof if db.is_valid() { rivals_alone(db, id, lifted.class, lift, rivals) }
   if mark_of(id, lifted, lift) is some(own) { rivals.push(own) }
   with_claim = history.steps(rivals)
+  proof if db.is_valid() { rivals_and_claim(db, id, saved, lift, rivals) }
 
-  Stake {
+  displaced = without_claim.filter(mark => not with_claim.has(mark))
+  found = Stake {
     lift,
     date: lifted.date,
     kilos: lifted.bests.kilos(lift),
-    others: without_claim.map(mark => step_for(db, mark)),
+    others: steps_for(db, without_claim),
     sets_record: with_claim.any(mark => mark.claim_id == id),
-    displaced: without_claim
-      .filter(mark => not with_claim.has(mark))
-      .map(mark => step_for(db, mark)),
+    displaced: steps_for(db, displaced),
   }
+
+  proof if db.is_valid() {
+    stake_is_true(found, db, id, saved, without_claim, with_claim, displaced)
+  }
+
+  found
 }
 
 // Recalls the certificate of each record in a class that has been cancelled since `before`, and

@@ -4,11 +4,13 @@ import time
 import unicode
 import server/backend { Staff, Tx }
 import server/private_rows { Private }
-import ../share/card { Card }
+import ../share/card { Card, Lift }
+import ../share/classes { WeightClass }
 import ../share/status { Reason, Status }
 import ../share/steps { Stake }
 import ./access { Filed }
 import ./book
+import ./outcomes { is_foretold, is_restored }
 import ./rows { Claim, Decision }
 import ./rules
 import ./state { State }
@@ -80,6 +82,15 @@ fn is_rival(other: Card, case: Case) -> Bool {
 // A claim that sets no record can be approved too. Otherwise the history that's left after a
 // withdrawal would depend on which claim she had come to first.
 export mutation approve(secretary: Staff, edit db: State, edit tx: Tx, seen: Seen<Case>) {
+  spec case = seen.value
+
+  // The records change just as her screen said, however old that was.
+  claim if succeeds and (old db).is_valid() {
+    is_foretold(case.stakes, case.card, old db, db, case.id)
+  }
+
+  claim if succeeds { is_decided(old db, db, case, :approved, "") }
+
   decide(edit db, tx, unchanged(db, secretary, seen), :approved, "")
 }
 
@@ -90,6 +101,8 @@ export mutation decline(
   seen: Seen<Case>,
   reason: Reason,
 ) {
+  claim if succeeds { is_decided(old db, db, seen.value, :declined, reason) }
+
   decide(edit db, tx, unchanged(db, secretary, seen), :declined, reason)
 }
 
@@ -100,10 +113,42 @@ export mutation withdraw(
   seen: Seen<Case>,
   reason: Reason,
 ) {
+  spec case = seen.value
+  claim if succeeds and (old db).is_valid() {
+    is_foretold(case.stakes, case.card, db, old db, case.id)
+  }
+
+  claim if succeeds { is_decided(old db, db, case, :withdrawn, reason) }
+  claim if succeeds {
+    every class: WeightClass {
+      every lift: Lift { is_restored(old db, db, class, lift, case.id) }
+    }
+  } by {
+    outcomes.withdrawing_restores(old db, db, class, lift, case.id)
+  }
+
   decide(edit db, tx, unchanged(db, secretary, seen), :withdrawn, reason)
 }
 
+// Whether the card that she saw now has this status, with her reason, and no other claim has
+// changed.
+spec fn is_decided(before: State, after: State, case: Case, status: Status, reason: Str) -> Bool {
+  decided = after.claim_at(case.id) else return false
+  after.claims.differs_only_at(before.claims, case.id)
+    and decided.card == case.card
+    and decided.status == status
+    and decided.decisions.last()?.reason == reason
+}
+
 fn unchanged(db: State, secretary: Staff, seen: Seen<Case>) -> Filed {
+  spec case = seen.value
+  claim if succeeds {
+    result.id == case.id
+      and db.claim_at(case.id) == result.saved
+      and result.saved.card == case.card
+      and case.stakes == book.stakes(db, result.id, result.saved)
+  }
+
   filed = access.for_secretary(db, secretary, seen.value.id)
   seen.check_unchanged(
     case_for(db, filed),
@@ -125,6 +170,14 @@ fn decide(edit db: State, tx: Tx, filed: Filed, status: Status, reason: Str) {
     db.claims.row(filed.id)?.owner == filed.owner
       and rules.is_decision(filed.saved, db.claim_at(filed.id), tx.user_id, tx.now)
   }
+
+  claim if succeeds {
+    db.claim_at(filed.id) is some(decided)
+      and decided.status == status
+      and decided.decisions.last()?.reason == reason
+  }
+
+  claim if succeeds { outcomes.is_alike_but_for(db, old db, filed.id) }
 
   Filed { id, owner, saved } = filed
   if not saved.status.may_become(status) {

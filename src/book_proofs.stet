@@ -1,0 +1,80 @@
+// The steps from the lists of marks in book.stet to what its claims say about cards.
+part of book
+
+// Whether these are just the approved lifts that compete for a record.
+spec fn are_marks(db: State, class: WeightClass, lift: Lift, marks: [Mark]) -> Bool {
+  (every mark in marks { mark_at(db, class, lift, mark.claim_id) == mark }) and every id: Text {
+    if mark_at(db, class, lift, id) is some(mark) { marks.has(mark) }
+  }
+}
+
+// What `is_history` says, but of marks.
+pub spec fn are_holders(db: State, class: WeightClass, lift: Lift, holders: [Mark]) -> Bool {
+  are_records = every mark in holders {
+    mark_at(db, class, lift, mark.claim_id) == mark and is_record(db, class, lift, mark.claim_id)
+  }
+
+  none_is_missing = every id: Text {
+    if is_record(db, class, lift, id) {
+      mark_at(db, class, lift, id) is some(mark) and holders.has(mark)
+    }
+  }
+
+  none_is_passed_over = every id: Text {
+    if mark_at(db, class, lift, id) is some(mark) {
+      any step in holders { step.date <= mark.date and step.kilos >= mark.kilos }
+    }
+  }
+
+  holders.strictly_sorted(history.rises) and are_records and none_is_missing and none_is_passed_over
+}
+
+proof fn steps_are_holders(db: State, class: WeightClass, lift: Lift, marks: [Mark]) {
+  require are_marks(db, class, lift, marks)
+  claim are_holders(db, class, lift, history.steps(marks))
+}
+
+// Whether each step is the mark in the same place, with the names from its row of the book.
+spec fn are_named(db: State, marks: [Mark], steps: [Step]) -> Bool {
+  steps.size == marks.size and every at, mark in marks {
+    db.approved.row(mark.claim_id) is some(lifted) and lifted.step(mark.kilos) == steps[at]
+  }
+}
+
+// Whether each step is the mark in the same place, as its card has it.
+spec fn are_shown(db: State, lift: Lift, marks: [Mark], steps: [Step]) -> Bool {
+  steps.size == marks.size and every at, mark in marks {
+    step_at(db, lift, mark.claim_id) == steps[at]
+      and steps[at].date == mark.date
+      and steps[at].kilos == mark.kilos
+  }
+}
+
+// `other` is the book that the marks are about, which may lack one of `db`'s approvals.
+proof fn names_are_the_cards(
+  db: State,
+  other: State,
+  class: WeightClass,
+  lift: Lift,
+  marks: [Mark],
+  steps: [Step],
+) {
+  require db.is_valid(), are_named(db, marks, steps)
+  require every mark in marks {
+    mark_at(other, class, lift, mark.claim_id) == mark
+      and approved_card(other, mark.claim_id) == approved_card(db, mark.claim_id)
+  }
+
+  claim are_shown(other, lift, marks, steps)
+}
+
+proof fn holders_make_history(
+  db: State,
+  class: WeightClass,
+  lift: Lift,
+  holders: [Mark],
+  steps: [Step],
+) {
+  require are_holders(db, class, lift, holders), are_shown(db, lift, holders, steps)
+  claim is_history(db, class, lift, steps)
+}
