@@ -2,6 +2,7 @@
 part book_proofs
 part preview_proofs
 
+import server/store
 import ../share/card { Lift }
 import ../share/classes { WeightClass }
 import ../share/status { Standing }
@@ -51,6 +52,12 @@ pub fn holds_record(db: State, claim_id: Str, lift: Lift) -> Bool {
 }
 
 pub fn standing(db: State, claim_id: Str, class: WeightClass, lift: Lift) -> Standing {
+  spec is_recalled = db.recalls.row((claim_id, lift.name)) is not none
+  claim (result is :recalled) == is_recalled
+  claim if db.is_valid() {
+    result.has_certificate == (is_record(db, class, lift, claim_id) and not is_recalled)
+  }
+
   if db.recalls.has((claim_id, lift.name)) { return :recalled }
   marks_held = holders(db, class, lift)
   position = marks_held.find_where(mark => mark.claim_id == claim_id) else return :no_record
@@ -137,14 +144,79 @@ fn stake(db: State, id: Str, saved: Claim, lift: Lift) -> Stake {
 // calls off the recall of each that stands again.
 pub fn update_recalls(edit db: State, before: State, class: WeightClass, now: Moment) {
   claim identical(db, State { ..old db, recalls: db.recalls })
+  claim if before.is_valid()
+      and (old db).is_valid()
+      and identical((old db).recalls, before.recalls) {
+    outcomes.has_due_recalls(before, db, class, now)
+  }
 
-  for lift in Lift.all {
-    still_held = holders(db, class, lift)
-    for mark in still_held { db.recalls.remove((mark.claim_id, lift.name)) }
-    for mark in holders(before, class, lift) {
-      if still_held.has(mark) { continue }
-      recall = Recall { claim_id: mark.claim_id, lift, since: now }
-      db.recalls.put((mark.claim_id, lift.name), recall)
+  spec start = db
+  for at, lift in Lift.all {
+    invariant identical(db, State { ..start, recalls: db.recalls })
+    invariant if before.is_valid()
+        and start.is_valid()
+        and identical(start.recalls, before.recalls) {
+      every other: Lift {
+        every id: Text {
+          db.recalls.row((id, other.name))
+            == if Int(other) < at {
+              outcomes.due_recall(before, start, class, other, id, now)
+            } else {
+              before.recalls.row((id, other.name))
+            }
+        }
+      }
     }
+
+    (held, still_held) = (holder_ids(before, class, lift), holder_ids(db, class, lift))
+    prove if start.is_valid() { db.is_valid() }
+    prove every id: Text {
+      is_record(db, class, lift, id) == is_record(start, class, lift, id)
+    }
+
+    move_recalls(edit db.recalls, lift, held, still_held, now)
+  }
+
+  prove every lift: Lift {
+    every id: Text {
+      is_record(db, class, lift, id) == is_record(start, class, lift, id)
+    }
+  }
+}
+
+fn holder_ids(db: State, class: WeightClass, lift: Lift) -> List<Text> {
+  claim if db.is_valid() {
+    every id: Text { result.has(id) == is_record(db, class, lift, id) }
+  }
+
+  holders(db, class, lift).map(mark => mark.claim_id)
+}
+
+fn move_recalls(
+  edit recalls: store.Table<(Text, Text), Recall>,
+  lift: Lift,
+  held: [Text],
+  still_held: [Text],
+  now: Moment,
+) {
+  claim every id: Text {
+    recalls.row((id, lift.name))
+      == if still_held.has(id) {
+        none
+      } else if held.has(id) {
+        Recall { claim_id: id, lift, since: now }
+      } else {
+        (old recalls).row((id, lift.name))
+      }
+  }
+
+  claim every key: (Text, Text) {
+    key.1 == lift.name or recalls.row(key) == (old recalls).row(key)
+  }
+
+  for claim_id in still_held { recalls.remove((claim_id, lift.name)) }
+  for claim_id in held {
+    if still_held.has(claim_id) { continue }
+    recalls.put((claim_id, lift.name), Recall { claim_id, lift, since: now })
   }
 }

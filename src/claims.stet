@@ -10,6 +10,7 @@ import ../share/status { Standing, Status }
 import ./access { Filed }
 import ./account
 import ./book
+import ./meaning { is_record }
 import ./rows { Claim }
 import ./state { State }
 
@@ -38,6 +39,13 @@ fn standings(db: State, filed: Filed) -> List<LiftStanding> {
 }
 
 export query details(user: User, db: State, id: Text) -> ClaimDetails {
+  // Nobody is given a certificate to print for a lift that isn't a record.
+  claim if succeeds and db.is_valid() {
+    every it in result.standings {
+      if it.standing.has_certificate { is_record(db, result.own.card.weight_class(), it.lift, id) }
+    }
+  }
+
   filed = access.to_see(db, user, id)
   ClaimDetails {
     own: shown(filed),

@@ -10,7 +10,7 @@ import ../share/status { Reason, Status }
 import ../share/steps { Stake }
 import ./access { Filed }
 import ./book
-import ./outcomes { is_foretold, is_restored }
+import ./outcomes { has_due_recalls, is_foretold, is_restored }
 import ./rows { Claim, Decision }
 import ./rules
 import ./state { State }
@@ -89,6 +89,10 @@ export mutation approve(secretary: Staff, edit db: State, edit tx: Tx, seen: See
     is_foretold(case.stakes, case.card, old db, db, case.id)
   }
 
+  claim if succeeds and (old db).is_valid() {
+    has_due_recalls(old db, db, case.card.weight_class(), tx.now)
+  }
+
   claim if succeeds { is_decided(old db, db, case, :approved, "") }
 
   decide(edit db, tx, unchanged(db, secretary, seen), :approved, "")
@@ -116,6 +120,10 @@ export mutation withdraw(
   spec case = seen.value
   claim if succeeds and (old db).is_valid() {
     is_foretold(case.stakes, case.card, db, old db, case.id)
+  }
+
+  claim if succeeds and (old db).is_valid() {
+    has_due_recalls(old db, db, case.card.weight_class(), tx.now)
   }
 
   claim if succeeds { is_decided(old db, db, case, :withdrawn, reason) }
@@ -178,6 +186,9 @@ fn decide(edit db: State, tx: Tx, filed: Filed, status: Status, reason: Str) {
   }
 
   claim if succeeds { outcomes.is_alike_but_for(db, old db, filed.id) }
+  claim if succeeds and (old db).is_valid() {
+    has_due_recalls(old db, db, filed.saved.card.weight_class(), tx.now)
+  }
 
   Filed { id, owner, saved } = filed
   if not saved.status.may_become(status) {

@@ -7,7 +7,7 @@ import ./history { beats }
 import ./meaning {
   approved_card, climbs, has_same_records, is_history, is_record, mark_at, step_at,
 }
-import ./rows { Claim }
+import ./rows { Claim, Recall }
 import ./state { State }
 
 // Whether the same cards are approved in both, leaving aside one claim.
@@ -160,5 +160,28 @@ pub proof fn withdrawing_restores(
   prove every other: Text {
     mark_at(after, class, lift, other)
       == if other == id { none } else { mark_at(before, class, lift, other) }
+  }
+}
+
+// What a lift's recall should be after a change to its class: none if it's a record, a new one if
+// it has just been cancelled, and otherwise whatever it had.
+pub spec fn due_recall(
+  before: State,
+  after: State,
+  class: WeightClass,
+  lift: Lift,
+  id: Text,
+  now: Moment,
+) -> Recall? {
+  if is_record(after, class, lift, id) { return none }
+  if is_record(before, class, lift, id) { return Recall { claim_id: id, lift, since: now } }
+  before.recalls.row((id, lift.name))
+}
+
+pub spec fn has_due_recalls(before: State, after: State, class: WeightClass, now: Moment) -> Bool {
+  every lift: Lift {
+    every id: Text {
+      after.recalls.row((id, lift.name)) == due_recall(before, after, class, lift, id, now)
+    }
   }
 }

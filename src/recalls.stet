@@ -66,6 +66,13 @@ export mutation set_returned(
   since: Moment,
   is_returned: Bool,
 ) {
+  spec key = (claim_id, lift.name)
+  claim if succeeds {
+    db.recalls.differs_only_at((old db).recalls, key)
+      and (old db).recalls.row(key) is some(was)
+      and db.recalls.row(key) == Recall { ..was, is_returned }
+  }
+
   recall = db.recalls.get((claim_id, lift.name))
     else fail calls.not_found("That record has been restored, so its certificate is valid again.")
   if recall.since != since {
