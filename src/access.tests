@@ -1,13 +1,15 @@
 import calls { Edit, Seen }
 import server/access_test { Customer }
-import server/scenarios { TestClient, anonymous, wait }
+import server/scenarios { TestClient, anonymous, checkpoint, wait }
 import server/two_worlds
-import ../share/card { Card, card_for }
-import ./account { joined, signed_in }
-import ./desk { Case, approve_claim, approved, seen_by }
+import ../share/card { Card, attempts, card_for }
+import ./account { joined, mailed_code, signed_in }
+import ./desk { Case, approve_claim, approved, public_steps, seen_by }
 import ./main { play }
 import ./people { invited }
 import ./claims { OwnClaim }
+import ./recalls { returning }
+import ./reset
 import ./sample
 
 // This fails if a user can see or change what's another's, or use what's only for a secretary. It
@@ -84,10 +86,95 @@ test "nobody else can tell that a claim which set no record was approved" with s
   })
 }
 
-// The test can't make up a card or an empty book, so each outsider sends the calls that need one.
+test "nobody else can tell that a claim was declined, or why" with scenarios {
+  set_time_limit(5m)
+  two_worlds.run(play, worlds => {
+    (secretary, ann, bo) = (signed_in("admin"), joined("ann"), joined("bo"))
+    _ = approved(secretary, bo, card_for("Bo", "2025-05-10", 80))
+    _ = worlds.secretly(owner: ann, outsiders: [bo, anonymous()], () => {
+      id = ann.send(Server.claims.send(card_for("Ann", "2024-06-01", 90)))
+      secretary.post_call(Server.desk.decline(seen_by(secretary, id), "A failed test."))
+    })
+
+    try_every_write([bo, anonymous()])
+  })
+}
+
+// Ann's lift cancels Bo's record for a while, so his recall has to leave no trace either.
+test "nobody else can tell afterwards that an approval was withdrawn, or why" with scenarios {
+  set_time_limit(5m)
+  two_worlds.run(play, worlds => {
+    (secretary, ann, bo) = (signed_in("admin"), joined("ann"), joined("bo"))
+    _ = approved(secretary, bo, card_for("Bo", "2025-05-10", 80))
+    _ = worlds.secretly(owner: ann, outsiders: [bo, anonymous()], () => {
+      id = approved(secretary, ann, card_for("Ann", "2024-06-01", 90))
+      secretary.post_call(Server.desk.withdraw(seen_by(secretary, id), "A failed test."))
+    })
+
+    try_every_write([bo, anonymous()])
+  })
+}
+
+// Ann's lift was a record only in the world where it's approved first.
+test "not even the lifter who cancelled a record can tell that it was recalled" with scenarios {
+  set_time_limit(5m)
+  two_worlds.run(play, worlds => {
+    (secretary, ann, bo) = (signed_in("admin"), joined("ann"), joined("bo"))
+    anns = ann.send(Server.claims.send(card_for("Ann", "2025-05-10", 80)))
+    bos = bo.send(Server.claims.send(card_for("Bo", "2024-06-01", 90)))
+    approving = Server.desk.approve(seen_by(secretary, anns))
+    _ = worlds.secretly(
+      owner: ann,
+      outsiders: [bo, anonymous()],
+      () => secretary.post_call(approving),
+    )
+    approve_claim(secretary, bos)
+    try_every_write([bo, anonymous()])
+  })
+}
+
+test "nobody else can tell that a recalled certificate has come back" with scenarios {
+  set_time_limit(5m)
+  two_worlds.run(play, worlds => {
+    (secretary, ann, bo) = (signed_in("admin"), joined("ann"), joined("bo"))
+    _ = approved(secretary, ann, card_for("Ann", "2025-05-10", 80))
+    _ = approved(secretary, bo, card_for("Bo", "2024-06-01", 90))
+    ticking = returning(secretary.send(Server.recalls.list())[0])
+    _ = worlds.secretly(
+      owner: secretary,
+      outsiders: [bo, anonymous()],
+      () => secretary.post_call(ticking),
+    )
+    try_every_write([bo, anonymous()])
+  })
+}
+
+// Her snatch is a record. Her other snatches, her best clean and jerk and her total aren't.
+test "nobody else can tell a record holder's other attempts" with scenarios {
+  set_time_limit(5m)
+  two_worlds.run(play, worlds => {
+    (secretary, ann, bo) = (signed_in("admin"), joined("ann"), joined("bo"))
+    _ = approved(secretary, bo, card_for("Bo", "2024-06-01", 80, 120))
+    card = card_for("Ann", "2025-05-10", 85, 101)
+    other = Card { ..card, snatch: attempts(-85, -85, 85), clean_and_jerk: attempts(90, 95, 104) }
+    _ = worlds.secretly_either(
+      owner: ann,
+      outsiders: [bo, anonymous()],
+      () => ann.post_call(Server.claims.send(card)),
+      () => ann.post_call(Server.claims.send(other)),
+    )
+
+    approve_claim(secretary, ann.send(Server.claims.mine())[0].id)
+    expect public_steps(:snatch) == ["Bo 80", "Ann 85"]
+    try_every_write([bo, anonymous()])
+  })
+}
+
+// The test can't make up a card, an empty book or a mailed code, so each outsider sends the calls
+// that need one.
 fn try_every_write(outsiders: [TestClient]) {
   card = card_for("Ann", "2024-06-01", 90)
-  for outsider in outsiders {
+  for number, outsider in outsiders {
     id = outsider.send(Server.claims.send(card)) catch _ { "none" }
     _ = outsider.post_call(Server.claims.correct(id, Edit.of(card, card)))
     _ = outsider.post_call(Server.claims.take_back(Seen.of(OwnClaim {
@@ -101,6 +188,11 @@ fn try_every_write(outsiders: [TestClient]) {
     _ = outsider.post_call(Server.desk.decline(seen, "No."))
     _ = outsider.post_call(Server.desk.withdraw(seen, "No."))
     _ = outsider.post_call(Server.sample.load())
+
+    spare = "spare{number}"
+    (_, since) = (joined(spare), checkpoint())
+    outsider.send(Server.reset.send_link("{spare}@example.com"))
+    outsider.send(Server.reset.set_password(mailed_code(spare, since), "a-new-password"))
   }
 }
 

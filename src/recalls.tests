@@ -17,7 +17,7 @@ pub fn outstanding(secretary: TestClient) -> List<Text> {
     .sorted()
 }
 
-fn returning(it: RecalledCertificate) -> ExportCall<()> {
+pub fn returning(it: RecalledCertificate) -> ExportCall<()> {
   Server.recalls.set_returned(it.claim_id, it.lift, it.since, true)
 }
 
