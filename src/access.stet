@@ -28,9 +28,33 @@ pub fn to_see(db: State, user: User, id: Str) -> Filed {
   find(db, user.id, user.role, id) else fail calls.not_found("There's no such claim.")
 }
 
+// In the order of their ids.
 pub fn own_claims(db: State, user: User) -> List<Filed> {
-  ids = db.claims.all_with_key(it => it.owner, user.id).keys()
-  ids.filter_map(id => find(db, user.id, user.role, id))
+  claim every filed in result {
+    db.claims.row(filed.id)?.owner == user.id
+      and filed.owner == user.id
+      and db.claim_at(filed.id) == filed.saved
+  }
+
+  claim every id: Text {
+    if db.claims.row(id)?.owner == user.id and db.claim_at(id) is some(saved) {
+      result.has(Filed { id, owner: user.id, saved })
+    }
+  }
+
+  claim result.strictly_sorted(is_filed_before)
+
+  own_ids(db, user)
+    .map(id => find(db, user.id, user.role, id) else panic("a claimant can open their claim"))
+}
+
+pub spec fn is_filed_before(filed: Filed, other: Filed) -> Bool { filed.id < other.id }
+
+fn own_ids(db: State, user: User) -> List<Text> {
+  claim every id: Text { result.has(id) == (db.claims.row(id)?.owner == user.id) }
+  claim result.strictly_sorted((id, next) => id < next)
+
+  db.claims.all_with_key(it => it.owner, user.id).keys()
 }
 
 // Returns why `user` may not correct this claim or take it back, or none if they may.

@@ -58,9 +58,20 @@ pub fn standing(db: State, claim_id: Str, class: WeightClass, lift: Lift) -> Sta
     result.has_certificate == (is_record(db, class, lift, claim_id) and not is_recalled)
   }
 
+  claim if db.is_valid() and result.has_certificate {
+    (result is :current) == meaning.is_unbroken(db, class, lift, claim_id)
+  }
+
   if db.recalls.has((claim_id, lift.name)) { return :recalled }
   marks_held = holders(db, class, lift)
   position = marks_held.find_where(mark => mark.claim_id == claim_id) else return :no_record
+  spec last = marks_held[marks_held.size - 1]
+  prove if db.is_valid() {
+    is_record(db, class, lift, last.claim_id)
+      and step_at(db, lift, last.claim_id)?.kilos == last.kilos
+  }
+
+  prove position == marks_held.size - 1 or marks_held[position].kilos < last.kilos
   if position == marks_held.size - 1 { :current } else { :former }
 }
 

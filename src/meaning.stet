@@ -30,6 +30,16 @@ pub spec fn step_at(db: State, lift: Lift, id: Text) -> Step? {
   Step { kilos, date: card.date, lifter: card.lifter, club: card.club, meet: card.meet }
 }
 
+// Whether no record is heavier than this claim's.
+pub spec fn is_unbroken(db: State, class: WeightClass, lift: Lift, id: Text) -> Bool {
+  own = step_at(db, lift, id) else return false
+  every other: Text {
+    if is_record(db, class, lift, other) and step_at(db, lift, other) is some(step) {
+      step.kilos <= own.kilos
+    }
+  }
+}
+
 pub spec fn climbs(earlier: Step, later: Step) -> Bool {
   earlier.date < later.date and earlier.kilos < later.kilos
 }

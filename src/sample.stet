@@ -9,7 +9,11 @@ import ./rows { Claim, Decision, sample_owner }
 import ./sample_cards
 import ./state { State }
 
-pub fn is_loaded(db: State) -> Bool { db.claims.count_by(it => it.owner, sample_owner) > 0 }
+pub fn is_loaded(db: State) -> Bool {
+  claim result == any id: Text { db.claims.row(id)?.owner == sample_owner }
+
+  db.claims.count_by(it => it.owner, sample_owner) > 0
+}
 
 // In a book that's in use, invented lifts would cancel real records.
 pub fn may_load(db: State) -> Bool { db.approved.size() == 0 and not is_loaded(db) }

@@ -1,0 +1,149 @@
+// Proves that what a lifter or a visitor is sent depends only on what they may know. So a waiting,
+// declined or withdrawn claim, a reason, a recall, a bodyweight or an attempt that isn't a record
+// can't show in anyone else's reply. Nothing calls this. Add a lemma for each new query that reads
+// claims and doesn't take `Staff`.
+import calls { CallError }
+import error
+import server/backend { User }
+import ../share/card { Lift }
+import ../share/classes { WeightClass }
+import ./access
+import ./account
+import ./book
+import ./claims { ClaimDetails }
+import ./meaning { has_same_records }
+import ./records
+import ./rows { sample_owner }
+import ./state { State }
+
+// Whether the two have the same records, and the sample is in both or in neither. A record shows
+// just its weight, date, lifter, club and meet.
+spec fn is_alike_in_public(one: State, other: State) -> Bool {
+  one.is_valid()
+    and other.is_valid()
+    and has_claim_by(one, sample_owner) == has_claim_by(other, sample_owner)
+    and every class: WeightClass {
+      every lift: Lift { has_same_records(one, other, class, lift) }
+    }
+}
+
+spec fn has_claim_by(db: State, owner: Str) -> Bool {
+  any id: Text { db.claims.row(id)?.owner == owner }
+}
+
+// Whether they also have the same names, and agree on one member's own claims and recalls.
+spec fn is_alike_to(user: User, one: State, other: State) -> Bool {
+  has_same_claims = every id: Text {
+    if one.claims.row(id)?.owner == user.id or other.claims.row(id)?.owner == user.id {
+      identical(one.claims.row(id), other.claims.row(id)) and every lift: Lift {
+        one.recalls.has((id, lift.name)) == other.recalls.has((id, lift.name))
+      }
+    }
+  }
+
+  user.role < 5
+    and is_alike_in_public(one, other)
+    and identical(one.names, other.names)
+    and has_same_claims
+}
+
+proof fn same_steps(one: State, other: State, class: WeightClass, lift: Lift) {
+  require is_alike_in_public(one, other)
+  claim book.steps_of(one, class, lift) == book.steps_of(other, class, lift)
+
+  meaning.same_records_same_history(
+    one,
+    other,
+    class,
+    lift,
+    book.steps_of(one, class, lift),
+    book.steps_of(other, class, lift),
+  )
+}
+
+pub proof fn histories_tell_nothing(user: User?, one: State, other: State, class: WeightClass) {
+  require is_alike_in_public(one, other)
+  claim records.histories(user, one, class) == records.histories(user, other, class)
+
+  prove every lift: Lift {
+    book.steps_of(one, class, lift) == book.steps_of(other, class, lift)
+  } by {
+    same_steps(one, other, class, lift)
+  }
+}
+
+pub proof fn overview_tells_nothing(user: User?, one: State, other: State) {
+  require is_alike_in_public(one, other)
+  claim records.overview(user, one) == records.overview(user, other)
+
+  prove every class: WeightClass {
+    every lift: Lift {
+      book.latest(one, class, lift) == book.latest(other, class, lift)
+    }
+  } by {
+    same_steps(one, other, class, lift)
+  }
+}
+
+// A refusal could give a secret away too.
+type Reply = sent(ClaimDetails) | refused(CallError) | failed(error.Error)
+
+fn details_reply(user: User, db: State, id: Text) -> Reply {
+  :sent(claims.details(user, db, id) catch failure {
+    return match failure {
+      CallError(refusal) => :refused(refusal)
+      error.Error(cause) => :failed(cause)
+    }
+  })
+}
+
+proof fn same_standing(one: State, other: State, id: Text, class: WeightClass, lift: Lift) {
+  require is_alike_in_public(one, other)
+  require one.recalls.has((id, lift.name)) == other.recalls.has((id, lift.name))
+  claim book.standing(one, id, class, lift) == book.standing(other, id, class, lift)
+
+  prove has_same_records(one, other, class, lift)
+}
+
+pub proof fn details_tell_nothing(user: User, one: State, other: State, id: Text) {
+  require is_alike_to(user, one, other)
+  claim identical(details_reply(user, one, id), details_reply(user, other, id))
+
+  if one.claims.row(id)?.owner == user.id {
+    prove every class: WeightClass {
+      every lift: Lift {
+        book.standing(one, id, class, lift) == book.standing(other, id, class, lift)
+      }
+    } by {
+      same_standing(one, other, id, class, lift)
+    }
+  }
+}
+
+pub proof fn own_list_tells_nothing(user: User, one: State, other: State) {
+  require is_alike_to(user, one, other)
+  claim claims.mine(user, one) == claims.mine(user, other)
+
+  same_members_sorted(
+    access.own_claims(one, user),
+    access.own_claims(other, user),
+    access.is_filed_before,
+  )
+  prove every id: Text {
+    every class: WeightClass {
+      every lift: Lift {
+        if one.claims.row(id)?.owner == user.id {
+          book.standing(one, id, class, lift) == book.standing(other, id, class, lift)
+        }
+      }
+    }
+  } by {
+    same_standing(one, other, id, class, lift)
+  }
+}
+
+pub proof fn names_tell_nothing(user: User, one: State, other: State) {
+  require is_alike_to(user, one, other)
+  claim account.me(user, one) == account.me(user, other)
+  claim if one.names.has(user.id) { account.my_name(user, one) == account.my_name(user, other) }
+}
