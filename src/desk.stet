@@ -10,6 +10,7 @@ import ../share/status { Reason, Status }
 import ../share/steps { Stake }
 import ./access { Filed }
 import ./book
+import ./meaning
 import ./outcomes { has_due_recalls, is_foretold, is_restored }
 import ./rows { Claim, Decision }
 import ./rules
@@ -106,6 +107,10 @@ export mutation decline(
   reason: Reason,
 ) {
   claim if succeeds { is_decided(old db, db, seen.value, :declined, reason) }
+  // Declining changes no record.
+  claim if succeeds {
+    every id: Text { meaning.approved_card(db, id) == meaning.approved_card(old db, id) }
+  }
 
   decide(edit db, tx, unchanged(db, secretary, seen), :declined, reason)
 }

@@ -117,6 +117,34 @@ test "just the cancelled records are recalled" {
   )
 }
 
+test "a record that's restored loses its recall, and the withdrawn one gains one" {
+  var before = State {}
+  approve(edit before)
+  approve_older(edit before)
+  recall(edit before, "1")
+  withdrawn = older_claim(:approved).with_decision(entry(:withdrawn))
+  (is_called_off, is_recalled) = (each(true, false), each(true, false))
+  expect (is_called_off and is_recalled) == may_change(before, "moira", secretary, current => {
+    current.claims.put("2", Private("bo", withdrawn))
+    current.approved.remove("2")
+    if is_called_off { current.recalls.remove(("1", "snatch")) }
+    if is_recalled { recall(edit current, "2") }
+  })
+}
+
+test "only a secretary ticks off a recall, and each belongs to a claim" {
+  var before = State {}
+  approve(edit before)
+  approve_older(edit before)
+  recall(edit before, "1")
+  (user_id, role) = each(("moira", secretary), ("ann", 0))
+  expect (role == secretary) == may_change(before, user_id, role, current => {
+    _ = current.recalls.update(("1", "snatch"), it => { it.is_returned = true })
+  })
+
+  expect not may_change(before, user_id, role, current => recall(edit current, "3"))
+}
+
 fn put_first(edit current: State, saved: Claim) { current.claims.put("1", Private("ann", saved)) }
 
 test "only its claimant corrects a card or takes it back, and not even a secretary" {
