@@ -92,7 +92,12 @@ pub proof fn bests_are_the_cards(card: Card, lift: Lift) {
   claim card.bests().kilos(lift) == card.counts_for(lift)
 }
 
-pub fn Card.weight_class(self) -> WeightClass { class_for(@category, @bodyweight) }
+pub fn Card.weight_class(self) -> WeightClass {
+  claim result.category == @category and @bodyweight.units > result.over * 100
+  claim if result.up_to is some(limit) { @bodyweight.units <= limit * 100 }
+
+  class_for(@category, @bodyweight)
+}
 
 // The server doesn't know where a meet was, so it allows the date in the world's earliest time
 // zone.

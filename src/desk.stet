@@ -107,9 +107,12 @@ export mutation decline(
   reason: Reason,
 ) {
   claim if succeeds { is_decided(old db, db, seen.value, :declined, reason) }
+
   // Declining changes no record.
   claim if succeeds {
-    every id: Text { meaning.approved_card(db, id) == meaning.approved_card(old db, id) }
+    every id: Text {
+      meaning.approved_card(db, id) == meaning.approved_card(old db, id)
+    }
   }
 
   decide(edit db, tx, unchanged(db, secretary, seen), :declined, reason)
@@ -123,6 +126,8 @@ export mutation withdraw(
   reason: Reason,
 ) {
   spec case = seen.value
+
+  // The same as for an approval, with the two books the other way round.
   claim if succeeds and (old db).is_valid() {
     is_foretold(case.stakes, case.card, db, old db, case.id)
   }
@@ -171,6 +176,7 @@ fn unchanged(db: State, secretary: Staff, seen: Seen<Case>) -> Filed {
   filed
 }
 
+// The proofs of `State.rules` go by these claims, and are slow or fail without them.
 fn decide(edit db: State, tx: Tx, filed: Filed, status: Status, reason: Str) {
   proved require status is :approved or not reason.is_blank()
   claim if succeeds {
