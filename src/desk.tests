@@ -86,6 +86,19 @@ test "an approval is refused if it would now cancel a record that she hasn't see
   })
 }
 
+test "she's warned of a waiting claim from the same day that would take the record" {
+  play(() => {
+    (secretary, coach) = (signed_in("admin"), joined("coach"))
+    _ = coach.send(Server.claims.send(card_for("Ann", "2025-05-10", 82)))
+    wait(1m)
+    id = coach.send(Server.claims.send(card_for("Bea", "2025-05-10", 82)))
+    wait(1m)
+    _ = coach.send(Server.claims.send(card_for("Cat", "2025-05-10", 82)))
+    _ = coach.send(Server.claims.send(card_for("Dee", "2025-05-10", 84)))
+    expect secretary.send(Server.desk.review(id)).rivals.map(it => it.lifter) == ["Dee", "Ann"]
+  })
+}
+
 test "a claimant can't review or approve their own claim" {
   play(() => {
     (secretary, ann) = (signed_in("admin"), joined("ann"))
