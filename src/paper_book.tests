@@ -91,6 +91,22 @@ pub fn PaperBook.standing(self, entry: Entry, lift: Lift) -> Standing {
   if @issued.any(it => it.id == entry.id and it.lift == lift) { :recalled } else { :no_record }
 }
 
+fn PaperBook.with_status(self, id: Str, status: Status) -> PaperBook {
+  var changed = copy self
+  changed.entries[@position(id)].status = status
+  changed
+}
+
+// The waiting claims whose approval would cost this one a record, if this were approved first.
+pub fn PaperBook.rivals(self, entry: Entry) -> List<Text> {
+  if entry.status is :approved { return [] }
+  first = @with_status(entry.id, :approved)
+  @entries.filter(it => it.status is :waiting).map(it => it.id).filter(id => {
+    both = first.with_status(id, :approved)
+    Lift.all.any(lift => first.holds_record(entry.id, lift) and not both.holds_record(entry.id, lift))
+  })
+}
+
 pub fn PaperBook.send(edit self, id: Str, coach: Int, card: Card) {
   @entries.push(Entry { id, coach, card })
 }

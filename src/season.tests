@@ -45,6 +45,7 @@ test "the server agrees with a paper book through a long season" (seed: u64) {
       season.take_step()
       season.check_records()
       season.check_recalls()
+      season.check_rivals()
     }
 
     season.check_claims()
@@ -193,6 +194,12 @@ fn Season.check_recalls(self) {
     claims: @paper.entries.count(it => it.status is :waiting),
     recalls: expected.count(it => not it.is_returned),
   }
+}
+
+fn Season.check_rivals(edit self) {
+  entry = copy @paper.entries[@rng.below(@paper.entries.size)]
+  warned_of = @secretaries[0].send(Server.desk.review(entry.id)).rivals
+  expect warned_of.map(it => it.id).sorted() == @paper.rivals(entry).sorted()
 }
 
 fn Season.check_claims(self) {
