@@ -15,7 +15,7 @@ import ./outcomes {
 import ./rows { Claim, Lifted, Recall }
 import ./state { State }
 
-fn mark_of(claim_id: Str, lifted: Lifted, lift: Lift) -> Mark? {
+pub fn mark_of(claim_id: Str, lifted: Lifted, lift: Lift) -> Mark? {
   Mark { date: lifted.date, kilos: try lifted.bests.kilos(lift), sent_at: lifted.sent_at, claim_id }
 }
 

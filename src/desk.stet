@@ -42,7 +42,8 @@ pub data Review {
 }
 
 export query review(secretary: Staff, db: State, id: Text) -> Review {
-  case = case_for(db, access.for_secretary(db, secretary, id))
+  filed = access.for_secretary(db, secretary, id)
+  case = case_for(db, filed)
   everything = access.all_claims(db, secretary)
   position = everything.find_where(it => it.id == id) else panic("the claim has just been found")
 
@@ -52,7 +53,7 @@ export query review(secretary: Staff, db: State, id: Text) -> Review {
 
   Review {
     duplicates: others.filter(it => is_duplicate(it.saved.card, case.card)).map(related),
-    rivals: waiting.filter(it => is_rival(it.saved.card, case)).map(related),
+    rivals: waiting.filter(it => is_rival(it, filed, case.stakes)).map(related),
     next_waiting: waiting.first()?.id,
     case,
   }
@@ -71,13 +72,15 @@ fn is_duplicate(other: Card, card: Card) -> Bool {
   other.date == card.date and unicode.name_key(other.lifter) == unicode.name_key(card.lifter)
 }
 
-fn is_rival(other: Card, case: Case) -> Bool {
-  case.status is not :approved
-    and other.weight_class() == case.card.weight_class()
-    and other.date < case.card.date
-    and case.stakes.any(stake => {
-      stake.sets_record and (other.bests().kilos(stake.lift) else 0) >= (stake.kilos else 0)
-    })
+fn is_rival(other: Filed, filed: Filed, stakes: [Stake]) -> Bool {
+  if filed.saved.status is :approved { return false }
+  if other.saved.card.weight_class() != filed.saved.card.weight_class() { return false }
+  stakes.any(stake => {
+    stake.sets_record
+      and book.mark_of(filed.id, filed.saved.lifted(), stake.lift) is some(own)
+      and book.mark_of(other.id, other.saved.lifted(), stake.lift) is some(theirs)
+      and theirs.keeps_out(own)
+  })
 }
 
 // A claim that sets no record can be approved too. Otherwise the history that's left after a

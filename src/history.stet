@@ -16,6 +16,16 @@ pub spec fn beats(other: Mark, mark: Mark) -> Bool {
   }
 }
 
+// For code that compares two marks by themselves.
+pub fn Mark.keeps_out(self, other: Mark) -> Bool {
+  claim result == beats(self, other)
+
+  @date <= other.date and @kilos >= other.kilos and @place() < other.place()
+}
+
+// Marks go by day, with each day's best first.
+fn Mark.place(self) -> (time.Date, Int, Moment, Str) { (@date, -@kilos, @sent_at, @claim_id) }
+
 spec fn is_unbeaten(mark: Mark, marks: [Mark]) -> Bool {
   every other in marks { not beats(other, mark) }
 }
@@ -43,13 +53,12 @@ pub fn steps(marks: [Mark]) -> List<Mark> {
   heavier_each_time(in_order(marks))
 }
 
-// Sorts by day, with each day's best first.
 fn in_order(marks: [Mark]) -> List<Mark> {
   claim every mark in marks { result.has(mark) }
   claim every mark in result { marks.has(mark) }
   claim is_in_order(result)
 
-  marks.sorted_by(it => (it.date, -it.kilos, it.sent_at, it.claim_id))
+  marks.sorted_by(it => it.place())
 }
 
 spec fn is_in_order(marks: [Mark]) -> Bool {

@@ -103,7 +103,9 @@ pub fn PaperBook.rivals(self, entry: Entry) -> List<Text> {
   first = @with_status(entry.id, :approved)
   @entries.filter(it => it.status is :waiting).map(it => it.id).filter(id => {
     both = first.with_status(id, :approved)
-    Lift.all.any(lift => first.holds_record(entry.id, lift) and not both.holds_record(entry.id, lift))
+    Lift.all.any(
+      lift => first.holds_record(entry.id, lift) and not both.holds_record(entry.id, lift)
+    )
   })
 }
 

@@ -41,7 +41,7 @@ view ReviewScreen(id: Text) at "/desk/{id}" in Layout {
     <div class="stack workings">
       <Heading number={3} title="Decide"/>
       <RelatedClaims claims={@review.rivals}>
-        "An earlier lift that's also waiting would beat this one. Deciding that first may save you a recall."
+        "Another waiting claim would beat this one. Deciding that first may save you a recall."
       </RelatedClaims>
       <DecisionPanel case={@review.case}/>
       <Logbook details={@details}/>
