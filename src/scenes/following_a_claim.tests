@@ -1,5 +1,5 @@
 import test_tabs { css }
-import server/scenarios { becomes_true }
+import server/scenarios { becomes_true, wait }
 import /share/card { card_for }
 import /src/account { joined, signed_in }
 import /src/claims
@@ -33,6 +33,21 @@ test "a claimant reads why a claim was declined, corrects it, and takes it back"
     tab.click("Take back")
     tab.click("Delete the claim")
     expect tab.address() == "/claims" and tab.is_visible("You haven't sent a claim yet.")
+  })
+}
+
+test "a waiting claim that ties with a record may have been sent first, until its card is changed" {
+  play(() => {
+    (secretary, ann) = (signed_in("admin"), joined("ann"))
+    id = ann.send(Server.claims.send(card_for("Ann", "2025-05-10", 80)))
+    wait(1m)
+    _ = approved(secretary, joined("bo"), card_for("Bo", "2025-05-10", 80))
+    tab = ann.open_tab("/claims/{id}")
+    expect tab.texts(css(".at-stake h4")) == ["Snatch, 80 kg"]
+    tab.click("Correct")
+    expect tab.texts(css(".at-stake h4")) == ["Snatch, 80 kg"]
+    tab.type("Club (optional)", "Anvil")
+    expect tab.count(css(".at-stake")) == 0
   })
 }
 
