@@ -51,6 +51,30 @@ test "a waiting claim that ties with a record may have been sent first, until it
   })
 }
 
+// Her page isn't told when a record's claim was sent, so it has to mark a same-day tie either way.
+test "a claimant's page marks each record that approval would give her, and otherwise only a tie" {
+  play(() => {
+    (secretary, ann, bo) = (signed_in("admin"), joined("ann"), joined("bo"))
+    record = card_for("Bo", "2025-05-11", 81, 101)
+    (day, snatch, is_sent_first) = (each(10, 11, 12), each(80, 81, 82), each(true, false))
+    if not is_sent_first { _ = approved(secretary, bo, record) }
+    wait(1m)
+    id = ann.send(Server.claims.send(card_for("Ann", "2025-05-{day}", snatch, 100)))
+    wait(1m)
+    if is_sent_first { _ = approved(secretary, bo, record) }
+
+    at_stake = seen_by(secretary, id).value.stakes.filter(it => {
+      it.sets_record or (it.date == record.date and it.kilos == record.bests().kilos(it.lift))
+    })
+
+    tab = ann.open_tab("/claims/{id}")
+    expected = at_stake.map(it => "{it.lift.label}, {it.kilos else 0} kg")
+    expect tab.texts(css(".at-stake h4")) == expected
+    tab.click("Correct")
+    expect tab.texts(css(".at-stake h4")) == expected
+  })
+}
+
 test "a certificate is void while its record is cancelled, and valid again once that's restored" {
   play(() => {
     (secretary, ann) = (signed_in("admin"), joined("ann"))
