@@ -38,6 +38,7 @@ Who may see and do what:
 - A claim counts once for each record: its best good snatch, its best good clean and jerk, and their total. A total needs a good lift of each kind.
 - Equalling a record doesn't break it.
 - Of lifts on the same day, only the heaviest is a step. If they weigh the same, the claim that was sent first holds it. Changing a claim's card counts as sending it anew, and sending the same card again doesn't. Bodyweight never breaks a tie, since that would give it away.
+- A claim that has been sent and ties with a record of its own day is shown to its claimant as at stake. She isn't told which was sent first until it's approved.
 - Approving says that the lifts happened. A claim that sets no record can be approved too, and becomes a record if the approval of the lift that beat it is withdrawn. Rule 2 depends on this.
 - Attempts are whole kilograms from 20 to 300. The bar never goes down, and goes up after a good lift. An attempt that wasn't taken is entered as missed. A card needs at least one good lift.
 - A bodyweight is from 25 to 250 kg, to two decimal places.

@@ -29,6 +29,11 @@ pub fn standing_on(steps: [Step], date: time.Date) -> Step? {
 
 pub fn Stake.standing(self) -> Step? { standing_on(@others, @date) }
 
+// Whether the record of the claim's own day weighs the same, so that the time of sending settles it.
+pub fn Stake.is_tie(self) -> Bool {
+  @standing() is some(step) and step.date == @date and step.kilos == @kilos
+}
+
 // The first later step that's heavier than the claim.
 pub fn Stake.broken_by(self) -> Step? {
   @others.first_where(step => step.date > @date and not @displaced.has(step))

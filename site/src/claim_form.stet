@@ -33,7 +33,7 @@ view NewClaimScreen() at "/claim" in Layout {
     }
   >
     <div class="stack"><CardFields card={edit @draft}/></div>
-    <Workings card={@draft}>
+    <Workings card={@draft} is_sent={false}>
       <button class="primary">"Send to the secretary"</button>
       <small class="muted">
         "You're sending this as {@name}. Only you and the secretary see it. If it sets a record, the lifter's name, club, meet and best lift are published, but never the bodyweight."
@@ -66,7 +66,7 @@ view CorrectClaimScreen(id: Text) at "/claims/{id}/correct" in Layout {
     }
   >
     <div class="stack"><CardFields card={edit @draft}/></div>
-    <Workings card={@draft}>
+    <Workings card={@draft} is_sent={@draft.value() == @details.own.card}>
       <div class="row">
         <button class="primary" disabled={not @details.may_change}>"Send it again"</button>
         <button type="button" on.click={router.push("/claims/{id}")}>"Cancel"</button>
@@ -75,8 +75,9 @@ view CorrectClaimScreen(id: Text) at "/claims/{id}/correct" in Layout {
   </form>
 }
 
-// What follows from the card so far. `children` are the form's buttons.
-view Workings(card: Draft<Card>, children: view()) {
+// What follows from the card so far, which `is_sent` if the secretary has it just as it is.
+// `children` are the form's buttons.
+view Workings(card: Draft<Card>, is_sent: Bool, children: view()) {
   live snatches = card.snatch.value()
   live jerks = card.clean_and_jerk.value()
   live bests = Bests { snatch: @snatches?.best(), clean_and_jerk: @jerks?.best() }
@@ -92,7 +93,7 @@ view Workings(card: Draft<Card>, children: view()) {
         weight_class = class_for(category, bodyweight)
         <h3 class="class-name">"Class: {weight_class.label()}"</h3>
         if card.date.value() is some(date) and @snatches is not none and @jerks is not none {
-          <StakeList weight_class={weight_class} date={date} bests={@bests}/>
+          <StakeList weight_class={weight_class} date={date} bests={@bests} is_sent={is_sent}/>
         } else {
           <p class="muted">
             "Add the date and all six attempts, in the order that the bar rose, to see which records are at stake."

@@ -6,19 +6,28 @@ import ../../share/steps { Stake }
 import ../../src/records
 import ./manual { date_text }
 
-pub view StakeList(weight_class: WeightClass, date: time.Date, bests: Bests) {
+// A card that `is_sent` already may win a tie. The histories don't say, since the time that another
+// claim was sent is private.
+pub view StakeList(weight_class: WeightClass, date: time.Date, bests: Bests, is_sent: Bool) {
   live histories = Server.records.histories(weight_class)
 
   <ul class="stakes">
     for history in @histories else [] {
       stake = history.stake_for(date, bests.kilos(history.lift))
-      <li class.at-stake={stake.sets_record}>
+      may_win_tie = is_sent and stake.is_tie()
+      is_at_stake = stake.sets_record or may_win_tie
+      <li class.at-stake={is_at_stake}>
         <h4>
           {stake.lift.label}
           if stake.kilos is some(kilos) { ", {kilos} kg" }
         </h4>
-        if stake.sets_record { <span class="stamp is-record">"At stake"</span> }
-        <p>{comparison(stake)}{later_steps(stake)}</p>
+        if is_at_stake { <span class="stamp is-record">"At stake"</span> }
+        <p>
+          {comparison(stake)}{later_steps(stake)}
+          if may_win_tie {
+            " That may be this one, but changing its card would count as sending it anew."
+          }
+        </p>
       </li>
     }
   </ul>
@@ -43,7 +52,7 @@ pub fn comparison(stake: Stake) -> Text {
     return "That's {standing.kilos - kilos} kg short of {record}."
   }
 
-  if standing.date != stake.date {
+  if not stake.is_tie() {
     return "That equals {record}, and a record has to be heavier."
   }
 

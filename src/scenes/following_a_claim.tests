@@ -44,6 +44,10 @@ test "a waiting claim that ties with a record may have been sent first, until it
     _ = approved(secretary, joined("bo"), card_for("Bo", "2025-05-10", 80))
     tab = ann.open_tab("/claims/{id}")
     expect tab.texts(css(".at-stake h4")) == ["Snatch, 80 kg"]
+    expect tab.texts(css(".at-stake p")) == [
+      "That ties with Bo's 80 kg of 10 May 2025. The claim that was sent first holds it. That may be this one, but changing its card would count as sending it anew.",
+    ]
+
     tab.click("Correct")
     expect tab.texts(css(".at-stake h4")) == ["Snatch, 80 kg"]
     tab.type("Club (optional)", "Anvil")
