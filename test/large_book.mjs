@@ -1,0 +1,92 @@
+#!/usr/bin/env node
+// Fills one class of the built server with claims, and checks that its lists stay quick. Each is
+// timed against the review of one claim, which reads the whole book once, so a slow machine doesn't
+// matter. A list that reads the book again for each row takes some fifty times as long, or more.
+import assert from "node:assert/strict";
+import { spawn } from "node:child_process";
+import { randomUUID } from "node:crypto";
+import { setTimeout as sleep } from "node:timers/promises";
+
+const mostTimesSlower = 15;
+
+const { PROGRAM, URL: origin } = process.env;
+const secretary = { email: "admin@example.com", password: "a-long-password" };
+let cookie = "";
+
+async function call(name, args = {}) {
+  const reply = await fetch(`${origin}/_calls/${name}`, {
+    method: "POST",
+    headers: { "content-type": "application/json", "idempotency-key": randomUUID(), origin, cookie },
+    body: JSON.stringify(args),
+  });
+  const text = await reply.text();
+  assert.ok(reply.ok, `${name}: ${reply.status} ${text}`);
+  cookie = reply.headers.getSetCookie().map((it) => it.split(";")[0]).join("; ") || cookie;
+  return text;
+}
+
+async function waitUntilReady() {
+  for (let tries = 0; tries < 300; tries++) {
+    if (await fetch(`${origin}/healthz`).then((reply) => reply.ok, () => false)) return;
+    await sleep(100);
+  }
+  assert.fail("the server didn't start");
+}
+
+// Every card is as heavy as every other, so the earliest `day` holds all three records.
+async function sendCard(day) {
+  const good = (kilos) => ({ kilos, outcome: "good" });
+  const attempts = { first: good(80), second: good(82), third: good(84) };
+  const date = new Date(Date.UTC(2020, 0, day)).toISOString().slice(0, 10);
+  const card = {
+    lifter: `Lifter ${day}`, club: "Forge", category: "women", meet: "County Open", date,
+    bodyweight: 68.45, snatch: attempts, clean_and_jerk: attempts,
+  };
+  return JSON.parse(await call("claims/send", { card }));
+}
+
+async function decide(verb, id, rest = {}) {
+  await call(`desk/${verb}`, { seen: JSON.parse(await call("desk/review", { id })).case, ...rest });
+  return id;
+}
+
+// The best of several, since other tests may be running.
+async function milliseconds(name, args) {
+  let best = Infinity;
+  for (let run = 0; run < 7; run++) {
+    const start = performance.now();
+    await call(name, args);
+    best = Math.min(best, performance.now() - start);
+  }
+  return best;
+}
+
+const server = spawn(PROGRAM, {
+  env: { ...process.env, ADMIN_EMAIL: secretary.email, ADMIN_PASSWORD: secretary.password },
+  stdio: "ignore",
+});
+
+try {
+  await waitUntilReady();
+  await call("account/sign_in", secretary);
+  let id;
+  for (let day = 1; day <= 400; day++) {
+    await decide("approve", await sendCard(-day)); // This cancels the records of the one before.
+    id = await decide("approve", await sendCard(day)); // This sets none.
+  }
+
+  const review = await milliseconds("desk/review", { id });
+  const slow = [];
+  for (const [name, args] of [
+    ["trays/tray", { status: "approved" }],
+    ["claims/mine"],
+  ]) {
+    const times = Math.round((await milliseconds(name, args)) / review);
+    const label = [name, ...Object.values(args ?? {})].join(" ");
+    console.log(`${label} took ${times} times as long as a review's ${review.toFixed(1)} ms`);
+    if (times > mostTimesSlower) slow.push(label);
+  }
+  assert.deepEqual(slow, []);
+} finally {
+  server.kill();
+}
