@@ -1,7 +1,7 @@
 #!/usr/bin/env node
-// Fills one class of the built server with claims, and checks that its lists stay quick. Each is
-// timed against the review of one claim, which reads the whole book once, so a slow machine doesn't
-// matter. A list that reads the book again for each row takes some fifty times as long, or more.
+// Fills one class of the built server with claims, and checks that each query of them stays quick.
+// Each is timed against the review of one claim, which reads the whole book once, so a slow
+// machine doesn't matter. A list that reads the book again for each row takes far longer.
 import assert from "node:assert/strict";
 import { spawn } from "node:child_process";
 import { randomUUID } from "node:crypto";
@@ -74,12 +74,22 @@ try {
     await decide("approve", await sendCard(-day)); // This cancels the records of the one before.
     id = await decide("approve", await sendCard(day)); // This sets none.
   }
+  for (let day = 401; day <= 600; day++) {
+    await decide("withdraw", await decide("approve", await sendCard(-day)), { reason: "No." });
+    await decide("decline", await sendCard(-day), { reason: "No." });
+    await sendCard(-day);
+  }
 
   const review = await milliseconds("desk/review", { id });
   const slow = [];
   for (const [name, args] of [
-    ["trays/tray", { status: "approved" }],
+    ...["waiting", "approved", "declined", "withdrawn"].map((status) => ["trays/tray", { status }]),
+    ["trays/workload"],
+    ["recalls/list"],
     ["claims/mine"],
+    ["claims/details", { id }],
+    ["records/overview"],
+    ["records/histories", { class: "women_69" }],
   ]) {
     const times = Math.round((await milliseconds(name, args)) / review);
     const label = [name, ...Object.values(args ?? {})].join(" ");
