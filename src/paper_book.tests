@@ -97,6 +97,16 @@ fn PaperBook.with_status(self, id: Str, status: Status) -> PaperBook {
   changed
 }
 
+// How many records a claim's approval sets, and how many it displaces.
+pub fn PaperBook.effect(self, entry: Entry) -> (Int, Int) {
+  (with_it, without_it) = (@with_status(entry.id, :approved), @with_status(entry.id, :waiting))
+  displaces = Lift.all.sum(lift => {
+    without_it.holders(class_of(entry.card), lift).count(it => not with_it.holds_record(it.id, lift))
+  })
+
+  (Lift.all.count(lift => with_it.holds_record(entry.id, lift)), displaces)
+}
+
 // The waiting claims whose approval would cost this one a record, if this were approved first.
 pub fn PaperBook.rivals(self, entry: Entry) -> List<Text> {
   if entry.status is :approved { return [] }

@@ -46,6 +46,7 @@ test "the server agrees with a paper book through a long season" (seed: u64) {
       season.check_records()
       season.check_recalls()
       season.check_rivals()
+      season.check_tray()
     }
 
     season.check_claims()
@@ -200,6 +201,14 @@ fn Season.check_rivals(edit self) {
   entry = copy @paper.entries[@rng.below(@paper.entries.size)]
   warned_of = @secretaries[0].send(Server.desk.review(entry.id)).rivals
   expect warned_of.map(it => it.id).sorted() == @paper.rivals(entry).sorted()
+}
+
+fn Season.check_tray(edit self) {
+  status = Status.all[@rng.below(Status.all.size)]
+  rows = @secretaries[0].send(Server.trays.tray(status)).rows
+  expected = @paper.entries.filter(it => it.status == status).sorted_by(it => it.card.date)
+  expect rows.map(it => (it.id, (it.sets, it.displaces)))
+    == expected.map(it => (it.id, @paper.effect(it)))
 }
 
 fn Season.check_claims(self) {
