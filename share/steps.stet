@@ -22,14 +22,11 @@ pub data Stake {
   displaced: List<Step>,
 }
 
-// The record as it stood at the end of a day, or none if it was vacant.
-pub fn standing_on(steps: [Step], date: time.Date) -> Step? {
-  steps.last_where(step => step.date <= date)
-}
+// The record as it stood at the end of the claim's day, or none if it was vacant.
+pub fn Stake.standing(self) -> Step? { @others.last_where(step => step.date <= @date) }
 
-pub fn Stake.standing(self) -> Step? { standing_on(@others, @date) }
-
-// Whether the record of the claim's own day weighs the same, so that the time of sending settles it.
+// Whether the record of the claim's own day weighs the same, so that the time of sending settles
+// it.
 pub fn Stake.is_tie(self) -> Bool {
   @standing() is some(step) and step.date == @date and step.kilos == @kilos
 }

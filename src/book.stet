@@ -2,6 +2,7 @@
 part book_proofs
 part preview_proofs
 
+import time
 import server/store
 import ../share/card { Lift }
 import ../share/classes { WeightClass }
@@ -51,19 +52,37 @@ pub fn holds_record(db: State, claim_id: Str, lift: Lift) -> Bool {
   holders(db, lifted.class, lift).any(mark => mark.claim_id == claim_id)
 }
 
-pub fn standing(db: State, claim_id: Str, class: WeightClass, lift: Lift) -> Standing {
-  spec is_recalled = db.recalls.row((claim_id, lift.name)) is not none
-  claim (result is :recalled) == is_recalled
-  claim if db.is_valid() {
-    result.has_certificate == (is_record(db, class, lift, claim_id) and not is_recalled)
-  }
+// Every record's holders. A list works these out once, and not for each of its rows.
+pub type Holders { by_class: List<List<List<Mark>>> }
+  where by_class.size == WeightClass.all.size and by_class.all(it => it.size == Lift.all.size)
 
-  claim if db.is_valid() and result.has_certificate {
-    (result is :current) == meaning.is_unbroken(db, class, lift, claim_id)
+pub fn Holders.new(db: State) -> Holders {
+  claim if db.is_valid() { result.are_of(db) }
+
+  Holders { by_class: WeightClass.all.map(class => Lift.all.map(lift => holders(db, class, lift))) }
+}
+
+fn Holders.of(self, class: WeightClass, lift: Lift) -> [Mark] { @by_class[Int(class)][Int(lift)] }
+
+pub spec fn Holders.are_of(self, db: State) -> Bool {
+  every class: WeightClass {
+    every lift: Lift { are_holders(db, class, lift, @of(class, lift)) }
   }
+}
+
+pub fn standing(
+  db: State,
+  held: Holders,
+  claim_id: Str,
+  class: WeightClass,
+  lift: Lift,
+) -> Standing {
+  proved require if db.is_valid() { held.are_of(db) }
+  claim if db.is_valid() { result == meaning.standing_at(db, class, lift, claim_id) }
 
   if db.recalls.has((claim_id, lift.name)) { return :recalled }
-  marks_held = holders(db, class, lift)
+  marks_held = held.of(class, lift)
+  prove if db.is_valid() { are_holders(db, class, lift, marks_held) }
   position = marks_held.find_where(mark => mark.claim_id == claim_id) else return :no_record
   spec last = marks_held[marks_held.size - 1]
   prove if db.is_valid() {
@@ -71,7 +90,10 @@ pub fn standing(db: State, claim_id: Str, class: WeightClass, lift: Lift) -> Sta
       and step_at(db, lift, last.claim_id)?.kilos == last.kilos
   }
 
-  prove position == marks_held.size - 1 or marks_held[position].kilos < last.kilos
+  prove if db.is_valid() {
+    position == marks_held.size - 1 or marks_held[position].kilos < last.kilos
+  }
+
   if position == marks_held.size - 1 { :current } else { :former }
 }
 
@@ -106,6 +128,17 @@ pub fn latest(db: State, class: WeightClass, lift: Lift) -> Step? {
   claim if db.is_valid() { is_latest(db, class, lift, result) }
 
   steps_of(db, class, lift).last()
+}
+
+// The record as it stood at the end of a day, or none if it was vacant.
+pub fn record_on(
+  db: State,
+  held: Holders,
+  class: WeightClass,
+  lift: Lift,
+  date: time.Date,
+) -> Step? {
+  step_for(db, try held.of(class, lift).last_where(mark => mark.date <= date))
 }
 
 pub fn histories(db: State, class: WeightClass) -> List<History> {
@@ -146,6 +179,29 @@ fn stake(db: State, id: Str, saved: Claim, lift: Lift) -> Stake {
 
   proof if db.is_valid() {
     stake_is_true(found, db, id, saved, without_claim, with_claim, displaced)
+  }
+
+  found
+}
+
+// How many records a claim sets and displaces, as its `stakes` would say.
+pub data Effect { sets: Int = 0, displaces: Int = 0 }
+
+pub fn effect(db: State, held: Holders, id: Str, saved: Claim) -> Effect {
+  lifted = saved.lifted()
+  var found = Effect {}
+  for lift in Lift.all {
+    own = mark_of(id, lifted, lift) else continue
+    steps = held.of(lifted.class, lift)
+    if steps.any(it => it.keeps_out(own)) { continue }
+    found.sets += 1
+
+    // Only a record's holder can be hiding other lifts, so only those few need the whole class.
+    found.displaces += if steps.has(own) {
+      stake(db, id, saved, lift).displaced.size
+    } else {
+      steps.count(it => own.keeps_out(it))
+    }
   }
 
   found

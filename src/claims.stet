@@ -6,10 +6,11 @@ import time
 import server/backend { After, Tx, User }
 import server/private_rows { Private }
 import ../share/card { Card, Lift }
+import ../share/classes { WeightClass }
 import ../share/status { Standing, Status }
 import ./access { Filed }
 import ./account
-import ./book
+import ./book { Holders }
 import ./meaning { is_record }
 import ./rows { Claim }
 import ./state { State }
@@ -33,9 +34,21 @@ fn shown(filed: Filed) -> OwnClaim {
   OwnClaim { id: filed.id, card: filed.saved.card, status: filed.saved.status }
 }
 
-fn standings(db: State, filed: Filed) -> List<LiftStanding> {
+pub spec fn standings_at(db: State, class: WeightClass, id: Text) -> [LiftStanding] {
+  Lift.all.map(lift => LiftStanding { lift, standing: meaning.standing_at(db, class, lift, id) })
+}
+
+fn standings(db: State, held: Holders, filed: Filed) -> List<LiftStanding> {
+  proved require if db.is_valid() { held.are_of(db) }
+  claim if db.is_valid() {
+    result == standings_at(db, filed.saved.card.weight_class(), filed.id)
+  }
+
   class = filed.saved.card.weight_class()
-  Lift.all.map(lift => LiftStanding { lift, standing: book.standing(db, filed.id, class, lift) })
+  Lift.all.map(lift => LiftStanding {
+    lift,
+    standing: book.standing(db, held, filed.id, class, lift),
+  })
 }
 
 export query details(user: User, db: State, id: Text) -> ClaimDetails {
@@ -57,7 +70,7 @@ export query details(user: User, db: State, id: Text) -> ClaimDetails {
       at: it.at,
       reason: it.reason,
     }),
-    standings: standings(db, filed),
+    standings: standings(db, Holders(db), filed),
     may_change: access.change_refusal(user, filed) is none,
   }
 }
@@ -74,18 +87,38 @@ pub data ListedClaim {
 
 pub ListedClaim is fields.Fields
 
-// The latest to be sent comes first.
 export query mine(user: User, db: State) -> List<ListedClaim> {
-  oldest_first = access.own_claims(db, user).sorted_by(filed => filed.saved.sent_at)
-  oldest_first.reversed().map(filed => ListedClaim {
+  claim succeeds
+  claim if succeeds and db.is_valid() {
+    is_listing(db, latest_first(access.own_claims(db, user)), result)
+  }
+
+  held = Holders(db)
+  latest_first(access.own_claims(db, user)).map(filed => listed(filed, standings(db, held, filed)))
+}
+
+spec fn is_listing(db: State, own: [Filed], rows: [ListedClaim]) -> Bool {
+  rows.size == own.size and every at, filed in own {
+    rows[at] == listed(filed, standings_at(db, filed.saved.card.weight_class(), filed.id))
+  }
+}
+
+fn latest_first(own: [Filed]) -> List<Filed> {
+  claim every filed in result { own.has(filed) }
+
+  own.sorted_by(filed => filed.saved.sent_at).reversed()
+}
+
+fn listed(filed: Filed, standings: [LiftStanding]) -> ListedClaim {
+  ListedClaim {
     id: filed.id,
     lifter: filed.saved.card.lifter,
     class: filed.saved.card.weight_class().label(),
     meet: filed.saved.card.meet,
     date: filed.saved.card.date,
     status: filed.saved.status,
-    standings: standings(db, filed),
-  })
+    standings,
+  }
 }
 
 // Returns the new claim's id. That's random, since one from `tx.new_id` would let a claimant count

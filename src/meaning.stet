@@ -2,6 +2,7 @@
 // the measure for the claims about what the server sends, so it mustn't share any of that code.
 import ../share/card { Card, Lift }
 import ../share/classes { WeightClass }
+import ../share/status { Standing }
 import ../share/steps { History, Step }
 import ./history { Mark, beats }
 import ./state { State }
@@ -38,6 +39,13 @@ pub spec fn is_unbroken(db: State, class: WeightClass, lift: Lift, id: Text) -> 
       step.kilos <= own.kilos
     }
   }
+}
+
+// What has come of one lift of a claim.
+pub spec fn standing_at(db: State, class: WeightClass, lift: Lift, id: Text) -> Standing {
+  if db.recalls.row((id, lift.name)) is not none { return :recalled }
+  if not is_record(db, class, lift, id) { return :no_record }
+  if is_unbroken(db, class, lift, id) { :current } else { :former }
 }
 
 pub spec fn climbs(earlier: Step, later: Step) -> Bool {

@@ -101,7 +101,8 @@ fn PaperBook.with_status(self, id: Str, status: Status) -> PaperBook {
 pub fn PaperBook.effect(self, entry: Entry) -> (Int, Int) {
   (with_it, without_it) = (@with_status(entry.id, :approved), @with_status(entry.id, :waiting))
   displaces = Lift.all.sum(lift => {
-    without_it.holders(class_of(entry.card), lift).count(it => not with_it.holds_record(it.id, lift))
+    without_it.holders(class_of(entry.card), lift)
+      .count(it => not with_it.holds_record(it.id, lift))
   })
 
   (Lift.all.count(lift => with_it.holds_record(entry.id, lift)), displaces)

@@ -11,7 +11,7 @@ import ./access
 import ./account
 import ./book
 import ./claims { ClaimDetails }
-import ./meaning { has_same_records }
+import ./meaning { has_same_records, standing_at }
 import ./records
 import ./rows { sample_owner }
 import ./state { State }
@@ -97,12 +97,19 @@ fn details_reply(user: User, db: State, id: Text) -> Reply {
   })
 }
 
-proof fn same_standing(one: State, other: State, id: Text, class: WeightClass, lift: Lift) {
+proof fn same_standings(one: State, other: State, id: Text, class: WeightClass) {
   require is_alike_in_public(one, other)
-  require one.recalls.has((id, lift.name)) == other.recalls.has((id, lift.name))
-  claim book.standing(one, id, class, lift) == book.standing(other, id, class, lift)
+  require every lift: Lift {
+    one.recalls.has((id, lift.name)) == other.recalls.has((id, lift.name))
+  }
 
-  prove has_same_records(one, other, class, lift)
+  claim claims.standings_at(one, class, id) == claims.standings_at(other, class, id)
+
+  prove every lift: Lift {
+    standing_at(one, class, lift, id) == standing_at(other, class, lift, id)
+  } by {
+    prove has_same_records(one, other, class, lift)
+  }
 }
 
 pub proof fn details_tell_nothing(user: User, one: State, other: State, id: Text) {
@@ -111,11 +118,9 @@ pub proof fn details_tell_nothing(user: User, one: State, other: State, id: Text
 
   if one.claims.row(id)?.owner == user.id {
     prove every class: WeightClass {
-      every lift: Lift {
-        book.standing(one, id, class, lift) == book.standing(other, id, class, lift)
-      }
+      claims.standings_at(one, class, id) == claims.standings_at(other, class, id)
     } by {
-      same_standing(one, other, id, class, lift)
+      same_standings(one, other, id, class)
     }
   }
 }
@@ -131,14 +136,12 @@ pub proof fn own_list_tells_nothing(user: User, one: State, other: State) {
   )
   prove every id: Text {
     every class: WeightClass {
-      every lift: Lift {
-        if one.claims.row(id)?.owner == user.id {
-          book.standing(one, id, class, lift) == book.standing(other, id, class, lift)
-        }
+      if one.claims.row(id)?.owner == user.id {
+        claims.standings_at(one, class, id) == claims.standings_at(other, class, id)
       }
     }
   } by {
-    same_standing(one, other, id, class, lift)
+    same_standings(one, other, id, class)
   }
 }
 

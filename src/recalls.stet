@@ -4,10 +4,10 @@ import fields
 import server/backend { Staff }
 import ../share/card { Lift }
 import ../share/classes { WeightClass }
-import ../share/steps { Step, standing_on }
+import ../share/steps { Step }
 import ./access
 import ./account
-import ./book
+import ./book { Holders }
 import ./rows { Recall }
 import ./state { State }
 
@@ -29,17 +29,18 @@ pub RecalledCertificate is fields.Fields
 // The newest come first.
 export query list(secretary: Staff, db: State) -> List<RecalledCertificate> {
   oldest_first = db.recalls.all().values().sorted_by(recall => recall.since)
-  oldest_first.reversed().map(recall => describe(db, secretary, recall))
+  held = Holders(db)
+  oldest_first.reversed().map(recall => describe(db, held, secretary, recall))
 }
 
 // The cause is worked out now and not saved, since the lift that first cancelled a record may have
 // been withdrawn while another still beats it.
-fn describe(db: State, secretary: Staff, recall: Recall) -> RecalledCertificate {
+fn describe(db: State, held: Holders, secretary: Staff, recall: Recall) -> RecalledCertificate {
   Recall { claim_id, lift, since, is_returned } = recall
   filed = access.for_secretary(db, secretary, claim_id)
   lifted = filed.saved.lifted()
   kilos = lifted.bests.kilos(lift) else panic("only a good lift gets a certificate")
-  standing = standing_on(book.steps_of(db, lifted.class, lift), lifted.date)
+  standing = book.record_on(db, held, lifted.class, lift, lifted.date)
 
   RecalledCertificate {
     claim_id,

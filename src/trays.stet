@@ -4,7 +4,7 @@ import time
 import server/backend { Staff }
 import ../share/status { Status }
 import ./access { Filed }
-import ./book
+import ./book { Holders }
 import ./sample
 import ./state { State }
 
@@ -38,8 +38,9 @@ pub data Tray { rows: List<TrayRow>, counts: List<Int>, sample: SampleState }
 
 export query tray(secretary: Staff, db: State, status: Status) -> Tray {
   everything = access.all_claims(db, secretary)
+  held = Holders(db)
   Tray {
-    rows: everything.filter(it => it.saved.status == status).map(it => tray_row(db, it)),
+    rows: everything.filter(it => it.saved.status == status).map(it => tray_row(db, held, it)),
     counts: Status.all.map(each_status => everything.count(it => it.saved.status == each_status)),
     sample: if sample.is_loaded(db) {
       :loaded
@@ -51,16 +52,16 @@ export query tray(secretary: Staff, db: State, status: Status) -> Tray {
   }
 }
 
-fn tray_row(db: State, filed: Filed) -> TrayRow {
+fn tray_row(db: State, held: Holders, filed: Filed) -> TrayRow {
   card = filed.saved.card
-  stakes = book.stakes(db, filed.id, filed.saved)
+  effect = book.effect(db, held, filed.id, filed.saved)
   TrayRow {
     id: filed.id,
     lifter: card.lifter,
     class: card.weight_class().label(),
     meet: card.meet,
     date: card.date,
-    sets: stakes.count(it => it.sets_record),
-    displaces: stakes.sum(it => it.displaced.size),
+    sets: effect.sets,
+    displaces: effect.displaces,
   }
 }

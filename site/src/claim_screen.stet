@@ -32,7 +32,12 @@ view ClaimScreen(id: Text) at "/claims/{id}" in Layout {
         <Standings details={@details}/>
       } else {
         <Heading number={2} title="If it's approved"/>
-        <StakeList weight_class={@card.weight_class()} date={@card.date} bests={@card.bests()} is_sent={true}/>
+        <StakeList
+          weight_class={@card.weight_class()}
+          date={@card.date}
+          bests={@card.bests()}
+          is_sent={true}
+        />
       }
       <a href="/records/{@card.weight_class().name}">"See this class's history"</a>
     </section>
