@@ -89,3 +89,37 @@ test "a same-day tie goes to the claim that was sent first, unless its card has 
     expect public_steps(:snatch) == [holder]
   })
 }
+
+test "a coach may have 200 claims that haven't been approved, and no more" {
+  play(() => {
+    (secretary, coach) = (signed_in("admin"), joined("coach"))
+    card = card_for("Ann", "2025-05-10", 80)
+    var ids = List<Text>()
+    for _ in 0..200 { ids.push(coach.send(Server.claims.send(card))) }
+    expect coach.send(Server.claims.send(card)) fails e and e.message.contains("200 claims")
+    _ = joined("bo").send(Server.claims.send(card))
+
+    // A declined claim still counts, since its claimant can send it back to the desk.
+    secretary.send(Server.desk.decline(seen_by(secretary, ids[0]), "No scoresheet."))
+    expect coach.send(Server.claims.send(card)) fails e and e.kind is :invalid
+    _ = coach.send(Server.claims.correct(ids[0], Edit.of(card, card)))
+
+    approve_claim(secretary, ids[1])
+    approve_claim(secretary, ids[2])
+    withdraw_approval(secretary, ids[2])
+    coach.send(Server.claims.take_back(Seen.of(OwnClaim { id: ids[3], card, status: :waiting })))
+    for _ in 0..3 { _ = coach.send(Server.claims.send(card)) }
+    expect coach.send(Server.claims.send(card)) fails e and e.kind is :invalid
+  })
+}
+
+test "a secretary can enter more than that, as from an old paper book" {
+  play(() => {
+    secretary = signed_in("admin")
+    for _ in 0..201 {
+      _ = secretary.send(Server.claims.send(card_for("Ann", "2025-05-10", 80)))
+    }
+
+    expect secretary.send(Server.claims.mine()).size == 201
+  })
+}
