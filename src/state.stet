@@ -28,6 +28,9 @@ pub type State {
 
 pub State is store.Tables
 
+// Anyone may join, and the secretary can only clear her desk one claim at a time.
+const most_unapproved = 200
+
 pub const database = saved_state.Database<State>.new()
 
 // Users sign in with an email address that they've shown is theirs. Their session is in a cookie.
@@ -77,6 +80,18 @@ pub State is saved_state.Stored {
       in_good_hands,
     )
     proved require kept_in_good_hands
+
+    // Only a new claim is tested, so someone who has more already can still correct or remove them.
+    has_room = by_secretary or claims.all_changes(before.claims, (_, old_row, new_row) => {
+      if old_row is not none { return true }
+      owner = new_row?.owner else return true
+      reader = private_rows.read_as(owner)
+      own = claims.all_with_key(it => it.owner, owner).values()
+      own.count(row => row.read(reader) is some(saved) and not saved.status.was_ever_approved())
+        <= most_unapproved
+    })
+
+    tx.guard_rule("a member has a limited number of unapproved claims", has_room)
 
     book_is_unchanged = approved.all_changes(before.approved, (_, _, _) => false)
       and recalls.all_changes(before.recalls, (_, _, _) => false)

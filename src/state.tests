@@ -262,6 +262,25 @@ test "a claim that has been approved is never corrected or removed" {
   expect not may_change(before, "ann", role, current => current.claims.put("1", resent))
 }
 
+test "a member adds no claim beyond 200 that were never approved, but may change those she has" {
+  var before = State {}
+  (count, status) = (each(199, 200, 201), each(Status.waiting, Status.declined, Status.withdrawn))
+  for number in 0..count {
+    before.claims.put("{number}", Private("ann", anns_claim(status)))
+  }
+
+  (user_id, role) = each(("ann", 0), ("ann", secretary), ("bo", 0))
+  has_room = count < 200 or status is :withdrawn or user_id == "bo" or role == secretary
+  expect has_room
+    == may_change(before, user_id, role, current => current.claims.put("new", claim_by(user_id)))
+
+  if status is :waiting {
+    corrected = Claim { card: card_for("Ann", "2025-05-10", 81), sent_at: present }
+    expect may_change(before, "ann", 0, current => put_first(edit current, corrected))
+    expect may_change(before, "ann", 0, current => current.claims.remove("1"))
+  }
+}
+
 test "nobody claims a lift that hasn't happened yet" {
   early = Claim { card: card_for("Ann", "2027-03-02", 80), sent_at: present }
   expect not is_allowed("ann", current => put_first(edit current, early))
