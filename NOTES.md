@@ -32,6 +32,7 @@ Who may see and do what:
 10. Nobody claims a lift that hasn't happened yet.
 11. A claim's time of sending is when its present card was sent. Nobody can move it, and so take a same-day tie.
 12. Each decision is added to its claim's list, with the secretary who made it, its time and any reason. No earlier one is changed or dropped while the claim exists.
+13. A lifter or coach can't send a claim while 200 of theirs are waiting or declined. A secretary has no limit.
 
 ## Other rules that a user would notice
 - The classes are women's 49, 53, 57, 61, 69, 77, 86 and +86 kg, and men's 60, 65, 70, 75, 85, 95, 110 and +110 kg, for lifts of any date. A class includes its limit, so 69.00 kg is in the 69 kg class and 69.01 kg isn't.

@@ -28,7 +28,8 @@ pub type State {
 
 pub State is store.Tables
 
-// Anyone may join, and the secretary can only clear her desk one claim at a time.
+// Anyone may join, and the secretary can only clear her desk one claim at a time. The rule's
+// message gives this number too.
 const most_unapproved = 200
 
 pub const database = saved_state.Database<State>.new()
@@ -91,7 +92,7 @@ pub State is saved_state.Stored {
         <= most_unapproved
     })
 
-    tx.guard_rule("a member has a limited number of unapproved claims", has_room)
+    tx.guard_rule("a member has a limited number of unapproved claims", has_room, message: "You have 200 claims that are waiting or declined. Take one back, or wait until one is approved.")
 
     book_is_unchanged = approved.all_changes(before.approved, (_, _, _) => false)
       and recalls.all_changes(before.recalls, (_, _, _) => false)

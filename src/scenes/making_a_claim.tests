@@ -3,7 +3,7 @@ import server/scenarios { wait }
 import /share/card { card_for }
 import /src/account { joined, signed_in }
 import /src/claims
-import /src/desk { approved }
+import /src/desk { approve_claim, approved }
 import /src/main { play }
 
 with scenarios, test_tabs
@@ -84,6 +84,25 @@ test "a claim is sent once, whatever the network does" {
     wait(45s)
     sent = dee.send(Server.claims.mine())
     expect sent.size == 1 and tab.address() == "/claims/{sent[0].id}"
+  })
+}
+
+test "a coach who has too many claims waiting is told so, and keeps the card" {
+  play(() => {
+    coach = joined("coach")
+    for _ in 0..200 {
+      _ = coach.send(Server.claims.send(card_for("Ann", "2025-05-10", 80)))
+    }
+
+    tab = coach.open_tab("/claim")
+    fill_card(tab)
+    tab.click("Send to the secretary")
+    expect tab.screen().contains("You have 200 claims that are waiting or declined.")
+    expect tab.value("Meet") == "Harbour Cup"
+
+    approve_claim(signed_in("admin"), coach.send(Server.claims.mine())[0].id)
+    tab.click("Send to the secretary")
+    expect coach.send(Server.claims.mine())[0].lifter == "Dee"
   })
 }
 
