@@ -6,8 +6,9 @@ import ./roles
 import ./rows { Claim }
 import ./state { State }
 
-// Returns none unless the claim is this person's own, or they're a secretary.
-pub fn read(user_id: Str, rank: Int, stored: Private<Claim>) -> read Claim? {
+// Returns none unless the claim is this person's own, or they're a secretary. It believes who
+// it's told is asking, so other modules have to come through a function that takes a User or Staff.
+fn read(user_id: Str, rank: Int, stored: Private<Claim>) -> read Claim? {
   from stored
 
   claim (result is not none) == (stored.owner == user_id or rank >= 5)
@@ -25,6 +26,8 @@ fn find(db: State, user_id: Str, rank: Int, id: Str) -> Filed? {
 
 // A stranger is told the same whether or not the claim exists.
 pub fn to_see(db: State, user: User, id: Str) -> Filed {
+  claim succeeds == (db.claims.row(id) is some(stored) and (stored.owner == user.id or user.role >= 5))
+
   find(db, user.id, user.role, id) else fail calls.not_found("There's no such claim.")
 }
 

@@ -63,6 +63,23 @@ test "only its claimant takes a claim back, and a stranger can't tell that it's 
   })
 }
 
+test "a stranger who changes a claim is answered as if it weren't there, even with its true card" {
+  play(() => {
+    (ann, bo, card) = (joined("ann"), joined("bo"), card_for("Ann", "2025-05-10", 80))
+    guess = Card { ..card, bodyweight: each(68.45, 68.40) }
+    replies = [ann.send(Server.claims.send(card)), "no such id"].flat_map(id => [
+      bo.post_call(Server.claims.take_back(Seen.of(OwnClaim {
+        id,
+        card: guess,
+        status: :waiting,
+      }))),
+      bo.post_call(Server.claims.correct(id, Edit.of(guess, card))),
+    ])
+
+    expect replies.all(it => it.status() == 404 and it.body == replies[0].body)
+  })
+}
+
 test "a claimant is told whether each lift is a record, was one, or was recalled" {
   play(() => {
     (secretary, ann, bo) = (signed_in("admin"), joined("ann"), joined("bo"))
