@@ -6,6 +6,11 @@ The brief is silent on these. Each says what the program does until the owner de
 - **May a secretary approve a claim that she entered herself?** She may. A region may have only one secretary, and she has to enter the old paper book and claims that come by post. Each decision is signed with her name.
 - **Does "everyone" include people who haven't signed in?** It does, so record holders' names and clubs are public.
 - **Are there age groups, or minimum standards for a vacant record?** There are none. Any approved lift takes a vacant record.
+- **May real claims be approved while the sample is loaded?** They may, so that the app can be tried. Until the sample is removed, an invented lift can then deny a real lifter a record, or cancel it and have her asked to return its certificate. Only the desk and the first screen say that the sample is there. The alternative is to refuse such approvals.
+- **May a secretary delete junk claims?** She may not (rule 8), and disabling an account leaves its claims. Rule 13 limits one account, but anyone may join, so someone with many addresses could still bury her desk. The alternatives are to let her delete a disabled account's unapproved claims, or to close joining.
+- **May a half-typed bodyweight be kept in the claimant's browser?** It isn't. The price is that a reload, or a phone that drops the tab, empties the whole claim form, and only quotes the other text that was typed. That text stays in the browser for that account until they sign out. Keeping the bodyweight there too would bring the form back whole.
+- **Are there old lifts in half kilograms?** Only whole ones can be entered, though the bar went up by 2.5 kg until 2005. So a record of 102.5 kg from a paper book can't be copied in.
+- **Should a decision keep the name that it was signed with?** It shows its secretary's present name, so renaming an account changes the name on its old decisions and certificates.
 
 ## Rules that must always hold
 Who may see and do what:
@@ -46,6 +51,6 @@ Who may see and do what:
 - A lift's date is from 1973, when the press was dropped from the total, up to the latest date that it is anywhere on Earth.
 - Declining a claim or withdrawing an approval needs a reason, which the claimant sees. Either claim can still be approved later.
 - Correcting a declined claim sends it back to the secretary.
-- A certificate counts as issued the moment that its lift becomes a record. If a cancelled record is restored, its recall is called off and its certificate is valid again.
+- A certificate counts as issued the moment that its lift becomes a record. If a cancelled record is restored, its recall is called off and its certificate is valid again. A claimant is asked to return a recalled certificate even after the secretary has ticked it off.
 - The public history doesn't show cancelled records, since those depend on the order of approval.
 - The sample's lifters are invented. It can only be loaded while no claim is approved, and removing it removes nothing else. Loading and removing it are the one exception to rules 8 to 12.
