@@ -26,7 +26,8 @@ fn find(db: State, user_id: Str, rank: Int, id: Str) -> Filed? {
 
 // A stranger is told the same whether or not the claim exists.
 pub fn to_see(db: State, user: User, id: Str) -> Filed {
-  claim succeeds == (db.claims.row(id) is some(stored) and (stored.owner == user.id or user.role >= 5))
+  claim succeeds
+    == (db.claims.row(id) is some(stored) and (stored.owner == user.id or user.role >= 5))
 
   find(db, user.id, user.role, id) else fail calls.not_found("There's no such claim.")
 }

@@ -105,11 +105,14 @@ spec fn is_listing(db: State, own: [Filed], rows: [ListedClaim]) -> Bool {
 
 fn latest_first(own: [Filed]) -> List<Filed> {
   claim every filed in result { own.has(filed) }
+  claim every filed in own { result.has(filed) }
 
   own.sorted_by(filed => filed.saved.sent_at).reversed()
 }
 
 fn listed(filed: Filed, standings: [LiftStanding]) -> ListedClaim {
+  claim result.id == filed.id and result.standings == standings
+
   ListedClaim {
     id: filed.id,
     lifter: filed.saved.card.lifter,

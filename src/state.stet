@@ -92,7 +92,11 @@ pub State is saved_state.Stored {
         <= most_unapproved
     })
 
-    tx.guard_rule("a member has a limited number of unapproved claims", has_room, message: "You have 200 claims that are waiting or declined. Take one back, or wait until one is approved.")
+    tx.guard_rule(
+      "a member has a limited number of unapproved claims",
+      has_room,
+      message: "You have 200 claims that are waiting or declined. Take one back, or wait until one is approved.",
+    )
 
     book_is_unchanged = approved.all_changes(before.approved, (_, _, _) => false)
       and recalls.all_changes(before.recalls, (_, _, _) => false)
