@@ -3,14 +3,8 @@
 ## Open questions
 The brief is silent on these. Each says what the program does until the owner decides otherwise.
 
-- **May a secretary approve a claim that she entered herself?** She may. A region may have only one secretary, and she has to enter the old paper book and claims that come by post. Each decision is signed with her name.
-- **Does "everyone" include people who haven't signed in?** It does, so record holders' names and clubs are public.
-- **Are there age groups, or minimum standards for a vacant record?** There are none. Any approved lift takes a vacant record.
 - **May real claims be approved while the sample is loaded?** They may, so that the app can be tried. Until the sample is removed, an invented lift can then deny a real lifter a record, or cancel it and have her asked to return its certificate. Only the desk and the first screen say that the sample is there. The alternative is to refuse such approvals.
 - **May a secretary delete junk claims?** She may not (rule 8), and disabling an account leaves its claims. Rule 13 limits one account, but anyone may join, so someone with many addresses could still bury her desk. The alternatives are to let her delete a disabled account's unapproved claims, or to close joining.
-- **May a half-typed bodyweight be kept in the claimant's browser?** It isn't. The price is that a reload, or a phone that drops the tab, empties the whole claim form, and only quotes the other text that was typed. That text stays in the browser for that account until they sign out. Keeping the bodyweight there too would bring the form back whole.
-- **Are there old lifts in half kilograms?** Only whole ones can be entered, though the bar went up by 2.5 kg until 2005. So a record of 102.5 kg from a paper book can't be copied in.
-- **Should a decision keep the name that it was signed with?** It shows its secretary's present name, so renaming an account changes the name on its old decisions and certificates.
 
 ## Rules that must always hold
 Who may see and do what:
@@ -41,16 +35,21 @@ Who may see and do what:
 
 ## Other rules that a user would notice
 - The classes are women's 49, 53, 57, 61, 69, 77, 86 and +86 kg, and men's 60, 65, 70, 75, 85, 95, 110 and +110 kg, for lifts of any date. A class includes its limit, so 69.00 kg is in the 69 kg class and 69.01 kg isn't.
+- For now there are no age groups, and no minimum standards. Any approved lift takes a vacant record.
 - A claim counts once for each record: its best good snatch, its best good clean and jerk, and their total. A total needs a good lift of each kind.
 - Equalling a record doesn't break it.
 - Of lifts on the same day, only the heaviest is a step. If they weigh the same, the claim that was sent first holds it. Changing a claim's card counts as sending it anew, and sending the same card again doesn't. Bodyweight never breaks a tie, since that would give it away.
 - A claim that has been sent and ties with a record of its own day is shown to its claimant as at stake. She isn't told which was sent first until it's approved.
 - Approving says that the lifts happened. A claim that sets no record can be approved too, and becomes a record if the approval of the lift that beat it is withdrawn. Rule 2 depends on this.
-- Attempts are whole kilograms from 20 to 300. The bar never goes down, and goes up after a good lift. An attempt that wasn't taken is entered as missed. A card needs at least one good lift.
+- Attempts are from 20 to 300 kg, and for now only whole kilograms, so an old lift of 102.5 kg can't be entered. The bar never goes down, and goes up after a good lift. An attempt that wasn't taken is entered as missed. A card needs at least one good lift.
 - A bodyweight is from 25 to 250 kg, to two decimal places.
+- A bodyweight stays out of the browser's storage, even though a reload then empties the claim form. The other text that was typed is only quoted, and stays in the browser for that account until they sign out.
 - A lift's date is from 1973, when the press was dropped from the total, up to the latest date that it is anywhere on Earth.
+- A secretary may approve a claim that she entered herself.
+- Decisions and certificates show the secretary's present name, so renaming her account changes the old ones too.
 - Declining a claim or withdrawing an approval needs a reason, which the claimant sees. Either claim can still be approved later.
 - Correcting a declined claim sends it back to the secretary.
 - A certificate counts as issued the moment that its lift becomes a record. If a cancelled record is restored, its recall is called off and its certificate is valid again. A claimant is asked to return a recalled certificate even after the secretary has ticked it off.
+- Visitors see the records without signing in, so record holders' names and clubs are public.
 - The public history doesn't show cancelled records, since those depend on the order of approval.
 - The sample's lifters are invented. It can only be loaded while no claim is approved, and removing it removes nothing else. Loading and removing it are the one exception to rules 8 to 12.
