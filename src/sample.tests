@@ -3,6 +3,7 @@ import ../share/card { card_for }
 import ./account { joined, signed_in }
 import ./desk { approve_claim, approved, public_steps, withdraw_approval }
 import ./main { play }
+import ./old_book { play_on_old_book, returning_user }
 import ./recalls { outstanding }
 import ./records
 import ./claims
@@ -32,34 +33,27 @@ test "the sample isn't loaded into a book that's in use" {
   })
 }
 
-test "removing the sample leaves just the real claims and their records" {
-  play(() => {
-    (secretary, coach) = (signed_in("admin"), joined("coach"))
-    secretary.send(Server.sample.load())
-    _ = approved(secretary, coach, card_for("Ann", "2024-06-01", 50))
-    _ = approved(secretary, coach, card_for("Bea", "2025-05-10", 120))
-    expect not public_steps(:snatch).has("Ann 50")
+test "removing the sample from an old, mixed book leaves just the real claims and their records" {
+  play_on_old_book(() => {
+    (secretary, coach) = (returning_user("admin"), returning_user("coach"))
+    expect not public_steps(:snatch).has("Eve 50")
     secretary.send(Server.sample.remove())
-    expect public_steps(:snatch) == ["Ann 50", "Bea 120"]
-    expect outstanding(secretary).is_empty() and coach.send(Server.claims.mine()).size == 2
+    expect public_steps(:snatch) == ["Eve 50", "Bea 76", "Dee 120"]
+    expect outstanding(secretary) == ["Ann snatch 50: withdrawn", "Cat snatch 110: Dee"]
+    expect coach.send(Server.claims.mine()).size == 5
   })
 }
 
 test "removing the sample calls off the recalls that it caused, and keeps the real ones" {
-  play(() => {
-    (secretary, coach) = (signed_in("admin"), joined("coach"))
-    withdraw_approval(secretary, approved(secretary, coach, card_for("Ann", "2020-06-06", 50)))
-    secretary.send(Server.sample.load())
-    _ = approved(secretary, coach, card_for("Bea", "2023-01-07", 76))
-    _ = approved(secretary, coach, card_for("Cat", "2026-02-07", 110))
-    _ = approved(secretary, coach, card_for("Dee", "2026-01-03", 120))
-    for invented in secretary.send(Server.trays.tray(:waiting)).rows {
-      approve_claim(secretary, invented.id)
+  play_on_old_book(() => {
+    secretary = returning_user("admin")
+    for waiting in secretary.send(Server.trays.tray(:waiting)).rows {
+      if waiting.lifter != "A\nB" { approve_claim(secretary, waiting.id) }
     }
 
     expect outstanding(secretary).any(it => it.starts_with("Bea snatch 76"))
     secretary.send(Server.sample.remove())
-    expect public_steps(:snatch) == ["Bea 76", "Dee 120"]
+    expect public_steps(:snatch) == ["Eve 50", "Bea 76", "Dee 120"]
     expect outstanding(secretary) == ["Ann snatch 50: withdrawn", "Cat snatch 110: Dee"]
   })
 }

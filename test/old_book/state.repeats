@@ -1,0 +1,1 @@
+¢¤-c¨Wi¥Úğs˜Wœ“+TQ4/Kg’_ed{<…¡ŠÁ
