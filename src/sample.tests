@@ -1,7 +1,7 @@
 import server/scenarios { anonymous }
-import ../share/card { card_for }
+import ../share/card { Lift, card_for, day }
 import ./account { joined, signed_in }
-import ./desk { approve_claim, approved, public_steps, withdraw_approval }
+import ./desk { approve_claim, approved, public_steps, seen_by, withdraw_approval }
 import ./main { play }
 import ./old_book { play_on_old_book, returning_user }
 import ./recalls { outstanding }
@@ -30,6 +30,42 @@ test "the sample isn't loaded into a book that's in use" {
     secretary = signed_in("admin")
     _ = approved(secretary, joined("ann"), card_for("Ann", "2025-05-10", 50))
     expect secretary.send(Server.sample.load()) fails e and e.message.contains("empty record book")
+  })
+}
+
+test "a real claim isn't approved until the sample is removed, but the sample's own are" {
+  play(() => {
+    (secretary, ann) = (signed_in("admin"), joined("ann"))
+    id = ann.send(Server.claims.send(card_for("Ann", "2025-05-10", 80, 100)))
+    old_screen = seen_by(secretary, id)
+    secretary.send(Server.sample.load())
+    for seen in [old_screen, seen_by(secretary, id)] {
+      expect secretary.send(Server.desk.approve(seen)) fails e
+        and e.message.contains("Remove the sample")
+    }
+
+    details = ann.send(Server.claims.details(id))
+    expect details.own.status is :waiting and details.decisions.is_empty()
+
+    invented =
+      secretary.send(Server.trays.tray(:waiting)).rows.filter(it => it.date == day("2022-03-19"))
+    approve_claim(secretary, invented[0].id)
+    secretary.send(Server.sample.remove())
+    approve_claim(secretary, id)
+    expect Lift.all.flat_map(lift => public_steps(lift)) == ["Ann 80", "Ann 100", "Ann 180"]
+  })
+}
+
+test "a withdrawn claim isn't approved again beside the sample, and keeps its recalls" {
+  play(() => {
+    secretary = signed_in("admin")
+    id = approved(secretary, joined("ann"), card_for("Ann", "2025-05-10", 80, 100))
+    withdraw_approval(secretary, id)
+    recalled = secretary.send(Server.recalls.list())
+    secretary.send(Server.sample.load())
+    expect approve_claim(secretary, id) fails e and e.message.contains("Remove the sample")
+    expect recalled.size == 3
+    expect secretary.send(Server.recalls.list()).filter(it => it.claim_id == id) == recalled
   })
 }
 
