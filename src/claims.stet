@@ -12,7 +12,7 @@ import ./access { Filed }
 import ./account
 import ./book { Holders }
 import ./meaning { is_record }
-import ./rows { Claim }
+import ./rows { Claim, sample_owner }
 import ./state { State }
 
 pub data OwnClaim { id: Text, card: Card, status: Status }
@@ -165,6 +165,7 @@ export mutation take_back(user: User, edit db: State, seen: Seen<OwnClaim>) {
 fn save_waiting(edit db: State, user: User, id: Str, waiting: Claim, now: Moment) {
   require not db.approved.has(id)
 
+  if user.id == sample_owner { panic("no account has the sample's id") }
   check_card(waiting.card, now)
   db.claims.put(id, Private(user.id, waiting))
 }

@@ -7,6 +7,7 @@ import server/store
 import ./roles { Role }
 import ./rows { Claim, ClaimIndexes, Lifted, LiftedIndexes, Recall, sample_owner }
 import ./rules { agree, is_claimants_change, is_decision, is_recall_change, recalls_follow }
+import ./sample
 
 // A form shows the message that follows each `where`.
 pub type UserName = Text
@@ -104,6 +105,21 @@ pub State is saved_state.Stored {
       tx.keeps_rule("only a secretary changes the records", by_secretary or book_is_unchanged)
     proved require kept_book
 
+    // This isn't an invariant, since an older book that mixes the two has to open.
+    sample_stays_apart = not sample.is_loaded(after)
+      or ((sample.is_loaded(before) or before.approved.size() == 0)
+        and approved.all_changes(before.approved, (id, _, lifted) => {
+          lifted is none or claims.get(id)?.owner == sample_owner
+        }))
+
+    kept_apart = tx.keeps_rule("no real lift joins the sample's in the book", sample_stays_apart)
+    proved require kept_apart
+
+    // The harm that this prevents: a real lift never has an invented one to compete with.
+    if not tx.skips_proof {
+      proved require if before.is_valid() and before.is_unmixed() { after.is_unmixed() }
+    }
+
     recalls_follow_the_book = approved.all_changes(before.approved, (_, old_row, new_row) => {
       recalls_follow(before, after, old_row?.class)
         and recalls_follow(before, after, new_row?.class)
@@ -173,3 +189,12 @@ pub spec fn State.is_valid(self) -> Bool {
 }
 
 pub proof fn new_state_is_valid() { claim State {}.is_valid() }
+
+// Whether the book has no invented claim, or else no real one that's approved.
+pub spec fn State.is_unmixed(self) -> Bool {
+  (every id: Text { @claims.row(id)?.owner != sample_owner }) or every id: Text {
+    @approved.row(id) is none or @claims.row(id)?.owner == sample_owner
+  }
+}
+
+pub proof fn new_state_is_unmixed() { claim State {}.is_unmixed() }

@@ -304,3 +304,21 @@ test "not even a secretary changes the card of one of the sample's claims" {
   expect not may_change(before, "moira", secretary, current => current.claims.put("1", changed))
   expect may_change(before, "moira", secretary, current => current.claims.remove("1"))
 }
+
+test "no real claim is approved while the sample has a claim, but one of the sample's is" {
+  var before = State {}
+  before.claims.put("0", claim_by(sample_owner))
+  owner = each("ann", sample_owner)
+  before.claims.put("1", Private(owner, anns_claim(:waiting)))
+  expect (owner == sample_owner) == may_change(before, "moira", secretary, current => {
+    current.claims.put("1", Private(owner, anns_claim(:approved)))
+    current.approved.put("1", anns_claim(:approved).lifted())
+  })
+}
+
+test "the sample isn't added to a book that has a real lift" {
+  var before = State {}
+  approve(edit before)
+  invented = claim_by(sample_owner)
+  expect not may_change(before, "moira", secretary, current => current.claims.put("2", invented))
+}
