@@ -3,7 +3,6 @@
 ## Open questions
 The brief is silent on these. Each says what the program does until the owner decides otherwise.
 
-- **May real claims be approved while the sample is loaded?** They may, so that the app can be tried. Until the sample is removed, an invented lift can then deny a real lifter a record, or cancel it and have her asked to return its certificate. Only the desk and the first screen say that the sample is there. The alternative is to refuse such approvals.
 - **May a secretary delete junk claims?** She may not (rule 8), and disabling an account leaves its claims. Rule 13 limits one account, but anyone may join, so someone with many addresses could still bury her desk. The alternatives are to let her delete a disabled account's unapproved claims, or to close joining.
 
 ## Rules that must always hold
@@ -32,6 +31,7 @@ Who may see and do what:
 11. A claim's time of sending is when its present card was sent. Nobody can move it, and so take a same-day tie.
 12. Each decision is added to its claim's list, with the secretary who made it, its time and any reason. No earlier one is changed or dropped while the claim exists.
 13. A lifter or coach can't send a claim while 200 of theirs are waiting or declined. A secretary has no limit.
+14. No invented lift denies or cancels a real record. So the sample is only loaded while no claim is approved, and no real claim is approved while it's loaded. A book that was saved with the two mixed still opens, and stays mixed until the sample is removed.
 
 ## Other rules that a user would notice
 - The classes are women's 49, 53, 57, 61, 69, 77, 86 and +86 kg, and men's 60, 65, 70, 75, 85, 95, 110 and +110 kg, for lifts of any date. A class includes its limit, so 69.00 kg is in the 69 kg class and 69.01 kg isn't.
@@ -52,4 +52,4 @@ Who may see and do what:
 - A certificate counts as issued the moment that its lift becomes a record. If a cancelled record is restored, its recall is called off and its certificate is valid again. A claimant is asked to return a recalled certificate even after the secretary has ticked it off.
 - Visitors see the records without signing in, so record holders' names and clubs are public.
 - The public history doesn't show cancelled records, since those depend on the order of approval.
-- The sample's lifters are invented. It can only be loaded while no claim is approved, and removing it removes nothing else. Loading and removing it are the one exception to rules 8 to 12.
+- The sample's lifters are invented. While it's loaded, real claims can still be sent, corrected, declined and withdrawn, and its own can be decided. Removing it removes nothing else. Loading and removing it are the one exception to rules 8 to 12.

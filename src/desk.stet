@@ -14,6 +14,7 @@ import ./meaning
 import ./outcomes { has_due_recalls, is_foretold, is_restored }
 import ./rows { Claim, Decision }
 import ./rules
+import ./sample
 import ./state { State }
 
 // All that a decision rests on. The page passes this back, and the decision is refused if the card,
@@ -39,6 +40,7 @@ pub data Review {
   duplicates: List<Related>,
   rivals: List<Related>,
   next_waiting: Text?,
+  is_held_up_by_sample: Bool,
 }
 
 export query review(secretary: Staff, db: State, id: Text) -> Review {
@@ -55,6 +57,7 @@ export query review(secretary: Staff, db: State, id: Text) -> Review {
     duplicates: others.filter(it => is_duplicate(it.saved.card, case.card)).map(related),
     rivals: waiting.filter(it => is_rival(it, filed, case.stakes)).map(related),
     next_waiting: waiting.first()?.id,
+    is_held_up_by_sample: case.status.may_become(:approved) and sample.holds_up(db, filed.owner),
     case,
   }
 }
@@ -98,6 +101,11 @@ export mutation approve(secretary: Staff, edit db: State, edit tx: Tx, seen: See
   }
 
   claim if succeeds { is_decided(old db, db, case, :approved, "") }
+
+  // This comes first, so that a screen from before the sample was loaded is told the real reason.
+  if sample.holds_up(db, access.for_secretary(db, secretary, seen.value.id).owner) {
+    fail calls.invalid("Remove the sample, on the secretary's desk, before you approve a real claim.")
+  }
 
   decide(edit db, tx, unchanged(db, secretary, seen), :approved, "")
 }

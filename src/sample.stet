@@ -18,6 +18,9 @@ pub fn is_loaded(db: State) -> Bool {
 // In a book that's in use, invented lifts would cancel real records.
 pub fn may_load(db: State) -> Bool { db.approved.size() == 0 and not is_loaded(db) }
 
+// For the same reason, a real claim can't be approved until the sample has gone.
+pub fn holds_up(db: State, owner: Str) -> Bool { owner != sample_owner and is_loaded(db) }
+
 export mutation load(_: Staff, edit db: State, edit tx: Tx) {
   if not may_load(db) {
     fail calls.invalid("The sample can only be loaded into an empty record book.")
@@ -75,7 +78,7 @@ fn add_all(edit db: State, prefix: Str, claims: [Claim]) {
   }
 }
 
-// Any real record that the sample had displaced is restored.
+// In an older book that mixes the two, any real record that the sample had displaced is restored.
 export mutation remove(_: Staff, edit db: State, edit tx: Tx) {
   before = copy db
   remove_claims(edit db)

@@ -1,3 +1,5 @@
+import calls { Edit }
+import tasks
 import server/scenarios { anonymous }
 import ../share/card { Lift, card_for, day }
 import ./account { joined, signed_in }
@@ -66,6 +68,35 @@ test "a withdrawn claim isn't approved again beside the sample, and keeps its re
     expect approve_claim(secretary, id) fails e and e.message.contains("Remove the sample")
     expect recalled.size == 3
     expect secretary.send(Server.recalls.list()).filter(it => it.claim_id == id) == recalled
+  })
+}
+
+test "beside the sample, a real claim is still sent, declined, corrected and withdrawn" {
+  play_on_old_book(() => {
+    (secretary, coach) = (returning_user("admin"), returning_user("coach"))
+    card = card_for("Fay", "2025-05-10", 80)
+    id = coach.send(Server.claims.send(card))
+    secretary.send(Server.desk.decline(seen_by(secretary, id), "No scoresheet."))
+    _ = coach.send(Server.claims.correct(id, Edit.of(card, card_for("Fay", "2025-05-10", 81))))
+    expect approve_claim(secretary, id) fails e and e.message.contains("Remove the sample")
+
+    dees = coach.send(Server.claims.mine()).filter(it => it.lifter == "Dee")
+    withdraw_approval(secretary, dees[0].id)
+    expect public_steps(:snatch).last() == "Cat 110"
+  })
+}
+
+test "of loading the sample and approving a real claim at once, only one is saved" {
+  play(() => {
+    secretary = signed_in("admin")
+    id = joined("ann").send(Server.claims.send(card_for("Ann", "2025-05-10", 80)))
+    racing = [Server.desk.approve(seen_by(secretary, id)), Server.sample.load()]
+    simulate(only: [], () => {
+      replies = tasks.map_index(2, i => secretary.post_call(racing[i]))
+      expect replies.count(reply => reply.status() == 200) == 1
+      expect anonymous().send(Server.records.overview()).has_sample == (replies[1].status() == 200)
+      expect (public_steps(:snatch) == ["Ann 80"]) == (replies[0].status() == 200)
+    })
   })
 }
 

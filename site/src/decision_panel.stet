@@ -8,7 +8,7 @@ import ../../share/steps { Stake }
 import ../../src/desk { Case }
 import ./manual { Notice, date_text }
 
-pub view DecisionPanel(case: Case) {
+pub view DecisionPanel(case: Case, is_held_up_by_sample: Bool) {
   live decision = calls.deciding_on(case)
   live own = own_records(case)
   live displaced = displaced_records(case.stakes)
@@ -17,6 +17,11 @@ pub view DecisionPanel(case: Case) {
 
   if case.status is :approved {
     <IfWithdrawn own={@own} displaced={@displaced}/>
+  } else if is_held_up_by_sample {
+    <Notice severity={:caution}>
+      <p>"This real claim can't be approved while the sample is loaded, since invented lifts would compete with it."</p>
+      <p>"Remove the sample first, on the " <a href="/desk">"secretary's desk"</a> "."</p>
+    </Notice>
   } else {
     <IfApproved own={@own} displaced={@displaced}/>
   }
@@ -24,6 +29,7 @@ pub view DecisionPanel(case: Case) {
     if case.status.may_become(:approved) {
       <button
         class="primary"
+        disabled={is_held_up_by_sample}
         on.click={
           if @displaced.is_empty() or await confirm_recalls(case.stakes) {
             await Server.desk.approve(@decision.seen)

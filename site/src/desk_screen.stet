@@ -71,7 +71,7 @@ view SampleNotice(sample: SampleState) {
     </Notice>
     :loaded => <Notice severity={:caution}>
       <p>
-        "The sample is loaded. Remove it before you approve real claims, or its invented lifts will compete with them."
+        "The sample is loaded. No real claim can be approved until you remove it."
       </p>
       <button
         on.click={

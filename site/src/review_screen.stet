@@ -43,7 +43,7 @@ view ReviewScreen(id: Text) at "/desk/{id}" in Layout {
       <RelatedClaims claims={@review.rivals}>
         "Another waiting claim would beat this one. Deciding that first may save you a recall."
       </RelatedClaims>
-      <DecisionPanel case={@review.case}/>
+      <DecisionPanel case={@review.case} is_held_up_by_sample={@review.is_held_up_by_sample}/>
       <Logbook details={@details}/>
       if @details.standings.any(it => it.standing.has_certificate) {
         <a href="/claims/{id}">"Open this claim's certificates"</a>

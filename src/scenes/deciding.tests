@@ -6,6 +6,7 @@ import /src/claims
 import /src/desk { approved, public_steps }
 import /src/main { play }
 import /src/recalls { outstanding }
+import /src/sample
 
 with scenarios, test_tabs
 
@@ -112,5 +113,26 @@ test "she's told of a duplicate and of an earlier rival, and declines the duplic
     expect tab.texts(css("h1")) == ["Cat"]
     tab.click("Next waiting claim")
     expect tab.texts(css("h1")) == ["Ann"]
+  })
+}
+
+test "a real claim's screen says that the sample has to be removed first, and leads there" {
+  play(() => {
+    secretary = signed_in("admin")
+    id = joined("ann").send(Server.claims.send(card_for("Ann", "2025-05-10", 80, 100)))
+    secretary.send(Server.sample.load())
+    tab = secretary.open_tab("/desk/{id}")
+    expect tab.is_visible("Remove the sample first, on the secretary's desk.")
+    expect tab.is_disabled("Approve") and not tab.is_disabled("Decline")
+    tab.click("Next waiting claim")
+    expect not tab.is_disabled("Approve") and not tab.screen().contains("Remove the sample")
+
+    tab.back()
+    tab.click("secretary's desk")
+    tab.click("Remove the sample")
+    tab.click("Remove it")
+    tab.click("Ann")
+    tab.click("Approve")
+    expect public_steps(:total) == ["Ann 180"]
   })
 }

@@ -3,7 +3,7 @@ import server/scenarios { becomes_true }
 import /share/card { card_for }
 import /src/account { joined, signed_in }
 import /src/claims
-import /src/desk { approved }
+import /src/desk { approve_claim }
 import /src/main { play }
 import /src/people { invited }
 import /src/sample
@@ -14,8 +14,13 @@ test "every screen fits a phone and a tablet, even with a very long name" {
   set_time_limit(3m)
   play(() => {
     secretary = signed_in("admin")
-    secretary.send(Server.sample.load())
-    id = approved(secretary, secretary, card_for("W".repeat(80), "2027-01-02", 290))
+    id = secretary.send(Server.claims.send(card_for("W".repeat(80), "2027-01-02", 290)))
+    if each(true, false) {
+      secretary.send(Server.sample.load())
+    } else {
+      approve_claim(secretary, id)
+    }
+
     tab = secretary.open_tab("/")
     paths: List<Text> = [
       "/", "/records/women_69", "/rules", "/claim", "/claims", "/claims/{id}",
