@@ -1,9 +1,7 @@
 # Notes
 
 ## Open questions
-The brief is silent on these. Each says what the program does until the owner decides otherwise.
-
-- **May a secretary delete junk claims?** She may not (rule 8), and disabling an account leaves its claims. Rule 13 limits one account, but anyone may join, so someone with many addresses could still bury her desk. The alternatives are to let her delete a disabled account's unapproved claims, or to close joining.
+None.
 
 ## Rules that must always hold
 Who may see and do what:
@@ -16,6 +14,7 @@ Who may see and do what:
 | Correct or take back a claim that has never been approved | no | their own | her own |
 | Approve, decline, or withdraw an approval | no | no | yes |
 | See and tick off the certificates to recall | no | no | yes |
+| Clear a disabled account's waiting and declined claims | no | no | yes |
 | Appoint another secretary, or load the sample | no | no | yes |
 
 1. Every step in a record's history is heavier than the one before, and on a later day.
@@ -25,13 +24,14 @@ Who may see and do what:
 5. Before approving or withdrawing, the secretary sees which records it would cancel and whose certificates she'd recall. If that has changed by the time she presses, nothing is saved.
 6. A record that's cancelled has its certificate recalled, and a record that stands never does.
 7. Nobody but the claimant and a secretary learns a bodyweight, or anything about a claim that holds no record.
-8. Nobody sends, corrects or takes back a claim in someone else's name, and only a secretary decides one.
+8. Nobody sends, corrects or takes back a claim in someone else's name, and only a secretary decides one. Clearing (15) is the only other way for a real claim to go.
 9. Once a claim has been approved, its card never changes and it's never deleted.
 10. Nobody claims a lift that hasn't happened yet.
 11. A claim's time of sending is when its present card was sent. Nobody can move it, and so take a same-day tie.
 12. Each decision is added to its claim's list, with the secretary who made it, its time and any reason. No earlier one is changed or dropped while the claim exists.
 13. A lifter or coach can't send a claim while 200 of theirs are waiting or declined. A secretary has no limit.
 14. No invented lift denies or cancels a real record. So the sample is only loaded while no claim is approved, and no real claim is approved while it's loaded. A book that was saved with the two mixed still opens, and stays mixed until the sample is removed.
+15. Clearing a disabled account deletes all of its waiting and declined claims. It deletes no claim that was ever approved and nobody else's, and changes no record or recall. Nothing is deleted unless the account is disabled when the secretary confirms, and has just the number that she was asked about.
 
 ## Other rules that a user would notice
 - The classes are women's 49, 53, 57, 61, 69, 77, 86 and +86 kg, and men's 60, 65, 70, 75, 85, 95, 110 and +110 kg, for lifts of any date. A class includes its limit, so 69.00 kg is in the 69 kg class and 69.01 kg isn't.
@@ -48,6 +48,7 @@ Who may see and do what:
 - A secretary may approve a claim that she entered herself.
 - Decisions and certificates show the secretary's present name, so renaming her account changes the old ones too.
 - Declining a claim or withdrawing an approval needs a reason, which the claimant sees. Either claim can still be approved later.
+- Disabling an account leaves its claims, which can still be decided. Cleared claims are gone for good, with the reasons for declining them, even if the account is enabled again.
 - Correcting a declined claim sends it back to the secretary.
 - A certificate counts as issued the moment that its lift becomes a record. If a cancelled record is restored, its recall is called off and its certificate is valid again. A claimant is asked to return a recalled certificate even after the secretary has ticked it off.
 - Visitors see the records without signing in, so record holders' names and clubs are public.

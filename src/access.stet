@@ -48,17 +48,17 @@ pub fn own_claims(db: State, user: User) -> List<Filed> {
 
   claim result.strictly_sorted(is_filed_before)
 
-  own_ids(db, user)
+  ids_of(db, user.id)
     .map(id => find(db, user.id, user.role, id) else panic("a claimant can open their claim"))
 }
 
 pub spec fn is_filed_before(filed: Filed, other: Filed) -> Bool { filed.id < other.id }
 
-fn own_ids(db: State, user: User) -> List<Text> {
-  claim every id: Text { result.has(id) == (db.claims.row(id)?.owner == user.id) }
+fn ids_of(db: State, owner: Str) -> List<Text> {
+  claim every id: Text { result.has(id) == (db.claims.row(id)?.owner == owner) }
   claim result.strictly_sorted((id, next) => id < next)
 
-  db.claims.all_with_key(it => it.owner, user.id).keys()
+  db.claims.all_with_key(it => it.owner, owner).keys()
 }
 
 // Returns why `user` may not correct this claim or take it back, or none if they may.
@@ -86,4 +86,18 @@ pub fn for_secretary(db: State, secretary: Staff, id: Str) -> Filed {
 pub fn all_claims(db: State, secretary: Staff) -> List<Filed> {
   claims = db.claims.all().keys().filter_map(id => find(db, secretary.id, secretary.role, id))
   claims.sorted_by(it => (it.saved.card.date, it.saved.sent_at))
+}
+
+// The ids of one account's waiting and declined claims.
+pub fn unapproved_ids(db: State, secretary: Staff, owner: Str) -> List<Text> {
+  claim every id: Text {
+    result.has(id)
+      == (db.claims.row(id)?.owner == owner
+        and db.claim_at(id)?.status is some(:waiting | :declined))
+  }
+
+  ids_of(db, owner).filter(id => {
+    filed = find(db, secretary.id, secretary.role, id) else panic("a secretary can open any claim")
+    not filed.saved.status.was_ever_approved()
+  })
 }

@@ -134,6 +134,13 @@ pub fn PaperBook.correct(edit self, id: Str, card: Card) {
 
 pub fn PaperBook.take_back(edit self, id: Str) { @entries.retain(it => it.id != id) }
 
+// Returns the ids of the claims that go.
+pub fn PaperBook.clear(edit self, coach: Int) -> List<Text> {
+  junk = @entries.filter(it => it.coach == coach and not it.is_frozen()).map(it => it.id)
+  @entries.retain(it => not junk.has(it.id))
+  junk
+}
+
 pub fn PaperBook.decide(edit self, id: Str, status: Status, by: Str, reason: Str) {
   position = @position(id)
   @entries[position].status = status

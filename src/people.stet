@@ -3,12 +3,15 @@
 //
 // Nothing here sets a password or an address, since whoever can do that can sign in as anyone, and
 // read what's private to them. People choose their own passwords, by a link that's mailed to them.
+import calls
 import server/backend { After, Staff, Tx }
 import server/members
 import server/password_reset
+import ./access
 import ./account
 import ./account { UserName }
 import ./account_mail
+import ./meaning
 import ./roles
 import ./roles { Role }
 import ./state { database, State }
@@ -33,6 +36,7 @@ pub data Person {
   is_invited: Bool,
   is_disabled: Bool,
   may_change: Bool,
+  claims_to_clear: Int,  // This is 0 unless they're disabled.
 }
 
 export query list(staff: Staff) -> List<Person> {
@@ -44,6 +48,7 @@ export query list(staff: Staff) -> List<Person> {
     is_invited: member.invited,
     is_disabled: member.disabled,
     may_change: member.id != staff.id,
+    claims_to_clear: if member.disabled { access.unapproved_ids(database.state(), staff, member.id).size } else { 0 },
   })
 }
 
@@ -87,5 +92,39 @@ export mutation set_disabled(
     members.disable(edit tx, id, members.as_staff(staff), database)
   } else {
     members.enable(edit tx, id, members.as_staff(staff), database)
+  }
+}
+
+// Deletes a disabled account's waiting and declined claims. `count` is the number that she confirmed.
+export mutation clear_claims(staff: Staff, edit db: State, edit tx: Tx, id: Text, count: Int) {
+  claim if succeeds { tx.members.get(id)?.disabled == true and count == access.unapproved_ids(old db, staff, id).size }
+
+  claim if succeeds {
+    every claim_id: Text {
+      if (old db).claims.row(claim_id)?.owner == id and (old db).claim_at(claim_id)?.status is some(:waiting | :declined) {
+        db.claims.row(claim_id) is none
+      } else {
+        identical(db.claims.row(claim_id), (old db).claims.row(claim_id))
+      }
+    }
+  }
+
+  // It changes no record and no recall.
+  claim identical(db.approved, (old db).approved) and identical(db.recalls, (old db).recalls)
+  claim every claim_id: Text { meaning.approved_card(db, claim_id) == meaning.approved_card(old db, claim_id) }
+
+  member = tx.members.get(id) else fail calls.not_found("There's no such account.")
+  if not member.disabled {
+    fail calls.invalid("That account is enabled, so none of its claims were deleted.")
+  }
+
+  junk = access.unapproved_ids(db, staff, id)
+  if junk.size != count {
+    fail calls.invalid("The number of its waiting and declined claims is now {junk.size} and not {count}, so none were deleted.")
+  }
+
+  for claim_id in junk {
+    if db.approved.has(claim_id) { panic("only an approved claim is in the book") }
+    db.claims.remove(claim_id)
   }
 }

@@ -44,6 +44,11 @@ pub fn is_decision(
     and (entry.status is :approved or not entry.reason.is_blank())
 }
 
+// A claim that has never been approved is deleted whole.
+pub fn is_clearing(was: read Claim?, now: read Claim?) -> Bool {
+  was is some(earlier) and not earlier.status.was_ever_approved() and now is none
+}
+
 // The book has a row for a claim just while it's approved, and that row is what its card says.
 pub fn agree(saved: read Claim?, lifted: Lifted?) -> Bool {
   if saved is some(found) and found.status is :approved {

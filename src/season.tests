@@ -11,7 +11,7 @@ import ./claims
 import ./desk { Case, seen_by }
 import ./main { play }
 import ./paper_book { Entry, PaperBook }
-import ./people { invited }
+import ./people { id_of, invited }
 import ./recalls
 import ./records
 import ./trays
@@ -19,6 +19,7 @@ import ./trays
 with scenarios
 
 const secretary_names: [Str] = ["Records secretary", "moira"]
+const coach_names: [Str] = ["ann", "bo"]
 const contested: [WeightClass] = [:women_69, :women_77]
 
 type Season {
@@ -37,7 +38,7 @@ test "the server agrees with a paper book through a long season" (seed: u64) {
   play(() => {
     var season = Season {
       secretaries: [signed_in("admin"), invited("moira", :secretary).0],
-      coaches: [joined("ann"), joined("bo")],
+      coaches: coach_names.map(name => joined(name)),
       rng: random.new(seed),
     }
 
@@ -58,7 +59,7 @@ fn Season.take_step(edit self) {
   wait(1s)
   if @paper.entries.size < 6 { return @send() }
   entry = copy @paper.entries[@rng.below(@paper.entries.size)]
-  match @rng.below(20) {
+  match @rng.below(21) {
     0 | 1 => @send()
     2 | 3 => @correct(entry)
     4 => @take_back(entry)
@@ -69,6 +70,7 @@ fn Season.take_step(edit self) {
       kill()
       start([])
     }
+    12 => @clear()
     else => @decide(seen_by(@secretaries[0], entry.id))
   }
 }
@@ -106,6 +108,19 @@ fn Season.take_back(edit self, entry: Entry) {
   if entry.is_frozen() { return }
   @paper.take_back(entry.id)
   @open_screens.retain(it => it.value.id != entry.id)
+}
+
+// A coach is disabled and cleared, and then comes back with a new claim.
+fn Season.clear(edit self) {
+  coach = @rng.below(2)
+  id = id_of(@secretaries[0], coach_names[coach])
+  junk = @paper.clear(coach)
+  @secretaries[0].send(Server.people.set_disabled(id, true))
+  @secretaries[1].send(Server.people.clear_claims(id, junk.size))
+  @secretaries[0].send(Server.people.set_disabled(id, false))
+  @open_screens.retain(it => not junk.has(it.value.id))
+  @coaches[coach] = signed_in(coach_names[coach])
+  @send()
 }
 
 fn Season.tick_off(edit self) {
@@ -182,7 +197,7 @@ fn Season.check_recalls(self) {
     found = listed.first_where(it => it.claim_id == entry.id and it.lift == lift)
     expect found?.step == entry.step(lift) and found?.class == paper_book.class_of(entry.card)
     expect found?.is_returned == certificate.is_returned
-    expect found?.claimant == ["ann", "bo"][entry.coach]
+    expect found?.claimant == coach_names[entry.coach]
     expect found?.cause
       == if entry.status is :approved {
         recalls.Cause.beaten(@paper.record_on_day_of(entry, lift))

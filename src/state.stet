@@ -6,7 +6,9 @@ import server/saved_state
 import server/store
 import ./roles { Role }
 import ./rows { Claim, ClaimIndexes, Lifted, LiftedIndexes, Recall, sample_owner }
-import ./rules { agree, is_claimants_change, is_decision, is_recall_change, recalls_follow }
+import ./rules {
+  agree, is_claimants_change, is_clearing, is_decision, is_recall_change, recalls_follow,
+}
 import ./sample
 
 // A form shows the message that follows each `where`.
@@ -29,8 +31,8 @@ pub type State {
 
 pub State is store.Tables
 
-// Anyone may join, and the secretary can only clear her desk one claim at a time. The rule's
-// message gives this number too.
+// Anyone may join, so one account mustn't be able to bury the desk. The rule's message gives this
+// number too.
 const most_unapproved = 200
 
 pub const database = saved_state.Database<State>.new()
@@ -75,10 +77,11 @@ pub State is saved_state.Stored {
       (was, now) = (old_row?.read(reader), new_row?.read(reader))
       (owner == tx.user_id and is_claimants_change(was, now, tx.now))
         or (by_secretary and is_decision(was, now, tx.user_id, tx.now))
+        or (by_secretary and is_clearing(was, now) and tx.members.get(owner)?.disabled == true)
     })
 
     kept_in_good_hands = tx.keeps_rule(
-      "only its claimant changes a card, until it's approved, and only a secretary decides",
+      "only its claimant changes a card, until it's approved, and only a secretary decides or clears",
       in_good_hands,
     )
     proved require kept_in_good_hands

@@ -322,3 +322,20 @@ test "the sample isn't added to a book that has a real lift" {
   invented = claim_by(sample_owner)
   expect not may_change(before, "moira", secretary, current => current.claims.put("2", invented))
 }
+
+test "someone else's claim is only deleted by a secretary, if it was never approved and they're disabled" {
+  (role, is_disabled) = (each(0, secretary), each(true, false))
+  status = each(Status.waiting, Status.declined, Status.approved, Status.withdrawn)
+  var before = State {}, tx = saved_state.fake_tx("moira", present, role)
+  jo = members.add_account(edit tx, "jo@example.com", members.no_password(), database).id
+  if is_disabled {
+    members.disable(edit tx, jo, members.allowed_by_app(), database)
+  }
+
+  before.claims.put("1", Private(jo, anns_claim(status)))
+  if status is :approved { before.approved.put("1", anns_claim(status).lifted()) }
+
+  saved_state.run_rules(before, State {}, edit tx)
+  expect (tx.broken_rule is none)
+    == (role == secretary and is_disabled and status is :waiting | :declined)
+}

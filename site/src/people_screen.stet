@@ -1,5 +1,7 @@
 // The secretary's list of accounts. For anyone else the query is refused, and they get the error
 // page.
+import widgets/dialog
+import widgets/toasts
 import ../../src/people { Person }
 import ../../src/roles { Role }
 import ./layout { Field, Layout }
@@ -52,6 +54,22 @@ view InviteForm() {
 }
 
 view PersonRow(person: Person) {
+  // The server is sent the number that she was asked about, even if the row changes meanwhile.
+  action clear_claims(count: Int) {
+    skip if running
+
+    claims = count.with_noun("claim", "claims")
+    if await dialog.confirm(
+      "Delete {claims}?",
+      detail: "That's every waiting or declined claim of {person.email}. Approved and withdrawn claims will stay.",
+      accept: "Delete for good",
+      is_destructive: true,
+    ) {
+      await Server.people.clear_claims(person.id, count)
+      toasts.show("You've deleted {claims}.", kind: :success)
+    }
+  }
+
   <li tabindex="-1">
     <div>
       "{person.name} ({person.email})"
@@ -76,6 +94,12 @@ view PersonRow(person: Person) {
       >
         {verb}
       </button>
+      // The question would close if its button went, and she wouldn't be told why.
+      if person.claims_to_clear > 0 or clear_claims.running {
+        <button aria-label="Clear claims of {person.email}" on.click={clear_claims(person.claims_to_clear)}>
+          "Clear claims"
+        </button>
+      }
       if person.is_invited {
         <button
           aria-label="Delete {person.email}"

@@ -1,5 +1,6 @@
+import tasks
 import test_tabs { css }
-import server/scenarios { TestClient, anonymous }
+import server/scenarios { TestClient, anonymous, becomes_true, wait }
 import /share/card { card_for }
 import /share/status { Status }
 import /src/account { joined, signed_in }
@@ -9,6 +10,8 @@ import /src/main { play }
 import /src/people { invited }
 import /src/recalls
 import /src/records
+import /src/rows { sample_owner }
+import /src/sample
 import /src/trays
 
 with scenarios, test_tabs
@@ -48,6 +51,90 @@ fn claim_with(secretary: TestClient, claimant: TestClient, status: Status, extra
   if status is :approved | :withdrawn { approve_claim(secretary, id) }
   if status is :withdrawn { withdraw_approval(secretary, id) }
   id
+}
+
+// Jo has two waiting claims and one of each other status, and Ann has one that's waiting.
+data Junk { secretary: TestClient, ann: TestClient, jo_id: Text, jos_claims: List<Text> }
+
+fn junk() -> Junk {
+  (secretary, ann, (jo, jo_id)) = (signed_in("admin"), joined("ann"), invited("jo"))
+  statuses: [Status] = [:waiting, :waiting, :declined, :approved, :withdrawn]
+  jos_claims = statuses.map(status => claim_with(secretary, jo, status, 0))
+  _ = claim_with(secretary, ann, :waiting, 0)
+  Junk { secretary, ann, jo_id, jos_claims }
+}
+
+// How many claims are waiting, approved, declined and withdrawn.
+fn counts(secretary: TestClient) -> List<Int> { secretary.send(Server.trays.tray(:waiting)).counts }
+
+test "only a secretary clears an account, and only once it's disabled" {
+  play(() => {
+    Junk { secretary, ann, jo_id, .. } = junk()
+    clearing = Server.people.clear_claims(jo_id, 3)
+    expect secretary.send(clearing) fails e and e.message.contains("is enabled")
+    secretary.send(Server.people.set_disabled(jo_id, true))
+    expect ann.send(clearing) fails e and e.kind is :forbidden
+    expect anonymous().send(clearing) fails e and e.kind is :signed_out
+    expect counts(secretary) == [3, 1, 1, 1]
+
+    tab = secretary.open_tab("/people")
+    tab.click("Clear claims of jo@example.com")
+    expect tab.is_visible("Delete 3 claims?")
+    tab.set_network(each(:ok, :lost_reply(1)))
+    tab.click("Delete for good")
+    expect becomes_true(45s, () => tab.is_visible("You've deleted 3 claims."))
+    expect counts(secretary) == [1, 1, 0, 1] and ann.send(Server.claims.mine()).size == 1
+  })
+}
+
+test "nothing is deleted if another secretary enables Jo or approves a claim while she's asked" {
+  play(() => {
+    Junk { secretary, jo_id, jos_claims, .. } = junk()
+    (moira, _) = invited("moira", :secretary)
+    secretary.send(Server.people.set_disabled(jo_id, true))
+    tab = secretary.open_tab("/people")
+    tab.click("Clear claims of jo@example.com")
+    why = if each(true, false) {
+      moira.send(Server.people.set_disabled(jo_id, false))
+      "That account is enabled, so none of its claims were deleted."
+    } else {
+      approve_claim(moira, jos_claims[0])
+      "The number of its waiting and declined claims is now 2 and not 3, so none were deleted."
+    }
+
+    // Her page may or may not have heard of the change.
+    wait(each(0s, 30s))
+    before = counts(secretary)
+    expect tab.is_visible("Delete 3 claims?")
+    tab.click("Delete for good")
+    expect tab.is_visible(why) and counts(secretary) == before
+  })
+}
+
+test "of clearing an account and approving one of its claims at once, only one is saved" {
+  play(() => {
+    Junk { secretary, jo_id, jos_claims, .. } = junk()
+    secretary.send(Server.people.set_disabled(jo_id, true))
+    racing = [
+      Server.desk.approve(seen_by(secretary, jos_claims[0])),
+      Server.people.clear_claims(jo_id, 3),
+    ]
+    simulate(only: [], () => {
+      replies = tasks.map_index(2, i => secretary.post_call(racing[i]))
+      expect replies.count(reply => reply.status() == 200) == 1
+      expect counts(secretary)
+        == if replies[0].status() == 200 { [2, 2, 1, 1] } else { [1, 1, 0, 1] }
+    })
+  })
+}
+
+test "the sample isn't an account, so it can't be cleared" {
+  play(() => {
+    secretary = signed_in("admin")
+    secretary.send(Server.sample.load())
+    expect secretary.send(Server.people.clear_claims(sample_owner, 6)) fails e
+      and e.kind is :not_found
+  })
 }
 
 type Sender = jo | also_disabled | still_enabled
