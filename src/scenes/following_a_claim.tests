@@ -5,6 +5,7 @@ import /src/account { joined, signed_in }
 import /src/claims
 import /src/desk { approved, seen_by, withdraw_approval }
 import /src/main { play }
+import /src/recalls { returning }
 
 with scenarios, test_tabs
 
@@ -106,6 +107,38 @@ test "a certificate is void while its record is cancelled, and valid again once 
     tab.visit("/claims/{id}/certificates/total")
     expect tab.texts(css(".load")) == ["80 kg", "100 kg"]
       and tab.screen().contains("total with 180 kg")
+  })
+}
+
+test "a certificate that has been ticked off isn't asked for, until it's unticked" {
+  play(() => {
+    (secretary, ann) = (signed_in("admin"), joined("ann"))
+    id = approved(secretary, ann, card_for("Ann", "2025-05-10", 80, 100))
+    older = approved(secretary, joined("bo"), card_for("Bo", "2024-06-01", 85, 90))
+    [recall] = secretary.send(Server.recalls.list()) else panic("only her snatch is recalled")
+    secretary.send(returning(recall))
+    tab = ann.open_tab("/claims")
+    expect tab.texts(css("td div"))
+      == ["Snatch: certificate returned", "Clean and jerk: current record", "Total: current record"]
+    tab.click("Ann")
+    expect tab.texts(css(".stakes .stamp"))[0] == "Certificate returned"
+    expect not tab.screen().contains("please return")
+      and not tab.is_visible("Certificate for the snatch")
+    tab.visit("/claims/{id}/certificates/snatch")
+    expect tab.is_visible("This snatch isn't a record, so it has no certificate.")
+      and not tab.is_visible("Print")
+
+    secretary.send(Server.recalls.set_returned(id, :snatch, recall.since, false))
+    tab.visit("/claims/{id}")
+    expect tab.texts(css(".stakes .stamp"))[0] == "Certificate recalled"
+    expect tab.screen().contains("please return")
+
+    secretary.send(returning(recall))
+    withdraw_approval(secretary, older)
+    tab.reload()
+    expect tab.texts(css(".stakes .stamp"))[0] == "Current record"
+    tab.click("Certificate for the snatch")
+    expect tab.is_visible("Print")
   })
 }
 
