@@ -36,4 +36,5 @@ pub table Standing | label: Str             | has_certificate: Bool {
   current          | "Current record"       | true
   former           | "Former record"        | true
   recalled         | "Certificate recalled" | false
+  returned         | "Certificate returned" | false
 }

@@ -131,6 +131,7 @@ fn Season.tick_off(edit self) {
     Server.recalls.set_returned(it.claim_id, it.lift, it.since, not it.is_returned)
   )
   @paper.set_returned(it.claim_id, it.lift, not it.is_returned)
+  @check_claims()
 }
 
 // Presses one of the buttons that a screen offers. If that's accepted, however old the screen is,
