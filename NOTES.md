@@ -23,7 +23,7 @@ Who may see and do what:
 4. Only approved claims count, every approved claim counts, and it counts just as the lifter's card says.
 5. Before approving or withdrawing, the secretary sees which records it would cancel and whose certificates she'd recall. If that has changed by the time she presses, nothing is saved.
 6. A record that's cancelled has its certificate recalled, and a record that stands never does.
-7. Nobody but the claimant and a secretary learns a bodyweight, or anything about a claim that holds no record.
+7. Nobody but the claimant and a secretary learns a bodyweight, that a certificate was returned, or anything about a claim that holds no record.
 8. Nobody sends, corrects or takes back a claim in someone else's name, and only a secretary decides one. Clearing (15) is the only other way for a real claim to go.
 9. Once a claim has been approved, its card never changes and it's never deleted.
 10. Nobody claims a lift that hasn't happened yet.
@@ -50,7 +50,8 @@ Who may see and do what:
 - Declining a claim or withdrawing an approval needs a reason, which the claimant sees. Either claim can still be approved later.
 - Disabling an account leaves its claims, which can still be decided. Cleared claims are gone for good, with the reasons for declining them, even if the account is enabled again.
 - Correcting a declined claim sends it back to the secretary.
-- A certificate counts as issued the moment that its lift becomes a record. If a cancelled record is restored, its recall is called off and its certificate is valid again. A claimant is asked to return a recalled certificate even after the secretary has ticked it off.
+- A certificate counts as issued the moment that its lift becomes a record. If a cancelled record is restored, its recall is called off and its certificate is valid again.
+- A claimant is asked to return a recalled certificate until the secretary ticks it off. It then reads "Certificate returned", and still can't be printed. Unticking it brings the request back.
 - Visitors see the records without signing in, so record holders' names and clubs are public.
 - The public history doesn't show cancelled records, since those depend on the order of approval.
 - The sample's lifters are invented. While it's loaded, real claims can still be sent, corrected, declined and withdrawn, and its own can be decided. Removing it removes nothing else. Loading and removing it are the one exception to rules 8 to 12.

@@ -80,7 +80,10 @@ pub fn standing(
   proved require if db.is_valid() { held.are_of(db) }
   claim if db.is_valid() { result == meaning.standing_at(db, class, lift, claim_id) }
 
-  if db.recalls.has((claim_id, lift.name)) { return :recalled }
+  if db.recalls.get((claim_id, lift.name)) is some(recall) {
+    return if recall.is_returned { :returned } else { :recalled }
+  }
+
   marks_held = held.of(class, lift)
   prove if db.is_valid() { are_holders(db, class, lift, marks_held) }
   position = marks_held.find_where(mark => mark.claim_id == claim_id) else return :no_record

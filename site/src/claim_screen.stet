@@ -105,6 +105,7 @@ view Standings(details: ClaimDetails) {
 table why_no_certificate(standing: Standing, status: Status) -> Str {
   :recalled | :approved => "A lift that came first was at least as heavy, so please return the certificate."
   :recalled | _         => "The certificate is void, so please return it."
+  :returned | _         => "The certificate is void, and the secretary has it back."
   _         | :approved => "The record was already at least this heavy that day."
   _         | _         => "This lift doesn't count."
 }
