@@ -4,6 +4,7 @@ import server/members
 import server/private_rows { Private }
 import server/saved_state
 import server/store
+import ./names { is_acceptable, unacceptable_field }
 import ./roles { Role }
 import ./rows { Claim, ClaimIndexes, Lifted, LiftedIndexes, Recall, sample_owner }
 import ./rules {
@@ -101,6 +102,18 @@ pub State is saved_state.Stored {
       has_room,
       message: "You have 200 claims that are waiting or declined. Take one back, or wait until one is approved.",
     )
+
+    accounts_are_readable = names.all_changes(before.names, (_, old_name, new_name) => {
+      is_acceptable(new_name else return true, old_name)
+    })
+
+    cards_are_readable = claims.all_changes(before.claims, (_, old_row, new_row) => {
+      reader = private_rows.read_as(new_row?.owner else return true)
+      card = new_row?.read(reader)?.card else return false
+      unacceptable_field(card, old_row?.read(reader)?.card) is none
+    })
+
+    tx.guard_rule("a new or changed name is readable", accounts_are_readable and cards_are_readable)
 
     book_is_unchanged = approved.all_changes(before.approved, (_, _, _) => false)
       and recalls.all_changes(before.recalls, (_, _, _) => false)

@@ -339,3 +339,25 @@ test "someone else's claim is only deleted by a secretary, if it was never appro
   expect (tx.broken_rule is none)
     == (role == secretary and is_disabled and status is :waiting | :declined)
 }
+
+test "an unreadable name is only saved where it was already" {
+  (card, is_there) = (card_for("Ann", "2025-05-10", 80), each(true, false))
+  odd = each(
+    Card { ..card, lifter: "A\nB" },
+    Card { ..card, club: "A\nB" },
+    Card { ..card, meet: "A\nB" },
+  )
+  var before = State {}
+  before.names.put("ann", if is_there { "A\nB" } else { "Ann" })
+  put_first(edit before, decided(if is_there { odd } else { card }, :waiting))
+
+  corrected = Claim { card: Card { ..odd, bodyweight: 60.00 }, sent_at: present }
+  expect is_there == may_change(before, "ann", 0, current => put_first(edit current, corrected))
+  expect is_there == may_change(before, "ann", 0, current => current.names.put("ann", "A\nB"))
+  expect not may_change(
+    before,
+    "ann",
+    0,
+    current => current.claims.put("2", Private("ann", corrected)),
+  )
+}
