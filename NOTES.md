@@ -32,6 +32,7 @@ Who may see and do what:
 13. A lifter or coach can't send a claim while 200 of theirs are waiting or declined. A secretary has no limit.
 14. No invented lift denies or cancels a real record. So the sample is only loaded while no claim is approved, and no real claim is approved while it's loaded. A book that was saved with the two mixed still opens, and stays mixed until the sample is removed.
 15. Clearing a disabled account deletes all of its waiting and declined claims. It deletes no claim that was ever approved and nobody else's, and changes no record or recall. Nothing is deleted unless the account is disabled when the secretary confirms, and has just the number that she was asked about.
+16. A new or changed name of a lifter, club, meet or account has something visible in it, as README.md defines that, though a club may be empty or only spaces. It has no control character, no line break, and none of the direction controls U+202A to U+202E and U+2066 to U+2069. A name that's saved already may stay, even when the rest of its card is corrected, and its claim can be decided.
 
 ## Other rules that a user would notice
 - The classes are women's 49, 53, 57, 61, 69, 77, 86 and +86 kg, and men's 60, 65, 70, 75, 85, 95, 110 and +110 kg, for lifts of any date. A class includes its limit, so 69.00 kg is in the 69 kg class and 69.01 kg isn't.

@@ -3,6 +3,7 @@ import calls { Edit }
 import server/backend { Password, Session, User }
 import ../share/joining { anyone_may_join }
 import ./account_mail
+import ./names
 import ./roles
 import ./rows { sample_owner }
 import ./state { database, State }
@@ -27,7 +28,9 @@ export query my_name(user: User, db: State) -> UserName {
 
 // A secretary's decisions are signed with her name, and the first one starts without her own.
 export mutation rename(user: User, edit db: State, change: Edit<UserName>) -> UserName {
-  name = change.over(db.names.get(user.id) else panic("every account has a name"))
+  saved = db.names.get(user.id) else panic("every account has a name")
+  name = change.over(saved)
+  if not names.is_acceptable(name, saved) { fail names.refusal("name") }
   db.names.put(user.id, name)
   name
 }
@@ -46,6 +49,7 @@ export mutation join(
   safe to repeat
 
   if not anyone_may_join { fail calls.forbidden("You need an invitation to join.") }
+  if not names.is_acceptable(name, none) { fail names.refusal("name") }
   account_mail.check_can_send()
   backend.sign_up_with_code(edit session, email, password, code, database, (draft, user) => {
     draft.state.names.insert(user.id, name)

@@ -12,6 +12,7 @@ import ./access { Filed }
 import ./account
 import ./book { Holders }
 import ./meaning { is_record }
+import ./names
 import ./rows { Claim, sample_owner }
 import ./state { State }
 
@@ -135,7 +136,7 @@ data NewClaim { id: Text, card: Card }
 NewClaim is backend.Change {
   fn save(self, user: User, edit db: State, edit tx: Tx) -> Text {
     if db.claims.has(@id) { panic("a random id isn't taken") }
-    save_waiting(edit db, user, @id, Claim { card: @card, sent_at: tx.now }, tx.now)
+    save_waiting(edit db, user, @id, Claim { card: @card, sent_at: tx.now }, none, tx.now)
     @id
   }
 }
@@ -151,7 +152,14 @@ export mutation correct(
   saved = access.to_change(db, user, id).saved
   card = change.over(saved.card)
   sent_at = if card == saved.card { saved.sent_at } else { tx.now }
-  save_waiting(edit db, user, id, Claim { card, sent_at, decisions: saved.decisions }, tx.now)
+  save_waiting(
+    edit db,
+    user,
+    id,
+    Claim { card, sent_at, decisions: saved.decisions },
+    saved.card,
+    tx.now,
+  )
   card
 }
 
@@ -162,15 +170,16 @@ export mutation take_back(user: User, edit db: State, seen: Seen<OwnClaim>) {
   db.claims.remove(filed.id)
 }
 
-fn save_waiting(edit db: State, user: User, id: Str, waiting: Claim, now: Moment) {
+fn save_waiting(edit db: State, user: User, id: Str, waiting: Claim, earlier: Card?, now: Moment) {
   require not db.approved.has(id)
 
   if user.id == sample_owner { panic("no account has the sample's id") }
-  check_card(waiting.card, now)
+  check_card(waiting.card, earlier, now)
   db.claims.put(id, Private(user.id, waiting))
 }
 
-fn check_card(card: Card, now: Moment) {
+fn check_card(card: Card, earlier: Card?, now: Moment) {
+  if names.unacceptable_field(card, earlier) is some(field) { fail names.refusal(field) }
   if not card.has_happened(now) {
     fail calls.invalid("That day hasn't come yet.", field: "date")
   }

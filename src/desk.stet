@@ -104,7 +104,9 @@ export mutation approve(secretary: Staff, edit db: State, edit tx: Tx, seen: See
 
   // This comes first, so that a screen from before the sample was loaded is told the real reason.
   if sample.holds_up(db, access.for_secretary(db, secretary, seen.value.id).owner) {
-    fail calls.invalid("Remove the sample, on the secretary's desk, before you approve a real claim.")
+    fail calls.invalid(
+      "Remove the sample, on the secretary's desk, before you approve a real claim."
+    )
   }
 
   decide(edit db, tx, unchanged(db, secretary, seen), :approved, "")

@@ -1,5 +1,6 @@
 // What a new or changed name of a lifter, a club, a meet or an account may be. The names' types
 // can't say this, since those that were saved before it still have to open.
+import calls { CallError }
 import unicode
 import ../share/card { Card }
 
@@ -15,6 +16,13 @@ pub fn unacceptable_field(card: Card, saved: Card?) -> Str? {
   if not has_no_club and not is_acceptable(card.club, saved?.club) { return "club" }
   if not is_acceptable(card.meet, saved?.meet) { return "meet" }
   none
+}
+
+pub fn refusal(field: Str) -> CallError {
+  calls.invalid(
+    "Use a name that can be seen, with no line break, control character or direction control.",
+    field: field,
+  )
 }
 
 // Unicode counts the blank Braille cell as a symbol.

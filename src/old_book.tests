@@ -4,8 +4,8 @@
 // and these were approved beside it: Eve's 50 kg from 2022, Bea's 76 kg from 2023, and Cat's 110 kg
 // and then Dee's earlier 120 kg from 2026.
 //
-// The account of "odd" is named U+3164. It has one waiting claim, whose lifter is "A\nB", whose club
-// is U+202E and whose meet is "A\0".
+// The account of "odd" is named U+3164. It has one waiting claim, whose lifter is "A\nB", whose
+// club is U+202E and whose meet is "A\0".
 import gzip
 import server/scenarios { TestClient, anonymous, checkpoint }
 import ./account { mailed_code, signed_in }
@@ -20,7 +20,9 @@ const repeats: [u8] = embed "../test/old_book/state.repeats"
 pub fn play_on_old_book(scene: fn()) {
   unpacked = gzip.decompress(second_log, 1 << 20)
   files: [(Str, [u8])] = [
-    ("data/state.0", first_log), ("data/state.1", unpacked), ("data/state.end", end),
+    ("data/state.0", first_log),
+    ("data/state.1", unpacked),
+    ("data/state.end", end),
     ("data/state.repeats", repeats),
   ]
 

@@ -88,7 +88,8 @@ pub fn PaperBook.recalled(self) -> List<Certificate> {
 pub fn PaperBook.standing(self, entry: Entry, lift: Lift) -> Standing {
   if @holders(class_of(entry.card), lift).last()?.id == entry.id { return :current }
   if @holds_record(entry.id, lift) { return :former }
-  certificate = @issued.first_where(it => it.id == entry.id and it.lift == lift) else return :no_record
+  certificate =
+    @issued.first_where(it => it.id == entry.id and it.lift == lift) else return :no_record
   if certificate.is_returned { :returned } else { :recalled }
 }
 

@@ -12,6 +12,7 @@ import ./account
 import ./account { UserName }
 import ./account_mail
 import ./meaning
+import ./names
 import ./roles
 import ./roles { Role }
 import ./state { database, State }
@@ -48,7 +49,11 @@ export query list(staff: Staff) -> List<Person> {
     is_invited: member.invited,
     is_disabled: member.disabled,
     may_change: member.id != staff.id,
-    claims_to_clear: if member.disabled { access.unapproved_ids(database.state(), staff, member.id).size } else { 0 },
+    claims_to_clear: if member.disabled {
+      access.unapproved_ids(database.state(), staff, member.id).size
+    } else {
+      0
+    },
   })
 }
 
@@ -65,6 +70,7 @@ data Invitation { name: UserName, email: Text, role: Role }
 Invitation is backend.Change {
   fn save(self, staff: Staff, edit db: State, edit tx: Tx) {
     member = password_reset.invite(edit tx, @email, members.as_staff(staff), database)
+    if not names.is_acceptable(@name, db.names.get(member.id)) { fail names.refusal("name") }
     members.set_role(edit tx, member.id, @role.rank(), members.as_staff(staff), database)
     db.names.put(member.id, @name)
   }
@@ -95,13 +101,17 @@ export mutation set_disabled(
   }
 }
 
-// Deletes a disabled account's waiting and declined claims. `count` is the number that she confirmed.
+// Deletes a disabled account's waiting and declined claims. `count` is the number that she
+// confirmed.
 export mutation clear_claims(staff: Staff, edit db: State, edit tx: Tx, id: Text, count: Int) {
-  claim if succeeds { tx.members.get(id)?.disabled == true and count == access.unapproved_ids(old db, staff, id).size }
+  claim if succeeds {
+    tx.members.get(id)?.disabled == true and count == access.unapproved_ids(old db, staff, id).size
+  }
 
   claim if succeeds {
     every claim_id: Text {
-      if (old db).claims.row(claim_id)?.owner == id and (old db).claim_at(claim_id)?.status is some(:waiting | :declined) {
+      if (old db).claims.row(claim_id)?.owner == id
+          and (old db).claim_at(claim_id)?.status is some(:waiting | :declined) {
         db.claims.row(claim_id) is none
       } else {
         identical(db.claims.row(claim_id), (old db).claims.row(claim_id))
@@ -111,7 +121,9 @@ export mutation clear_claims(staff: Staff, edit db: State, edit tx: Tx, id: Text
 
   // It changes no record and no recall.
   claim identical(db.approved, (old db).approved) and identical(db.recalls, (old db).recalls)
-  claim every claim_id: Text { meaning.approved_card(db, claim_id) == meaning.approved_card(old db, claim_id) }
+  claim every claim_id: Text {
+    meaning.approved_card(db, claim_id) == meaning.approved_card(old db, claim_id)
+  }
 
   member = tx.members.get(id) else fail calls.not_found("There's no such account.")
   if not member.disabled {
@@ -120,7 +132,9 @@ export mutation clear_claims(staff: Staff, edit db: State, edit tx: Tx, id: Text
 
   junk = access.unapproved_ids(db, staff, id)
   if junk.size != count {
-    fail calls.invalid("The number of its waiting and declined claims is now {junk.size} and not {count}, so none were deleted.")
+    fail calls.invalid(
+      "The number of its waiting and declined claims is now {junk.size} and not {count}, so none were deleted."
+    )
   }
 
   for claim_id in junk {

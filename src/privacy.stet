@@ -36,7 +36,8 @@ spec fn is_alike_to(user: User, one: State, other: State) -> Bool {
   has_same_claims = every id: Text {
     if one.claims.row(id)?.owner == user.id or other.claims.row(id)?.owner == user.id {
       identical(one.claims.row(id), other.claims.row(id)) and every lift: Lift {
-        one.recalls.row((id, lift.name))?.is_returned == other.recalls.row((id, lift.name))?.is_returned
+        one.recalls.row((id, lift.name))?.is_returned
+          == other.recalls.row((id, lift.name))?.is_returned
       }
     }
   }

@@ -31,7 +31,10 @@ view NameForm(name: UserName) {
       toasts.show("Your name has been changed.", kind: :success)
     }
   >
-    <Field label="Your name" value={edit @draft} required autocomplete="name"/>
+    // The draft is one text and has no field names, so this tells a refusal where to stand.
+    <fieldset name="name">
+      <Field label="Your name" value={edit @draft} required autocomplete="name"/>
+    </fieldset>
     <button>"Change name"</button>
   </form>
 }

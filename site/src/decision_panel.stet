@@ -19,7 +19,9 @@ pub view DecisionPanel(case: Case, is_held_up_by_sample: Bool) {
     <IfWithdrawn own={@own} displaced={@displaced}/>
   } else if is_held_up_by_sample {
     <Notice severity={:caution}>
-      <p>"This real claim can't be approved while the sample is loaded, since invented lifts would compete with it."</p>
+      <p>
+        "This real claim can't be approved while the sample is loaded, since invented lifts would compete with it."
+      </p>
       <p>"Remove the sample first, on the " <a href="/desk">"secretary's desk"</a> "."</p>
     </Notice>
   } else {

@@ -70,9 +70,7 @@ view SampleNotice(sample: SampleState) {
       <button on.click={await Server.sample.load()}>"Load the sample"</button>
     </Notice>
     :loaded => <Notice severity={:caution}>
-      <p>
-        "The sample is loaded. No real claim can be approved until you remove it."
-      </p>
+      <p>"The sample is loaded. No real claim can be approved until you remove it."</p>
       <button
         on.click={
           if await dialog.confirm(

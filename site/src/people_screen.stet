@@ -96,7 +96,10 @@ view PersonRow(person: Person) {
       </button>
       // The question would close if its button went, and she wouldn't be told why.
       if person.claims_to_clear > 0 or clear_claims.running {
-        <button aria-label="Clear claims of {person.email}" on.click={clear_claims(person.claims_to_clear)}>
+        <button
+          aria-label="Clear claims of {person.email}"
+          on.click={clear_claims(person.claims_to_clear)}
+        >
           "Clear claims"
         </button>
       }
