@@ -1,6 +1,6 @@
 import calls { Edit, Seen }
 import server/access_test { Customer }
-import server/scenarios { TestClient, anonymous, checkpoint, wait }
+import server/scenarios { TestClient, anonymous, checkpoint, served_routes, wait }
 import server/two_worlds
 import ../share/card { Card, attempts, card_for }
 import ./account { joined, mailed_code, signed_in }
@@ -9,6 +9,7 @@ import ./main { play }
 import ./people { invited }
 import ./claims { OwnClaim }
 import ./recalls { returning }
+import ./records
 import ./reset
 import ./sample
 
@@ -23,7 +24,34 @@ test "each route keeps users apart" with scenarios {
   ])
 }
 
-// The test above lets a `:shared` route send anything. Each of these plays a scene twice, changing
+// The proofs and the tests of privacy only cover the routes that they know of. So before you list a
+// new query here, give it a lemma in privacy.stet, and have `try_every_write` send a new mutation.
+test "a lifter or a visitor can call only the routes whose replies have been checked"
+    with scenarios {
+  proved_queries: [Str] = [
+    "account/me", "account/my_name", "claims/details", "claims/mine", "records/histories",
+    "records/overview",
+  ]
+
+  mutations: [Str] = [
+    "account/change_password", "account/join", "account/rename", "account/sign_in",
+    "claims/correct", "claims/send", "claims/take_back", "reset/send_link", "reset/set_password",
+  ]
+
+  stets_own: [Str] = ["live", "session", "sign_out", "/*", "/assets/*", "/healthz"]
+  play(() => {
+    ann = joined("ann")
+    for (_, path) in served_routes() {
+      name = path.strip_prefix("/_calls/") else path
+      if proved_queries.has(name) or mutations.has(name) or stets_own.has(name) { continue }
+
+      // Only an export that takes `Staff` refuses her before it has read its arguments.
+      expect (name, ann.post(path, "not JSON").status()) == (name, 403)
+    }
+  })
+}
+
+// The first test lets a `:shared` route send anything. Each of these plays a scene twice, changing
 // only a secret, and fails if any route then sends an outsider something different.
 test "only a secretary can tell what a member's email address is" with scenarios {
   set_time_limit(5m)
@@ -83,6 +111,28 @@ test "nobody else can tell that a claim which set no record was approved" with s
       () => secretary.post_call(approving),
     )
     try_every_write([bo, anonymous()])
+  })
+}
+
+test "a lift that never held a record is shown only to its claimant" with scenarios {
+  play(() => {
+    (secretary, ann, bo) = (signed_in("admin"), joined("ann"), joined("bo"))
+    bos = approved(secretary, bo, card_for("Bo", "2024-06-01", 90, 110))
+    anns = approved(secretary, ann, card_for("Ann", "2025-05-10", 80, 100))
+    expect ann.post_call(Server.claims.details(anns)).contains("Ann")
+    for outsider in [bo, anonymous()] {
+      replies = [
+        outsider.post_call(Server.records.overview()),
+        outsider.post_call(Server.records.histories(:women_69)),
+        outsider.post_call(Server.claims.mine()),
+        outsider.post_call(Server.claims.details(bos)),
+        outsider.post_call(Server.claims.details(anns)),
+      ]
+
+      expect not replies.any(
+        it => it.contains("Ann") or it.contains("2025-05-10") or it.contains(anns)
+      )
+    }
   })
 }
 
