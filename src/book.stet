@@ -21,12 +21,12 @@ pub fn mark_of(claim_id: Str, lifted: Lifted, lift: Lift) -> Mark? {
 }
 
 fn in_class(db: State, class: WeightClass) -> List<(Text, Lifted)> {
-  claim every (id, lifted) in result { db.approved.row(id) == lifted and lifted.class == class }
+  claim every (id, lifted) in result { db.approved().row(id) == lifted and lifted.class == class }
   claim every id: Text {
-    if db.approved.row(id) is some(lifted) and lifted.class == class { result.has((id, lifted)) }
+    if db.approved().row(id) is some(lifted) and lifted.class == class { result.has((id, lifted)) }
   }
 
-  db.approved.all_with_key(it => it.class, class.name).to_list()
+  db.approved().all_with_key(it => it.class, class.name).to_list()
 }
 
 fn marks(db: State, class: WeightClass, lift: Lift) -> List<Mark> {
@@ -48,7 +48,7 @@ pub fn holders(db: State, class: WeightClass, lift: Lift) -> List<Mark> {
 }
 
 pub fn holds_record(db: State, claim_id: Str, lift: Lift) -> Bool {
-  lifted = db.approved.get(claim_id) else return false
+  lifted = db.approved().get(claim_id) else return false
   holders(db, lifted.class, lift).any(mark => mark.claim_id == claim_id)
 }
 
@@ -80,7 +80,7 @@ pub fn standing(
   proved require if db.is_valid() { held.are_of(db) }
   claim if db.is_valid() { result == meaning.standing_at(db, class, lift, claim_id) }
 
-  if db.recalls.get((claim_id, lift.name)) is some(recall) {
+  if db.recalls().get((claim_id, lift.name)) is some(recall) {
     return if recall.is_returned { :returned } else { :recalled }
   }
 
@@ -101,7 +101,7 @@ pub fn standing(
 }
 
 fn step_for(db: State, mark: Mark) -> Step {
-  lifted = db.approved.get(mark.claim_id) else panic("a mark comes from an approved claim")
+  lifted = db.approved().get(mark.claim_id) else panic("a mark comes from an approved claim")
   lifted.step(mark.kilos)
 }
 
@@ -213,26 +213,26 @@ pub fn effect(db: State, held: Holders, id: Str, saved: Claim) -> Effect {
 // Recalls the certificate of each record in a class that has been cancelled since `before`, and
 // calls off the recall of each that stands again.
 pub fn update_recalls(edit db: State, before: State, class: WeightClass, now: Moment) {
-  claim identical(db, State { ..old db, recalls: db.recalls })
+  claim db.differs_only_in_recalls(old db)
   claim if before.is_valid()
       and (old db).is_valid()
-      and identical((old db).recalls, before.recalls) {
+      and identical((old db).recalls(), before.recalls()) {
     outcomes.has_due_recalls(before, db, class, now)
   }
 
   spec start = db
   for at, lift in Lift.all {
-    invariant identical(db, State { ..start, recalls: db.recalls })
+    invariant db.differs_only_in_recalls(start)
     invariant if before.is_valid()
         and start.is_valid()
-        and identical(start.recalls, before.recalls) {
+        and identical(start.recalls(), before.recalls()) {
       every other: Lift {
         every id: Text {
-          db.recalls.row((id, other.name))
+          db.recalls().row((id, other.name))
             == if Int(other) < at {
               outcomes.due_recall(before, start, class, other, id, now)
             } else {
-              before.recalls.row((id, other.name))
+              before.recalls().row((id, other.name))
             }
         }
       }
@@ -244,7 +244,7 @@ pub fn update_recalls(edit db: State, before: State, class: WeightClass, now: Mo
       is_record(db, class, lift, id) == is_record(start, class, lift, id)
     }
 
-    move_recalls(edit db.recalls, lift, held, still_held, now)
+    move_recalls(edit db.recalls(), lift, held, still_held, now)
   }
 
   prove every lift: Lift {

@@ -4,10 +4,10 @@ type Few = Int where 0 <= it <= 4
 
 // The form only has the public steps to go by, and the desk has every approved lift.
 test "the form and the desk agree about a new claim" (lifts: List<(Few, Few)>, new: (Few, Few)) {
-  var db = State {}
+  var db = state.empty_state()
   for position, (day, extra) in lifts {
     saved = Claim { card: card_for("Ann", "2025-05-1{day}", 80 + extra), sent_at: Moment.epoch() }
-    db.approved.put("{position}", saved.lifted())
+    db.approved().put("{position}", saved.lifted())
   }
 
   card = card_for("Bo", "2025-05-1{new.0}", 80 + new.1)

@@ -37,7 +37,7 @@ proof fn steps_are_holders(db: State, class: WeightClass, lift: Lift, marks: [Ma
 // Whether each step is the mark in the same place, with the names from its row of the book.
 spec fn are_named(db: State, marks: [Mark], steps: [Step]) -> Bool {
   steps.size == marks.size and every at, mark in marks {
-    db.approved.row(mark.claim_id) is some(lifted) and lifted.step(mark.kilos) == steps[at]
+    db.approved().row(mark.claim_id) is some(lifted) and lifted.step(mark.kilos) == steps[at]
   }
 }
 

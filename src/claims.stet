@@ -166,12 +166,12 @@ export mutation correct(
 export mutation take_back(user: User, edit db: State, seen: Seen<OwnClaim>) {
   filed = access.to_change(db, user, seen.value.id)
   seen.check_unchanged(shown(filed))
-  if db.approved.has(filed.id) { panic("only an approved claim is in the book") }
+  if db.approved().has(filed.id) { panic("only an approved claim is in the book") }
   db.claims.remove(filed.id)
 }
 
 fn save_waiting(edit db: State, user: User, id: Str, waiting: Claim, earlier: Card?, now: Moment) {
-  require not db.approved.has(id)
+  require not db.approved().has(id)
 
   if user.id == sample_owner { panic("no account has the sample's id") }
   check_card(waiting.card, earlier, now)

@@ -194,7 +194,7 @@ fn decide(edit db: State, tx: Tx, filed: Filed, status: Status, reason: Str) {
   proved require status is :approved or not reason.is_blank()
   claim if succeeds {
     db.claims.differs_only_at((old db).claims, filed.id)
-      and db.approved.differs_only_at((old db).approved, filed.id)
+      and db.approved().differs_only_at((old db).approved(), filed.id)
       and db.agrees_at(filed.id)
   }
 
@@ -222,6 +222,11 @@ fn decide(edit db: State, tx: Tx, filed: Filed, status: Status, reason: Str) {
   before = copy db
   decided = saved.with_decision(Decision { status, by: tx.user_id, at: tx.now, reason })
   db.claims.put(id, Private(owner, decided))
-  if status is :approved { db.approved.put(id, decided.lifted()) } else { db.approved.remove(id) }
+  if status is :approved {
+    db.approved().put(id, decided.lifted())
+  } else {
+    db.approved().remove(id)
+  }
+
   book.update_recalls(edit db, before, saved.card.weight_class(), tx.now)
 }

@@ -13,16 +13,49 @@ import server/http
 import server/private_rows
 import server/saved_state
 import ./access
+import ./claims
+import ./desk
 import ./people
 import ./privacy  // so that its claims are proved
+import ./recalls
+import ./records
 import ./routes
+import ./sample
 import ./state { database }
+import ./trays
 
 // Only these can look inside a saved claim.
 claim never uses private_rows.read_as except [
   access.read,
   state.State.rules,
   state.State.invariants,
+]
+
+// Only these can reach the approved lifts or the recalls, even by way of book.stet.
+claim never uses state.open_book except [
+  // Anyone may call these, so privacy.stet has a lemma for each.
+  records.overview,
+  records.histories,
+  claims.details,
+  claims.mine,
+
+  // These return nothing.
+  claims.save_waiting,
+  claims.take_back,
+  state.State.rules,
+
+  // These take `Staff`.
+  desk.review,
+  desk.approve,
+  desk.decline,
+  desk.withdraw,
+  people.clear_claims,
+  recalls.list,
+  recalls.set_returned,
+  sample.load,
+  sample.remove,
+  trays.tray,
+  trays.workload,
 ]
 
 fn main() {

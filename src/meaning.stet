@@ -43,8 +43,8 @@ pub spec fn is_unbroken(db: State, class: WeightClass, lift: Lift, id: Text) -> 
 
 // What has come of one lift of a claim.
 pub spec fn standing_at(db: State, class: WeightClass, lift: Lift, id: Text) -> Standing {
-  if db.recalls.row((id, lift.name))?.is_returned == true { return :returned }
-  if db.recalls.row((id, lift.name)) is not none { return :recalled }
+  if db.recalls().row((id, lift.name))?.is_returned == true { return :returned }
+  if db.recalls().row((id, lift.name)) is not none { return :recalled }
   if not is_record(db, class, lift, id) { return :no_record }
   if is_unbroken(db, class, lift, id) { :current } else { :former }
 }

@@ -175,13 +175,13 @@ pub spec fn due_recall(
 ) -> Recall? {
   if is_record(after, class, lift, id) { return none }
   if is_record(before, class, lift, id) { return Recall { claim_id: id, lift, since: now } }
-  before.recalls.row((id, lift.name))
+  before.recalls().row((id, lift.name))
 }
 
 pub spec fn has_due_recalls(before: State, after: State, class: WeightClass, now: Moment) -> Bool {
   every lift: Lift {
     every id: Text {
-      after.recalls.row((id, lift.name)) == due_recall(before, after, class, lift, id, now)
+      after.recalls().row((id, lift.name)) == due_recall(before, after, class, lift, id, now)
     }
   }
 }

@@ -120,7 +120,8 @@ export mutation clear_claims(staff: Staff, edit db: State, edit tx: Tx, id: Text
   }
 
   // It changes no record and no recall.
-  claim identical(db.approved, (old db).approved) and identical(db.recalls, (old db).recalls)
+  claim identical(db.approved(), (old db).approved())
+    and identical(db.recalls(), (old db).recalls())
   claim every claim_id: Text {
     meaning.approved_card(db, claim_id) == meaning.approved_card(old db, claim_id)
   }
@@ -138,7 +139,7 @@ export mutation clear_claims(staff: Staff, edit db: State, edit tx: Tx, id: Text
   }
 
   for claim_id in junk {
-    if db.approved.has(claim_id) { panic("only an approved claim is in the book") }
+    if db.approved().has(claim_id) { panic("only an approved claim is in the book") }
     db.claims.remove(claim_id)
   }
 }

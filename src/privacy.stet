@@ -36,8 +36,8 @@ spec fn is_alike_to(user: User, one: State, other: State) -> Bool {
   has_same_claims = every id: Text {
     if one.claims.row(id)?.owner == user.id or other.claims.row(id)?.owner == user.id {
       identical(one.claims.row(id), other.claims.row(id)) and every lift: Lift {
-        one.recalls.row((id, lift.name))?.is_returned
-          == other.recalls.row((id, lift.name))?.is_returned
+        one.recalls().row((id, lift.name))?.is_returned
+          == other.recalls().row((id, lift.name))?.is_returned
       }
     }
   }
@@ -101,7 +101,8 @@ fn details_reply(user: User, db: State, id: Text) -> Reply {
 proof fn same_standings(one: State, other: State, id: Text, class: WeightClass) {
   require is_alike_in_public(one, other)
   require every lift: Lift {
-    one.recalls.row((id, lift.name))?.is_returned == other.recalls.row((id, lift.name))?.is_returned
+    one.recalls().row((id, lift.name))?.is_returned
+      == other.recalls().row((id, lift.name))?.is_returned
   }
 
   claim claims.standings_at(one, class, id) == claims.standings_at(other, class, id)

@@ -28,7 +28,7 @@ pub RecalledCertificate is fields.Fields
 
 // The newest come first.
 export query list(secretary: Staff, db: State) -> List<RecalledCertificate> {
-  oldest_first = db.recalls.all().values().sorted_by(recall => recall.since)
+  oldest_first = db.recalls().all().values().sorted_by(recall => recall.since)
   held = Holders(db)
   oldest_first.reversed().map(recall => describe(db, held, secretary, recall))
 }
@@ -69,16 +69,16 @@ export mutation set_returned(
 ) {
   spec key = (claim_id, lift.name)
   claim if succeeds {
-    db.recalls.differs_only_at((old db).recalls, key)
-      and (old db).recalls.row(key) is some(was)
-      and db.recalls.row(key) == Recall { ..was, is_returned }
+    db.recalls().differs_only_at((old db).recalls(), key)
+      and (old db).recalls().row(key) is some(was)
+      and db.recalls().row(key) == Recall { ..was, is_returned }
   }
 
-  recall = db.recalls.get((claim_id, lift.name))
+  recall = db.recalls().get((claim_id, lift.name))
     else fail calls.not_found("That record has been restored, so its certificate is valid again.")
   if recall.since != since {
     fail calls.invalid("That certificate has been issued and recalled again since you looked.")
   }
 
-  db.recalls.put((claim_id, lift.name), Recall { ..recall, is_returned })
+  db.recalls().put((claim_id, lift.name), Recall { ..recall, is_returned })
 }

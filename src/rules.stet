@@ -66,7 +66,7 @@ pub fn recalls_follow(before: State, after: State, changed: WeightClass?) -> Boo
     standing = book.holders(after, class, lift)
     (book.holders(before, class, lift) + standing).all(mark => {
       is_cancelled = after.claims.has(mark.claim_id) and not standing.has(mark)
-      after.recalls.has((mark.claim_id, lift.name)) == is_cancelled
+      after.recalls().has((mark.claim_id, lift.name)) == is_cancelled
     })
   })
 }

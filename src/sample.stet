@@ -16,7 +16,7 @@ pub fn is_loaded(db: State) -> Bool {
 }
 
 // In a book that's in use, invented lifts would cancel real records.
-pub fn may_load(db: State) -> Bool { db.approved.size() == 0 and not is_loaded(db) }
+pub fn may_load(db: State) -> Bool { db.approved().size() == 0 and not is_loaded(db) }
 
 // For the same reason, a real claim can't be approved until the sample has gone.
 pub fn holds_up(db: State, owner: Str) -> Bool { owner != sample_owner and is_loaded(db) }
@@ -55,7 +55,7 @@ fn waiting_claims(now: Moment) -> List<Claim> {
 // The claims below tell the proofs of `State.rules` that these loops touch only the sample's rows.
 spec fn is_same(before: State, after: State, id: Str) -> Bool {
   identical(after.claims.row(id), before.claims.row(id))
-    and identical(after.approved.row(id), before.approved.row(id))
+    and identical(after.approved().row(id), before.approved().row(id))
 }
 
 spec fn is_same_or_added(before: State, after: State, id: Str) -> Bool {
@@ -72,9 +72,9 @@ fn add_all(edit db: State, prefix: Str, claims: [Claim]) {
     invariant every id: Text { is_same_or_added(old db, db, id) }
 
     new_id = "{prefix}-{number}"
-    if db.approved.has(new_id) { panic("a new id isn't in the book") }
+    if db.approved().has(new_id) { panic("a new id isn't in the book") }
     db.claims.insert(new_id, Private(sample_owner, saved))
-    if saved.status is :approved { db.approved.insert(new_id, saved.lifted()) }
+    if saved.status is :approved { db.approved().insert(new_id, saved.lifted()) }
   }
 }
 
@@ -83,8 +83,8 @@ export mutation remove(_: Staff, edit db: State, edit tx: Tx) {
   before = copy db
   remove_claims(edit db)
   for class in WeightClass.all { book.update_recalls(edit db, before, class, tx.now) }
-  for key in db.recalls.all().keys() {
-    if not db.claims.has(key.0) { db.recalls.remove(key) }
+  for key in db.recalls().all().keys() {
+    if not db.claims.has(key.0) { db.recalls().remove(key) }
   }
 }
 
@@ -92,7 +92,7 @@ spec fn is_same_or_removed(before: State, after: State, id: Str) -> Bool {
   is_same(before, after, id)
     or (before.claims.row(id)?.owner == sample_owner
       and after.claims.row(id) is none
-      and after.approved.row(id) is none)
+      and after.approved().row(id) is none)
 }
 
 fn remove_claims(edit db: State) {
@@ -100,6 +100,6 @@ fn remove_claims(edit db: State) {
 
   for sample_id in db.claims.all_with_key(it => it.owner, sample_owner).keys() {
     db.claims.remove(sample_id)
-    db.approved.remove(sample_id)
+    db.approved().remove(sample_id)
   }
 }

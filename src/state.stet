@@ -24,13 +24,28 @@ pub type State {
   pub claims: store.Table<Text, Private<Claim>, store.InMemory, ClaimIndexes> = store.Table(),
 
   // A row for each approved claim, under the same id.
-  pub approved: store.Table<Text, Lifted, store.InMemory, LiftedIndexes> = store.Table(),
+  approved: store.Table<Text, Lifted, store.InMemory, LiftedIndexes> = store.Table(),
 
   // By the claim's id and the lift's name.
-  pub recalls: store.Table<(Text, Text), Recall> = store.Table(),
+  recalls: store.Table<(Text, Text), Recall> = store.Table(),
 }
 
 pub State is store.Tables
+
+// The book's two tables tell of claims that hold no record. So other modules have to come through
+// these, and main.stet lists the exports that may.
+pub fn State.approved(self) -> edit store.Table<Text, Lifted, store.InMemory, LiftedIndexes> {
+  open_book()
+  @approved
+}
+
+pub fn State.recalls(self) -> edit store.Table<(Text, Text), Recall> {
+  open_book()
+  @recalls
+}
+
+// This is only here for that claim to name, since it can't name a function that returns a place.
+fn open_book() {}
 
 // Anyone may join, so one account mustn't be able to bury the desk. The rule's message gives this
 // number too.
@@ -191,6 +206,10 @@ pub State is saved_state.Stored {
 pub spec fn State.claim_at(self, id: Str) -> Claim? {
   stored = try @claims.row(id)
   copy try stored.read(private_rows.read_as(stored.owner))
+}
+
+pub spec fn State.differs_only_in_recalls(self, other: State) -> Bool {
+  identical(self, State { ..other, recalls: @recalls })
 }
 
 // What the invariant tests for one id.

@@ -7,6 +7,8 @@ import ./rows { Decision }
 // When each change below is made.
 const present = day("2027-03-01").start_of_day()
 
+pub fn empty_state() -> State { State {} }
+
 fn claim_by(owner: Str, sent_at: Moment = present) -> Private<Claim> {
   Private(owner, Claim { card: card_for("Ann", "2025-05-10", 80), sent_at })
 }

@@ -14,7 +14,7 @@ pub data Workload { claims: Int, recalls: Int }
 export query workload(secretary: Staff, db: State) -> Workload {
   Workload {
     claims: access.all_claims(db, secretary).count(it => it.saved.status is :waiting),
-    recalls: db.recalls.all().values().count(it => not it.is_returned),
+    recalls: db.recalls().all().values().count(it => not it.is_returned),
   }
 }
 
