@@ -5,11 +5,12 @@
 import assert from "node:assert/strict";
 import { spawn } from "node:child_process";
 import { randomUUID } from "node:crypto";
+import { createServer } from "node:net";
 import { setTimeout as sleep } from "node:timers/promises";
 
 const mostTimesSlower = 15;
 
-const { PROGRAM, URL: origin } = process.env;
+const { PROGRAM, PORT, URL: origin } = process.env;
 const secretary = { email: "admin@example.com", password: "a-long-password" };
 let cookie = "";
 
@@ -61,8 +62,38 @@ async function milliseconds(name, args) {
   return best;
 }
 
+// A mail relay that accepts everything, for the link in an invitation.
+const relayPort = Number(PORT) + 1;
+let mail = "";
+const relay = createServer((socket) => {
+  let isInMessage = false;
+  socket.unref().on("error", () => {}).write("220 Ready\r\n");
+  socket.on("data", (bytes) => {
+    if (isInMessage) mail += bytes;
+    if (isInMessage && !mail.endsWith("\r\n.\r\n")) return;
+    isInMessage = String(bytes).startsWith("DATA");
+    socket.write(isInMessage ? "354 Go on\r\n" : "250 Done\r\n");
+  });
+}).listen(relayPort, "127.0.0.1");
+
+// A second secretary signs in and disables the first, who sent every claim. Returns the first's id.
+async function handOver() {
+  const [first] = JSON.parse(await call("people/list"));
+  const second = { email: "moira@example.com", password: "another-password" };
+  await call("people/invite", { name: "Moira", email: second.email, role: "secretary" });
+  for (let tries = 0; tries < 300 && !mail.endsWith("\r\n.\r\n"); tries++) await sleep(100);
+  const [, code] = mail.replaceAll("=\r\n", "").match(/#(\S+)/);
+  await call("reset/set_password", { code, password: second.password });
+  await call("account/sign_in", second);
+  await call("people/set_disabled", { id: first.id, is_disabled: true });
+  return first.id;
+}
+
 const server = spawn(PROGRAM, {
-  env: { ...process.env, ADMIN_EMAIL: secretary.email, ADMIN_PASSWORD: secretary.password },
+  env: {
+    ...process.env, ADMIN_EMAIL: secretary.email, ADMIN_PASSWORD: secretary.password,
+    SMTP: `127.0.0.1:${relayPort}`, MAIL_FROM: "book@example.com", SITE_URL: "https://book.example",
+  },
   stdio: "ignore",
 });
 
@@ -97,6 +128,12 @@ try {
     if (times > mostTimesSlower) slow.push(label);
   }
   assert.deepEqual(slow, []);
+
+  const disabled = await handOver();
+  assert.ok((await milliseconds("people/list")) <= mostTimesSlower * review, "people/list is slow");
+  await call("people/clear_claims", { id: disabled, count: 400 });
+  assert.deepEqual(JSON.parse(await call("trays/tray", { status: "waiting" })).counts, [0, 800, 0, 200]);
 } finally {
   server.kill();
+  relay.close();
 }
