@@ -1,7 +1,7 @@
 # Notes
 
 ## Open questions
-None.
+- **Should clearing be refused if the account was enabled and then disabled again while the confirmation was open?** It isn't, so long as the number is the same. The program goes by the account as it is when she confirms, since it keeps no history of who was disabled when.
 
 ## Rules that must always hold
 Who may see and do what:
