@@ -1,7 +1,7 @@
 # Notes
 
 ## Open questions
-- **Should clearing be refused if the account was enabled and then disabled again while the confirmation was open?** It isn't, so long as the number is the same. The program goes by the account as it is when she confirms, since it keeps no history of who was disabled when.
+None.
 
 ## Rules that must always hold
 Who may see and do what:
@@ -10,20 +10,22 @@ Who may see and do what:
 |-|-|-|-|
 | See the records and their histories | yes | yes | yes |
 | Send a claim | no | yes | yes |
-| See a claim, with its bodyweight, attempts and certificates | no | their own | all |
+| See a claim, with its bodyweight, year of birth, attempts and certificates | no | their own | all |
 | Correct or take back a claim that has never been approved | no | their own | her own |
 | Approve, decline, or withdraw an approval | no | no | yes |
 | See and tick off the certificates to recall | no | no | yes |
 | Clear a disabled account's waiting and declined claims | no | no | yes |
 | Appoint another secretary, or load the sample | no | no | yes |
 
+Each age group has its own three records in each class, and these rules hold in every group.
+
 1. Every step in a record's history is heavier than the one before, and on a later day.
 2. A history comes out the same whatever order the claims are approved in.
 3. Withdrawing an approval restores any records that it displaced, unless another approved lift also beats them.
 4. Only approved claims count, every approved claim counts, and it counts just as the lifter's card says.
-5. Before approving or withdrawing, the secretary sees which records it would cancel and whose certificates she'd recall. If that has changed by the time she presses, nothing is saved.
-6. A record that's cancelled has its certificate recalled, and a record that stands never does.
-7. Nobody but the claimant and a secretary learns a bodyweight, that a certificate was returned, or anything about a claim that holds no record.
+5. Before approving or withdrawing, the secretary sees which records it would cancel and whose certificates she'd recall, in all of the claim's groups at once. If a history in any of those groups has changed by the time she presses, nothing is saved. A change only in other groups doesn't stop her.
+6. A record that's cancelled has its certificate recalled, and a record that stands never does. Each record has its own certificate, so a lift can lose Junior and keep Youth.
+7. Nobody but the claimant and a secretary learns a bodyweight, a year of birth, that a certificate was returned, or anything about a claim that holds no record, beyond what the public records imply.
 8. Nobody sends, corrects or takes back a claim in someone else's name, and only a secretary decides one. Clearing (15) is the only other way for a real claim to go.
 9. Once a claim has been approved, its card never changes and it's never deleted.
 10. Nobody claims a lift that hasn't happened yet.
@@ -31,28 +33,36 @@ Who may see and do what:
 12. Each decision is added to its claim's list, with the secretary who made it, its time and any reason. No earlier one is changed or dropped while the claim exists.
 13. A lifter or coach can't send a claim while 200 of theirs are waiting or declined. A secretary has no limit.
 14. No invented lift denies or cancels a real record. So the sample is only loaded while no claim is approved, and no real claim is approved while it's loaded. A book that was saved with the two mixed still opens, and stays mixed until the sample is removed.
-15. Clearing a disabled account deletes all of its waiting and declined claims. It deletes no claim that was ever approved and nobody else's, and changes no record or recall. Nothing is deleted unless the account is disabled when the secretary confirms, and has just the number that she was asked about.
+15. Clearing a disabled account deletes all of its waiting and declined claims. It deletes no claim that was ever approved and nobody else's, and changes no record or recall. Nothing is deleted unless the account is disabled when the secretary confirms, and has just the number that she was asked about. It goes by the account as it is then, even if that was enabled and disabled again meanwhile.
 16. A new or changed name of a lifter, club, meet or account has something visible in it, as README.md defines that, though a club may be empty or only spaces. It has no control character, no line break, and none of the direction controls U+202A to U+202E and U+2066 to U+2069. A name that's saved already may stay, even when the rest of its card is corrected, and its claim can be decided.
+17. An approved lift counts in just the groups that its age fits, and no year of birth on an approved card makes any difference to Open.
+18. A card's year of birth is optional. If it has one, that's a whole number, and gives an age from 10 to 100.
 
 ## Other rules that a user would notice
 - The classes are women's 49, 53, 57, 61, 69, 77, 86 and +86 kg, and men's 60, 65, 70, 75, 85, 95, 110 and +110 kg, for lifts of any date. A class includes its limit, so 69.00 kg is in the 69 kg class and 69.01 kg isn't.
-- For now there are no age groups, and no minimum standards. Any approved lift takes a vacant record.
+- Age is the lift's year less the year of birth, whatever the birthday. Open has every lift, with or without a year. Youth is 13 to 17, and Junior is 15 to 20. Masters is 35–39, 40–44 and so on to 75–79, and then 80+, and a lift counts in its own band only.
+- One claim counts in every group that it fits, so it can set nine records, and one decision covers them all. The desk's counts and its warning of a waiting rival cover all of its groups too.
+- For now there are no minimum standards. Any approved lift takes a vacant record.
 - A claim counts once for each record: its best good snatch, its best good clean and jerk, and their total. A total needs a good lift of each kind.
 - Equalling a record doesn't break it.
-- Of lifts on the same day, only the heaviest is a step. If they weigh the same, the claim that was sent first holds it. Changing a claim's card counts as sending it anew, and sending the same card again doesn't. Bodyweight never breaks a tie, since that would give it away.
+- Of lifts on the same day, only the heaviest is a step. If they weigh the same, the claim that was sent first holds it. Changing a claim's card, even just its year of birth, counts as sending it anew, and sending the same card again doesn't. Bodyweight never breaks a tie, since that would give it away.
 - A claim that has been sent and ties with a record of its own day is shown to its claimant as at stake. She isn't told which was sent first until it's approved.
 - Approving says that the lifts happened. A claim that sets no record can be approved too, and becomes a record if the approval of the lift that beat it is withdrawn. Rule 2 depends on this.
 - Attempts are from 20 to 300 kg, and for now only whole kilograms, so an old lift of 102.5 kg can't be entered. The bar never goes down, and goes up after a good lift. An attempt that wasn't taken is entered as missed. A card needs at least one good lift.
 - A bodyweight is from 25 to 250 kg, to two decimal places.
-- A bodyweight stays out of the browser's storage, even though a reload then empties the claim form. The other text that was typed is only quoted, and stays in the browser for that account until they sign out.
+- A bodyweight and a year of birth stay out of the browser's storage, even though a reload then empties the claim form. The other text that was typed is only quoted, and stays in the browser for that account until they sign out.
 - A lift's date is from 1973, when the press was dropped from the total, up to the latest date that it is anywhere on Earth.
 - A secretary may approve a claim that she entered herself.
+- A review warns the secretary of the same lifter's other claims that give a different year of birth, whatever their date, class, claimant or status. Names are matched as for duplicates. A blank year differs from nothing, and the warning blocks no decision.
+- Claims that were saved before there were age groups have no year, so their records, recalls and ticks are Open's. To enter such a lift for its age groups, the claimant sends it again with the year. The first claim keeps its Open records, since it was sent first.
 - Decisions and certificates show the secretary's present name, so renaming her account changes the old ones too.
 - Declining a claim or withdrawing an approval needs a reason, which the claimant sees. Either claim can still be approved later.
 - Disabling an account leaves its claims, which can still be decided. Cleared claims are gone for good, with the reasons for declining them, even if the account is enabled again.
 - Correcting a declined claim sends it back to the secretary.
+- A certificate names its group, even if that's Open, and shows no year of birth or age.
 - A certificate counts as issued the moment that its lift becomes a record. If a cancelled record is restored, its recall is called off and its certificate is valid again.
 - A claimant is asked to return a recalled certificate until the secretary ticks it off. It then reads "Certificate returned", and still can't be printed. Unticking it brings the request back.
 - Visitors see the records without signing in, so record holders' names and clubs are public.
+- An address that names no group shows Open. The chosen group stays as a visitor moves between the records page and the classes' pages.
 - The public history doesn't show cancelled records, since those depend on the order of approval.
 - The sample's lifters are invented. While it's loaded, real claims can still be sent, corrected, declined and withdrawn, and its own can be decided. Removing it removes nothing else. Loading and removing it are the one exception to rules 8 to 12.
