@@ -1,0 +1,51 @@
+// A book that the built program saved at commit ec497d1, before there were age groups.
+//
+// "ann" had Ann's 80 / 100 of 2025-05-10 approved, and then "bo" had Bo's 85 / 90 of 2024-06-01.
+// That recalled Ann's snatch, which was ticked off.
+import gzip
+import test_tabs { css }
+import server/scenarios
+import ../share/card { Lift }
+import ./desk { public_steps }
+import ./main
+import ./old_book { returning_user }
+import ./recalls
+
+with scenarios, test_tabs
+
+const first_log: [u8] = embed "../test/ungrouped_book/state.0"
+const second_log: [u8] = embed "../test/ungrouped_book/state.1.gz"
+const end: [u8] = embed "../test/ungrouped_book/state.end"
+const repeats: [u8] = embed "../test/ungrouped_book/state.repeats"
+
+const anns_id = "803a85f51d022275e96a7d1d"
+
+fn play_on_ungrouped_book(scene: fn()) {
+  unpacked = gzip.decompress(second_log, 1 << 20)
+  files: [(Str, [u8])] = [
+    ("data/state.0", first_log),
+    ("data/state.1", unpacked),
+    ("data/state.end", end),
+    ("data/state.repeats", repeats),
+  ]
+
+  main.play_on(files, scene)
+}
+
+test "a book from before the groups keeps its histories, recall, tick and certificate addresses" {
+  play_on_ungrouped_book(() => {
+    (secretary, ann) = (returning_user("admin"), returning_user("ann"))
+    expect Lift.all.map(lift => public_steps(lift).join(", "))
+      == ["Bo 85", "Bo 90, Ann 100", "Bo 175, Ann 180"]
+    [recall] = secretary.send(Server.recalls.list()) else panic("only her snatch is recalled")
+    expect recall.claim_id == anns_id and recall.lift is :snatch and recall.is_returned
+
+    tab = ann.open_tab("/claims/{anns_id}")
+    expect tab.texts(css(".stakes .stamp"))
+      == ["Certificate returned", "Current record", "Current record"]
+    tab.visit("/claims/{anns_id}/certificates/total")
+    expect tab.is_visible("Print") and tab.screen().contains("total with 180 kg")
+    tab.visit("/claims/{anns_id}/certificates/snatch")
+    expect not tab.is_visible("Print")
+  })
+}

@@ -1,0 +1,2 @@
+
+3681170679 14014 22 2 5143

@@ -1,0 +1,1 @@
+K™’6ùpou¶ÁD8ã9v ã·÷K|±Z§.›®`u¤
