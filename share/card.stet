@@ -1,6 +1,7 @@
 // A lifter's card: what they did at one meet. A form shows the message that follows each `where`.
 import time
 import ./classes { Bodyweight, Category, WeightClass, class_for }
+import ./groups { AgeGroup, groups_for, is_possible_age }
 
 pub type Name = Text
   where not it.is_blank() and it.char_count() <= 80, "Enter a name of up to 80 characters."
@@ -9,6 +10,8 @@ pub type Club = Text where it.char_count() <= 80, "Keep the club's name to 80 ch
 
 // Until 1973 a total included the press.
 pub type LiftDate = time.Date where it.year >= 1973, "The record book begins in 1973."
+
+pub type BirthYear = Int where 0 <= it <= 9999, "Enter a year, such as 1998."
 
 pub type Kilos = Int where 20 <= it <= 300, "Enter 20 to 300 kg."
 pub type Outcome = good | missed
@@ -33,6 +36,7 @@ pub data Card {
   bodyweight: Bodyweight,
   snatch: Attempts,
   clean_and_jerk: Attempts,
+  birth_year: BirthYear? = none,
 }
 
 // The three kinds of record.
@@ -97,6 +101,28 @@ pub fn Card.weight_class(self) -> WeightClass {
   claim if result.up_to is some(limit) { @bodyweight.units <= limit * 100 }
 
   class_for(@category, @bodyweight)
+}
+
+// The birthday makes no difference.
+pub fn age_on(date: time.Date, birth_year: BirthYear?) -> Int? { date.year - (try birth_year) }
+
+pub fn Card.age(self) -> Int? { age_on(@date, @birth_year) }
+
+pub fn Card.has_possible_age(self) -> Bool {
+  claim result == if @birth_year is some(year) { 10 <= @date.year - year <= 100 }
+
+  is_possible_age(@age() else return true)
+}
+
+pub fn Card.groups(self) -> List<AgeGroup> {
+  claim every group: AgeGroup { result.has(group) == @fits(group) }
+
+  groups_for(@age())
+}
+
+// Whether a card counts in a group, worked out without the code above.
+pub spec fn Card.fits(self, group: AgeGroup) -> Bool {
+  group.is_for(if @birth_year is some(year) { @date.year - year } else { none })
 }
 
 // The server doesn't know where a meet was, so it allows the date in the world's earliest time

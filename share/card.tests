@@ -11,7 +11,13 @@ pub fn day(text: Str) -> time.Date { time.Date.parse(text) else panic("that isn'
 
 // A card in the women's 69 kg class. Each best lift is a second attempt, before a heavier miss. A
 // best of 0 stands for three misses.
-pub fn card_for(lifter: Str, date: Str, snatch: Int, clean_and_jerk: Int = 0) -> Card {
+pub fn card_for(
+  lifter: Str,
+  date: Str,
+  snatch: Int,
+  clean_and_jerk: Int = 0,
+  born: BirthYear? = none,
+) -> Card {
   Card {
     lifter,
     club: "Forge",
@@ -21,6 +27,7 @@ pub fn card_for(lifter: Str, date: Str, snatch: Int, clean_and_jerk: Int = 0) ->
     bodyweight: 68.45,
     snatch: attempts_with_best(snatch),
     clean_and_jerk: attempts_with_best(clean_and_jerk),
+    birth_year: born,
   }
 }
 
@@ -51,4 +58,31 @@ test "a lift has happened once its day has begun somewhere" {
   card = card_for("Ann", "2025-05-10", 80)
   expect card.has_happened(day("2025-05-09").start_of_day() + 10h)
   expect not card.has_happened(day("2025-05-09").start_of_day() + 599m)
+}
+
+test "the groups go by the lift's year less the year of birth, whatever the day" {
+  date = each("2025-01-01", "2025-12-31")
+  expect card_for("Ann", date, 80).groups() == [:open]
+  cases: List<(List<BirthYear>, Text)> = [
+    ([2015, 2013, 2004, 1991], "Open"),
+    ([2012, 2011], "Open, Youth"),
+    ([2010, 2008], "Open, Youth, Junior"),
+    ([2007, 2005], "Open, Junior"),
+    ([1990, 1986], "Open, Masters 35–39"),
+    ([1985], "Open, Masters 40–44"),
+    ([1946], "Open, Masters 75–79"),
+    ([1945, 1925], "Open, Masters 80+"),
+  ]
+
+  for (years, labels) in cases {
+    for year in years {
+      card = card_for("Ann", date, 80, born: year)
+      expect card.has_possible_age() and card.groups().map(it => it.label).join(", ") == labels
+    }
+  }
+}
+
+test "each Masters band's label gives its ages" {
+  group = AgeGroup.all[each(3..12)]
+  expect group.label == "Masters {group.youngest else 0}–{group.oldest else 0}"
 }

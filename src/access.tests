@@ -253,7 +253,7 @@ fn set_up_users(name: Str) -> Customer {
   expect signed_out.post("/_calls/sign_out", "").status() == 204
   (leaver, leaver_id) = invited("left-{name}", :secretary)
   for claimant in [copy user, copy leaver] {
-    _ = claimant.send(Server.claims.send(card_for("{name} lifter", "2025-05-10", 80)))
+    _ = claimant.send(Server.claims.send(card_for("{name} lifter", "2025-05-10", 80, born: 2009)))
   }
 
   Customer {

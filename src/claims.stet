@@ -184,6 +184,13 @@ fn check_card(card: Card, earlier: Card?, now: Moment) {
     fail calls.invalid("That day hasn't come yet.", field: "date")
   }
 
+  if not card.has_possible_age() {
+    fail calls.invalid(
+      "The lifter has to be 10 to 100 in the year of the lifts.",
+      field: "birth_year",
+    )
+  }
+
   if card.snatch.best() is none and card.clean_and_jerk.best() is none {
     fail calls.invalid("All six attempts are marked as missed, so there's nothing to claim.")
   }

@@ -6,8 +6,9 @@ import ./rows { Claim, Lifted, Recall }
 import ./state { State }
 
 // A claimant sends, corrects or takes back a claim that has never been approved. The lift has to
-// have happened, and the secretary's decisions stay as they were. The time of sending settles a
-// same-day tie, so a new card is stamped with the present, and an unchanged one keeps its stamp.
+// have happened, at a possible age, and the secretary's decisions stay as they were. The time of
+// sending settles a same-day tie, so a new card is stamped with the present, and an unchanged one
+// keeps its stamp.
 pub fn is_claimants_change(was: read Claim?, now: read Claim?, time_now: Moment) -> Bool {
   if was is some(earlier) and earlier.status.was_ever_approved() { return false }
   sent = now else return true
@@ -20,6 +21,7 @@ pub fn is_claimants_change(was: read Claim?, now: read Claim?, time_now: Moment)
   sent.status is :waiting
     and sent.sent_at == stamp
     and sent.card.has_happened(time_now)
+    and sent.card.has_possible_age()
     and sent.decisions == (was?.decisions else [])
 }
 

@@ -288,6 +288,12 @@ test "nobody claims a lift that hasn't happened yet" {
   expect not is_allowed("ann", current => put_first(edit current, early))
 }
 
+test "nobody saves a year of birth that gives an age under 10 or over 100" {
+  (year, is_possible) = each((2016, false), (2015, true), (1925, true), (1924, false))
+  sent = Claim { card: card_for("Ann", "2025-05-10", 80, born: year), sent_at: present }
+  expect is_possible == is_allowed("ann", current => put_first(edit current, sent))
+}
+
 test "only a secretary adds to the sample, and nobody's claim can be moved into it" {
   expect is_allowed("moira", secretary, current => current.claims.put("2", claim_by(sample_owner)))
   expect not is_allowed("ann", current => current.claims.put("2", claim_by(sample_owner)))

@@ -35,6 +35,13 @@ pub view CardFields(edit card: Draft<Card>) {
       autocomplete="off"
       data-never-store=""
     />
+    <Field
+      label="Year of birth (optional)"
+      value={edit @card.birth_year}
+      inputmode="numeric"
+      autocomplete="off"
+      data-never-store=""
+    />
   </div>
 
   <Heading number={2} title="The meet"/>

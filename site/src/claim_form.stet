@@ -36,7 +36,7 @@ view NewClaimScreen() at "/claim" in Layout {
     <Workings card={@draft} is_sent={false}>
       <button class="primary">"Send to the secretary"</button>
       <small class="muted">
-        "You're sending this as {@name}. Only you and the secretary see it. If it sets a record, the lifter's name, club, meet and best lift are published, but never the bodyweight."
+        "You're sending this as {@name}. Only you and the secretary see it. If it sets a record, the lifter's name, club, meet and best lift are published, but never the bodyweight or the year of birth."
       </small>
     </Workings>
   </form>

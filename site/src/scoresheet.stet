@@ -13,6 +13,19 @@ pub view Scoresheet(card: Card) {
       <div><dt>"Class"</dt><dd>{card.weight_class().label()}</dd></div>
       <div><dt>"Bodyweight (private)"</dt><dd>"{card.bodyweight} kg"</dd></div>
       <div>
+        <dt>"Born (private)"</dt>
+        <dd class="born">
+          if card.birth_year is some(year) and card.age() is some(age) {
+            "{year}, age {age}"
+          } else {
+            "Not given"
+          }
+        </dd>
+      </div>
+      <div>
+        <dt>"Groups"</dt><dd class="groups">{card.groups().map(it => it.label).join(", ")}</dd>
+      </div>
+      <div>
         <dt>"Club"</dt>
         <dd>
           {if card.club.is_blank() { "Unattached" } else { card.club }}

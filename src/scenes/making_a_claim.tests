@@ -1,4 +1,4 @@
-import test_tabs { BrowserTab, css, open_tab }
+import test_tabs { BrowserTab, TabStorageArea, css, open_tab }
 import server/scenarios { wait }
 import /share/card { card_for }
 import /src/account { joined, signed_in }
@@ -63,6 +63,7 @@ test "each mistake on a card is explained, and nothing is sent" {
       ("2nd clean and jerk", "99", "The bar can't go down from 100 kg."),
       ("3rd snatch", "860", "Enter 20 to 300 kg."),
       ("Bodyweight in kg", "6.9", "Enter a bodyweight from 25 to 250 kg, such as 68.45."),
+      ("Year of birth (optional)", "98765", "Enter a year, such as 1998."),
       ("Date of the lifts", "2027-03-05", "That day hasn't come yet."),
       ("Date of the lifts", "1924-06-01", "The record book begins in 1973."),
     )
@@ -71,6 +72,68 @@ test "each mistake on a card is explained, and nothing is sent" {
     tab.click("Send to the secretary")
     expect tab.texts(css(".field-error")) == [message]
     expect tab.value("Meet") == "Harbour Cup" and dee.send(Server.claims.mine()).is_empty()
+  })
+}
+
+test "a year that isn't whole or gives an impossible age is refused at its field, in a correction too" {
+  play(() => {
+    dee = joined("dee")
+    card = card_for("Dee", "2025-05-10", 80, born: 1990)
+    id = dee.send(Server.claims.send(card))
+    is_correction = each(false, true)
+    tab = dee.open_tab(if is_correction { "/claims/{id}/correct" } else { "/claim" })
+    if not is_correction { fill_card(tab) }
+    tab.type("Date of the lifts", each("2025-01-01", "2025-12-31"))
+    (typed, message) = each(
+      ("2016", "The lifter has to be 10 to 100 in the year of the lifts."),
+      ("1924", "The lifter has to be 10 to 100 in the year of the lifts."),
+      ("1990.5", "Enter a whole number."),
+    )
+
+    tab.type("Year of birth (optional)", typed)
+    tab.click(if is_correction { "Send it again" } else { "Send to the secretary" })
+    expect tab.texts(css(".field-error")) == [message]
+      and tab.is_focused("Year of birth (optional)")
+    expect dee.send(Server.claims.mine()).size == 1
+    expect dee.send(Server.claims.details(id)).own.card == card
+  })
+}
+
+test "a year of birth is shown on the card, and can be taken off it again" {
+  play(() => {
+    tab = joined("dee").open_tab("/claim")
+    fill_card(tab)
+    tab.type("Year of birth (optional)", "2008")
+    tab.click("Send to the secretary")
+    expect tab.texts(css(".born, .groups")) == ["2008, age 16", "Open, Youth, Junior"]
+    tab.click("Correct")
+    tab.type("Year of birth (optional)", "")
+    tab.click("Send it again")
+    expect tab.texts(css(".born, .groups")) == ["Not given", "Open"]
+  })
+}
+
+fn all_stored(tab: BrowserTab) -> Text {
+  areas: [TabStorageArea] = [:local, :session, :device, :tab, :unsent]
+  areas.flat_map(area => tab.stored_keys(area).filter_map(key => tab.stored(area, key))).join(" ")
+}
+
+test "a year of birth stays out of the browser's storage, though the other typing is kept" {
+  play(() => {
+    bo = joined("bo")
+    id = bo.send(Server.claims.send(card_for("Bo", "2025-05-10", 60, born: 2008)))
+    tab = bo.open_tab(each("/claim", "/claims/{id}/correct"))
+    fill_card(tab)
+    tab.type("Year of birth (optional)", "2009")
+    if each(true, false) {
+      tab.set_network(:offline)
+      tab.click(css("form .primary"))
+    }
+
+    wait(5s)
+    tab.hide()
+    expect all_stored(tab).contains("Harbour Cup")
+    expect not all_stored(tab).contains("2009") and not all_stored(tab).contains("2008")
   })
 }
 
