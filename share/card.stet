@@ -1,7 +1,7 @@
 // A lifter's card: what they did at one meet. A form shows the message that follows each `where`.
 import time
 import ./classes { Bodyweight, Category, WeightClass, class_for }
-import ./groups { AgeGroup, groups_for, is_possible_age }
+import ./groups { AgeGroup, Division, groups_for, is_possible_age }
 
 pub type Name = Text
   where not it.is_blank() and it.char_count() <= 80, "Enter a name of up to 80 characters."
@@ -123,6 +123,10 @@ pub fn Card.groups(self) -> List<AgeGroup> {
 // Whether a card counts in a group, worked out without the code above.
 pub spec fn Card.fits(self, group: AgeGroup) -> Bool {
   group.is_for(if @birth_year is some(year) { @date.year - year } else { none })
+}
+
+pub spec fn Card.is_in(self, division: Division) -> Bool {
+  @weight_class() == division.class and @fits(division.group)
 }
 
 // The server doesn't know where a meet was, so it allows the date in the world's earliest time

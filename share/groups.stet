@@ -1,4 +1,5 @@
 // The age groups. Each has its own three records in every weight class.
+import ./classes { WeightClass }
 
 // A group is for the ages from `youngest` through `oldest`.
 pub table AgeGroup | label: Str      | youngest: Int? | oldest: Int? {
@@ -16,6 +17,9 @@ pub table AgeGroup | label: Str      | youngest: Int? | oldest: Int? {
   masters_75       | "Masters 75–79" | 75             | 79
   masters_80       | "Masters 80+"   | 80             | none
 }
+
+// One class of one age group, which has three records.
+pub data Division { class: WeightClass, group: AgeGroup = :open }
 
 fn AgeGroup.admits(self, age: Int?) -> Bool {
   youngest = @youngest else return true

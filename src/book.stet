@@ -6,6 +6,7 @@ import time
 import server/store
 import ../share/card { Lift }
 import ../share/classes { WeightClass }
+import ../share/groups { AgeGroup, Division }
 import ../share/status { Standing }
 import ../share/steps { History, Stake, Step }
 import ./history { Mark }
@@ -20,28 +21,30 @@ pub fn mark_of(claim_id: Str, lifted: Lifted, lift: Lift) -> Mark? {
   Mark { date: lifted.date, kilos: try lifted.bests.kilos(lift), sent_at: lifted.sent_at, claim_id }
 }
 
-fn in_class(db: State, class: WeightClass) -> List<(Text, Lifted)> {
-  claim every (id, lifted) in result { db.approved().row(id) == lifted and lifted.class == class }
+fn in_division(db: State, division: Division) -> List<(Text, Lifted)> {
+  claim every (id, lifted) in result { db.approved().row(id) == lifted and lifted.is_in(division) }
   claim every id: Text {
-    if db.approved().row(id) is some(lifted) and lifted.class == class { result.has((id, lifted)) }
+    if db.approved().row(id) is some(lifted) and lifted.is_in(division) { result.has((id, lifted)) }
   }
 
-  db.approved().all_with_key(it => it.class, class.name).to_list()
+  db.approved()
+    .all_with_key(it => it.division, (division.class.name, division.group.name))
+    .to_list()
 }
 
-fn marks(db: State, class: WeightClass, lift: Lift) -> List<Mark> {
-  claim if db.is_valid() { are_marks(db, class, lift, result) }
+fn marks(db: State, division: Division, lift: Lift) -> List<Mark> {
+  claim if db.is_valid() { are_marks(db, division, lift, result) }
 
-  in_class(db, class).filter_map(((id, lifted)) => mark_of(id, lifted, lift))
+  in_division(db, division).filter_map(((id, lifted)) => mark_of(id, lifted, lift))
 }
 
 // The marks that are steps in a record's history, oldest first.
-pub fn holders(db: State, class: WeightClass, lift: Lift) -> List<Mark> {
-  claim if db.is_valid() { are_holders(db, class, lift, result) }
+pub fn holders(db: State, division: Division, lift: Lift) -> List<Mark> {
+  claim if db.is_valid() { are_holders(db, division, lift, result) }
 
-  found = marks(db, class, lift)
+  found = marks(db, division, lift)
   proof {
-    if db.is_valid() { steps_are_holders(db, class, lift, found) }
+    if db.is_valid() { steps_are_holders(db, division, lift, found) }
   }
 
   history.steps(found)
@@ -49,24 +52,34 @@ pub fn holders(db: State, class: WeightClass, lift: Lift) -> List<Mark> {
 
 pub fn holds_record(db: State, claim_id: Str, lift: Lift) -> Bool {
   lifted = db.approved().get(claim_id) else return false
-  holders(db, lifted.class, lift).any(mark => mark.claim_id == claim_id)
+  holders(db, Division { class: lifted.class }, lift).any(mark => mark.claim_id == claim_id)
 }
 
 // Every record's holders. A list works these out once, and not for each of its rows.
-pub type Holders { by_class: List<List<List<Mark>>> }
-  where by_class.size == WeightClass.all.size and by_class.all(it => it.size == Lift.all.size)
+pub type Holders { by_group: List<List<List<List<Mark>>>> }
+  where by_group.size == AgeGroup.all.size and by_group.all(by_class => {
+    by_class.size == WeightClass.all.size and by_class.all(it => it.size == Lift.all.size)
+  })
 
 pub fn Holders.new(db: State) -> Holders {
   claim if db.is_valid() { result.are_of(db) }
 
-  Holders { by_class: WeightClass.all.map(class => Lift.all.map(lift => holders(db, class, lift))) }
+  Holders {
+    by_group: AgeGroup.all.map(group => {
+      WeightClass.all.map(
+        class => Lift.all.map(lift => holders(db, Division { class, group }, lift))
+      )
+    }),
+  }
 }
 
-fn Holders.of(self, class: WeightClass, lift: Lift) -> [Mark] { @by_class[Int(class)][Int(lift)] }
+fn Holders.of(self, division: Division, lift: Lift) -> [Mark] {
+  @by_group[Int(division.group)][Int(division.class)][Int(lift)]
+}
 
 pub spec fn Holders.are_of(self, db: State) -> Bool {
-  every class: WeightClass {
-    every lift: Lift { are_holders(db, class, lift, @of(class, lift)) }
+  every division: Division {
+    every lift: Lift { are_holders(db, division, lift, @of(division, lift)) }
   }
 }
 
@@ -74,22 +87,22 @@ pub fn standing(
   db: State,
   held: Holders,
   claim_id: Str,
-  class: WeightClass,
+  division: Division,
   lift: Lift,
 ) -> Standing {
   proved require if db.is_valid() { held.are_of(db) }
-  claim if db.is_valid() { result == meaning.standing_at(db, class, lift, claim_id) }
+  claim if db.is_valid() { result == meaning.standing_at(db, division, lift, claim_id) }
 
   if db.recalls().get((claim_id, lift.name)) is some(recall) {
     return if recall.is_returned { :returned } else { :recalled }
   }
 
-  marks_held = held.of(class, lift)
-  prove if db.is_valid() { are_holders(db, class, lift, marks_held) }
+  marks_held = held.of(division, lift)
+  prove if db.is_valid() { are_holders(db, division, lift, marks_held) }
   position = marks_held.find_where(mark => mark.claim_id == claim_id) else return :no_record
   spec last = marks_held[marks_held.size - 1]
   prove if db.is_valid() {
-    is_record(db, class, lift, last.claim_id)
+    is_record(db, division, lift, last.claim_id)
       and step_at(db, lift, last.claim_id)?.kilos == last.kilos
   }
 
@@ -111,15 +124,15 @@ fn steps_for(db: State, marks: [Mark]) -> List<Step> {
   marks.map(mark => step_for(db, mark))
 }
 
-pub fn steps_of(db: State, class: WeightClass, lift: Lift) -> List<Step> {
-  claim if db.is_valid() { is_history(db, class, lift, result) }
+pub fn steps_of(db: State, division: Division, lift: Lift) -> List<Step> {
+  claim if db.is_valid() { is_history(db, division, lift, result) }
 
-  held = holders(db, class, lift)
+  held = holders(db, division, lift)
   steps = steps_for(db, held)
   proof {
     if db.is_valid() {
-      names_are_the_cards(db, db, class, lift, held, steps)
-      holders_make_history(db, class, lift, held, steps)
+      names_are_the_cards(db, db, division, lift, held, steps)
+      holders_make_history(db, division, lift, held, steps)
     }
   }
 
@@ -127,25 +140,25 @@ pub fn steps_of(db: State, class: WeightClass, lift: Lift) -> List<Step> {
 }
 
 // Today's record, or none if it's vacant.
-pub fn latest(db: State, class: WeightClass, lift: Lift) -> Step? {
-  claim if db.is_valid() { is_latest(db, class, lift, result) }
+pub fn latest(db: State, division: Division, lift: Lift) -> Step? {
+  claim if db.is_valid() { is_latest(db, division, lift, result) }
 
-  steps_of(db, class, lift).last()
+  steps_of(db, division, lift).last()
 }
 
 // The record as it stood at the end of a day, or none if it was vacant.
 pub fn record_on(
   db: State,
   held: Holders,
-  class: WeightClass,
+  division: Division,
   lift: Lift,
   date: time.Date,
 ) -> Step? {
-  step_for(db, try held.of(class, lift).last_where(mark => mark.date <= date))
+  step_for(db, try held.of(division, lift).last_where(mark => mark.date <= date))
 }
 
-pub fn histories(db: State, class: WeightClass) -> List<History> {
-  Lift.all.map(lift => History { lift, steps: steps_of(db, class, lift) })
+pub fn histories(db: State, division: Division) -> List<History> {
+  Lift.all.map(lift => History { lift, steps: steps_of(db, division, lift) })
 }
 
 // Compares each history with the claim and without it. So if the claim is approved this says what
@@ -163,9 +176,12 @@ fn stake(db: State, id: Str, saved: Claim, lift: Lift) -> Stake {
   claim if db.is_valid() { is_true_stake(result, db, id, saved) }
 
   lifted = saved.lifted()
-  var rivals = marks(db, lifted.class, lift).filter(mark => mark.claim_id != id)
+  var rivals = marks(db, Division { class: lifted.class }, lift).filter(mark => mark.claim_id != id)
   without_claim = history.steps(rivals)
-  proof if db.is_valid() { rivals_alone(db, id, lifted.class, lift, rivals) }
+  proof if db.is_valid() {
+    rivals_alone(db, id, Division { class: lifted.class }, lift, rivals)
+  }
+
   if mark_of(id, lifted, lift) is some(own) { rivals.push(own) }
   with_claim = history.steps(rivals)
   proof if db.is_valid() { rivals_and_claim(db, id, saved, lift, rivals) }
@@ -195,7 +211,7 @@ pub fn effect(db: State, held: Holders, id: Str, saved: Claim) -> Effect {
   var found = Effect {}
   for lift in Lift.all {
     own = mark_of(id, lifted, lift) else continue
-    steps = held.of(lifted.class, lift)
+    steps = held.of(Division { class: lifted.class }, lift)
     if steps.any(it => it.keeps_out(own)) { continue }
     found.sets += 1
 
@@ -212,12 +228,12 @@ pub fn effect(db: State, held: Holders, id: Str, saved: Claim) -> Effect {
 
 // Recalls the certificate of each record in a class that has been cancelled since `before`, and
 // calls off the recall of each that stands again.
-pub fn update_recalls(edit db: State, before: State, class: WeightClass, now: Moment) {
+pub fn update_recalls(edit db: State, before: State, division: Division, now: Moment) {
   claim db.differs_only_in_recalls(old db)
   claim if before.is_valid()
       and (old db).is_valid()
       and identical((old db).recalls(), before.recalls()) {
-    outcomes.has_due_recalls(before, db, class, now)
+    outcomes.has_due_recalls(before, db, division, now)
   }
 
   spec start = db
@@ -230,7 +246,7 @@ pub fn update_recalls(edit db: State, before: State, class: WeightClass, now: Mo
         every id: Text {
           db.recalls().row((id, other.name))
             == if Int(other) < at {
-              outcomes.due_recall(before, start, class, other, id, now)
+              outcomes.due_recall(before, start, division, other, id, now)
             } else {
               before.recalls().row((id, other.name))
             }
@@ -238,10 +254,10 @@ pub fn update_recalls(edit db: State, before: State, class: WeightClass, now: Mo
       }
     }
 
-    (held, still_held) = (holder_ids(before, class, lift), holder_ids(db, class, lift))
+    (held, still_held) = (holder_ids(before, division, lift), holder_ids(db, division, lift))
     prove if start.is_valid() { db.is_valid() }
     prove every id: Text {
-      is_record(db, class, lift, id) == is_record(start, class, lift, id)
+      is_record(db, division, lift, id) == is_record(start, division, lift, id)
     }
 
     move_recalls(edit db.recalls(), lift, held, still_held, now)
@@ -249,17 +265,17 @@ pub fn update_recalls(edit db: State, before: State, class: WeightClass, now: Mo
 
   prove every lift: Lift {
     every id: Text {
-      is_record(db, class, lift, id) == is_record(start, class, lift, id)
+      is_record(db, division, lift, id) == is_record(start, division, lift, id)
     }
   }
 }
 
-fn holder_ids(db: State, class: WeightClass, lift: Lift) -> List<Text> {
+fn holder_ids(db: State, division: Division, lift: Lift) -> List<Text> {
   claim if db.is_valid() {
-    every id: Text { result.has(id) == is_record(db, class, lift, id) }
+    every id: Text { result.has(id) == is_record(db, division, lift, id) }
   }
 
-  holders(db, class, lift).map(mark => mark.claim_id)
+  holders(db, division, lift).map(mark => mark.claim_id)
 }
 
 fn move_recalls(

@@ -2,26 +2,27 @@
 part of book
 
 // Whether these are just the approved lifts that compete for a record.
-spec fn are_marks(db: State, class: WeightClass, lift: Lift, marks: [Mark]) -> Bool {
-  (every mark in marks { mark_at(db, class, lift, mark.claim_id) == mark }) and every id: Text {
-    if mark_at(db, class, lift, id) is some(mark) { marks.has(mark) }
+spec fn are_marks(db: State, division: Division, lift: Lift, marks: [Mark]) -> Bool {
+  (every mark in marks { mark_at(db, division, lift, mark.claim_id) == mark }) and every id: Text {
+    if mark_at(db, division, lift, id) is some(mark) { marks.has(mark) }
   }
 }
 
 // What `is_history` says, but of marks.
-pub spec fn are_holders(db: State, class: WeightClass, lift: Lift, holders: [Mark]) -> Bool {
+pub spec fn are_holders(db: State, division: Division, lift: Lift, holders: [Mark]) -> Bool {
   are_records = every mark in holders {
-    mark_at(db, class, lift, mark.claim_id) == mark and is_record(db, class, lift, mark.claim_id)
+    mark_at(db, division, lift, mark.claim_id) == mark
+      and is_record(db, division, lift, mark.claim_id)
   }
 
   none_is_missing = every id: Text {
-    if is_record(db, class, lift, id) {
-      mark_at(db, class, lift, id) is some(mark) and holders.has(mark)
+    if is_record(db, division, lift, id) {
+      mark_at(db, division, lift, id) is some(mark) and holders.has(mark)
     }
   }
 
   none_is_passed_over = every id: Text {
-    if mark_at(db, class, lift, id) is some(mark) {
+    if mark_at(db, division, lift, id) is some(mark) {
       any step in holders { step.date <= mark.date and step.kilos >= mark.kilos }
     }
   }
@@ -29,9 +30,9 @@ pub spec fn are_holders(db: State, class: WeightClass, lift: Lift, holders: [Mar
   holders.strictly_sorted(history.rises) and are_records and none_is_missing and none_is_passed_over
 }
 
-proof fn steps_are_holders(db: State, class: WeightClass, lift: Lift, marks: [Mark]) {
-  require are_marks(db, class, lift, marks)
-  claim are_holders(db, class, lift, history.steps(marks))
+proof fn steps_are_holders(db: State, division: Division, lift: Lift, marks: [Mark]) {
+  require are_marks(db, division, lift, marks)
+  claim are_holders(db, division, lift, history.steps(marks))
 }
 
 // Whether each step is the mark in the same place, with the names from its row of the book.
@@ -54,14 +55,14 @@ spec fn are_shown(db: State, lift: Lift, marks: [Mark], steps: [Step]) -> Bool {
 proof fn names_are_the_cards(
   db: State,
   other: State,
-  class: WeightClass,
+  division: Division,
   lift: Lift,
   marks: [Mark],
   steps: [Step],
 ) {
   require db.is_valid(), are_named(db, marks, steps)
   require every mark in marks {
-    mark_at(other, class, lift, mark.claim_id) == mark
+    mark_at(other, division, lift, mark.claim_id) == mark
       and approved_card(other, mark.claim_id) == approved_card(db, mark.claim_id)
   }
 
@@ -70,11 +71,11 @@ proof fn names_are_the_cards(
 
 proof fn holders_make_history(
   db: State,
-  class: WeightClass,
+  division: Division,
   lift: Lift,
   holders: [Mark],
   steps: [Step],
 ) {
-  require are_holders(db, class, lift, holders), are_shown(db, lift, holders, steps)
-  claim is_history(db, class, lift, steps)
+  require are_holders(db, division, lift, holders), are_shown(db, lift, holders, steps)
+  claim is_history(db, division, lift, steps)
 }

@@ -6,7 +6,7 @@ import time
 import server/backend { After, Tx, User }
 import server/private_rows { Private }
 import ../share/card { Card, Lift }
-import ../share/classes { WeightClass }
+import ../share/groups { Division }
 import ../share/status { Standing, Status }
 import ./access { Filed }
 import ./account
@@ -35,20 +35,20 @@ fn shown(filed: Filed) -> OwnClaim {
   OwnClaim { id: filed.id, card: filed.saved.card, status: filed.saved.status }
 }
 
-pub spec fn standings_at(db: State, class: WeightClass, id: Text) -> [LiftStanding] {
-  Lift.all.map(lift => LiftStanding { lift, standing: meaning.standing_at(db, class, lift, id) })
+pub spec fn standings_at(db: State, division: Division, id: Text) -> [LiftStanding] {
+  Lift.all.map(lift => LiftStanding { lift, standing: meaning.standing_at(db, division, lift, id) })
 }
 
 fn standings(db: State, held: Holders, filed: Filed) -> List<LiftStanding> {
   proved require if db.is_valid() { held.are_of(db) }
   claim if db.is_valid() {
-    result == standings_at(db, filed.saved.card.weight_class(), filed.id)
+    result == standings_at(db, Division { class: filed.saved.card.weight_class() }, filed.id)
   }
 
-  class = filed.saved.card.weight_class()
+  division = Division { class: filed.saved.card.weight_class() }
   Lift.all.map(lift => LiftStanding {
     lift,
-    standing: book.standing(db, held, filed.id, class, lift),
+    standing: book.standing(db, held, filed.id, division, lift),
   })
 }
 
@@ -56,7 +56,9 @@ export query details(user: User, db: State, id: Text) -> ClaimDetails {
   // Nobody is given a certificate to print for a lift that isn't a record.
   claim if succeeds and db.is_valid() {
     every it in result.standings {
-      if it.standing.has_certificate { is_record(db, result.own.card.weight_class(), it.lift, id) }
+      if it.standing.has_certificate {
+        is_record(db, Division { class: result.own.card.weight_class() }, it.lift, id)
+      }
     }
   }
 
@@ -100,7 +102,10 @@ export query mine(user: User, db: State) -> List<ListedClaim> {
 
 spec fn is_listing(db: State, own: [Filed], rows: [ListedClaim]) -> Bool {
   rows.size == own.size and every at, filed in own {
-    rows[at] == listed(filed, standings_at(db, filed.saved.card.weight_class(), filed.id))
+    rows[at] == listed(
+      filed,
+      standings_at(db, Division { class: filed.saved.card.weight_class() }, filed.id),
+    )
   }
 }
 

@@ -2,6 +2,7 @@ import calls { Edit }
 import tasks
 import server/scenarios { TestClient, anonymous, kill, start, wait }
 import ../share/card { Lift, card_for }
+import ../share/groups { AgeGroup }
 import ./account { joined, signed_in }
 import ./claims
 import ./main { play }
@@ -31,9 +32,19 @@ pub fn approved(secretary: TestClient, claimant: TestClient, card: Card) -> Text
 }
 
 // The steps that a visitor is sent for a record of the women's 69 kg class.
-pub fn public_steps(lift: Lift) -> List<Text> {
-  histories = anonymous().send(Server.records.histories(:women_69))
+pub fn public_steps(lift: Lift, group: AgeGroup = :open) -> List<Text> {
+  histories = anonymous().send(Server.records.histories(:women_69, group: group))
   histories[Int(lift)].steps.map(step => "{step.lifter} {step.kilos}")
+}
+
+// The same for all three records of a group, as in "Ann 80 / Bo 90, Ann 100 / Ann 180".
+pub fn public_book(group: AgeGroup) -> Text {
+  Lift.all.map(lift => public_steps(lift, group: group).join(", ")).join(" / ")
+}
+
+// The groups that have a record in the women's 69 kg class.
+pub fn groups_in_use() -> List<AgeGroup> {
+  AgeGroup.all.filter(group => Lift.all.any(it => not public_steps(it, group: group).is_empty()))
 }
 
 test "a claim counts once it's approved, for its best good lifts and their total" {
@@ -158,6 +169,33 @@ test "the history is the same in all 24 orders of approving four claims" {
       expect public_steps(:snatch) == ["Dee 80", "Ann 84"]
       for id in ids { withdraw_approval(secretary, id) }
     }
+  })
+}
+
+// ## Age groups
+
+test "a lift counts in its own Masters band only, in all six orders of approval" {
+  play(() => {
+    (secretary, coach) = (signed_in("admin"), joined("coach"))
+    ids = [
+      card_for("Di", "2024-12-31", 70, 90, born: 1985),
+      card_for("Di", "2025-01-01", 65, 85, born: 1985),
+      card_for("Eve", "2023-03-01", 75, 95, born: 1980),
+    ].map(card => coach.send(Server.claims.send(card)))
+
+    for position in each([0, 1, 2], [0, 2, 1], [1, 0, 2], [1, 2, 0], [2, 0, 1], [2, 1, 0]) {
+      approve_claim(secretary, ids[position])
+    }
+
+    expect groups_in_use() == [:open, :masters_35, :masters_40]
+    expect public_book(:open) == "Eve 75 / Eve 95 / Eve 170"
+    expect public_book(:masters_40) == "Eve 75 / Eve 95 / Eve 170"
+    expect public_book(:masters_35) == "Di 70 / Di 90 / Di 160"
+
+    withdraw_approval(secretary, ids[2])
+    expect public_book(:open) == "Di 70 / Di 90 / Di 160"
+    expect public_book(:masters_40) == "Di 65 / Di 85 / Di 150"
+    expect public_book(:masters_35) == "Di 70 / Di 90 / Di 160"
   })
 }
 

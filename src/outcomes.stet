@@ -1,7 +1,7 @@
 // What an approval or a withdrawal does to the records, and what its preview promises. Like
 // meaning.stet, this is only for claims.
 import ../share/card { Card, Lift }
-import ../share/classes { WeightClass }
+import ../share/groups { Division }
 import ../share/steps { Stake }
 import ./history { beats }
 import ./meaning {
@@ -31,18 +31,18 @@ pub spec fn is_with(other: State, db: State, id: Text, saved: Claim) -> Bool {
 pub spec fn is_cancelled(
   before: State,
   after: State,
-  class: WeightClass,
+  division: Division,
   lift: Lift,
   id: Text,
 ) -> Bool {
-  is_record(before, class, lift, id) and not is_record(after, class, lift, id)
+  is_record(before, division, lift, id) and not is_record(after, division, lift, id)
 }
 
 // Whether a stake tells the truth about the book without a claim and with it: what the history is
 // without it, whether it sets a record, and just which records it cancels.
 pub spec fn foretells(
   stake: Stake,
-  class: WeightClass,
+  division: Division,
   without_it: State,
   with_it: State,
   id: Text,
@@ -51,19 +51,19 @@ pub spec fn foretells(
   lift = stake.lift
   are_cancelled = every step in stake.displaced {
     any other: Text {
-      is_cancelled(without_it, with_it, class, lift, other)
+      is_cancelled(without_it, with_it, division, lift, other)
         and step_at(without_it, lift, other) == step
     }
   }
 
   none_is_missing = every other: Text {
-    if is_cancelled(without_it, with_it, class, lift, other) {
+    if is_cancelled(without_it, with_it, division, lift, other) {
       step_at(without_it, lift, other) is some(step) and stake.displaced.has(step)
     }
   }
 
-  is_history(without_it, class, lift, stake.others)
-    and stake.sets_record == is_record(with_it, class, lift, id)
+  is_history(without_it, division, lift, stake.others)
+    and stake.sets_record == is_record(with_it, division, lift, id)
     and stake.displaced.strictly_sorted(climbs)
     and are_cancelled
     and none_is_missing
@@ -83,11 +83,12 @@ pub spec fn is_foretold(
     and (every stake in stakes {
       stake.date == card.date
         and stake.kilos == card.counts_for(stake.lift)
-        and foretells(stake, card.weight_class(), without_it, with_it, id)
+        and foretells(stake, Division { class: card.weight_class() }, without_it, with_it, id)
     })
-    and every class: WeightClass {
+    and every division: Division {
       every lift: Lift {
-        class == card.weight_class() or has_same_records(without_it, with_it, class, lift)
+        division == Division { class: card.weight_class() }
+          or has_same_records(without_it, with_it, division, lift)
       }
     }
 }
@@ -109,15 +110,15 @@ pub proof fn other_classes_stay(
   with_it: State,
   id: Text,
   saved: Claim,
-  class: WeightClass,
+  division: Division,
   lift: Lift,
 ) {
   require is_without(without_it, db, id), is_with(with_it, db, id, saved)
-  require class != saved.card.weight_class()
-  claim has_same_records(without_it, with_it, class, lift)
+  require division != Division { class: saved.card.weight_class() }
+  claim has_same_records(without_it, with_it, division, lift)
 
   prove every other: Text {
-    mark_at(without_it, class, lift, other) == mark_at(with_it, class, lift, other)
+    mark_at(without_it, division, lift, other) == mark_at(with_it, division, lift, other)
   }
 }
 
@@ -126,40 +127,40 @@ pub proof fn other_classes_stay(
 pub spec fn is_restored(
   before: State,
   after: State,
-  class: WeightClass,
+  division: Division,
   lift: Lift,
   id: Text,
 ) -> Bool {
   none_is_lost = every other: Text {
-    other == id or not is_cancelled(before, after, class, lift, other)
+    other == id or not is_cancelled(before, after, division, lift, other)
   }
 
   are_restored = every other: Text {
-    if other != id and mark_at(before, class, lift, other) is some(own) {
-      is_record(after, class, lift, other) == every rival: Text {
-        if rival != id and mark_at(before, class, lift, rival) is some(mark) {
+    if other != id and mark_at(before, division, lift, other) is some(own) {
+      is_record(after, division, lift, other) == every rival: Text {
+        if rival != id and mark_at(before, division, lift, rival) is some(mark) {
           not beats(mark, own)
         }
       }
     }
   }
 
-  not is_record(after, class, lift, id) and none_is_lost and are_restored
+  not is_record(after, division, lift, id) and none_is_lost and are_restored
 }
 
 pub proof fn withdrawing_restores(
   before: State,
   after: State,
-  class: WeightClass,
+  division: Division,
   lift: Lift,
   id: Text,
 ) {
   require is_without(after, before, id)
-  claim is_restored(before, after, class, lift, id)
+  claim is_restored(before, after, division, lift, id)
 
   prove every other: Text {
-    mark_at(after, class, lift, other)
-      == if other == id { none } else { mark_at(before, class, lift, other) }
+    mark_at(after, division, lift, other)
+      == if other == id { none } else { mark_at(before, division, lift, other) }
   }
 }
 
@@ -168,20 +169,20 @@ pub proof fn withdrawing_restores(
 pub spec fn due_recall(
   before: State,
   after: State,
-  class: WeightClass,
+  division: Division,
   lift: Lift,
   id: Text,
   now: Moment,
 ) -> Recall? {
-  if is_record(after, class, lift, id) { return none }
-  if is_record(before, class, lift, id) { return Recall { claim_id: id, lift, since: now } }
+  if is_record(after, division, lift, id) { return none }
+  if is_record(before, division, lift, id) { return Recall { claim_id: id, lift, since: now } }
   before.recalls().row((id, lift.name))
 }
 
-pub spec fn has_due_recalls(before: State, after: State, class: WeightClass, now: Moment) -> Bool {
+pub spec fn has_due_recalls(before: State, after: State, division: Division, now: Moment) -> Bool {
   every lift: Lift {
     every id: Text {
-      after.recalls().row((id, lift.name)) == due_recall(before, after, class, lift, id, now)
+      after.recalls().row((id, lift.name)) == due_recall(before, after, division, lift, id, now)
     }
   }
 }

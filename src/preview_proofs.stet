@@ -2,10 +2,10 @@
 part of book
 
 // Whether these hold the record in any book that's `db` without the claim.
-spec fn hold_without(db: State, id: Text, class: WeightClass, lift: Lift, holders: [Mark]) -> Bool {
+spec fn hold_without(db: State, id: Text, division: Division, lift: Lift, holders: [Mark]) -> Bool {
   opaque
   every other: State {
-    if is_without(other, db, id) { are_holders(other, class, lift, holders) }
+    if is_without(other, db, id) { are_holders(other, division, lift, holders) }
   }
 }
 
@@ -14,44 +14,44 @@ spec fn hold_with(db: State, id: Text, saved: Claim, lift: Lift, holders: [Mark]
   opaque
   every other: State {
     if is_with(other, db, id, saved) {
-      are_holders(other, saved.card.weight_class(), lift, holders)
+      are_holders(other, Division { class: saved.card.weight_class() }, lift, holders)
     }
   }
 }
 
-proof fn rivals_alone(db: State, id: Text, class: WeightClass, lift: Lift, rivals: [Mark]) {
+proof fn rivals_alone(db: State, id: Text, division: Division, lift: Lift, rivals: [Mark]) {
   require every mark in rivals {
-    mark.claim_id != id and mark_at(db, class, lift, mark.claim_id) == mark
+    mark.claim_id != id and mark_at(db, division, lift, mark.claim_id) == mark
   }
 
   require every rival: Text {
-    if rival != id and mark_at(db, class, lift, rival) is some(mark) { rivals.has(mark) }
+    if rival != id and mark_at(db, division, lift, rival) is some(mark) { rivals.has(mark) }
   }
 
-  claim hold_without(db, id, class, lift, history.steps(rivals))
+  claim hold_without(db, id, division, lift, history.steps(rivals))
 
   prove every other: State {
-    if is_without(other, db, id) { are_holders(other, class, lift, history.steps(rivals)) }
+    if is_without(other, db, id) { are_holders(other, division, lift, history.steps(rivals)) }
   } by {
     prove every rival: Text {
-      mark_at(other, class, lift, rival)
-        == if rival == id { none } else { mark_at(db, class, lift, rival) }
+      mark_at(other, division, lift, rival)
+        == if rival == id { none } else { mark_at(db, division, lift, rival) }
     }
 
-    steps_are_holders(other, class, lift, rivals)
+    steps_are_holders(other, division, lift, rivals)
   }
 }
 
 proof fn rivals_and_claim(db: State, id: Text, saved: Claim, lift: Lift, marks: [Mark]) {
-  spec class = saved.card.weight_class()
+  spec division = Division { class: saved.card.weight_class() }
   spec own = mark_of(id, saved.lifted(), lift)
 
   require every mark in marks {
-    mark == if mark.claim_id == id { own } else { mark_at(db, class, lift, mark.claim_id) }
+    mark == if mark.claim_id == id { own } else { mark_at(db, division, lift, mark.claim_id) }
   }
 
   require every rival: Text {
-    if rival != id and mark_at(db, class, lift, rival) is some(mark) { marks.has(mark) }
+    if rival != id and mark_at(db, division, lift, rival) is some(mark) { marks.has(mark) }
   }
 
   require if own is some(mark) { marks.has(mark) }
@@ -59,14 +59,14 @@ proof fn rivals_and_claim(db: State, id: Text, saved: Claim, lift: Lift, marks: 
   claim hold_with(db, id, saved, lift, history.steps(marks))
 
   prove every other: State {
-    if is_with(other, db, id, saved) { are_holders(other, class, lift, history.steps(marks)) }
+    if is_with(other, db, id, saved) { are_holders(other, division, lift, history.steps(marks)) }
   } by {
     prove every rival: Text {
-      mark_at(other, class, lift, rival)
-        == if rival == id { own } else { mark_at(db, class, lift, rival) }
+      mark_at(other, division, lift, rival)
+        == if rival == id { own } else { mark_at(db, division, lift, rival) }
     }
 
-    steps_are_holders(other, class, lift, marks)
+    steps_are_holders(other, division, lift, marks)
   }
 }
 
@@ -74,7 +74,7 @@ proof fn comparing_foretells(
   db: State,
   without_it: State,
   with_it: State,
-  class: WeightClass,
+  division: Division,
   id: Text,
   without_claim: [Mark],
   with_claim: [Mark],
@@ -84,34 +84,35 @@ proof fn comparing_foretells(
   spec lift = stake.lift
 
   require db.is_valid(), is_without(without_it, db, id), is_alike_but_for(with_it, db, id)
-  require are_holders(without_it, class, lift, without_claim)
-  require are_holders(with_it, class, lift, with_claim)
+  require are_holders(without_it, division, lift, without_claim)
+  require are_holders(with_it, division, lift, with_claim)
   require displaced == without_claim.filter(mark => not with_claim.has(mark))
   require are_named(db, without_claim, stake.others), are_named(db, displaced, stake.displaced)
   require stake.sets_record == with_claim.any(mark => mark.claim_id == id)
 
-  claim foretells(stake, class, without_it, with_it, id)
+  claim foretells(stake, division, without_it, with_it, id)
 
-  names_are_the_cards(db, without_it, class, lift, without_claim, stake.others)
-  holders_make_history(without_it, class, lift, without_claim, stake.others)
-  names_are_the_cards(db, without_it, class, lift, displaced, stake.displaced)
+  names_are_the_cards(db, without_it, division, lift, without_claim, stake.others)
+  holders_make_history(without_it, division, lift, without_claim, stake.others)
+  names_are_the_cards(db, without_it, division, lift, displaced, stake.displaced)
   prove every other: Text {
-    other == id or mark_at(with_it, class, lift, other) == mark_at(without_it, class, lift, other)
+    other == id
+      or mark_at(with_it, division, lift, other) == mark_at(without_it, division, lift, other)
   }
 
   prove every mark in displaced {
-    is_cancelled(without_it, with_it, class, lift, mark.claim_id)
+    is_cancelled(without_it, with_it, division, lift, mark.claim_id)
   }
 
   prove every other: Text {
-    if is_cancelled(without_it, with_it, class, lift, other) {
-      mark_at(without_it, class, lift, other) is some(mark) and displaced.has(mark)
+    if is_cancelled(without_it, with_it, division, lift, other) {
+      mark_at(without_it, division, lift, other) is some(mark) and displaced.has(mark)
     }
   }
 
   prove displaced.strictly_sorted(history.rises)
   prove stake.displaced.strictly_sorted(climbs)
-  prove stake.sets_record == is_record(with_it, class, lift, id)
+  prove stake.sets_record == is_record(with_it, division, lift, id)
 }
 
 // What `is_true_preview` says of one record.
@@ -122,7 +123,7 @@ spec fn is_true_stake(stake: Stake, db: State, id: Text, saved: Claim) -> Bool {
     and every without_it: State {
       every with_it: State {
         if is_without(without_it, db, id) and is_with(with_it, db, id, saved) {
-          foretells(stake, saved.card.weight_class(), without_it, with_it, id)
+          foretells(stake, Division { class: saved.card.weight_class() }, without_it, with_it, id)
         }
       }
     }
@@ -137,10 +138,10 @@ proof fn stake_is_true(
   with_claim: [Mark],
   displaced: [Mark],
 ) {
-  spec class = saved.card.weight_class()
+  spec division = Division { class: saved.card.weight_class() }
 
   require db.is_valid()
-  require hold_without(db, id, class, stake.lift, without_claim)
+  require hold_without(db, id, division, stake.lift, without_claim)
   require hold_with(db, id, saved, stake.lift, with_claim)
   require stake.date == saved.card.date, stake.kilos == saved.card.bests().kilos(stake.lift)
   require displaced == without_claim.filter(mark => not with_claim.has(mark))
@@ -149,17 +150,17 @@ proof fn stake_is_true(
 
   claim is_true_stake(stake, db, id, saved)
 
-  unfold hold_without(db, id, class, stake.lift, without_claim)
+  unfold hold_without(db, id, division, stake.lift, without_claim)
   unfold hold_with(db, id, saved, stake.lift, with_claim)
   prove every without_it: State {
     every with_it: State {
       if is_without(without_it, db, id) and is_with(with_it, db, id, saved) {
-        foretells(stake, class, without_it, with_it, id)
+        foretells(stake, division, without_it, with_it, id)
       }
     }
   } by {
     comparing_foretells(
-      db, without_it, with_it, class, id, without_claim, with_claim, displaced, stake,
+      db, without_it, with_it, division, id, without_claim, with_claim, displaced, stake,
     )
   }
 }
@@ -179,19 +180,19 @@ proof fn stakes_make_preview(stakes: [Stake], db: State, id: Text, saved: Claim)
     prove every stake in stakes {
       stake.date == saved.card.date
         and stake.kilos == saved.card.counts_for(stake.lift)
-        and foretells(stake, saved.card.weight_class(), without_it, with_it, id)
+        and foretells(stake, Division { class: saved.card.weight_class() }, without_it, with_it, id)
     } by {
       unfold is_true_stake(stake, db, id, saved)
     }
 
-    prove every class: WeightClass {
+    prove every division: Division {
       every lift: Lift {
-        if class != saved.card.weight_class() {
-          meaning.has_same_records(without_it, with_it, class, lift)
+        if division != Division { class: saved.card.weight_class() } {
+          meaning.has_same_records(without_it, with_it, division, lift)
         }
       }
     } by {
-      outcomes.other_classes_stay(db, without_it, with_it, id, saved, class, lift)
+      outcomes.other_classes_stay(db, without_it, with_it, id, saved, division, lift)
     }
 
     unfold is_foretold(stakes, saved.card, without_it, with_it, id)

@@ -6,7 +6,7 @@ import calls { CallError }
 import error
 import server/backend { User }
 import ../share/card { Lift }
-import ../share/classes { WeightClass }
+import ../share/groups { AgeGroup, Division }
 import ./access
 import ./account
 import ./book
@@ -22,8 +22,8 @@ spec fn is_alike_in_public(one: State, other: State) -> Bool {
   one.is_valid()
     and other.is_valid()
     and has_claim_by(one, sample_owner) == has_claim_by(other, sample_owner)
-    and every class: WeightClass {
-      every lift: Lift { has_same_records(one, other, class, lift) }
+    and every division: Division {
+      every lift: Lift { has_same_records(one, other, division, lift) }
     }
 }
 
@@ -48,41 +48,42 @@ spec fn is_alike_to(user: User, one: State, other: State) -> Bool {
     and has_same_claims
 }
 
-proof fn same_steps(one: State, other: State, class: WeightClass, lift: Lift) {
+proof fn same_steps(one: State, other: State, division: Division, lift: Lift) {
   require is_alike_in_public(one, other)
-  claim book.steps_of(one, class, lift) == book.steps_of(other, class, lift)
+  claim book.steps_of(one, division, lift) == book.steps_of(other, division, lift)
 
   meaning.same_records_same_history(
     one,
     other,
-    class,
+    division,
     lift,
-    book.steps_of(one, class, lift),
-    book.steps_of(other, class, lift),
+    book.steps_of(one, division, lift),
+    book.steps_of(other, division, lift),
   )
 }
 
-pub proof fn histories_tell_nothing(user: User?, one: State, other: State, class: WeightClass) {
+pub proof fn histories_tell_nothing(user: User?, one: State, other: State, division: Division) {
   require is_alike_in_public(one, other)
-  claim records.histories(user, one, class) == records.histories(user, other, class)
+  claim records.histories(user, one, division.class, group: division.group)
+    == records.histories(user, other, division.class, group: division.group)
 
   prove every lift: Lift {
-    book.steps_of(one, class, lift) == book.steps_of(other, class, lift)
+    book.steps_of(one, division, lift) == book.steps_of(other, division, lift)
   } by {
-    same_steps(one, other, class, lift)
+    same_steps(one, other, division, lift)
   }
 }
 
-pub proof fn overview_tells_nothing(user: User?, one: State, other: State) {
+pub proof fn overview_tells_nothing(user: User?, one: State, other: State, group: AgeGroup) {
   require is_alike_in_public(one, other)
-  claim records.overview(user, one) == records.overview(user, other)
+  claim records.overview(user, one, group: group) == records.overview(user, other, group: group)
 
-  prove every class: WeightClass {
+  prove every division: Division {
     every lift: Lift {
-      book.latest(one, class, lift) == book.latest(other, class, lift)
+      book.latest(one, division, lift) == book.latest(other, division, lift)
     }
   } by {
-    same_steps(one, other, class, lift)
+    same_steps(one, other, division, lift)
   }
 }
 
@@ -98,19 +99,19 @@ fn details_reply(user: User, db: State, id: Text) -> Reply {
   })
 }
 
-proof fn same_standings(one: State, other: State, id: Text, class: WeightClass) {
+proof fn same_standings(one: State, other: State, id: Text, division: Division) {
   require is_alike_in_public(one, other)
   require every lift: Lift {
     one.recalls().row((id, lift.name))?.is_returned
       == other.recalls().row((id, lift.name))?.is_returned
   }
 
-  claim claims.standings_at(one, class, id) == claims.standings_at(other, class, id)
+  claim claims.standings_at(one, division, id) == claims.standings_at(other, division, id)
 
   prove every lift: Lift {
-    standing_at(one, class, lift, id) == standing_at(other, class, lift, id)
+    standing_at(one, division, lift, id) == standing_at(other, division, lift, id)
   } by {
-    prove has_same_records(one, other, class, lift)
+    prove has_same_records(one, other, division, lift)
   }
 }
 
@@ -119,10 +120,10 @@ pub proof fn details_tell_nothing(user: User, one: State, other: State, id: Text
   claim identical(details_reply(user, one, id), details_reply(user, other, id))
 
   if one.claims.row(id)?.owner == user.id {
-    prove every class: WeightClass {
-      claims.standings_at(one, class, id) == claims.standings_at(other, class, id)
+    prove every division: Division {
+      claims.standings_at(one, division, id) == claims.standings_at(other, division, id)
     } by {
-      same_standings(one, other, id, class)
+      same_standings(one, other, id, division)
     }
   }
 }
@@ -137,13 +138,13 @@ pub proof fn own_list_tells_nothing(user: User, one: State, other: State) {
     access.is_filed_before,
   )
   prove every id: Text {
-    every class: WeightClass {
+    every division: Division {
       if one.claims.row(id)?.owner == user.id {
-        claims.standings_at(one, class, id) == claims.standings_at(other, class, id)
+        claims.standings_at(one, division, id) == claims.standings_at(other, division, id)
       }
     }
   } by {
-    same_standings(one, other, id, class)
+    same_standings(one, other, id, division)
   }
 }
 

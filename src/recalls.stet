@@ -4,6 +4,7 @@ import fields
 import server/backend { Staff }
 import ../share/card { Lift }
 import ../share/classes { WeightClass }
+import ../share/groups { Division }
 import ../share/steps { Step }
 import ./access
 import ./account
@@ -40,7 +41,7 @@ fn describe(db: State, held: Holders, secretary: Staff, recall: Recall) -> Recal
   filed = access.for_secretary(db, secretary, claim_id)
   lifted = filed.saved.lifted()
   kilos = lifted.bests.kilos(lift) else panic("only a good lift gets a certificate")
-  standing = book.record_on(db, held, lifted.class, lift, lifted.date)
+  standing = book.record_on(db, held, Division { class: lifted.class }, lift, lifted.date)
 
   RecalledCertificate {
     claim_id,

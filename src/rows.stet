@@ -4,6 +4,7 @@ import server/private_rows { Private }
 import server/store
 import ../share/card { Bests, Card, Lift }
 import ../share/classes { WeightClass }
+import ../share/groups { AgeGroup, Division }
 import ../share/status { Status }
 import ../share/steps { Step }
 
@@ -37,7 +38,7 @@ pub ClaimIndexes is store.Indexes<Text, Private<Claim>> {
   fn add_keys(edit self, _id: Text, stored: Private<Claim>) { @owner.add(stored.owner) }
 }
 
-// The part of a claim that the record book is made from. It has no bodyweight.
+// The part of a claim that the record book is made from. It has no bodyweight or year of birth.
 pub data Lifted {
   class: WeightClass,
   lifter: Text,
@@ -46,6 +47,7 @@ pub data Lifted {
   date: time.Date,
   bests: Bests,
   sent_at: Moment,
+  groups: List<AgeGroup> = [:open],
 }
 
 pub fn Claim.lifted(self) -> Lifted {
@@ -57,15 +59,22 @@ pub fn Claim.lifted(self) -> Lifted {
     date: @card.date,
     bests: @card.bests(),
     sent_at: @sent_at,
+    groups: @card.groups(),
   }
+}
+
+pub fn Lifted.is_in(self, division: Division) -> Bool {
+  @class == division.class and @groups.has(division.group)
 }
 
 pub fn Lifted.step(self, kilos: Int) -> Step {
   Step { kilos, date: @date, lifter: @lifter, club: @club, meet: @meet }
 }
 
-pub data LiftedIndexes { class: store.Index<Text> }
+pub data LiftedIndexes { division: store.Index<(Text, Text)> }
 
 pub LiftedIndexes is store.Indexes<Text, Lifted> {
-  fn add_keys(edit self, _id: Text, lifted: Lifted) { @class.add(lifted.class.name) }
+  fn add_keys(edit self, _id: Text, lifted: Lifted) {
+    for group in lifted.groups { @division.add((lifted.class.name, group.name)) }
+  }
 }

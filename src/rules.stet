@@ -1,6 +1,7 @@
 // The tests that `State.rules` and `State.invariants` make of each change.
 import ../share/card { Lift }
 import ../share/classes { WeightClass }
+import ../share/groups { Division }
 import ./book
 import ./rows { Claim, Lifted, Recall }
 import ./state { State }
@@ -65,8 +66,8 @@ pub fn agree(saved: read Claim?, lifted: Lifted?) -> Bool {
 pub fn recalls_follow(before: State, after: State, changed: WeightClass?) -> Bool {
   class = changed else return true
   Lift.all.all(lift => {
-    standing = book.holders(after, class, lift)
-    (book.holders(before, class, lift) + standing).all(mark => {
+    standing = book.holders(after, Division { class }, lift)
+    (book.holders(before, Division { class }, lift) + standing).all(mark => {
       is_cancelled = after.claims.has(mark.claim_id) and not standing.has(mark)
       after.recalls().has((mark.claim_id, lift.name)) == is_cancelled
     })

@@ -23,8 +23,8 @@ END
   fi
 }
 
-is_refused 'db.approved.all_with_key(it => it.class, class.name).values().filter(it => it.date.year == year).map(it => it.lifter)'
+is_refused 'db.approved.all_with_key(it => it.division, (class.name, "open")).values().filter(it => it.date.year == year).map(it => it.lifter)'
 is_refused 'db.recalls.all().values().filter(it => it.is_returned and year > Int(class)).map(it => it.claim_id)'
 is_refused 'db.approved().all().values().filter(it => it.class == class and it.date.year == year).map(it => it.lifter)'
 is_refused 'db.recalls().all().values().filter(it => it.is_returned and year > Int(class)).map(it => it.claim_id)'
-is_refused 'book.holders(db, class, :total).filter(it => it.date.year == year).map(it => "{it.sent_at}")'
+is_refused 'book.holders(db, Division { class, group: :open }, :total).filter(it => it.date.year == year).map(it => "{it.sent_at}")'
