@@ -89,6 +89,8 @@ main th, main th button { font-family: var(--font-heading); font-size: .95rem; f
 .holder small { display: block; color: var(--muted-foreground) }
 .class-tabs { display: flex; flex-wrap: wrap; gap: .4rem }
 .class-tabs a { padding: .3rem .8rem; border: 1.5px solid var(--ink); background: var(--card); color: var(--ink); font: 700 1rem var(--font-heading); text-decoration: none }
+.group-tabs > span { align-self: center; margin-left: .6rem; font: 700 1rem var(--font-heading) }
+.group-tabs + .class-tabs { margin-top: .75rem }
 .class-tabs a:is([aria-current], :hover) { background: var(--ink); color: var(--card) }
 @media (min-width: 48rem) {
   .records table { table-layout: fixed }

@@ -2,30 +2,33 @@
 import extra/data_table
 import ../../share/card { Kilos }
 import ../../share/classes { WeightClass }
+import ../../share/groups { AgeGroup }
 import ../../share/steps { History, Step }
 import ../../src/records
 import ./barbell { Barbell }
+import ./group_links { GroupLinks, class_address }
 import ./layout { Layout }
 import ./manual { Chapter, Figure, Heading, date_text }
 import ./staircase { Staircase }
 
-view ClassScreen(class: WeightClass) at "/records/{class}" in Layout {
-  live histories = await Server.records.histories(class)
+view ClassScreen(class: WeightClass, group: AgeGroup = :open) at "/records/{class}" in Layout {
+  live histories = await Server.records.histories(class, group: group)
 
   <Chapter
     number={1}
-    title={class.label()}
-    lead="Every lift that has held a record in this class."
+    title="{class.label()}, {group.label}"
+    lead="Every lift that has held a record in this class and age group."
   />
+  <GroupLinks chosen={group} weight_class={class}/>
   <nav class="class-tabs" aria-label="Other classes">
     for other in WeightClass.all if other.category == class.category {
-      <a href="/records/{other.name}" aria-current={if other == class { "page" }}>
+      <a href={class_address(other, group)} aria-current={if other == class { "page" }}>
         {other.limit_label()}
       </a>
     }
   </nav>
   for position, history in @histories {
-    <RecordSection number={position + 1} weight_class={class} history={history}/>
+    <RecordSection key={group} number={position + 1} weight_class={class} history={history}/>
   }
 }
 

@@ -4,9 +4,14 @@ import router
 import widgets/dialog
 import widgets/menus
 import widgets/toasts
+import ../../share/groups { AgeGroup }
 import ../../src/account { Me }
 import ../../src/trays
+import ./group_links { records_address }
 import ./sign_in { SignInAgain }
+
+// The way back to the records keeps the group that the address names.
+live home = records_address(AgeGroup.from_name(router.query("group") else "") else :open)
 
 pub view Layout(children: view()) {
   live me = await Server.account.me()
@@ -19,7 +24,7 @@ pub view Layout(children: view()) {
   // An invisible screen keeps its typing and its scroll position.
   <div class="shell" class.signed-out={Server.session_ended}>
     <header>
-      <a class="brand" href="/"><Icon name={icons.dumbbell}/>"Record book"</a>
+      <a class="brand" href={@home}><Icon name={icons.dumbbell}/>"Record book"</a>
       <Chapters me={@me}/>
       if @me is some(member) {
         <AccountMenu me={member}/>
@@ -40,7 +45,7 @@ view Chapters(me: Me?) {
   live section = router.segments().first() else "records"
 
   <nav aria-label="Chapters">
-    <ChapterLink number={1} href="/" is_open={@section == "records"}>"Records"</ChapterLink>
+    <ChapterLink number={1} href={@home} is_open={@section == "records"}>"Records"</ChapterLink>
     <ChapterLink number={2} href="/rules" is_open={@section == "rules"}>"Rules"</ChapterLink>
     <ChapterLink number={3} href="/claim" is_open={@section == "claim"}>"Claim"</ChapterLink>
     if me is not none {

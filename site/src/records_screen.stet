@@ -2,29 +2,35 @@
 import extra/data_table
 import ../../share/card { Lift }
 import ../../share/classes { Category, WeightClass }
+import ../../share/groups { AgeGroup }
 import ../../share/steps { Step }
 import ../../src/records { ClassRecords }
 import ./barbell { Barbell }
+import ./group_links { GroupLinks, class_address }
 import ./layout { Layout }
 import ./manual { Chapter, Figure, Heading, Notice, date_text }
 
-view RecordsScreen() at "/" in Layout {
-  live overview = await Server.records.overview()
+view RecordsScreen(group: AgeGroup = :open) at "/" in Layout {
+  live overview = await Server.records.overview(group: group)
 
   <Chapter
     number={1}
     title="Regional weightlifting records"
     lead="Snatch, clean and jerk, and total, in every class. Open a class to see its history."
   />
+  <GroupLinks chosen={group} weight_class={none}/>
   if @overview.has_sample {
     <Notice severity={:note}>"This book has sample data in it. Those lifters are invented."</Notice>
   }
-  if latest_lift(@overview.classes) is some(latest) { <LatestRecord latest={latest}/> }
+  if latest_lift(@overview.classes) is some(latest) {
+    <LatestRecord latest={latest} group={group}/>
+  }
   for position, category in Category.all key category {
     <section class="stack">
-      <Heading number={position + 1} title="{category.label}'s records"/>
+      <Heading number={position + 1} title="{category.label}'s {group.label} records"/>
       <RecordsTable
-        label="{category.label}'s records"
+        label="{category.label}'s {group.label} records"
+        group={group}
         rows={@overview.classes.filter(row => row.class.category == category)}
       />
     </section>
@@ -49,7 +55,7 @@ fn latest_lift(classes: [ClassRecords]) -> RecordLift? {
   lifts.max_by(it => (it.step.date, it.step.kilos))
 }
 
-view LatestRecord(latest: RecordLift) {
+view LatestRecord(latest: RecordLift, group: AgeGroup) {
   live step = latest.step
 
   <div class="beside">
@@ -57,19 +63,19 @@ view LatestRecord(latest: RecordLift) {
       <Barbell category={latest.class.category} kilos={@step.kilos}/>
     </Figure>
     <div class="stack latest">
-      <h2>"The latest record"</h2>
+      <h2>"The latest {group.label} record"</h2>
       <p>
         <b>{@step.lifter}</b>
         " made a {latest.lift.noun} of {@step.kilos} kg at {@step.meet}, on {date_text(@step.date)}."
       </p>
-      <a href="/records/{latest.class.name}">
+      <a href={class_address(latest.class, group)}>
         "See the {latest.class.label().lower_ascii()} history"
       </a>
     </div>
   </div>
 }
 
-view RecordsTable(label: Str, rows: List<ClassRecords>) {
+view RecordsTable(label: Str, group: AgeGroup, rows: List<ClassRecords>) {
   live columns = [
     data_table.column("class", "Class", sortable: false, cell_class: "class-cell"),
     data_table.column("snatch", "Snatch", has_data: false),
@@ -83,7 +89,7 @@ view RecordsTable(label: Str, rows: List<ClassRecords>) {
       match field {
         "class" => <a
           class="row-link"
-          href="/records/{row.class.name}"
+          href={class_address(row.class, group)}
           aria-label={row.class.label()}
         >
           {row.class.limit_label()}

@@ -3,6 +3,7 @@ import time
 import ../../share/classes { Category, WeightClass }
 import ../../share/steps { History, Step }
 import ./barbell { Barbell }
+import ./group_links { GroupLinks }
 import ./layout { Layout }
 import ./manual { Chapter, Figure, Heading }
 import ./staircase { StaircaseKey, StaircaseWithClaim }
@@ -22,6 +23,7 @@ view RulesScreen() at "/rules" in Layout {
   <Claiming/>
   <LateClaims/>
   <Classes/>
+  <Groups/>
 }
 
 view Claiming() {
@@ -37,13 +39,13 @@ view Claiming() {
       <ol class="procedure">
         <li>"Sign in, as the lifter or their coach."</li>
         <li>
-          "Enter the meet, the date, the bodyweight and all six attempts. The form finds the class and the records at stake."
+          "Enter the meet, the date, the bodyweight and all six attempts, and the year of birth if you like. The form finds the class, the age groups and the records at stake."
         </li>
         <li>
           "The secretary checks the card in private. Until she approves it, you can correct it or take it back."
         </li>
         <li>
-          "If your best snatch, best clean and jerk or total is a record, it's published and you can print its certificate. Your bodyweight is never published."
+          "If your best snatch, best clean and jerk or total is a record, it's published and you can print its certificate. Your bodyweight and year of birth are never published."
         </li>
       </ol>
     </div>
@@ -102,5 +104,28 @@ view Classes() {
         }
       </div>
     }
+  </section>
+}
+
+view Groups() {
+  <section class="stack age-groups">
+    <Heading number={4} title="Age groups"/>
+    <ol class="procedure">
+      <li>
+        "Your age is the year of the lift less your year of birth, whatever your birthday. It has to be from 10 to 100."
+      </li>
+      <li>"Open has every lift. Without a year of birth, only Open counts."</li>
+      <li>"Youth is for ages 13 to 17, and Junior for 15 to 20."</li>
+      <li>
+        "Masters has the bands 35–39, 40–44 and so on to 75–79, and then 80+. A lift counts in its own band only."
+      </li>
+      <li>
+        "One claim counts in every group that it fits, so it can set nine records. Each group has the same classes and rules, and each record has its own certificate."
+      </li>
+      <li>
+        "An approved card never changes. To enter an old lift for its age groups, send it again with the year of birth."
+      </li>
+    </ol>
+    <GroupLinks chosen={none} weight_class={none}/>
   </section>
 }

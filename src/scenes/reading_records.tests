@@ -41,6 +41,46 @@ test "a visitor sees each record's holder, and follows an approval" {
   })
 }
 
+test "a visitor chooses a group, which stays between the pages and has an address" {
+  play(() => {
+    (secretary, coach) = (signed_in("admin"), joined("coach"))
+    _ = approved(secretary, coach, card_for("Ann", "2023-06-01", 90))
+    _ = approved(secretary, coach, card_for("Bo", "2025-05-10", 60, born: 2009))
+    _ = approved(secretary, coach, card_for("Di", "2025-01-01", 65, born: 1985))
+    tab = open_tab("/")
+    expect tab.texts(css(".group-tabs [aria-current]")) == ["Open"]
+    expect tab.texts(css(".holder b")) == ["90"]
+
+    tab.click("Youth")
+    expect tab.address() == "/?group=youth" and tab.texts(css(".holder b")) == ["60"]
+    tab.click(each("Women's 69 kg", "See the women's 69 kg history"))
+    expect tab.address() == "/records/women_69?group=youth"
+    expect tab.texts(css("h1, td.kilos-cell")) == ["Women's 69 kg, Youth", "60 kg"]
+
+    tab.click("Masters 40–44")
+    expect tab.texts(css("h1, td.kilos-cell")) == ["Women's 69 kg, Masters 40–44", "65 kg"]
+    tab.click("77 kg")
+    expect tab.address() == "/records/women_77?group=masters_40" and tab.count(css(".empty")) == 3
+    tab.click(each("Records", "Record book"))
+    expect tab.address() == "/?group=masters_40" and tab.texts(css(".holder b")) == ["65"]
+
+    tab.visit("/records/women_69?group=junior")
+    expect tab.texts(css("h1, td.kilos-cell")) == ["Women's 69 kg, Junior", "60 kg"]
+    tab.click("Open")
+    expect tab.address() == "/records/women_69" and tab.texts(css("td.kilos-cell")) == ["90 kg"]
+  })
+}
+
+test "the rules explain the groups, and how to enter an old lift for them" {
+  play(() => {
+    tab = open_tab("/rules")
+    expect tab.is_visible("Youth is for ages 13 to 17, and Junior for 15 to 20.")
+    expect tab.screen().contains("send it again with the year of birth")
+    tab.click("Masters 80+")
+    expect tab.is_visible("Women's Masters 80+ records")
+  })
+}
+
 test "the rules' figure shows what its caption says" {
   play(() => {
     tab = open_tab("/")
