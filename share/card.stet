@@ -46,6 +46,9 @@ pub table Lift   | label: Str       | noun: Str {
   total          | "Total"          | "total"
 }
 
+// As in "Junior snatch".
+pub fn record_name(group: AgeGroup, lift: Lift) -> Text { "{group.label} {lift.noun}" }
+
 // The heaviest good lift of each kind, or none if all three attempts were missed.
 pub data Bests { snatch: Kilos?, clean_and_jerk: Kilos? }
 
@@ -118,6 +121,15 @@ pub fn Card.groups(self) -> List<AgeGroup> {
   claim every group: AgeGroup { result.has(group) == @fits(group) }
 
   groups_for(@age())
+}
+
+// The records that a card competes for, with each group's three together.
+pub fn Card.records(self) -> List<(AgeGroup, Lift)> {
+  claim every group: AgeGroup {
+    every lift: Lift { result.has((group, lift)) == @fits(group) }
+  }
+
+  @groups().flat_map(group => Lift.all.map(lift => (group, lift)))
 }
 
 // Whether a card counts in a group, worked out without the code above.

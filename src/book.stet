@@ -14,7 +14,7 @@ import ./meaning { approved_card, climbs, is_history, is_latest, is_record, mark
 import ./outcomes {
   foretells, is_alike_but_for, is_cancelled, is_foretold, is_true_preview, is_with, is_without,
 }
-import ./rows { Claim, Lifted, Recall }
+import ./rows { Claim, Lifted, Recall, RecallKey }
 import ./state { State }
 
 pub fn mark_of(claim_id: Str, lifted: Lifted, lift: Lift) -> Mark? {
@@ -50,9 +50,9 @@ pub fn holders(db: State, division: Division, lift: Lift) -> List<Mark> {
   history.steps(found)
 }
 
-pub fn holds_record(db: State, claim_id: Str, lift: Lift) -> Bool {
+pub fn holds_record(db: State, claim_id: Str, group: AgeGroup, lift: Lift) -> Bool {
   lifted = db.approved().get(claim_id) else return false
-  holders(db, Division { class: lifted.class }, lift).any(mark => mark.claim_id == claim_id)
+  holders(db, Division { class: lifted.class, group }, lift).any(mark => mark.claim_id == claim_id)
 }
 
 // Every record's holders. A list works these out once, and not for each of its rows.
@@ -93,7 +93,7 @@ pub fn standing(
   proved require if db.is_valid() { held.are_of(db) }
   claim if db.is_valid() { result == meaning.standing_at(db, division, lift, claim_id) }
 
-  if db.recalls().get((claim_id, lift.name)) is some(recall) {
+  if db.recalls().get((claim_id, division.group.name, lift.name)) is some(recall) {
     return if recall.is_returned { :returned } else { :recalled }
   }
 
@@ -228,44 +228,19 @@ pub fn effect(db: State, held: Holders, id: Str, saved: Claim) -> Effect {
 
 // Recalls the certificate of each record in a class that has been cancelled since `before`, and
 // calls off the recall of each that stands again.
-pub fn update_recalls(edit db: State, before: State, division: Division, now: Moment) {
+pub fn update_recalls(edit db: State, before: State, class: WeightClass, now: Moment) {
   claim db.differs_only_in_recalls(old db)
   claim if before.is_valid()
       and (old db).is_valid()
       and identical((old db).recalls(), before.recalls()) {
-    outcomes.has_due_recalls(before, db, division, now)
+    outcomes.has_due_recalls(before, db, class, now)
   }
 
-  spec start = db
-  for at, lift in Lift.all {
-    invariant db.differs_only_in_recalls(start)
-    invariant if before.is_valid()
-        and start.is_valid()
-        and identical(start.recalls(), before.recalls()) {
-      every other: Lift {
-        every id: Text {
-          db.recalls().row((id, other.name))
-            == if Int(other) < at {
-              outcomes.due_recall(before, start, division, other, id, now)
-            } else {
-              before.recalls().row((id, other.name))
-            }
-        }
-      }
-    }
-
-    (held, still_held) = (holder_ids(before, division, lift), holder_ids(db, division, lift))
-    prove if start.is_valid() { db.is_valid() }
-    prove every id: Text {
-      is_record(db, division, lift, id) == is_record(start, division, lift, id)
-    }
-
-    move_recalls(edit db.recalls(), lift, held, still_held, now)
-  }
-
-  prove every lift: Lift {
-    every id: Text {
-      is_record(db, division, lift, id) == is_record(start, division, lift, id)
+  for group in AgeGroup.all {
+    for lift in Lift.all {
+      division = Division { class, group }
+      (held, still_held) = (holder_ids(before, division, lift), holder_ids(db, division, lift))
+      move_recalls(edit db.recalls(), group, lift, held, still_held, now)
     }
   }
 }
@@ -279,30 +254,31 @@ fn holder_ids(db: State, division: Division, lift: Lift) -> List<Text> {
 }
 
 fn move_recalls(
-  edit recalls: store.Table<(Text, Text), Recall>,
+  edit recalls: store.Table<RecallKey, Recall>,
+  group: AgeGroup,
   lift: Lift,
   held: [Text],
   still_held: [Text],
   now: Moment,
 ) {
   claim every id: Text {
-    recalls.row((id, lift.name))
+    recalls.row((id, group.name, lift.name))
       == if still_held.has(id) {
         none
       } else if held.has(id) {
-        Recall { claim_id: id, lift, since: now }
+        Recall { claim_id: id, group, lift, since: now }
       } else {
-        (old recalls).row((id, lift.name))
+        (old recalls).row((id, group.name, lift.name))
       }
   }
 
-  claim every key: (Text, Text) {
-    key.1 == lift.name or recalls.row(key) == (old recalls).row(key)
+  claim every key: RecallKey {
+    (key.1 == group.name and key.2 == lift.name) or recalls.row(key) == (old recalls).row(key)
   }
 
-  for claim_id in still_held { recalls.remove((claim_id, lift.name)) }
+  for claim_id in still_held { recalls.remove((claim_id, group.name, lift.name)) }
   for claim_id in held {
     if still_held.has(claim_id) { continue }
-    recalls.put((claim_id, lift.name), Recall { claim_id, lift, since: now })
+    recalls.put((claim_id, group.name, lift.name), Recall { claim_id, group, lift, since: now })
   }
 }

@@ -6,7 +6,7 @@ import time
 import server/backend { After, Tx, User }
 import server/private_rows { Private }
 import ../share/card { Card, Lift }
-import ../share/groups { Division }
+import ../share/groups { AgeGroup, Division }
 import ../share/status { Standing, Status }
 import ./access { Filed }
 import ./account
@@ -17,7 +17,7 @@ import ./rows { Claim, sample_owner }
 import ./state { State }
 
 pub data OwnClaim { id: Text, card: Card, status: Status }
-pub data LiftStanding { key lift: Lift, standing: Standing }
+pub data LiftStanding { group: AgeGroup, lift: Lift, standing: Standing }
 
 // A decision, with the secretary's name.
 pub data SignedDecision { status: Status, by: Text, at: Moment, reason: Text }
@@ -35,20 +35,23 @@ fn shown(filed: Filed) -> OwnClaim {
   OwnClaim { id: filed.id, card: filed.saved.card, status: filed.saved.status }
 }
 
-pub spec fn standings_at(db: State, division: Division, id: Text) -> [LiftStanding] {
-  Lift.all.map(lift => LiftStanding { lift, standing: meaning.standing_at(db, division, lift, id) })
+pub spec fn standings_at(db: State, card: Card, id: Text) -> [LiftStanding] {
+  card.records().map(((group, lift)) => LiftStanding {
+    group,
+    lift,
+    standing: meaning.standing_at(db, Division { class: card.weight_class(), group }, lift, id),
+  })
 }
 
 fn standings(db: State, held: Holders, filed: Filed) -> List<LiftStanding> {
   proved require if db.is_valid() { held.are_of(db) }
-  claim if db.is_valid() {
-    result == standings_at(db, Division { class: filed.saved.card.weight_class() }, filed.id)
-  }
+  claim if db.is_valid() { result == standings_at(db, filed.saved.card, filed.id) }
 
-  division = Division { class: filed.saved.card.weight_class() }
-  Lift.all.map(lift => LiftStanding {
+  class = filed.saved.card.weight_class()
+  filed.saved.card.records().map(((group, lift)) => LiftStanding {
+    group,
     lift,
-    standing: book.standing(db, held, filed.id, division, lift),
+    standing: book.standing(db, held, filed.id, Division { class, group }, lift),
   })
 }
 
@@ -57,7 +60,12 @@ export query details(user: User, db: State, id: Text) -> ClaimDetails {
   claim if succeeds and db.is_valid() {
     every it in result.standings {
       if it.standing.has_certificate {
-        is_record(db, Division { class: result.own.card.weight_class() }, it.lift, id)
+        is_record(
+          db,
+          Division { class: result.own.card.weight_class(), group: it.group },
+          it.lift,
+          id,
+        )
       }
     }
   }
@@ -102,10 +110,7 @@ export query mine(user: User, db: State) -> List<ListedClaim> {
 
 spec fn is_listing(db: State, own: [Filed], rows: [ListedClaim]) -> Bool {
   rows.size == own.size and every at, filed in own {
-    rows[at] == listed(
-      filed,
-      standings_at(db, Division { class: filed.saved.card.weight_class() }, filed.id),
-    )
+    rows[at] == listed(filed, standings_at(db, filed.saved.card, filed.id))
   }
 }
 

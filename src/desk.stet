@@ -97,7 +97,7 @@ export mutation approve(secretary: Staff, edit db: State, edit tx: Tx, seen: See
   }
 
   claim if succeeds and (old db).is_valid() {
-    has_due_recalls(old db, db, Division { class: case.card.weight_class() }, tx.now)
+    has_due_recalls(old db, db, case.card.weight_class(), tx.now)
   }
 
   claim if succeeds { is_decided(old db, db, case, :approved, "") }
@@ -146,7 +146,7 @@ export mutation withdraw(
   }
 
   claim if succeeds and (old db).is_valid() {
-    has_due_recalls(old db, db, Division { class: case.card.weight_class() }, tx.now)
+    has_due_recalls(old db, db, case.card.weight_class(), tx.now)
   }
 
   claim if succeeds { is_decided(old db, db, case, :withdrawn, reason) }
@@ -211,7 +211,7 @@ fn decide(edit db: State, tx: Tx, filed: Filed, status: Status, reason: Str) {
 
   claim if succeeds { outcomes.is_alike_but_for(db, old db, filed.id) }
   claim if succeeds and (old db).is_valid() {
-    has_due_recalls(old db, db, Division { class: filed.saved.card.weight_class() }, tx.now)
+    has_due_recalls(old db, db, filed.saved.card.weight_class(), tx.now)
   }
 
   Filed { id, owner, saved } = filed
@@ -228,5 +228,5 @@ fn decide(edit db: State, tx: Tx, filed: Filed, status: Status, reason: Str) {
     db.approved().remove(id)
   }
 
-  book.update_recalls(edit db, before, Division { class: saved.card.weight_class() }, tx.now)
+  book.update_recalls(edit db, before, saved.card.weight_class(), tx.now)
 }

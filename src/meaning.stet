@@ -43,8 +43,11 @@ pub spec fn is_unbroken(db: State, division: Division, lift: Lift, id: Text) -> 
 
 // What has come of one lift of a claim.
 pub spec fn standing_at(db: State, division: Division, lift: Lift, id: Text) -> Standing {
-  if db.recalls().row((id, lift.name))?.is_returned == true { return :returned }
-  if db.recalls().row((id, lift.name)) is not none { return :recalled }
+  if db.recalls().row((id, division.group.name, lift.name))?.is_returned == true {
+    return :returned
+  }
+
+  if db.recalls().row((id, division.group.name, lift.name)) is not none { return :recalled }
   if not is_record(db, division, lift, id) { return :no_record }
   if is_unbroken(db, division, lift, id) { :current } else { :former }
 }

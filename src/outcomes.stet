@@ -1,7 +1,8 @@
 // What an approval or a withdrawal does to the records, and what its preview promises. Like
 // meaning.stet, this is only for claims.
 import ../share/card { Card, Lift }
-import ../share/groups { Division }
+import ../share/classes { WeightClass }
+import ../share/groups { AgeGroup, Division }
 import ../share/steps { Stake }
 import ./history { beats }
 import ./meaning {
@@ -175,14 +176,20 @@ pub spec fn due_recall(
   now: Moment,
 ) -> Recall? {
   if is_record(after, division, lift, id) { return none }
-  if is_record(before, division, lift, id) { return Recall { claim_id: id, lift, since: now } }
-  before.recalls().row((id, lift.name))
+  if is_record(before, division, lift, id) {
+    return Recall { claim_id: id, group: division.group, lift, since: now }
+  }
+
+  before.recalls().row((id, division.group.name, lift.name))
 }
 
-pub spec fn has_due_recalls(before: State, after: State, division: Division, now: Moment) -> Bool {
-  every lift: Lift {
-    every id: Text {
-      after.recalls().row((id, lift.name)) == due_recall(before, after, division, lift, id, now)
+pub spec fn has_due_recalls(before: State, after: State, class: WeightClass, now: Moment) -> Bool {
+  every group: AgeGroup {
+    every lift: Lift {
+      every id: Text {
+        after.recalls().row((id, group.name, lift.name))
+          == due_recall(before, after, Division { class, group }, lift, id, now)
+      }
     }
   }
 }

@@ -5,7 +5,7 @@
 import calls { CallError }
 import error
 import server/backend { User }
-import ../share/card { Lift }
+import ../share/card { Card, Lift }
 import ../share/groups { AgeGroup, Division }
 import ./access
 import ./account
@@ -35,10 +35,7 @@ spec fn has_claim_by(db: State, owner: Str) -> Bool {
 spec fn is_alike_to(user: User, one: State, other: State) -> Bool {
   has_same_claims = every id: Text {
     if one.claims.row(id)?.owner == user.id or other.claims.row(id)?.owner == user.id {
-      identical(one.claims.row(id), other.claims.row(id)) and every lift: Lift {
-        one.recalls().row((id, lift.name))?.is_returned
-          == other.recalls().row((id, lift.name))?.is_returned
-      }
+      identical(one.claims.row(id), other.claims.row(id)) and has_same_recalls(one, other, id)
     }
   }
 
@@ -46,6 +43,15 @@ spec fn is_alike_to(user: User, one: State, other: State) -> Bool {
     and is_alike_in_public(one, other)
     and identical(one.names, other.names)
     and has_same_claims
+}
+
+spec fn has_same_recalls(one: State, other: State, id: Text) -> Bool {
+  every group: AgeGroup {
+    every lift: Lift {
+      one.recalls().row((id, group.name, lift.name))?.is_returned
+        == other.recalls().row((id, group.name, lift.name))?.is_returned
+    }
+  }
 }
 
 proof fn same_steps(one: State, other: State, division: Division, lift: Lift) {
@@ -99,17 +105,16 @@ fn details_reply(user: User, db: State, id: Text) -> Reply {
   })
 }
 
-proof fn same_standings(one: State, other: State, id: Text, division: Division) {
+proof fn same_standings(one: State, other: State, id: Text, card: Card) {
   require is_alike_in_public(one, other)
-  require every lift: Lift {
-    one.recalls().row((id, lift.name))?.is_returned
-      == other.recalls().row((id, lift.name))?.is_returned
-  }
+  require has_same_recalls(one, other, id)
 
-  claim claims.standings_at(one, division, id) == claims.standings_at(other, division, id)
+  claim claims.standings_at(one, card, id) == claims.standings_at(other, card, id)
 
-  prove every lift: Lift {
-    standing_at(one, division, lift, id) == standing_at(other, division, lift, id)
+  prove every division: Division {
+    every lift: Lift {
+      standing_at(one, division, lift, id) == standing_at(other, division, lift, id)
+    }
   } by {
     prove has_same_records(one, other, division, lift)
   }
@@ -120,10 +125,10 @@ pub proof fn details_tell_nothing(user: User, one: State, other: State, id: Text
   claim identical(details_reply(user, one, id), details_reply(user, other, id))
 
   if one.claims.row(id)?.owner == user.id {
-    prove every division: Division {
-      claims.standings_at(one, division, id) == claims.standings_at(other, division, id)
+    prove every card: Card {
+      claims.standings_at(one, card, id) == claims.standings_at(other, card, id)
     } by {
-      same_standings(one, other, id, division)
+      same_standings(one, other, id, card)
     }
   }
 }
@@ -138,13 +143,13 @@ pub proof fn own_list_tells_nothing(user: User, one: State, other: State) {
     access.is_filed_before,
   )
   prove every id: Text {
-    every division: Division {
+    every card: Card {
       if one.claims.row(id)?.owner == user.id {
-        claims.standings_at(one, division, id) == claims.standings_at(other, division, id)
+        claims.standings_at(one, card, id) == claims.standings_at(other, card, id)
       }
     }
   } by {
-    same_standings(one, other, id, division)
+    same_standings(one, other, id, card)
   }
 }
 

@@ -4,7 +4,7 @@ import fields
 import server/backend { Staff }
 import ../share/card { Lift }
 import ../share/classes { WeightClass }
-import ../share/groups { Division }
+import ../share/groups { AgeGroup, Division }
 import ../share/steps { Step }
 import ./access
 import ./account
@@ -17,6 +17,7 @@ pub type Cause = beaten(Step) | approval_withdrawn
 pub data RecalledCertificate {
   claim_id: Text,
   class: WeightClass,
+  group: AgeGroup,
   lift: Lift,
   step: Step,
   claimant: Text,
@@ -37,15 +38,16 @@ export query list(secretary: Staff, db: State) -> List<RecalledCertificate> {
 // The cause is worked out now and not saved, since the lift that first cancelled a record may have
 // been withdrawn while another still beats it.
 fn describe(db: State, held: Holders, secretary: Staff, recall: Recall) -> RecalledCertificate {
-  Recall { claim_id, lift, since, is_returned } = recall
+  Recall { claim_id, group, lift, since, is_returned } = recall
   filed = access.for_secretary(db, secretary, claim_id)
   lifted = filed.saved.lifted()
   kilos = lifted.bests.kilos(lift) else panic("only a good lift gets a certificate")
-  standing = book.record_on(db, held, Division { class: lifted.class }, lift, lifted.date)
+  standing = book.record_on(db, held, Division { class: lifted.class, group }, lift, lifted.date)
 
   RecalledCertificate {
     claim_id,
     class: lifted.class,
+    group,
     lift,
     step: lifted.step(kilos),
     claimant: account.name_of(db, filed.owner),
@@ -64,22 +66,23 @@ export mutation set_returned(
   _: Staff,
   edit db: State,
   claim_id: Text,
+  group: AgeGroup,
   lift: Lift,
   since: Moment,
   is_returned: Bool,
 ) {
-  spec key = (claim_id, lift.name)
+  spec key = (claim_id, group.name, lift.name)
   claim if succeeds {
     db.recalls().differs_only_at((old db).recalls(), key)
       and (old db).recalls().row(key) is some(was)
       and db.recalls().row(key) == Recall { ..was, is_returned }
   }
 
-  recall = db.recalls().get((claim_id, lift.name))
+  recall = db.recalls().get((claim_id, group.name, lift.name))
     else fail calls.not_found("That record has been restored, so its certificate is valid again.")
   if recall.since != since {
     fail calls.invalid("That certificate has been issued and recalled again since you looked.")
   }
 
-  db.recalls().put((claim_id, lift.name), Recall { ..recall, is_returned })
+  db.recalls().put((claim_id, group.name, lift.name), Recall { ..recall, is_returned })
 }

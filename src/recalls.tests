@@ -12,13 +12,14 @@ pub fn outstanding(secretary: TestClient) -> List<Text> {
   wanted
     .map(it => {
       cause = if it.cause is :beaten(step) { step.lifter } else { "withdrawn" }
-      "{it.step.lifter} {it.lift.name} {it.step.kilos}: {cause}"
+      group = if it.group is :open { "" } else { " {it.group.label}" }
+      "{it.step.lifter}{group} {it.lift.name} {it.step.kilos}: {cause}"
     })
     .sorted()
 }
 
 pub fn returning(it: RecalledCertificate) -> ExportCall<()> {
-  Server.recalls.set_returned(it.claim_id, it.lift, it.since, true)
+  Server.recalls.set_returned(it.claim_id, it.group, it.lift, it.since, true)
 }
 
 test "a cancelled record is recalled, but not one that was broken later or never stood" {

@@ -12,7 +12,16 @@ import ../share/steps { Step }
 pub data Decision { status: Status, by: Text, at: Moment, reason: Text }
 
 // A certificate that the secretary has to get back, since its lift is no longer a record.
-pub data Recall { claim_id: Text, lift: Lift, since: Moment, is_returned: Bool = false }
+pub data Recall {
+  claim_id: Text,
+  group: AgeGroup = :open,
+  lift: Lift,
+  since: Moment,
+  is_returned: Bool = false,
+}
+
+// The claim's id, and the names of the group and the lift.
+pub type RecallKey = (Text, Text, Text)
 
 pub data Claim {
   card: Card,

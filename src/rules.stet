@@ -1,6 +1,5 @@
 // The tests that `State.rules` and `State.invariants` make of each change.
 import ../share/card { Lift }
-import ../share/classes { WeightClass }
 import ../share/groups { Division }
 import ./book
 import ./rows { Claim, Lifted, Recall }
@@ -61,22 +60,23 @@ pub fn agree(saved: read Claim?, lifted: Lifted?) -> Bool {
   }
 }
 
-// In a class that has changed, each record that's gone has a recall, and none that stands has one.
-// The sample's claims take their recalls with them when they're removed.
-pub fn recalls_follow(before: State, after: State, changed: WeightClass?) -> Bool {
-  class = changed else return true
-  Lift.all.all(lift => {
-    standing = book.holders(after, Division { class }, lift)
-    (book.holders(before, Division { class }, lift) + standing).all(mark => {
+// In each division of a lift that has changed, each record that's gone has a recall, and none that
+// stands has one. The sample's claims take their recalls with them when they're removed.
+pub fn recalls_follow(before: State, after: State, changed: Lifted?) -> Bool {
+  lifted = changed else return true
+  lifted.groups.all(group => Lift.all.all(lift => {
+    division = Division { class: lifted.class, group }
+    standing = book.holders(after, division, lift)
+    (book.holders(before, division, lift) + standing).all(mark => {
       is_cancelled = after.claims.has(mark.claim_id) and not standing.has(mark)
-      after.recalls().has((mark.claim_id, lift.name)) == is_cancelled
+      after.recalls().has((mark.claim_id, group.name, lift.name)) == is_cancelled
     })
-  })
+  }))
 }
 
 // A recall is only saved for a lift that isn't a record, and only dropped for one that is.
 pub fn is_recall_change(after: State, was: Recall?, now: Recall?) -> Bool {
   recall = now else was else return true
   if not after.claims.has(recall.claim_id) { return now is none }
-  book.holds_record(after, recall.claim_id, recall.lift) == (now is none)
+  book.holds_record(after, recall.claim_id, recall.group, recall.lift) == (now is none)
 }

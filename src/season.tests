@@ -128,7 +128,7 @@ fn Season.tick_off(edit self) {
   if listed.is_empty() { return }
   it = listed[@rng.below(listed.size)]
   @secretaries[1].send(
-    Server.recalls.set_returned(it.claim_id, it.lift, it.since, not it.is_returned)
+    Server.recalls.set_returned(it.claim_id, it.group, it.lift, it.since, not it.is_returned)
   )
   @paper.set_returned(it.claim_id, it.lift, not it.is_returned)
   @check_claims()

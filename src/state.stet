@@ -6,7 +6,7 @@ import server/saved_state
 import server/store
 import ./names { is_acceptable, unacceptable_field }
 import ./roles { Role }
-import ./rows { Claim, ClaimIndexes, Lifted, LiftedIndexes, Recall, sample_owner }
+import ./rows { Claim, ClaimIndexes, Lifted, LiftedIndexes, Recall, RecallKey, sample_owner }
 import ./rules {
   agree, is_claimants_change, is_clearing, is_decision, is_recall_change, recalls_follow,
 }
@@ -26,11 +26,13 @@ pub type State {
   // A row for each approved claim, under the same id.
   approved: store.Table<Text, Lifted, store.InMemory, LiftedIndexes> = store.Table(),
 
-  // By the claim's id and the lift's name.
-  recalls: store.Table<(Text, Text), Recall> = store.Table(),
+  recalls: store.Table<RecallKey, Recall> = store.Table(),
 }
 
-pub State is store.Tables
+pub State is store.Tables { recalls as store.key_version(2, by: in_open) }
+
+// Before there were age groups, a recall's key was just the claim's id and the lift's name.
+fn in_open(old: (Text, Text)) -> RecallKey? { (old.0, "open", old.1) }
 
 // The book's two tables tell of claims that hold no record. So other modules have to come through
 // these, and main.stet lists the exports that may.
@@ -39,7 +41,7 @@ pub fn State.approved(self) -> edit store.Table<Text, Lifted, store.InMemory, Li
   @approved
 }
 
-pub fn State.recalls(self) -> edit store.Table<(Text, Text), Recall> {
+pub fn State.recalls(self) -> edit store.Table<RecallKey, Recall> {
   open_book()
   @recalls
 }
@@ -152,8 +154,7 @@ pub State is saved_state.Stored {
     }
 
     recalls_follow_the_book = approved.all_changes(before.approved, (_, old_row, new_row) => {
-      recalls_follow(before, after, old_row?.class)
-        and recalls_follow(before, after, new_row?.class)
+      recalls_follow(before, after, old_row) and recalls_follow(before, after, new_row)
     })
 
     tx.guard_rule("just the cancelled records are recalled", recalls_follow_the_book)

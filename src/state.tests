@@ -1,6 +1,7 @@
 // These tests break each rule in `State.rules` on purpose. The mutations never do, so nothing else
 // would notice if a rule were weakened or removed. The same works for a rule that you add.
 import ../share/card { Card, card_for, day }
+import ../share/groups { AgeGroup }
 import ../share/status { Status }
 import ./rows { Decision }
 
@@ -78,7 +79,10 @@ test "the book has just the approved claims, as their cards say" {
 
   expect not is_allowed("moira", secretary, current => {
     approve(edit current)
-    current.approved.put("1", Lifted { ..lifted, class: :women_61 })
+    current.approved.put(
+      "1",
+      each(Lifted { ..lifted, class: :women_61 }, Lifted { ..lifted, groups: [:open, :youth] }),
+    )
   })
 }
 
@@ -91,7 +95,7 @@ fn approve_older(edit current: State) {
 }
 
 fn recall(edit current: State, claim_id: Str) {
-  current.recalls.put((claim_id, "snatch"), Recall {
+  current.recalls.put((claim_id, "open", "snatch"), Recall {
     claim_id,
     lift: :snatch,
     since: Moment.epoch(),
@@ -115,7 +119,7 @@ test "just the cancelled records are recalled" {
     before,
     "moira",
     secretary,
-    current => current.recalls.remove(("1", "snatch")),
+    current => current.recalls.remove(("1", "open", "snatch")),
   )
 }
 
@@ -129,8 +133,27 @@ test "a record that's restored loses its recall, and the withdrawn one gains one
   expect (is_called_off and is_recalled) == may_change(before, "moira", secretary, current => {
     current.claims.put("2", Private("bo", withdrawn))
     current.approved.remove("2")
-    if is_called_off { current.recalls.remove(("1", "snatch")) }
+    if is_called_off { current.recalls.remove(("1", "open", "snatch")) }
     if is_recalled { recall(edit current, "2") }
+  })
+}
+
+// Bo cancels Ann's Open and Junior records, and is too old to touch her Youth one.
+test "each group's cancelled record is recalled, and no other group's" {
+  (anns, bos) =
+    (card_for("Ann", "2025-05-10", 80, born: 2009), card_for("Bo", "2024-06-01", 90, born: 2005))
+  var before = State {}
+  put_first(edit before, decided(anns, :approved))
+  before.approved.put("1", decided(anns, :approved).lifted())
+  before.claims.put("2", Private("bo", decided(bos, :waiting)))
+  recalled: List<AgeGroup> = each([:open, :junior], [:open], [:junior], [:open, :youth, :junior])
+  expect (recalled == [:open, :junior]) == may_change(before, "moira", secretary, current => {
+    current.claims.put("2", Private("bo", decided(bos, :approved)))
+    current.approved.put("2", decided(bos, :approved).lifted())
+    for group in recalled {
+      row = Recall { claim_id: "1", group, lift: :snatch, since: present }
+      current.recalls.put(("1", group.name, "snatch"), row)
+    }
   })
 }
 
@@ -141,7 +164,7 @@ test "only a secretary ticks off a recall, and each belongs to a claim" {
   recall(edit before, "1")
   (user_id, role) = each(("moira", secretary), ("ann", 0))
   expect (role == secretary) == may_change(before, user_id, role, current => {
-    _ = current.recalls.update(("1", "snatch"), it => { it.is_returned = true })
+    _ = current.recalls.update(("1", "open", "snatch"), it => { it.is_returned = true })
   })
 
   expect not may_change(before, user_id, role, current => recall(edit current, "3"))

@@ -6,10 +6,10 @@ import gzip
 import test_tabs { css }
 import server/scenarios
 import ../share/card { Lift }
-import ./desk { public_steps }
+import ./desk { groups_in_use, public_steps }
 import ./main
 import ./old_book { returning_user }
-import ./recalls
+import ./recalls { outstanding }
 
 with scenarios, test_tabs
 
@@ -39,6 +39,7 @@ test "a book from before the groups keeps its histories, recall, tick and certif
       == ["Bo 85", "Bo 90, Ann 100", "Bo 175, Ann 180"]
     [recall] = secretary.send(Server.recalls.list()) else panic("only her snatch is recalled")
     expect recall.claim_id == anns_id and recall.lift is :snatch and recall.is_returned
+    expect recall.group is :open and groups_in_use() == [:open]
 
     tab = ann.open_tab("/claims/{anns_id}")
     expect tab.texts(css(".stakes .stamp"))
@@ -47,5 +48,8 @@ test "a book from before the groups keeps its histories, recall, tick and certif
     expect tab.is_visible("Print") and tab.screen().contains("total with 180 kg")
     tab.visit("/claims/{anns_id}/certificates/snatch")
     expect not tab.is_visible("Print")
+
+    secretary.send(Server.recalls.set_returned(anns_id, :open, :snatch, recall.since, false))
+    expect outstanding(secretary) == ["Ann snatch 80: Bo"]
   })
 }

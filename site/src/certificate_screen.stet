@@ -1,13 +1,20 @@
 // A record's certificate, to print.
 import ../../share/card { Card, Lift }
+import ../../share/groups { AgeGroup }
 import ../../src/claims { SignedDecision }
 import ./barbell { Barbell }
 import ./layout { Layout }
 import ./manual { Notice, date_text, moment_text }
 
-view CertificateScreen(id: Text, lift: Lift) at "/claims/{id}/certificates/{lift}" in Layout {
+view CertificateScreen(
+  id: Text,
+  lift: Lift,
+  group: AgeGroup = :open,
+) at "/claims/{id}/certificates/{lift}" in Layout {
   live details = await Server.claims.details(id)
-  live is_valid = @details.standings.any(it => it.lift == lift and it.standing.has_certificate)
+  live is_valid = @details.standings.any(
+    it => it.group == group and it.lift == lift and it.standing.has_certificate
+  )
 
   <title>"Certificate"</title>
   <div class="row screen-only">
@@ -19,16 +26,23 @@ view CertificateScreen(id: Text, lift: Lift) at "/claims/{id}/certificates/{lift
   if @is_valid
       and @details.own.card.bests().kilos(lift) is some(kilos)
       and @details.decisions.last() is some(approval) {
-    <Certificate card={@details.own.card} lift={lift} kilos={kilos} approval={approval}/>
+    <Certificate
+      card={@details.own.card}
+      group={group}
+      lift={lift}
+      kilos={kilos}
+      approval={approval}
+    />
   } else {
     <Notice severity={:warning}>
-      "This {lift.noun} isn't a record, so it has no certificate."
+      "This {lift.noun} isn't a record in {group.label}, so it has no certificate."
     </Notice>
   }
 }
 
-// A certificate is for showing to people, so it leaves out the bodyweight.
-view Certificate(card: Card, lift: Lift, kilos: Int, approval: SignedDecision) {
+// A certificate is for showing to people, so it leaves out the bodyweight, the year of birth and
+// the age.
+view Certificate(card: Card, group: AgeGroup, lift: Lift, kilos: Int, approval: SignedDecision) {
   live bests = card.bests()
 
   <article class="certificate">
@@ -36,7 +50,7 @@ view Certificate(card: Card, lift: Lift, kilos: Int, approval: SignedDecision) {
     <p>"This is to certify that"</p>
     <h2>{card.lifter}</h2>
     <p>
-      "set the {card.weight_class().label().lower_ascii()} record in the {lift.noun} with {kilos} kg, at {card.meet} on {date_text(card.date)}."
+      "set the {card.weight_class().label().lower_ascii()} {group.label} record in the {lift.noun} with {kilos} kg, at {card.meet} on {date_text(card.date)}."
     </p>
     <div class="bars">
       if lift is not :clean_and_jerk {

@@ -2,8 +2,10 @@
 import calls
 import router
 import widgets/dialog
+import ../../share/card { record_name }
 import ../../share/status { Standing, Status }
 import ../../src/claims { ClaimDetails, OwnClaim }
+import ./group_links { certificate_address }
 import ./layout { Layout }
 import ./manual { Chapter, Heading, Notice, date_text }
 import ./scoresheet { BestBars, Logbook, Scoresheet, StatusStamp }
@@ -83,15 +85,15 @@ view ChangeButtons(own: OwnClaim) {
 
 view Standings(details: ClaimDetails) {
   <ul class="stakes">
-    for it in details.standings {
+    for it in details.standings key (it.group, it.lift) {
       kilos = details.own.card.bests().kilos(it.lift) else continue
       <li>
-        <h4>"{it.lift.label}, {kilos} kg"</h4>
+        <h4>"{record_name(it.group, it.lift)}, {kilos} kg"</h4>
         <span class="stamp is-{it.standing.name}">{it.standing.label}</span>
         <p>
           if it.standing.has_certificate {
-            <a href="/claims/{details.own.id}/certificates/{it.lift.name}">
-              "Certificate for the {it.lift.noun}"
+            <a href={certificate_address(details.own.id, it.group, it.lift)}>
+              "Certificate for the {record_name(it.group, it.lift)}"
             </a>
           } else {
             "{why_no_certificate(it.standing, details.own.status)}"

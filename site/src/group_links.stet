@@ -1,4 +1,5 @@
-// The addresses of each age group's records. Open's name no group.
+// The addresses of each age group's records and certificates. Open's name no group.
+import ../../share/card { Lift }
 import ../../share/classes { WeightClass }
 import ../../share/groups { AgeGroup }
 
@@ -8,6 +9,11 @@ pub fn records_address(group: AgeGroup) -> Href {
 
 pub fn class_address(class: WeightClass, group: AgeGroup) -> Href {
   if group is :open { "/records/{class.name}" } else { "/records/{class.name}?group={group.name}" }
+}
+
+pub fn certificate_address(id: Str, group: AgeGroup, lift: Lift) -> Href {
+  if group is :open { return "/claims/{id}/certificates/{lift.name}" }
+  "/claims/{id}/certificates/{lift.name}?group={group.name}"
 }
 
 // Each link leads to this class in another group, or else to all of that group's records.

@@ -1,5 +1,6 @@
 // The claims that a lifter or a coach has sent.
 import extra/data_table
+import ../../share/card { record_name }
 import ../../src/claims { ListedClaim }
 import ./layout { Layout }
 import ./manual { Chapter, date_text }
@@ -37,9 +38,9 @@ view MyClaimsScreen() at "/claims" in Layout {
 view Records(listed: ListedClaim) {
   live shown = listed.standings.filter(it => it.standing is not :no_record)
 
-  for it in @shown {
+  for it in @shown key (it.group, it.lift) {
     <div class.danger={it.standing is :recalled}>
-      "{it.lift.label}: {it.standing.label.lower_ascii()}"
+      "{record_name(it.group, it.lift)}: {it.standing.label.lower_ascii()}"
     </div>
   }
   if @shown.is_empty() { <span class="muted">"None"</span> }

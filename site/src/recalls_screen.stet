@@ -1,5 +1,6 @@
 // The certificates that the secretary has to get back.
 import extra/data_table
+import ../../share/card { record_name }
 import ../../src/recalls { RecalledCertificate }
 import ./layout { Layout }
 import ./manual { Chapter, Heading, date_text, moment_text }
@@ -33,7 +34,8 @@ view RecallTable(label: Str, rows: List<RecalledCertificate>) {
     data_table.column("since", "Since"),
     data_table.actions_column("Returned", width: 130),
   ]
-  live table = data_table.table(rows, it => "{it.claim_id} {it.lift.name}", @columns)
+  live table =
+    data_table.table(rows, it => "{it.claim_id} {it.group.name} {it.lift.name}", @columns)
 
   <data_table.Table
     table={@table}
@@ -48,7 +50,7 @@ view RecallTable(label: Str, rows: List<RecalledCertificate>) {
           <small>" Claimed by {it.claimant}"</small>
         </div>
         "record" => <div>
-          "{it.lift.label}, {it.step.kilos} kg"
+          "{record_name(it.group, it.lift)}, {it.step.kilos} kg"
           <small>" {it.class.label()}, {date_text(it.step.date)}"</small>
         </div>
         "why" => match it.cause {
@@ -68,10 +70,11 @@ view ReturnButton(recall: RecalledCertificate) {
 
   <button
     class="small"
-    aria-label="{@verb}: {recall.step.lifter}'s {recall.step.kilos} kg {recall.lift.noun}"
+    aria-label="{@verb}: {recall.step.lifter}'s {recall.step.kilos} kg {record_name(recall.group, recall.lift)}"
     on.click={
       await Server.recalls.set_returned(
         recall.claim_id,
+        recall.group,
         recall.lift,
         recall.since,
         not recall.is_returned,

@@ -50,15 +50,15 @@ test "she ticks off a recalled certificate, and a withdrawal changes the list" {
     expect tab.texts(css(".to-do")) == ["1"]
     expect tab.texts(css("tbody td")) == [
       "Bea Claimed by coach",
-      "Snatch, 82 kg Women's 69 kg, 1 Jan 2025",
+      "Open snatch, 82 kg Women's 69 kg, 1 Jan 2025",
       "Dee lifted 84 kg on 1 Jan 2024",
       "1 Mar 2027",
       "Got it back",
     ]
 
-    tab.click("Got it back: Bea's 82 kg snatch")
+    tab.click("Got it back: Bea's 82 kg Open snatch")
     expect tab.is_visible("There's no certificate to get back.") and tab.count(css(".to-do")) == 0
-    tab.click("Undo: Bea's 82 kg snatch")
+    tab.click("Undo: Bea's 82 kg Open snatch")
     expect tab.is_visible("Got it back")
 
     withdraw_approval(secretary, late)

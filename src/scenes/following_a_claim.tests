@@ -86,20 +86,23 @@ test "a certificate is void while its record is cancelled, and valid again once 
     id = approved(secretary, ann, card_for("Ann", "2025-05-10", 80, 100))
     tab = ann.open_tab("/claims/{id}")
     expect not tab.is_visible("Correct") and not tab.is_visible("Take back")
-    tab.click("Certificate for the snatch")
+    tab.click("Certificate for the Open snatch")
     expect tab.is_visible(
-      "set the women's 69 kg record in the snatch with 80 kg, at County Open on 10 May 2025."
+      "set the women's 69 kg Open record in the snatch with 80 kg, at County Open on 10 May 2025."
     )
     expect tab.texts(css(".load")) == ["80 kg"] and not tab.screen().contains("68.45")
 
     older = approved(secretary, joined("bo"), card_for("Bo", "2024-06-01", 85))
     expect becomes_true(
       15s,
-      () => tab.is_visible("This snatch isn't a record, so it has no certificate."),
+      () => tab.is_visible("This snatch isn't a record in Open, so it has no certificate."),
     )
     tab.click("My claims")
-    expect tab.texts(css("td div"))
-      == ["Snatch: certificate recalled", "Clean and jerk: current record", "Total: current record"]
+    expect tab.texts(css("td div")) == [
+      "Open snatch: certificate recalled",
+      "Open clean and jerk: current record",
+      "Open total: current record",
+    ]
 
     withdraw_approval(secretary, older)
     tab.visit("/claims/{id}/certificates/snatch")
@@ -118,17 +121,20 @@ test "a certificate that has been ticked off isn't asked for, until it's unticke
     [recall] = secretary.send(Server.recalls.list()) else panic("only her snatch is recalled")
     secretary.send(returning(recall))
     tab = ann.open_tab("/claims")
-    expect tab.texts(css("td div"))
-      == ["Snatch: certificate returned", "Clean and jerk: current record", "Total: current record"]
+    expect tab.texts(css("td div")) == [
+      "Open snatch: certificate returned",
+      "Open clean and jerk: current record",
+      "Open total: current record",
+    ]
     tab.click("Ann")
     expect tab.texts(css(".stakes .stamp"))[0] == "Certificate returned"
     expect not tab.screen().contains("please return")
-      and not tab.is_visible("Certificate for the snatch")
+      and not tab.is_visible("Certificate for the Open snatch")
     tab.visit("/claims/{id}/certificates/snatch")
-    expect tab.is_visible("This snatch isn't a record, so it has no certificate.")
+    expect tab.is_visible("This snatch isn't a record in Open, so it has no certificate.")
       and not tab.is_visible("Print")
 
-    secretary.send(Server.recalls.set_returned(id, :snatch, recall.since, false))
+    secretary.send(Server.recalls.set_returned(id, :open, :snatch, recall.since, false))
     tab.visit("/claims/{id}")
     expect tab.texts(css(".stakes .stamp"))[0] == "Certificate recalled"
     expect tab.screen().contains("please return")
@@ -137,7 +143,7 @@ test "a certificate that has been ticked off isn't asked for, until it's unticke
     withdraw_approval(secretary, older)
     tab.reload()
     expect tab.texts(css(".stakes .stamp"))[0] == "Current record"
-    tab.click("Certificate for the snatch")
+    tab.click("Certificate for the Open snatch")
     expect tab.is_visible("Print")
   })
 }
@@ -160,7 +166,7 @@ test "a claimant is told why each lift does or doesn't have a certificate" {
     expect tab.texts(css(".stakes p")) == [
       "A lift that came first was at least as heavy, so please return the certificate.",
       "The record was already at least this heavy that day.",
-      "Certificate for the total",
+      "Certificate for the Open total",
     ]
 
     withdraw_approval(secretary, id)
