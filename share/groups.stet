@@ -19,7 +19,7 @@ pub table AgeGroup | label: Str      | youngest: Int? | oldest: Int? {
 }
 
 // One class of one age group, which has three records.
-pub data Division { class: WeightClass, group: AgeGroup = :open }
+pub data Division { class: WeightClass, group: AgeGroup }
 
 fn AgeGroup.admits(self, age: Int?) -> Bool {
   youngest = @youngest else return true

@@ -2,6 +2,7 @@
 import fields
 import time
 import ./card { Lift }
+import ./groups { AgeGroup }
 
 // One step in a record's history. No two steps of a record weigh the same.
 pub data Step { key kilos: Int, date: time.Date, lifter: Text, club: Text, meet: Text }
@@ -9,12 +10,13 @@ pub data Step { key kilos: Int, date: time.Date, lifter: Text, club: Text, meet:
 pub Step is fields.Fields
 
 // The steps are oldest first, so the last is today's record.
-pub data History { key lift: Lift, steps: List<Step> }
+pub data History { group: AgeGroup, key lift: Lift, steps: List<Step> }
 
-// What one lift of a claim means for its record. `others` is the history without that claim, and
-// `displaced` are the steps of it that can't stand beside the claim.
+// What one lift of a claim means for one group's record. `others` is the history without that
+// claim, and `displaced` are the steps of it that can't stand beside the claim.
 pub data Stake {
-  key lift: Lift,
+  group: AgeGroup,
+  lift: Lift,
   date: time.Date,
   kilos: Int?,
   others: List<Step>,
@@ -38,7 +40,16 @@ pub fn Stake.broken_by(self) -> Step? {
 
 // What's at stake for a claim that's sent now, and so would lose any tie.
 pub fn History.stake_for(self, date: time.Date, kilos: Int?) -> Stake {
-  var stake = Stake { lift: @lift, date, kilos, others: @steps, sets_record: false, displaced: [] }
+  var stake = Stake {
+    group: @group,
+    lift: @lift,
+    date,
+    kilos,
+    others: @steps,
+    sets_record: false,
+    displaced: [],
+  }
+
   if kilos is some(lifted) and lifted > (stake.standing()?.kilos else 0) {
     stake.sets_record = true
     stake.displaced = @steps.filter(step => step.date >= date and step.kilos <= lifted)

@@ -158,7 +158,7 @@ pub fn record_on(
 }
 
 pub fn histories(db: State, division: Division) -> List<History> {
-  Lift.all.map(lift => History { lift, steps: steps_of(db, division, lift) })
+  Lift.all.map(lift => History { group: division.group, lift, steps: steps_of(db, division, lift) })
 }
 
 // Compares each history with the claim and without it. So if the claim is approved this says what
@@ -168,26 +168,27 @@ pub fn stakes(db: State, id: Str, saved: Claim) -> List<Stake> {
     stakes_make_preview(result, db, id, saved)
   }
 
-  Lift.all.map(lift => stake(db, id, saved, lift))
+  saved.card.records().map(((group, lift)) => stake(db, id, saved, group, lift))
 }
 
-fn stake(db: State, id: Str, saved: Claim, lift: Lift) -> Stake {
-  claim result.lift == lift
+fn stake(db: State, id: Str, saved: Claim, group: AgeGroup, lift: Lift) -> Stake {
+  proved require saved.card.fits(group)
+  claim result.group == group and result.lift == lift
   claim if db.is_valid() { is_true_stake(result, db, id, saved) }
 
   lifted = saved.lifted()
-  var rivals = marks(db, Division { class: lifted.class }, lift).filter(mark => mark.claim_id != id)
+  division = Division { class: lifted.class, group }
+  var rivals = marks(db, division, lift).filter(mark => mark.claim_id != id)
   without_claim = history.steps(rivals)
-  proof if db.is_valid() {
-    rivals_alone(db, id, Division { class: lifted.class }, lift, rivals)
-  }
+  proof if db.is_valid() { rivals_alone(db, id, division, lift, rivals) }
 
   if mark_of(id, lifted, lift) is some(own) { rivals.push(own) }
   with_claim = history.steps(rivals)
-  proof if db.is_valid() { rivals_and_claim(db, id, saved, lift, rivals) }
+  proof if db.is_valid() { rivals_and_claim(db, id, saved, group, lift, rivals) }
 
   displaced = without_claim.filter(mark => not with_claim.has(mark))
   found = Stake {
+    group,
     lift,
     date: lifted.date,
     kilos: lifted.bests.kilos(lift),
@@ -209,15 +210,15 @@ pub data Effect { sets: Int = 0, displaces: Int = 0 }
 pub fn effect(db: State, held: Holders, id: Str, saved: Claim) -> Effect {
   lifted = saved.lifted()
   var found = Effect {}
-  for lift in Lift.all {
+  for (group, lift) in saved.card.records() {
     own = mark_of(id, lifted, lift) else continue
-    steps = held.of(Division { class: lifted.class }, lift)
+    steps = held.of(Division { class: lifted.class, group }, lift)
     if steps.any(it => it.keeps_out(own)) { continue }
     found.sets += 1
 
-    // Only a record's holder can be hiding other lifts, so only those few need the whole class.
+    // Only a record's holder can be hiding other lifts, so only those few need the whole division.
     found.displaces += if steps.has(own) {
-      stake(db, id, saved, lift).displaced.size
+      stake(db, id, saved, group, lift).displaced.size
     } else {
       steps.count(it => own.keeps_out(it))
     }

@@ -11,7 +11,7 @@ test "the form and the desk agree about a new claim" (lifts: List<(Few, Few)>, n
   }
 
   card = card_for("Bo", "2025-05-1{new.0}", 80 + new.1)
-  on_the_form = histories(db, Division { class: :women_69 })
+  on_the_form = histories(db, Division { class: :women_69, group: :open })
     .map(it => it.stake_for(card.date, card.bests().kilos(it.lift)))
   expect on_the_form == stakes(db, "new", Claim { card, sent_at: Moment.epoch() + 1s })
 }

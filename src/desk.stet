@@ -18,7 +18,7 @@ import ./sample
 import ./state { State }
 
 // All that a decision rests on. The page passes this back, and the decision is refused if the card,
-// the status or any of the three histories has changed since she saw them.
+// the status or any history in the claim's groups has changed since she saw them.
 pub data Case { id: Text, card: Card, status: Status, decision_count: Int, stakes: List<Stake> }
 
 fn case_for(db: State, filed: Filed) -> Case {
@@ -78,10 +78,12 @@ fn is_duplicate(other: Card, card: Card) -> Bool {
 fn is_rival(other: Filed, filed: Filed, stakes: [Stake]) -> Bool {
   if filed.saved.status is :approved { return false }
   if other.saved.card.weight_class() != filed.saved.card.weight_class() { return false }
+  (lifted, other_lifted) = (filed.saved.lifted(), other.saved.lifted())
   stakes.any(stake => {
     stake.sets_record
-      and book.mark_of(filed.id, filed.saved.lifted(), stake.lift) is some(own)
-      and book.mark_of(other.id, other.saved.lifted(), stake.lift) is some(theirs)
+      and other_lifted.groups.has(stake.group)
+      and book.mark_of(filed.id, lifted, stake.lift) is some(own)
+      and book.mark_of(other.id, other_lifted, stake.lift) is some(theirs)
       and theirs.keeps_out(own)
   })
 }

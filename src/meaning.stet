@@ -81,8 +81,9 @@ pub spec fn is_history(db: State, division: Division, lift: Lift, steps: [Step])
 
 // A division's three histories.
 pub spec fn is_record_book(db: State, division: Division, histories: [History]) -> Bool {
-  histories.map(it => it.lift) == Lift.all
-    and every it in histories { is_history(db, division, it.lift, it.steps) }
+  histories.map(it => it.lift) == Lift.all and every it in histories {
+    it.group == division.group and is_history(db, division, it.lift, it.steps)
+  }
 }
 
 // Today's record is as heavy as any approved lift, and is only vacant if there's none.

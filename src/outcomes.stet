@@ -70,8 +70,8 @@ pub spec fn foretells(
     and none_is_missing
 }
 
-// Whether a preview, which has a stake for each of the three records, tells the truth about a
-// claim, and that claim changes the records of no other class.
+// Whether a preview, which has a stake for each record of each of a claim's groups, tells the truth
+// about that claim, and the claim changes the records of no other class or group.
 pub spec fn is_foretold(
   stakes: [Stake],
   card: Card,
@@ -80,16 +80,21 @@ pub spec fn is_foretold(
   id: Text,
 ) -> Bool {
   opaque
-  stakes.map(it => it.lift) == Lift.all
+  stakes.map(it => (it.group, it.lift)) == card.records()
     and (every stake in stakes {
       stake.date == card.date
         and stake.kilos == card.counts_for(stake.lift)
-        and foretells(stake, Division { class: card.weight_class() }, without_it, with_it, id)
+        and foretells(
+          stake,
+          Division { class: card.weight_class(), group: stake.group },
+          without_it,
+          with_it,
+          id,
+        )
     })
     and every division: Division {
       every lift: Lift {
-        division == Division { class: card.weight_class() }
-          or has_same_records(without_it, with_it, division, lift)
+        card.is_in(division) or has_same_records(without_it, with_it, division, lift)
       }
     }
 }
@@ -105,7 +110,7 @@ pub spec fn is_true_preview(stakes: [Stake], db: State, id: Text, saved: Claim) 
   }
 }
 
-pub proof fn other_classes_stay(
+pub proof fn other_divisions_stay(
   db: State,
   without_it: State,
   with_it: State,
@@ -115,7 +120,7 @@ pub proof fn other_classes_stay(
   lift: Lift,
 ) {
   require is_without(without_it, db, id), is_with(with_it, db, id, saved)
-  require division != Division { class: saved.card.weight_class() }
+  require not saved.card.is_in(division)
   claim has_same_records(without_it, with_it, division, lift)
 
   prove every other: Text {

@@ -10,11 +10,18 @@ spec fn hold_without(db: State, id: Text, division: Division, lift: Lift, holder
 }
 
 // The same for any book that's `db` with the claim.
-spec fn hold_with(db: State, id: Text, saved: Claim, lift: Lift, holders: [Mark]) -> Bool {
+spec fn hold_with(
+  db: State,
+  id: Text,
+  saved: Claim,
+  group: AgeGroup,
+  lift: Lift,
+  holders: [Mark],
+) -> Bool {
   opaque
   every other: State {
     if is_with(other, db, id, saved) {
-      are_holders(other, Division { class: saved.card.weight_class() }, lift, holders)
+      are_holders(other, Division { class: saved.card.weight_class(), group }, lift, holders)
     }
   }
 }
@@ -42,10 +49,18 @@ proof fn rivals_alone(db: State, id: Text, division: Division, lift: Lift, rival
   }
 }
 
-proof fn rivals_and_claim(db: State, id: Text, saved: Claim, lift: Lift, marks: [Mark]) {
-  spec division = Division { class: saved.card.weight_class() }
+proof fn rivals_and_claim(
+  db: State,
+  id: Text,
+  saved: Claim,
+  group: AgeGroup,
+  lift: Lift,
+  marks: [Mark],
+) {
+  spec division = Division { class: saved.card.weight_class(), group }
   spec own = mark_of(id, saved.lifted(), lift)
 
+  require saved.card.fits(group)
   require every mark in marks {
     mark == if mark.claim_id == id { own } else { mark_at(db, division, lift, mark.claim_id) }
   }
@@ -56,7 +71,7 @@ proof fn rivals_and_claim(db: State, id: Text, saved: Claim, lift: Lift, marks: 
 
   require if own is some(mark) { marks.has(mark) }
 
-  claim hold_with(db, id, saved, lift, history.steps(marks))
+  claim hold_with(db, id, saved, group, lift, history.steps(marks))
 
   prove every other: State {
     if is_with(other, db, id, saved) { are_holders(other, division, lift, history.steps(marks)) }
@@ -123,7 +138,13 @@ spec fn is_true_stake(stake: Stake, db: State, id: Text, saved: Claim) -> Bool {
     and every without_it: State {
       every with_it: State {
         if is_without(without_it, db, id) and is_with(with_it, db, id, saved) {
-          foretells(stake, Division { class: saved.card.weight_class() }, without_it, with_it, id)
+          foretells(
+            stake,
+            Division { class: saved.card.weight_class(), group: stake.group },
+            without_it,
+            with_it,
+            id,
+          )
         }
       }
     }
@@ -138,11 +159,11 @@ proof fn stake_is_true(
   with_claim: [Mark],
   displaced: [Mark],
 ) {
-  spec division = Division { class: saved.card.weight_class() }
+  spec division = Division { class: saved.card.weight_class(), group: stake.group }
 
   require db.is_valid()
   require hold_without(db, id, division, stake.lift, without_claim)
-  require hold_with(db, id, saved, stake.lift, with_claim)
+  require hold_with(db, id, saved, stake.group, stake.lift, with_claim)
   require stake.date == saved.card.date, stake.kilos == saved.card.bests().kilos(stake.lift)
   require displaced == without_claim.filter(mark => not with_claim.has(mark))
   require are_named(db, without_claim, stake.others), are_named(db, displaced, stake.displaced)
@@ -151,7 +172,7 @@ proof fn stake_is_true(
   claim is_true_stake(stake, db, id, saved)
 
   unfold hold_without(db, id, division, stake.lift, without_claim)
-  unfold hold_with(db, id, saved, stake.lift, with_claim)
+  unfold hold_with(db, id, saved, stake.group, stake.lift, with_claim)
   prove every without_it: State {
     every with_it: State {
       if is_without(without_it, db, id) and is_with(with_it, db, id, saved) {
@@ -166,7 +187,7 @@ proof fn stake_is_true(
 }
 
 proof fn stakes_make_preview(stakes: [Stake], db: State, id: Text, saved: Claim) {
-  require stakes.map(it => it.lift) == Lift.all
+  require stakes.map(it => (it.group, it.lift)) == saved.card.records()
   require every stake in stakes { is_true_stake(stake, db, id, saved) }
   claim is_true_preview(stakes, db, id, saved)
 
@@ -180,19 +201,25 @@ proof fn stakes_make_preview(stakes: [Stake], db: State, id: Text, saved: Claim)
     prove every stake in stakes {
       stake.date == saved.card.date
         and stake.kilos == saved.card.counts_for(stake.lift)
-        and foretells(stake, Division { class: saved.card.weight_class() }, without_it, with_it, id)
+        and foretells(
+          stake,
+          Division { class: saved.card.weight_class(), group: stake.group },
+          without_it,
+          with_it,
+          id,
+        )
     } by {
       unfold is_true_stake(stake, db, id, saved)
     }
 
     prove every division: Division {
       every lift: Lift {
-        if division != Division { class: saved.card.weight_class() } {
+        if not saved.card.is_in(division) {
           meaning.has_same_records(without_it, with_it, division, lift)
         }
       }
     } by {
-      outcomes.other_classes_stay(db, without_it, with_it, id, saved, division, lift)
+      outcomes.other_divisions_stay(db, without_it, with_it, id, saved, division, lift)
     }
 
     unfold is_foretold(stakes, saved.card, without_it, with_it, id)

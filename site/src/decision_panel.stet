@@ -3,6 +3,7 @@ import calls
 import locale
 import widgets/dialog
 import widgets/toasts
+import ../../share/card { record_name }
 import ../../share/status { Reason }
 import ../../share/steps { Stake }
 import ../../src/desk { Case }
@@ -72,15 +73,17 @@ pub view DecisionPanel(case: Case, is_held_up_by_sample: Bool) {
 
 fn own_records(case: Case) -> List<Text> {
   case.stakes.filter(it => it.sets_record).filter_map(stake => {
-    "{case.card.lifter}: {stake.lift.noun}, {try stake.kilos} kg, {date_text(stake.date)}"
+    "{case.card.lifter}: {record_name(stake.group, stake.lift)}, {try stake.kilos} kg, {date_text(stake.date)}"
   })
 }
 
 // Each lifter's are together, since she'll be writing to them.
 fn displaced_records(stakes: [Stake]) -> List<Text> {
-  displaced = stakes.flat_map(stake => stake.displaced.map(step => (stake.lift, copy step)))
-  displaced.sorted_by(((_, step)) => step.lifter[..]).map(((lift, step)) => {
-    "{step.lifter}: {lift.noun}, {step.kilos} kg, {date_text(step.date)}"
+  displaced = stakes.flat_map(
+    stake => stake.displaced.map(step => (record_name(stake.group, stake.lift), copy step))
+  )
+  displaced.sorted_by(((_, step)) => step.lifter[..]).map(((name, step)) => {
+    "{step.lifter}: {name}, {step.kilos} kg, {date_text(step.date)}"
   })
 }
 

@@ -1,4 +1,6 @@
 // The secretary's private check of one claim against the records of its day.
+import widgets/tabs
+import ../../share/groups { AgeGroup }
 import ../../share/steps { Stake }
 import ../../src/claims
 import ../../src/desk { Related }
@@ -33,10 +35,7 @@ view ReviewScreen(id: Text) at "/desk/{id}" in Layout {
       </RelatedClaims>
 
       <Heading number={2} title="Check the records of that day"/>
-      <StaircaseKey/>
-      for position, stake in @review.case.stakes {
-        <StakeFigure number="5.{position + 1}" stake={stake}/>
-      }
+      <Staircases key={@card.groups()} groups={@card.groups()} stakes={@review.case.stakes}/>
     </div>
     <div class="stack workings">
       <Heading number={3} title="Decide"/>
@@ -51,6 +50,27 @@ view ReviewScreen(id: Text) at "/desk/{id}" in Layout {
       <BestBars number="5.4" card={@card}/>
     </div>
   </div>
+}
+
+// Shows one group at a time.
+view Staircases(groups: List<AgeGroup>, stakes: List<Stake>) {
+  var group = AgeGroup.open
+
+  <tabs.Tabs
+    id="groups"
+    aria-label="Age groups"
+    items={groups}
+    selected={@group}
+    on.select={@group = value}
+  >
+    view label(tab) { "{tab.label}" }
+  </tabs.Tabs>
+  <tabs.Panel id="groups" class="stack">
+    <StaircaseKey/>
+    for stake in stakes if stake.group == @group key (stake.group, stake.lift) {
+      <StakeFigure number="5.{Int(stake.lift) + 1}" stake={stake}/>
+    }
+  </tabs.Panel>
 }
 
 view StakeFigure(number: Str, stake: Stake) {

@@ -54,6 +54,7 @@ view Claiming() {
 
 view LateClaims() {
   live example = History {
+    group: :open,
     lift: :snatch,
     steps: [
       example_step(2020, 80), example_step(2023, 83), example_step(2024, 85),

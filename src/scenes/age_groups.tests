@@ -1,9 +1,11 @@
 import test_tabs { css }
-import server/scenarios { TestClient }
+import server/scenarios { TestClient, wait }
 import /share/card { Card, card_for }
 import /src/account { joined, signed_in }
-import /src/desk { approved, public_book, withdraw_approval }
+import /src/claims
+import /src/desk { approve_claim, approved, seen_by, public_book, withdraw_approval }
 import /src/main { play }
+import /src/people { invited }
 import /src/recalls { outstanding }
 
 with scenarios, test_tabs
@@ -82,5 +84,90 @@ test "a lift loses Junior and keeps Youth, and each recall is ticked off and res
       "Cy Junior snatch 65: withdrawn",
       "Cy Junior total 135: withdrawn",
     ]
+  })
+}
+
+test "the desk counts a claim's records in all its groups, and its review has each one's staircases" {
+  play(() => {
+    secretary = signed_in("admin")
+    _ = approved(secretary, joined("ann"), anns_card())
+    _ = joined("bo").send(Server.claims.send(bos_card()))
+    tab = secretary.open_tab("/desk")
+    expect tab.texts(css("tbody td"))[4..].join(" ") == "6 0"
+    tab.click("Bo")
+    expect tab.texts(css(".born, .groups")) == ["2009, age 16", "Open, Youth, Junior"]
+    expect tab.texts(css("[role=tab]")) == ["Open", "Youth", "Junior"]
+    expect tab.texts(css("[data-lift] figcaption"))[0]
+      == "Fig. 5.1 Snatch, 60 kg. That's 30 kg short of Ann's 90 kg of 1 Jun 2023."
+    expect tab.count(css("[data-lift] .new-stairs")) == 0
+
+    tab.click("Youth")
+    expect tab.texts(css("[data-lift] figcaption"))[0]
+      == "Fig. 5.1 Snatch, 60 kg. The record was vacant that day."
+    expect tab.count(css("[data-lift] .new-stairs")) == 3
+    expect tab.texts(css(".gained li")) == [
+      "Bo: Youth snatch, 60 kg, 10 May 2025",
+      "Bo: Youth clean and jerk, 75 kg, 10 May 2025",
+      "Bo: Youth total, 135 kg, 10 May 2025",
+      "Bo: Junior snatch, 60 kg, 10 May 2025",
+      "Bo: Junior clean and jerk, 75 kg, 10 May 2025",
+      "Bo: Junior total, 135 kg, 10 May 2025",
+    ]
+  })
+}
+
+test "she sees what a decision cancels or restores in Junior, whichever staircases are shown" {
+  play(() => {
+    secretary = signed_in("admin")
+    _ = approve_ann_and_bo(secretary, joined("bo"))
+    _ = joined("cy").send(Server.claims.send(cys_card()))
+    tab = secretary.open_tab("/desk")
+    expect tab.texts(css("tbody td"))[4..].join(" ") == "3 2"
+    tab.click("Cy")
+    bos: List<Text> = [
+      "Bo: Junior snatch, 60 kg, 10 May 2025",
+      "Bo: Junior total, 135 kg, 10 May 2025",
+    ]
+    cys: List<Text> = [
+      "Cy: Junior snatch, 65 kg, 1 Jun 2024",
+      "Cy: Junior clean and jerk, 70 kg, 1 Jun 2024",
+      "Cy: Junior total, 135 kg, 1 Jun 2024",
+    ]
+
+    expect tab.texts(css(".gained li")) == cys and tab.texts(css(".lost li")) == bos
+    tab.click("Approve")
+    expect tab.is_visible("Cancel 2 records?")
+    tab.click("Approve and recall")
+    expect tab.texts(css(".gained li")) == bos and tab.texts(css(".lost li")) == cys
+  })
+}
+
+test "a rival, or a change since she looked, only matters in the claim's own groups" {
+  play(() => {
+    (secretary, moira, coach) =
+      (signed_in("admin"), invited("moira", :secretary).0, joined("coach"))
+    _ = approve_ann_and_bo(secretary, joined("bo"))
+    [cys, dis, fays] = [
+      cys_card(),
+      card_for("Di", "2025-01-01", 65, 85, born: 1985),
+      card_for("Fay", "2025-09-01", 62, 80, born: 2006),
+    ].map(card => coach.send(Server.claims.send(card))) else never
+
+    expect secretary.send(Server.desk.review(fays)).rivals.map(it => it.id) == [cys]
+    expect secretary.send(Server.desk.review(dis)).rivals.is_empty()
+
+    (tab, seen) = (secretary.open_tab("/desk/{cys}"), seen_by(secretary, cys))
+    is_junior = each(false, true)
+    approve_claim(moira, if is_junior { fays } else { dis })
+    wait(15s)
+    tab.click("Approve")
+    tab.click("Approve and recall")
+    expect tab.screen().contains("changed since") == is_junior
+    if is_junior {
+      expect secretary.send(Server.desk.approve(seen)) fails e and e.code == "changed_elsewhere"
+    }
+
+    expect coach.send(Server.claims.details(cys)).decisions.is_empty() == is_junior
+    expect outstanding(secretary).is_empty() == is_junior
   })
 }

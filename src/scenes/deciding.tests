@@ -42,8 +42,8 @@ test "she sees the claim in each staircase, and whose certificate she'd recall" 
     expect tab.count(css("[data-lift=clean_and_jerk] .new-stairs")) == 0
 
     expect tab.texts(css(".gained li"))
-      == ["Dee: snatch, 84 kg, 1 Jan 2024", "Dee: total, 182 kg, 1 Jan 2024"]
-    expect tab.texts(css(".lost li")) == ["Bea: snatch, 82 kg, 1 Jan 2025"]
+      == ["Dee: Open snatch, 84 kg, 1 Jan 2024", "Dee: Open total, 182 kg, 1 Jan 2024"]
+    expect tab.texts(css(".lost li")) == ["Bea: Open snatch, 82 kg, 1 Jan 2025"]
   })
 }
 
@@ -60,7 +60,7 @@ test "she approves after a warning, and then withdraws, which restores the recor
     tab.click("Approve and recall")
     wait(45s)
     expect public_steps(:snatch) == ["Ann 80", "Dee 84", "Cat 87"]
-    expect tab.texts(css(".gained li")) == ["Bea: snatch, 82 kg, 1 Jan 2025"]
+    expect tab.texts(css(".gained li")) == ["Bea: Open snatch, 82 kg, 1 Jan 2025"]
       and tab.count(css(".lost li")) == 2
 
     tab.click("Withdraw approval")
