@@ -121,6 +121,7 @@ fieldset:has(> .attempts) > legend { font: 700 1.05rem var(--font-heading); text
 .choice .is-missed:has(:checked) { border-color: var(--spot); box-shadow: inset 0 0 0 1px var(--spot); color: var(--spot) }
 form.beside { max-width: none; align-items: start; column-gap: 2.5rem }
 .class-name { font-size: 1.4rem }
+.group-name { margin: 0; padding-bottom: .2rem; border-bottom: 1.5px solid var(--ink); font-size: 1.05rem }
 .workings { position: sticky; top: 5rem }
 .stakes { margin: 0; padding: 0; list-style: none }
 .stakes h4 { margin: 0 }

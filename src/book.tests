@@ -1,17 +1,27 @@
-import ../share/card { card_for }
+import ../share/card { BirthYear, card_for }
 
 type Few = Int where 0 <= it <= 4
 
+const years: [BirthYear?] = [none, 2012, 2009, 2005, 1985]
+
 // The form only has the public steps to go by, and the desk has every approved lift.
-test "the form and the desk agree about a new claim" (lifts: List<(Few, Few)>, new: (Few, Few)) {
+test "the form and the desk agree about a new claim" (
+  lifts: List<(Few, Few, Few)>,
+  new: (Few, Few, Few),
+) {
   var db = state.empty_state()
-  for position, (day, extra) in lifts {
-    saved = Claim { card: card_for("Ann", "2025-05-1{day}", 80 + extra), sent_at: Moment.epoch() }
+  for position, (day, extra, year) in lifts {
+    saved = Claim {
+      card: card_for("Ann", "2025-05-1{day}", 80 + extra, born: years[year]),
+      sent_at: Moment.epoch(),
+    }
+
     db.approved().put("{position}", saved.lifted())
   }
 
-  card = card_for("Bo", "2025-05-1{new.0}", 80 + new.1)
-  on_the_form = histories(db, Division { class: :women_69, group: :open })
+  card = card_for("Bo", "2025-05-1{new.0}", 80 + new.1, born: years[new.2])
+  on_the_form = card.groups()
+    .flat_map(group => histories(db, Division { class: :women_69, group }))
     .map(it => it.stake_for(card.date, card.bests().kilos(it.lift)))
   expect on_the_form == stakes(db, "new", Claim { card, sent_at: Moment.epoch() + 1s })
 }

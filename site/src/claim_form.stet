@@ -1,16 +1,18 @@
 // The screens where a lifter or a coach makes a claim, or corrects one.
 import editing { Draft }
+import locale
 import router
 import widgets/toasts
-import ../../share/card { Bests, Card }
+import ../../share/card { Bests, Card, age_on }
 import ../../share/classes { class_for }
+import ../../share/groups { groups_for, is_possible_age }
 import ../../src/account
 import ../../src/claims
 import ./barbell { Barbell }
 import ./card_fields { CardFields }
 import ./layout { Layout }
 import ./manual { Chapter, Figure, Notice }
-import ./stakes { StakeList }
+import ./stakes { StakeLists }
 
 view NewClaimScreen() at "/claim" in Layout {
   live name = await Server.account.my_name()
@@ -75,12 +77,18 @@ view CorrectClaimScreen(id: Text) at "/claims/{id}/correct" in Layout {
   </form>
 }
 
+fn possible_age(card: Draft<Card>) -> Int? {
+  age = try age_on(try card.date.value(), card.birth_year.value())
+  if is_possible_age(age) { age } else { none }
+}
+
 // What follows from the card so far, which `is_sent` if the secretary has it just as it is.
 // `children` are the form's buttons.
 view Workings(card: Draft<Card>, is_sent: Bool, children: view()) {
   live snatches = card.snatch.value()
   live jerks = card.clean_and_jerk.value()
   live bests = Bests { snatch: @snatches?.best(), clean_and_jerk: @jerks?.best() }
+  live age = possible_age(card)
 
   <aside class="stack workings" aria-label="What the card comes to">
     <Figure number="3.1" caption="The bar at the heaviest good lift.">
@@ -89,11 +97,26 @@ view Workings(card: Draft<Card>, is_sent: Bool, children: view()) {
       <Barbell category={category} kilos={heaviest} has_key={false}/>
     </Figure>
     <div class="stack" aria-live="polite">
+      <p class="groups">
+        if @age is some(years) {
+          "At age {years}, this counts in {locale.list(groups_for(years).map(it => Text(it.label)))}."
+        } else if card.birth_year.text().is_blank() {
+          "Without a year of birth, only Open counts."
+        } else {
+          "To find the age groups, enter the date and a year of birth that gives an age from 10 to 100."
+        }
+      </p>
       if card.category.value() is some(category) and card.bodyweight.value() is some(bodyweight) {
         weight_class = class_for(category, bodyweight)
         <h3 class="class-name">"Class: {weight_class.label()}"</h3>
         if card.date.value() is some(date) and @snatches is not none and @jerks is not none {
-          <StakeList weight_class={weight_class} date={date} bests={@bests} is_sent={is_sent}/>
+          <StakeLists
+            weight_class={weight_class}
+            groups={groups_for(@age)}
+            date={date}
+            bests={@bests}
+            is_sent={is_sent}
+          />
         } else {
           <p class="muted">
             "Add the date and all six attempts, in the order that the bar rose, to see which records are at stake."

@@ -9,7 +9,7 @@ import ./group_links { certificate_address }
 import ./layout { Layout }
 import ./manual { Chapter, Heading, Notice, date_text }
 import ./scoresheet { BestBars, Logbook, Scoresheet, StatusStamp }
-import ./stakes { StakeList }
+import ./stakes { StakeLists }
 
 view ClaimScreen(id: Text) at "/claims/{id}" in Layout {
   live details = await Server.claims.details(id)
@@ -34,8 +34,9 @@ view ClaimScreen(id: Text) at "/claims/{id}" in Layout {
         <Standings details={@details}/>
       } else {
         <Heading number={2} title="If it's approved"/>
-        <StakeList
+        <StakeLists
           weight_class={@card.weight_class()}
+          groups={@card.groups()}
           date={@card.date}
           bests={@card.bests()}
           is_sent={true}

@@ -2,16 +2,42 @@
 import time
 import ../../share/card { Bests }
 import ../../share/classes { WeightClass }
+import ../../share/groups { AgeGroup }
 import ../../share/steps { Stake }
 import ../../src/records
 import ./manual { date_text }
 
 // A card that `is_sent` already may win a tie. The histories don't say, since the time that another
 // claim was sent is private.
-pub view StakeList(weight_class: WeightClass, date: time.Date, bests: Bests, is_sent: Bool) {
-  live histories = Server.records.histories(weight_class)
+pub view StakeLists(
+  weight_class: WeightClass,
+  groups: List<AgeGroup>,
+  date: time.Date,
+  bests: Bests,
+  is_sent: Bool,
+) {
+  for group in groups key group {
+    <StakeList
+      weight_class={weight_class}
+      group={group}
+      date={date}
+      bests={bests}
+      is_sent={is_sent}
+    />
+  }
+}
 
-  <ul class="stakes">
+view StakeList(
+  weight_class: WeightClass,
+  group: AgeGroup,
+  date: time.Date,
+  bests: Bests,
+  is_sent: Bool,
+) {
+  live histories = Server.records.histories(weight_class, group: group)
+
+  <h3 class="group-name">{group.label}</h3>
+  <ul class="stakes" data-group={group.name}>
     for history in @histories else [] {
       stake = history.stake_for(date, bests.kilos(history.lift))
       may_win_tie = is_sent and stake.is_tie()

@@ -53,6 +53,39 @@ test "the form works out the class, and the records at stake on the day" {
   })
 }
 
+test "the form shows the groups and each one's records at stake, as she types" {
+  play(() => {
+    _ = approved(signed_in("admin"), joined("ann"), card_for("Ann", "2023-06-01", 90, 110))
+    tab = joined("bo").open_tab("/claim")
+    fill_card(tab)
+    tab.type("Date of the lifts", "2025-05-10")
+    for position, ordinal in ["1st", "2nd", "3rd"] {
+      fill_attempt(tab, "{ordinal} snatch", [57, 60, -62][position])
+      fill_attempt(tab, "{ordinal} clean and jerk", [72, 75, -77][position])
+    }
+
+    expect tab.is_visible("Without a year of birth, only Open counts.")
+    expect tab.texts(css(".group-name")) == ["Open"] and tab.count(css(".at-stake")) == 0
+
+    tab.type("Year of birth (optional)", each("200", "2016", "1924", "1990.5"))
+    expect tab.texts(css(".groups"))[0].starts_with("To find the age groups")
+    expect tab.texts(css(".group-name")) == ["Open"]
+
+    tab.type("Year of birth (optional)", "2005")
+    expect tab.is_visible("At age 20, this counts in Open and Junior.")
+    tab.type("Year of birth (optional)", "2009")
+
+    // Her claim's page says the same, once it's sent.
+    if each(false, true) { tab.click("Send to the secretary") }
+    expect tab.texts(css(".group-name")) == ["Open", "Youth", "Junior"]
+    expect tab.count(css("[data-group=open] .at-stake")) == 0
+    for group in ["youth", "junior"] {
+      expect tab.texts(css("[data-group={group}] .at-stake h4"))
+        == ["Snatch, 60 kg", "Clean and jerk, 75 kg", "Total, 135 kg"]
+    }
+  })
+}
+
 test "each mistake on a card is explained, and nothing is sent" {
   play(() => {
     dee = joined("dee")
