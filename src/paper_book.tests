@@ -2,6 +2,7 @@
 // with. It's written from NOTES.md, and must call none of the code that it checks.
 import ../share/card { Attempts, Card, Lift }
 import ../share/classes { WeightClass }
+import ../share/groups { AgeGroup }
 import ../share/status { Standing, Status }
 import ../share/steps { Step }
 
@@ -14,7 +15,7 @@ pub data Entry {
   decisions: List<(Status, Text, Text)> = [],
 }
 
-pub data Certificate { id: Text, lift: Lift, is_returned: Bool = false }
+pub data Certificate { id: Text, group: AgeGroup, lift: Lift, is_returned: Bool = false }
 
 pub data PaperBook {
   entries: List<Entry> = [],       // In the order that they were sent.
@@ -24,6 +25,22 @@ pub data PaperBook {
 // The seasons have only these two classes.
 pub fn class_of(card: Card) -> WeightClass {
   if card.bodyweight <= 69.00 { :women_69 } else { :women_77 }
+}
+
+fn groups_of(card: Card) -> List<AgeGroup> {
+  var groups: List<AgeGroup> = [:open]
+  age = card.date.year - (card.birth_year else return groups)
+  if age is 13..=17 { groups.push(:youth) }
+  if age is 15..=20 { groups.push(:junior) }
+  if age >= 35 {
+    groups.push(AgeGroup.from_name("masters_{min(age - age % 5, 80)}") else panic("that's a band"))
+  }
+
+  groups
+}
+
+pub fn records_of(card: Card) -> List<(AgeGroup, Lift)> {
+  groups_of(card).flat_map(group => Lift.all.map(lift => (group, lift)))
 }
 
 fn best(attempts: Attempts) -> Int? {
@@ -53,8 +70,8 @@ fn PaperBook.position(self, id: Str) -> Int {
 pub fn PaperBook.entry(self, id: Str) -> Entry { @entries[@position(id)] }
 
 // Goes through the calendar, and takes the first of each day's heaviest if it breaks the record.
-fn PaperBook.holders(self, class: WeightClass, lift: Lift) -> List<Entry> {
-  approved = @entries.filter(it => it.status is :approved and class_of(it.card) == class)
+fn PaperBook.holders(self, class: WeightClass, group: AgeGroup, lift: Lift) -> List<Entry> {
+  approved = @entries.filter(it => it.status is :approved and class_of(it.card) == class and groups_of(it.card).has(group))
   var holders = List<Entry>(), record = 0
   for day in approved.map(it => it.card.date).sorted() {
     that_day = approved.filter(it => it.card.date == day)
@@ -68,28 +85,28 @@ fn PaperBook.holders(self, class: WeightClass, lift: Lift) -> List<Entry> {
   holders
 }
 
-pub fn PaperBook.steps(self, class: WeightClass, lift: Lift) -> List<Step> {
-  @holders(class, lift).map(it => it.step(lift))
+pub fn PaperBook.steps(self, class: WeightClass, group: AgeGroup, lift: Lift) -> List<Step> {
+  @holders(class, group, lift).map(it => it.step(lift))
 }
 
-pub fn PaperBook.record_on_day_of(self, entry: Entry, lift: Lift) -> Step {
-  @steps(class_of(entry.card), lift).last_where(it => it.date <= entry.card.date)
+pub fn PaperBook.record_on_day_of(self, entry: Entry, group: AgeGroup, lift: Lift) -> Step {
+  @steps(class_of(entry.card), group, lift).last_where(it => it.date <= entry.card.date)
     else panic("the record was vacant")
 }
 
-fn PaperBook.holds_record(self, id: Str, lift: Lift) -> Bool {
-  @holders(class_of(@entry(id).card), lift).any(it => it.id == id)
+fn PaperBook.holds_record(self, id: Str, group: AgeGroup, lift: Lift) -> Bool {
+  @holders(class_of(@entry(id).card), group, lift).any(it => it.id == id)
 }
 
 pub fn PaperBook.recalled(self) -> List<Certificate> {
-  @issued.filter(it => not @holds_record(it.id, it.lift))
+  @issued.filter(it => not @holds_record(it.id, it.group, it.lift))
 }
 
-pub fn PaperBook.standing(self, entry: Entry, lift: Lift) -> Standing {
-  if @holders(class_of(entry.card), lift).last()?.id == entry.id { return :current }
-  if @holds_record(entry.id, lift) { return :former }
+pub fn PaperBook.standing(self, entry: Entry, group: AgeGroup, lift: Lift) -> Standing {
+  if @holders(class_of(entry.card), group, lift).last()?.id == entry.id { return :current }
+  if @holds_record(entry.id, group, lift) { return :former }
   certificate =
-    @issued.first_where(it => it.id == entry.id and it.lift == lift) else return :no_record
+    @issued.first_where(it => it.id == entry.id and it.group == group and it.lift == lift) else return :no_record
   if certificate.is_returned { :returned } else { :recalled }
 }
 
@@ -102,12 +119,12 @@ fn PaperBook.with_status(self, id: Str, status: Status) -> PaperBook {
 // How many records a claim's approval sets, and how many it displaces.
 pub fn PaperBook.effect(self, entry: Entry) -> (Int, Int) {
   (with_it, without_it) = (@with_status(entry.id, :approved), @with_status(entry.id, :waiting))
-  displaces = Lift.all.sum(lift => {
-    without_it.holders(class_of(entry.card), lift)
-      .count(it => not with_it.holds_record(it.id, lift))
+  displaces = records_of(entry.card).sum(((group, lift)) => {
+    without_it.holders(class_of(entry.card), group, lift)
+      .count(it => not with_it.holds_record(it.id, group, lift))
   })
 
-  (Lift.all.count(lift => with_it.holds_record(entry.id, lift)), displaces)
+  (records_of(entry.card).count(((group, lift)) => with_it.holds_record(entry.id, group, lift)), displaces)
 }
 
 // The waiting claims whose approval would cost this one a record, if this were approved first.
@@ -116,8 +133,8 @@ pub fn PaperBook.rivals(self, entry: Entry) -> List<Text> {
   first = @with_status(entry.id, :approved)
   @entries.filter(it => it.status is :waiting).map(it => it.id).filter(id => {
     both = first.with_status(id, :approved)
-    Lift.all.any(
-      lift => first.holds_record(entry.id, lift) and not both.holds_record(entry.id, lift)
+    records_of(entry.card).any(
+      ((group, lift)) => first.holds_record(entry.id, group, lift) and not both.holds_record(entry.id, group, lift)
     )
   })
 }
@@ -150,16 +167,16 @@ pub fn PaperBook.decide(edit self, id: Str, status: Status, by: Str, reason: Str
 
   // Each record that stands now has a good certificate, which is with its holder.
   class = class_of(@entries[position].card)
-  for lift in Lift.all {
-    for holder in @holders(class, lift) {
-      @issued.retain(it => it.id != holder.id or it.lift != lift)
-      @issued.push(Certificate { id: holder.id, lift })
+  for (group, lift) in records_of(@entries[position].card) {
+    for holder in @holders(class, group, lift) {
+      @issued.retain(it => it.id != holder.id or it.group != group or it.lift != lift)
+      @issued.push(Certificate { id: holder.id, group, lift })
     }
   }
 }
 
-pub fn PaperBook.set_returned(edit self, id: Str, lift: Lift, is_returned: Bool) {
+pub fn PaperBook.set_returned(edit self, id: Str, group: AgeGroup, lift: Lift, is_returned: Bool) {
   for edit it in @issued {
-    if it.id == id and it.lift == lift { it.is_returned = is_returned }
+    if it.id == id and it.group == group and it.lift == lift { it.is_returned = is_returned }
   }
 }

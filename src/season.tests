@@ -3,8 +3,9 @@
 import calls { Edit, Seen }
 import random
 import server/scenarios { TestClient, anonymous, kill, start, wait }
-import ../share/card { Card, Lift, card_for }
+import ../share/card { BirthYear, Card, Lift, card_for }
 import ../share/classes { WeightClass }
+import ../share/groups { AgeGroup }
 import ../share/status { Status }
 import ./account { joined, signed_in }
 import ./claims
@@ -21,6 +22,10 @@ with scenarios
 const secretary_names: [Str] = ["Records secretary", "moira"]
 const coach_names: [Str] = ["ann", "bo"]
 const contested: [WeightClass] = [:women_69, :women_77]
+
+// In 2025 these are Youth, Youth and Junior, Junior, two neighboring Masters bands and only Open.
+const birth_years: [BirthYear?] = [2011, 2009, 2009, 2007, 1986, 1985, 1999, none]
+const age_groups: [AgeGroup] = [:youth, :junior, :masters_35, :masters_40]
 
 type Season {
   secretaries: List<TestClient>,
@@ -44,12 +49,14 @@ test "the server agrees with a paper book through a long season" (seed: u64) {
 
     for _ in 0..80 {
       season.take_step()
-      season.check_records()
+      season.check_records(:open)
+      season.check_records(age_groups[season.step % age_groups.size])
       season.check_recalls()
       season.check_rivals()
       season.check_tray()
     }
 
+    for group in AgeGroup.all { season.check_records(group) }
     season.check_claims()
   })
 }
@@ -84,6 +91,7 @@ fn Season.any_card(edit self) -> Card {
     club: "Club {@step}",
     meet: "Meet {@step}",
     bodyweight: if @rng.below(5) == 0 { 69.01 } else { 69.00 },
+    birth_year: birth_years[@rng.below(birth_years.size)],
   }
 }
 
@@ -93,7 +101,12 @@ fn Season.send(edit self) {
 }
 
 fn Season.correct(edit self, entry: Entry) {
-  card = if @rng.below(3) == 0 { copy entry.card } else { @any_card() }
+  card = match @rng.below(4) {
+    0 => copy entry.card
+    1 => Card { ..entry.card, birth_year: @any_card().birth_year }
+    else => @any_card()
+  }
+
   reply =
     @coaches[entry.coach].post_call(Server.claims.correct(entry.id, Edit.of(entry.card, card)))
   expect reply.status() == if entry.is_frozen() { 403 } else { 200 }
@@ -130,7 +143,7 @@ fn Season.tick_off(edit self) {
   @secretaries[1].send(
     Server.recalls.set_returned(it.claim_id, it.group, it.lift, it.since, not it.is_returned)
   )
-  @paper.set_returned(it.claim_id, it.lift, not it.is_returned)
+  @paper.set_returned(it.claim_id, it.group, it.lift, not it.is_returned)
   @check_claims()
 }
 
@@ -165,9 +178,10 @@ fn Season.decide(edit self, seen: Seen<Case>) {
 
 fn check_preview(case: Case, without_claim: PaperBook, with_claim: PaperBook) {
   class = paper_book.class_of(case.card)
-  expect case.stakes.map(it => it.lift) == Lift.all
+  expect case.stakes.map(it => (it.group, it.lift)) == paper_book.records_of(case.card)
   for stake in case.stakes {
-    (others, steps) = (without_claim.steps(class, stake.lift), with_claim.steps(class, stake.lift))
+    others = without_claim.steps(class, stake.group, stake.lift)
+    steps = with_claim.steps(class, stake.group, stake.lift)
     expect stake.others == others
     expect stake.displaced == others.filter(it => not steps.has(it))
     expect stake.sets_record == steps.any(it => it.lifter == case.card.lifter)
@@ -176,11 +190,11 @@ fn check_preview(case: Case, without_claim: PaperBook, with_claim: PaperBook) {
   }
 }
 
-fn Season.check_records(self) {
-  overview = anonymous().send(Server.records.overview())
+fn Season.check_records(self, group: AgeGroup) {
+  overview = anonymous().send(Server.records.overview(group: group))
   for class in contested {
-    expected = Lift.all.map(lift => @paper.steps(class, lift))
-    histories = anonymous().send(Server.records.histories(class))
+    expected = Lift.all.map(lift => @paper.steps(class, group, lift))
+    histories = anonymous().send(Server.records.histories(class, group: group))
     expect histories.map(it => it.lift) == Lift.all and histories.map(it => it.steps) == expected
 
     today = overview.classes[Int(class)]
@@ -194,14 +208,15 @@ fn Season.check_recalls(self) {
   expected = @paper.recalled()
   expect listed.size == expected.size
   for certificate in expected {
-    (entry, lift) = (@paper.entry(certificate.id), certificate.lift)
-    found = listed.first_where(it => it.claim_id == entry.id and it.lift == lift)
+    (entry, group, lift) = (@paper.entry(certificate.id), certificate.group, certificate.lift)
+    found =
+      listed.first_where(it => it.claim_id == entry.id and it.group == group and it.lift == lift)
     expect found?.step == entry.step(lift) and found?.class == paper_book.class_of(entry.card)
     expect found?.is_returned == certificate.is_returned
     expect found?.claimant == coach_names[entry.coach]
     expect found?.cause
       == if entry.status is :approved {
-        recalls.Cause.beaten(@paper.record_on_day_of(entry, lift))
+        recalls.Cause.beaten(@paper.record_on_day_of(entry, group, lift))
       } else {
         recalls.Cause.approval_withdrawn
       }
@@ -235,8 +250,9 @@ fn Season.check_claims(self) {
       details = coach.send(Server.claims.details(entry.id))
       expect details.own.card == entry.card and details.own.status == entry.status
       expect details.decisions.map(it => (it.status, it.by, it.reason)) == entry.decisions
-      expect details.standings.map(it => it.standing)
-        == Lift.all.map(lift => @paper.standing(entry, lift))
+      expect details.standings == paper_book.records_of(entry.card).map(((group, lift)) => {
+        claims.LiftStanding { group, lift, standing: @paper.standing(entry, group, lift) }
+      })
     }
   }
 }
