@@ -4,7 +4,7 @@ import time
 import unicode
 import server/backend { Staff, Tx }
 import server/private_rows { Private }
-import ../share/card { Card, Lift }
+import ../share/card { BirthYear, Card, Lift }
 import ../share/groups { Division }
 import ../share/status { Reason, Status }
 import ../share/steps { Stake }
@@ -31,13 +31,21 @@ fn case_for(db: State, filed: Filed) -> Case {
   }
 }
 
-pub data Related { key id: Text, lifter: Text, date: time.Date, status: Status }
+pub data Related {
+  key id: Text,
+  lifter: Text,
+  date: time.Date,
+  birth_year: BirthYear?,
+  status: Status,
+}
 
-// `duplicates` are the lifter's other claims for that day. `rivals` are waiting claims that would
-// cancel a record that this one sets.
+// `duplicates` are the lifter's other claims for that day, and `other_years` are those of any day
+// that give another year of birth. `rivals` are waiting claims that would cancel a record that this
+// one sets.
 pub data Review {
   case: Case,
   duplicates: List<Related>,
+  other_years: List<Related>,
   rivals: List<Related>,
   next_waiting: Text?,
   is_held_up_by_sample: Bool,
@@ -55,6 +63,7 @@ export query review(secretary: Staff, db: State, id: Text) -> Review {
 
   Review {
     duplicates: others.filter(it => is_duplicate(it.saved.card, case.card)).map(related),
+    other_years: others.filter(it => gives_other_year(it.saved.card, case.card)).map(related),
     rivals: waiting.filter(it => is_rival(it, filed, case.stakes)).map(related),
     next_waiting: waiting.first()?.id,
     is_held_up_by_sample: case.status.may_become(:approved) and sample.holds_up(db, filed.owner),
@@ -67,12 +76,24 @@ fn related(filed: Filed) -> Related {
     id: filed.id,
     lifter: filed.saved.card.lifter,
     date: filed.saved.card.date,
+    birth_year: filed.saved.card.birth_year,
     status: filed.saved.status,
   }
 }
 
 fn is_duplicate(other: Card, card: Card) -> Bool {
-  other.date == card.date and unicode.name_key(other.lifter) == unicode.name_key(card.lifter)
+  other.date == card.date and is_same_lifter(other, card)
+}
+
+fn gives_other_year(other: Card, card: Card) -> Bool {
+  other.birth_year is some(other_year)
+    and card.birth_year is some(year)
+    and other_year != year
+    and is_same_lifter(other, card)
+}
+
+fn is_same_lifter(other: Card, card: Card) -> Bool {
+  unicode.name_key(other.lifter) == unicode.name_key(card.lifter)
 }
 
 fn is_rival(other: Filed, filed: Filed, stakes: [Stake]) -> Bool {

@@ -199,6 +199,23 @@ test "a lift counts in its own Masters band only, in all six orders of approval"
   })
 }
 
+test "she's warned of the same lifter's other years on any claim, but not of a blank one" {
+  play(() => {
+    (secretary, coach) = (signed_in("admin"), joined("coach"))
+    id = coach.send(Server.claims.send(card_for("Gia", "2025-08-01", 61, born: 2009)))
+    heavier = Card { ..card_for("gia ", "2023-03-04", 50, born: 2008), bodyweight: 70.00 }
+    withdraw_approval(secretary, approved(secretary, joined("gia"), heavier))
+    _ = coach.send(Server.claims.send(card_for("GIA", "2026-02-07", 62, born: 1990)))
+    _ = coach.send(Server.claims.send(card_for("Gia", "2024-06-01", 55, born: 2009)))
+    _ = coach.send(Server.claims.send(card_for("Ivy", "2024-06-01", 55, born: 2007)))
+    blank = coach.send(Server.claims.send(card_for("Gia", "2024-06-02", 55)))
+
+    expect secretary.send(Server.desk.review(id)).other_years.map(it => it.lifter)
+      == ["GIA", "gia "]
+    expect secretary.send(Server.desk.review(blank)).other_years.is_empty()
+  })
+}
+
 // ## Between people
 
 test "of two secretaries who approve rival claims at once, the second has to look again" {

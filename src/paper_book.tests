@@ -71,7 +71,9 @@ pub fn PaperBook.entry(self, id: Str) -> Entry { @entries[@position(id)] }
 
 // Goes through the calendar, and takes the first of each day's heaviest if it breaks the record.
 fn PaperBook.holders(self, class: WeightClass, group: AgeGroup, lift: Lift) -> List<Entry> {
-  approved = @entries.filter(it => it.status is :approved and class_of(it.card) == class and groups_of(it.card).has(group))
+  approved = @entries.filter(
+    it => it.status is :approved and class_of(it.card) == class and groups_of(it.card).has(group)
+  )
   var holders = List<Entry>(), record = 0
   for day in approved.map(it => it.card.date).sorted() {
     that_day = approved.filter(it => it.card.date == day)
@@ -105,8 +107,9 @@ pub fn PaperBook.recalled(self) -> List<Certificate> {
 pub fn PaperBook.standing(self, entry: Entry, group: AgeGroup, lift: Lift) -> Standing {
   if @holders(class_of(entry.card), group, lift).last()?.id == entry.id { return :current }
   if @holds_record(entry.id, group, lift) { return :former }
-  certificate =
-    @issued.first_where(it => it.id == entry.id and it.group == group and it.lift == lift) else return :no_record
+  certificate = @issued.first_where(
+    it => it.id == entry.id and it.group == group and it.lift == lift
+  ) else return :no_record
   if certificate.is_returned { :returned } else { :recalled }
 }
 
@@ -124,7 +127,10 @@ pub fn PaperBook.effect(self, entry: Entry) -> (Int, Int) {
       .count(it => not with_it.holds_record(it.id, group, lift))
   })
 
-  (records_of(entry.card).count(((group, lift)) => with_it.holds_record(entry.id, group, lift)), displaces)
+  (
+    records_of(entry.card).count(((group, lift)) => with_it.holds_record(entry.id, group, lift)),
+    displaces,
+  )
 }
 
 // The waiting claims whose approval would cost this one a record, if this were approved first.
@@ -134,7 +140,8 @@ pub fn PaperBook.rivals(self, entry: Entry) -> List<Text> {
   @entries.filter(it => it.status is :waiting).map(it => it.id).filter(id => {
     both = first.with_status(id, :approved)
     records_of(entry.card).any(
-      ((group, lift)) => first.holds_record(entry.id, group, lift) and not both.holds_record(entry.id, group, lift)
+      ((group, lift)) => first.holds_record(entry.id, group, lift)
+        and not both.holds_record(entry.id, group, lift)
     )
   })
 }

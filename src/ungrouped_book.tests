@@ -4,9 +4,10 @@
 // That recalled Ann's snatch, which was ticked off.
 import gzip
 import test_tabs { css }
-import server/scenarios
-import ../share/card { Lift }
-import ./desk { groups_in_use, public_steps }
+import server/scenarios { kill, start }
+import ../share/card { Lift, card_for }
+import ./claims
+import ./desk { approve_claim, groups_in_use, public_book, public_steps }
 import ./main
 import ./old_book { returning_user }
 import ./recalls { outstanding }
@@ -51,5 +52,23 @@ test "a book from before the groups keeps its histories, recall, tick and certif
 
     secretary.send(Server.recalls.set_returned(anns_id, :open, :snatch, recall.since, false))
     expect outstanding(secretary) == ["Ann snatch 80: Bo"]
+  })
+}
+
+test "an old lift that's sent again with its year takes its age group, and leaves Open alone" {
+  play_on_ungrouped_book(() => {
+    (secretary, ann) = (returning_user("admin"), returning_user("ann"))
+    id = ann.send(Server.claims.send(card_for("Ann", "2025-05-10", 80, 100, born: 1985)))
+    review = secretary.send(Server.desk.review(id))
+    expect review.duplicates.map(it => it.id) == [anns_id] and review.other_years.is_empty()
+
+    approve_claim(secretary, id)
+    kill()
+    start([])
+    expect public_book(:masters_40) == "Ann 80 / Ann 100 / Ann 180"
+    expect ann.send(Server.claims.details(id)).standings.map(it => it.standing)
+      == [:no_record, :no_record, :no_record, :current, :current, :current]
+    expect ann.send(Server.claims.details(anns_id)).standings.map(it => it.standing)
+      == [:returned, :current, :current]
   })
 }

@@ -33,6 +33,9 @@ view ReviewScreen(id: Text) at "/desk/{id}" in Layout {
       <RelatedClaims claims={@review.duplicates}>
         "This lifter has another claim for the same day, so it may be a duplicate."
       </RelatedClaims>
+      <RelatedClaims claims={@review.other_years} shows_year={true}>
+        "This lifter has another claim that gives a different year of birth."
+      </RelatedClaims>
 
       <Heading number={2} title="Check the records of that day"/>
       <Staircases key={@card.groups()} groups={@card.groups()} stakes={@review.case.stakes}/>
@@ -85,7 +88,7 @@ view StakeFigure(number: Str, stake: Stake) {
   </div>
 }
 
-view RelatedClaims(claims: List<Related>, children: view()) {
+view RelatedClaims(claims: List<Related>, shows_year: Bool = false, children: view()) {
   if not claims.is_empty() {
     <Notice severity={:caution}>
       <p>children()</p>
@@ -93,6 +96,7 @@ view RelatedClaims(claims: List<Related>, children: view()) {
         <p>
           <a href="/desk/{other.id}">
             "{other.lifter}, {date_text(other.date)} ({other.status.name})"
+            if shows_year and other.birth_year is some(year) { ", born {year}" }
           </a>
         </p>
       }

@@ -1,9 +1,10 @@
 import test_tabs { css }
 import server/scenarios { TestClient, wait }
 import /share/card { Card, card_for }
+import /share/groups { AgeGroup }
 import /src/account { joined, signed_in }
 import /src/claims
-import /src/desk { approve_claim, approved, seen_by, public_book, withdraw_approval }
+import /src/desk { approve_claim, approved, seen_by, public_book, public_steps, withdraw_approval }
 import /src/main { play }
 import /src/people { invited }
 import /src/recalls { outstanding }
@@ -169,5 +170,35 @@ test "a rival, or a change since she looked, only matters in the claim's own gro
 
     expect coach.send(Server.claims.details(cys)).decisions.is_empty() == is_junior
     expect outstanding(secretary).is_empty() == is_junior
+  })
+}
+
+test "changing only the year loses a tie, and only a secretary is warned of the other year" {
+  play(() => {
+    (secretary, gia, ivy) = (signed_in("admin"), joined("gia"), joined("ivy"))
+    gias = gia.send(Server.claims.send(card_for("Gia", "2025-05-10", 60, 75, born: 2009)))
+    wait(1m)
+    ivys = ivy.send(Server.claims.send(card_for("Ivy", "2025-05-10", 60, 75, born: 2009)))
+    wait(1m)
+    own = gia.open_tab("/claims/{gias}/correct")
+    own.type("Year of birth (optional)", "2008")
+    own.click("Send it again")
+    for id in [gias[..], ivys] { approve_claim(secretary, id) }
+    for group in [AgeGroup.open, :youth, :junior] {
+      expect public_book(group) == "Ivy 60 / Ivy 75 / Ivy 135"
+    }
+
+    later = gia.send(Server.claims.send(card_for("Gia", "2025-08-01", 61, 76, born: 2009)))
+    own.visit("/claims/{later}")
+    expect not own.screen().contains("different year") and not own.screen().contains("born 2008")
+
+    tab = secretary.open_tab("/desk/{later}")
+    expect tab.texts(css(".is-caution p")) == [
+      "This lifter has another claim that gives a different year of birth.",
+      "Gia, 10 May 2025 (approved), born 2008",
+    ]
+    expect tab.attribute(css(".is-caution a"), "href") == "/desk/{gias}"
+    tab.click("Approve")
+    expect public_steps(:total, group: :youth) == ["Ivy 135", "Gia 137"]
   })
 }
