@@ -1,8 +1,9 @@
 import calls { Edit, Seen }
 import server/access_test { Customer }
-import server/scenarios { TestClient, anonymous, checkpoint, served_routes, wait }
+import server/scenarios { Reply, TestClient, anonymous, checkpoint, served_routes, wait }
 import server/two_worlds
-import ../share/card { Card, attempts, card_for }
+import ../share/card { BirthYear, Card, attempts, card_for }
+import ../share/groups { AgeGroup }
 import ./account { joined, mailed_code, signed_in }
 import ./desk { Case, approve_claim, approved, public_steps, seen_by }
 import ./main { play }
@@ -218,6 +219,42 @@ test "nobody else can tell a record holder's other attempts" with scenarios {
     expect public_steps(:snatch) == ["Bo 80", "Ann 85"]
     try_every_write([bo, anonymous()])
   })
+}
+
+// Bo holds Youth and Junior records with either year. Jo holds nothing, whichever groups she's in.
+test "nobody else can tell a year of birth, beyond what the records imply" with scenarios {
+  set_time_limit(5m)
+  other_years: (BirthYear?, BirthYear?) = each((2008, 1999), (2008, none))
+  two_worlds.run(play, worlds => {
+    (secretary, ann, coach) = (signed_in("admin"), joined("ann"), joined("coach"))
+    _ = approved(secretary, ann, card_for("Ann", "2023-06-01", 90, 110))
+    _ = worlds.secretly_either(
+      owner: coach,
+      outsiders: [ann, anonymous()],
+      () => approve_bo_and_jo(secretary, coach, (2009, 2009)),
+      () => approve_bo_and_jo(secretary, coach, other_years),
+    )
+
+    for outsider in [copy ann, anonymous()] {
+      for group in AgeGroup.all {
+        _ = outsider.post_call(Server.records.overview(group: group))
+        _ = outsider.post_call(Server.records.histories(:women_69, group: group))
+      }
+    }
+
+    expect public_steps(:snatch, group: :youth) == ["Bo 60"]
+    try_every_write([ann, anonymous()])
+  })
+}
+
+fn approve_bo_and_jo(
+  secretary: TestClient,
+  coach: TestClient,
+  years: (BirthYear?, BirthYear?),
+) -> Reply {
+  _ = approved(secretary, coach, card_for("Bo", "2025-05-10", 60, 75, born: years.0))
+  jos = coach.send(Server.claims.send(card_for("Jo", "2025-06-01", 50, 60, born: years.1)))
+  secretary.post_call(Server.desk.approve(seen_by(secretary, jos)))
 }
 
 // The test can't make up a card, an empty book or a mailed code, so each outsider sends the calls
