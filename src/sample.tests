@@ -2,8 +2,9 @@ import calls { Edit }
 import tasks
 import server/scenarios { anonymous }
 import ../share/card { Lift, card_for, day }
+import ../share/groups { AgeGroup }
 import ./account { joined, signed_in }
-import ./desk { approve_claim, approved, public_steps, seen_by, withdraw_approval }
+import ./desk { approve_claim, approved, groups_in_use, public_steps, seen_by, withdraw_approval }
 import ./main { play }
 import ./old_book { play_on_old_book, returning_user }
 import ./recalls { outstanding }
@@ -24,6 +25,55 @@ test "the sample fills every record, and only a secretary loads it, once" {
 
     expect not outstanding(secretary).is_empty()
     expect secretary.send(Server.sample.load()) fails e and e.kind is :invalid
+  })
+}
+
+test "the sample has histories in Youth, Junior and Masters bands, and one year for each lifter" {
+  play(() => {
+    secretary = signed_in("admin")
+    secretary.send(Server.sample.load())
+    for group in [AgeGroup.youth, :junior, :masters_35, :masters_40, :masters_45] {
+      expect WeightClass.all.any(class => {
+        anonymous().send(Server.records.histories(class, group: group)).all(it => it.steps.size > 1)
+      })
+    }
+  })
+
+  cards = WeightClass.all.flat_map(class => sample_cards.results(class))
+    + sample_cards.late_and_waiting()
+    + [sample_cards.late_and_approved()]
+  for card in cards {
+    expect card.birth_year is not none and card.has_possible_age()
+    expect cards.all(it => it.lifter != card.lifter or it.birth_year == card.birth_year)
+  }
+}
+
+test "the sample's Open records are those that it had before its lifters had years" {
+  play_on_old_book(() => {
+    (secretary, coach) = (returning_user("admin"), returning_user("coach"))
+    for real in coach.send(Server.claims.mine()) {
+      if real.status is :approved { withdraw_approval(secretary, real.id) }
+    }
+
+    earlier = WeightClass.all.map(class => anonymous().send(Server.records.histories(class)))
+    secretary.send(Server.sample.remove())
+    secretary.send(Server.sample.load())
+    expect WeightClass.all.map(class => anonymous().send(Server.records.histories(class)))
+      == earlier
+  })
+}
+
+test "removing the sample leaves no record or recall in any group" {
+  play(() => {
+    secretary = signed_in("admin")
+    secretary.send(Server.sample.load())
+    for waiting in secretary.send(Server.trays.tray(:waiting)).rows {
+      approve_claim(secretary, waiting.id)
+    }
+
+    expect secretary.send(Server.recalls.list()).any(it => it.group is not :open)
+    secretary.send(Server.sample.remove())
+    expect secretary.send(Server.recalls.list()).is_empty() and groups_in_use().is_empty()
   })
 }
 

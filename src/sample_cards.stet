@@ -1,7 +1,7 @@
 // Invented lifters, clubs and meets, for trying the app.
 import random
 import time
-import ../share/card { Attempt, Attempts, Card, Lift }
+import ../share/card { Attempt, Attempts, BirthYear, Card, Lift }
 import ../share/classes { Hundredths, WeightClass }
 
 const women: [Str] = [
@@ -32,6 +32,9 @@ const meet_count = 16
 
 // A record on the first day of the book, in the order of `WeightClass.all`.
 const first_snatches = [52, 56, 60, 64, 70, 74, 78, 83, 84, 91, 97, 103, 112, 120, 127, 133]
+
+// The lifters take these in turn, as their ages when they first compete.
+const first_ages = [37, 16, 42, 18, 25, 15, 46]
 
 // A claim that comes late. It beats the records of its day by these many kilograms.
 data Late { class: WeightClass, meet: Int, snatch_by: Int, clean_and_jerk_by: Int }
@@ -101,7 +104,15 @@ fn card(class: WeightClass, lifter: Int, meet: Int, snatch: Int, clean_and_jerk:
     bodyweight: Hundredths.units(limit * 100 - 5 * (1 + (person + meet * 3) % 30)),
     snatch: attempts(snatch, person + meet),
     clean_and_jerk: attempts(clean_and_jerk, person + meet * 2 + 1),
+    birth_year: birth_year(class, lifter),
   }
+}
+
+// A new lifter first competes every five meets. The fifth, who sends the late claims, is as old as
+// the third, so that those claims can cancel an age group's records too.
+fn birth_year(class: WeightClass, lifter: Int) -> BirthYear {
+  peer = if lifter == 4 { 2 } else { lifter }
+  meet_date(peer * 5).year - first_ages[(Int(class) * 5 + peer) % first_ages.size]
 }
 
 fn attempts(best: Int, pattern: Int) -> Attempts {
