@@ -1,7 +1,7 @@
 // Where a day and a weight go in a staircase's drawing.
 import time
 
-// The edges of the plotted area, in a drawing that's 600 wide and 270 high.
+// The edges of the plotted area, in a drawing that's at least 600 wide, and 270 high.
 pub const left = 50
 pub const right = 590
 pub const top = 40
@@ -19,15 +19,16 @@ pub fn Axes.around(points: [Point], today: time.Date) -> Axes {
   years = points.map(it => it.date.year) + [today.year]
   weights = points.map(it => it.kilos)
   (lightest, heaviest) = (weights.min() else never, weights.max() else never)
-  kilos_apart = [2, 5, 10, 20, 50].first_where(it => heaviest - lightest <= it * 5) else 100
+  kilos_apart = [2, 5, 10, 20, 50, 100].first_where(it => heaviest - lightest <= it * 5) else 200
+  high = (heaviest + 1).ceil_div(kilos_apart) * kilos_apart
 
   Axes {
     first_year: years.min() else never,
     last_year: years.max() else never,
 
-    // The lowest step needs room for its label under it.
-    low: (lightest - kilos_apart.ceil_div(2)).floor_div(kilos_apart) * kilos_apart,
-    high: (heaviest + 1).ceil_div(kilos_apart) * kilos_apart,
+    // The lowest step needs room for its label under it, which takes a sixth of the height.
+    low: (lightest - (high - lightest).ceil_div(5)).floor_div(kilos_apart) * kilos_apart,
+    high,
     kilos_apart,
   }
 }
@@ -60,6 +61,13 @@ pub fn Axes.stairs(self, points: [Point]) -> Text {
   first = points.first() else return ""
   climbs = points.map(point => "H{@x(point.date)}V{@y(point.kilos)}")
   "M{@x(first.date)} {bottom}{climbs.join("")}H{right}"
+}
+
+// A label is always below its step and to the right, where the line never goes. So the drawing
+// grows if the last step is close to its edge.
+pub fn Axes.width(self, points: [Point]) -> Int {
+  last = points.last() else return 600
+  max(600, @x(last.date) + 44)
 }
 
 // The points that have room for a label. Where two would overlap, the later one gets it.

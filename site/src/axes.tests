@@ -25,5 +25,6 @@ test "every point is inside the drawing" (
   points = ([first] + more).map(((date, kilos)) => Point { date, kilos })
   axes = Axes.around(points, today)
   expect points.all(it => left <= axes.x(it.date) <= right and top <= axes.y(it.kilos) <= bottom)
+  expect points.all(it => bottom - axes.y(it.kilos) >= 33)  // for its label
   expect axes.new_years().size <= 9 and axes.weights().size <= 9
 }

@@ -15,7 +15,7 @@ pub view Staircase(steps: List<Step>) {
 
   <svg
     class="staircase"
-    viewBox="0 0 600 270"
+    viewBox="0 0 {@scale.width(points_of(steps))} 270"
     role="img"
     aria-label="The record rose through {steps.map(describe).join(", ")}"
   >
@@ -33,7 +33,7 @@ pub view StaircaseWithClaim(stake: Stake, kilos: Int) {
 
   <svg
     class="staircase"
-    viewBox="0 0 600 270"
+    viewBox="0 0 {@scale.width(points_of(stake.others))} 270"
     role="img"
     aria-label="This claim, {kilos} kg on {date_text(stake.date)}, in the record's history"
   >
@@ -108,7 +108,7 @@ view Stairs(scale: Axes, steps: List<Step>, displaced: List<Step>) {
         <circle cx={x} cy={y} r="3.5"/>
       }
       if @labeled.any(point => point.kilos == step.kilos) {
-        <text x={min(x + 6, right - 22)} y={y + 17}>"{step.kilos}"</text>
+        <text x={x + 8} y={y + 5} dy="1em">"{step.kilos}"</text>
       }
     </g>
   }

@@ -1,4 +1,4 @@
-import test_tabs { css, open_tab }
+import test_tabs { BoundingBox, BrowserTab, css, open_tab }
 import server/scenarios { becomes_true }
 import /share/card { card_for }
 import /src/account { joined, signed_in }
@@ -68,6 +68,53 @@ test "a visitor chooses a group, which stays between the pages and has an addres
     expect tab.texts(css("h1, td.kilos-cell")) == ["Women's 69 kg, Junior", "60 kg"]
     tab.click("Open")
     expect tab.address() == "/records/women_69" and tab.texts(css("td.kilos-cell")) == ["90 kg"]
+  })
+}
+
+// The snatch's staircase as a box round each riser and tread, and one round the floor. Each reaches
+// a pixel beyond its line.
+fn line_boxes(tab: BrowserTab) -> List<BoundingBox> {
+  axis = tab.bounding_box(css("[data-lift=snatch] .axis"))
+  dots = tab.bounding_boxes(css("[data-lift=snatch] .step circle"))
+  var x = axis.x, y = axis.y + axis.height
+  var boxes: List<BoundingBox> = [around(x, y, axis.x + axis.width, y)]
+  for dot in dots {
+    (next_x, next_y) = (dot.x + dot.width / 2.0, dot.y + dot.height / 2.0)
+    boxes.push(around(x, y, next_x, y))
+    boxes.push(around(next_x, next_y, next_x, y))
+    x = next_x
+    y = next_y
+  }
+
+  boxes + [around(x, y, axis.x + axis.width, y)]
+}
+
+fn around(left: F64, top: F64, right: F64, bottom: F64) -> BoundingBox {
+  BoundingBox { x: left - 2.1, y: top - 2.1, width: right - left + 4.2, height: bottom - top + 4.2 }
+}
+
+test "close steps' labels keep clear of the line, on a phone too" {
+  set_time_limit(2m)
+  play(() => {
+    (secretary, coach) = (signed_in("admin"), joined("coach"))
+    lifts = [
+      (each("2023-03-04", "1990-03-04"), 103), ("2025-05-10", 104), ("2025-06-10", 106),
+      ("2025-09-10", 109), ("2026-02-07", 110), ("2027-01-02", 120), ("2027-02-06", 122),
+      ("2027-02-27", 125),
+    ]
+
+    for (date, kilos) in lifts { _ = approved(secretary, coach, card_for("Ann", date, kilos)) }
+    tab = open_tab("/records/women_69")
+    for width in [320, 390, 1200] {
+      tab.resize(width, 800)
+      labels = tab.bounding_boxes(css("[data-lift=snatch] .step text"))
+      (lines, frame) = (line_boxes(tab), tab.bounding_box(css("[data-lift=snatch] .staircase")))
+      expect labels.size >= 3 and tab.texts(css("[data-lift=snatch] .step text")).last() == "125"
+      for label in labels {
+        expect not lines.any(it => it.overlaps(label))
+        expect label.x + label.width <= frame.x + frame.width
+      }
+    }
   })
 }
 
