@@ -34,7 +34,8 @@ async function waitUntilReady() {
   assert.fail("the server didn't start");
 }
 
-// Every card is as heavy as every other, so the earliest `day` holds all three records.
+// Every card is as heavy as every other, and is in three groups, so the earliest `day` holds all
+// nine records.
 async function sendCard(day) {
   const good = (kilos) => ({ kilos, outcome: "good" });
   const attempts = { first: good(80), second: good(82), third: good(84) };
@@ -42,6 +43,7 @@ async function sendCard(day) {
   const card = {
     lifter: `Lifter ${day}`, club: "Forge", category: "women", meet: "County Open", date,
     bodyweight: 68.45, snatch: attempts, clean_and_jerk: attempts,
+    birth_year: Number(date.slice(0, 4)) - 16,
   };
   return JSON.parse(await call("claims/send", { card }));
 }
@@ -120,7 +122,9 @@ try {
     ["claims/mine"],
     ["claims/details", { id }],
     ["records/overview"],
+    ["records/overview", { group: "junior" }],
     ["records/histories", { class: "women_69" }],
+    ["records/histories", { class: "women_69", group: "youth" }],
   ]) {
     const times = Math.round((await milliseconds(name, args)) / review);
     const label = [name, ...Object.values(args ?? {})].join(" ");

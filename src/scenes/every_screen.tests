@@ -14,7 +14,7 @@ test "every screen fits a phone and a tablet, even with a very long name" {
   set_time_limit(3m)
   play(() => {
     secretary = signed_in("admin")
-    id = secretary.send(Server.claims.send(card_for("W".repeat(80), "2027-01-02", 290)))
+    id = secretary.send(Server.claims.send(card_for("W".repeat(80), "2027-01-02", 290, born: 1985)))
     if each(true, false) {
       secretary.send(Server.sample.load())
     } else {
@@ -23,8 +23,21 @@ test "every screen fits a phone and a tablet, even with a very long name" {
 
     tab = secretary.open_tab("/")
     paths: List<Text> = [
-      "/", "/records/women_69", "/rules", "/claim", "/claims", "/claims/{id}",
-      "/claims/{id}/certificates/snatch", "/desk", "/desk/{id}", "/recalls", "/people", "/account",
+      "/",
+      "/records/women_69",
+      "/rules",
+      "/claim",
+      "/claims",
+      "/claims/{id}",
+      "/claims/{id}/certificates/snatch",
+      "/desk",
+      "/desk/{id}",
+      "/recalls",
+      "/people",
+      "/account",
+      "/?group=masters_40",
+      "/records/women_69?group=masters_40",
+      "/claims/{id}/certificates/snatch?group=masters_40",
     ]
 
     for path in paths {
