@@ -83,6 +83,7 @@ test "the groups go by the lift's year less the year of birth, whatever the day"
 }
 
 test "each Masters band's label gives its ages" {
-  group = AgeGroup.all[each(3..12)]
-  expect group.label == "Masters {group.youngest else 0}–{group.oldest else 0}"
+  age = each(35..80)
+  youngest = age - age % 5
+  expect groups_for(age)[1].label == "Masters {youngest}–{youngest + 4}"
 }

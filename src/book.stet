@@ -64,13 +64,20 @@ pub type Holders { by_group: List<List<List<List<Mark>>>> }
 pub fn Holders.new(db: State) -> Holders {
   claim if db.is_valid() { result.are_of(db) }
 
-  Holders {
-    by_group: AgeGroup.all.map(group => {
-      WeightClass.all.map(
-        class => Lift.all.map(lift => holders(db, Division { class, group }, lift))
-      )
-    }),
+  Holders { by_group: AgeGroup.all.map(group => group_holders(db, group)) }
+}
+
+fn group_holders(db: State, group: AgeGroup) -> List<List<List<Mark>>> {
+  claim result.size == WeightClass.all.size and result.all(it => it.size == Lift.all.size)
+  claim if db.is_valid() {
+    every class: WeightClass {
+      every lift: Lift {
+        are_holders(db, Division { class, group }, lift, result[Int(class)][Int(lift)])
+      }
+    }
   }
+
+  WeightClass.all.map(class => Lift.all.map(lift => holders(db, Division { class, group }, lift)))
 }
 
 fn Holders.of(self, division: Division, lift: Lift) -> [Mark] {
@@ -237,12 +244,60 @@ pub fn update_recalls(edit db: State, before: State, class: WeightClass, now: Mo
     outcomes.has_due_recalls(before, db, class, now)
   }
 
-  for group in AgeGroup.all {
-    for lift in Lift.all {
-      division = Division { class, group }
-      (held, still_held) = (holder_ids(before, division, lift), holder_ids(db, division, lift))
-      move_recalls(edit db.recalls(), group, lift, held, still_held, now)
+  spec start = db
+  for at, group in AgeGroup.all {
+    invariant db.differs_only_in_recalls(start)
+    invariant if before.is_valid()
+        and start.is_valid()
+        and identical(start.recalls(), before.recalls()) {
+      every other: AgeGroup {
+        every lift: Lift {
+          every id: Text {
+            db.recalls().row((id, other.name, lift.name))
+              == if Int(other) < at {
+                outcomes.due_recall(before, start, Division { class, group: other }, lift, id, now)
+              } else {
+                before.recalls().row((id, other.name, lift.name))
+              }
+          }
+        }
+      }
     }
+
+    proof same_but_for_recalls(db, start)
+    update_division(edit db, before, Division { class, group }, now)
+  }
+
+  proof same_but_for_recalls(db, start)
+}
+
+fn update_division(edit db: State, before: State, division: Division, now: Moment) {
+  claim db.differs_only_in_recalls(old db)
+  claim every key: RecallKey {
+    key.1 == division.group.name or db.recalls().row(key) == (old db).recalls().row(key)
+  }
+
+  claim if before.is_valid() and (old db).is_valid() {
+    every lift: Lift { is_updated(db, old db, before, division, lift, now) }
+  }
+
+  spec start = db
+  for at, lift in Lift.all {
+    invariant db.differs_only_in_recalls(start)
+    invariant every key: RecallKey {
+      (key.1 == division.group.name and Lift.all[..at].any(done => done.name == key.2))
+        or db.recalls().row(key) == start.recalls().row(key)
+    }
+
+    invariant if before.is_valid() and start.is_valid() {
+      every done: Lift {
+        Int(done) >= at or is_updated(db, start, before, division, done, now)
+      }
+    }
+
+    (held, still_held) = (holder_ids(before, division, lift), holder_ids(db, division, lift))
+    proof same_but_for_recalls(db, start)
+    move_recalls(edit db.recalls(), division.group, lift, held, still_held, now)
   }
 }
 

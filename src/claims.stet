@@ -114,6 +114,24 @@ spec fn is_listing(db: State, own: [Filed], rows: [ListedClaim]) -> Bool {
   }
 }
 
+pub proof fn same_listing(
+  one: State,
+  other: State,
+  own: [Filed],
+  other_own: [Filed],
+  rows: [ListedClaim],
+  other_rows: [ListedClaim],
+) {
+  require own == other_own
+  require is_listing(one, latest_first(own), rows),
+    is_listing(other, latest_first(other_own), other_rows)
+  require every filed in own {
+    standings_at(one, filed.saved.card, filed.id) == standings_at(other, filed.saved.card, filed.id)
+  }
+
+  claim rows == other_rows
+}
+
 fn latest_first(own: [Filed]) -> List<Filed> {
   claim every filed in result { own.has(filed) }
   claim every filed in own { result.has(filed) }

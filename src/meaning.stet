@@ -1,6 +1,7 @@
 // What the records mean, in terms of nothing but the saved cards. The server never runs this. It's
 // the measure for the claims about what the server sends, so it mustn't share any of that code.
 import ../share/card { Card, Lift }
+import ../share/classes { WeightClass }
 import ../share/groups { Division }
 import ../share/status { Standing }
 import ../share/steps { History, Step }
@@ -118,6 +119,26 @@ pub proof fn same_cards_same_records(one: State, other: State, division: Divisio
 
   prove every id: Text {
     mark_at(one, division, lift, id) == mark_at(other, division, lift, id)
+  }
+}
+
+// The same as `approved_card`, with the year of birth rubbed out.
+pub spec fn approved_without_year(db: State, id: Text) -> (Card, Moment)? {
+  (card, sent_at) = try approved_card(db, id)
+  (Card { ..card, birth_year: none }, sent_at)
+}
+
+pub proof fn open_ignores_years(one: State, other: State, class: WeightClass, lift: Lift) {
+  spec open = Division { class, group: :open }
+
+  require every id: Text {
+    approved_without_year(one, id) == approved_without_year(other, id)
+  }
+
+  claim has_same_records(one, other, open, lift)
+
+  prove every id: Text {
+    mark_at(one, open, lift, id) == mark_at(other, open, lift, id)
   }
 }
 

@@ -142,15 +142,21 @@ pub proof fn own_list_tells_nothing(user: User, one: State, other: State) {
     access.own_claims(other, user),
     access.is_filed_before,
   )
-  prove every id: Text {
-    every card: Card {
-      if one.claims.row(id)?.owner == user.id {
-        claims.standings_at(one, card, id) == claims.standings_at(other, card, id)
-      }
-    }
+  prove every filed in access.own_claims(one, user) {
+    claims.standings_at(one, filed.saved.card, filed.id)
+      == claims.standings_at(other, filed.saved.card, filed.id)
   } by {
-    same_standings(one, other, id, card)
+    same_standings(one, other, filed.id, filed.saved.card)
   }
+
+  claims.same_listing(
+    one,
+    other,
+    access.own_claims(one, user),
+    access.own_claims(other, user),
+    claims.mine(user, one),
+    claims.mine(user, other),
+  )
 }
 
 pub proof fn names_tell_nothing(user: User, one: State, other: State) {

@@ -80,3 +80,33 @@ pub proof fn order_makes_no_difference(
     )
   }
 }
+
+// Two books whose approved cards differ only in their years of birth have the same Open histories.
+pub proof fn years_make_no_difference_to_open(
+  user: User?,
+  one: State,
+  other: State,
+  class: WeightClass,
+) {
+  require one.is_valid(), other.is_valid()
+  require every id: Text {
+    meaning.approved_without_year(one, id) == meaning.approved_without_year(other, id)
+  }
+
+  claim histories(user, one, class) == histories(user, other, class)
+
+  spec open = Division { class, group: :open }
+  prove every lift: Lift {
+    book.steps_of(one, open, lift) == book.steps_of(other, open, lift)
+  } by {
+    meaning.open_ignores_years(one, other, class, lift)
+    meaning.same_records_same_history(
+      one,
+      other,
+      open,
+      lift,
+      book.steps_of(one, open, lift),
+      book.steps_of(other, open, lift),
+    )
+  }
+}

@@ -84,6 +84,12 @@ pub data LiftedIndexes { division: store.Index<(Text, Text)> }
 
 pub LiftedIndexes is store.Indexes<Text, Lifted> {
   fn add_keys(edit self, _id: Text, lifted: Lifted) {
+    claim every key: (Text, Text) {
+      @division.has(key)
+        == ((old @division).has(key)
+          or any group in lifted.groups { key == (lifted.class.name, group.name) })
+    }
+
     for group in lifted.groups { @division.add((lifted.class.name, group.name)) }
   }
 }
