@@ -14,6 +14,7 @@ import ./book { Holders }
 import ./meaning { is_record }
 import ./names
 import ./rows { Claim, sample_owner }
+import ./rules
 import ./state { State }
 
 pub data OwnClaim { id: Text, card: Card, status: Status }
@@ -177,17 +178,27 @@ export mutation correct(
   id: Text,
   change: Edit<Card>,
 ) -> Card {
+  // The proofs of `State.rules` and `State.invariants` go by these claims.
+  claim if succeeds {
+    db.claims.differs_only_at((old db).claims, id)
+      and identical(db.approved(), (old db).approved())
+      and db.agrees_at(id)
+  }
+
+  claim if succeeds {
+    (old db).claims.row(id)?.owner == user.id
+      and db.claims.row(id)?.owner == user.id
+      and rules.is_claimants_change((old db).claim_at(id), db.claim_at(id), tx.now)
+  }
+
   saved = access.to_change(db, user, id).saved
   card = change.over(saved.card)
   sent_at = if card == saved.card { saved.sent_at } else { tx.now }
-  save_waiting(
-    edit db,
-    user,
-    id,
-    Claim { card, sent_at, decisions: saved.decisions },
-    saved.card,
-    tx.now,
-  )
+  corrected = Claim { card, sent_at, decisions: saved.decisions }
+  prove identical(db.claim_at(id), some(saved))
+  save_waiting(edit db, user, id, corrected, saved.card, tx.now)
+  prove identical(db.claim_at(id), some(corrected))
+  prove rules.is_claimants_change(saved, corrected, tx.now)
   card
 }
 
