@@ -127,8 +127,10 @@ test "the server saves a name or says what's wrong with it, whatever it's made o
   drawn: List<[Piece; 3]>,
 ) with scenarios {
   play(() => {
-    ann = joined("ann")
-    for pieces in drawn {
+    var ann = joined("ann")
+    for at, pieces in drawn {
+      // One account may only have 200 claims waiting.
+      if at > 0 and at % 200 == 0 { ann = joined("ann{at}") }
       name = pieces.map(it => it.text()).join("")
       if name.is_blank() { continue }  // Its type refuses that before it's sent.
       is_readable = pieces.has(:letter) and not pieces.any(it => it is :newline | :override)
