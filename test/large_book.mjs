@@ -10,6 +10,10 @@ import { setTimeout as sleep } from "node:timers/promises";
 
 const mostTimesSlower = 15;
 
+// The book gets four times this many approved claims, and this many of each other status.
+// slow/large_book.sh asks for more.
+const size = Number(process.env.BOOK_SIZE ?? 120);
+
 const { PROGRAM, PORT, URL: origin } = process.env;
 const secretary = { email: "admin@example.com", password: "a-long-password" };
 let cookie = "";
@@ -103,11 +107,11 @@ try {
   await waitUntilReady();
   await call("account/sign_in", secretary);
   let id;
-  for (let day = 1; day <= 400; day++) {
+  for (let day = 1; day <= 2 * size; day++) {
     await decide("approve", await sendCard(-day)); // This cancels the records of the one before.
     id = await decide("approve", await sendCard(day)); // This sets none.
   }
-  for (let day = 401; day <= 600; day++) {
+  for (let day = 2 * size + 1; day <= 3 * size; day++) {
     await decide("withdraw", await decide("approve", await sendCard(-day)), { reason: "No." });
     await decide("decline", await sendCard(-day), { reason: "No." });
     await sendCard(-day);
@@ -135,8 +139,8 @@ try {
 
   const disabled = await handOver();
   assert.ok((await milliseconds("people/list")) <= mostTimesSlower * review, "people/list is slow");
-  await call("people/clear_claims", { id: disabled, count: 400 });
-  assert.deepEqual(JSON.parse(await call("trays/tray", { status: "waiting" })).counts, [0, 800, 0, 200]);
+  await call("people/clear_claims", { id: disabled, count: 2 * size });
+  assert.deepEqual(JSON.parse(await call("trays/tray", { status: "waiting" })).counts, [0, 4 * size, 0, size]);
 } finally {
   server.kill();
   relay.close();
