@@ -12,6 +12,7 @@ Who may see and do what:
 | Send a claim | no | yes | yes |
 | See a claim, with its bodyweight, year of birth, attempts and certificates | no | their own | all |
 | Correct or take back a claim that has never been approved | no | their own | her own |
+| Read the desk's lists | no | no | yes |
 | Approve, decline, or withdraw an approval | no | no | yes |
 | See and tick off the certificates to recall | no | no | yes |
 | Clear a disabled account's waiting and declined claims | no | no | yes |
@@ -37,6 +38,7 @@ Each age group has its own three records in each class, and these rules hold in 
 16. A new or changed name of a lifter, club, meet or account has something visible in it, as README.md defines that, though a club may be empty or only spaces. It has no control character, no line break, and none of the direction controls U+202A to U+202E and U+2066 to U+2069. A name that's saved already may stay, even when the rest of its card is corrected, and its claim can be decided.
 17. An approved lift counts in just the groups that its age fits, and no year of birth on an approved card makes any difference to Open.
 18. A card's year of birth is optional. If it has one, that's a whole number, and gives an age from 10 to 100.
+19. An approval from the desk's list leaves the records, the certificates and the claim's list of decisions just as one from its review would.
 
 ## Other rules that a user would notice
 - The classes are women's 49, 53, 57, 61, 69, 77, 86 and +86 kg, and men's 60, 65, 70, 75, 85, 95, 110 and +110 kg, for lifts of any date. A class includes its limit, so 69.00 kg is in the 69 kg class and 69.01 kg isn't.
@@ -54,6 +56,12 @@ Each age group has its own three records in each class, and these rules hold in 
 - A lift's date is from 1973, when the press was dropped from the total, up to the latest date that it is anywhere on Earth.
 - A secretary may approve a claim that she entered herself.
 - A review warns the secretary of the same lifter's other claims that give a different year of birth, whatever their date, class, claimant or status. Names are matched as for duplicates. A blank year differs from nothing, and the warning blocks no decision.
+- Each row of the Waiting tab has the bodyweight, the year of birth, the two best lifts, with a dash where there's none, and an Approve button. No other tab has those. The search doesn't look in those four numbers.
+- A waiting row is marked "Duplicate" or "Different year" just when its review gives that warning. Neither mark blocks its button.
+- Approving from the list takes one press, unless it would cancel a record. Rule 5 then has her see each such record and its holder, and confirm. While the sample is loaded, a real claim's button is disabled (14).
+- If a row's card or a history in its groups changes while the row is shown, her next press on it saves nothing, and she's told to check it again (5). A change that her own approval from that list made doesn't stop her.
+- After an approval from the list she stays on the desk, with her search, filter and sort, and a message names the lifter.
+- A review's staircases open on the first of the claim's groups in which it sets a record, or on Open if it sets none.
 - Claims that were saved before there were age groups have no year, so their records, recalls and ticks are Open's. To enter such a lift for its age groups, the claimant sends it again with the year. The first claim keeps its Open records, since it was sent first.
 - Decisions and certificates show the secretary's present name, so renaming her account changes the old ones too.
 - Declining a claim or withdrawing an approval needs a reason, which the claimant sees. Either claim can still be approved later.
