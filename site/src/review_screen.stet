@@ -55,9 +55,9 @@ view ReviewScreen(id: Text) at "/desk/{id}" in Layout {
   </div>
 }
 
-// Shows one group at a time.
+// Shows one group at a time, beginning with the first in which there's something to see.
 view Staircases(groups: List<AgeGroup>, stakes: List<Stake>) {
-  var group = AgeGroup.open
+  var group = stakes.first_where(it => it.sets_record)?.group else AgeGroup.open
 
   <tabs.Tabs
     id="groups"

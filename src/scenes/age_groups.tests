@@ -1,4 +1,4 @@
-import test_tabs { css }
+import test_tabs { BrowserTab, css }
 import server/scenarios { TestClient, wait }
 import /share/card { Card, card_for }
 import /share/groups { AgeGroup }
@@ -11,9 +11,10 @@ import /src/recalls { outstanding }
 
 with scenarios, test_tabs
 
-// Bo is Youth and Junior, and Cy is only Junior. Neither comes near Ann's Open records.
+// Bo and Jo are Youth and Junior, and Cy is only Junior. None comes near Ann's Open records.
 pub fn anns_card() -> Card { card_for("Ann", "2023-06-01", 90, 110) }
 pub fn bos_card() -> Card { card_for("Bo", "2025-05-10", 60, 75, born: 2009) }
+pub fn jos_card() -> Card { card_for("Jo", "2025-06-01", 50, 60, born: 2009) }
 pub fn cys_card() -> Card { card_for("Cy", "2024-06-01", 65, 70, born: 2005) }
 
 // Returns the id of Bo's claim.
@@ -98,6 +99,7 @@ test "the desk counts a claim's records in all its groups, and its review has ea
     tab.click("Bo")
     expect tab.texts(css(".born, .groups")) == ["2009, age 16", "Open, Youth, Junior"]
     expect tab.texts(css("[role=tab]")) == ["Open", "Youth", "Junior"]
+    tab.click("Open")
     expect tab.texts(css("[data-lift] figcaption"))[0]
       == "Fig. 5.1 Snatch, 60 kg. That's 30 kg short of Ann's 90 kg of 1 Jun 2023."
     expect tab.count(css("[data-lift] .new-stairs")) == 0
@@ -114,6 +116,35 @@ test "the desk counts a claim's records in all its groups, and its review has ea
       "Bo: Junior clean and jerk, 75 kg, 10 May 2025",
       "Bo: Junior total, 135 kg, 10 May 2025",
     ]
+  })
+}
+
+fn group_opened_on(tab: BrowserTab, id: Str) -> Text {
+  tab.visit("/desk/{id}")
+  tab.texts(css("[role=tab][aria-selected=true]")).join(", ")
+}
+
+test "a review opens on the first group in which its claim sets a record, or else on Open" {
+  play(() => {
+    (secretary, coach) = (signed_in("admin"), joined("coach"))
+    anns = approved(secretary, coach, anns_card())
+    bos = coach.send(Server.claims.send(bos_card()))
+    jos = coach.send(Server.claims.send(jos_card()))
+    tab = secretary.open_tab("/desk")
+    expect group_opened_on(tab, anns) == "Open" and group_opened_on(tab, bos) == "Youth"
+    expect tab.count(css("[data-lift] .new-stairs")) == 3
+
+    approve_claim(secretary, bos)
+    expect group_opened_on(tab, bos) == "Youth" and group_opened_on(tab, jos) == "Open"
+    tab.click("Junior")
+    expect tab.texts(css("[data-lift] figcaption"))[0]
+      == "Fig. 5.1 Snatch, 50 kg. That's 10 kg short of Bo's 60 kg of 10 May 2025."
+
+    // Her one record is the clean and jerk, and the next review doesn't keep Jo's group.
+    _ = coach.send(Server.claims.send(card_for("Kit", "2025-07-01", 50, 76, born: 2008)))
+    tab.reload()
+    tab.click("Next waiting claim")
+    expect tab.texts(css("h1, [role=tab][aria-selected=true]")) == ["Kit", "Youth"]
   })
 }
 
