@@ -2,6 +2,7 @@
 import fields
 import time
 import server/backend { Staff }
+import ../share/card { Bests, Card }
 import ../share/status { Status }
 import ./access { Filed }
 import ./book { Holders }
@@ -18,6 +19,9 @@ export query workload(secretary: Staff, db: State) -> Workload {
   }
 }
 
+// What she checks against the results sheet. `bests` are the card's, for the list to sort by.
+pub data Waiting { card: Card, bests: Bests }
+
 // `sets` and `displaces` count records.
 pub data TrayRow {
   id: Text,
@@ -27,6 +31,7 @@ pub data TrayRow {
   date: time.Date,
   sets: Int,
   displaces: Int,
+  waiting: Waiting?,
 }
 
 pub TrayRow is fields.Fields
@@ -63,5 +68,6 @@ fn tray_row(db: State, held: Holders, filed: Filed) -> TrayRow {
     date: card.date,
     sets: effect.sets,
     displaces: effect.displaces,
+    waiting: if filed.saved.status is :waiting { Waiting { card, bests: card.bests() } } else { none },
   }
 }

@@ -1,5 +1,5 @@
 // The secretary's list of claims.
-import extra/data_table
+import extra/data_table { Column }
 import widgets/dialog
 import widgets/tabs
 import ../../share/status { Status }
@@ -29,15 +29,35 @@ view DeskScreen(edit status: Status = :waiting) at "/desk" in Layout {
   <tabs.Panel id="trays"><TrayTable key={@status} status={@status} rows={@tray.rows}/></tabs.Panel>
 }
 
-view TrayTable(status: Status, rows: List<TrayRow>) {
-  live columns = [
+fn columns_for(status: Status) -> List<Column> {
+  claim_columns: List<Column> = [
     data_table.column("lifter", "Lifter", cell_class: "wrap"),
     data_table.column("class", "Class", filter: true),
     data_table.column("meet", "Meet", cell_class: "wrap"),
     data_table.column("date", "Lifted"),
+  ]
+  record_columns: List<Column> = [
     data_table.column("sets", if status is :approved { "Records set" } else { "Would set" }),
     data_table.column("displaces", if status is :approved { "Displaces" } else { "Would cancel" }),
   ]
+
+  if status is not :waiting { return claim_columns + record_columns }
+
+  // These aren't searched, or looking for the 77 kg class would find each 77 kg snatch too.
+  sheet_columns: List<Column> = [
+    data_table.column("waiting.card.bodyweight", "Bodyweight", searchable: false),
+    data_table.column("waiting.card.birth_year", "Born", searchable: false),
+    data_table.column("waiting.bests.snatch", "Snatch", searchable: false),
+    data_table.column("waiting.bests.clean_and_jerk", "Clean and jerk", searchable: false),
+  ]
+
+  claim_columns + sheet_columns + record_columns
+}
+
+fn number_or_dash(number: Int?) -> Text { "{number else return "–"}" }
+
+view TrayTable(status: Status, rows: List<TrayRow>) {
+  live columns = columns_for(status)
   live table = data_table.table(
     rows,
     row => row.id,
@@ -54,6 +74,9 @@ view TrayTable(status: Status, rows: List<TrayRow>) {
       match field {
         "lifter" => <a class="row-link" href="/desk/{row.id}">{row.lifter}</a>
         "date" => "{date_text(row.date)}"
+        "waiting.card.birth_year" => "{number_or_dash(row.waiting?.card.birth_year)}"
+        "waiting.bests.snatch" => "{number_or_dash(row.waiting?.bests.snatch)}"
+        "waiting.bests.clean_and_jerk" => "{number_or_dash(row.waiting?.bests.clean_and_jerk)}"
         "displaces" if row.displaces > 0 => <b class="danger">"{row.displaces}"</b>
         else => "{@table.cell_text(row, field)}"
       }
