@@ -135,6 +135,7 @@ form.beside { max-width: none; align-items: start; column-gap: 2.5rem }
 .stamp:is(.is-record, .is-approved, .is-current) { color: light-dark(#1c6b38, #7fd89c) }
 .stamp:is(.is-declined, .is-withdrawn, .is-recalled) { color: var(--spot) }
 .stamp:is(.is-waiting, .is-former) { color: var(--ink) }
+.stamp.is-caution { padding: 0 .3rem; border-color: var(--signal); background: var(--signal); color: #1d1a16; font-size: .75rem }
 @media (max-width: 40rem) {
   .attempts { grid-template-columns: 1fr }
   .attempt { grid-template-columns: 7.5rem 1fr; align-items: start }
@@ -142,6 +143,7 @@ form.beside { max-width: none; align-items: start; column-gap: 2.5rem }
 }
 
 /* The secretary's desk */
+.claim-name { display: flex; flex-wrap: wrap; align-items: center; gap: .15rem .4rem }
 .review { align-items: start; column-gap: 2.5rem }
 .workings .notice { grid-template-columns: 1fr }
 .workings .notice > b { padding-block: .25rem }

@@ -1,7 +1,6 @@
 // The secretary's desk, where she checks claims and decides them.
 import calls { Seen }
 import time
-import unicode
 import server/backend { Staff, Tx }
 import server/private_rows { Private }
 import ../share/card { BirthYear, Card, Lift }
@@ -16,6 +15,7 @@ import ./rows { Claim, Decision }
 import ./rules
 import ./sample
 import ./state { State }
+import ./warnings { gives_other_year, is_duplicate }
 
 // All that a decision rests on. The page passes this back, and the decision is refused if the card,
 // the status or any history in the claim's groups has changed since she saw them.
@@ -79,21 +79,6 @@ fn related(filed: Filed) -> Related {
     birth_year: filed.saved.card.birth_year,
     status: filed.saved.status,
   }
-}
-
-fn is_duplicate(other: Card, card: Card) -> Bool {
-  other.date == card.date and is_same_lifter(other, card)
-}
-
-fn gives_other_year(other: Card, card: Card) -> Bool {
-  other.birth_year is some(other_year)
-    and card.birth_year is some(year)
-    and other_year != year
-    and is_same_lifter(other, card)
-}
-
-fn is_same_lifter(other: Card, card: Card) -> Bool {
-  unicode.name_key(other.lifter) == unicode.name_key(card.lifter)
 }
 
 fn is_rival(other: Filed, filed: Filed, stakes: [Stake]) -> Bool {

@@ -8,6 +8,7 @@ import ./access { Filed }
 import ./book { Holders }
 import ./sample
 import ./state { State }
+import ./warnings { Lifters }
 
 // How much is waiting for her.
 pub data Workload { claims: Int, recalls: Int }
@@ -20,7 +21,7 @@ export query workload(secretary: Staff, db: State) -> Workload {
 }
 
 // What she checks against the results sheet. `bests` are the card's, for the list to sort by.
-pub data Waiting { card: Card, bests: Bests }
+pub data Waiting { card: Card, bests: Bests, has_duplicate: Bool, has_other_year: Bool }
 
 // `sets` and `displaces` count records.
 pub data TrayRow {
@@ -44,8 +45,15 @@ pub data Tray { rows: List<TrayRow>, counts: List<Int>, sample: SampleState }
 export query tray(secretary: Staff, db: State, status: Status) -> Tray {
   everything = access.all_claims(db, secretary)
   held = Holders(db)
+  var lifters = Lifters()
+  if status is :waiting {
+    for filed in everything { lifters.add(filed.saved.card) }
+  }
+
   Tray {
-    rows: everything.filter(it => it.saved.status == status).map(it => tray_row(db, held, it)),
+    rows: everything
+      .filter(it => it.saved.status == status)
+      .map(it => tray_row(db, held, lifters, it)),
     counts: Status.all.map(each_status => everything.count(it => it.saved.status == each_status)),
     sample: if sample.is_loaded(db) {
       :loaded
@@ -57,7 +65,7 @@ export query tray(secretary: Staff, db: State, status: Status) -> Tray {
   }
 }
 
-fn tray_row(db: State, held: Holders, filed: Filed) -> TrayRow {
+fn tray_row(db: State, held: Holders, lifters: Lifters, filed: Filed) -> TrayRow {
   card = filed.saved.card
   effect = book.effect(db, held, filed.id, filed.saved)
   TrayRow {
@@ -68,6 +76,15 @@ fn tray_row(db: State, held: Holders, filed: Filed) -> TrayRow {
     date: card.date,
     sets: effect.sets,
     displaces: effect.displaces,
-    waiting: if filed.saved.status is :waiting { Waiting { card, bests: card.bests() } } else { none },
+    waiting: if filed.saved.status is :waiting { waiting(lifters, card) } else { none },
+  }
+}
+
+fn waiting(lifters: Lifters, card: Card) -> Waiting {
+  Waiting {
+    card,
+    bests: card.bests(),
+    has_duplicate: lifters.has_duplicate(card),
+    has_other_year: lifters.has_other_year(card),
   }
 }

@@ -72,7 +72,11 @@ view TrayTable(status: Status, rows: List<TrayRow>) {
   >
     view cell(row, field) {
       match field {
-        "lifter" => <a class="row-link" href="/desk/{row.id}">{row.lifter}</a>
+        "lifter" => <div class="claim-name">
+          <a class="row-link" href="/desk/{row.id}">{row.lifter}</a>
+          if row.waiting?.has_duplicate == true { " " <span class="stamp is-caution">"Duplicate"</span> }
+          if row.waiting?.has_other_year == true { " " <span class="stamp is-caution">"Different year"</span> }
+        </div>
         "date" => "{date_text(row.date)}"
         "waiting.card.birth_year" => "{number_or_dash(row.waiting?.card.birth_year)}"
         "waiting.bests.snatch" => "{number_or_dash(row.waiting?.bests.snatch)}"

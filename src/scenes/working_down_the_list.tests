@@ -46,3 +46,20 @@ test "a waiting row has the numbers on the results sheet, which sort as numbers"
     expect column(tab, "Lifter") == ["Di"]
   })
 }
+
+test "a row is marked as a duplicate, or as giving a different year" {
+  play(() => {
+    ivys = Card { ..card_for("Ivy", "2025-09-01", 60, 75, born: 2009), bodyweight: 56.00 }
+    _ = send_all(joined("coach"), [
+      card_for("Gia", "2025-05-10", 60, 75, born: 2008),
+      card_for("Gia", "2025-08-01", 61, 76, born: 2009),
+      ivys,
+      ivys,
+      card_for("Gia", "2025-10-01", 50),
+    ])
+
+    tab = signed_in("admin").open_tab("/desk")
+    expect column(tab, "Lifter")
+      == ["Gia Different year", "Gia Different year", "Ivy Duplicate", "Ivy Duplicate", "Gia"]
+  })
+}

@@ -1,0 +1,41 @@
+// What the secretary is warned of, when a lifter's claims don't fit together.
+import time
+import unicode
+import ../share/card { BirthYear, Card }
+
+pub fn is_duplicate(other: Card, card: Card) -> Bool {
+  other.date == card.date and is_same_lifter(other, card)
+}
+
+pub fn gives_other_year(other: Card, card: Card) -> Bool {
+  other.birth_year is some(other_year)
+    and card.birth_year is some(year)
+    and other_year != year
+    and is_same_lifter(other, card)
+}
+
+fn is_same_lifter(other: Card, card: Card) -> Bool {
+  unicode.name_key(other.lifter) == unicode.name_key(card.lifter)
+}
+
+// The same warnings for a list, which can't compare each of its rows with every other claim. Add
+// all the cards first, including those that you'll ask about.
+pub type Lifters { by_name: Map<Text, Lifter> }
+
+data Lifter { cards_by_day: Map<time.Date, Int> = Map(), years: Set<BirthYear> = Set() }
+
+pub fn Lifters.new() -> Lifters { Lifters { by_name: Map() } }
+
+pub fn Lifters.add(edit self, card: Card) {
+  edit lifter = @by_name.get_or_insert(unicode.name_key(card.lifter), Lifter {})
+  lifter.cards_by_day.get_or_insert(card.date, 0) += 1
+  if card.birth_year is some(year) { lifter.years.add(year) }
+}
+
+pub fn Lifters.has_duplicate(self, card: Card) -> Bool {
+  @by_name[unicode.name_key(card.lifter)].cards_by_day[card.date] > 1
+}
+
+pub fn Lifters.has_other_year(self, card: Card) -> Bool {
+  card.birth_year is not none and @by_name[unicode.name_key(card.lifter)].years.size > 1
+}
