@@ -1,8 +1,8 @@
 // Records as everyone may see them, and what a claim would do to one.
 import fields
 import time
-import ./card { Lift }
-import ./groups { AgeGroup }
+import ./card { Card, Lift }
+import ./groups { AgeGroup, Division }
 
 // One step in a record's history. No two steps of a record weigh the same.
 pub data Step { key kilos: Int, date: time.Date, lifter: Text, club: Text, meet: Text }
@@ -11,6 +11,9 @@ pub Step is fields.Fields
 
 // The steps are oldest first, so the last is today's record.
 pub data History { group: AgeGroup, key lift: Lift, steps: List<Step> }
+
+// The three histories of one division.
+pub data DivisionHistories { division: Division, histories: List<History> }
 
 // What one lift of a claim means for one group's record. `others` is the history without that
 // claim, and `displaced` are the steps of it that can't stand beside the claim.
@@ -38,8 +41,8 @@ pub fn Stake.broken_by(self) -> Step? {
   @others.first_where(step => step.date > @date and not @displaced.has(step))
 }
 
-// What's at stake for a claim that's sent now, and so would lose any tie.
-pub fn History.stake_for(self, date: time.Date, kilos: Int?) -> Stake {
+// What's at stake for a claim that isn't approved. One that's sent now would lose any tie.
+pub fn History.stake_for(self, date: time.Date, kilos: Int?, wins_tie: Bool = false) -> Stake {
   var stake = Stake {
     group: @group,
     lift: @lift,
@@ -50,10 +53,24 @@ pub fn History.stake_for(self, date: time.Date, kilos: Int?) -> Stake {
     displaced: [],
   }
 
-  if kilos is some(lifted) and lifted > (stake.standing()?.kilos else 0) {
+  if kilos is some(lifted) and (lifted > (stake.standing()?.kilos else 0) or (wins_tie and stake.is_tie())) {
     stake.sets_record = true
     stake.displaced = @steps.filter(step => step.date >= date and step.kilos <= lifted)
   }
 
   stake
+}
+
+// The histories that a card competes in, in the order of its groups.
+pub fn histories_for(card: Card, all: [DivisionHistories]) -> List<DivisionHistories> {
+  card.groups().flat_map(group => all.filter(it => it.division == Division { class: card.weight_class(), group }))
+}
+
+// A waiting claim's stakes, as its review has them. `sets` are the records that the server says it
+// would set, since the histories don't show who wins a tie.
+pub fn stakes_for(card: Card, sets: [(AgeGroup, Lift)], all: [DivisionHistories]) -> List<Stake> {
+  histories_for(card, all).flat_map(it => it.histories.map(history => {
+    wins_tie = sets.has((history.group, history.lift))
+    history.stake_for(card.date, card.bests().kilos(history.lift), wins_tie: wins_tie)
+  }))
 }

@@ -168,6 +168,15 @@ pub fn histories(db: State, division: Division) -> List<History> {
   Lift.all.map(lift => History { group: division.group, lift, steps: steps_of(db, division, lift) })
 }
 
+// The same for a list, which has the holders already.
+pub fn held_histories(db: State, held: Holders, division: Division) -> List<History> {
+  Lift.all.map(lift => History {
+    group: division.group,
+    lift,
+    steps: steps_for(db, held.of(division, lift)),
+  })
+}
+
 // Compares each history with the claim and without it. So if the claim is approved this says what
 // withdrawing would undo, and otherwise what approving would do.
 pub fn stakes(db: State, id: Str, saved: Claim) -> List<Stake> {
@@ -211,8 +220,8 @@ fn stake(db: State, id: Str, saved: Claim, group: AgeGroup, lift: Lift) -> Stake
   found
 }
 
-// How many records a claim sets and displaces, as its `stakes` would say.
-pub data Effect { sets: Int = 0, displaces: Int = 0 }
+// Which records a claim sets, and how many it displaces, as its `stakes` would say.
+pub data Effect { sets: List<(AgeGroup, Lift)> = [], displaces: Int = 0 }
 
 pub fn effect(db: State, held: Holders, id: Str, saved: Claim) -> Effect {
   lifted = saved.lifted()
@@ -221,7 +230,7 @@ pub fn effect(db: State, held: Holders, id: Str, saved: Claim) -> Effect {
     own = mark_of(id, lifted, lift) else continue
     steps = held.of(Division { class: lifted.class, group }, lift)
     if steps.any(it => it.keeps_out(own)) { continue }
-    found.sets += 1
+    found.sets.push((group, lift))
 
     // Only a record's holder can be hiding other lifts, so only those few need the whole division.
     found.displaces += if steps.has(own) {

@@ -1,4 +1,5 @@
 import ../share/card { BirthYear, card_for }
+import ../share/steps { DivisionHistories, stakes_for }
 
 type Few = Int where 0 <= it <= 4
 
@@ -24,4 +25,36 @@ test "the form and the desk agree about a new claim" (
     .flat_map(group => histories(db, Division { class: :women_69, group }))
     .map(it => it.stake_for(card.date, card.bests().kilos(it.lift)))
   expect on_the_form == stakes(db, "new", Claim { card, sent_at: Moment.epoch() + 1s })
+}
+
+test "the desk's list and a review agree about a waiting claim, whenever it was sent" (
+  lifts: List<(Few, Few, Few, Few)>,
+  waiting: (Few, Few, Few, Few),
+) {
+  var db = state.empty_state()
+  for position, drawn in lifts { db.approved().put("{position}", drawn_claim(drawn).lifted()) }
+  (held, saved) = (Holders(db), drawn_claim(waiting))
+  listed = AgeGroup.all.reversed()
+    .flat_map(group => [WeightClass.women_77, :women_69].map(class => {
+      division = Division { class, group }
+      DivisionHistories { division, histories: held_histories(db, held, division) }
+    }))
+
+  // This id comes between the others, for a tie of claims that were sent at the same moment.
+  expect stakes_for(saved.card, effect(db, held, "1a", saved).sets, listed)
+    == stakes(db, "1a", saved)
+}
+
+fn drawn_claim(drawn: (Few, Few, Few, Few)) -> Claim {
+  (day, extra, year, second) = drawn
+  Claim {
+    card: card_for(
+      "Ann",
+      "2025-05-1{day}",
+      80 + extra,
+      [0, 100, 101, 100, 101][extra],
+      born: years[year],
+    ),
+    sent_at: Moment.epoch() + 1s * second,
+  }
 }

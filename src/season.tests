@@ -15,7 +15,7 @@ import ./paper_book { Entry, PaperBook }
 import ./people { id_of, invited }
 import ./recalls
 import ./records
-import ./trays
+import ./trays { listed_cases }
 
 with scenarios
 
@@ -66,7 +66,7 @@ fn Season.take_step(edit self) {
   wait(1s)
   if @paper.entries.size < 6 { return @send() }
   entry = copy @paper.entries[@rng.below(@paper.entries.size)]
-  match @rng.below(21) {
+  match @rng.below(23) {
     0 | 1 => @send()
     2 | 3 => @correct(entry)
     4 => @take_back(entry)
@@ -78,6 +78,7 @@ fn Season.take_step(edit self) {
       start([])
     }
     12 => @clear()
+    13 | 14 => @approve_from_list()
     else => @decide(seen_by(@secretaries[0], entry.id))
   }
 }
@@ -145,6 +146,16 @@ fn Season.tick_off(edit self) {
   )
   @paper.set_returned(it.claim_id, it.group, it.lift, not it.is_returned)
   @check_claims()
+}
+
+// Takes what a row's button would send, which must be just what its review would. She presses it
+// now, or leaves the list open.
+fn Season.approve_from_list(edit self) {
+  cases = listed_cases(@secretaries[0])
+  expect cases == cases.map(it => seen_by(@secretaries[0], it.id).value)
+  if cases.is_empty() { return }
+  seen = Seen.of(cases[@rng.below(cases.size)])
+  if @rng.below(4) == 0 { @open_screens.push(seen) } else { @decide(seen) }
 }
 
 // Presses one of the buttons that a screen offers. If that's accepted, however old the screen is,

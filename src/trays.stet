@@ -2,8 +2,10 @@
 import fields
 import time
 import server/backend { Staff }
-import ../share/card { Bests, Card }
+import ../share/card { Bests, Card, Lift }
+import ../share/groups { AgeGroup, Division }
 import ../share/status { Status }
+import ../share/steps { DivisionHistories }
 import ./access { Filed }
 import ./book { Holders }
 import ./sample
@@ -20,8 +22,17 @@ export query workload(secretary: Staff, db: State) -> Workload {
   }
 }
 
-// What she checks against the results sheet. `bests` are the card's, for the list to sort by.
-pub data Waiting { card: Card, bests: Bests, has_duplicate: Bool, has_other_year: Bool }
+// What she needs to check a claim and approve it from the list. `bests` are the card's, for the
+// list to sort by.
+pub data Waiting {
+  card: Card,
+  bests: Bests,
+  has_duplicate: Bool,
+  has_other_year: Bool,
+  decision_count: Int,
+  would_set: List<(AgeGroup, Lift)>,
+  is_held_up_by_sample: Bool,
+}
 
 // `sets` and `displaces` count records.
 pub data TrayRow {
@@ -39,8 +50,14 @@ pub TrayRow is fields.Fields
 
 pub type SampleState = loadable | loaded | unavailable
 
-// The claims that have one status. `counts` has a number for each of `Status.all`.
-pub data Tray { rows: List<TrayRow>, counts: List<Int>, sample: SampleState }
+// The claims that have one status. `counts` has a number for each of `Status.all`. `histories` are
+// those that the waiting rows compete in. They're sent once, since with each row they'd be huge.
+pub data Tray {
+  rows: List<TrayRow>,
+  histories: List<DivisionHistories>,
+  counts: List<Int>,
+  sample: SampleState,
+}
 
 export query tray(secretary: Staff, db: State, status: Status) -> Tray {
   everything = access.all_claims(db, secretary)
@@ -50,10 +67,11 @@ export query tray(secretary: Staff, db: State, status: Status) -> Tray {
     for filed in everything { lifters.add(filed.saved.card) }
   }
 
+  rows =
+    everything.filter(it => it.saved.status == status).map(it => tray_row(db, held, lifters, it))
   Tray {
-    rows: everything
-      .filter(it => it.saved.status == status)
-      .map(it => tray_row(db, held, lifters, it)),
+    histories: contested(db, held, rows),
+    rows,
     counts: Status.all.map(each_status => everything.count(it => it.saved.status == each_status)),
     sample: if sample.is_loaded(db) {
       :loaded
@@ -74,17 +92,43 @@ fn tray_row(db: State, held: Holders, lifters: Lifters, filed: Filed) -> TrayRow
     class: card.weight_class().label(),
     meet: card.meet,
     date: card.date,
-    sets: effect.sets,
+    sets: effect.sets.size,
     displaces: effect.displaces,
-    waiting: if filed.saved.status is :waiting { waiting(lifters, card) } else { none },
+    waiting: if filed.saved.status is :waiting {
+      waiting(db, lifters, filed, effect.sets)
+    } else {
+      none
+    },
   }
 }
 
-fn waiting(lifters: Lifters, card: Card) -> Waiting {
+fn waiting(db: State, lifters: Lifters, filed: Filed, would_set: [(AgeGroup, Lift)]) -> Waiting {
+  card = filed.saved.card
   Waiting {
     card,
     bests: card.bests(),
     has_duplicate: lifters.has_duplicate(card),
     has_other_year: lifters.has_other_year(card),
+    decision_count: filed.saved.decisions.size,
+    would_set,
+    is_held_up_by_sample: sample.holds_up(db, filed.owner),
   }
+}
+
+fn contested(db: State, held: Holders, rows: [TrayRow]) -> List<DivisionHistories> {
+  var seen = Set<Division>(), found = List<DivisionHistories>()
+  for row in rows {
+    card = row.waiting?.card else continue
+    for group in card.groups() {
+      division = Division { class: card.weight_class(), group }
+      if seen.add(division) {
+        found.push(DivisionHistories {
+          division,
+          histories: book.held_histories(db, held, division),
+        })
+      }
+    }
+  }
+
+  found
 }

@@ -1,11 +1,22 @@
-import server/scenarios
+import server/scenarios { TestClient, wait }
 import ../share/card { card_for }
+import ../share/steps { stakes_for }
 import ./account { joined, signed_in }
 import ./claims
-import ./desk { approve_claim, seen_by, withdraw_approval }
+import ./desk { Case, approve_claim, approved, seen_by, withdraw_approval }
 import ./main { play }
 
 with scenarios
+
+// What each waiting row's button would send.
+pub fn listed_cases(secretary: TestClient) -> List<Case> {
+  listed = secretary.send(Server.trays.tray(:waiting))
+  listed.rows.map(row => {
+    Waiting { card, decision_count, would_set, .. } = row.waiting else panic("it's waiting")
+    stakes = stakes_for(card, would_set, listed.histories)
+    Case { id: row.id, card, status: :waiting, decision_count, stakes }
+  })
+}
 
 test "a waiting row is marked for another claim of any status, class or claimant" {
   play(() => {
@@ -23,5 +34,21 @@ test "a waiting row is marked for another claim of any status, class or claimant
 
     row = secretary.send(Server.trays.tray(:waiting)).rows.first_where(it => it.id == id)
     expect row?.waiting?.has_duplicate == true and row?.waiting?.has_other_year == true
+  })
+}
+
+test "the list has the same preview as a review, whoever wins a tie" {
+  play(() => {
+    (secretary, coach) = (signed_in("admin"), joined("coach"))
+    first = coach.send(Server.claims.send(card_for("Ann", "2025-05-10", 80, born: 2009)))
+    wait(1m)
+    _ = approved(secretary, coach, card_for("Bea", "2025-05-10", 80, born: 2005))
+    wait(1m)
+    last = coach.send(Server.claims.send(card_for("Cat", "2025-05-10", 80, born: 2009)))
+
+    cases = listed_cases(secretary)
+    expect cases == [first, last].map(id => seen_by(secretary, id).value)
+    expect cases.map(case => case.stakes.count(it => it.sets_record)) == [3, 1]
+    expect cases.map(case => case.stakes.sum(it => it.displaced.size)) == [2, 0]
   })
 }
