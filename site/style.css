@@ -42,7 +42,7 @@
 main.flow > section { border-top: 0; padding-top: 0 }
 
 /* A tint alone is too faint on this paper, so ordinary buttons get an outline. */
-:is(.row, .notice > div, form, .sign-in, .recalls td, .list li) > :is(button, .button):not(.primary, .danger, .ghost) { box-shadow: inset 0 0 0 1px var(--input) }
+:is(.row, .notice > div, form, .sign-in, .recalls td, .waiting-list td, .list li) > :is(button, .button):not(.primary, .danger, .ghost) { box-shadow: inset 0 0 0 1px var(--input) }
 
 /* Headings, figures and notices */
 h1, h2, h3 { font-family: var(--font-heading); font-weight: 700; text-transform: uppercase; letter-spacing: .02em }
@@ -144,9 +144,23 @@ form.beside { max-width: none; align-items: start; column-gap: 2.5rem }
 
 /* The secretary's desk */
 .claim-name { display: flex; flex-wrap: wrap; align-items: center; gap: .15rem .4rem }
+dialog.recalling { text-align: start; white-space: normal; overflow-wrap: anywhere }
+
+/* The waiting list has eleven columns. Where they don't fit, it's kept narrow enough to be cards. */
+@media (width < 64rem) {
+  .waiting-list { max-width: 36rem }
+}
+@media (width >= 64rem) {
+  .waiting-list :is(th, td):not(:first-child) { padding-inline-start: 0 }
+  .waiting-list th button { height: auto; padding-block: .3rem; font-size: .85rem; line-height: 1.1; letter-spacing: .02em; text-align: inherit; white-space: normal }
+  .waiting-list td.wrap { min-width: 7.5rem; overflow-wrap: anywhere }
+}
+@media (64rem <= width < 76rem) {
+  .waiting-list td { white-space: normal }
+}
 .review { align-items: start; column-gap: 2.5rem }
-.workings .notice { grid-template-columns: 1fr }
-.workings .notice > b { padding-block: .25rem }
+:is(.workings, .recalling) .notice { grid-template-columns: 1fr }
+:is(.workings, .recalling) .notice > b { padding-block: .25rem }
 .record-list ul { margin: .25rem 0 0; padding-left: 1.1rem; list-style: square; overflow-wrap: anywhere }
 .recalls small { display: block; color: var(--muted-foreground) }
 .record-list li { margin: .15rem 0 }

@@ -71,14 +71,14 @@ pub view DecisionPanel(case: Case, is_held_up_by_sample: Bool) {
   }
 }
 
-fn own_records(case: Case) -> List<Text> {
+pub fn own_records(case: Case) -> List<Text> {
   case.stakes.filter(it => it.sets_record).filter_map(stake => {
     "{case.card.lifter}: {record_name(stake.group, stake.lift)}, {try stake.kilos} kg, {date_text(stake.date)}"
   })
 }
 
 // Each lifter's are together, since she'll be writing to them.
-fn displaced_records(stakes: [Stake]) -> List<Text> {
+pub fn displaced_records(stakes: [Stake]) -> List<Text> {
   displaced = stakes.flat_map(
     stake => stake.displaced.map(step => (record_name(stake.group, stake.lift), copy step))
   )
@@ -99,7 +99,7 @@ fn confirm_recalls(stakes: [Stake]) -> Bool {
   )
 }
 
-view IfApproved(own: List<Text>, displaced: List<Text>) {
+pub view IfApproved(own: List<Text>, displaced: List<Text>) {
   if own.is_empty() {
     <p>
       "Approving sets no record and cancels none. The lifts stay on file, and will count if whatever beats them is withdrawn."

@@ -3,8 +3,10 @@ import extra/data_table { Column }
 import widgets/dialog
 import widgets/tabs
 import ../../share/status { Status }
+import ../../share/steps { DivisionHistories }
 import ../../src/sample
 import ../../src/trays { SampleState, TrayRow }
+import ./approve_button { ApproveButton }
 import ./layout { Layout }
 import ./manual { Chapter, Notice, date_text }
 
@@ -26,7 +28,7 @@ view DeskScreen(edit status: Status = :waiting) at "/desk" in Layout {
   >
     view label(tab) { "{tab.label} ({@tray.counts[Int(tab)]})" }
   </tabs.Tabs>
-  <tabs.Panel id="trays"><TrayTable key={@status} status={@status} rows={@tray.rows}/></tabs.Panel>
+  <tabs.Panel id="trays"><TrayTable key={@status} status={@status} rows={@tray.rows} histories={@tray.histories}/></tabs.Panel>
 }
 
 fn columns_for(status: Status) -> List<Column> {
@@ -51,12 +53,12 @@ fn columns_for(status: Status) -> List<Column> {
     data_table.column("waiting.bests.clean_and_jerk", "Clean and jerk", searchable: false),
   ]
 
-  claim_columns + sheet_columns + record_columns
+  claim_columns + sheet_columns + record_columns + [data_table.actions_column("Approve", width: 100)]
 }
 
 fn number_or_dash(number: Int?) -> Text { "{number else return "–"}" }
 
-view TrayTable(status: Status, rows: List<TrayRow>) {
+view TrayTable(status: Status, rows: List<TrayRow>, histories: List<DivisionHistories>) {
   live columns = columns_for(status)
   live table = data_table.table(
     rows,
@@ -68,6 +70,7 @@ view TrayTable(status: Status, rows: List<TrayRow>) {
   <data_table.DataTable
     table={@table}
     label="{status.label} claims"
+    class={if status is :waiting { "waiting-list in-pane" } else { "" }}
     empty="No claim is {status.name}."
   >
     view cell(row, field) {
@@ -82,6 +85,9 @@ view TrayTable(status: Status, rows: List<TrayRow>) {
         "waiting.bests.snatch" => "{number_or_dash(row.waiting?.bests.snatch)}"
         "waiting.bests.clean_and_jerk" => "{number_or_dash(row.waiting?.bests.clean_and_jerk)}"
         "displaces" if row.displaces > 0 => <b class="danger">"{row.displaces}"</b>
+        "actions" => if row.waiting is some(waiting) {
+          <ApproveButton id={row.id} waiting={waiting} histories={histories}/>
+        }
         else => "{@table.cell_text(row, field)}"
       }
     }

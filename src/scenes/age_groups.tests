@@ -95,7 +95,7 @@ test "the desk counts a claim's records in all its groups, and its review has ea
     _ = approved(secretary, joined("ann"), anns_card())
     _ = joined("bo").send(Server.claims.send(bos_card()))
     tab = secretary.open_tab("/desk")
-    expect tab.texts(css("tbody td"))[4..].join(" ") == "68.45 2009 60 75 6 0"
+    expect tab.texts(css("tbody td"))[4..].join(" ") == "68.45 2009 60 75 6 0 Approve"
     tab.click("Bo")
     expect tab.texts(css(".born, .groups")) == ["2009, age 16", "Open, Youth, Junior"]
     expect tab.texts(css("[role=tab]")) == ["Open", "Youth", "Junior"]
@@ -154,7 +154,7 @@ test "she sees what a decision cancels or restores in Junior, whichever staircas
     _ = approve_ann_and_bo(secretary, joined("bo"))
     _ = joined("cy").send(Server.claims.send(cys_card()))
     tab = secretary.open_tab("/desk")
-    expect tab.texts(css("tbody td"))[4..].join(" ") == "68.45 2005 65 70 3 2"
+    expect tab.texts(css("tbody td"))[4..].join(" ") == "68.45 2005 65 70 3 2 Approve"
     tab.click("Cy")
     bos: List<Text> = [
       "Bo: Junior snatch, 60 kg, 10 May 2025",
