@@ -53,7 +53,8 @@ pub fn History.stake_for(self, date: time.Date, kilos: Int?, wins_tie: Bool = fa
     displaced: [],
   }
 
-  if kilos is some(lifted) and (lifted > (stake.standing()?.kilos else 0) or (wins_tie and stake.is_tie())) {
+  if kilos is some(lifted)
+      and (lifted > (stake.standing()?.kilos else 0) or (wins_tie and stake.is_tie())) {
     stake.sets_record = true
     stake.displaced = @steps.filter(step => step.date >= date and step.kilos <= lifted)
   }
@@ -63,7 +64,9 @@ pub fn History.stake_for(self, date: time.Date, kilos: Int?, wins_tie: Bool = fa
 
 // The histories that a card competes in, in the order of its groups.
 pub fn histories_for(card: Card, all: [DivisionHistories]) -> List<DivisionHistories> {
-  card.groups().flat_map(group => all.filter(it => it.division == Division { class: card.weight_class(), group }))
+  card.groups().flat_map(
+    group => all.filter(it => it.division == Division { class: card.weight_class(), group })
+  )
 }
 
 // A waiting claim's stakes, as its review has them. `sets` are the records that the server says it

@@ -2,8 +2,9 @@
 import extra/data_table { Column }
 import widgets/dialog
 import widgets/tabs
+import ../../share/card { Card }
 import ../../share/status { Status }
-import ../../share/steps { DivisionHistories }
+import ../../share/steps { DivisionHistories, histories_for }
 import ../../src/sample
 import ../../src/trays { SampleState, TrayRow }
 import ./approve_button { ApproveButton }
@@ -12,6 +13,14 @@ import ./manual { Chapter, Notice, date_text }
 
 view DeskScreen(edit status: Status = :waiting) at "/desk" in Layout {
   live tray = await Server.trays.tray(@status)
+
+  // The histories as her own approvals from the list have left them.
+  var own_work = List<DivisionHistories>()
+
+  fn note_own_work(approved: Card) {
+    latest = histories_for(approved, @tray.histories)
+    @own_work = @own_work.filter(it => latest.all(other => other.division != it.division)) + latest
+  }
 
   <Chapter
     number={5}
@@ -28,7 +37,16 @@ view DeskScreen(edit status: Status = :waiting) at "/desk" in Layout {
   >
     view label(tab) { "{tab.label} ({@tray.counts[Int(tab)]})" }
   </tabs.Tabs>
-  <tabs.Panel id="trays"><TrayTable key={@status} status={@status} rows={@tray.rows} histories={@tray.histories}/></tabs.Panel>
+  <tabs.Panel id="trays">
+    <TrayTable
+      key={@status}
+      status={@status}
+      rows={@tray.rows}
+      histories={@tray.histories}
+      own_work={@own_work}
+      on.approved={note_own_work(value)}
+    />
+  </tabs.Panel>
 }
 
 fn columns_for(status: Status) -> List<Column> {
@@ -53,12 +71,21 @@ fn columns_for(status: Status) -> List<Column> {
     data_table.column("waiting.bests.clean_and_jerk", "Clean and jerk", searchable: false),
   ]
 
-  claim_columns + sheet_columns + record_columns + [data_table.actions_column("Approve", width: 100)]
+  claim_columns
+    + sheet_columns
+    + record_columns
+    + [data_table.actions_column("Approve", width: 100)]
 }
 
 fn number_or_dash(number: Int?) -> Text { "{number else return "–"}" }
 
-view TrayTable(status: Status, rows: List<TrayRow>, histories: List<DivisionHistories>) {
+view TrayTable(
+  status: Status,
+  rows: List<TrayRow>,
+  histories: List<DivisionHistories>,
+  own_work: List<DivisionHistories>,
+  on.approved: Card,
+) {
   live columns = columns_for(status)
   live table = data_table.table(
     rows,
@@ -77,8 +104,12 @@ view TrayTable(status: Status, rows: List<TrayRow>, histories: List<DivisionHist
       match field {
         "lifter" => <div class="claim-name">
           <a class="row-link" href="/desk/{row.id}">{row.lifter}</a>
-          if row.waiting?.has_duplicate == true { " " <span class="stamp is-caution">"Duplicate"</span> }
-          if row.waiting?.has_other_year == true { " " <span class="stamp is-caution">"Different year"</span> }
+          if row.waiting?.has_duplicate == true {
+            " " <span class="stamp is-caution">"Duplicate"</span>
+          }
+          if row.waiting?.has_other_year == true {
+            " " <span class="stamp is-caution">"Different year"</span>
+          }
         </div>
         "date" => "{date_text(row.date)}"
         "waiting.card.birth_year" => "{number_or_dash(row.waiting?.card.birth_year)}"
@@ -86,7 +117,15 @@ view TrayTable(status: Status, rows: List<TrayRow>, histories: List<DivisionHist
         "waiting.bests.clean_and_jerk" => "{number_or_dash(row.waiting?.bests.clean_and_jerk)}"
         "displaces" if row.displaces > 0 => <b class="danger">"{row.displaces}"</b>
         "actions" => if row.waiting is some(waiting) {
-          <ApproveButton id={row.id} waiting={waiting} histories={histories}/>
+          // Removing the sample changes the histories, and only later changes should stop her.
+          <ApproveButton
+            key={waiting.is_held_up_by_sample}
+            id={row.id}
+            waiting={waiting}
+            histories={histories}
+            own_work={own_work}
+            on.approved={await on.approved(value)}
+          />
         }
         else => "{@table.cell_text(row, field)}"
       }

@@ -146,7 +146,7 @@ test "a year of birth is shown on the card, and can be taken off it again" {
   })
 }
 
-fn all_stored(tab: BrowserTab) -> Text {
+pub fn all_stored(tab: BrowserTab) -> Text {
   areas: [TabStorageArea] = [:local, :session, :device, :tab, :unsent]
   areas.flat_map(area => tab.stored_keys(area).filter_map(key => tab.stored(area, key))).join(" ")
 }
