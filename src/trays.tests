@@ -52,3 +52,19 @@ test "the list has the same preview as a review, whoever wins a tie" {
     expect cases.map(case => case.stakes.sum(it => it.displaced.size)) == [2, 0]
   })
 }
+
+test "each history that's at stake is sent once, and only with the waiting claims" {
+  play(() => {
+    (secretary, coach) = (signed_in("admin"), joined("coach"))
+    _ = approved(secretary, coach, card_for("Di", "2025-01-01", 65, born: 1985))
+    for _ in 0..3 {
+      _ = coach.send(Server.claims.send(card_for("Cy", "2025-05-10", 80, born: 2005)))
+    }
+
+    listed = secretary.send(Server.trays.tray(:waiting)).histories
+    expect listed.map(it => it.division.group) == [:open, :junior]
+
+    others = secretary.send(Server.trays.tray(:approved))
+    expect others.histories.is_empty() and others.rows[0].waiting is none
+  })
+}
