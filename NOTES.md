@@ -59,7 +59,7 @@ Each age group has its own three records in each class, and these rules hold in 
 - Each row of the Waiting tab has the bodyweight, the year of birth, the two best lifts, with a dash where there's none, and an Approve button. No other tab has those. The search doesn't look in those four numbers.
 - A waiting row is marked "Duplicate" or "Different year" just when its review gives that warning. Neither mark blocks its button.
 - Approving from the list takes one press, unless it would cancel a record. Rule 5 then has her see each such record and its holder, and confirm. While the sample is loaded, a real claim's button is disabled (14).
-- If a row's card or a history in its groups changes while the row is shown, her next press on it saves nothing, and she's told to check it again (5). A change that her own approval from that list made doesn't stop her.
+- If a row's card or a history in its groups changes while the row is shown, her next press on it saves nothing, and she's told to check it again (5). A change that her own approval from that list made doesn't stop her, and nor does the sample's removal.
 - After an approval from the list she stays on the desk, with her search, filter and sort, and a message names the lifter.
 - A review's staircases open on the first of the claim's groups in which it sets a record, or on Open if it sets none.
 - Claims that were saved before there were age groups have no year, so their records, recalls and ticks are Open's. To enter such a lift for its age groups, the claimant sends it again with the year. The first claim keeps its Open records, since it was sent first.
