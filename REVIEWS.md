@@ -33,3 +33,42 @@ I saw each of these. The spec and the notes allow them, but they could hurt some
 - On the list: double clicks, a held Enter, a card corrected before a sort or a resize, the last row of a second page, searching by date, a phone, and a session that ends with the dialog open. With 5,000 waiting claims, a press took a quarter of a second.
 - On the form: the edges of a class, the ages and the dates, odd ways of writing numbers, German and Arabic settings, Back, a reload, and an approval during a correction. The browser's local and session storage had no bodyweight or year.
 - The plates' labels add up for every bar from 20 to 300 kg.
+
+## 2027-01-09, a second review, of commit 0b39d30
+The program is the same as above, so that review's bugs are still open. This one looked mainly at the other screens, the accounts and the saved files. It found two more bugs, both on the desk. Neither lost anything, or gave a history that differs from the approved cards.
+
+### Bugs
+Each begins with an empty book, and lifts are written as above. Both were seen in Chromium, on the built server.
+
+**1. A card that was corrected after she checked its row can be approved at the first press, with no warning.** This needs no second secretary, and no earlier approval.
+- *Input.* The sample is loaded, and Ann's real 60 / 75 of 2010-06-01 is waiting. The secretary opens the desk. Ann corrects the card to 160 / 175, and the row follows. The secretary removes the sample, as she must, and presses Ann's Approve once. The row is in the list throughout.
+- *Right answer.* That press saves nothing, and she's told to check the row again. NOTES.md says so of a card that changes while its row is shown. It excuses the change that the sample's removal makes, and this one is the claimant's.
+- *What it did.* It approved the claim, and published 160, 175 and 335 as records.
+- *Two more ways, with no sample.* After the same correction, she searches for another lifter and clears the search. Or, with 27 claims waiting, she goes to the next page and back. Either way, one press approves Ann's. If she does neither, or her search keeps Ann's row in view, she's stopped as she should be.
+
+**2. Until a tab of the desk has loaded, it shows the last tab's claims as its own.**
+- *Input.* Ann's 90 / 110 of 2023-06-01 is approved, and Bo's 95 / 115 of 2022-06-01 is waiting. With five seconds' delay on each request, the secretary opens the desk and chooses Approved.
+- *Right answer.* Ann's row, or a sign that it's loading, or the Waiting tab as it was. Bo's claim isn't approved, and has set no record.
+- *What it did.* For those five seconds, "Approved (1)" listed Bo, with "Records set 3" and "Displaces 3", and nothing showed that it was loading. Going back, Waiting listed Ann, with dashes for her lifts. Coming from an empty tab, "Waiting (2)" said "No claim is waiting." It lasts as long as the request does. Offline, it lasts until the connection is back, though a notice then says that the page is out of date.
+
+### For the owner to decide
+I saw each of these. The spec and the notes allow them, but they could hurt someone.
+- **Lifters aren't told that the sample's records are invented, except on the front page.** With it loaded, the claim form and her own claim's page told a lifter that she was "16 kg short of Bryony Cartmel's 76 kg", in a class with no real record. She might not send the claim. The class's page doesn't mention the sample either.
+- **Mending a misspelt name can give the record to someone else.** Anne and Bo both make 80 / 100 on one day, and Anne, who sent first, holds the records. Her name should be Ann. An approved card can't change, so it's withdrawn and sent again, and Bo then wins the tie.
+- **A lifter can be asked to return a certificate for a record that she still holds.** Her coach sends her card, and then she does. Hers is approved first, and then the coach's. The public history doesn't change, but her three certificates are recalled, because "Ann lifted 80 kg". The secretary does see the recalls before she approves.
+- **Any member can take another's name, or "Records secretary".** A review then reads "claimed by Records secretary", and shows no address. With two accounts of one name, she can't tell which sent a claim, and so which to disable and clear.
+- **A disabled secretary's invitation still works.** One invited a new secretary, and was then disabled. The link still made that account a secretary.
+- **The tick on a returned certificate is forgotten once its record is restored.** She ticked off Ann's three, withdrew the lift that had beaten them, and approved another like it. Nothing reminded her in between that she had Ann's certificates, and afterward they were "Still out" and recalled from Ann again.
+- **"The latest Open record" on the front page leaves out totals.** It named a clean and jerk of 2021, above a table that had a record total of 2026.
+- **Opening a review and pressing Back loses the desk's search and sort.** Declining needs the review, so that interrupts working down one meet.
+- **A printed certificate has the site's top bar on it,** with the signed-in account's name. In landscape, a total's takes two sheets.
+
+### Tried, with nothing wrong
+- Eleven screens stayed open through 240 random changes and two kills of the server. All 220 comparisons of their text and drawings with a freshly loaded page matched.
+- On a review: another secretary's decision, a correction and a take-back while a dialog was open, and Next waiting claim on a slow connection. On the form: a correction from two tabs, Cancel, a lost reply, and changing the class while offline.
+- On the recalls and People: double clicks. On the recalls: a held Enter, and ticking off the last row of a second page. Printing in dark mode gives black on white.
+- Two secretaries demoted each other at once 150 times, and disabled each other once, and one was always left. A restart with a demoted secretary's, a member's or an invited ADMIN_EMAIL promoted nobody. Of 260 claims sent at once, the account stopped at 200.
+- A visitor's live connection stayed silent when a claim was sent or declined. No bodyweight was in the server's log, in the browser's profile on disk, or reached by Back after signing out. Someone else who signed in at an ended session got an empty form.
+- With each of the store's files cut short or missing, the server either had every claim or refused to start. A second server on the same folder refused too. Both older books opened. Mail that was queued while the relay was down came after a kill and a restart.
+- An approval that cancelled some 2,500 records took 0.14 seconds. One is refused as too large at about 2 MB, which took nine histories of 160 steps with every name 80 Chinese characters long.
+- I couldn't try `out/backup`, since this copy of Stet can't run `stet deploy docker`.
