@@ -18,7 +18,7 @@ with scenarios, test_tabs
 fn dis_card() -> Card { card_for("Di", "2025-01-01", 0, 85, born: 1985) }
 
 // Sends each card a minute after the one before, and returns the claims' ids.
-fn send_all(claimant: TestClient, cards: [Card]) -> List<Text> {
+pub fn send_all(claimant: TestClient, cards: [Card]) -> List<Text> {
   cards.map(card => {
     wait(1m)
     claimant.send(Server.claims.send(card))
@@ -26,12 +26,12 @@ fn send_all(claimant: TestClient, cards: [Card]) -> List<Text> {
 }
 
 // What each row has under one heading.
-fn column(tab: BrowserTab, heading: Str) -> List<Text> {
+pub fn column(tab: BrowserTab, heading: Str) -> List<Text> {
   position = tab.texts(css("thead th")).find(heading) else panic("there's no such column")
   tab.texts(css("tbody td:nth-child({position + 1})"))
 }
 
-fn tabs_of(tab: BrowserTab) -> Text { tab.texts(css("[role=tab]"))[..2].join(", ") }
+pub fn tabs_of(tab: BrowserTab) -> Text { tab.texts(css("[role=tab]"))[..2].join(", ") }
 
 test "a waiting row has the numbers on the results sheet, which sort as numbers" {
   play(() => {
@@ -266,7 +266,7 @@ test "every number and button is reached with no sideways scrolling, even beside
 
 // Someone's change is saved just before her press is. The list has either shown it by the time she
 // presses, or hasn't yet heard of it.
-fn press_after(tab: BrowserTab, target: Str, is_shown: Bool, change: fn()) {
+pub fn press_after(tab: BrowserTab, target: Str, is_shown: Bool, change: fn()) {
   if not is_shown {
     tab.set_network(:late_request(5s))
     tab.click(target)
@@ -278,7 +278,7 @@ fn press_after(tab: BrowserTab, target: Str, is_shown: Bool, change: fn()) {
   wait(1s)
 }
 
-fn was_stopped(tab: BrowserTab) -> Bool { tab.screen().contains("changed since you looked") }
+pub fn was_stopped(tab: BrowserTab) -> Bool { tab.screen().contains("changed since you looked") }
 
 fn correct_bo(coach: TestClient, id: Str) {
   _ = coach.send(Server.claims.correct(id, Edit.of(bos_card(), Card {

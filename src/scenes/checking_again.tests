@@ -1,0 +1,95 @@
+// When a press on the desk's list is stopped, because someone else has changed the row.
+import calls { Edit }
+import test_tabs { BrowserTab }
+import server/scenarios { TestClient, wait }
+import /share/card { Card, card_for }
+import /src/account { joined, signed_in }
+import /src/claims
+import /src/desk { public_book }
+import /src/main { play }
+import /src/sample
+import ./working_down_the_list { column, send_all, was_stopped }
+
+with scenarios, test_tabs
+
+fn anns_card(snatch: Int = 60) -> Card { card_for("Ann", "2010-06-01", snatch, snatch + 15) }
+
+const approve_ann = "Approve Ann's claim of 1 Jun 2010"
+
+fn correct(coach: TestClient, id: Str, card: Card) {
+  saved = coach.send(Server.claims.details(id)).own.card
+  _ = coach.send(Server.claims.correct(id, Edit.of(saved, card)))
+  wait(2s)
+}
+
+fn press(tab: BrowserTab, target: Str) {
+  tab.click(target)
+  wait(1s)
+}
+
+fn is_undecided(coach: TestClient, id: Str) -> Bool {
+  coach.send(Server.claims.details(id)).decisions.is_empty()
+}
+
+// The ways in which a row's button is drawn anew while she stays on the desk.
+type Detour = search | next_page | other_tab | remove_sample
+
+test "a corrected card stops her once, though its row has been out of view" {
+  set_time_limit(2m)
+  play(() => {
+    (secretary, coach) = (signed_in("admin"), joined("coach"))
+    (detour, is_corrected) = (each(Detour.all), each(true, false))
+    id = coach.send(Server.claims.send(anns_card()))
+    if detour is :remove_sample { secretary.send(Server.sample.load()) }
+    if detour is :next_page {
+      _ = send_all(coach, List.filled_by(26, n => Card {
+        ..card_for("Eve {n}", "2025-05-10", 95),
+        bodyweight: 76.20,
+      }))
+    }
+
+    tab = secretary.open_tab("/desk")
+    if is_corrected { correct(coach, id, anns_card(snatch: 160)) }
+    if detour is :search {
+      tab.type("Search", "Zed")
+      wait(1s)
+      expect not tab.is_visible("Ann")
+      tab.type("Search", "")
+    }
+
+    steps: List<Text> = match detour {
+      :search => []
+      :next_page => ["Next page", "Previous page"]
+      :other_tab => ["Approved (0)", "Waiting (1)"]
+      :remove_sample => ["Remove the sample", "Remove it"]
+    }
+
+    for step in steps { press(tab, step) }
+    wait(1s)
+    press(tab, approve_ann)
+    expect was_stopped(tab) == is_corrected and is_undecided(coach, id) == is_corrected
+    if is_corrected { press(tab, approve_ann) }
+    expect public_book(:open)
+      == if is_corrected { "Ann 160 / Ann 175 / Ann 335" } else { "Ann 60 / Ann 75 / Ann 135" }
+  })
+}
+
+test "reloading or leaving the desk starts afresh" {
+  play(() => {
+    coach = joined("coach")
+    id = coach.send(Server.claims.send(anns_card()))
+    tab = signed_in("admin").open_tab("/desk")
+    correct(coach, id, anns_card(snatch: 160))
+    if each(true, false) {
+      tab.reload()
+    } else {
+      press(tab, "Ann")
+      correct(coach, id, anns_card(snatch: 161))
+      tab.back()
+    }
+
+    wait(2s)
+    press(tab, approve_ann)
+    expect not was_stopped(tab) and not is_undecided(coach, id)
+  })
+}
