@@ -5,8 +5,9 @@ import server/scenarios { TestClient, wait }
 import /share/card { Card, card_for }
 import /src/account { joined, signed_in }
 import /src/claims
-import /src/desk { public_book }
+import /src/desk { approved, public_book, public_steps, withdraw_approval }
 import /src/main { play }
+import /src/people { invited }
 import /src/sample
 import ./working_down_the_list { column, send_all, was_stopped }
 
@@ -91,5 +92,50 @@ test "reloading or leaving the desk starts afresh" {
     wait(2s)
     press(tab, approve_ann)
     expect not was_stopped(tab) and not is_undecided(coach, id)
+  })
+}
+
+test "another secretary's change stops her once on each row, though she approves one between" {
+  play(() => {
+    (moira, coach) = (invited("moira", :secretary).0, joined("coach"))
+    anns = approved(moira, coach, card_for("Ann", "2023-06-01", 90, 110))
+    ids = send_all(coach, [
+      card_for("Bo", "2024-06-01", 85, 105), card_for("Cy", "2025-06-01", 88, 108),
+    ])
+    tab = signed_in("admin").open_tab("/desk")
+    expect column(tab, "Would set") == ["0", "0"]
+    withdraw_approval(moira, anns)
+    wait(2s)
+
+    for i, button in ["Approve Bo's claim of 1 Jun 2024", "Approve Cy's claim of 1 Jun 2025"] {
+      press(tab, button)
+      expect was_stopped(tab) and is_undecided(coach, ids[i])
+      press(tab, button)
+      expect not was_stopped(tab) and not is_undecided(coach, ids[i])
+    }
+
+    expect public_steps(:snatch) == ["Bo 85", "Cy 88"]
+  })
+}
+
+test "another secretary's withdrawal of her own approval stops her" {
+  play(() => {
+    (moira, coach) = (invited("moira", :secretary).0, joined("coach"))
+    ids = send_all(coach, [
+      card_for("Pat", "2023-06-01", 90, 110),
+      card_for("Quin", "2024-06-01", 85, 105),
+    ])
+
+    tab = signed_in("admin").open_tab("/desk")
+    press(tab, "Approve Pat's claim of 1 Jun 2023")
+    expect column(tab, "Would set") == ["0"]
+    withdraw_approval(moira, ids[0])
+    wait(2s)
+    expect column(tab, "Would set") == ["3"]
+
+    press(tab, "Approve Quin's claim of 1 Jun 2024")
+    expect was_stopped(tab) and is_undecided(coach, ids[1])
+    press(tab, "Approve Quin's claim of 1 Jun 2024")
+    expect public_book(:open) == "Quin 85 / Quin 105 / Quin 190"
   })
 }
