@@ -17,18 +17,18 @@ fn anns_card(snatch: Int = 60) -> Card { card_for("Ann", "2010-06-01", snatch, s
 
 const approve_ann = "Approve Ann's claim of 1 Jun 2010"
 
-fn correct(coach: TestClient, id: Str, card: Card) {
+pub fn correct(coach: TestClient, id: Str, card: Card) {
   saved = coach.send(Server.claims.details(id)).own.card
   _ = coach.send(Server.claims.correct(id, Edit.of(saved, card)))
   wait(2s)
 }
 
-fn press(tab: BrowserTab, target: Str) {
+pub fn press(tab: BrowserTab, target: Str) {
   tab.click(target)
   wait(1s)
 }
 
-fn is_undecided(coach: TestClient, id: Str) -> Bool {
+pub fn is_undecided(coach: TestClient, id: Str) -> Bool {
   coach.send(Server.claims.details(id)).decisions.is_empty()
 }
 
