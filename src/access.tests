@@ -5,7 +5,7 @@ import server/two_worlds
 import ../share/card { BirthYear, Card, attempts, card_for }
 import ../share/groups { AgeGroup }
 import ./account { joined, mailed_code, signed_in }
-import ./desk { Case, approve_claim, approved, public_steps, seen_by }
+import ./desk { Case, Version, approve_claim, approved, public_steps, seen_by }
 import ./main { play }
 import ./people { invited }
 import ./claims { OwnClaim }
@@ -270,7 +270,8 @@ fn try_every_write(outsiders: [TestClient]) {
       status: :waiting,
     })))
 
-    seen = Seen.of(Case { id, card, status: :waiting, decision_count: 0, stakes: [] })
+    version = Version { sent_at: Moment.epoch(), decision_count: 0, revision: 0 }
+    seen = Seen.of(Case { id, card, status: :waiting, version, stakes: [] })
     _ = outsider.post_call(Server.desk.approve(seen))
     _ = outsider.post_call(Server.desk.decline(seen, "No."))
     _ = outsider.post_call(Server.desk.withdraw(seen, "No."))

@@ -4,7 +4,7 @@ part preview_proofs
 
 import time
 import server/store
-import ../share/card { Lift }
+import ../share/card { Card, Lift }
 import ../share/classes { WeightClass }
 import ../share/groups { AgeGroup, Division }
 import ../share/status { Standing }
@@ -241,6 +241,25 @@ pub fn effect(db: State, held: Holders, id: Str, saved: Claim) -> Effect {
   }
 
   found
+}
+
+// The sum of the revisions of a card's divisions.
+pub fn revision_for(db: State, card: Card) -> Int {
+  card.groups().sum(group => db.revisions().get((card.weight_class().name, group.name)) else 0)
+}
+
+// Counts a decision in each division whose histories it has changed since `before`. Those are the
+// ones in which the claim itself has gained or lost a record.
+pub fn update_revisions(edit db: State, before: State, id: Str, card: Card) {
+  changed = card.groups().filter(group => Lift.all.any(lift => {
+    holds_record(before, id, group, lift) != holds_record(db, id, group, lift)
+  }))
+
+  add_one(edit db.revisions(), changed.map(group => (card.weight_class().name, group.name)))
+}
+
+fn add_one(edit counts: store.Table<(Text, Text), Int>, keys: [(Text, Text)]) {
+  for key in keys { counts.put(key, (counts.get(key) else 0) + 1) }
 }
 
 // Recalls the certificate of each record in a class that has been cancelled since `before`, and

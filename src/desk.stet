@@ -19,14 +19,26 @@ import ./warnings { gives_other_year, is_duplicate }
 
 // All that a decision rests on. The page passes this back, and the decision is refused if the card,
 // the status or any history in the claim's groups has changed since she saw them.
-pub data Case { id: Text, card: Card, status: Status, decision_count: Int, stakes: List<Stake> }
+pub data Case { id: Text, card: Card, status: Status, version: Version, stakes: List<Stake> }
+
+// What shows that a claim or its histories have changed, even if they've been changed back.
+// `revision` goes up by one for each of the claim's groups in which a decision changes a history.
+pub data Version { sent_at: Moment, decision_count: Int, revision: Int }
+
+pub fn version_of(db: State, saved: Claim) -> Version {
+  Version {
+    sent_at: saved.sent_at,
+    decision_count: saved.decisions.size,
+    revision: book.revision_for(db, saved.card),
+  }
+}
 
 fn case_for(db: State, filed: Filed) -> Case {
   Case {
     id: filed.id,
     card: filed.saved.card,
     status: filed.saved.status,
-    decision_count: filed.saved.decisions.size,
+    version: version_of(db, filed.saved),
     stakes: book.stakes(db, filed.id, filed.saved),
   }
 }
@@ -233,5 +245,6 @@ fn decide(edit db: State, tx: Tx, filed: Filed, status: Status, reason: Str) {
     db.approved().remove(id)
   }
 
+  book.update_revisions(edit db, before, id, saved.card)
   book.update_recalls(edit db, before, saved.card.weight_class(), tx.now)
 }

@@ -97,6 +97,29 @@ test "an approval is refused if it would now cancel a record that she hasn't see
   })
 }
 
+test "an approval is refused after a change that has been undone, but not if no history changed" {
+  play(() => {
+    (secretary, coach) = (signed_in("admin"), joined("coach"))
+    card = card_for("Dee", "2025-05-10", 90)
+    _ = approved(secretary, coach, card_for("Ann", "2023-03-04", 80))
+    id = coach.send(Server.claims.send(card))
+    seen = seen_by(secretary, id)
+    wait(1m)
+    change = each("card", "record", "no record")
+    if change == "card" {
+      other = card_for("Dee", "2025-05-10", 95)
+      _ = coach.send(Server.claims.correct(id, Edit.of(card, other)))
+      _ = coach.send(Server.claims.correct(id, Edit.of(other, card)))
+    } else {
+      beas = card_for("Bea", "2024-06-01", if change == "record" { 81 } else { 80 })
+      withdraw_approval(secretary, approved(secretary, coach, beas))
+    }
+
+    _ = secretary.post_call(Server.desk.approve(seen))
+    expect public_steps(:snatch).has("Dee 90") == (change == "no record")
+  })
+}
+
 test "she's warned of a waiting claim from the same day that would take the record" {
   play(() => {
     (secretary, coach) = (signed_in("admin"), joined("coach"))

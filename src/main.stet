@@ -31,7 +31,7 @@ claim never uses private_rows.read_as except [
   state.State.invariants,
 ]
 
-// Only these can reach the approved lifts or the recalls, even by way of book.stet.
+// Only these can reach the approved lifts, the recalls or the revisions, even by way of book.stet.
 claim never uses state.open_book except [
   // Anyone may call these, so privacy.stet has a lemma for each.
   records.overview,

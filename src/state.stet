@@ -27,6 +27,10 @@ pub type State {
   approved: store.Table<Text, Lifted, store.InMemory, LiftedIndexes> = store.Table(),
 
   recalls: store.Table<RecallKey, Recall> = store.Table(),
+
+  // How many decisions have changed a division's histories, by the names of its class and group.
+  // The histories can't show a change that has been undone, or who made one.
+  revisions: store.Table<(Text, Text), Int> = store.Table(),
 }
 
 pub State is store.Tables { recalls as store.key_version(2, by: in_open) }
@@ -34,7 +38,7 @@ pub State is store.Tables { recalls as store.key_version(2, by: in_open) }
 // Before there were age groups, a recall's key was just the claim's id and the lift's name.
 fn in_open(old: (Text, Text)) -> RecallKey? { (old.0, "open", old.1) }
 
-// The book's two tables tell of claims that hold no record. So other modules have to come through
+// The book's tables tell of claims that hold no record. So other modules have to come through
 // these, and main.stet lists the exports that may.
 pub fn State.approved(self) -> edit store.Table<Text, Lifted, store.InMemory, LiftedIndexes> {
   open_book()
@@ -44,6 +48,11 @@ pub fn State.approved(self) -> edit store.Table<Text, Lifted, store.InMemory, Li
 pub fn State.recalls(self) -> edit store.Table<RecallKey, Recall> {
   open_book()
   @recalls
+}
+
+pub fn State.revisions(self) -> edit store.Table<(Text, Text), Int> {
+  open_book()
+  @revisions
 }
 
 // This is only here for that claim to name, since it can't name a function that returns a place.
@@ -73,7 +82,7 @@ pub State is saved_state.Stored {
   // This runs after every change, whichever mutation, job or sign-up made it. If a rule is broken,
   // nothing is saved. state.tests breaks each on purpose.
   fn rules(before: State, after: State, edit tx: saved_state.Tx) {
-    State { names, claims, approved, recalls } = after
+    State { names, claims, approved, recalls, revisions } = after
 
     by_secretary = roles.is_secretary(tx.role)
 
@@ -134,6 +143,7 @@ pub State is saved_state.Stored {
 
     book_is_unchanged = approved.all_changes(before.approved, (_, _, _) => false)
       and recalls.all_changes(before.recalls, (_, _, _) => false)
+      and revisions.all_changes(before.revisions, (_, _, _) => false)
     kept_book =
       tx.keeps_rule("only a secretary changes the records", by_secretary or book_is_unchanged)
     proved require kept_book

@@ -67,6 +67,7 @@ fn approve(edit current: State) {
 test "only a secretary changes the records" {
   expect is_allowed("moira", secretary, current => approve(edit current))
   expect not is_allowed(each("ann", "bo"), current => approve(edit current))
+  expect not is_allowed("ann", current => current.revisions.put(("women_69", "open"), 1))
 }
 
 test "the book has just the approved claims, as their cards say" {

@@ -8,6 +8,7 @@ import ../share/status { Status }
 import ../share/steps { DivisionHistories }
 import ./access { Filed }
 import ./book { Holders }
+import ./desk { Version }
 import ./sample
 import ./state { State }
 import ./warnings { Lifters }
@@ -29,7 +30,7 @@ pub data Waiting {
   bests: Bests,
   has_duplicate: Bool,
   has_other_year: Bool,
-  decision_count: Int,
+  version: Version,
   would_set: List<(AgeGroup, Lift)>,
   is_held_up_by_sample: Bool,
 }
@@ -109,7 +110,7 @@ fn waiting(db: State, lifters: Lifters, filed: Filed, would_set: [(AgeGroup, Lif
     bests: card.bests(),
     has_duplicate: lifters.has_duplicate(card),
     has_other_year: lifters.has_other_year(card),
-    decision_count: filed.saved.decisions.size,
+    version: desk.version_of(db, filed.saved),
     would_set,
     is_held_up_by_sample: sample.holds_up(db, filed.owner),
   }

@@ -12,9 +12,9 @@ with scenarios
 pub fn listed_cases(secretary: TestClient) -> List<Case> {
   listed = secretary.send(Server.trays.tray(:waiting))
   listed.rows.map(row => {
-    Waiting { card, decision_count, would_set, .. } = row.waiting else panic("it's waiting")
+    Waiting { card, version, would_set, .. } = row.waiting else panic("it's waiting")
     stakes = stakes_for(card, would_set, listed.histories)
-    Case { id: row.id, card, status: :waiting, decision_count, stakes }
+    Case { id: row.id, card, status: :waiting, version, stakes }
   })
 }
 

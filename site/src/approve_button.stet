@@ -23,7 +23,7 @@ pub view ApproveButton(
     id,
     card: waiting.card,
     status: :waiting,
-    decision_count: waiting.decision_count,
+    version: waiting.version,
     stakes: stakes_for(waiting.card, waiting.would_set, histories),
   }
 
