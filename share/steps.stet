@@ -63,7 +63,7 @@ pub fn History.stake_for(self, date: time.Date, kilos: Int?, wins_tie: Bool = fa
 }
 
 // The histories that a card competes in, in the order of its groups.
-pub fn histories_for(card: Card, all: [DivisionHistories]) -> List<DivisionHistories> {
+fn histories_for(card: Card, all: [DivisionHistories]) -> List<DivisionHistories> {
   card.groups().flat_map(
     group => all.filter(it => it.division == Division { class: card.weight_class(), group })
   )

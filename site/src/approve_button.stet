@@ -3,21 +3,46 @@
 import calls { Seen }
 import widgets/dialog
 import widgets/toasts
-import ../../share/card { Card }
-import ../../share/status { changed_since_seen }
-import ../../share/steps { DivisionHistories, histories_for, stakes_for }
+import ../../share/steps { DivisionHistories, stakes_for }
 import ../../src/desk { Case }
-import ../../src/trays { Waiting }
+import ../../src/trays { TrayRow, Waiting }
 import ./decision_panel { IfApproved, displaced_records, own_records }
 import ./manual { date_text }
+import ./visit { Visit }
 
-// `own_work` has the histories as her own approvals from this list have left them.
+// The desk has one of these for all of its rows, since a row's own view comes and goes.
+pub helper list_approvals(rows: List<TrayRow>) {
+  var visit = Visit()
+
+  // Once she has been told of a change, she can press again. `approve` can't note the new row
+  // itself, since it goes on seeing the parameters that it began with.
+  var told_id: Text? = none
+
+  task note_rows {
+    restart on rows, @told_id
+
+    @visit.note(rows, @told_id)
+    @told_id = none
+  }
+
+  pub fn approve(shown: Case) {
+    case = @visit.as_checked(shown)
+    @visit.add_approval(case)
+
+    // allow(unchecked-edit): this is the case as she checked it.
+    await Server.desk.approve(Seen.of(case)) catch error {
+      @visit.drop_approval(case.id)
+      if error.code == "changed_elsewhere" { @told_id = case.id }
+      fail error
+    }
+  }
+}
+
 pub view ApproveButton(
   id: Text,
   waiting: Waiting,
   histories: List<DivisionHistories>,
-  own_work: List<DivisionHistories>,
-  on.approved: Card,
+  approvals: list_approvals,
 ) {
   live case = Case {
     id,
@@ -30,41 +55,10 @@ pub view ApproveButton(
   live claim_name = "{waiting.card.lifter}'s claim of {date_text(waiting.card.date)}"
   var is_asking = false
 
-  // The list follows other people's changes, and she may not have noticed one since she checked the
-  // row. `calls.deciding_on` would catch that, but would also stop her after each of her own
-  // approvals.
-  live contested = histories_for(waiting.card, histories)
-  var checked_card = waiting.card
-  var checked_histories = histories_for(waiting.card, histories)
-  live has_changed = waiting.card != @checked_card
-    or @contested.any(it => not @checked_histories.has(it) and not own_work.has(it))
-
-  // Once she has been told of a change, she can press again. `approve` can't note the new row
-  // itself, since it goes on seeing the parameters that it began with.
-  var times_stopped = 0
-
-  task note_as_checked {
-    restart on @times_stopped
-
-    (@checked_card, @checked_histories) = (waiting.card, @contested)
-  }
-
   fn approve() {
-    (card, message) = (copy waiting.card, "{@claim_name} is approved.")
-    {
-      if @has_changed {
-        fail calls.invalid(changed_since_seen).with_code("changed_elsewhere")
-      }
-
-      // allow(unchecked-edit): `has_changed` has just checked it.
-      await Server.desk.approve(Seen.of(@case))
-    } catch error {
-      if error.code == "changed_elsewhere" { @times_stopped += 1 }
-      fail error
-    }
-
+    message = "{@claim_name} is approved."
+    await approvals.approve(@case)
     toasts.show(message, kind: :success)
-    await on.approved(card)
   }
 
   <button

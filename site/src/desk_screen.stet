@@ -2,25 +2,17 @@
 import extra/data_table { Column }
 import widgets/dialog
 import widgets/tabs
-import ../../share/card { Card }
 import ../../share/status { Status }
-import ../../share/steps { DivisionHistories, histories_for }
+import ../../share/steps { DivisionHistories }
 import ../../src/sample
 import ../../src/trays { SampleState, TrayRow }
-import ./approve_button { ApproveButton }
+import ./approve_button { ApproveButton, list_approvals }
 import ./layout { Layout }
 import ./manual { Chapter, Notice, date_text }
 
 view DeskScreen(edit status: Status = :waiting) at "/desk" in Layout {
   live tray = await Server.trays.tray(@status)
-
-  // The histories as her own approvals from the list have left them.
-  var own_work = List<DivisionHistories>()
-
-  fn note_own_work(approved: Card) {
-    latest = histories_for(approved, @tray.histories)
-    @own_work = @own_work.filter(it => latest.all(other => other.division != it.division)) + latest
-  }
+  live approvals = list_approvals(@tray.rows)
 
   <Chapter
     number={5}
@@ -43,8 +35,7 @@ view DeskScreen(edit status: Status = :waiting) at "/desk" in Layout {
       status={@status}
       rows={@tray.rows}
       histories={@tray.histories}
-      own_work={@own_work}
-      on.approved={note_own_work(value)}
+      approvals={@approvals}
     />
   </tabs.Panel>
 }
@@ -83,8 +74,7 @@ view TrayTable(
   status: Status,
   rows: List<TrayRow>,
   histories: List<DivisionHistories>,
-  own_work: List<DivisionHistories>,
-  on.approved: Card,
+  approvals: list_approvals,
 ) {
   live columns = columns_for(status)
   live table = data_table.table(
@@ -117,14 +107,11 @@ view TrayTable(
         "waiting.bests.clean_and_jerk" => "{number_or_dash(row.waiting?.bests.clean_and_jerk)}"
         "displaces" if row.displaces > 0 => <b class="danger">"{row.displaces}"</b>
         "actions" => if row.waiting is some(waiting) {
-          // Removing the sample changes the histories, and only later changes should stop her.
           <ApproveButton
-            key={waiting.is_held_up_by_sample}
             id={row.id}
             waiting={waiting}
             histories={histories}
-            own_work={own_work}
-            on.approved={await on.approved(value)}
+            approvals={approvals}
           />
         }
         else => "{@table.cell_text(row, field)}"

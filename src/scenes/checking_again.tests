@@ -1,6 +1,6 @@
 // When a press on the desk's list is stopped, because someone else has changed the row.
 import calls { Edit }
-import test_tabs { BrowserTab }
+import test_tabs { BrowserTab, css }
 import server/scenarios { TestClient, wait }
 import /share/card { Card, card_for }
 import /src/account { joined, signed_in }
@@ -33,7 +33,7 @@ pub fn is_undecided(coach: TestClient, id: Str) -> Bool {
 }
 
 // The ways in which a row's button is drawn anew while she stays on the desk.
-type Detour = search | next_page | other_tab | remove_sample
+type Detour = search | next_page | other_tab | desk_link | remove_sample
 
 test "a corrected card stops her once, though its row has been out of view" {
   set_time_limit(2m)
@@ -62,6 +62,7 @@ test "a corrected card stops her once, though its row has been out of view" {
       :search => []
       :next_page => ["Next page", "Previous page"]
       :other_tab => ["Approved (0)", "Waiting (1)"]
+      :desk_link => ["Approved (0)", css("a[href='/desk']")]
       :remove_sample => ["Remove the sample", "Remove it"]
     }
 
@@ -137,5 +138,41 @@ test "another secretary's withdrawal of her own approval stops her" {
     expect was_stopped(tab) and is_undecided(coach, ids[1])
     press(tab, "Approve Quin's claim of 1 Jun 2024")
     expect public_book(:open) == "Quin 85 / Quin 105 / Quin 190"
+  })
+}
+
+test "the sample's removal doesn't hide an approval that the page hears of with it" {
+  play(() => {
+    (moira, coach) = (invited("moira", :secretary).0, joined("coach"))
+    id = coach.send(Server.claims.send(anns_card()))
+    moira.send(Server.sample.load())
+    tab = signed_in("admin").open_tab("/desk")
+    tab.hide()
+    moira.send(Server.sample.remove())
+    is_changed = each(true, false)
+    if is_changed { _ = approved(moira, coach, card_for("Bo", "2009-06-01", 70)) }
+    tab.show()
+    wait(3s)
+    press(tab, approve_ann)
+    expect was_stopped(tab) == is_changed and is_undecided(coach, id) == is_changed
+  })
+}
+
+test "going Back and Forward between the desk's tabs is still the same visit" {
+  play(() => {
+    coach = joined("coach")
+    id = coach.send(Server.claims.send(anns_card()))
+    tab = signed_in("admin").open_tab("/desk?status=approved")
+    press(tab, css("a[href='/desk']"))
+    expect column(tab, "Snatch") == ["60"]
+    correct(coach, id, anns_card(snatch: 160))
+    _ = coach.send(Server.claims.send(card_for("Bo", "2009-06-01", 70)))
+    tab.back()
+    wait(3s)
+    expect tab.is_visible("No claim is approved.")
+    if each(true, false) { tab.forward() } else { tab.click("Waiting (2)") }
+    wait(3s)
+    press(tab, approve_ann)
+    expect was_stopped(tab) and is_undecided(coach, id)
   })
 }

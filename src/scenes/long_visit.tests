@@ -44,6 +44,7 @@ test "through a long visit, she's stopped once on just the rows that others chan
 
     for _ in 0..24 {
       while visit.rows.size < 4 { visit.send() }
+      wait(3s)  // for the list to show them
       match visit.rng.below(5) {
         0 => visit.someone_works()
         1 => visit.look_away()
@@ -66,7 +67,6 @@ fn LongVisit.send(edit self) {
   @sent += 1
   card = @any_card("Lifter {@sent}")
   @rows.push(Row { id: @coach.send(Server.claims.send(card)), card })
-  wait(2s)
 }
 
 // Each kind of change is sometimes undone straight away.
@@ -151,6 +151,9 @@ fn LongVisit.is_asking(self) -> Bool { @tab.count(css("dialog[open]")) > 0 }
 fn LongVisit.press_any(edit self) {
   position = @rng.below(@rows.size)
   row = copy @rows[position]
+
+  // The page drops a click on a button that has only just moved, and a message can cover one.
+  wait(6s)
   press(@tab, button(row))
   if @is_asking() { press(@tab, "Approve and recall") }
   expect was_stopped(@tab) == row.is_changed and is_undecided(@coach, row.id) == row.is_changed
@@ -161,6 +164,4 @@ fn LongVisit.press_any(edit self) {
   } else {
     @approved.push(@rows.remove(position).id)
   }
-
-  wait(6s)  // for the message to go
 }

@@ -1,0 +1,56 @@
+// What the secretary has checked and approved since she came to the desk. The list follows other
+// people's changes, and she may not have noticed one. `calls.deciding_on` would catch that, but it
+// forgets a row that goes out of view, and would stop her after each of her own approvals.
+import ../../share/card { Card }
+import ../../share/groups { Division }
+import ../../src/desk { Case, Version }
+import ../../src/trays { TrayRow, Waiting }
+
+pub type Visit {
+  // By claim id. Each row as it first came, or as it was when she was last told to check it.
+  checked: Map<Text, Checked>,
+  own: List<Approval>,
+}
+
+// `version` leaves her own approvals out of its revision.
+data Checked { card: Card, version: Version }
+
+// `divisions` are those in which it sets a record, and so adds one to the revision.
+data Approval { id: Text, divisions: Set<Division> }
+
+pub fn Visit.new() -> Visit { Visit { checked: Map(), own: [] } }
+
+// Notes each row that's new, and the one that she has just been told to check again.
+pub fn Visit.note(edit self, rows: [TrayRow], told_id: Text?) {
+  // An approval that's still on its way isn't in these rows' revisions.
+  listed = Set.of(rows.map(it => it.id))
+  saved = @own.filter(it => not listed.has(it.id))
+  for row in rows {
+    Waiting { card, version, .. } = row.waiting else continue
+    if @checked.has(row.id) and row.id != told_id { continue }
+    revision = version.revision - revisions_by(saved, card)
+    @checked[row.id] = Checked { card, version: Version { ..version, revision } }
+  }
+}
+
+// The case with the card that she checked, and the version that it has if nobody else has changed
+// it since. The server refuses it otherwise.
+pub fn Visit.as_checked(self, case: Case) -> Case {
+  Checked { card, version } = @checked[case.id]
+  revision = version.revision + revisions_by(@own, card)
+  Case { ..case, card, version: Version { ..version, revision } }
+}
+
+// Call this before it's sent, since the list may show its effect before it's answered.
+pub fn Visit.add_approval(edit self, case: Case) {
+  class = case.card.weight_class()
+  divisions = case.stakes.filter(it => it.sets_record).map(it => Division { class, group: it.group })
+  @own.push(Approval { id: case.id, divisions: Set.of(divisions) })
+}
+
+pub fn Visit.drop_approval(edit self, id: Str) { @own.retain(it => it.id != id) }
+
+fn revisions_by(approvals: [Approval], card: Card) -> Int {
+  class = card.weight_class()
+  card.groups().sum(group => approvals.count(it => it.divisions.has(Division { class, group })))
+}
