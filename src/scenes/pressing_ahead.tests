@@ -1,0 +1,59 @@
+// On a slow connection, she presses a row's button before her last press has been answered.
+import test_tabs { BrowserTab, css }
+import server/scenarios { wait }
+import /share/card { card_for }
+import /src/account { joined, signed_in }
+import /src/claims
+import /src/desk { public_steps }
+import /src/main { play }
+import /src/recalls { outstanding }
+import ./checking_again { is_undecided, press }
+import ./working_down_the_list { send_all, was_stopped }
+
+with scenarios, test_tabs
+
+const approve_ann = "Approve Ann's claim of 1 Jan 2010"
+const approve_bo = "Approve Bo's claim of 1 Feb 2010"
+
+fn press_both(tab: BrowserTab, first: Str, second: Str) {
+  tab.set_network(each(:late_request(1s), :late_reply(1s), :lost_reply(1)))
+  tab.click(first)
+  wait(700ms)
+  tab.click(second)
+}
+
+test "her own approval doesn't stop her next, though it hasn't been answered" {
+  play(() => {
+    coach = joined("coach")
+    ids = send_all(coach, [
+      card_for("Ann", "2010-01-01", 60, 70), card_for("Bo", "2010-02-01", 62, 72),
+    ])
+    tab = signed_in("admin").open_tab("/desk")
+    press_both(tab, approve_ann, approve_bo)
+    wait(10s)
+    expect not was_stopped(tab) and public_steps(:total) == ["Ann 130", "Bo 134"]
+    expect ids.map(id => coach.send(Server.claims.details(id)).decisions.size) == [1, 1]
+  })
+}
+
+test "if her first approval sets a record that her second would cancel, she's asked first" {
+  play(() => {
+    (secretary, coach) = (signed_in("admin"), joined("coach"))
+    ids = send_all(coach, [
+      card_for("Ann", "2010-01-01", 62, 72), card_for("Bo", "2010-02-01", 60, 70),
+    ])
+    tab = secretary.open_tab("/desk")
+    press_both(tab, approve_bo, approve_ann)
+    wait(10s)
+    expect public_steps(:total) == ["Bo 130"] and outstanding(secretary).is_empty()
+    expect is_undecided(coach, ids[0]) and not was_stopped(tab)
+    expect tab.texts(css("dialog .lost li")) == [
+      "Bo: Open snatch, 60 kg, 1 Feb 2010",
+      "Bo: Open clean and jerk, 70 kg, 1 Feb 2010",
+      "Bo: Open total, 130 kg, 1 Feb 2010",
+    ]
+
+    press(tab, "Approve and recall")
+    expect public_steps(:total) == ["Ann 134"] and outstanding(secretary).size == 3
+  })
+}
