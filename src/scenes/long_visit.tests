@@ -9,9 +9,10 @@ import /share/card { BirthYear, Card, card_for }
 import /share/steps { History }
 import /src/account { joined, signed_in }
 import /src/claims
-import /src/desk { approve_claim, withdraw_approval }
+import /src/desk { approve_claim, seen_by, withdraw_approval }
 import /src/main { play }
 import /src/people { invited }
+import /src/recalls { outstanding }
 import /src/records
 import ./checking_again { correct, is_undecided, press }
 import ./working_down_the_list { was_stopped }
@@ -45,9 +46,10 @@ test "through a long visit, she's stopped once on just the rows that others chan
     for _ in 0..24 {
       while visit.rows.size < 4 { visit.send() }
       wait(3s)  // for the list to show them
-      match visit.rng.below(5) {
+      match visit.rng.below(6) {
         0 => visit.someone_works()
         1 => visit.look_away()
+        2 | 3 => visit.press_ahead()
         else => visit.press_any()
       }
     }
@@ -148,17 +150,55 @@ fn button(row: Row) -> Text {
 
 fn LongVisit.is_asking(self) -> Bool { @tab.count(css("dialog[open]")) > 0 }
 
+// The page drops a click on a button that has only just moved, and a message can cover one.
+fn let_the_list_settle() { wait(6s) }
+
 fn LongVisit.press_any(edit self) {
-  position = @rng.below(@rows.size)
-  row = copy @rows[position]
-
-  // The page drops a click on a button that has only just moved, and a message can cover one.
-  wait(6s)
+  (row, recalled) = (copy @rows[@rng.below(@rows.size)], outstanding(@moira).size)
+  let_the_list_settle()
   press(@tab, button(row))
+  shown = @tab.count(css("dialog .lost li"))
   if @is_asking() { press(@tab, "Approve and recall") }
-  expect was_stopped(@tab) == row.is_changed and is_undecided(@coach, row.id) == row.is_changed
+  expect was_stopped(@tab) == row.is_changed
+  expect outstanding(@moira).size == recalled + if row.is_changed { 0 } else { shown }
   if @is_asking() { press(@tab, "Not yet") }
+  @check_pressed(row)
+}
 
+// She presses three rows before the first is answered, and confirms no recall.
+fn LongVisit.press_ahead(edit self) {
+  var chosen = copy @rows, pressed = List<Row>()
+  @rng.shuffle(edit chosen)
+  recalled = outstanding(@moira).size
+  let_the_list_settle()
+  @tab.set_network(:late_request(1900ms), optional: true)
+  for row in chosen[..3] {
+    @tab.click(button(row))
+    if @is_asking() { @tab.press("escape") } else { pressed.push(row) }
+    wait(600ms)
+  }
+
+  wait(10s)
+  @tab.set_network(:ok)
+  expect was_stopped(@tab) == pressed.any(it => it.is_changed)
+  expect outstanding(@moira).size == recalled
+
+  // Her earlier presses may have set records that a later one would cancel.
+  asked = pressed.filter(it => @tab.count(css("dialog h2", text: "{button(it)}?")) == 1)
+  for row in pressed {
+    if asked.has(row) {
+      expect not row.is_changed and is_undecided(@coach, row.id)
+      expect seen_by(@moira, row.id).value.stakes.any(it => not it.displaced.is_empty())
+      @tab.press("escape")
+    } else {
+      @check_pressed(row)
+    }
+  }
+}
+
+fn LongVisit.check_pressed(edit self, row: Row) {
+  expect is_undecided(@coach, row.id) == row.is_changed
+  position = @rows.find(row) else panic("she pressed one of the rows")
   if row.is_changed {
     @rows[position].is_changed = false
   } else {
