@@ -40,6 +40,7 @@ Each age group has its own three records in each class, and these rules hold in 
 18. A card's year of birth is optional. If it has one, that's a whole number, and gives an age from 10 to 100.
 19. An approval from the desk's list leaves the records, the certificates and the claim's list of decisions just as one from its review would.
 20. If someone else changes the card or histories of a row that she has seen on this visit to the desk, it isn't approved until she has been told to check it again. That holds whether or not the row stayed in view, and even if the change was undone. Loading or removing the sample isn't such a change.
+21. Her own approvals from the list never count as someone else's change, and none cancels a record that she wasn't shown.
 
 ## Other rules that a user would notice
 - The classes are women's 49, 53, 57, 61, 69, 77, 86 and +86 kg, and men's 60, 65, 70, 75, 85, 95, 110 and +110 kg, for lifts of any date. A class includes its limit, so 69.00 kg is in the 69 kg class and 69.01 kg isn't.
@@ -61,6 +62,7 @@ Each age group has its own three records in each class, and these rules hold in 
 - A waiting row is marked "Duplicate" or "Different year" just when its review gives that warning. Neither mark blocks its button.
 - Approving from the list takes one press, unless it would cancel a record. Rule 5 then has her see each such record and its holder, and confirm. While the sample is loaded, a real claim's button is disabled (14).
 - Each row that someone else has changed stops her once (20), and so does one that was declined and sent again. A row counts as seen once the Waiting tab has had it, on any page. Reloading or leaving the desk starts a new visit, and what she does in another window counts as someone else's.
+- She can press more rows before the first is answered, and they're approved in that order. If an earlier one means that a later one would cancel more than she was shown, that one stays waiting, and she's told so and asked to confirm (21).
 - After an approval from the list she stays on the desk, with her search, filter and sort, and a message names the lifter.
 - A review's staircases open on the first of the claim's groups in which it sets a record, or on Open if it sets none.
 - Claims that were saved before there were age groups have no year, so their records, recalls and ticks are Open's. To enter such a lift for its age groups, the claimant sends it again with the year. The first claim keeps its Open records, since it was sent first.

@@ -41,6 +41,13 @@ pub fn Stake.broken_by(self) -> Step? {
   @others.first_where(step => step.date > @date and not @displaced.has(step))
 }
 
+// Whether each record that `stakes` would cancel is one that `shown` would.
+pub fn cancels_only(stakes: [Stake], shown: [Stake]) -> Bool {
+  stakes.all(stake => stake.displaced.all(step => {
+    shown.any(it => it.group == stake.group and it.lift == stake.lift and it.displaced.has(step))
+  }))
+}
+
 // What's at stake for a claim that isn't approved. One that's sent now would lose any tie.
 pub fn History.stake_for(self, date: time.Date, kilos: Int?, wins_tie: Bool = false) -> Stake {
   var stake = Stake {

@@ -3,7 +3,7 @@
 import calls { Seen }
 import widgets/dialog
 import widgets/toasts
-import ../../share/steps { DivisionHistories, stakes_for }
+import ../../share/steps { DivisionHistories, cancels_only, stakes_for }
 import ../../src/desk { Case }
 import ../../src/trays { TrayRow, Waiting }
 import ./decision_panel { IfApproved, displaced_records, own_records }
@@ -25,16 +25,37 @@ pub helper list_approvals(rows: List<TrayRow>) {
     @told_id = none
   }
 
-  pub fn approve(shown: Case) {
-    case = @visit.as_checked(shown)
+  // The ids of the rows that she has pressed and that have no answer yet. They take turns, since
+  // each approval can change the next one's preview.
+  pub var pressed = List<Text>()
+
+  // Returns false, and saves nothing, if it would now cancel a record that `shown` doesn't.
+  pub fn approve(shown: Case) -> Bool {
+    @pressed.push(shown.id)
+    on_exit(() => @pressed.retain(it => it != shown.id))
+    await until @pressed.first() == shown.id
+
+    case = await brought_up_to_date(shown)
+    if not cancels_only(case.stakes, shown.stakes) { return false }
     @visit.add_approval(case)
 
     // allow(unchecked-edit): this is the case as she checked it.
     await Server.desk.approve(Seen.of(case)) catch error {
-      @visit.drop_approval(case.id)
+      @visit.drop_last_approval()
       if error.code == "changed_elsewhere" { @told_id = case.id }
       fail error
     }
+
+    true
+  }
+
+  // The case as she checked it, with any of her own approvals that the row didn't have yet. Those
+  // come from its review, since she may have left the list by now.
+  fn brought_up_to_date(shown: Case) -> Case {
+    checked = @visit.as_checked(shown)
+    if shown.version.revision >= checked.version.revision { return checked }
+    latest = (await Server.desk.review(shown.id)).case
+    if latest == @visit.as_checked(latest) { latest } else { checked }
   }
 }
 
@@ -56,9 +77,14 @@ pub view ApproveButton(
   var is_asking = false
 
   fn approve() {
-    message = "{@claim_name} is approved."
-    await approvals.approve(@case)
-    toasts.show(message, kind: :success)
+    // A button that has been drawn anew isn't busy with her earlier press.
+    if approvals.pressed.has(id) { return }
+    if await approvals.approve(@case) {
+      toasts.show("{@claim_name} is approved.", kind: :success)
+    } else {
+      toasts.show("{@claim_name} is still waiting. It would now cancel a record.", kind: :warning)
+      @is_asking = true
+    }
   }
 
   <button

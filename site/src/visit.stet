@@ -48,7 +48,7 @@ pub fn Visit.add_approval(edit self, case: Case) {
   @own.push(Approval { id: case.id, divisions: Set.of(divisions) })
 }
 
-pub fn Visit.drop_approval(edit self, id: Str) { @own.retain(it => it.id != id) }
+pub fn Visit.drop_last_approval(edit self) { _ = @own.pop() }
 
 fn revisions_by(approvals: [Approval], card: Card) -> Int {
   class = card.weight_class()

@@ -3,7 +3,7 @@
 // That's judged by the cards that are sent and the public histories, and by nothing that the list
 // uses.
 import random
-import test_tabs { BrowserTab, css }
+import test_tabs { BrowserTab, css, role }
 import server/scenarios { TestClient, anonymous, wait }
 import /share/card { BirthYear, Card, card_for }
 import /share/steps { History }
@@ -181,6 +181,7 @@ fn LongVisit.press_ahead(edit self) {
   wait(10s)
   @tab.set_network(:ok)
   expect was_stopped(@tab) == pressed.any(it => it.is_changed)
+  expect @tab.count(role(:alert)) == pressed.count(it => it.is_changed)
   expect outstanding(@moira).size == recalled
 
   // Her earlier presses may have set records that a later one would cancel.
@@ -194,6 +195,9 @@ fn LongVisit.press_ahead(edit self) {
       @check_pressed(row)
     }
   }
+
+  // The page keeps a refusal that she may not have read, until she dismisses it.
+  for _ in 0..@tab.count(role(:alert)) { press(@tab, css("[role=alert]:first-child button")) }
 }
 
 fn LongVisit.check_pressed(edit self, row: Row) {
