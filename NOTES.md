@@ -41,6 +41,7 @@ Each age group has its own three records in each class, and these rules hold in 
 19. An approval from the desk's list leaves the records, the certificates and the claim's list of decisions just as one from its review would.
 20. If someone else changes the card or histories of a row that she has seen on this visit to the desk, it isn't approved until she has been told to check it again. That holds whether or not the row stayed in view, and even if the change was undone. Loading or removing the sample isn't such a change.
 21. Her own approvals from the list never count as someone else's change, and none cancels a record that she wasn't shown.
+22. A tab of the desk lists only claims of its own status. Until they've come, it shows that it's loading.
 
 ## Other rules that a user would notice
 - The classes are women's 49, 53, 57, 61, 69, 77, 86 and +86 kg, and men's 60, 65, 70, 75, 85, 95, 110 and +110 kg, for lifts of any date. A class includes its limit, so 69.00 kg is in the 69 kg class and 69.01 kg isn't.

@@ -54,6 +54,7 @@ pub type SampleState = loadable | loaded | unavailable
 // The claims that have one status. `counts` has a number for each of `Status.all`. `histories` are
 // those that the waiting rows compete in. They're sent once, since with each row they'd be huge.
 pub data Tray {
+  status: Status,
   rows: List<TrayRow>,
   histories: List<DivisionHistories>,
   counts: List<Int>,
@@ -71,6 +72,7 @@ export query tray(secretary: Staff, db: State, status: Status) -> Tray {
   rows =
     everything.filter(it => it.saved.status == status).map(it => tray_row(db, held, lifters, it))
   Tray {
+    status,
     histories: contested(db, held, rows),
     rows,
     counts: Status.all.map(each_status => everything.count(it => it.saved.status == each_status)),

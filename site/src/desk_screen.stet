@@ -30,10 +30,11 @@ view DeskScreen(edit status: Status = :waiting) at "/desk" in Layout {
     view label(tab) { "{tab.label} ({@tray.counts[Int(tab)]})" }
   </tabs.Tabs>
   <tabs.Panel id="trays">
+    // The query keeps the last tab's result until the chosen one's has come.
     <TrayTable
       key={@status}
       status={@status}
-      rows={@tray.rows}
+      rows={if @tray.status == @status { @tray.rows } else { none }}
       histories={@tray.histories}
       approvals={@approvals}
     />
@@ -72,7 +73,7 @@ fn number_or_dash(number: Int?) -> Text { "{number else return "–"}" }
 
 view TrayTable(
   status: Status,
-  rows: List<TrayRow>,
+  rows: List<TrayRow>?,
   histories: List<DivisionHistories>,
   approvals: list_approvals,
 ) {

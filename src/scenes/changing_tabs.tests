@@ -61,7 +61,7 @@ fn is_truthful(tab: BrowserTab) -> Bool {
 }
 
 test "whatever the network does, the chosen tab has just its own claims, or is loading" (
-  moves: List<Move>,
+  moves: [Move; 8],
 ) {
   set_time_limit(2m)
   play(() => {
