@@ -1,0 +1,60 @@
+// The mark on a row that another waiting claim would beat.
+import test_tabs
+import server/scenarios { wait }
+import /share/card { Card, card_for }
+import /src/account { joined, signed_in }
+import /src/desk { approved, public_book, seen_by }
+import /src/main { play }
+import /src/people { invited }
+import /src/recalls { outstanding }
+import ./checking_again { is_undecided, press }
+import ./working_down_the_list { column, send_all }
+
+with scenarios, test_tabs
+
+test "a row is marked until the waiting claim that would beat it is decided" {
+  play(() => {
+    (secretary, moira, coach) =
+      (signed_in("admin"), invited("moira", :secretary).0, joined("coach"))
+    ids = send_all(coach, [
+      card_for("Ann", "2025-05-10", 80, 100),
+      card_for("Bo", "2025-05-10", 90, 110),
+      Card { ..card_for("Eve", "2025-05-10", 95, 115), bodyweight: 76.20 },
+    ])
+
+    tab = secretary.open_tab("/desk")
+    expect column(tab, "Lifter") == ["Ann Waiting rival", "Bo", "Eve"]
+    is_approved = each(true, false)
+    if is_approved {
+      tab.click("Approve Bo's claim of 10 May 2025")
+    } else {
+      moira.send(Server.desk.decline(seen_by(moira, ids[1]), "No scoresheet."))
+    }
+
+    wait(3s)
+    expect column(tab, "Lifter") == ["Ann", "Eve"]
+    expect column(tab, "Would set")[0] == if is_approved { "0" } else { "3" }
+    press(tab, "Approve Ann's claim of 10 May 2025")
+    expect not is_undecided(coach, ids[0]) and outstanding(secretary).is_empty()
+  })
+}
+
+test "a rival counts only for a record that the row would set, and doesn't stop a press" {
+  play(() => {
+    (secretary, coach) = (signed_in("admin"), joined("coach"))
+    _ = approved(secretary, coach, card_for("Di", "2025-05-10", 90, 110))
+    _ = send_all(coach, [card_for("Jo", "2025-06-01", 50, 60, born: 2009)])
+    tab = secretary.open_tab("/desk")
+    expect column(tab, "Would set") == ["6"]
+    _ = send_all(coach, [card_for("Eve", "2025-05-10", 70, 85)])
+    wait(3s)
+    expect column(tab, "Lifter") == ["Eve", "Jo"]
+    _ = send_all(coach, [card_for("Bo", "2025-05-10", 60, 75, born: 2009)])
+    wait(3s)
+    expect column(tab, "Lifter") == ["Eve", "Bo", "Jo Waiting rival"]
+
+    press(tab, "Approve Jo's claim of 1 Jun 2025")
+    expect public_book(:youth) == "Jo 50 / Jo 60 / Jo 110"
+    expect public_book(:junior) == "Jo 50 / Jo 60 / Jo 110"
+  })
+}
