@@ -1,9 +1,9 @@
 // The mark on a row that another waiting claim would beat.
-import test_tabs
+import test_tabs { css }
 import server/scenarios { wait }
-import /share/card { Card, card_for }
+import /share/card { BirthYear, Card, card_for }
 import /src/account { joined, signed_in }
-import /src/desk { approved, public_book, seen_by }
+import /src/desk { approve_claim, approved, public_book, seen_by }
 import /src/main { play }
 import /src/people { invited }
 import /src/recalls { outstanding }
@@ -56,5 +56,55 @@ test "a rival counts only for a record that the row would set, and doesn't stop 
     press(tab, "Approve Jo's claim of 1 Jun 2025")
     expect public_book(:youth) == "Jo 50 / Jo 60 / Jo 110"
     expect public_book(:junior) == "Jo 50 / Jo 60 / Jo 110"
+  })
+}
+
+type Few = Int where 0 <= it <= 2
+
+// There are few of each, so that claims often share a lifter, a day, a weight or a group.
+data Drawn { name: Few, day: Few, snatch: Few, jerk: Few, born: Few, is_heavier: Bool, fate: Fate }
+type Fate = waits | still_waits | is_approved | is_declined
+
+fn Drawn.card(self) -> Card {
+  (names, years): (List<Text>, List<BirthYear?>) = (["Gia", "Ivy", "Jo"], [none, 2009, 2007])
+  Card {
+    ..card_for(
+      names[@name],
+      "2025-05-1{@day}",
+      80 + @snatch,
+      [0, 100, 101][@jerk],
+      born: years[@born],
+    ),
+    bodyweight: if @is_heavier { 76.20 } else { 68.45 },
+  }
+}
+
+// A new warning on the review has no mark here, and so fails this.
+const marks: [(Str, Str)] = [
+  ("may be a duplicate", "Duplicate"),
+  ("different year of birth", "Different year"),
+  ("Another waiting claim would beat", "Waiting rival"),
+]
+
+test "each row has a mark for each warning on its review, and no other" (drawn: [Drawn; 7]) {
+  set_time_limit(2m)
+  play(() => {
+    (secretary, coach) = (signed_in("admin"), joined("coach"))
+    var waiting = List<Text>()
+    for i, id in send_all(coach, drawn.map(it => it.card())) {
+      match drawn[i].fate {
+        :is_approved => approve_claim(secretary, id)
+        :is_declined => secretary.send(Server.desk.decline(seen_by(secretary, id), "No."))
+        else => waiting.push(id)
+      }
+    }
+
+    (list, review) = (secretary.open_tab("/desk"), secretary.open_tab("/rules"))
+    for id in waiting {
+      review.visit("/desk/{id}")
+      warnings = review.texts(css(".notice.is-caution"))
+      expect list.texts(css("a[href='/desk/{id}'] ~ .stamp"))
+        == warnings.map(text => Text(marks.first_where(it => text.contains(it.0))?.1 else text))
+    }
   })
 }
