@@ -251,6 +251,10 @@ fn Season.check_tray(edit self) {
   expected = @paper.entries.filter(it => it.status == status).sorted_by(it => it.card.date)
   expect rows.map(it => (it.id, (it.sets, it.displaces)))
     == expected.map(it => (it.id, @paper.effect(it)))
+  if status is :waiting {
+    expect rows.map(it => it.waiting?.has_rival == true)
+      == expected.map(it => not @paper.rivals(it).is_empty())
+  }
 }
 
 fn Season.check_claims(self) {

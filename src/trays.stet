@@ -11,7 +11,7 @@ import ./book { Holders }
 import ./desk { Version }
 import ./sample
 import ./state { State }
-import ./warnings { Lifters }
+import ./warnings { Lifters, Rivals }
 
 // How much is waiting for her.
 pub data Workload { claims: Int, recalls: Int }
@@ -30,6 +30,7 @@ pub data Waiting {
   bests: Bests,
   has_duplicate: Bool,
   has_other_year: Bool,
+  has_rival: Bool,
   version: Version,
   would_set: List<(AgeGroup, Lift)>,
   is_held_up_by_sample: Bool,
@@ -64,13 +65,14 @@ pub data Tray {
 export query tray(secretary: Staff, db: State, status: Status) -> Tray {
   everything = access.all_claims(db, secretary)
   held = Holders(db)
+  listed = everything.filter(it => it.saved.status == status)
+  rivals = Rivals.among(if status is :waiting { listed[..] } else { [] })
   var lifters = Lifters()
   if status is :waiting {
     for filed in everything { lifters.add(filed.saved.card) }
   }
 
-  rows =
-    everything.filter(it => it.saved.status == status).map(it => tray_row(db, held, lifters, it))
+  rows = listed.map(it => tray_row(db, held, lifters, rivals, it))
   Tray {
     status,
     histories: contested(db, held, rows),
@@ -86,7 +88,7 @@ export query tray(secretary: Staff, db: State, status: Status) -> Tray {
   }
 }
 
-fn tray_row(db: State, held: Holders, lifters: Lifters, filed: Filed) -> TrayRow {
+fn tray_row(db: State, held: Holders, lifters: Lifters, rivals: Rivals, filed: Filed) -> TrayRow {
   card = filed.saved.card
   effect = book.effect(db, held, filed.id, filed.saved)
   TrayRow {
@@ -98,20 +100,21 @@ fn tray_row(db: State, held: Holders, lifters: Lifters, filed: Filed) -> TrayRow
     sets: effect.sets.size,
     displaces: effect.displaces,
     waiting: if filed.saved.status is :waiting {
-      waiting(db, lifters, filed, effect.sets)
+      waiting(db, lifters, rivals, filed, effect.sets)
     } else {
       none
     },
   }
 }
 
-fn waiting(db: State, lifters: Lifters, filed: Filed, would_set: [(AgeGroup, Lift)]) -> Waiting {
+fn waiting(db: State, lifters: Lifters, rivals: Rivals, filed: Filed, would_set: [(AgeGroup, Lift)]) -> Waiting {
   card = filed.saved.card
   Waiting {
     card,
     bests: card.bests(),
     has_duplicate: lifters.has_duplicate(card),
     has_other_year: lifters.has_other_year(card),
+    has_rival: rivals.would_beat(filed.id, would_set),
     version: desk.version_of(db, filed.saved),
     would_set,
     is_held_up_by_sample: sample.holds_up(db, filed.owner),

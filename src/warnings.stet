@@ -1,7 +1,12 @@
-// What the secretary is warned of, when a lifter's claims don't fit together.
+// What the secretary is warned of, when a lifter's claims don't fit together or another claim would
+// beat one.
 import time
 import unicode
-import ../share/card { BirthYear, Card }
+import ../share/card { BirthYear, Card, Lift }
+import ../share/groups { AgeGroup, Division }
+import ./access { Filed }
+import ./book
+import ./history { Mark }
 
 pub fn is_duplicate(other: Card, card: Card) -> Bool {
   other.date == card.date and is_same_lifter(other, card)
@@ -38,4 +43,30 @@ pub fn Lifters.has_duplicate(self, card: Card) -> Bool {
 
 pub fn Lifters.has_other_year(self, card: Card) -> Bool {
   card.birth_year is not none and @by_name[unicode.name_key(card.lifter)].years.size > 1
+}
+
+// The same for a review's warning of a waiting rival. A waiting lift has none just if it would be a
+// step in a history of the waiting lifts alone.
+pub type Rivals { unbeaten: Set<(Text, AgeGroup, Lift)> }
+
+pub fn Rivals.among(waiting: [Filed]) -> Rivals {
+  var marks = Map<(Division, Lift), List<Mark>>()
+  for filed in waiting {
+    lifted = filed.saved.lifted()
+    for (group, lift) in filed.saved.card.records() {
+      mark = book.mark_of(filed.id, lifted, lift) else continue
+      marks.get_or_insert((Division { class: lifted.class, group }, lift), []).push(mark)
+    }
+  }
+
+  var unbeaten = Set<(Text, AgeGroup, Lift)>()
+  for (division, lift), competing in marks {
+    for step in history.steps(competing) { unbeaten.add((step.claim_id, division.group, lift)) }
+  }
+
+  Rivals { unbeaten }
+}
+
+pub fn Rivals.would_beat(self, id: Text, would_set: [(AgeGroup, Lift)]) -> Bool {
+  would_set.any(((group, lift)) => not @unbeaten.has((id, group, lift)))
 }

@@ -101,6 +101,9 @@ view TrayTable(
           if row.waiting?.has_other_year == true {
             " " <span class="stamp is-caution">"Different year"</span>
           }
+          if row.waiting?.has_rival == true {
+            " " <span class="stamp is-caution">"Waiting rival"</span>
+          }
         </div>
         "date" => "{date_text(row.date)}"
         "waiting.card.birth_year" => "{number_or_dash(row.waiting?.card.birth_year)}"

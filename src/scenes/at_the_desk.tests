@@ -20,8 +20,8 @@ test "the desk lists each claim under its status, with what it would set and can
       == ["Waiting (2)", "Approved (3)", "Declined (0)", "Withdrawn (0)"]
     expect tab.texts(css("tbody td")) == [
       "Eve", "Women's 69 kg", "County Open", "3 Jun 2023", "68.45", "–", "87", "–", "1", "2",
-      "Approve", "Dee", "Women's 69 kg", "County Open", "1 Jan 2024", "68.45", "–", "84", "98", "2",
-      "1", "Approve",
+      "Approve", "Dee Waiting rival", "Women's 69 kg", "County Open", "1 Jan 2024", "68.45", "–",
+      "84", "98", "2", "1", "Approve",
     ]
 
     tab.click("Approved (3)")

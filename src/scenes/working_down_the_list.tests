@@ -69,8 +69,13 @@ test "a row is marked as a duplicate, or as giving a different year, and can sti
     ])
 
     tab = signed_in("admin").open_tab("/desk")
-    expect column(tab, "Lifter")
-      == ["Gia Different year", "Gia Different year", "Ivy Duplicate", "Ivy Duplicate", "Gia"]
+    expect column(tab, "Lifter") == [
+      "Gia Different year",
+      "Gia Different year",
+      "Ivy Duplicate",
+      "Ivy Duplicate Waiting rival",
+      "Gia Waiting rival",
+    ]
 
     tab.click("Approve Gia's claim of 10 May 2025")
     tab.click(css("tbody tr:nth-child(2) button"))
@@ -242,9 +247,11 @@ test "every number and button is reached with no sideways scrolling, even beside
 
     _ = send_all(coach, [
       long,
+      long,
       Card { ..long, birth_year: 1984, category: :men, bodyweight: 150.00 },
     ])
     tab.reload()
+    expect tab.count(css("tbody tr:nth-child(2) .stamp")) == 3
     for width in [360, 800, 1023, 1024, 1216, 1280, 390] {
       tab.resize(width, 800)
       expect not tab.overflows_horizontally(css("html"))
@@ -254,7 +261,7 @@ test "every number and button is reached with no sideways scrolling, even beside
     }
 
     tab.click("Approve Di's claim of 1 Jan 2025")
-    expect tabs_of(tab) == "Waiting (2), Approved (1)"
+    expect tabs_of(tab) == "Waiting (3), Approved (1)"
     wait(1s)
     tab.click(css("tbody tr:first-child button"))
     expect tab.count(css("dialog .lost li")) == 1
