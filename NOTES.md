@@ -62,7 +62,7 @@ Each age group has its own three records in each class, and these rules hold in 
 - Each row of the Waiting tab has the bodyweight, the year of birth, the two best lifts, with a dash where there's none, and an Approve button. No other tab has those. The search doesn't look in those four numbers.
 - A waiting row is marked "Duplicate", "Different year" or "Waiting rival" just when its review gives that warning. A rival is another waiting claim that would cancel a record which this one would set. No mark blocks its button, and one's coming or going doesn't stop a press.
 - Approving from the list takes one press, unless it would cancel a record. Rule 5 then has her see each such record and its holder, and confirm. While the sample is loaded, a real claim's button is disabled (14).
-- Each row that someone else has changed stops her once (20), and so does one that was declined and sent again. A row counts as seen once the Waiting tab has had it, on any page. Reloading or leaving the desk starts a new visit, and what she does in another window counts as someone else's.
+- Each row that someone else has changed stops her once (20), and so does one that was declined and sent again. A row counts as seen once the Waiting tab has had it, on any page. Reloading or leaving the desk starts a new visit, and what she does in another window counts as someone else's. So does an approval of hers that the page has told her may not have been saved, since stopping her is the safer mistake.
 - She can press more rows before the first is answered, and they're approved in that order. If an earlier one means that a later one would cancel more than she was shown, that one stays waiting, and she's told so and asked to confirm (21).
 - After an approval from the list she stays on the desk, with her search, filter and sort, and a message names the lifter.
 - A review's staircases open on the first of the claim's groups in which it sets a record, or on Open if it sets none.
