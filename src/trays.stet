@@ -107,7 +107,13 @@ fn tray_row(db: State, held: Holders, lifters: Lifters, rivals: Rivals, filed: F
   }
 }
 
-fn waiting(db: State, lifters: Lifters, rivals: Rivals, filed: Filed, would_set: [(AgeGroup, Lift)]) -> Waiting {
+fn waiting(
+  db: State,
+  lifters: Lifters,
+  rivals: Rivals,
+  filed: Filed,
+  would_set: [(AgeGroup, Lift)],
+) -> Waiting {
   card = filed.saved.card
   Waiting {
     card,

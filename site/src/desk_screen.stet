@@ -111,12 +111,7 @@ view TrayTable(
         "waiting.bests.clean_and_jerk" => "{number_or_dash(row.waiting?.bests.clean_and_jerk)}"
         "displaces" if row.displaces > 0 => <b class="danger">"{row.displaces}"</b>
         "actions" => if row.waiting is some(waiting) {
-          <ApproveButton
-            id={row.id}
-            waiting={waiting}
-            histories={histories}
-            approvals={approvals}
-          />
+          <ApproveButton id={row.id} waiting={waiting} histories={histories} approvals={approvals}/>
         }
         else => "{@table.cell_text(row, field)}"
       }

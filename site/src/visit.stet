@@ -44,7 +44,8 @@ pub fn Visit.as_checked(self, case: Case) -> Case {
 // Call this before it's sent, since the list may show its effect before it's answered.
 pub fn Visit.add_approval(edit self, case: Case) {
   class = case.card.weight_class()
-  divisions = case.stakes.filter(it => it.sets_record).map(it => Division { class, group: it.group })
+  divisions =
+    case.stakes.filter(it => it.sets_record).map(it => Division { class, group: it.group })
   @own.push(Approval { id: case.id, divisions: Set.of(divisions) })
 }
 
