@@ -23,6 +23,9 @@ const birth_years: [BirthYear?] = [2009, 1985, none]
 
 data Row { id: Text, card: Card, is_changed: Bool = false }
 
+// A visit takes ten seconds or so. To try more of them, raise this.
+type Seed = u64 where it < 16
+
 type LongVisit {
   tab: BrowserTab,
   moira: TestClient,
@@ -33,7 +36,7 @@ type LongVisit {
   sent: Int = 0,
 }
 
-test "through a long visit, she's stopped once on just the rows that others change" (seed: u64) {
+test "through a long visit, she's stopped once on just the rows that others change" (seed: Seed) {
   set_time_limit(5m)
   play(() => {
     var visit = LongVisit {
