@@ -8,20 +8,10 @@ import /src/desk { approve_claim, approved, seen_by, public_book, public_steps, 
 import /src/main { play }
 import /src/people { invited }
 import /src/recalls { outstanding }
+import ./cards { anns_card, approve_ann_and_bo, bos_card, cys_card, jos_card }
+import ./helpers { was_stopped }
 
 with scenarios, test_tabs
-
-// Bo and Jo are Youth and Junior, and Cy is only Junior. None comes near Ann's Open records.
-pub fn anns_card() -> Card { card_for("Ann", "2023-06-01", 90, 110) }
-pub fn bos_card() -> Card { card_for("Bo", "2025-05-10", 60, 75, born: 2009) }
-pub fn jos_card() -> Card { card_for("Jo", "2025-06-01", 50, 60, born: 2009) }
-pub fn cys_card() -> Card { card_for("Cy", "2024-06-01", 65, 70, born: 2005) }
-
-// Returns the id of Bo's claim.
-pub fn approve_ann_and_bo(secretary: TestClient, bo: TestClient) -> Text {
-  _ = approved(secretary, joined("ann"), anns_card())
-  approved(secretary, bo, bos_card())
-}
 
 test "each record has its own certificate, which names its group and not the year or the age" {
   play(() => {
@@ -194,7 +184,7 @@ test "a rival, or a change since she looked, only matters in the claim's own gro
     wait(15s)
     tab.click("Approve")
     tab.click("Approve and recall")
-    expect tab.screen().contains("changed since") == is_junior
+    expect was_stopped(tab) == is_junior
     if is_junior {
       expect secretary.send(Server.desk.approve(seen)) fails e and e.code == "changed_elsewhere"
     }

@@ -5,7 +5,7 @@ import /src/account { joined, signed_in }
 import /src/claims
 import /src/desk { approve_claim, withdraw_approval }
 import /src/main { play }
-import ./deciding { late_claim }
+import ./cards { late_claim }
 
 with scenarios, test_tabs
 

@@ -9,28 +9,13 @@ import /src/desk { approved, public_book, public_steps, withdraw_approval }
 import /src/main { play }
 import /src/people { invited }
 import /src/sample
-import ./working_down_the_list { column, send_all, was_stopped }
+import ./helpers { column, correct, is_undecided, press, send_all, was_stopped }
 
 with scenarios, test_tabs
 
-fn anns_card(snatch: Int = 60) -> Card { card_for("Ann", "2010-06-01", snatch, snatch + 15) }
+fn anns_2010_card(snatch: Int = 60) -> Card { card_for("Ann", "2010-06-01", snatch, snatch + 15) }
 
-const approve_ann = "Approve Ann's claim of 1 Jun 2010"
-
-pub fn correct(coach: TestClient, id: Str, card: Card) {
-  saved = coach.send(Server.claims.details(id)).own.card
-  _ = coach.send(Server.claims.correct(id, Edit.of(saved, card)))
-  wait(2s)
-}
-
-pub fn press(tab: BrowserTab, target: Str) {
-  tab.click(target)
-  wait(1s)
-}
-
-pub fn is_undecided(coach: TestClient, id: Str) -> Bool {
-  coach.send(Server.claims.details(id)).decisions.is_empty()
-}
+const approve_ann_2010 = "Approve Ann's claim of 1 Jun 2010"
 
 // The ways in which a row's button is drawn anew while she stays on the desk.
 type Detour = search | next_page | other_tab | desk_link | remove_sample
@@ -40,7 +25,7 @@ test "a corrected card stops her once, though its row has been out of view" {
   play(() => {
     (secretary, coach) = (signed_in("admin"), joined("coach"))
     (detour, is_corrected) = (each(Detour.all), each(true, false))
-    id = coach.send(Server.claims.send(anns_card()))
+    id = coach.send(Server.claims.send(anns_2010_card()))
     if detour is :remove_sample { secretary.send(Server.sample.load()) }
     if detour is :next_page {
       _ = send_all(coach, List.filled_by(26, n => Card {
@@ -50,7 +35,7 @@ test "a corrected card stops her once, though its row has been out of view" {
     }
 
     tab = secretary.open_tab("/desk")
-    if is_corrected { correct(coach, id, anns_card(snatch: 160)) }
+    if is_corrected { correct(coach, id, anns_2010_card(snatch: 160)) }
     if detour is :search {
       tab.type("Search", "Zed")
       wait(1s)
@@ -68,9 +53,9 @@ test "a corrected card stops her once, though its row has been out of view" {
 
     for step in steps { press(tab, step) }
     wait(1s)
-    press(tab, approve_ann)
+    press(tab, approve_ann_2010)
     expect was_stopped(tab) == is_corrected and is_undecided(coach, id) == is_corrected
-    if is_corrected { press(tab, approve_ann) }
+    if is_corrected { press(tab, approve_ann_2010) }
     expect public_book(:open)
       == if is_corrected { "Ann 160 / Ann 175 / Ann 335" } else { "Ann 60 / Ann 75 / Ann 135" }
   })
@@ -79,19 +64,19 @@ test "a corrected card stops her once, though its row has been out of view" {
 test "reloading or leaving the desk starts afresh" {
   play(() => {
     coach = joined("coach")
-    id = coach.send(Server.claims.send(anns_card()))
+    id = coach.send(Server.claims.send(anns_2010_card()))
     tab = signed_in("admin").open_tab("/desk")
-    correct(coach, id, anns_card(snatch: 160))
+    correct(coach, id, anns_2010_card(snatch: 160))
     if each(true, false) {
       tab.reload()
     } else {
       press(tab, "Ann")
-      correct(coach, id, anns_card(snatch: 161))
+      correct(coach, id, anns_2010_card(snatch: 161))
       tab.back()
     }
 
     wait(2s)
-    press(tab, approve_ann)
+    press(tab, approve_ann_2010)
     expect not was_stopped(tab) and not is_undecided(coach, id)
   })
 }
@@ -144,7 +129,7 @@ test "another secretary's withdrawal of her own approval stops her" {
 test "the sample's removal doesn't hide an approval that the page hears of with it" {
   play(() => {
     (moira, coach) = (invited("moira", :secretary).0, joined("coach"))
-    id = coach.send(Server.claims.send(anns_card()))
+    id = coach.send(Server.claims.send(anns_2010_card()))
     moira.send(Server.sample.load())
     tab = signed_in("admin").open_tab("/desk")
     tab.hide()
@@ -153,7 +138,7 @@ test "the sample's removal doesn't hide an approval that the page hears of with 
     if is_changed { _ = approved(moira, coach, card_for("Bo", "2009-06-01", 70)) }
     tab.show()
     wait(3s)
-    press(tab, approve_ann)
+    press(tab, approve_ann_2010)
     expect was_stopped(tab) == is_changed and is_undecided(coach, id) == is_changed
   })
 }
@@ -161,18 +146,18 @@ test "the sample's removal doesn't hide an approval that the page hears of with 
 test "going Back and Forward between the desk's tabs is still the same visit" {
   play(() => {
     coach = joined("coach")
-    id = coach.send(Server.claims.send(anns_card()))
+    id = coach.send(Server.claims.send(anns_2010_card()))
     tab = signed_in("admin").open_tab("/desk?status=approved")
     press(tab, css("a[href='/desk']"))
     expect column(tab, "Snatch") == ["60"]
-    correct(coach, id, anns_card(snatch: 160))
+    correct(coach, id, anns_2010_card(snatch: 160))
     _ = coach.send(Server.claims.send(card_for("Bo", "2009-06-01", 70)))
     tab.back()
     wait(3s)
     expect tab.is_visible("No claim is approved.")
     if each(true, false) { tab.forward() } else { tab.click("Waiting (2)") }
     wait(3s)
-    press(tab, approve_ann)
+    press(tab, approve_ann_2010)
     expect was_stopped(tab) and is_undecided(coach, id)
   })
 }

@@ -7,17 +7,10 @@ import /src/desk { approved, public_steps }
 import /src/main { play }
 import /src/recalls { outstanding }
 import /src/sample
+import ./cards { late_claim }
+import ./helpers { was_stopped }
 
 with scenarios, test_tabs
-
-// Fills the book, and returns the id of Dee's late claim. Her snatch cancels Bea's but not Cat's,
-// her clean and jerk is no record, and her total cancels nothing.
-pub fn late_claim(secretary: TestClient, coach: TestClient) -> Text {
-  _ = approved(secretary, coach, card_for("Ann", "2023-01-01", 80, 100))
-  _ = approved(secretary, coach, card_for("Bea", "2025-01-01", 82, 110))
-  _ = approved(secretary, coach, card_for("Cat", "2026-01-01", 87))
-  coach.send(Server.claims.send(card_for("Dee", "2024-01-01", 84, 98)))
-}
 
 test "she sees the claim in each staircase, and whose certificate she'd recall" {
   play(() => {
@@ -85,7 +78,7 @@ test "her press is stopped once if another approval has changed what it would ca
     expect becomes_true(15s, () => tab.count(css(".lost li")) == 1)
     tab.click("Approve")
     tab.click("Approve and recall")
-    expect tab.screen().contains("changed since") and public_steps(:snatch) == ["Bea 82"]
+    expect was_stopped(tab) and public_steps(:snatch) == ["Bea 82"]
     tab.click("Approve")
     tab.click("Approve and recall")
     expect public_steps(:snatch) == ["Dee 90"]

@@ -14,8 +14,7 @@ import /src/main { play }
 import /src/people { invited }
 import /src/recalls { outstanding }
 import /src/records
-import ./checking_again { correct, is_undecided, press }
-import ./working_down_the_list { was_stopped }
+import ./helpers { correct, is_undecided, press, was_stopped }
 
 with scenarios, test_tabs
 

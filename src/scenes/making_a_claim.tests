@@ -5,26 +5,9 @@ import /src/account { joined, signed_in }
 import /src/claims
 import /src/desk { approve_claim, approved }
 import /src/main { play }
+import ./helpers { all_stored, fill_attempt, fill_card }
 
 with scenarios, test_tabs
-
-// Fills in Dee's card, on which the best lifts are 84 and 100 kg.
-pub fn fill_card(tab: BrowserTab) {
-  tab.type("Lifter's name", "Dee")
-  tab.click("Women")
-  tab.type("Bodyweight in kg", "69")
-  tab.type("Meet", "Harbour Cup")
-  tab.type("Date of the lifts", "2024-06-01")
-  for position, ordinal in ["1st", "2nd", "3rd"] {
-    fill_attempt(tab, "{ordinal} snatch", [80, 84, -86][position])
-    fill_attempt(tab, "{ordinal} clean and jerk", [-100, 100, -105][position])
-  }
-}
-
-fn fill_attempt(tab: BrowserTab, name: Str, signed: Int) {
-  tab.type(name, "{signed.abs()}")
-  tab.click(if signed > 0 { "{name} good" } else { "{name} missed" })
-}
 
 test "the form works out the class, and the records at stake on the day" {
   play(() => {
@@ -144,11 +127,6 @@ test "a year of birth is shown on the card, and can be taken off it again" {
     tab.click("Send it again")
     expect tab.texts(css(".born, .groups")) == ["Not given", "Open"]
   })
-}
-
-pub fn all_stored(tab: BrowserTab) -> Text {
-  areas: [TabStorageArea] = [:local, :session, :device, :tab, :unsent]
-  areas.flat_map(area => tab.stored_keys(area).filter_map(key => tab.stored(area, key))).join(" ")
 }
 
 test "a year of birth stays out of the browser's storage, though the other typing is kept" {

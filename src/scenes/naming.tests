@@ -6,7 +6,7 @@ import /src/desk { approve_claim, public_steps }
 import /src/main { play }
 import /src/old_book { play_on_old_book, returning_user }
 import /src/sample
-import ./making_a_claim { fill_card }
+import ./helpers { fill_card }
 
 with scenarios, test_tabs
 

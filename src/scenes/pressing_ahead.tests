@@ -8,8 +8,7 @@ import /src/desk { approved, public_steps }
 import /src/main { play }
 import /src/people { invited }
 import /src/recalls { outstanding }
-import ./checking_again { correct, is_undecided, press }
-import ./working_down_the_list { send_all, was_stopped }
+import ./helpers { correct, is_undecided, press, send_all, was_stopped }
 
 with scenarios, test_tabs
 

@@ -7,8 +7,7 @@ import /src/desk { approve_claim, approved, public_book, seen_by }
 import /src/main { play }
 import /src/people { invited }
 import /src/recalls { outstanding }
-import ./checking_again { is_undecided, press }
-import ./working_down_the_list { column, send_all }
+import ./helpers { column, is_undecided, press, send_all }
 
 with scenarios, test_tabs
 

@@ -10,28 +10,10 @@ import /src/people { invited }
 import /src/recalls { outstanding }
 import /src/sample
 import /src/trays { listed_cases }
-import ./age_groups { anns_card, approve_ann_and_bo, bos_card, cys_card, jos_card }
-import ./making_a_claim { all_stored }
+import ./cards { anns_card, approve_ann_and_bo, bos_card, cys_card, dis_card, jos_card }
+import ./helpers { all_stored, column, send_all, tabs_of, was_stopped }
 
 with scenarios, test_tabs
-
-fn dis_card() -> Card { card_for("Di", "2025-01-01", 0, 85, born: 1985) }
-
-// Sends each card a minute after the one before, and returns the claims' ids.
-pub fn send_all(claimant: TestClient, cards: [Card]) -> List<Text> {
-  cards.map(card => {
-    wait(1m)
-    claimant.send(Server.claims.send(card))
-  })
-}
-
-// What each row has under one heading.
-pub fn column(tab: BrowserTab, heading: Str) -> List<Text> {
-  position = tab.texts(css("thead th")).find(heading) else panic("there's no such column")
-  tab.texts(css("tbody td:nth-child({position + 1})"))
-}
-
-pub fn tabs_of(tab: BrowserTab) -> Text { tab.texts(css("[role=tab]"))[..2].join(", ") }
 
 test "a waiting row has the numbers on the results sheet, which sort as numbers" {
   play(() => {
@@ -284,8 +266,6 @@ pub fn press_after(tab: BrowserTab, target: Str, is_shown: Bool, change: fn()) {
   if is_shown { tab.click(target) }
   wait(1s)
 }
-
-pub fn was_stopped(tab: BrowserTab) -> Bool { tab.screen().contains("changed since you looked") }
 
 fn correct_bo(coach: TestClient, id: Str) {
   _ = coach.send(Server.claims.correct(id, Edit.of(bos_card(), Card {
