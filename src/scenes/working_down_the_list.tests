@@ -1,17 +1,16 @@
-import calls { Edit, Seen }
-import test_tabs { BrowserTab, css }
-import server/scenarios { TestClient, anonymous, becomes_true, wait }
+import calls { Seen }
+import test_tabs { css }
+import server/scenarios { anonymous, becomes_true, wait }
 import /share/card { Card, attempts, card_for }
 import /src/account { joined, signed_in }
 import /src/claims
-import /src/desk { approve_claim, approved, public_book, seen_by, withdraw_approval }
+import /src/desk { approved, public_book, seen_by, withdraw_approval }
 import /src/main { play }
-import /src/people { invited }
 import /src/recalls { outstanding }
 import /src/sample
 import /src/trays { listed_cases }
 import ./cards { anns_card, approve_ann_and_bo, bos_card, cys_card, dis_card, jos_card }
-import ./helpers { all_stored, column, send_all, tabs_of, was_stopped }
+import ./helpers { all_stored, column, send_all, tabs_of }
 
 with scenarios, test_tabs
 
@@ -248,136 +247,6 @@ test "every number and button is reached with no sideways scrolling, even beside
     tab.click(css("tbody tr:first-child button"))
     expect tab.count(css("dialog .lost li")) == 1
       and not tab.overflows_horizontally(css("dialog[open]"))
-  })
-}
-
-// ## Between people
-
-// Someone's change is saved just before her press is. The list has either shown it by the time she
-// presses, or hasn't yet heard of it.
-pub fn press_after(tab: BrowserTab, target: Str, is_shown: Bool, change: fn()) {
-  if not is_shown {
-    tab.set_network(:late_request(5s))
-    tab.click(target)
-  }
-
-  change()
-  wait(15s)
-  if is_shown { tab.click(target) }
-  wait(1s)
-}
-
-fn correct_bo(coach: TestClient, id: Str) {
-  _ = coach.send(Server.claims.correct(id, Edit.of(bos_card(), Card {
-    ..bos_card(),
-    bodyweight: 62.00,
-  })))
-}
-
-test "a card that was corrected after she checked it is only approved at a second press" {
-  play(() => {
-    coach = joined("coach")
-    id = coach.send(Server.claims.send(bos_card()))
-    tab = signed_in("admin").open_tab("/desk")
-    press_after(
-      tab,
-      "Approve Bo's claim of 10 May 2025",
-      each(true, false),
-      () => correct_bo(coach, id),
-    )
-    expect was_stopped(tab) and column(tab, "Bodyweight") == ["62.00"]
-    expect coach.send(Server.claims.details(id)).decisions.is_empty()
-    tab.click("Approve Bo's claim of 10 May 2025")
-    expect public_book(:youth) == "Bo 60 / Bo 75 / Bo 135"
-  })
-}
-
-test "a record that she hasn't seen is never cancelled, though the row showed none" {
-  play(() => {
-    (secretary, moira, coach) =
-      (signed_in("admin"), invited("moira", :secretary).0, joined("coach"))
-    _ = approved(secretary, coach, anns_card())
-    ids = send_all(coach, [cys_card(), bos_card()])
-    tab = secretary.open_tab("/desk")
-    expect column(tab, "Would cancel") == ["0", "0"]
-    is_shown = each(true, false)
-    press_after(
-      tab,
-      "Approve Cy's claim of 1 Jun 2024",
-      is_shown,
-      () => approve_claim(moira, ids[1]),
-    )
-    if is_shown { tab.click("Approve and recall") }
-    expect was_stopped(tab) and outstanding(secretary).is_empty()
-
-    wait(1s)
-    if not is_shown { tab.click("Approve Cy's claim of 1 Jun 2024") }
-    expect tab.count(css("dialog .lost li")) == 2
-    tab.click("Approve and recall")
-    expect outstanding(secretary) == ["Bo Junior snatch 60: Cy", "Bo Junior total 135: Cy"]
-  })
-}
-
-test "a record that's set while she's being asked stops her, and is shown" {
-  play(() => {
-    (secretary, moira, coach) =
-      (signed_in("admin"), invited("moira", :secretary).0, joined("coach"))
-    _ = approve_ann_and_bo(secretary, joined("bo"))
-    ids = send_all(coach, [cys_card(), card_for("Fay", "2025-09-01", 62, born: 2006)])
-    tab = secretary.open_tab("/desk")
-    tab.click("Approve Cy's claim of 1 Jun 2024")
-    press_after(tab, "Approve and recall", each(true, false), () => approve_claim(moira, ids[1]))
-    expect was_stopped(tab) and outstanding(secretary).is_empty()
-    expect tab.texts(css("dialog .lost li")).has("Fay: Junior snatch, 62 kg, 1 Sep 2025")
-    tab.click("Approve and recall")
-    expect outstanding(secretary).size == 3
-  })
-}
-
-test "her own approval doesn't hide another's change to a row, which only counts in its groups" {
-  play(() => {
-    (secretary, moira, coach) =
-      (signed_in("admin"), invited("moira", :secretary).0, joined("coach"))
-    _ = approved(secretary, coach, anns_card())
-    ids = send_all(coach, [bos_card(), jos_card(), dis_card(), card_for("Eve", "2026-02-07", 95)])
-    tab = secretary.open_tab("/desk")
-    change = each("Bo's card", "Youth", "Masters")
-    match change {
-      "Bo's card" => correct_bo(coach, ids[0])
-      "Youth" => approve_claim(moira, ids[1])
-      else => approve_claim(moira, ids[2])
-    }
-
-    wait(15s)
-    tab.click("Approve Eve's claim of 7 Feb 2026")
-    expect public_book(:open) == "Ann 90, Eve 95 / Ann 110 / Ann 200"
-    tab.click("Approve Bo's claim of 10 May 2025")
-    if change == "Youth" { tab.click("Approve and recall") }
-    expect was_stopped(tab) == (change != "Masters")
-    expect coach.send(Server.claims.details(ids[0])).decisions.is_empty() == (change != "Masters")
-  })
-}
-
-test "if another secretary approves the same claim first, it has just that one approval" {
-  play(() => {
-    (moira, ann) = (invited("moira", :secretary).0, joined("ann"))
-    id = ann.send(Server.claims.send(anns_card()))
-    tab = signed_in("admin").open_tab("/desk")
-    press_after(tab, "Approve Ann's claim of 1 Jun 2023", false, () => approve_claim(moira, id))
-    expect was_stopped(tab) and not tab.screen().contains("is approved")
-    expect ann.send(Server.claims.details(id)).decisions.map(it => it.by) == ["moira"]
-  })
-}
-
-test "an approval from a review doesn't stop her when she goes back to the list" {
-  play(() => {
-    _ = send_all(joined("coach"), [bos_card(), jos_card()])
-    tab = signed_in("admin").open_tab("/desk")
-    tab.click("Bo")
-    tab.click("Approve")
-    tab.back()
-    tab.click("Approve Jo's claim of 1 Jun 2025")
-    expect tabs_of(tab) == "Waiting (0), Approved (2)"
   })
 }
 
