@@ -1,10 +1,13 @@
 // When a press on the desk's list is stopped, because someone else has changed the row.
+import calls { Seen }
 import test_tabs { BrowserTab, css }
-import server/scenarios { TestClient, wait }
+import server/scenarios { TestClient, kill, start, wait }
 import /share/card { Card, card_for }
 import /src/account { joined, signed_in }
 import /src/claims
-import /src/desk { approve_claim, approved, public_book, public_steps, withdraw_approval }
+import /src/desk {
+  approve_claim, approved, groups_in_use, public_book, public_steps, seen_by, withdraw_approval,
+}
 import /src/main { play }
 import /src/people { invited }
 import /src/recalls { outstanding }
@@ -15,8 +18,10 @@ import ./helpers { column, correct, is_undecided, press, send_all, tabs_of, was_
 with scenarios, test_tabs
 
 fn anns_2010_card(snatch: Int = 60) -> Card { card_for("Ann", "2010-06-01", snatch, snatch + 15) }
+fn bos_2011_card() -> Card { card_for("Bo", "2011-06-01", 62, 77) }
 
 const approve_ann_2010 = "Approve Ann's claim of 1 Jun 2010"
+const approve_bo_2011 = "Approve Bo's claim of 1 Jun 2011"
 
 // ## What stops her
 
@@ -130,6 +135,88 @@ test "if another secretary approves the same claim first, it has just that one a
     press_after(tab, "Approve Ann's claim of 1 Jun 2023", false, () => approve_claim(moira, id))
     expect was_stopped(tab) and not tab.screen().contains("is approved")
     expect ann.send(Server.claims.details(id)).decisions.map(it => it.by) == ["moira"]
+  })
+}
+
+test "a claim that was declined and sent again stops her once, though its card is the same" {
+  play(() => {
+    (moira, ann) = (invited("moira", :secretary).0, joined("ann"))
+    id = ann.send(Server.claims.send(anns_2010_card()))
+    tab = signed_in("admin").open_tab("/desk")
+    moira.send(Server.desk.decline(seen_by(moira, id), "No scoresheet."))
+    wait(each(0s, 3s))
+    correct(ann, id, anns_2010_card())
+
+    press(tab, approve_ann_2010)
+    expect was_stopped(tab) and groups_in_use().is_empty()
+    press(tab, approve_ann_2010)
+    expect public_book(:open) == "Ann 60 / Ann 75 / Ann 135"
+  })
+}
+
+test "her own approval in another window stops her, but not in another class" {
+  play(() => {
+    (secretary, coach) = (signed_in("admin"), joined("coach"))
+    eves = Card { ..card_for("Eve", "2011-06-01", 70, 85), bodyweight: 76.20 }
+    ids = send_all(coach, [anns_2010_card(), bos_2011_card(), eves])
+    (first, second) = (secretary.open_tab("/desk"), secretary.open_tab("/desk"))
+    press(second, approve_ann_2010)
+    first.show()
+    wait(3s)
+
+    press(first, "Approve Eve's claim of 1 Jun 2011")
+    expect not was_stopped(first) and not is_undecided(coach, ids[2])
+    press(first, approve_bo_2011)
+    expect was_stopped(first) and is_undecided(coach, ids[1])
+    press(first, approve_bo_2011)
+    expect public_steps(:total) == ["Ann 135", "Bo 139"]
+  })
+}
+
+// ## What doesn't
+
+test "a restart of the server doesn't make her own approval someone else's" {
+  play(() => {
+    _ = send_all(joined("coach"), [anns_2010_card(), bos_2011_card()])
+    tab = signed_in("admin").open_tab("/desk")
+    press(tab, approve_ann_2010)
+    kill()
+    start([])
+    wait(15s)
+    press(tab, approve_bo_2011)
+    expect not was_stopped(tab) and public_steps(:total) == ["Ann 135", "Bo 139"]
+  })
+}
+
+test "her press on a claim that has just been taken back doesn't stop her next" {
+  play(() => {
+    ann = joined("ann")
+    id = ann.send(Server.claims.send(anns_2010_card()))
+    _ = joined("bo").send(Server.claims.send(bos_2011_card()))
+    tab = signed_in("admin").open_tab("/desk")
+    seen = Seen.of(ann.send(Server.claims.details(id)).own)
+    press_after(tab, approve_ann_2010, false, () => ann.send(Server.claims.take_back(seen)))
+    expect tab.screen().contains("There's no such claim. Its claimant may have taken it back.")
+    expect groups_in_use().is_empty()
+
+    tab.set_network(:ok)
+    press(tab, approve_bo_2011)
+    expect public_book(:open) == "Bo 62 / Bo 77 / Bo 139"
+  })
+}
+
+test "another secretary's sample disables her button while it's loaded, and doesn't stop her" {
+  play(() => {
+    moira = invited("moira", :secretary).0
+    _ = joined("ann").send(Server.claims.send(anns_2010_card()))
+    tab = signed_in("admin").open_tab("/desk")
+    moira.send(Server.sample.load())
+    wait(3s)
+    expect tab.is_disabled(approve_ann_2010)
+    moira.send(Server.sample.remove())
+    wait(3s)
+    press(tab, approve_ann_2010)
+    expect public_book(:open) == "Ann 60 / Ann 75 / Ann 135"
   })
 }
 

@@ -8,7 +8,7 @@ import /src/main { play }
 import /src/recalls { outstanding }
 import /src/sample
 import ./cards { late_claim }
-import ./helpers { was_stopped }
+import ./helpers { column, was_stopped }
 
 with scenarios, test_tabs
 
@@ -64,6 +64,32 @@ test "she approves after a warning, and then withdraws, which restores the recor
     tab.click("Withdraw it")
     expect tab.is_visible("Withdrawn") and not tab.is_visible("Withdraw it")
     expect public_steps(:snatch) == ["Ann 80", "Bea 82", "Cat 87"]
+  })
+}
+
+test "she's shown each lifter's recalls together, and the Approved tab counts what's left" {
+  play(() => {
+    (secretary, coach) = (signed_in("admin"), joined("coach"))
+    _ = approved(secretary, coach, card_for("Cy", "2023-06-01", 80, 100))
+    _ = approved(secretary, coach, card_for("Bo", "2024-06-01", 82, 110))
+    id = coach.send(Server.claims.send(card_for("Ann", "2022-06-01", 85, 105)))
+    tab = secretary.open_tab("/desk/{id}")
+    expect tab.texts(css(".lost li")) == [
+      "Bo: Open snatch, 82 kg, 1 Jun 2024",
+      "Cy: Open snatch, 80 kg, 1 Jun 2023",
+      "Cy: Open clean and jerk, 100 kg, 1 Jun 2023",
+      "Cy: Open total, 180 kg, 1 Jun 2023",
+    ]
+
+    tab.click("Approve")
+    expect tab.is_visible("Cancel 4 records?")
+    expect tab.is_visible("You'll have to get certificates back from Cy and Bo.")
+    tab.click("Approve and recall")
+
+    tab.visit("/desk?status=approved")
+    expect column(tab, "Lifter") == ["Bo", "Cy", "Ann"]
+    expect column(tab, "Records set") == ["2", "0", "3"]
+    expect column(tab, "Displaces") == ["0", "0", "4"]
   })
 }
 

@@ -3,7 +3,7 @@ import test_tabs { css }
 import server/scenarios { wait }
 import /share/card { BirthYear, Card, card_for }
 import /src/account { joined, signed_in }
-import /src/desk { approve_claim, approved, public_book, seen_by }
+import /src/desk { approve_claim, approved, public_book, seen_by, withdraw_approval }
 import /src/main { play }
 import /src/people { invited }
 import /src/recalls { outstanding }
@@ -55,6 +55,34 @@ test "a rival counts only for a record that the row would set, and doesn't stop 
     press(tab, "Approve Jo's claim of 1 Jun 2025")
     expect public_book(:youth) == "Jo 50 / Jo 60 / Jo 110"
     expect public_book(:junior) == "Jo 50 / Jo 60 / Jo 110"
+  })
+}
+
+test "a review warns of a rival unless its claim is approved, and only a waiting row is marked" {
+  play(() => {
+    secretary = signed_in("admin")
+    ids = send_all(joined("coach"), [
+      card_for("Bo", "2024-06-01", 90, 110),
+      card_for("Ann", "2025-05-10", 80, 100),
+    ])
+
+    secretary.send(Server.desk.decline(seen_by(secretary, ids[1]), "No scoresheet."))
+    tab = secretary.open_tab("/desk/{ids[1]}")
+    warning: List<Text> = [
+      "Another waiting claim would beat this one. Deciding that first may save you a recall.",
+      "Bo, 1 Jun 2024 (waiting)",
+    ]
+
+    expect tab.texts(css(".is-caution p")) == warning
+    press(tab, "Approve")
+    expect public_book(:open) == "Ann 80 / Ann 100 / Ann 180" and tab.count(css(".is-caution")) == 0
+    withdraw_approval(secretary, ids[1])
+    wait(3s)
+    expect tab.texts(css(".is-caution p")) == warning
+
+    tab.visit("/desk?status=withdrawn")
+    expect column(tab, "Lifter") == ["Ann"]
+    expect column(tab, "Would set") == ["3"] and column(tab, "Would cancel") == ["0"]
   })
 }
 
