@@ -6,7 +6,7 @@ import ../share/groups { AgeGroup }
 import ./account { joined, signed_in }
 import ./desk { approve_claim, approved, groups_in_use, public_steps, seen_by, withdraw_approval }
 import ./main { play }
-import ./old_book { play_on_old_book, returning_user }
+import ./old_books { mixed_book, play_on_book, returning_user }
 import ./recalls { outstanding }
 import ./records
 import ./claims
@@ -49,7 +49,7 @@ test "the sample has histories in Youth, Junior and Masters bands, and one year 
 }
 
 test "the sample's Open records are those that it had before its lifters had years" {
-  play_on_old_book(() => {
+  play_on_book(mixed_book, () => {
     (secretary, coach) = (returning_user("admin"), returning_user("coach"))
     for real in coach.send(Server.claims.mine()) {
       if real.status is :approved { withdraw_approval(secretary, real.id) }
@@ -122,7 +122,7 @@ test "a withdrawn claim isn't approved again beside the sample, and keeps its re
 }
 
 test "beside the sample, a real claim is still sent, declined, corrected and withdrawn" {
-  play_on_old_book(() => {
+  play_on_book(mixed_book, () => {
     (secretary, coach) = (returning_user("admin"), returning_user("coach"))
     card = card_for("Fay", "2025-05-10", 80)
     id = coach.send(Server.claims.send(card))
@@ -151,7 +151,7 @@ test "of loading the sample and approving a real claim at once, only one is save
 }
 
 test "removing the sample from an old, mixed book leaves just the real claims and their records" {
-  play_on_old_book(() => {
+  play_on_book(mixed_book, () => {
     (secretary, coach) = (returning_user("admin"), returning_user("coach"))
     expect not public_steps(:snatch).has("Eve 50")
     secretary.send(Server.sample.remove())
@@ -162,7 +162,7 @@ test "removing the sample from an old, mixed book leaves just the real claims an
 }
 
 test "removing the sample calls off the recalls that it caused, and keeps the real ones" {
-  play_on_old_book(() => {
+  play_on_book(mixed_book, () => {
     secretary = returning_user("admin")
     for waiting in secretary.send(Server.trays.tray(:waiting)).rows {
       if waiting.lifter != "A\nB" { approve_claim(secretary, waiting.id) }

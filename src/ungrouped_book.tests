@@ -1,40 +1,18 @@
-// A book that the built program saved at commit ec497d1, before there were age groups.
-//
-// "ann" had Ann's 80 / 100 of 2025-05-10 approved, and then "bo" had Bo's 85 / 90 of 2024-06-01.
-// That recalled Ann's snatch, which was ticked off.
-import gzip
+// What becomes of a book that was saved before there were age groups.
 import test_tabs { css }
 import server/scenarios { kill, start }
 import ../share/card { Lift, card_for }
 import ./claims
 import ./desk { approve_claim, groups_in_use, public_book, public_steps }
-import ./main
-import ./old_book { returning_user }
+import ./old_books { play_on_book, returning_user, ungrouped_book }
 import ./recalls { outstanding }
 
 with scenarios, test_tabs
 
-const first_log: [u8] = embed "../test/ungrouped_book/state.0"
-const second_log: [u8] = embed "../test/ungrouped_book/state.1.gz"
-const end: [u8] = embed "../test/ungrouped_book/state.end"
-const repeats: [u8] = embed "../test/ungrouped_book/state.repeats"
-
 const anns_id = "803a85f51d022275e96a7d1d"
 
-fn play_on_ungrouped_book(scene: fn()) {
-  unpacked = gzip.decompress(second_log, 1 << 20)
-  files: [(Str, [u8])] = [
-    ("data/state.0", first_log),
-    ("data/state.1", unpacked),
-    ("data/state.end", end),
-    ("data/state.repeats", repeats),
-  ]
-
-  main.play_on(files, scene)
-}
-
 test "a book from before the groups keeps its histories, recall, tick and certificate addresses" {
-  play_on_ungrouped_book(() => {
+  play_on_book(ungrouped_book, () => {
     (secretary, ann) = (returning_user("admin"), returning_user("ann"))
     expect Lift.all.map(lift => public_steps(lift).join(", "))
       == ["Bo 85", "Bo 90, Ann 100", "Bo 175, Ann 180"]
@@ -56,7 +34,7 @@ test "a book from before the groups keeps its histories, recall, tick and certif
 }
 
 test "an old lift that's sent again with its year takes its age group, and leaves Open alone" {
-  play_on_ungrouped_book(() => {
+  play_on_book(ungrouped_book, () => {
     (secretary, ann) = (returning_user("admin"), returning_user("ann"))
     id = ann.send(Server.claims.send(card_for("Ann", "2025-05-10", 80, 100, born: 1985)))
     review = secretary.send(Server.desk.review(id))

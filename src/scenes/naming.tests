@@ -4,7 +4,7 @@ import /src/account { joined, signed_in }
 import /src/claims
 import /src/desk { approve_claim, public_steps }
 import /src/main { play }
-import /src/old_book { play_on_old_book, returning_user }
+import /src/old_books { mixed_book, play_on_book, returning_user }
 import /src/sample
 import ./helpers { fill_card }
 
@@ -57,7 +57,7 @@ test "the message stands by the name of someone who joins, is invited or is rena
 }
 
 test "a claim that was saved with unreadable names is listed, declined and corrected" {
-  play_on_old_book(() => {
+  play_on_book(mixed_book, () => {
     (secretary, odd) = (returning_user("admin"), returning_user("odd"))
     [listed] = odd.send(Server.claims.mine()) else panic("there's one claim")
     expect listed.lifter == "A\nB"
@@ -83,7 +83,7 @@ test "a claim that was saved with unreadable names is listed, declined and corre
 }
 
 test "a claim that was saved with unreadable names can be approved as it is" {
-  play_on_old_book(() => {
+  play_on_book(mixed_book, () => {
     secretary = returning_user("admin")
     secretary.send(Server.sample.remove())
     approve_claim(secretary, returning_user("odd").send(Server.claims.mine())[0].id)
