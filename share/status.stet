@@ -26,10 +26,6 @@ pub proof fn approval_is_remembered(status: Status, next: Status) {
   claim if status.was_ever_approved() and status.may_become(next) { next.was_ever_approved() }
 }
 
-// Why a decision from a stale screen isn't saved.
-pub const changed_since_seen =
-  "This claim or its records have changed since you looked. Check it again before you decide."
-
 pub type Reason = Text
   where not it.is_blank() and it.char_count() <= 500, "Give a reason, in up to 500 characters."
 

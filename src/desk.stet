@@ -5,7 +5,7 @@ import server/backend { Staff, Tx }
 import server/private_rows { Private }
 import ../share/card { BirthYear, Card, Lift }
 import ../share/groups { Division }
-import ../share/status { Reason, Status, changed_since_seen }
+import ../share/status { Reason, Status }
 import ../share/steps { Stake }
 import ./access { Filed }
 import ./book
@@ -201,7 +201,10 @@ fn unchanged(db: State, secretary: Staff, seen: Seen<Case>) -> Filed {
   }
 
   filed = access.for_secretary(db, secretary, seen.value.id)
-  seen.check_unchanged(case_for(db, filed), message: changed_since_seen)
+  seen.check_unchanged(
+    case_for(db, filed),
+    message: "This claim or its records have changed since you looked. Check it again before you decide.",
+  )
 
   filed
 }

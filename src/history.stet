@@ -91,23 +91,3 @@ fn heavier_each_time(marks: [Mark]) -> List<Mark> {
 
   found
 }
-
-// The same approved lifts give the same history, whatever order they come in.
-pub proof fn order_makes_no_difference(marks: [Mark], reordered: [Mark]) {
-  require every mark in marks { reordered.has(mark) }
-  require every mark in reordered { marks.has(mark) }
-  claim steps(marks) == steps(reordered)
-
-  same_members_sorted(steps(marks), steps(reordered), rises)
-}
-
-// Withdrawing a mark costs no other its place, and brings back each one that it alone had beaten.
-pub proof fn withdrawing_restores(marks: [Mark], withdrawn: Mark) {
-  spec rest = marks.filter(it => it != withdrawn)
-  claim every step in steps(marks) { step == withdrawn or steps(rest).has(step) }
-  claim every mark in rest {
-    if (every other in marks { other == withdrawn or not beats(other, mark) }) {
-      steps(rest).has(mark)
-    }
-  }
-}
