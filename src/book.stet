@@ -1,6 +1,5 @@
 // The record book: the histories that the approved claims make.
 part book_proofs
-part preview_proofs
 
 import time
 import server/store
@@ -8,13 +7,11 @@ import ../share/card { Card, Lift }
 import ../share/classes { WeightClass }
 import ../share/groups { AgeGroup, Division }
 import ../share/status { Standing }
-import ../share/steps { History, Stake, Step }
+import ../share/steps { History, Step }
 import ./history { Mark }
-import ./meaning { approved_card, climbs, is_history, is_latest, is_record, mark_at, step_at }
-import ./outcomes {
-  foretells, is_alike_but_for, is_cancelled, is_foretold, is_true_preview, is_with, is_without,
-}
-import ./rows { Claim, Lifted, Recall, RecallKey }
+import ./meaning { approved_card, is_history, is_latest, is_record, mark_at, step_at }
+import ./outcomes
+import ./rows { Lifted, Recall, RecallKey }
 import ./state { State }
 
 pub fn mark_of(claim_id: Str, lifted: Lifted, lift: Lift) -> Mark? {
@@ -32,7 +29,8 @@ fn in_division(db: State, division: Division) -> List<(Text, Lifted)> {
     .to_list()
 }
 
-fn marks(db: State, division: Division, lift: Lift) -> List<Mark> {
+// Every approved lift that competes for a record, in no particular order.
+pub fn marks(db: State, division: Division, lift: Lift) -> List<Mark> {
   claim if db.is_valid() { are_marks(db, division, lift, result) }
 
   in_division(db, division).filter_map(((id, lifted)) => mark_of(id, lifted, lift))
@@ -80,7 +78,7 @@ fn group_holders(db: State, group: AgeGroup) -> List<List<List<Mark>>> {
   WeightClass.all.map(class => Lift.all.map(lift => holders(db, Division { class, group }, lift)))
 }
 
-fn Holders.of(self, division: Division, lift: Lift) -> [Mark] {
+pub fn Holders.of(self, division: Division, lift: Lift) -> [Mark] {
   @by_group[Int(division.group)][Int(division.class)][Int(lift)]
 }
 
@@ -125,7 +123,7 @@ fn step_for(db: State, mark: Mark) -> Step {
   lifted.step(mark.kilos)
 }
 
-fn steps_for(db: State, marks: [Mark]) -> List<Step> {
+pub fn steps_for(db: State, marks: [Mark]) -> List<Step> {
   claim are_named(db, marks, result)
 
   marks.map(mark => step_for(db, mark))
@@ -175,72 +173,6 @@ pub fn held_histories(db: State, held: Holders, division: Division) -> List<Hist
     lift,
     steps: steps_for(db, held.of(division, lift)),
   })
-}
-
-// Compares each history with the claim and without it. So if the claim is approved this says what
-// withdrawing would undo, and otherwise what approving would do.
-pub fn stakes(db: State, id: Str, saved: Claim) -> List<Stake> {
-  claim if db.is_valid() { is_true_preview(result, db, id, saved) } by {
-    stakes_make_preview(result, db, id, saved)
-  }
-
-  saved.card.records().map(((group, lift)) => stake(db, id, saved, group, lift))
-}
-
-fn stake(db: State, id: Str, saved: Claim, group: AgeGroup, lift: Lift) -> Stake {
-  proved require saved.card.fits(group)
-  claim result.group == group and result.lift == lift
-  claim if db.is_valid() { is_true_stake(result, db, id, saved) }
-
-  lifted = saved.lifted()
-  division = Division { class: lifted.class, group }
-  var rivals = marks(db, division, lift).filter(mark => mark.claim_id != id)
-  without_claim = history.steps(rivals)
-  proof if db.is_valid() { rivals_alone(db, id, division, lift, rivals) }
-
-  if mark_of(id, lifted, lift) is some(own) { rivals.push(own) }
-  with_claim = history.steps(rivals)
-  proof if db.is_valid() { rivals_and_claim(db, id, saved, group, lift, rivals) }
-
-  displaced = without_claim.filter(mark => not with_claim.has(mark))
-  found = Stake {
-    group,
-    lift,
-    date: lifted.date,
-    kilos: lifted.bests.kilos(lift),
-    others: steps_for(db, without_claim),
-    sets_record: with_claim.any(mark => mark.claim_id == id),
-    displaced: steps_for(db, displaced),
-  }
-
-  proof if db.is_valid() {
-    stake_is_true(found, db, id, saved, without_claim, with_claim, displaced)
-  }
-
-  found
-}
-
-// Which records a claim sets, and how many it displaces, as its `stakes` would say.
-pub data Effect { sets: List<(AgeGroup, Lift)> = [], displaces: Int = 0 }
-
-pub fn effect(db: State, held: Holders, id: Str, saved: Claim) -> Effect {
-  lifted = saved.lifted()
-  var found = Effect {}
-  for (group, lift) in saved.card.records() {
-    own = mark_of(id, lifted, lift) else continue
-    steps = held.of(Division { class: lifted.class, group }, lift)
-    if steps.any(it => it.keeps_out(own)) { continue }
-    found.sets.push((group, lift))
-
-    // Only a record's holder can be hiding other lifts, so only those few need the whole division.
-    found.displaces += if steps.has(own) {
-      stake(db, id, saved, group, lift).displaced.size
-    } else {
-      steps.count(it => own.keeps_out(it))
-    }
-  }
-
-  found
 }
 
 // The sum of the revisions of a card's divisions.

@@ -30,13 +30,13 @@ pub spec fn are_holders(db: State, division: Division, lift: Lift, holders: [Mar
   holders.strictly_sorted(history.rises) and are_records and none_is_missing and none_is_passed_over
 }
 
-proof fn steps_are_holders(db: State, division: Division, lift: Lift, marks: [Mark]) {
+pub proof fn steps_are_holders(db: State, division: Division, lift: Lift, marks: [Mark]) {
   require are_marks(db, division, lift, marks)
   claim are_holders(db, division, lift, history.steps(marks))
 }
 
 // Whether each step is the mark in the same place, with the names from its row of the book.
-spec fn are_named(db: State, marks: [Mark], steps: [Step]) -> Bool {
+pub spec fn are_named(db: State, marks: [Mark], steps: [Step]) -> Bool {
   steps.size == marks.size and every at, mark in marks {
     db.approved().row(mark.claim_id) is some(lifted) and lifted.step(mark.kilos) == steps[at]
   }
@@ -52,7 +52,7 @@ spec fn are_shown(db: State, lift: Lift, marks: [Mark], steps: [Step]) -> Bool {
 }
 
 // `other` is the book that the marks are about, which may lack one of `db`'s approvals.
-proof fn names_are_the_cards(
+pub proof fn names_are_the_cards(
   db: State,
   other: State,
   division: Division,
@@ -69,7 +69,7 @@ proof fn names_are_the_cards(
   claim are_shown(other, lift, marks, steps)
 }
 
-proof fn holders_make_history(
+pub proof fn holders_make_history(
   db: State,
   division: Division,
   lift: Lift,

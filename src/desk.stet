@@ -11,6 +11,7 @@ import ./access { Filed }
 import ./book
 import ./meaning
 import ./outcomes { has_due_recalls, is_foretold, is_restored }
+import ./previews
 import ./rows { Claim, Decision }
 import ./rules
 import ./sample
@@ -39,7 +40,7 @@ fn case_for(db: State, filed: Filed) -> Case {
     card: filed.saved.card,
     status: filed.saved.status,
     version: version_of(db, filed.saved),
-    stakes: book.stakes(db, filed.id, filed.saved),
+    stakes: previews.stakes(db, filed.id, filed.saved),
   }
 }
 
@@ -197,7 +198,7 @@ fn unchanged(db: State, secretary: Staff, seen: Seen<Case>) -> Filed {
     result.id == case.id
       and db.claim_at(case.id) == result.saved
       and result.saved.card == case.card
-      and case.stakes == book.stakes(db, result.id, result.saved)
+      and case.stakes == previews.stakes(db, result.id, result.saved)
   }
 
   filed = access.for_secretary(db, secretary, seen.value.id)

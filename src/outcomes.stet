@@ -143,8 +143,8 @@ pub spec fn is_restored(
 
   are_restored = every other: Text {
     if other != id and mark_at(before, division, lift, other) is some(own) {
-      is_record(after, division, lift, other) == every rival: Text {
-        if rival != id and mark_at(before, division, lift, rival) is some(mark) {
+      is_record(after, division, lift, other) == every competitor: Text {
+        if competitor != id and mark_at(before, division, lift, competitor) is some(mark) {
           not beats(mark, own)
         }
       }

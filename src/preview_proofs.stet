@@ -1,5 +1,5 @@
 // The steps from the two histories that `stake` compares to what an approval would really do.
-part of book
+part of previews
 
 // Whether these hold the record in any book that's `db` without the claim.
 spec fn hold_without(db: State, id: Text, division: Division, lift: Lift, holders: [Mark]) -> Bool {
@@ -26,30 +26,32 @@ spec fn hold_with(
   }
 }
 
-proof fn rivals_alone(db: State, id: Text, division: Division, lift: Lift, rivals: [Mark]) {
-  require every mark in rivals {
+proof fn others_alone(db: State, id: Text, division: Division, lift: Lift, competing: [Mark]) {
+  require every mark in competing {
     mark.claim_id != id and mark_at(db, division, lift, mark.claim_id) == mark
   }
 
-  require every rival: Text {
-    if rival != id and mark_at(db, division, lift, rival) is some(mark) { rivals.has(mark) }
+  require every competitor: Text {
+    if competitor != id and mark_at(db, division, lift, competitor) is some(mark) {
+      competing.has(mark)
+    }
   }
 
-  claim hold_without(db, id, division, lift, history.steps(rivals))
+  claim hold_without(db, id, division, lift, history.steps(competing))
 
   prove every other: State {
-    if is_without(other, db, id) { are_holders(other, division, lift, history.steps(rivals)) }
+    if is_without(other, db, id) { are_holders(other, division, lift, history.steps(competing)) }
   } by {
-    prove every rival: Text {
-      mark_at(other, division, lift, rival)
-        == if rival == id { none } else { mark_at(db, division, lift, rival) }
+    prove every competitor: Text {
+      mark_at(other, division, lift, competitor)
+        == if competitor == id { none } else { mark_at(db, division, lift, competitor) }
     }
 
-    steps_are_holders(other, division, lift, rivals)
+    book.steps_are_holders(other, division, lift, competing)
   }
 }
 
-proof fn rivals_and_claim(
+proof fn others_and_claim(
   db: State,
   id: Text,
   saved: Claim,
@@ -65,8 +67,10 @@ proof fn rivals_and_claim(
     mark == if mark.claim_id == id { own } else { mark_at(db, division, lift, mark.claim_id) }
   }
 
-  require every rival: Text {
-    if rival != id and mark_at(db, division, lift, rival) is some(mark) { marks.has(mark) }
+  require every competitor: Text {
+    if competitor != id and mark_at(db, division, lift, competitor) is some(mark) {
+      marks.has(mark)
+    }
   }
 
   require if own is some(mark) { marks.has(mark) }
@@ -76,12 +80,12 @@ proof fn rivals_and_claim(
   prove every other: State {
     if is_with(other, db, id, saved) { are_holders(other, division, lift, history.steps(marks)) }
   } by {
-    prove every rival: Text {
-      mark_at(other, division, lift, rival)
-        == if rival == id { own } else { mark_at(db, division, lift, rival) }
+    prove every competitor: Text {
+      mark_at(other, division, lift, competitor)
+        == if competitor == id { own } else { mark_at(db, division, lift, competitor) }
     }
 
-    steps_are_holders(other, division, lift, marks)
+    book.steps_are_holders(other, division, lift, marks)
   }
 }
 
@@ -107,9 +111,9 @@ proof fn comparing_foretells(
 
   claim foretells(stake, division, without_it, with_it, id)
 
-  names_are_the_cards(db, without_it, division, lift, without_claim, stake.others)
-  holders_make_history(without_it, division, lift, without_claim, stake.others)
-  names_are_the_cards(db, without_it, division, lift, displaced, stake.displaced)
+  book.names_are_the_cards(db, without_it, division, lift, without_claim, stake.others)
+  book.holders_make_history(without_it, division, lift, without_claim, stake.others)
+  book.names_are_the_cards(db, without_it, division, lift, displaced, stake.displaced)
   prove every other: Text {
     other == id
       or mark_at(with_it, division, lift, other) == mark_at(without_it, division, lift, other)

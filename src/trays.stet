@@ -9,6 +9,7 @@ import ../share/steps { DivisionHistories }
 import ./access { Filed }
 import ./book { Holders }
 import ./desk { Version }
+import ./previews
 import ./sample
 import ./state { State }
 import ./warnings { Lifters, Rivals }
@@ -90,7 +91,7 @@ export query tray(secretary: Staff, db: State, status: Status) -> Tray {
 
 fn tray_row(db: State, held: Holders, lifters: Lifters, rivals: Rivals, filed: Filed) -> TrayRow {
   card = filed.saved.card
-  effect = book.effect(db, held, filed.id, filed.saved)
+  effect = previews.effect(db, held, filed.id, filed.saved)
   TrayRow {
     id: filed.id,
     lifter: card.lifter,

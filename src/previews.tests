@@ -1,4 +1,5 @@
 import ../share/card { BirthYear, card_for }
+import ../share/classes { WeightClass }
 import ../share/steps { DivisionHistories, stakes_for }
 
 type Few = Int where 0 <= it <= 4
@@ -22,7 +23,7 @@ test "the form and the desk agree about a new claim" (
 
   card = card_for("Bo", "2025-05-1{new.0}", 80 + new.1, born: years[new.2])
   on_the_form = card.groups()
-    .flat_map(group => histories(db, Division { class: :women_69, group }))
+    .flat_map(group => book.histories(db, Division { class: :women_69, group }))
     .map(it => it.stake_for(card.date, card.bests().kilos(it.lift)))
   expect on_the_form == stakes(db, "new", Claim { card, sent_at: Moment.epoch() + 1s })
 }
@@ -37,7 +38,7 @@ test "the desk's list and a review agree about a waiting claim, whenever it was 
   listed = AgeGroup.all.reversed()
     .flat_map(group => [WeightClass.women_77, :women_69].map(class => {
       division = Division { class, group }
-      DivisionHistories { division, histories: held_histories(db, held, division) }
+      DivisionHistories { division, histories: book.held_histories(db, held, division) }
     }))
 
   // This id comes between the others, for a tie of claims that were sent at the same moment.
