@@ -79,36 +79,3 @@ pub proof fn holders_make_history(
   require are_holders(db, division, lift, holders), are_shown(db, lift, holders, steps)
   claim is_history(db, division, lift, steps)
 }
-
-// Whether `db` has one record's recalls as `start` had them, but for the changes since `before`.
-spec fn is_updated(
-  db: State,
-  start: State,
-  before: State,
-  division: Division,
-  lift: Lift,
-  now: Moment,
-) -> Bool {
-  every id: Text {
-    db.recalls().row((id, division.group.name, lift.name))
-      == if is_record(start, division, lift, id) {
-        none
-      } else if is_record(before, division, lift, id) {
-        Recall { claim_id: id, group: division.group, lift, since: now }
-      } else {
-        start.recalls().row((id, division.group.name, lift.name))
-      }
-  }
-}
-
-proof fn same_but_for_recalls(db: State, start: State) {
-  require db.differs_only_in_recalls(start)
-  claim db.is_valid() == start.is_valid()
-  claim every division: Division {
-    every lift: Lift {
-      every id: Text {
-        is_record(db, division, lift, id) == is_record(start, division, lift, id)
-      }
-    }
-  }
-}

@@ -11,6 +11,7 @@ import ../share/status { Standing, Status }
 import ./access { Filed }
 import ./account
 import ./book { Holders }
+import ./certificates
 import ./meaning { is_record }
 import ./names
 import ./rows { Claim, sample_owner }
@@ -52,7 +53,7 @@ fn standings(db: State, held: Holders, filed: Filed) -> List<LiftStanding> {
   filed.saved.card.records().map(((group, lift)) => LiftStanding {
     group,
     lift,
-    standing: book.standing(db, held, filed.id, Division { class, group }, lift),
+    standing: certificates.standing(db, held, filed.id, Division { class, group }, lift),
   })
 }
 

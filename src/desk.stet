@@ -9,9 +9,11 @@ import ../share/status { Reason, Status }
 import ../share/steps { Stake }
 import ./access { Filed }
 import ./book
+import ./certificates
 import ./meaning
 import ./outcomes { has_due_recalls, is_foretold, is_restored }
 import ./previews
+import ./revisions
 import ./rows { Claim, Decision }
 import ./rules
 import ./sample
@@ -30,7 +32,7 @@ pub fn version_of(db: State, saved: Claim) -> Version {
   Version {
     sent_at: saved.sent_at,
     decision_count: saved.decisions.size,
-    revision: book.revision_for(db, saved.card),
+    revision: revisions.sum_for(db, saved.card),
   }
 }
 
@@ -249,6 +251,6 @@ fn decide(edit db: State, tx: Tx, filed: Filed, status: Status, reason: Str) {
     db.approved().remove(id)
   }
 
-  book.update_revisions(edit db, before, id, saved.card)
-  book.update_recalls(edit db, before, saved.card.weight_class(), tx.now)
+  revisions.count_decision(edit db, before, id, saved.card)
+  certificates.update_recalls(edit db, before, saved.card.weight_class(), tx.now)
 }

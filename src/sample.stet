@@ -4,7 +4,7 @@ import server/backend { Staff, Tx }
 import server/private_rows { Private }
 import ../share/card { Card }
 import ../share/classes { WeightClass }
-import ./book
+import ./certificates
 import ./rows { Claim, Decision, sample_owner }
 import ./sample_cards
 import ./state { State }
@@ -35,7 +35,7 @@ export mutation load(_: Staff, edit db: State, edit tx: Tx) {
   before = copy db
   upset = sample_cards.late_and_approved()
   add_all(edit db, "{prefix}-late", [approved_claim(upset, tx)])
-  book.update_recalls(edit db, before, upset.weight_class(), tx.now)
+  certificates.update_recalls(edit db, before, upset.weight_class(), tx.now)
 }
 
 fn approved_claim(card: Card, tx: Tx) -> Claim {
@@ -82,7 +82,7 @@ fn add_all(edit db: State, prefix: Str, claims: [Claim]) {
 export mutation remove(_: Staff, edit db: State, edit tx: Tx) {
   before = copy db
   remove_claims(edit db)
-  for class in WeightClass.all { book.update_recalls(edit db, before, class, tx.now) }
+  for class in WeightClass.all { certificates.update_recalls(edit db, before, class, tx.now) }
 
   for key in db.recalls().all().keys() {
     if not db.claims.has(key.0) { db.recalls().remove(key) }
