@@ -123,6 +123,13 @@ pub fn Card.groups(self) -> List<AgeGroup> {
   groups_for(@age())
 }
 
+pub fn Card.division(self, group: AgeGroup) -> Division {
+  Division { class: @weight_class(), group }
+}
+
+// The divisions that a card competes in, in the order of its groups.
+pub fn Card.divisions(self) -> List<Division> { @groups().map(group => @division(group)) }
+
 // The records that a card competes for, with each group's three together.
 pub fn Card.records(self) -> List<(AgeGroup, Lift)> {
   claim every group: AgeGroup {

@@ -71,9 +71,7 @@ pub fn History.stake_for(self, date: time.Date, kilos: Int?, wins_tie: Bool = fa
 
 // The histories that a card competes in, in the order of its groups.
 fn histories_for(card: Card, all: [DivisionHistories]) -> List<DivisionHistories> {
-  card.groups().flat_map(
-    group => all.filter(it => it.division == Division { class: card.weight_class(), group })
-  )
+  card.divisions().flat_map(division => all.filter(it => it.division == division))
 }
 
 // A waiting claim's stakes, as its review has them. `sets` are the records that the server says it

@@ -8,7 +8,7 @@ import ../share/groups { AgeGroup, Division }
 import ../share/steps { History, Step }
 import ./history { Mark }
 import ./meaning { approved_card, is_history, is_latest, is_record, mark_at, step_at }
-import ./rows { Lifted }
+import ./rows { Lifted, key_of }
 import ./state { State }
 
 pub fn mark_of(claim_id: Str, lifted: Lifted, lift: Lift) -> Mark? {
@@ -21,9 +21,7 @@ fn in_division(db: State, division: Division) -> List<(Text, Lifted)> {
     if db.approved().row(id) is some(lifted) and lifted.is_in(division) { result.has((id, lifted)) }
   }
 
-  db.approved()
-    .all_with_key(it => it.division, (division.class.name, division.group.name))
-    .to_list()
+  db.approved().all_with_key(it => it.division, key_of(division)).to_list()
 }
 
 // Every approved lift that competes for a record, in no particular order.
@@ -47,7 +45,7 @@ pub fn holders(db: State, division: Division, lift: Lift) -> List<Mark> {
 
 pub fn holds_record(db: State, claim_id: Str, group: AgeGroup, lift: Lift) -> Bool {
   lifted = db.approved().get(claim_id) else return false
-  holders(db, Division { class: lifted.class, group }, lift).any(mark => mark.claim_id == claim_id)
+  holders(db, lifted.division(group), lift).any(mark => mark.claim_id == claim_id)
 }
 
 // Every record's holders. A list works these out once, and not for each of its rows.

@@ -49,11 +49,11 @@ fn standings(db: State, held: Holders, filed: Filed) -> List<LiftStanding> {
   proved require if db.is_valid() { held.are_of(db) }
   claim if db.is_valid() { result == standings_at(db, filed.saved.card, filed.id) }
 
-  class = filed.saved.card.weight_class()
-  filed.saved.card.records().map(((group, lift)) => LiftStanding {
+  card = filed.saved.card
+  card.records().map(((group, lift)) => LiftStanding {
     group,
     lift,
-    standing: certificates.standing(db, held, filed.id, Division { class, group }, lift),
+    standing: certificates.standing(db, held, filed.id, card.division(group), lift),
   })
 }
 

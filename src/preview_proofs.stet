@@ -21,7 +21,7 @@ spec fn hold_with(
   opaque
   every other: State {
     if is_with(other, db, id, saved) {
-      are_holders(other, Division { class: saved.card.weight_class(), group }, lift, holders)
+      are_holders(other, saved.card.division(group), lift, holders)
     }
   }
 }
@@ -59,7 +59,7 @@ proof fn others_and_claim(
   lift: Lift,
   marks: [Mark],
 ) {
-  spec division = Division { class: saved.card.weight_class(), group }
+  spec division = saved.card.division(group)
   spec own = mark_of(id, saved.lifted(), lift)
 
   require saved.card.fits(group)
@@ -142,13 +142,7 @@ spec fn is_true_stake(stake: Stake, db: State, id: Text, saved: Claim) -> Bool {
     and every without_it: State {
       every with_it: State {
         if is_without(without_it, db, id) and is_with(with_it, db, id, saved) {
-          foretells(
-            stake,
-            Division { class: saved.card.weight_class(), group: stake.group },
-            without_it,
-            with_it,
-            id,
-          )
+          foretells(stake, saved.card.division(stake.group), without_it, with_it, id)
         }
       }
     }
@@ -163,7 +157,7 @@ proof fn stake_is_true(
   with_claim: [Mark],
   displaced: [Mark],
 ) {
-  spec division = Division { class: saved.card.weight_class(), group: stake.group }
+  spec division = saved.card.division(stake.group)
 
   require db.is_valid()
   require hold_without(db, id, division, stake.lift, without_claim)
@@ -205,13 +199,7 @@ proof fn stakes_make_preview(stakes: [Stake], db: State, id: Text, saved: Claim)
     prove every stake in stakes {
       stake.date == saved.card.date
         and stake.kilos == saved.card.counts_for(stake.lift)
-        and foretells(
-          stake,
-          Division { class: saved.card.weight_class(), group: stake.group },
-          without_it,
-          with_it,
-          id,
-        )
+        and foretells(stake, saved.card.division(stake.group), without_it, with_it, id)
     } by {
       unfold is_true_stake(stake, db, id, saved)
     }

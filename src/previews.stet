@@ -29,7 +29,7 @@ fn stake(db: State, id: Str, saved: Claim, group: AgeGroup, lift: Lift) -> Stake
   claim if db.is_valid() { is_true_stake(result, db, id, saved) }
 
   lifted = saved.lifted()
-  division = Division { class: lifted.class, group }
+  division = lifted.division(group)
   var competing = book.marks(db, division, lift).filter(mark => mark.claim_id != id)
   without_claim = history.steps(competing)
   proof if db.is_valid() { others_alone(db, id, division, lift, competing) }
@@ -64,7 +64,7 @@ pub fn effect(db: State, held: Holders, id: Str, saved: Claim) -> Effect {
   var found = Effect {}
   for (group, lift) in saved.card.records() {
     own = mark_of(id, lifted, lift) else continue
-    steps = held.of(Division { class: lifted.class, group }, lift)
+    steps = held.of(lifted.division(group), lift)
     if steps.any(it => it.keeps_out(own)) { continue }
     found.sets.push((group, lift))
 

@@ -22,8 +22,8 @@ test "the form and the desk agree about a new claim" (
   }
 
   card = card_for("Bo", "2025-05-1{new.0}", 80 + new.1, born: years[new.2])
-  on_the_form = card.groups()
-    .flat_map(group => book.histories(db, Division { class: :women_69, group }))
+  on_the_form = card.divisions()
+    .flat_map(division => book.histories(db, division))
     .map(it => it.stake_for(card.date, card.bests().kilos(it.lift)))
   expect on_the_form == stakes(db, "new", Claim { card, sent_at: Moment.epoch() + 1s })
 }

@@ -42,7 +42,7 @@ fn describe(db: State, held: Holders, secretary: Staff, recall: Recall) -> Recal
   filed = access.for_secretary(db, secretary, claim_id)
   lifted = filed.saved.lifted()
   kilos = lifted.bests.kilos(lift) else panic("only a good lift gets a certificate")
-  standing = book.record_on(db, held, Division { class: lifted.class, group }, lift, lifted.date)
+  standing = book.record_on(db, held, lifted.division(group), lift, lifted.date)
 
   RecalledCertificate {
     claim_id,

@@ -3,23 +3,24 @@
 import server/store
 import ../share/card { Card, Lift }
 import ./book { holds_record }
+import ./rows { DivisionKey, key_of }
 import ./state { State }
 
 // The sum of the revisions of a card's divisions.
 pub fn sum_for(db: State, card: Card) -> Int {
-  card.groups().sum(group => db.revisions().get((card.weight_class().name, group.name)) else 0)
+  card.divisions().sum(division => db.revisions().get(key_of(division)) else 0)
 }
 
 // Counts a decision in each division whose histories it has changed since `before`. Those are the
 // ones in which the claim itself has gained or lost a record.
 pub fn count_decision(edit db: State, before: State, id: Str, card: Card) {
-  changed = card.groups().filter(group => Lift.all.any(lift => {
-    holds_record(before, id, group, lift) != holds_record(db, id, group, lift)
+  changed = card.divisions().filter(division => Lift.all.any(lift => {
+    holds_record(before, id, division.group, lift) != holds_record(db, id, division.group, lift)
   }))
 
-  add_one(edit db.revisions(), changed.map(group => (card.weight_class().name, group.name)))
+  add_one(edit db.revisions(), changed.map(key_of))
 }
 
-fn add_one(edit counts: store.Table<(Text, Text), Int>, keys: [(Text, Text)]) {
+fn add_one(edit counts: store.Table<DivisionKey, Int>, keys: [DivisionKey]) {
   for key in keys { counts.put(key, (counts.get(key) else 0) + 1) }
 }

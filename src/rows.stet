@@ -23,6 +23,11 @@ pub data Recall {
 // The claim's id, and the names of the group and the lift.
 pub type RecallKey = (Text, Text, Text)
 
+// The names of a division's class and group.
+pub type DivisionKey = (Text, Text)
+
+pub fn key_of(division: Division) -> DivisionKey { (division.class.name, division.group.name) }
+
 pub data Claim {
   card: Card,
   sent_at: Moment,  // When the card was last sent or corrected.
@@ -72,6 +77,8 @@ pub fn Claim.lifted(self) -> Lifted {
   }
 }
 
+pub fn Lifted.division(self, group: AgeGroup) -> Division { Division { class: @class, group } }
+
 pub fn Lifted.is_in(self, division: Division) -> Bool {
   @class == division.class and @groups.has(division.group)
 }
@@ -80,7 +87,7 @@ pub fn Lifted.step(self, kilos: Int) -> Step {
   Step { kilos, date: @date, lifter: @lifter, club: @club, meet: @meet }
 }
 
-pub data LiftedIndexes { division: store.Index<(Text, Text)> }
+pub data LiftedIndexes { division: store.Index<DivisionKey> }
 
 pub LiftedIndexes is store.Indexes<Text, Lifted> {
   fn add_keys(edit self, _id: Text, lifted: Lifted) {
@@ -90,6 +97,6 @@ pub LiftedIndexes is store.Indexes<Text, Lifted> {
           or any group in lifted.groups { key == (lifted.class.name, group.name) })
     }
 
-    for group in lifted.groups { @division.add((lifted.class.name, group.name)) }
+    for group in lifted.groups { @division.add(key_of(lifted.division(group))) }
   }
 }

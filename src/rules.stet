@@ -1,6 +1,5 @@
 // The tests that `State.rules` and `State.invariants` make of each change.
 import ../share/card { Lift }
-import ../share/groups { Division }
 import ./book
 import ./rows { Claim, Lifted, Recall }
 import ./state { State }
@@ -65,7 +64,7 @@ pub fn agree(saved: read Claim?, lifted: Lifted?) -> Bool {
 pub fn recalls_follow(before: State, after: State, changed: Lifted?) -> Bool {
   lifted = changed else return true
   lifted.groups.all(group => Lift.all.all(lift => {
-    division = Division { class: lifted.class, group }
+    division = lifted.division(group)
     standing = book.holders(after, division, lift)
     (book.holders(before, division, lift) + standing).all(mark => {
       is_cancelled = after.claims.has(mark.claim_id) and not standing.has(mark)

@@ -6,7 +6,9 @@ import server/saved_state
 import server/store
 import ./names { is_acceptable, unacceptable_field }
 import ./roles { Role }
-import ./rows { Claim, ClaimIndexes, Lifted, LiftedIndexes, Recall, RecallKey, sample_owner }
+import ./rows {
+  Claim, ClaimIndexes, DivisionKey, Lifted, LiftedIndexes, Recall, RecallKey, sample_owner,
+}
 import ./rules {
   agree, is_claimants_change, is_clearing, is_decision, is_recall_change, recalls_follow,
 }
@@ -28,9 +30,9 @@ pub type State {
 
   recalls: store.Table<RecallKey, Recall> = store.Table(),
 
-  // How many decisions have changed a division's histories, by the names of its class and group.
-  // The histories can't show a change that has been undone, or who made one.
-  revisions: store.Table<(Text, Text), Int> = store.Table(),
+  // How many decisions have changed each division's histories. The histories can't show a change
+  // that has been undone, or who made one.
+  revisions: store.Table<DivisionKey, Int> = store.Table(),
 }
 
 pub State is store.Tables { recalls as store.key_version(2, by: in_open) }
@@ -50,7 +52,7 @@ pub fn State.recalls(self) -> edit store.Table<RecallKey, Recall> {
   @recalls
 }
 
-pub fn State.revisions(self) -> edit store.Table<(Text, Text), Int> {
+pub fn State.revisions(self) -> edit store.Table<DivisionKey, Int> {
   open_book()
   @revisions
 }

@@ -132,8 +132,7 @@ fn contested(db: State, held: Holders, rows: [TrayRow]) -> List<DivisionHistorie
   var seen = Set<Division>(), found = List<DivisionHistories>()
   for row in rows {
     card = row.waiting?.card else continue
-    for group in card.groups() {
-      division = Division { class: card.weight_class(), group }
+    for division in card.divisions() {
       if seen.add(division) {
         found.push(DivisionHistories {
           division,

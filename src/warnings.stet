@@ -55,7 +55,7 @@ pub fn Rivals.among(waiting: [Filed]) -> Rivals {
     lifted = filed.saved.lifted()
     for (group, lift) in filed.saved.card.records() {
       mark = book.mark_of(filed.id, lifted, lift) else continue
-      marks.get_or_insert((Division { class: lifted.class, group }, lift), []).push(mark)
+      marks.get_or_insert((lifted.division(group), lift), []).push(mark)
     }
   }
 

@@ -43,15 +43,12 @@ pub fn Visit.as_checked(self, case: Case) -> Case {
 
 // Call this before it's sent, since the list may show its effect before it's answered.
 pub fn Visit.add_approval(edit self, case: Case) {
-  class = case.card.weight_class()
-  divisions =
-    case.stakes.filter(it => it.sets_record).map(it => Division { class, group: it.group })
+  divisions = case.stakes.filter(it => it.sets_record).map(it => case.card.division(it.group))
   @own.push(Approval { id: case.id, divisions: Set.of(divisions) })
 }
 
 pub fn Visit.drop_last_approval(edit self) { _ = @own.pop() }
 
 fn revisions_by(approvals: [Approval], card: Card) -> Int {
-  class = card.weight_class()
-  card.groups().sum(group => approvals.count(it => it.divisions.has(Division { class, group })))
+  card.divisions().sum(division => approvals.count(it => it.divisions.has(division)))
 }
