@@ -128,14 +128,14 @@ pub fn record_on(
 }
 
 pub fn histories(db: State, division: Division) -> List<History> {
-  Lift.all.map(lift => History { group: division.group, lift, steps: steps_of(db, division, lift) })
+  for_each_lift(division, lift => steps_of(db, division, lift))
 }
 
 // The same for a list, which has the holders already.
-pub fn held_histories(db: State, held: Holders, division: Division) -> List<History> {
-  Lift.all.map(lift => History {
-    group: division.group,
-    lift,
-    steps: steps_for(db, held.of(division, lift)),
-  })
+pub fn Holders.histories(self, db: State, division: Division) -> List<History> {
+  for_each_lift(division, lift => steps_for(db, @of(division, lift)))
+}
+
+fn for_each_lift(division: Division, steps: fn(Lift) -> List<Step>) -> List<History> {
+  Lift.all.map(lift => History { group: division.group, lift, steps: steps(lift) })
 }

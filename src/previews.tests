@@ -38,7 +38,7 @@ test "the desk's list and a review agree about a waiting claim, whenever it was 
   listed = AgeGroup.all.reversed()
     .flat_map(group => [WeightClass.women_77, :women_69].map(class => {
       division = Division { class, group }
-      DivisionHistories { division, histories: book.held_histories(db, held, division) }
+      DivisionHistories { division, histories: held.histories(db, division) }
     }))
 
   // This id comes between the others, for a tie of claims that were sent at the same moment.

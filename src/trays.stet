@@ -134,10 +134,7 @@ fn contested(db: State, held: Holders, rows: [TrayRow]) -> List<DivisionHistorie
     card = row.waiting?.card else continue
     for division in card.divisions() {
       if seen.add(division) {
-        found.push(DivisionHistories {
-          division,
-          histories: book.held_histories(db, held, division),
-        })
+        found.push(DivisionHistories { division, histories: held.histories(db, division) })
       }
     }
   }
