@@ -8,7 +8,6 @@ import ../share/groups { Division }
 import ../share/status { Reason, Status }
 import ../share/steps { Stake }
 import ./access { Filed }
-import ./book
 import ./certificates
 import ./meaning
 import ./outcomes { has_due_recalls, is_foretold, is_restored }
@@ -18,7 +17,7 @@ import ./rows { Claim, Decision }
 import ./rules
 import ./sample
 import ./state { State }
-import ./warnings { gives_other_year, is_duplicate }
+import ./warnings { gives_other_year, is_duplicate, is_rival }
 
 // All that a decision rests on. The page passes this back, and the decision is refused if the card,
 // the status or any history in the claim's groups has changed since she saw them.
@@ -94,19 +93,6 @@ fn related(filed: Filed) -> Related {
     birth_year: filed.saved.card.birth_year,
     status: filed.saved.status,
   }
-}
-
-fn is_rival(other: Filed, filed: Filed, stakes: [Stake]) -> Bool {
-  if filed.saved.status is :approved { return false }
-  if other.saved.card.weight_class() != filed.saved.card.weight_class() { return false }
-  (lifted, other_lifted) = (filed.saved.lifted(), other.saved.lifted())
-  stakes.any(stake => {
-    stake.sets_record
-      and other_lifted.groups.has(stake.group)
-      and book.mark_of(filed.id, lifted, stake.lift) is some(own)
-      and book.mark_of(other.id, other_lifted, stake.lift) is some(theirs)
-      and theirs.keeps_out(own)
-  })
 }
 
 // A claim that sets no record can be approved too. Otherwise the history that's left after a

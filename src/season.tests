@@ -252,7 +252,7 @@ fn Season.check_tray(edit self) {
   expect rows.map(it => (it.id, (it.sets, it.displaces)))
     == expected.map(it => (it.id, @paper.effect(it)))
   if status is :waiting {
-    expect rows.map(it => it.waiting?.has_rival == true)
+    expect rows.map(it => it.waiting?.warnings.value.has_rival == true)
       == expected.map(it => not @paper.rivals(it).is_empty())
   }
 }

@@ -1,18 +1,20 @@
 // The secretary's lists of claims.
 import fields
+import format { Flat }
 import time
 import server/backend { Staff }
 import ../share/card { Bests, Card, Lift }
 import ../share/groups { AgeGroup, Division }
 import ../share/status { Status }
 import ../share/steps { DivisionHistories }
+import ../share/waiting { Warnings }
 import ./access { Filed }
 import ./book { Holders }
 import ./desk { Version }
-import ./previews
+import ./previews { Effect }
 import ./sample
 import ./state { State }
-import ./warnings { Lifters, Rivals }
+import ./warnings { WarningIndex }
 
 // How much is waiting for her.
 pub data Workload { claims: Int, recalls: Int }
@@ -29,9 +31,7 @@ export query workload(secretary: Staff, db: State) -> Workload {
 pub data Waiting {
   card: Card,
   bests: Bests,
-  has_duplicate: Bool,
-  has_other_year: Bool,
-  has_rival: Bool,
+  warnings: Flat<Warnings>,
   version: Version,
   would_set: List<(AgeGroup, Lift)>,
   is_held_up_by_sample: Bool,
@@ -67,13 +67,13 @@ export query tray(secretary: Staff, db: State, status: Status) -> Tray {
   everything = access.all_claims(db, secretary)
   held = Holders(db)
   listed = everything.filter(it => it.saved.status == status)
-  rivals = Rivals.among(if status is :waiting { listed[..] } else { [] })
-  var lifters = Lifters()
-  if status is :waiting {
-    for filed in everything { lifters.add(filed.saved.card) }
+  rows = if status is :waiting {
+    index = WarningIndex(everything)
+    listed.map(it => waiting_row(db, held, index, it))
+  } else {
+    listed.map(it => row_for(it, previews.effect(db, held, it.id, it.saved)))
   }
 
-  rows = listed.map(it => tray_row(db, held, lifters, rivals, it))
   Tray {
     status,
     histories: contested(db, held, rows),
@@ -89,9 +89,8 @@ export query tray(secretary: Staff, db: State, status: Status) -> Tray {
   }
 }
 
-fn tray_row(db: State, held: Holders, lifters: Lifters, rivals: Rivals, filed: Filed) -> TrayRow {
+fn row_for(filed: Filed, effect: Effect, take waiting: Waiting? = none) -> TrayRow {
   card = filed.saved.card
-  effect = previews.effect(db, held, filed.id, filed.saved)
   TrayRow {
     id: filed.id,
     lifter: card.lifter,
@@ -100,32 +99,22 @@ fn tray_row(db: State, held: Holders, lifters: Lifters, rivals: Rivals, filed: F
     date: card.date,
     sets: effect.sets.size,
     displaces: effect.displaces,
-    waiting: if filed.saved.status is :waiting {
-      waiting(db, lifters, rivals, filed, effect.sets)
-    } else {
-      none
-    },
+    waiting,
   }
 }
 
-fn waiting(
-  db: State,
-  lifters: Lifters,
-  rivals: Rivals,
-  filed: Filed,
-  would_set: [(AgeGroup, Lift)],
-) -> Waiting {
-  card = filed.saved.card
-  Waiting {
-    card,
-    bests: card.bests(),
-    has_duplicate: lifters.has_duplicate(card),
-    has_other_year: lifters.has_other_year(card),
-    has_rival: rivals.would_beat(filed.id, would_set),
+fn waiting_row(db: State, held: Holders, index: WarningIndex, filed: Filed) -> TrayRow {
+  effect = previews.effect(db, held, filed.id, filed.saved)
+  waiting = Waiting {
+    card: filed.saved.card,
+    bests: filed.saved.card.bests(),
+    warnings: Flat(index.warnings(filed, effect.sets)),
     version: desk.version_of(db, filed.saved),
-    would_set,
+    would_set: effect.sets,
     is_held_up_by_sample: sample.holds_up(db, filed.owner),
   }
+
+  row_for(filed, effect, waiting: waiting)
 }
 
 fn contested(db: State, held: Holders, rows: [TrayRow]) -> List<DivisionHistories> {

@@ -33,7 +33,8 @@ test "a waiting row is marked for another claim of any status, class or claimant
     if status is :withdrawn { withdraw_approval(secretary, other) }
 
     row = secretary.send(Server.trays.tray(:waiting)).rows.first_where(it => it.id == id)
-    expect row?.waiting?.has_duplicate == true and row?.waiting?.has_other_year == true
+    warnings = row?.waiting?.warnings.value
+    expect warnings?.has_duplicate == true and warnings?.has_other_year == true
   })
 }
 

@@ -1,4 +1,5 @@
 import ../share/card { card_for }
+import ./rows { Claim }
 
 type Few = Int where 0 <= it <= 3
 
@@ -8,8 +9,12 @@ const years: [BirthYear?] = [none, 2008, 2009, 2009]
 test "a list and a review give the same warnings" (drawn: List<(Few, Few, Few)>) {
   cards =
     drawn.map(((name, day, year)) => card_for(names[name], "2025-05-1{day}", 60, born: years[year]))
-  var lifters = Lifters()
-  for card in cards { lifters.add(card) }
+  lifters = Lifters(cards.map(card => Filed {
+    id: "",
+    owner: "",
+    saved: Claim { card, sent_at: Moment.epoch() },
+  }))
+
   for position, card in cards {
     others = cards[..position] + cards[position + 1..]
     expect lifters.has_duplicate(card) == others.any(it => is_duplicate(it, card))

@@ -95,14 +95,8 @@ view TrayTable(
       match field {
         "lifter" => <div class="claim-name">
           <a class="row-link" href="/desk/{row.id}">{row.lifter}</a>
-          if row.waiting?.has_duplicate == true {
-            " " <span class="stamp is-caution">"Duplicate"</span>
-          }
-          if row.waiting?.has_other_year == true {
-            " " <span class="stamp is-caution">"Different year"</span>
-          }
-          if row.waiting?.has_rival == true {
-            " " <span class="stamp is-caution">"Waiting rival"</span>
+          for label in row.waiting?.warnings.value.labels() else [] {
+            " " <span class="stamp is-caution">{label}</span>
           }
         </div>
         "date" => "{date_text(row.date)}"
