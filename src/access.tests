@@ -3,9 +3,10 @@ import server/access_test { Customer }
 import server/scenarios { Reply, TestClient, anonymous, checkpoint, served_routes, wait }
 import server/two_worlds
 import ../share/card { BirthYear, Card, attempts, card_for }
+import ../share/cases { Case, Version }
 import ../share/groups { AgeGroup }
 import ./account { joined, mailed_code, signed_in }
-import ./desk { Case, Version, approve_claim, approved, public_steps, seen_by }
+import ./desk { approve_claim, approved, public_steps, seen_by }
 import ./main { play }
 import ./people { invited }
 import ./claims { OwnClaim }

@@ -3,10 +3,10 @@ import calls { Seen }
 import time
 import server/backend { Staff, Tx }
 import server/private_rows { Private }
-import ../share/card { BirthYear, Card, Lift }
+import ../share/card { BirthYear, Lift }
+import ../share/cases { Case, Version }
 import ../share/groups { Division }
 import ../share/status { Reason, Status }
-import ../share/steps { Stake }
 import ./access { Filed }
 import ./certificates
 import ./meaning
@@ -18,14 +18,6 @@ import ./rules
 import ./sample
 import ./state { State }
 import ./warnings { gives_other_year, is_duplicate, is_rival }
-
-// All that a decision rests on. The page passes this back, and the decision is refused if the card,
-// the status or any history in the claim's groups has changed since she saw them.
-pub data Case { id: Text, card: Card, status: Status, version: Version, stakes: List<Stake> }
-
-// What shows that a claim or its histories have changed, even if they've been changed back.
-// `revision` goes up by one for each of the claim's groups in which a decision changes a history.
-pub data Version { sent_at: Moment, decision_count: Int, revision: Int }
 
 pub fn version_of(db: State, saved: Claim) -> Version {
   Version {

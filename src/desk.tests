@@ -1,7 +1,7 @@
 import calls { Edit }
 import tasks
 import server/scenarios { TestClient, anonymous, kill, start, wait }
-import ../share/card { Lift, card_for }
+import ../share/card { Card, Lift, card_for }
 import ../share/groups { AgeGroup }
 import ./account { joined, signed_in }
 import ./claims

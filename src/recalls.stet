@@ -4,7 +4,7 @@ import fields
 import server/backend { Staff }
 import ../share/card { Lift }
 import ../share/classes { WeightClass }
-import ../share/groups { AgeGroup, Division }
+import ../share/groups { AgeGroup }
 import ../share/steps { Step }
 import ./access
 import ./account

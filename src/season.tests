@@ -4,12 +4,13 @@ import calls { Edit, Seen }
 import random
 import server/scenarios { TestClient, anonymous, kill, start, wait }
 import ../share/card { BirthYear, Card, Lift, card_for }
+import ../share/cases { Case }
 import ../share/classes { WeightClass }
 import ../share/groups { AgeGroup }
 import ../share/status { Status }
 import ./account { joined, signed_in }
 import ./claims
-import ./desk { Case, seen_by }
+import ./desk { seen_by }
 import ./main { play }
 import ./paper_book { Entry, PaperBook }
 import ./people { id_of, invited }

@@ -3,14 +3,13 @@ import fields
 import format { Flat }
 import time
 import server/backend { Staff }
-import ../share/card { Bests, Card, Lift }
-import ../share/groups { AgeGroup, Division }
+import ../share/groups { Division }
 import ../share/status { Status }
 import ../share/steps { DivisionHistories }
-import ../share/waiting { Warnings }
+import ../share/waiting { Waiting }
 import ./access { Filed }
 import ./book { Holders }
-import ./desk { Version }
+import ./desk
 import ./previews { Effect }
 import ./sample
 import ./state { State }
@@ -24,17 +23,6 @@ export query workload(secretary: Staff, db: State) -> Workload {
     claims: access.all_claims(db, secretary).count(it => it.saved.status is :waiting),
     recalls: db.recalls().all().values().count(it => not it.is_returned),
   }
-}
-
-// What she needs to check a claim and approve it from the list. `bests` are the card's, for the
-// list to sort by.
-pub data Waiting {
-  card: Card,
-  bests: Bests,
-  warnings: Flat<Warnings>,
-  version: Version,
-  would_set: List<(AgeGroup, Lift)>,
-  is_held_up_by_sample: Bool,
 }
 
 // `sets` and `displaces` count records.

@@ -1,9 +1,9 @@
 import server/scenarios { TestClient, wait }
-import ../share/card { card_for }
-import ../share/steps { stakes_for }
+import ../share/card { Card, card_for }
+import ../share/cases { Case }
 import ./account { joined, signed_in }
 import ./claims
-import ./desk { Case, approve_claim, approved, seen_by, withdraw_approval }
+import ./desk { approve_claim, approved, seen_by, withdraw_approval }
 import ./main { play }
 
 with scenarios
@@ -11,11 +11,7 @@ with scenarios
 // What each waiting row's button would send.
 pub fn listed_cases(secretary: TestClient) -> List<Case> {
   listed = secretary.send(Server.trays.tray(:waiting))
-  listed.rows.map(row => {
-    Waiting { card, version, would_set, .. } = row.waiting else panic("it's waiting")
-    stakes = stakes_for(card, would_set, listed.histories)
-    Case { id: row.id, card, status: :waiting, version, stakes }
-  })
+  listed.rows.map(row => (row.waiting else panic("it's waiting")).case(row.id, listed.histories))
 }
 
 test "a waiting row is marked for another claim of any status, class or claimant" {

@@ -3,9 +3,11 @@
 import calls { Seen }
 import widgets/dialog
 import widgets/toasts
-import ../../share/steps { DivisionHistories, cancels_only, stakes_for }
-import ../../src/desk { Case }
-import ../../src/trays { TrayRow, Waiting }
+import ../../share/cases { Case }
+import ../../share/steps { DivisionHistories, cancels_only }
+import ../../share/waiting { Waiting }
+import ../../src/desk
+import ../../src/trays { TrayRow }
 import ./decision_panel { IfApproved, displaced_records, own_records }
 import ./manual { date_text }
 import ./visit { Visit }
@@ -65,14 +67,7 @@ pub view ApproveButton(
   histories: List<DivisionHistories>,
   approvals: list_approvals,
 ) {
-  live case = Case {
-    id,
-    card: waiting.card,
-    status: :waiting,
-    version: waiting.version,
-    stakes: stakes_for(waiting.card, waiting.would_set, histories),
-  }
-
+  live case = waiting.case(id, histories)
   live claim_name = "{waiting.card.lifter}'s claim of {date_text(waiting.card.date)}"
   var is_asking = false
 

@@ -4,9 +4,10 @@ import locale
 import widgets/dialog
 import widgets/toasts
 import ../../share/card { record_name }
+import ../../share/cases { Case }
 import ../../share/status { Reason }
 import ../../share/steps { Stake }
-import ../../src/desk { Case }
+import ../../src/desk
 import ./manual { Notice, date_text }
 
 pub view DecisionPanel(case: Case, is_held_up_by_sample: Bool) {

@@ -2,9 +2,10 @@
 // people's changes, and she may not have noticed one. `calls.deciding_on` would catch that, but it
 // forgets a row that goes out of view, and would stop her after each of her own approvals.
 import ../../share/card { Card }
+import ../../share/cases { Case, Version }
 import ../../share/groups { Division }
-import ../../src/desk { Case, Version }
-import ../../src/trays { TrayRow, Waiting }
+import ../../share/waiting { Waiting }
+import ../../src/trays { TrayRow }
 
 pub type Visit {
   // By claim id. Each row as it first came, or as it was when she was last told to check it.

@@ -1,6 +1,6 @@
 import test_tabs { BrowserTab, css }
-import server/scenarios { TestClient, wait }
-import /share/card { Card, card_for }
+import server/scenarios { wait }
+import /share/card { card_for }
 import /share/groups { AgeGroup }
 import /src/account { joined, signed_in }
 import /src/claims

@@ -1,5 +1,5 @@
 import test_tabs { css }
-import server/scenarios { TestClient, becomes_true, wait }
+import server/scenarios { becomes_true, wait }
 import /share/card { Card, card_for }
 import /src/account { joined, signed_in }
 import /src/claims

@@ -1,4 +1,4 @@
-import test_tabs { BrowserTab, TabStorageArea, css, open_tab }
+import test_tabs { css, open_tab }
 import server/scenarios { wait }
 import /share/card { card_for }
 import /src/account { joined, signed_in }
