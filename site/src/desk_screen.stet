@@ -6,13 +6,14 @@ import ../../share/status { Status }
 import ../../share/steps { DivisionHistories }
 import ../../src/sample
 import ../../src/trays { SampleState, TrayRow }
-import ./approve_button { ApproveButton, list_approvals }
+import ./approve_button { ApproveButton }
 import ./layout { Layout }
 import ./manual { Chapter, Notice, date_text }
+import ./presses { press_queue }
 
 view DeskScreen(edit status: Status = :waiting) at "/desk" in Layout {
   live tray = await Server.trays.tray(@status)
-  live approvals = list_approvals(@tray.rows)
+  live queue = press_queue(@tray.rows)
 
   <Chapter
     number={5}
@@ -36,7 +37,7 @@ view DeskScreen(edit status: Status = :waiting) at "/desk" in Layout {
       status={@status}
       rows={if @tray.status == @status { @tray.rows } else { none }}
       histories={@tray.histories}
-      approvals={@approvals}
+      queue={@queue}
     />
   </tabs.Panel>
 }
@@ -75,7 +76,7 @@ view TrayTable(
   status: Status,
   rows: List<TrayRow>?,
   histories: List<DivisionHistories>,
-  approvals: list_approvals,
+  queue: press_queue,
 ) {
   live columns = columns_for(status)
   live table = data_table.table(
@@ -105,7 +106,7 @@ view TrayTable(
         "waiting.bests.clean_and_jerk" => "{number_or_dash(row.waiting?.bests.clean_and_jerk)}"
         "displaces" if row.displaces > 0 => <b class="danger">"{row.displaces}"</b>
         "actions" => if row.waiting is some(waiting) {
-          <ApproveButton id={row.id} waiting={waiting} histories={histories} approvals={approvals}/>
+          <ApproveButton id={row.id} waiting={waiting} histories={histories} queue={queue}/>
         }
         else => "{@table.cell_text(row, field)}"
       }

@@ -10,11 +10,12 @@ import ../../src/trays { TrayRow }
 pub type Visit {
   // By claim id. Each row as it first came, or as it was when she was last told to check it.
   checked: Map<Text, Checked>,
-  own: List<Approval>,
+  own: List<Approval>,  // Her approvals from the list, oldest first. The last may be on its way.
 }
 
-// `version` leaves her own approvals out of its revision.
-data Checked { card: Card, version: Version }
+// `revision_by_others` is the server's revision less what her own approvals have added to it. So it
+// stays true as she works down the list, and only someone else's change makes it out of date.
+data Checked { card: Card, sent_at: Moment, decision_count: Int, revision_by_others: Int }
 
 // `divisions` are those in which it sets a record, and so adds one to the revision.
 data Approval { id: Text, divisions: Set<Division> }
@@ -29,17 +30,21 @@ pub fn Visit.note(edit self, rows: [TrayRow], told_id: Text?) {
   for row in rows {
     Waiting { card, version, .. } = row.waiting else continue
     if @checked.has(row.id) and row.id != told_id { continue }
-    revision = version.revision - revisions_by(saved, card)
-    @checked[row.id] = Checked { card, version: Version { ..version, revision } }
+    @checked[row.id] = Checked {
+      card,
+      sent_at: version.sent_at,
+      decision_count: version.decision_count,
+      revision_by_others: version.revision - revisions_by(saved, card),
+    }
   }
 }
 
 // The case with the card that she checked, and the version that it has if nobody else has changed
 // it since. The server refuses it otherwise.
 pub fn Visit.as_checked(self, case: Case) -> Case {
-  Checked { card, version } = @checked[case.id]
-  revision = version.revision + revisions_by(@own, card)
-  Case { ..case, card, version: Version { ..version, revision } }
+  Checked { card, sent_at, decision_count, revision_by_others } = @checked[case.id]
+  revision = revision_by_others + revisions_by(@own, card)
+  Case { ..case, card, version: Version { sent_at, decision_count, revision } }
 }
 
 // Call this before it's sent, since the list may show its effect before it's answered.
@@ -48,8 +53,11 @@ pub fn Visit.add_approval(edit self, case: Case) {
   @own.push(Approval { id: case.id, divisions: Set.of(divisions) })
 }
 
+// For one that has failed. If it was saved after all, it then counts as someone else's change and
+// stops her, which is the safer mistake.
 pub fn Visit.drop_last_approval(edit self) { _ = @own.pop() }
 
+// How much these approvals have added to a card's revision.
 fn revisions_by(approvals: [Approval], card: Card) -> Int {
   card.divisions().sum(division => approvals.count(it => it.divisions.has(division)))
 }
