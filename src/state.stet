@@ -4,15 +4,14 @@ import server/members
 import server/private_rows { Private }
 import server/saved_state
 import server/store
-import ./names { is_acceptable, unacceptable_field }
 import ./roles { Role }
 import ./rows {
   Claim, ClaimIndexes, DivisionKey, Lifted, LiftedIndexes, Recall, RecallKey, sample_owner,
 }
 import ./rules {
-  agree, is_claimants_change, is_clearing, is_decision, is_recall_change, recalls_follow,
+  agree, has_room, keeps_owners, may_change_book, may_change_claims, may_set_names,
+  names_are_readable, no_room, recalls_follow_book, recalls_last, sample_is_apart,
 }
-import ./sample
 
 // A form shows the message that follows each `where`.
 pub type UserName = Text
@@ -60,10 +59,6 @@ pub fn State.revisions(self) -> edit store.Table<DivisionKey, Int> {
 // This is only here for that claim to name, since it can't name a function that returns a place.
 fn open_book() {}
 
-// Anyone may join, so one account mustn't be able to bury the desk. The rule's message gives this
-// number too.
-const most_unapproved = 200
-
 pub const database = saved_state.Database<State>.new()
 
 // Users sign in with an email address that they've shown is theirs. Their session is in a cookie.
@@ -82,82 +77,36 @@ pub State is saved_state.Stored {
   staff_role = Role.secretary.rank()  // The lowest rank for an export that takes `Staff`.
 
   // This runs after every change, whichever mutation, job or sign-up made it. If a rule is broken,
-  // nothing is saved. state.tests breaks each on purpose.
+  // nothing is saved. rules.stet has the test of each, and state.tests breaks each on purpose.
   fn rules(before: State, after: State, edit tx: saved_state.Tx) {
-    State { names, claims, approved, recalls, revisions } = after
+    // A new table won't compile until it's listed here, so that you think about its rules.
+    State { names: _, claims: _, approved: _, recalls: _, revisions: _ } = after
 
-    by_secretary = roles.is_secretary(tx.role)
+    tx.guard_rule("only a secretary sets someone else's name", may_set_names(before, after, tx))
 
-    only_own_name = names.all_changes(before.names, (member_id, _, _) => member_id == tx.user_id)
-    tx.guard_rule("only a secretary sets someone else's name", only_own_name or by_secretary)
-
-    same_owners = claims.all_changes(before.claims, (_, old_row, new_row) => {
-      old_row is none or new_row is none or old_row?.owner == new_row?.owner
-    })
-
-    kept_owners = tx.keeps_rule("a claim never changes hands", same_owners)
+    kept_owners = tx.keeps_rule("a claim never changes hands", keeps_owners(before, after))
     proved require kept_owners
-
-    in_good_hands = claims.all_changes(before.claims, (_, old_row, new_row) => {
-      owner = old_row?.owner else new_row?.owner else return true
-      is_added_or_removed = old_row is none or new_row is none
-      if owner == sample_owner and by_secretary and is_added_or_removed { return true }
-      reader = private_rows.read_as(owner)
-      (was, now) = (old_row?.read(reader), new_row?.read(reader))
-      (owner == tx.user_id and is_claimants_change(was, now, tx.now))
-        or (by_secretary and is_decision(was, now, tx.user_id, tx.now))
-        or (by_secretary and is_clearing(was, now) and tx.members.get(owner)?.disabled == true)
-    })
 
     kept_in_good_hands = tx.keeps_rule(
       "only its claimant changes a card, until it's approved, and only a secretary decides or clears",
-      in_good_hands,
+      may_change_claims(before, after, tx),
     )
     proved require kept_in_good_hands
 
-    // Only a new claim is tested, so someone who has more already can still correct or remove them.
-    has_room = by_secretary or claims.all_changes(before.claims, (_, old_row, new_row) => {
-      if old_row is not none { return true }
-      owner = new_row?.owner else return true
-      reader = private_rows.read_as(owner)
-      own = claims.all_with_key(it => it.owner, owner).values()
-      own.count(row => row.read(reader) is some(saved) and not saved.status.was_ever_approved())
-        <= most_unapproved
-    })
-
     tx.guard_rule(
       "a member has a limited number of unapproved claims",
-      has_room,
-      message: "You have 200 claims that are waiting or declined. Take one back, or wait until one is approved.",
+      has_room(before, after, tx),
+      message: no_room,
     )
 
-    accounts_are_readable = names.all_changes(before.names, (_, old_name, new_name) => {
-      is_acceptable(new_name else return true, old_name)
-    })
+    tx.guard_rule("a new or changed name is readable", names_are_readable(before, after))
 
-    cards_are_readable = claims.all_changes(before.claims, (_, old_row, new_row) => {
-      reader = private_rows.read_as(new_row?.owner else return true)
-      card = new_row?.read(reader)?.card else return false
-      unacceptable_field(card, old_row?.read(reader)?.card) is none
-    })
-
-    tx.guard_rule("a new or changed name is readable", accounts_are_readable and cards_are_readable)
-
-    book_is_unchanged = approved.all_changes(before.approved, (_, _, _) => false)
-      and recalls.all_changes(before.recalls, (_, _, _) => false)
-      and revisions.all_changes(before.revisions, (_, _, _) => false)
     kept_book =
-      tx.keeps_rule("only a secretary changes the records", by_secretary or book_is_unchanged)
+      tx.keeps_rule("only a secretary changes the records", may_change_book(before, after, tx))
     proved require kept_book
 
-    // This isn't an invariant, since an older book that mixes the two has to open.
-    sample_stays_apart = not sample.is_loaded(after)
-      or ((sample.is_loaded(before) or before.approved.size() == 0)
-        and approved.all_changes(before.approved, (id, _, lifted) => {
-          lifted is none or claims.get(id)?.owner == sample_owner
-        }))
-
-    kept_apart = tx.keeps_rule("no real lift joins the sample's in the book", sample_stays_apart)
+    kept_apart =
+      tx.keeps_rule("no real lift joins the sample's in the book", sample_is_apart(before, after))
     proved require kept_apart
 
     // The harm that this prevents: a real lift never has an invented one to compete with.
@@ -165,17 +114,9 @@ pub State is saved_state.Stored {
       proved require if before.is_valid() and before.is_unmixed() { after.is_unmixed() }
     }
 
-    recalls_follow_the_book = approved.all_changes(before.approved, (_, old_row, new_row) => {
-      recalls_follow(before, after, old_row) and recalls_follow(before, after, new_row)
-    })
+    tx.guard_rule("just the cancelled records are recalled", recalls_follow_book(before, after))
 
-    tx.guard_rule("just the cancelled records are recalled", recalls_follow_the_book)
-
-    only_cancelled = recalls.all_changes(before.recalls, (_, old_recall, new_recall) => {
-      is_recall_change(after, old_recall, new_recall)
-    })
-
-    tx.guard_rule("a recall lasts just while its record is cancelled", only_cancelled)
+    tx.guard_rule("a recall lasts just while its record is cancelled", recalls_last(before, after))
   }
 
   fn invariants(before: State, after: State, edit checks: saved_state.Checks) {

@@ -1,5 +1,5 @@
 #!/bin/sh
-# Adds a query that leaks the book's rows to a copy of the project, and checks that it's refused.
+# Adds a query that leaks private rows to a copy of the project, and checks that it's refused.
 set -eu
 project=$(cd "$(dirname "$0")/.." && pwd)
 copy=$(mktemp -d)
@@ -7,9 +7,10 @@ trap 'rm -rf "$copy"' EXIT
 tar -C "$project" --exclude=tmp -cf - package.stet saved share site src test | tar -C "$copy" -xf -
 cd "$copy"
 
-# Takes a query's body. The error has to be about the leak, and not a slip in the query.
+# Takes a query's body, and any import that it needs. The error has to be about the leak, and not a
+# slip in the query.
 is_refused() {
-  cp "$project/src/records.stet" src/records.stet
+  { echo "${2:-}"; cat "$project/src/records.stet"; } > src/records.stet
   cat >> src/records.stet <<END
 
 export query at_meet(_user: User?, db: State, class: WeightClass, year: Int) -> List<Text> by anyone {
@@ -28,3 +29,4 @@ is_refused 'db.recalls.all().values().filter(it => it.is_returned and year > Int
 is_refused 'db.approved().all().values().filter(it => it.class == class and it.date.year == year).map(it => it.lifter)'
 is_refused 'db.recalls().all().values().filter(it => it.is_returned and year > Int(class)).map(it => it.claim_id)'
 is_refused 'book.holders(db, Division { class, group: :open }, :total).filter(it => it.date.year == year).map(it => "{it.sent_at}")'
+is_refused '["{rules.names_are_readable(db, db)} {class.name} {year}"]' 'import ./rules'
