@@ -1,7 +1,7 @@
-import test_tabs { css }
+import test_tabs { css, open_tab }
 import server/scenarios
 import /share/card { card_for }
-import /src/account { joined, signed_in }
+import /src/account { joined, sign_in_by_form, signed_in }
 import /src/claims
 import /src/desk { approve_claim, withdraw_approval }
 import /src/main { play }
@@ -39,6 +39,29 @@ test "she loads the sample and removes it again" {
     tab.click("Remove the sample")
     tab.click("Remove it")
     expect tab.is_visible("Approved (0)") and tab.is_visible("Load the sample")
+  })
+}
+
+test "the example in README.md runs as shown" {
+  play(() => {
+    tab = open_tab("/desk")
+    sign_in_by_form(tab, "admin", "a-password")
+    tab.click("Load the sample")
+    expect tab.count(css("tbody a")) == 6
+    tab.click(css("tbody tr:first-child a", text: "Hana Quarrie"))
+    expect tab.screen().contains("It cancels 8 records.")
+    tab.click("Approve")
+    tab.click("Approve and recall")
+    tab.click(css("a[href='/recalls']"))
+    expect tab.texts(css("tbody td"))
+      .chunks(5)
+      .any(
+        row => row[..3] == [
+          "Bryony Cartmel Claimed by a sample coach",
+          "Open snatch, 76 kg Women's 69 kg, 11 Mar 2025",
+          "Hana Quarrie lifted 78 kg on 19 Mar 2022",
+        ]
+      )
   })
 }
 
