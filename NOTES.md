@@ -27,7 +27,7 @@ Each age group has its own three records in each class, and these rules hold in 
    - Her own approvals from the list don't stop her. Nor does loading or removing the sample, or a mark's coming or going.
    - Approving takes one press, unless it would cancel a record. She then sees each such record and its holder, and confirms.
    - She can press more rows before the first is answered, and they're approved in that order. If an earlier one means that a later one would cancel a record that she wasn't shown, that one stays waiting, and she's told so and asked to confirm.
-6. A record that's cancelled has its certificate recalled, and a record that stands never does, so a restored record's certificate is valid again. Each record has its own certificate, which counts as issued the moment that its lift becomes the record. So a lift can lose Junior and keep Youth.
+6. A record that's cancelled has its certificate recalled, and a record that stands never does, so a restored record's certificate is valid again. Each record has its own certificate, so a lift can lose Junior and keep Youth. A certificate counts as issued the moment that its lift becomes a record.
 7. Nobody but the claimant and a secretary learns a bodyweight, a year of birth, that a certificate was returned, or anything about a claim that holds no record, beyond what the public records imply. Record holders' names and clubs are public.
 8. Nobody sends, corrects or takes back a claim in someone else's name, and only a secretary decides one. Clearing (15) is the only other way for a real claim to go.
 9. Once a claim has been approved, its card never changes and it's never deleted.
